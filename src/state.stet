@@ -1,0 +1,36 @@
+// The stored data, and the rules that every change has to follow. Rows are kept in memory, and each
+// change is synced to a log on disk before its response is sent.
+import server/saved_state { Tx }
+import server/store
+
+pub type Role = admin | quality_manager | dispatcher | driver
+
+pub data Person { name: Text, role: Role }
+
+pub type State {
+  pub people: store.Table<Text, Person> = store.Table(),  // by account id
+}
+
+pub State is store.Tables
+
+pub const database = saved_state.Database<State>.new()
+
+// The server library's role for an admin, which lets them manage other people's accounts.
+pub const admin_rank = 1
+
+pub State is saved_state.Stored {
+  keeps_members = true
+
+  // This runs after every change, whichever route or job made it. If a rule is broken, nothing is
+  // saved.
+  fn rules(before: State, after: State, edit tx: Tx) {
+    // A new table won't compile until it's listed here.
+    State { people } = after
+
+    same_people = people.all_old_rows(before.people, _ => false)
+    tx.guard_rule(
+      "only an admin gives out roles",
+      same_people and (tx.role >= admin_rank or people.size() == before.people.size()),
+    )
+  }
+}
