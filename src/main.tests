@@ -1,14 +1,8 @@
 // These tests run the real server on a simulated network, disk and clock.
-import server/scenarios { TestClient, anonymous, as_user, kill, start }
+import server/scenarios { anonymous, as_user, kill, start }
+import ./clients { add_customer, add_person, admin_settings, hire, log_in }
 
-fn with_server(scene: fn()) {
-  scenarios.run(main, settings: ["ADMIN_NAME=root", "ADMIN_PASSWORD=root password"], scene)
-}
-
-fn log_in(name: Str) -> TestClient {
-  as_user(name)
-    .with_login(anonymous().post("/login", "name={name}&password={name}+password", :form))
-}
+fn with_server(scene: fn()) { scenarios.run(main, settings: admin_settings, scene) }
 
 test "the first admin comes from the settings, and stays logged in through a crash" with scenarios {
   with_server(() => {
@@ -20,5 +14,38 @@ test "the first admin comes from the settings, and stays logged in through a cra
 
     expect admin.post("/logout", "").status() == 204
     expect admin.get("/me").status() == 401
+  })
+}
+
+test "only an admin adds people, and a customer's login belongs to one company" with scenarios {
+  with_server(() => {
+    admin = log_in("root")
+    (ann, driver) = (add_customer(admin, "ann"), hire(admin, "dan", "driver"))
+    expect ann.get("/me").text_at("customer") == "ann"
+    expect add_person(driver, "eve", "quality_manager").status() == 403
+    expect add_person(admin, "eve", "admin").status() == 400
+    expect add_person(admin, "eve", "customer").status() == 400
+    expect add_person(admin, "eve", "customer", "nobody").text_at("field") == "customer"
+    expect add_person(admin, "eve", "driver", "ann").status() == 400
+    expect add_person(admin, "dan", "dispatcher").status() == 409
+    expect admin.post("/customers", `{"id":"ann","name":"Another"}`).status() == 409
+
+    expect admin.get("/people").int_at("items.size") == 3
+    expect driver.get("/customers").text_at("items.0.name") == "ann foods"
+    expect ann.get("/customers").status() == 403
+  })
+}
+
+test "a new password or a removal ends a person's sessions" with scenarios {
+  with_server(() => {
+    admin = log_in("root")
+    first = hire(admin, "dan", "driver")
+    changed = first.post("/password", `{"password":"dan password","new_password":"only dan knows"}`)
+    second = as_user("dan").with_login(changed)
+    expect first.get("/me").status() == 401
+
+    expect admin.delete("/people/{second.get("/me").text_at("id")}").status() == 204
+    expect second.get("/me").status() == 401
+    expect admin.delete("/people/{admin.get("/me").text_at("id")}").status() == 403
   })
 }

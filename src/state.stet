@@ -2,13 +2,19 @@
 // change is synced to a log on disk before its response is sent.
 import server/saved_state { Tx }
 import server/store
+import ./names { Code, Name }
 
-pub type Role = admin | quality_manager | dispatcher | driver
+pub type Role = admin | quality_manager | dispatcher | driver | customer
 
-pub data Person { name: Text, role: Role }
+// `customer` is the company that a customer's login belongs to.
+pub data Person { name: Text, role: Role, customer: Code? = none }
+  where (role == :customer) == (customer is not none)
+
+pub data Customer { name: Name }
 
 pub type State {
   pub people: store.Table<Text, Person> = store.Table(),  // by account id
+  pub customers: store.Table<Text, Customer> = store.Table(),
 }
 
 pub State is store.Tables
@@ -25,12 +31,9 @@ pub State is saved_state.Stored {
   // saved.
   fn rules(before: State, after: State, edit tx: Tx) {
     // A new table won't compile until it's listed here.
-    State { people } = after
+    State { people, customers: _ } = after
 
-    same_people = people.all_old_rows(before.people, _ => false)
-    tx.guard_rule(
-      "only an admin gives out roles",
-      same_people and (tx.role >= admin_rank or people.size() == before.people.size()),
-    )
+    only_admins = people.all_changes(before.people, (_, _, _) => tx.role >= admin_rank)
+    tx.guard_rule("only an admin gives out roles", only_admins)
   }
 }

@@ -1,0 +1,30 @@
+// Who may do what. Handlers ask this module, and don't test the caller themselves.
+import error
+import server/saved_state { Tx }
+import ./state { Person, Role, State }
+
+pub type Action = manage_accounts | see_setup
+
+pub table may(role: Role, action: Action) -> Bool {
+  :customer | _                => false
+  _         | :see_setup       => true
+  :admin    | :manage_accounts => true
+  _         | _                => false
+}
+
+// Someone who has been allowed an action.
+pub check Viewer { person: Person }
+
+pub fn permit(state: State, user_id: Str, action: Action) -> Viewer {
+  claim succeeds == (state.people.get(user_id) is some(person) and may(person.role, action))
+  claim if succeeds { state.people.get(user_id) == some(result.person) }
+
+  if state.people.get(user_id) is some(person) and may(person.role, action) {
+    return Viewer { person }
+  }
+
+  fail error.forbidden("Your role doesn't allow that.", code: "not_allowed")
+}
+
+// The same, for whoever a change is made for.
+pub fn permit_change(state: State, tx: Tx, action: Action) { _ = permit(state, tx.user_id, action) }

@@ -1,0 +1,10 @@
+// The texts that people choose.
+
+const code_characters = ascii_set_where(c => c is 'a'..='z' | 'A'..='Z' | '0'..='9' | '-' | '_')
+
+// Identifies a customer, a room, a product or a pallet, and can be part of a path.
+pub type Code = Text
+  where 1 <= it.size <= 64 and it.bytes.all(c => code_characters.has(c)),
+    "must be 1 to 64 letters, digits, hyphens or underscores"
+
+pub type Name = Text where not it.is_blank() and it.size <= 200, "must have 1 to 200 bytes"
