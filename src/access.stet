@@ -3,12 +3,13 @@ import error
 import server/saved_state { Tx }
 import ./state { Person, Role, State }
 
-pub type Action = manage_accounts | see_setup
+pub type Action = manage_accounts | see_setup | manage_rooms
 
 pub table may(role: Role, action: Action) -> Bool {
   :customer | _                => false
   _         | :see_setup       => true
   :admin    | :manage_accounts => true
+  :admin    | :manage_rooms    => true
   _         | _                => false
 }
 

@@ -27,3 +27,13 @@ pub fn add_customer(admin: TestClient, name: Str) -> TestClient {
   expect add_person(admin, name, "customer", name).status() == 201
   log_in(name)
 }
+
+pub fn add_room(admin: TestClient, id: Str, kind: Str, assumed_celsius: Int) {
+  room = json.object().put("id", id).put("kind", kind).put("assumed_celsius", assumed_celsius)
+  expect admin.post("/rooms", room.finish()).status() == 201
+}
+
+pub fn add_sensor(admin: TestClient, room: Str) -> TestClient {
+  added = admin.post("/rooms/{room}/sensors", `{"label":"by the door","password":"root password"}`)
+  as_user("sensor in {room}").with_header("authorization", "Bearer {added.text_at("key")}")
+}

@@ -1,6 +1,6 @@
 // These tests run the real server on a simulated network, disk and clock.
 import server/scenarios { anonymous, as_user, kill, start }
-import ./clients { add_customer, add_person, admin_settings, hire, log_in }
+import ./clients { add_customer, add_person, add_room, add_sensor, admin_settings, hire, log_in }
 
 fn with_server(scene: fn()) { scenarios.run(main, settings: admin_settings, scene) }
 
@@ -47,5 +47,26 @@ test "a new password or a removal ends a person's sessions" with scenarios {
     expect admin.delete("/people/{second.get("/me").text_at("id")}").status() == 204
     expect second.get("/me").status() == 401
     expect admin.delete("/people/{admin.get("/me").text_at("id")}").status() == 403
+  })
+}
+
+test "an admin adds rooms and sensors, and a sensor's key isn't a login" with scenarios {
+  with_server(() => {
+    admin = log_in("root")
+    driver = hire(admin, "dan", "driver")
+    add_room(admin, "dock", "dock", 20)
+    expect driver.get("/rooms").json_at("items.0")
+      == `{"id":"dock","kind":"dock","assumed_celsius":20.00,"reading_minutes":15}`
+    expect admin.post("/rooms", `{"id":"dock","kind":"storage","assumed_celsius":2}`).status()
+      == 409
+    expect admin.post("/rooms", `{"id":"a/b","kind":"storage","assumed_celsius":2}`).status() == 400
+
+    expect add_sensor(admin, "dock").get("/rooms").status() == 401
+    expect admin.post("/rooms/attic/sensors", `{"label":"a"}`).status() == 404
+    expect driver.post("/rooms/dock/sensors", `{"label":"a"}`).status() == 403
+
+    id = admin.get("/rooms/dock/sensors").text_at("items.0.id")
+    expect admin.delete("/rooms/dock/sensors/{id}").status() == 204
+    expect admin.get("/rooms/dock/sensors").int_at("items.size") == 0
   })
 }

@@ -2,6 +2,7 @@
 // change is synced to a log on disk before its response is sent.
 import server/saved_state { Tx }
 import server/store
+import ./climate { Room }
 import ./names { Code, Name }
 
 pub type Role = admin | quality_manager | dispatcher | driver | customer
@@ -15,6 +16,7 @@ pub data Customer { name: Name }
 pub type State {
   pub people: store.Table<Text, Person> = store.Table(),  // by account id
   pub customers: store.Table<Text, Customer> = store.Table(),
+  pub rooms: store.Table<Text, Room> = store.Table(),
 }
 
 pub State is store.Tables
@@ -31,9 +33,12 @@ pub State is saved_state.Stored {
   // saved.
   fn rules(before: State, after: State, edit tx: Tx) {
     // A new table won't compile until it's listed here.
-    State { people, customers: _ } = after
+    State { people, customers: _, rooms } = after
 
     only_admins = people.all_changes(before.people, (_, _, _) => tx.role >= admin_rank)
     tx.guard_rule("only an admin gives out roles", only_admins)
+
+    // Histories are worked out from a room's settings, so an edit would rewrite them.
+    tx.guard_rule("a room never changes", rooms.all_old_rows(before.rooms, _ => false))
   }
 }

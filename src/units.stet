@@ -1,0 +1,9 @@
+// The units that histories are counted in.
+
+// A whole minute, counted from the start of 1970.
+pub type Minute = Int
+
+pub fn minute_of(moment: Moment) -> Minute { moment.seconds().floor_div(60) }
+
+pub type Degrees = Decimal(2)
+pub type Celsius = Degrees where -100 <= it <= 100
