@@ -37,3 +37,7 @@ pub fn add_sensor(admin: TestClient, room: Str) -> TestClient {
   added = admin.post("/rooms/{room}/sensors", `{"label":"by the door","password":"root password"}`)
   as_user("sensor in {room}").with_header("authorization", "Bearer {added.text_at("key")}")
 }
+
+pub fn report(sensor: TestClient, celsius: Int) {
+  expect sensor.post("/readings", "\{\"readings\":[\{\"celsius\":{celsius}\}]\}").status() == 200
+}

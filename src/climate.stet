@@ -44,7 +44,7 @@ fn SensorHour.readings(self, hour: Int) -> List<Reading> {
   found
 }
 
-pub data Air { celsius: Celsius, is_measured: Bool }
+pub data Air is Json { celsius: Celsius, is_measured: Bool }
 
 // Returns a room's air in each minute of an hour. Where sensors disagree, the warmest counts.
 // A failure of the cooling often stops the sensors too, so a gap is never taken to be colder than

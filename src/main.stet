@@ -11,11 +11,13 @@ import server/members
 import server/saved_state
 import ./accounts
 import ./rooms
+import ./sensors
 import ./state { admin_rank, database }
 
 fn add_routes(edit router: http.Router<Text>) {
   accounts.add_routes(edit router)
   rooms.add_routes(edit router)
+  sensors.add_routes(edit router)
   router.health("/healthz", () => true)
 }
 

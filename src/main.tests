@@ -70,3 +70,45 @@ test "an admin adds rooms and sensors, and a sensor's key isn't a login" with sc
     expect admin.get("/rooms/dock/sensors").int_at("items.size") == 0
   })
 }
+
+test "a sensor reports for its own room, until its key is revoked" with scenarios {
+  with_server(() => {
+    admin = log_in("root")
+    add_room(admin, "dock", "dock", 20)
+    add_room(admin, "chiller", "storage", 4)
+    sensor = add_sensor(admin, "dock")
+    expect sensor.post("/readings", `{"readings":[{"celsius":12.0625}]}`).status() == 200
+    expect admin.get("/rooms/dock/air").body == `{"celsius":12.06,"is_measured":true}`
+    expect admin.get("/rooms/chiller/air").body == `{"celsius":4.00,"is_measured":false}`
+    expect admin.post("/readings", `{"readings":[{"celsius":1}]}`).status() == 401
+
+    _ = admin.delete("/rooms/dock/sensors/{admin.get("/rooms/dock/sensors").text_at("items.0.id")}")
+    expect sensor.post("/readings", `{"readings":[{"celsius":1}]}`).status() == 401
+  })
+}
+
+test "a batch's good readings are saved, and its bad ones are named" with scenarios {
+  with_server(() => {
+    admin = log_in("root")
+    add_room(admin, "dock", "dock", 20)
+    sensor = add_sensor(admin, "dock")
+    reply = sensor.post(
+      "/readings",
+      """
+        \{"readings": [
+          \{"celsius": 30, "at": "2027-02-01T00:00:00Z"\},
+          \{"celsius": 7, "at": "2027-03-01T09:55:00+01:00"\},
+          \{"celsius": -127\},
+          \{"celsius": 30, "at": "2099-01-01T00:00:00Z"\}
+        ]\}
+        """,
+    )
+
+    expect reply.int_at("accepted") == 1
+    expect reply.json_at("refused.0") == `{"index":0,"error":"too_late"}`
+    expect reply.json_at("refused.1") == `{"index":2,"error":"out_of_range"}`
+    expect reply.json_at("refused.2") == `{"index":3,"error":"in_future"}`
+    expect admin.get("/rooms/dock/air").json_at("celsius") == "7.00"
+    expect sensor.post("/readings", `{"readings":[{"celsius":1e300}]}`).status() == 422
+  })
+}

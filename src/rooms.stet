@@ -7,15 +7,16 @@ import server/http { Created, Request, Response, SignedIn, Staff }
 import server/members
 import server/verbs { Verbs }
 import ./access
-import ./climate { ReadingMinutes, Room, RoomKind }
+import ./climate { Air, ReadingMinutes, Room, RoomKind }
 import ./listing { Listing, Wanted }
 import ./names { Code, Name }
 import ./state { database }
-import ./units { Celsius }
+import ./units { Celsius, minute_of }
 
 pub fn add_routes(edit router: http.Router<Text>) {
   router.read("GET /rooms", list_rooms)
   router.write("POST /rooms", add_room)
+  router.read("GET /rooms/:room/air", show_air)
   router.read("GET /rooms/:room/sensors", list_sensors)
   router.write("DELETE /rooms/:room/sensors/:id", remove_sensor)
   router.with(members.slow, group => group.write("POST /rooms/:room/sensors", add_sensor))
@@ -45,6 +46,15 @@ fn list_rooms(caller: SignedIn<Text>, request: Request, wanted: Wanted) -> Listi
       Room { kind, assumed_celsius, reading_minutes } = room
       RoomView { id, kind, assumed_celsius, reading_minutes }
     }))
+  })
+}
+
+fn show_air(caller: SignedIn<Text>, request: Request, room: Str) -> Air {
+  now = minute_of(Clock.now())
+  database.read(request, state => {
+    _ = access.permit(state, caller.id, :see_setup)
+    settings = error.found(state.rooms.get(room))
+    climate.air_in_hour(state.readings, room, settings, now.floor_div(60))[now.floor_mod(60)]
   })
 }
 

@@ -2,7 +2,7 @@
 // change is synced to a log on disk before its response is sent.
 import server/saved_state { Tx }
 import server/store
-import ./climate { Room }
+import ./climate { Readings, Room }
 import ./names { Code, Name }
 
 pub type Role = admin | quality_manager | dispatcher | driver | customer
@@ -17,6 +17,7 @@ pub type State {
   pub people: store.Table<Text, Person> = store.Table(),  // by account id
   pub customers: store.Table<Text, Customer> = store.Table(),
   pub rooms: store.Table<Text, Room> = store.Table(),
+  pub readings: Readings = store.Table(),
 }
 
 pub State is store.Tables
@@ -33,7 +34,7 @@ pub State is saved_state.Stored {
   // saved.
   fn rules(before: State, after: State, edit tx: Tx) {
     // A new table won't compile until it's listed here.
-    State { people, customers: _, rooms } = after
+    State { people, customers: _, rooms, readings: _ } = after
 
     only_admins = people.all_changes(before.people, (_, _, _) => tx.role >= admin_rank)
     tx.guard_rule("only an admin gives out roles", only_admins)

@@ -1,0 +1,51 @@
+// The route that sensors post their readings to.
+import error
+import json { Json }
+import server/api_keys
+import server/http { Request, Response, SignedIn }
+import server/verbs { Verbs }
+import ./climate
+import ./state { database }
+import ./timing
+import ./units { Celsius, Degrees, minute_of }
+
+pub fn add_routes(edit router: http.Router<Text>) {
+  // A sensor may not retry, so a busy server finishes its request and doesn't drop it.
+  options = http.Options { caller_kinds: ["team_key"], max_body: 2_000_000, slow: :finish }
+  router.with(options, group => group.write("POST /readings", add_readings))
+}
+
+// Sensors report any number of places, and report faults as temperatures such as -127.
+data NewReading is Json { celsius: F64, at: Moment? }
+
+type Batch = List<NewReading> where 1 <= it.size <= 20_000, "must have 1 to 20,000 readings"
+data NewReadings is Json { readings: Batch }
+
+data Refusal is Json { index: Int, error: Text }
+data Outcome is Json { accepted: Int = 0, refused: List<Refusal> = [] }
+
+// One bad reading doesn't spoil its batch, or a logger would send the same backlog for ever.
+fn add_readings(caller: SignedIn<Text>, request: Request, new: NewReadings) -> Response {
+  database.write(request, caller, (state, tx) => {
+    room = api_keys.team_of(tx.members, caller) else fail error.new(401, code: "key_revoked")
+    var outcome = Outcome {}
+    for index, reading in new.readings {
+      at = timing.happened_at(reading.at, tx.now) catch problem {
+        outcome.refused.push(Refusal { index, error: problem.name })
+        continue
+      }
+
+      celsius = rounded(reading.celsius) else {
+        outcome.refused.push(Refusal { index, error: "out_of_range" })
+        continue
+      }
+
+      climate.record(edit state.readings, room, caller.id, minute_of(at), celsius)
+      outcome.accepted += 1
+    }
+
+    http.json(if outcome.accepted == 0 { 422 } else { 200 }, json.encode(outcome))
+  })
+}
+
+fn rounded(celsius: F64) -> Celsius? { Celsius.of(try Degrees.from_float(celsius, :half_up)) }
