@@ -3,14 +3,15 @@ import error
 import server/saved_state { Tx }
 import ./state { Person, Role, State }
 
-pub type Action = manage_accounts | see_setup | manage_rooms
+pub type Action = manage_accounts | see_setup | manage_rooms | set_tables
 
 pub table may(role: Role, action: Action) -> Bool {
-  :customer | _                => false
-  _         | :see_setup       => true
-  :admin    | :manage_accounts => true
-  :admin    | :manage_rooms    => true
-  _         | _                => false
+  :customer        | _                => false
+  _                | :see_setup       => true
+  :admin           | :manage_accounts => true
+  :admin           | :manage_rooms    => true
+  :quality_manager | :set_tables      => true
+  _                | _                => false
 }
 
 // Someone who has been allowed an action.

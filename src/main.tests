@@ -1,6 +1,9 @@
 // These tests run the real server on a simulated network, disk and clock.
+import json
 import server/scenarios { anonymous, as_user, kill, start }
 import ./clients { add_customer, add_person, add_room, add_sensor, admin_settings, hire, log_in }
+import ./product { Profile }
+import ./samples { milk }
 
 fn with_server(scene: fn()) { scenarios.run(main, settings: admin_settings, scene) }
 
@@ -110,5 +113,24 @@ test "a batch's good readings are saved, and its bad ones are named" with scenar
     expect reply.json_at("refused.2") == `{"index":3,"error":"in_future"}`
     expect admin.get("/rooms/dock/air").json_at("celsius") == "7.00"
     expect sensor.post("/readings", `{"readings":[{"celsius":1e300}]}`).status() == 422
+  })
+}
+
+test "only the quality manager sets a product's tables, and they have to make sense"
+    with scenarios {
+  with_server(() => {
+    admin = log_in("root")
+    manager = hire(admin, "quinn", "quality_manager")
+    tables = json.encode(milk)
+    expect admin.put("/products/milk", tables).status() == 403
+    expect manager.put("/products/milk", tables).status() == 201
+    expect manager.put("/products/milk", json.encode(Profile { ..milk, lag_minutes: 90 })).status()
+      == 200
+    expect admin.get("/products").int_at("items.0.lag_minutes") == 90
+
+    restores_life = tables.replace(`"rate":2.000`, `"rate":-2`)
+    expect manager.put("/products/milk", restores_life).text_at("field") == "bands[0].rate"
+    out_of_order = tables.replace(`"above_celsius":10.00`, `"above_celsius":4`)
+    expect manager.put("/products/milk", out_of_order).text_at("field") == "bands"
   })
 }

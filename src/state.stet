@@ -4,6 +4,8 @@ import server/saved_state { Tx }
 import server/store
 import ./climate { Readings, Room }
 import ./names { Code, Name }
+import ./product { Product }
+import ./units { minute_of }
 
 pub type Role = admin | quality_manager | dispatcher | driver | customer
 
@@ -18,6 +20,7 @@ pub type State {
   pub customers: store.Table<Text, Customer> = store.Table(),
   pub rooms: store.Table<Text, Room> = store.Table(),
   pub readings: Readings = store.Table(),
+  pub products: store.Table<Text, Product> = store.Table(),
 }
 
 pub State is store.Tables
@@ -34,12 +37,19 @@ pub State is saved_state.Stored {
   // saved.
   fn rules(before: State, after: State, edit tx: Tx) {
     // A new table won't compile until it's listed here.
-    State { people, customers: _, rooms, readings: _ } = after
+    State { people, customers: _, rooms, readings: _, products } = after
 
     only_admins = people.all_changes(before.people, (_, _, _) => tx.role >= admin_rank)
     tx.guard_rule("only an admin gives out roles", only_admins)
 
     // Histories are worked out from a room's settings, so an edit would rewrite them.
     tx.guard_rule("a room never changes", rooms.all_old_rows(before.rooms, _ => false))
+
+    only_revised = products.all_changes(before.products, (_, old_row, new_row) => {
+      earlier = old_row else return true
+      new_row is some(later) and later.is_revision_of(earlier, minute_of(tx.now))
+    })
+
+    tx.guard_rule("new tables don't apply to the past", only_revised)
   }
 }
