@@ -32,6 +32,13 @@ pub data Profile is Json {
 // Returns the rate of the highest band that the food is above. Rates needn't rise with the
 // temperature, since some food is harmed by cold.
 pub fn Profile.rate_at(self, celsius: Celsius) -> Rate {
+  claim if @bands.all(band => celsius <= band.above_celsius) { result == @base_rate }
+  claim every i, band in @bands {
+    if celsius > band.above_celsius and @bands[i + 1..].all(next => celsius <= next.above_celsius) {
+      result == band.rate
+    }
+  }
+
   @bands.last_where(band => celsius > band.above_celsius)?.rate else @base_rate
 }
 
