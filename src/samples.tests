@@ -1,4 +1,5 @@
 // Values that several modules' tests use.
+import ./pallet { Arrival, Cases, Pallet, Scan, Step }
 import ./product { Band, Profile }
 
 // It takes the air's temperature at once, so that tests can do its sums by hand.
@@ -9,4 +10,13 @@ pub const milk = Profile {
   max_unmonitored_minutes: 30,
   base_rate: 1,
   bands: [Band { above_celsius: 4, rate: 2 }, Band { above_celsius: 10, rate: 6 }],
+}
+
+pub fn scan_at(minute: Int) -> Scan { Scan { at: Moment.from_seconds(minute * 60), by: "dan" } }
+
+// A pallet of Ann's milk, which arrives at 2 degrees. Its lot's id is its label.
+pub fn arrives(label: Str, cases: Cases, room: Str, minute: Int) -> Pallet {
+  arrival = Arrival { code: "L1", celsius: 2, shelf_life_minutes: milk.shelf_life_minutes }
+  step = Step { event: :received, at: scan_at(minute).at, pallet: label, room, by: "dan" }
+  Pallet("ann", "milk", label, cases, arrival, step)
 }

@@ -1,0 +1,207 @@
+// Pallets, the lots on them, and what each scan does to those.
+import json { Json }
+import ./product { MinuteCount }
+import ./units { Celsius }
+
+pub type Event = received | moved | split | combined
+pub Event is Json
+
+// A scan, as one lot went through it. `pallet` and `room` are where the lot was afterward, and `by`
+// is the name of whoever made the scan.
+pub data Step { event: Event, at: Moment, pallet: Text, room: Text, by: Text }
+
+// `code` is the supplier's, as it's printed on the cases.
+pub data Arrival { code: Text, celsius: Celsius, shelf_life_minutes: MinuteCount }
+
+// A history is a lot's own copy, so it doesn't depend on what becomes of the pallets that it names.
+pub data History { arrival: Arrival, steps: List<Step> } where not steps.is_empty()
+
+pub type Cases = Int where 1 <= it <= 1_000_000
+
+// Cases that have always been together. Lots are never merged, so no history is averaged away.
+pub data Lot { id: Text, cases: Cases, history: History }
+
+// A pallet that's been combined into another is `emptied`.
+pub type Status = stored | emptied
+pub Status is Json
+
+pub data Pallet { customer: Text, product: Text, status: Status, last_scan: Step, lots: List<Lot> }
+
+pub data Scan { at: Moment, by: Text }
+
+pub type Refusal =
+  | gone
+  | out_of_order
+  | same_pallet
+  | different_goods
+  | different_rooms
+  | lot_needed
+  | no_such_lot
+  | too_few_cases
+  | nothing_left
+
+pub fn Pallet.new(
+  customer: Str,
+  product: Str,
+  lot_id: Str,
+  cases: Cases,
+  arrival: Arrival,
+  step: Step,
+) -> Pallet {
+  lot = Lot { id: lot_id, cases, history: History { arrival, steps: [step] } }
+  Pallet { customer, product, status: :stored, last_scan: step, lots: [lot] }
+}
+
+pub fn Pallet.label(self) -> Str { @last_scan.pallet }
+pub fn Pallet.room(self) -> Str { @last_scan.room }
+pub fn Pallet.cases(self) -> Int { @lots.sum(lot => lot.cases) }
+
+// Whether `later` is `earlier` with nothing lost or changed, and one more step.
+pub spec fn continues(later: History, earlier: History, step: Step) -> Bool {
+  later.arrival == earlier.arrival and later.steps == earlier.steps + [step]
+}
+
+// Whether `later` are the same lots with the same cases, each one step further on.
+pub spec fn all_continue(later: [Lot], earlier: [Lot], step: Step) -> Bool {
+  later.size == earlier.size and every i in 0..later.size {
+    later[i].id == earlier[i].id
+      and later[i].cases == earlier[i].cases
+      and continues(later[i].history, earlier[i].history, step)
+  }
+}
+
+fn Pallet.can_be_scanned(self, scan: Scan) -> Bool {
+  @status == :stored and scan.at >= @last_scan.at
+}
+
+fn Pallet.check_scan(self, scan: Scan) {
+  if @status != :stored { fail Refusal.gone }
+  if scan.at < @last_scan.at { fail Refusal.out_of_order }
+}
+
+fn Pallet.step_in_place(self, event: Event, scan: Scan) -> Step {
+  Step { ..@last_scan, event, at: scan.at, by: scan.by }
+}
+
+fn Pallet.add_step(edit self, step: Step) {
+  claim all_continue(@lots, old @lots, step)
+  claim @lots.sum(lot => lot.cases) == (old @lots).sum(lot => lot.cases)
+  claim identical(self, Pallet { ..old self, lots: @lots, last_scan: step })
+
+  for edit lot in @lots { lot.history.steps.push(step) }
+  @last_scan = step
+}
+
+pub fn Pallet.move(edit self, room: Str, scan: Scan) {
+  claim succeeds == (old self).can_be_scanned(scan)
+  claim if succeeds {
+    all_continue(@lots, old @lots, @last_scan) and @room() == room
+  }
+
+  @check_scan(scan)
+  @add_step(Step { ..@step_in_place(:moved, scan), room })
+}
+
+// Returns the position of a lot, which needn't be named if it's the only one.
+pub fn Pallet.find_lot(self, id: Str?) -> Int {
+  claim if succeeds { 0 <= result < @lots.size }
+  claim if succeeds {
+    if id is some(named) { @lots[result].id == named } else { @lots.size == 1 }
+  }
+
+  if id is some(named) {
+    return @lots.find_where(lot => lot.id == named) else fail Refusal.no_such_lot
+  }
+
+  if @lots.size != 1 { fail Refusal.lot_needed }
+  0
+}
+
+// Takes cases of the lot at `index`, and returns a new pallet of them in the same room. They become
+// the lot `new_id`, unless they're the whole of their lot.
+pub fn Pallet.split(
+  edit self,
+  index: Int,
+  cases: Cases,
+  label: Str,
+  new_id: Str,
+  scan: Scan,
+) -> Pallet {
+  require 0 <= index < @lots.size
+
+  spec source = old @lots[index]
+  claim succeeds
+    == ((old self).can_be_scanned(scan)
+      and (cases < source.cases or (cases == source.cases and old @lots.size > 1)))
+
+  // The cases that leave have their lot's history, and so do all that stay.
+  claim if succeeds {
+    result.lots.size == 1
+      and result.lots[0].cases == cases
+      and continues(result.lots[0].history, source.history, result.last_scan)
+  }
+
+  claim if succeeds {
+    all_continue(@lots, without(old @lots, index, cases), @last_scan)
+  }
+
+  claim if succeeds {
+    @lots.sum(lot => lot.cases) + cases == (old @lots).sum(lot => lot.cases)
+  }
+
+  claim if succeeds { result.customer == @customer and result.product == @product }
+
+  @check_scan(scan)
+  var taken = @lots[index]
+  if cases > taken.cases { fail Refusal.too_few_cases }
+  if cases == taken.cases {
+    if @lots.size == 1 { fail Refusal.nothing_left }
+    _ = @lots.remove(index)
+  } else {
+    @lots[index].cases -= cases
+    taken.id = new_id
+    taken.cases = cases
+  }
+
+  step = @step_in_place(:split, scan)
+  @add_step(step)
+  var new = Pallet { ..self, lots: [taken] }
+  new.add_step(Step { ..step, pallet: label })
+  new
+}
+
+spec fn without(lots: [Lot], index: Int, cases: Int) -> [Lot] {
+  lot = lots.get(index) else return lots
+  rest = Cases.of(lot.cases - cases) else return lots[..index] + lots[index + 1..]
+  lots[..index] + [Lot { ..lot, cases: rest }] + lots[index + 1..]
+}
+
+// Puts all of another pallet's lots on this one. Both have to be in one room, or else one of them
+// was moved without a scan, and nothing says which.
+pub fn Pallet.combine(edit self, edit other: Pallet, scan: Scan) {
+  claim succeeds
+    == ((old self).can_be_scanned(scan)
+      and (old other).can_be_scanned(scan)
+      and (old self).label() != (old other).label()
+      and (old self).room() == (old other).room()
+      and old @customer == old other.customer
+      and old @product == old other.product)
+
+  claim if succeeds { all_continue(@lots, old @lots + old other.lots, @last_scan) }
+  claim if succeeds { other.lots.is_empty() }
+  claim if succeeds {
+    @lots.sum(lot => lot.cases)
+      == (old @lots).sum(lot => lot.cases) + (old other.lots).sum(lot => lot.cases)
+  }
+
+  @check_scan(scan)
+  other.check_scan(scan)
+  if @label() == other.label() { fail Refusal.same_pallet }
+  if @customer != other.customer or @product != other.product { fail Refusal.different_goods }
+  if @room() != other.room() { fail Refusal.different_rooms }
+
+  @lots.append(replace(edit other.lots, []))
+  @add_step(@step_in_place(:combined, scan))
+  other.status = :emptied
+  other.last_scan = other.step_in_place(:combined, scan)
+}
