@@ -30,3 +30,9 @@ pub fn permit(state: State, user_id: Str, action: Action) -> Viewer {
 
 // The same, for whoever a change is made for.
 pub fn permit_change(state: State, tx: Tx, action: Action) { _ = permit(state, tx.user_id, action) }
+
+pub fn Viewer.sees(self, customer: Str) -> Bool {
+  claim result == (@person.role != :customer or @person.customer == some(Text(customer)))
+
+  @person.customer is not some(own) or own == customer
+}

@@ -3,6 +3,7 @@
 import server/saved_state { Tx }
 import server/store
 import ./climate { Readings, Room }
+import ./inventory { Inventory }
 import ./names { Code, Name }
 import ./product { Product }
 import ./units { minute_of }
@@ -21,6 +22,7 @@ pub type State {
   pub rooms: store.Table<Text, Room> = store.Table(),
   pub readings: Readings = store.Table(),
   pub products: store.Table<Text, Product> = store.Table(),
+  pub inventory: Inventory = Inventory(),
 }
 
 pub State is store.Tables
@@ -37,7 +39,7 @@ pub State is saved_state.Stored {
   // saved.
   fn rules(before: State, after: State, edit tx: Tx) {
     // A new table won't compile until it's listed here.
-    State { people, customers: _, rooms, readings: _, products } = after
+    State { people, customers: _, rooms, readings: _, products, inventory } = after
 
     only_admins = people.all_changes(before.people, (_, _, _) => tx.role >= admin_rank)
     tx.guard_rule("only an admin gives out roles", only_admins)
@@ -51,5 +53,8 @@ pub State is saved_state.Stored {
     })
 
     tx.guard_rule("new tables don't apply to the past", only_revised)
+
+    tx.guard_rule("case counts balance", inventory.cases_balance(before.inventory))
+    tx.guard_rule("cases keep their history", inventory.keeps_histories(before.inventory))
   }
 }

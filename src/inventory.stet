@@ -1,0 +1,124 @@
+// Every pallet there has been, and the count of cases that came in. The tables are private, so a
+// route can only get a pallet for someone who may see it.
+import error
+import server/store
+import ./access { Viewer }
+import ./pallet { Arrival, Cases, History, Pallet, Scan, Status, Step }
+
+// A scan rewrites a whole pallet, so these keep one to a size that's quick to save.
+const max_lots = 100
+const max_steps = 50_000
+
+pub data PalletIndexes { status_and_customer: store.Index<(Text, Text)> }
+
+pub PalletIndexes is store.Indexes<Text, Pallet> {
+  fn add_keys(edit self, _label: Text, pallet: Pallet) {
+    @status_and_customer.add((pallet.status.name, pallet.customer))
+  }
+}
+
+pub type Inventory {
+  pallets: store.Table<Text, Pallet, store.InMemory, PalletIndexes> = store.Table(),  // by label
+  received: store.Table<(Text, Text), Int> = store.Table(),  // cases, by customer and product
+}
+
+pub Inventory is store.Tables
+
+pub fn Inventory.new() -> Inventory { Inventory {} }
+
+// ## Reading
+
+// Another customer's pallet gets 404, as if it didn't exist.
+pub fn Inventory.pallet(self, viewer: Viewer, label: Str) -> Pallet {
+  claim succeeds == (@pallets.get(label) is some(found) and viewer.sees(found.customer))
+  claim if succeeds { viewer.sees(result.customer) }
+
+  if @pallets.get(label) is some(found) and viewer.sees(found.customer) { return found }
+  fail error.not_found()
+}
+
+// ## Scans
+
+fn Inventory.to_scan(self, label: Str) -> Pallet { error.found(@pallets.get(label)) }
+
+// A label is never used again, so it always leads to one history.
+fn Inventory.check_unused(self, label: Str) {
+  if @pallets.has(label) {
+    fail error.conflict("That label has been used.", code: "taken")
+  }
+}
+
+fn check_size(pallet: Pallet) {
+  if pallet.lots.size > max_lots or pallet.lots.sum(lot => lot.history.steps.size) > max_steps {
+    fail error.conflict("That's too many lots or scans for one pallet.", code: "pallet_full")
+  }
+}
+
+pub fn Inventory.receive(edit self, take pallet: Pallet) {
+  label = Text(pallet.label())
+  @check_unused(label)
+  goods = (pallet.customer, pallet.product)
+  @received.put(goods, (@received.get(goods) else 0) + pallet.cases())
+  @pallets.insert(label, pallet)
+}
+
+pub fn Inventory.move(edit self, label: Str, room: Str, scan: Scan) {
+  var pallet = @to_scan(label)
+  pallet.move(room, scan)
+  check_size(pallet)
+  @pallets.put(label, pallet)
+}
+
+pub data Split { lot: Text?, cases: Cases, new_label: Text, new_lot: Text }
+
+pub fn Inventory.split(edit self, label: Str, split: Split, scan: Scan) {
+  var pallet = @to_scan(label)
+  @check_unused(split.new_label)
+  new = pallet.split(pallet.find_lot(split.lot), split.cases, split.new_label, split.new_lot, scan)
+  @pallets.put(label, pallet)
+  @pallets.insert(split.new_label, new)
+}
+
+pub fn Inventory.combine(edit self, label: Str, other_label: Str, scan: Scan) {
+  var pallet = @to_scan(label), other = @to_scan(other_label)
+  pallet.combine(edit other, scan)
+  check_size(pallet)
+  @pallets.put(label, pallet)
+  @pallets.put(other_label, other)
+}
+
+// ## Rules for every change
+
+pub fn Inventory.cases_balance(self, before: Inventory) -> Bool {
+  @pallets.totals_match(
+    before.pallets,
+    key: pallet => (pallet.customer, pallet.product),
+    amount: pallet => pallet.cases(),
+    totals: @received,
+    totals_before: before.received,
+    total: cases => cases,
+  )
+}
+
+// Each lot is new, or is as it was, or is one step on from a lot of the same goods.
+pub fn Inventory.keeps_histories(self, before: Inventory) -> Bool {
+  @pallets.all_changes(before.pallets, (_, old_row, new_row) => {
+    pallet = new_row else return false
+    pallet.lots.all(lot => match lot.history.steps.size {
+      1 if old_row is none => true
+      else => before.leads_to(pallet, lot.history)
+        or (old_row is some(earlier) and earlier.lots.any(it => it.history == lot.history))
+    })
+  })
+}
+
+fn Inventory.leads_to(self, pallet: Pallet, history: History) -> Bool {
+  earlier_steps = history.steps[..history.steps.size - 1]
+  previous = earlier_steps.last() else return false
+  source = @pallets.get(previous.pallet) else return false
+  source.customer == pallet.customer
+    and source.product == pallet.product
+    and source.lots.any(
+      it => it.history.arrival == history.arrival and it.history.steps == earlier_steps
+    )
+}
