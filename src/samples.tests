@@ -1,6 +1,8 @@
 // Values that several modules' tests use.
+import ./climate { Room }
 import ./pallet { Arrival, Cases, Pallet, Scan, Step }
-import ./product { Band, Profile }
+import ./product { Band, Product, Profile }
+import ./state { State }
 
 // It takes the air's temperature at once, so that tests can do its sums by hand.
 pub const milk = Profile {
@@ -19,4 +21,19 @@ pub fn arrives(label: Str, cases: Cases, room: Str, minute: Int) -> Pallet {
   arrival = Arrival { code: "L1", celsius: 2, shelf_life_minutes: milk.shelf_life_minutes }
   step = Step { event: :received, at: scan_at(minute).at, pallet: label, room, by: "dan" }
   Pallet("ann", "milk", label, cases, arrival, step)
+}
+
+// The dock is 20 degrees and the chiller 2, for the first ten hours. The shed has no sensor.
+pub fn warehouse() -> State {
+  var state = State {}
+  state.products.insert("milk", Product { original: milk })
+  state.rooms.insert("dock", Room { kind: :dock, assumed_celsius: 25, reading_minutes: 15 })
+  state.rooms.insert("chiller", Room { kind: :storage, assumed_celsius: 4, reading_minutes: 15 })
+  state.rooms.insert("shed", Room { kind: :storage, assumed_celsius: 8, reading_minutes: 15 })
+  for minute in 0..600 by 15 {
+    climate.record(edit state.readings, "dock", "a", minute, 20)
+    climate.record(edit state.readings, "chiller", "b", minute, 2)
+  }
+
+  state
 }
