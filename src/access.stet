@@ -3,7 +3,7 @@ import error
 import server/saved_state { Tx }
 import ./state { Person, Role, State }
 
-pub type Action = manage_accounts | see_setup | manage_rooms | set_tables
+pub type Action = manage_accounts | see_setup | manage_rooms | set_tables | scan
 
 pub table may(role: Role, action: Action) -> Bool {
   :customer        | _                => false
@@ -11,6 +11,7 @@ pub table may(role: Role, action: Action) -> Bool {
   :admin           | :manage_accounts => true
   :admin           | :manage_rooms    => true
   :quality_manager | :set_tables      => true
+  :driver          | :scan            => true
   _                | _                => false
 }
 
@@ -36,3 +37,5 @@ pub fn Viewer.sees(self, customer: Str) -> Bool {
 
   @person.customer is not some(own) or own == customer
 }
+
+pub fn Viewer.name(self) -> Str { @person.name }

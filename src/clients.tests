@@ -1,6 +1,7 @@
 // The people who call the server in its scenes.
 import json
 import server/scenarios { Reply, TestClient, anonymous, as_user }
+import ./samples { milk }
 
 pub const admin_settings: List<Text> = ["ADMIN_NAME=root", "ADMIN_PASSWORD=root password"]
 
@@ -40,4 +41,57 @@ pub fn add_sensor(admin: TestClient, room: Str) -> TestClient {
 
 pub fn report(sensor: TestClient, celsius: Int) {
   expect sensor.post("/readings", "\{\"readings\":[\{\"celsius\":{celsius}\}]\}").status() == 200
+}
+
+pub data Site {
+  admin: TestClient,
+  manager: TestClient,
+  dispatcher: TestClient,
+  driver: TestClient,
+  ann: TestClient,
+  dock: TestClient,
+  chiller: TestClient,
+}
+
+// A warehouse that keeps milk for Ann. Its sensors haven't reported yet.
+pub fn open_site() -> Site {
+  admin = log_in("root")
+  add_room(admin, "dock", "dock", 25)
+  add_room(admin, "chiller", "storage", 4)
+  manager = hire(admin, "quinn", "quality_manager")
+  expect manager.put("/products/milk", json.encode(milk)).status() == 201
+  Site {
+    admin,
+    manager,
+    dispatcher: hire(admin, "dee", "dispatcher"),
+    driver: hire(admin, "dan", "driver"),
+    ann: add_customer(admin, "ann"),
+    dock: add_sensor(admin, "dock"),
+    chiller: add_sensor(admin, "chiller"),
+  }
+}
+
+// Lets time pass, with the dock at 20 degrees and the chiller at 2.
+pub fn Site.pass(self, minutes: Int) {
+  for done in 0..minutes by 10 {
+    report(@dock, 20)
+    report(@chiller, 2)
+    scenarios.wait(1m * min(minutes - done, 10))
+  }
+}
+
+// The body that receives ten cases of milk at 2 degrees.
+pub fn delivery(label: Str, room: Str, customer: Str = "ann") -> json.Writer {
+  json.object()
+    .put("label", label)
+    .put("customer", customer)
+    .put("product", "milk")
+    .put("room", room)
+    .put("lot_code", "{customer} lot")
+    .put("cases", 10)
+    .put("celsius", 2)
+}
+
+pub fn Site.receive(self, label: Str, room: Str, customer: Str = "ann") {
+  expect @driver.post("/pallets", delivery(label, room, customer).finish()).status() == 201
 }

@@ -12,6 +12,7 @@ import server/saved_state
 import ./accounts
 import ./products
 import ./rooms
+import ./scans
 import ./sensors
 import ./state { admin_rank, database }
 
@@ -20,6 +21,7 @@ fn add_routes(edit router: http.Router<Text>) {
   rooms.add_routes(edit router)
   sensors.add_routes(edit router)
   products.add_routes(edit router)
+  scans.add_routes(edit router)
   router.health("/healthz", () => true)
 }
 
@@ -36,7 +38,7 @@ fn main() {
   http_config = http.Config {
     max_body: 65_536,
     staff_role: admin_rank,
-    logged_params: ["id"],  // The log shows each write's :id, so it mustn't be a secret.
+    logged_params: ["id", "label", "room"],  // The log shows these for each write.
   }
 
   // Check the settings first, since opening the data may upgrade it, and that can't be undone.

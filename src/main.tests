@@ -1,7 +1,9 @@
 // These tests run the real server on a simulated network, disk and clock.
 import json
 import server/scenarios { anonymous, as_user, kill, start }
-import ./clients { add_customer, add_person, add_room, add_sensor, admin_settings, hire, log_in }
+import ./clients {
+  add_customer, add_person, add_room, add_sensor, admin_settings, delivery, hire, log_in, open_site,
+}
 import ./product { Profile }
 import ./samples { milk }
 
@@ -132,5 +134,50 @@ test "only the quality manager sets a product's tables, and they have to make se
     expect manager.put("/products/milk", restores_life).text_at("field") == "bands[0].rate"
     out_of_order = tables.replace(`"above_celsius":10.00`, `"above_celsius":4`)
     expect manager.put("/products/milk", out_of_order).text_at("field") == "bands"
+  })
+}
+
+test "cases carry their time on the dock through a split and a combination" with scenarios {
+  with_server(() => {
+    site = open_site()
+    site.receive("A", "dock")
+    site.receive("B", "chiller")
+    site.pass(20)
+    expect site.driver.post("/pallets/A/split", `{"new_label":"C","cases":3}`).status() == 201
+    expect site.driver.post("/pallets/C/move", `{"room":"chiller"}`).text_at("room") == "chiller"
+    site.pass(10)
+
+    combined = site.driver.post("/pallets/B/combine", `{"other_label":"C"}`)
+    expect combined.int_at("cases") == 13
+    expect combined.json_at("lots.0.shelf_life_left_minutes") == "9970.000"
+    expect combined.json_at("lots.1.shelf_life_left_minutes") == "9870.000"
+    expect combined.json_at("shelf_life_left_minutes") == "9870.000"
+    expect combined.int_at("lots.1.dock_minutes") == 20
+    expect combined.json_at("lots.1.dock_warm_degree_minutes") == "320.00"
+  })
+}
+
+test "a scan that's refused says why" with scenarios {
+  with_server(() => {
+    site = open_site()
+    site.receive("A", "dock")
+    refusals = [
+      ("/pallets", delivery("A", "dock").finish(), 409, "taken"),
+      ("/pallets", delivery("B", "attic").finish(), 400, "room"),
+      ("/pallets", delivery("B", "dock", "nobody").finish(), 400, "customer"),
+      ("/pallets", delivery("B", "dock").put("shelf_life_minutes", 10_001).finish(), 400, "shelf"),
+      ("/pallets/Z/move", `{"room":"dock"}`, 404, "not_found"),
+      ("/pallets/A/move", `{"room":"dock","at":"2027-03-01T08:00:00Z"}`, 409, "out_of_order"),
+      ("/pallets/A/move", `{"room":"dock","at":"2027-03-01T10:00:00Z"}`, 422, "in_future"),
+      ("/pallets/A/split", `{"new_label":"A","cases":1}`, 409, "taken"),
+      ("/pallets/A/split", `{"new_label":"B","cases":0}`, 400, "cases"),
+      ("/pallets/A/split", `{"new_label":"B","cases":11}`, 409, "too_few_cases"),
+      ("/pallets/A/combine", `{"other_label":"A"}`, 409, "same_pallet"),
+    ]
+
+    for (path, body, status, word) in refusals {
+      reply = site.driver.post(path, body)
+      expect reply.status() == status and reply.contains(word)
+    }
   })
 }

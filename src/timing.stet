@@ -1,4 +1,5 @@
 // The times that sensors and scanners report.
+import error
 
 // A device that was offline has a week to catch up. After that, history is final.
 pub const max_lateness = 168h
@@ -6,7 +7,7 @@ pub const max_lateness = 168h
 // A device's clock may be this far ahead of the server's.
 const max_clock_skew = 2m
 
-pub table BadTime | sentence: Literal {
+pub table BadTime | sentence: error.Sentence {
   too_late        | "That was over 7 days ago, and its history is final."
   in_future       | "That time hasn't come yet."
 }

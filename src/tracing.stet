@@ -2,7 +2,7 @@
 // arrives, so readings and scans can come late and in any order.
 import ./climate { Air }
 import ./exposure { Exposure }
-import ./pallet { History }
+import ./pallet { History, Pallet }
 import ./product { Product }
 import ./state { State }
 import ./units { Minute, minute_of }
@@ -11,6 +11,10 @@ import ./units { Minute, minute_of }
 pub type Tracer { state: read State, air: Map<Text, Map<Int, [Air; 60]>> = Map() }
 
 pub fn Tracer.new(state: State) -> Tracer { Tracer { state } }
+
+pub fn Tracer.product_of(self, pallet: Pallet) -> Product {
+  @state.products.get(pallet.product) else panic("a pallet's product is never removed")
+}
 
 pub fn on_arrival(history: History) -> Exposure {
   Exposure(minute_of(history.steps[0].at), history.arrival.celsius)

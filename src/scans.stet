@@ -1,0 +1,124 @@
+// The routes for what drivers scan. Each replies with the pallet as it is afterward.
+import error
+import json { Json }
+import server/http { Request, Response, SignedIn }
+import server/saved_state { Tx }
+import server/verbs { Verbs }
+import ./access { Action, Viewer }
+import ./inventory { Split }
+import ./names { Code, Name }
+import ./pallet { Arrival, Cases, Pallet, Refusal, Scan, Step }
+import ./product { MinuteCount }
+import ./state { database, State }
+import ./timing { BadTime }
+import ./units { Celsius, minute_of }
+import ./views
+
+pub fn add_routes(edit router: http.Router<Text>) {
+  router.write("POST /pallets", receive)
+  router.write("POST /pallets/:label/move", move)
+  router.write("POST /pallets/:label/split", split)
+  router.write("POST /pallets/:label/combine", combine)
+}
+
+table explain(refusal: Refusal) -> error.Sentence {
+  :gone            => "That pallet is no longer in the warehouse."
+  :out_of_order    => "That's earlier than the pallet's last scan."
+  :same_pallet     => "A pallet can't be combined with itself."
+  :different_goods => "Those pallets have different customers or products."
+  :different_rooms => "Those pallets are in different rooms. Scan the move first."
+  :lot_needed      => "That pallet has several lots. Say which."
+  :no_such_lot     => "That lot isn't on the pallet."
+  :too_few_cases   => "The lot doesn't have that many cases."
+  :nothing_left    => "A split has to leave some cases behind."
+}
+
+// Makes a scan in one change. `apply` returns the label of the pallet to reply with.
+fn write_scan(
+  caller: SignedIn<Text>,
+  request: Request,
+  action: Action,
+  at: Moment?,
+  apply: fn(edit State, edit Tx, Scan) -> Text fails error.Error | Refusal,
+  is_new: Bool = false,
+) -> Response {
+  database.write(request, caller, (state, tx) => {
+    viewer = access.permit(state, tx.user_id, action)
+    time = timing.happened_at(at, tx.now) catch problem {
+      fail error.new(422, problem.sentence, code: "{problem}")
+    }
+
+    label = apply(edit state, edit tx, Scan {
+      at: time,
+      by: viewer.name(),
+    }) catch Refusal(refusal) {
+      fail error.conflict(explain(refusal), code: "{refusal}")
+    }
+
+    view = views.pallet_at(state, state.inventory.pallet(viewer, label), tx.now)
+    http.json_of(if is_new { 201 } else { 200 }, view)
+  })
+}
+
+fn check_room(state: State, room: Str) {
+  _ = error.check_field("room", state.rooms.get(room), "isn't a known room")
+}
+
+data NewPallet is Json {
+  label: Code,
+  customer: Code,
+  product: Code,
+  room: Code,
+  lot_code: Name,
+  cases: Cases,
+  celsius: Celsius,
+  shelf_life_minutes: MinuteCount?,  // For food that arrives with some already used.
+  at: Moment?,
+}
+
+fn receive(caller: SignedIn<Text>, request: Request, new: NewPallet) -> Response {
+  write_scan(caller, request, :scan, new.at, is_new: true, (state, tx, scan) => {
+    _ = error.check_field("customer", state.customers.get(new.customer), "isn't a known customer")
+    product = error.check_field("product", state.products.get(new.product), "isn't a known product")
+    check_room(state, new.room)
+    full_life = product.profile_at(minute_of(scan.at)).shelf_life_minutes
+    shelf_life_minutes = new.shelf_life_minutes else full_life
+    error.check(shelf_life_minutes <= full_life, "That's more shelf life than the product has.")
+
+    arrival = Arrival { code: new.lot_code, celsius: new.celsius, shelf_life_minutes }
+    step = Step { event: :received, at: scan.at, pallet: new.label, room: new.room, by: scan.by }
+    state.inventory.receive(
+      Pallet(new.customer, new.product, tx.new_id(), new.cases, arrival, step)
+    )
+    new.label
+  })
+}
+
+data Move is Json { room: Code, at: Moment? }
+
+fn move(caller: SignedIn<Text>, request: Request, label: Code, wanted: Move) -> Response {
+  write_scan(caller, request, :scan, wanted.at, (state, _, scan) => {
+    check_room(state, wanted.room)
+    state.inventory.move(label, wanted.room, scan)
+    label
+  })
+}
+
+data NewSplit is Json { new_label: Code, cases: Cases, lot: Text?, at: Moment? }
+
+fn split(caller: SignedIn<Text>, request: Request, label: Code, wanted: NewSplit) -> Response {
+  write_scan(caller, request, :scan, wanted.at, is_new: true, (state, tx, scan) => {
+    NewSplit { new_label, cases, lot, .. } = wanted
+    state.inventory.split(label, Split { lot, cases, new_label, new_lot: tx.new_id() }, scan)
+    new_label
+  })
+}
+
+data Combination is Json { other_label: Code, at: Moment? }
+
+fn combine(caller: SignedIn<Text>, request: Request, label: Code, wanted: Combination) -> Response {
+  write_scan(caller, request, :scan, wanted.at, (state, _, scan) => {
+    state.inventory.combine(label, wanted.other_label, scan)
+    label
+  })
+}

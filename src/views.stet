@@ -1,0 +1,70 @@
+// A pallet, as the routes send it.
+import json { Json }
+import ./assessing { assess, Condition, LotCondition }
+import ./pallet { Lot, Pallet, Status }
+import ./product { Life }
+import ./state { State }
+import ./tracing { Tracer }
+import ./units { Celsius, Degrees, minute_of }
+
+pub data LotView is Json {
+  id: Text,
+  lot_code: Text,
+  cases: Int,
+  received_at: Moment,
+  celsius: Celsius,
+  peak_celsius: Celsius,
+  warm_degree_minutes: Degrees,
+  dock_warm_degree_minutes: Degrees,
+  dock_minutes: Int,
+  unmonitored_minutes: Int,
+  shelf_life_used_minutes: Life,
+  shelf_life_left_minutes: Life,
+}
+
+pub data PalletView is Json {
+  label: Text,
+  customer: Text,
+  product: Text,
+  status: Status,
+  room: Text,
+  cases: Int,
+  shelf_life_left_minutes: Life?,
+  lots: List<LotView>,
+}
+
+fn lot_view(lot: Lot, condition: LotCondition) -> LotView {
+  exposure = condition.exposure
+  LotView {
+    id: lot.id,
+    lot_code: lot.history.arrival.code,
+    cases: lot.cases,
+    received_at: lot.history.steps[0].at,
+    celsius: exposure.celsius(),
+    peak_celsius: exposure.peak,
+    warm_degree_minutes: exposure.warmth,
+    dock_warm_degree_minutes: exposure.dock_warmth,
+    dock_minutes: exposure.dock_minutes,
+    unmonitored_minutes: exposure.unmonitored_minutes,
+    shelf_life_used_minutes: exposure.life_used,
+    shelf_life_left_minutes: condition.life_left,
+  }
+}
+
+pub fn pallet_view(pallet: Pallet, condition: Condition) -> PalletView {
+  PalletView {
+    label: pallet.label(),
+    customer: pallet.customer,
+    product: pallet.product,
+    status: pallet.status,
+    room: pallet.room(),
+    cases: pallet.cases(),
+    shelf_life_left_minutes: condition.life_left(),
+    lots: List.filled_by(pallet.lots.size, i => lot_view(pallet.lots[i], condition.lots[i])),
+  }
+}
+
+pub fn pallet_at(state: State, pallet: Pallet, now: Moment) -> PalletView {
+  var tracer = Tracer(state)
+  pallet_view(pallet, assess(edit tracer, pallet, minute_of(now)))
+}
