@@ -3,9 +3,10 @@ import error
 import server/saved_state { Tx }
 import ./state { Person, Role, State }
 
-pub type Action = manage_accounts | see_setup | manage_rooms | set_tables | scan
+pub type Action = manage_accounts | see_setup | manage_rooms | set_tables | scan | see_pallets
 
 pub table may(role: Role, action: Action) -> Bool {
+  _                | :see_pallets     => true
   :customer        | _                => false
   _                | :see_setup       => true
   :admin           | :manage_accounts => true
@@ -32,6 +33,9 @@ pub fn permit(state: State, user_id: Str, action: Action) -> Viewer {
 // The same, for whoever a change is made for.
 pub fn permit_change(state: State, tx: Tx, action: Action) { _ = permit(state, tx.user_id, action) }
 
+// The company that a customer is limited to. It's none for staff.
+pub fn Viewer.own_customer(self) -> Text? { @person.customer }
+
 pub fn Viewer.sees(self, customer: Str) -> Bool {
   claim result == (@person.role != :customer or @person.customer == some(Text(customer)))
 
@@ -39,3 +43,9 @@ pub fn Viewer.sees(self, customer: Str) -> Bool {
 }
 
 pub fn Viewer.name(self) -> Str { @person.name }
+
+// Returns the customer to search for, given the one that was asked for. None means all of them.
+pub fn Viewer.narrow(self, asked_for: Text?) -> Text? {
+  if asked_for is some(id) and not @sees(id) { fail error.not_found() }
+  asked_for else @own_customer()
+}

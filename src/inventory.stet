@@ -37,6 +37,23 @@ pub fn Inventory.pallet(self, viewer: Viewer, label: Str) -> Pallet {
   fail error.not_found()
 }
 
+pub fn Inventory.page(
+  self,
+  viewer: Viewer,
+  status: Status,
+  customer: Text?,
+  cursor: Str,
+  limit: Int,
+) -> store.Page<Pallet> {
+  claim if succeeds { result.items.all(pallet => viewer.sees(pallet.customer)) }
+
+  var rows = @pallets.all_by(it => it.status_and_customer).under(status.name)
+  if viewer.narrow(customer) is some(id) { rows = rows.under((status.name, id)) }
+  rows.page<Pallet>(cursor, limit, (_, pallet) => {
+    if viewer.sees(pallet.customer) { pallet } else { none }
+  })
+}
+
 // ## Scans
 
 fn Inventory.to_scan(self, label: Str) -> Pallet { error.found(@pallets.get(label)) }

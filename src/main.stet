@@ -11,6 +11,7 @@ import server/members
 import server/saved_state
 import ./accounts
 import ./products
+import ./reports
 import ./rooms
 import ./scans
 import ./sensors
@@ -22,6 +23,7 @@ fn add_routes(edit router: http.Router<Text>) {
   sensors.add_routes(edit router)
   products.add_routes(edit router)
   scans.add_routes(edit router)
+  reports.add_routes(edit router)
   router.health("/healthz", () => true)
 }
 

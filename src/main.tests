@@ -1,6 +1,6 @@
 // These tests run the real server on a simulated network, disk and clock.
 import json
-import server/scenarios { anonymous, as_user, kill, start }
+import server/scenarios { anonymous, as_user, kill, start, wait }
 import ./clients {
   add_customer, add_person, add_room, add_sensor, admin_settings, delivery, hire, log_in, open_site,
 }
@@ -179,5 +179,58 @@ test "a scan that's refused says why" with scenarios {
       reply = site.driver.post(path, body)
       expect reply.status() == status and reply.contains(word)
     }
+  })
+}
+
+test "a customer reads their own pallets' histories, and nobody else's" with scenarios {
+  with_server(() => {
+    site = open_site()
+    bo = add_customer(site.admin, "bo")
+    site.receive("A", "dock")
+    site.receive("B", "chiller", "bo")
+    site.pass(5)
+    _ = site.driver.post("/pallets/A/move", `{"room":"chiller"}`)
+    site.pass(5)
+
+    history = site.ann.get("/pallets/A/history?from=2027-03-01T09:04:00Z")
+    expect history.text_at("lots.0.stays.0.room") == "dock"
+    expect history.json_at("lots.0.stays.0.shelf_life_used_minutes") == "30.000"
+    expect history.int_at("lots.0.points.size") == 6
+    expect history.json_at("lots.0.points.0.celsius") == "20.00"
+    expect not history.contains(`"by"`)
+    expect site.manager.get("/pallets/A/history").text_at("lots.0.stays.0.by") == "dan"
+
+    for path in ["/pallets/A", "/pallets/A/history", "/pallets?customer=ann"] {
+      expect site.ann.get(path).status() == 200
+      expect bo.get(path).status() == 404 and bo.get(path).body == bo.get("/pallets/Z").body
+    }
+
+    expect bo.get("/pallets").int_at("items.size") == 1
+    cursor = site.dispatcher.get("/pallets?limit=1").text_at("next")
+    expect site.dispatcher.get("/pallets?limit=1&cursor={cursor}").text_at("items.0.label") == "B"
+    expect site.dispatcher.get("/pallets?customer=bo").int_at("items.size") == 1
+  })
+}
+
+test "an emptied pallet says where its cases went" with scenarios {
+  with_server(() => {
+    site = open_site()
+    for label in ["A", "B"] { site.receive(label, "dock") }
+    _ = site.driver.post("/pallets/A/combine", `{"other_label":"B"}`)
+    expect site.ann.get("/pallets/B/history").text_at("combined_into") == "A"
+    expect site.ann.get("/pallets?status=emptied").text_at("items.0.label") == "B"
+    expect site.ann.get("/pallets/A/history").text_at("lots.1.stays.0.pallet") == "B"
+  })
+}
+
+test "a late reading fills the gap that it covers" with scenarios {
+  with_server(() => {
+    site = open_site()
+    site.receive("A", "chiller")
+    wait(20m)
+    expect site.ann.get("/pallets/A").int_at("lots.0.unmonitored_minutes") == 20
+    _ = site.chiller.post("/readings", `{"readings":[{"celsius":12,"at":"2027-03-01T09:00:00Z"}]}`)
+    expect site.ann.get("/pallets/A").int_at("lots.0.unmonitored_minutes") == 5
+    expect site.ann.get("/pallets/A").json_at("lots.0.shelf_life_used_minutes") == "120.000"
   })
 }

@@ -25,7 +25,14 @@ pub data Lot { id: Text, cases: Cases, history: History }
 pub type Status = stored | emptied
 pub Status is Json
 
-pub data Pallet { customer: Text, product: Text, status: Status, last_scan: Step, lots: List<Lot> }
+pub data Pallet {
+  customer: Text,
+  product: Text,
+  status: Status,
+  last_scan: Step,
+  lots: List<Lot>,
+  combined_into: Text? = none,
+}
 
 pub data Scan { at: Moment, by: Text }
 
@@ -203,5 +210,6 @@ pub fn Pallet.combine(edit self, edit other: Pallet, scan: Scan) {
   @lots.append(replace(edit other.lots, []))
   @add_step(@step_in_place(:combined, scan))
   other.status = :emptied
+  other.combined_into = @label()
   other.last_scan = other.step_in_place(:combined, scan)
 }

@@ -4,6 +4,7 @@
 pub type Minute = Int
 
 pub fn minute_of(moment: Moment) -> Minute { moment.seconds().floor_div(60) }
+pub fn start_of(minute: Minute) -> Moment { Moment.from_seconds(minute * 60) }
 
 pub type Degrees = Decimal(2)
 pub type Celsius = Degrees where -100 <= it <= 100

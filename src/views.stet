@@ -27,6 +27,7 @@ pub data PalletView is Json {
   customer: Text,
   product: Text,
   status: Status,
+  combined_into: Text?,
   room: Text,
   cases: Int,
   shelf_life_left_minutes: Life?,
@@ -57,6 +58,7 @@ pub fn pallet_view(pallet: Pallet, condition: Condition) -> PalletView {
     customer: pallet.customer,
     product: pallet.product,
     status: pallet.status,
+    combined_into: pallet.combined_into,
     room: pallet.room(),
     cases: pallet.cases(),
     shelf_life_left_minutes: condition.life_left(),

@@ -1,0 +1,72 @@
+// The routes for reading pallets. A customer gets only their own.
+import json { Json }
+import server/http { Request, SignedIn }
+import server/verbs { Verbs }
+import ./access
+import ./assessing { assess }
+import ./listing { Listing, PageSize }
+import ./names { Code }
+import ./pallet { Status }
+import ./state { database }
+import ./timeline { Timeline }
+import ./tracing { Tracer }
+import ./units { minute_of }
+import ./views { PalletView }
+
+pub fn add_routes(edit router: http.Router<Text>) {
+  router.read("GET /pallets", list_pallets)
+  router.read("GET /pallets/:label", show_pallet)
+  router.read("GET /pallets/:label/history", show_history)
+}
+
+data Search is http.Query {
+  status: Status = :stored,
+  customer: Code?,
+  cursor: Text = "",
+  limit: PageSize = 100,
+}
+
+fn list_pallets(caller: SignedIn<Text>, request: Request, search: Search) -> Listing<PalletView> {
+  now = minute_of(Clock.now())
+  database.read(request, state => {
+    viewer = access.permit(state, caller.id, :see_pallets)
+    var tracer = Tracer(state)
+    page = state.inventory.page(viewer, search.status, search.customer, search.cursor, search.limit)
+    items = page.items.map(pallet => views.pallet_view(pallet, assess(edit tracer, pallet, now)))
+    Listing { items, next: page.next }
+  })
+}
+
+fn show_pallet(caller: SignedIn<Text>, request: Request, label: Code) -> PalletView {
+  now = Clock.now()
+  database.read(request, state => {
+    viewer = access.permit(state, caller.id, :see_pallets)
+    views.pallet_at(state, state.inventory.pallet(viewer, label), now)
+  })
+}
+
+data Window is http.Query { from: Moment?, to: Moment? }
+data HistoryView is Json { label: Text, combined_into: Text?, lots: List<Timeline> }
+
+fn show_history(
+  caller: SignedIn<Text>,
+  request: Request,
+  label: Code,
+  window: Window,
+) -> HistoryView {
+  now = minute_of(Clock.now())
+  database.read(request, state => {
+    viewer = access.permit(state, caller.id, :see_pallets)
+    pallet = state.inventory.pallet(viewer, label)
+    options = timeline.Options {
+      from: window.from.map(moment => minute_of(moment)),
+      to: window.to.map(moment => minute_of(moment)),
+      shows_names: viewer.own_customer() is none,
+    }
+
+    var tracer = Tracer(state)
+    product = tracer.product_of(pallet)
+    lots = pallet.lots.map(lot => timeline.of(edit tracer, lot, product, now, options))
+    HistoryView { label, combined_into: pallet.combined_into, lots }
+  })
+}
