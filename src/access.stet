@@ -3,17 +3,25 @@ import error
 import server/saved_state { Tx }
 import ./state { Person, Role, State }
 
-pub type Action = manage_accounts | see_setup | manage_rooms | set_tables | scan | see_pallets
+pub type Action =
+  | manage_accounts
+  | see_setup
+  | manage_rooms
+  | set_tables
+  | scan
+  | see_pallets
+  | see_dispatch
 
 pub table may(role: Role, action: Action) -> Bool {
-  _                | :see_pallets     => true
-  :customer        | _                => false
-  _                | :see_setup       => true
-  :admin           | :manage_accounts => true
-  :admin           | :manage_rooms    => true
-  :quality_manager | :set_tables      => true
-  :driver          | :scan            => true
-  _                | _                => false
+  _                               | :see_pallets     => true
+  :customer                       | _                => false
+  _                               | :see_setup       => true
+  :admin                          | :manage_accounts => true
+  :admin                          | :manage_rooms    => true
+  :quality_manager                | :set_tables      => true
+  :driver                         | :scan            => true
+  :dispatcher or :quality_manager | :see_dispatch    => true
+  _                               | _                => false
 }
 
 // Someone who has been allowed an action.

@@ -1,4 +1,5 @@
 // How a pallet is doing, from what each of its lots has been through.
+import json { Json }
 import ./exposure { Exposure }
 import ./pallet { Lot, Pallet }
 import ./product { Life }
@@ -7,8 +8,12 @@ import ./units { Minute }
 
 pub data LotCondition { exposure: Exposure, life_left: Life }
 
+// A reason why a pallet mustn't ship.
+pub type Hold = unmonitored | expired
+pub Hold is Json
+
 // `lots` are in the pallet's order.
-pub data Condition { lots: List<LotCondition> }
+pub data Condition { lots: List<LotCondition>, holds: List<Hold> }
 
 pub fn assess(edit tracer: Tracer, pallet: Pallet, now: Minute) -> Condition {
   product = tracer.product_of(pallet)
@@ -17,7 +22,19 @@ pub fn assess(edit tracer: Tracer, pallet: Pallet, now: Minute) -> Condition {
     LotCondition { exposure, life_left: life_left(lot, exposure) }
   })
 
-  Condition { lots }
+  allowance = product.profile_at(now).max_unmonitored_minutes
+  Condition { holds: if pallet.status == :stored { holds(lots, allowance) } else { [] }, lots }
+}
+
+// One lot is enough to hold a pallet, so combining it with good ones doesn't hide it.
+fn holds(lots: [LotCondition], allowance: Int) -> List<Hold> {
+  claim result.has(:unmonitored) == any lot in lots { lot.exposure.unreviewed_minutes > allowance }
+  claim result.has(:expired) == any lot in lots { lot.life_left <= 0 }
+
+  var found = List<Hold>()
+  if lots.any(lot => lot.exposure.unreviewed_minutes > allowance) { found.push(:unmonitored) }
+  if lots.any(lot => lot.life_left <= 0) { found.push(:expired) }
+  found
 }
 
 // It's negative once the lot is past its shelf life.

@@ -95,3 +95,15 @@ pub fn delivery(label: Str, room: Str, customer: Str = "ann") -> json.Writer {
 pub fn Site.receive(self, label: Str, room: Str, customer: Str = "ann") {
   expect @driver.post("/pallets", delivery(label, room, customer).finish()).status() == 201
 }
+
+// The labels in each of the dispatcher's lists, as in "ship B A, hold C".
+pub fn Site.plan(self, query: Str = "") -> Text {
+  reply = @dispatcher.get("/dispatch{query}")
+  ["ship", "hold"]
+    .map(list => {
+      var words = Text(list)
+      for i in 0..reply.int_at("{list}.size") { words.add(" {reply.text_at("{list}.{i}.label")}") }
+      words
+    })
+    .join(", ")
+}

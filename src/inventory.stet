@@ -47,11 +47,28 @@ pub fn Inventory.page(
 ) -> store.Page<Pallet> {
   claim if succeeds { result.items.all(pallet => viewer.sees(pallet.customer)) }
 
-  var rows = @pallets.all_by(it => it.status_and_customer).under(status.name)
-  if viewer.narrow(customer) is some(id) { rows = rows.under((status.name, id)) }
-  rows.page<Pallet>(cursor, limit, (_, pallet) => {
+  @with_status(status, viewer.narrow(customer)).page<Pallet>(cursor, limit, (_, pallet) => {
     if viewer.sees(pallet.customer) { pallet } else { none }
   })
+}
+
+// Visits the pallets that are in the warehouse, by customer and then by label.
+pub fn Inventory.each_stored(self, viewer: Viewer, customer: Text?, visit: fn(Pallet)) {
+  for row in @with_status(:stored, viewer.narrow(customer)) {
+    if viewer.sees(row.value().customer) { visit(row.value()) }
+  }
+}
+
+fn Inventory.with_status(
+  self,
+  status: Status,
+  customer: Text?,
+) -> store.Iter<Text, Pallet, store.InMemory, store.ByIndex<(Text, Text)>> {
+  from self
+  claim not result.has_started
+
+  rows = @pallets.all_by(it => it.status_and_customer)
+  if customer is some(id) { rows.under((status.name, id)) } else { rows.under(status.name) }
 }
 
 // ## Scans

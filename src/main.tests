@@ -234,3 +234,47 @@ test "a late reading fills the gap that it covers" with scenarios {
     expect site.ann.get("/pallets/A").json_at("lots.0.shelf_life_used_minutes") == "120.000"
   })
 }
+
+test "the pallet with the least shelf life ships first, even if it came last" with scenarios {
+  with_server(() => {
+    site = open_site()
+    _ = add_customer(site.admin, "bo")
+    for label in ["A", "D"] { site.receive(label, "chiller") }
+    site.pass(20)
+    site.receive("B", "chiller", "bo")
+    site.receive("C", "dock")
+    _ = site.driver.post(
+      "/pallets",
+      delivery("E", "chiller").put("shelf_life_minutes", 10).finish(),
+    )
+    site.pass(9)
+    expect site.plan() == "ship E C A D B, hold"
+
+    site.pass(1)
+    expect site.plan() == "ship C A D B, hold E"
+    expect site.ann.get("/pallets/E").json_at("holds") == `["expired"]`
+    expect site.plan("?customer=bo&product=milk") == "ship B, hold"
+    expect site.plan("?product=cheese") == "ship, hold"
+  })
+}
+
+test "a pallet is held one minute past its allowance, wherever its cases go" with scenarios {
+  with_server(() => {
+    site = open_site()
+    site.receive("A", "chiller")
+    wait(30m)
+    expect site.plan() == "ship A, hold"
+    wait(1m)
+    expect site.plan() == "ship, hold A"
+    expect site.dispatcher.get("/dispatch").json_at("hold.0.holds") == `["unmonitored"]`
+
+    site.receive("B", "chiller")
+    lot = site.driver.post("/pallets/A/split", `{"new_label":"C","cases":1}`).text_at("lots.0.id")
+    _ = site.driver.post("/pallets/B/combine", `{"other_label":"C"}`)
+    expect site.plan() == "ship, hold A B"
+
+    split = json.object().put("new_label", "D").put("cases", 1).put("lot", lot)
+    _ = site.driver.post("/pallets/B/split", split.finish())
+    expect site.plan() == "ship B, hold A D"
+  })
+}

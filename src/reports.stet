@@ -4,6 +4,7 @@ import server/http { Request, SignedIn }
 import server/verbs { Verbs }
 import ./access
 import ./assessing { assess }
+import ./dispatch { Entry, Plan }
 import ./listing { Listing, PageSize }
 import ./names { Code }
 import ./pallet { Status }
@@ -17,6 +18,7 @@ pub fn add_routes(edit router: http.Router<Text>) {
   router.read("GET /pallets", list_pallets)
   router.read("GET /pallets/:label", show_pallet)
   router.read("GET /pallets/:label/history", show_history)
+  router.read("GET /dispatch", show_plan)
 }
 
 data Search is http.Query {
@@ -68,5 +70,21 @@ fn show_history(
     product = tracer.product_of(pallet)
     lots = pallet.lots.map(lot => timeline.of(edit tracer, lot, product, now, options))
     HistoryView { label, combined_into: pallet.combined_into, lots }
+  })
+}
+
+data Goods is http.Query { customer: Code?, product: Code? }
+
+fn show_plan(caller: SignedIn<Text>, request: Request, goods: Goods) -> Plan {
+  now = minute_of(Clock.now())
+  database.read(request, state => {
+    viewer = access.permit(state, caller.id, :see_dispatch)
+    var tracer = Tracer(state), entries = List<Entry>()
+    state.inventory.each_stored(viewer, goods.customer, pallet => {
+      if goods.product is some(id) and id != pallet.product { return }
+      entries.push(Entry(pallet, assess(edit tracer, pallet, now)))
+    })
+
+    dispatch.plan(entries)
   })
 }

@@ -1,6 +1,6 @@
 // A pallet, as the routes send it.
 import json { Json }
-import ./assessing { assess, Condition, LotCondition }
+import ./assessing { assess, Condition, Hold, LotCondition }
 import ./pallet { Lot, Pallet, Status }
 import ./product { Life }
 import ./state { State }
@@ -31,6 +31,7 @@ pub data PalletView is Json {
   room: Text,
   cases: Int,
   shelf_life_left_minutes: Life?,
+  holds: List<Hold>,
   lots: List<LotView>,
 }
 
@@ -62,6 +63,7 @@ pub fn pallet_view(pallet: Pallet, condition: Condition) -> PalletView {
     room: pallet.room(),
     cases: pallet.cases(),
     shelf_life_left_minutes: condition.life_left(),
+    holds: condition.holds,
     lots: List.filled_by(pallet.lots.size, i => lot_view(pallet.lots[i], condition.lots[i])),
   }
 }
