@@ -11,6 +11,8 @@ pub type Action =
   | scan
   | see_pallets
   | see_dispatch
+  | ship
+  | review
 
 pub table may(role: Role, action: Action) -> Bool {
   _                               | :see_pallets     => true
@@ -21,6 +23,8 @@ pub table may(role: Role, action: Action) -> Bool {
   :quality_manager                | :set_tables      => true
   :driver                         | :scan            => true
   :dispatcher or :quality_manager | :see_dispatch    => true
+  :dispatcher or :driver          | :ship            => true
+  :quality_manager                | :review          => true
   _                               | _                => false
 }
 

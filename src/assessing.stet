@@ -3,6 +3,7 @@ import json { Json }
 import ./exposure { Exposure }
 import ./pallet { Lot, Pallet }
 import ./product { Life }
+import ./state { State }
 import ./tracing { Tracer }
 import ./units { Minute }
 
@@ -24,6 +25,11 @@ pub fn assess(edit tracer: Tracer, pallet: Pallet, now: Minute) -> Condition {
 
   allowance = product.profile_at(now).max_unmonitored_minutes
   Condition { holds: if pallet.status == :stored { holds(lots, allowance) } else { [] }, lots }
+}
+
+pub fn holds_on(state: State, pallet: Pallet, now: Minute) -> List<Hold> {
+  var tracer = Tracer(state)
+  assess(edit tracer, pallet, now).holds
 }
 
 // One lot is enough to hold a pallet, so combining it with good ones doesn't hide it.

@@ -107,3 +107,10 @@ pub fn Site.plan(self, query: Str = "") -> Text {
     })
     .join(", ")
 }
+
+// The body that releases a pallet with the lots that it has now.
+pub fn Site.review(self, label: Str) -> Text {
+  pallet = @manager.get("/pallets/{label}")
+  lots = List.filled_by(pallet.int_at("lots.size"), i => pallet.text_at("lots.{i}.id"))
+  json.object().put("lots", lots).put("note", "Probed at 3 degrees.").finish()
+}

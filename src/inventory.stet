@@ -3,6 +3,7 @@
 import error
 import server/store
 import ./access { Viewer }
+import ./assessing { Hold }
 import ./pallet { Arrival, Cases, History, Pallet, Scan, Status, Step }
 
 // A scan rewrites a whole pallet, so these keep one to a size that's quick to save.
@@ -103,6 +104,24 @@ pub fn Inventory.move(edit self, label: Str, room: Str, scan: Scan) {
   @pallets.put(label, pallet)
 }
 
+pub fn Inventory.ship(edit self, label: Str, holds: [Hold], scan: Scan) {
+  var pallet = @to_scan(label)
+  pallet.ship(holds, scan)
+  @pallets.put(label, pallet)
+}
+
+pub fn Inventory.discard(edit self, label: Str, scan: Scan) {
+  var pallet = @to_scan(label)
+  pallet.discard(scan)
+  @pallets.put(label, pallet)
+}
+
+pub fn Inventory.release(edit self, label: Str, holds: [Hold], reviewed: [Text], scan: Scan) {
+  var pallet = @to_scan(label)
+  pallet.release(holds, reviewed, scan)
+  @pallets.put(label, pallet)
+}
+
 pub data Split { lot: Text?, cases: Cases, new_label: Text, new_lot: Text }
 
 pub fn Inventory.split(edit self, label: Str, split: Split, scan: Scan) {
@@ -155,4 +174,12 @@ fn Inventory.leads_to(self, pallet: Pallet, history: History) -> Bool {
     and source.lots.any(
       it => it.history.arrival == history.arrival and it.history.steps == earlier_steps
     )
+}
+
+// Whether each pallet that has just shipped was stored, and passed `may_ship`.
+pub fn Inventory.ships_only(self, before: Inventory, may_ship: fn(Pallet) -> Bool) -> Bool {
+  @pallets.all_changes(before.pallets, (_, old_row, new_row) => {
+    new_row?.status != :shipped
+      or (old_row is some(pallet) and pallet.status == :stored and may_ship(pallet))
+  })
 }

@@ -278,3 +278,55 @@ test "a pallet is held one minute past its allowance, wherever its cases go" wit
     expect site.plan() == "ship B, hold A D"
   })
 }
+
+test "a held pallet ships only after a review, which starts its allowance again" with scenarios {
+  with_server(() => {
+    site = open_site()
+    site.receive("A", "chiller")
+    expect site.manager.post("/pallets/A/release", site.review("A")).text_at("error") == "not_held"
+    wait(31m)
+    expect site.dispatcher.post("/pallets/A/ship", "").text_at("error") == "held"
+    expect site.dispatcher.post("/pallets/A/release", site.review("A")).status() == 403
+    expect site.manager.post("/pallets/A/release", site.review("A")).json_at("holds") == "[]"
+
+    wait(30m)
+    expect site.plan() == "ship A, hold"
+    wait(1m)
+    expect site.plan() == "ship, hold A"
+    _ = site.manager.post("/pallets/A/release", site.review("A"))
+    expect site.driver.post("/pallets/A/ship", "").text_at("status") == "shipped"
+
+    // Its history ends as it leaves, and still has the gaps.
+    wait(2h)
+    expect site.plan() == "ship, hold"
+    expect site.ann.get("/pallets/A").int_at("lots.0.unmonitored_minutes") == 62
+    expect site.ann.get("/pallets/A/history").text_at("lots.0.stays.1.note")
+      == "Probed at 3 degrees."
+    expect site.driver.post("/pallets/A/ship", "").text_at("error") == "gone"
+  })
+}
+
+test "a review doesn't cover a lot that was added after the manager looked" with scenarios {
+  with_server(() => {
+    site = open_site()
+    for label in ["A", "B"] { site.receive(label, "chiller") }
+    wait(31m)
+    review = site.review("A")
+    _ = site.driver.post("/pallets/A/combine", `{"other_label":"B"}`)
+    expect site.manager.post("/pallets/A/release", review).text_at("error") == "lots_changed"
+  })
+}
+
+test "an expired pallet can only be discarded" with scenarios {
+  with_server(() => {
+    site = open_site()
+    _ = site.driver.post("/pallets", delivery("A", "chiller").put("shelf_life_minutes", 5).finish())
+    wait(31m)
+    expect site.manager.post("/pallets/A/release", site.review("A")).json_at("holds")
+      == `["expired"]`
+    expect site.driver.post("/pallets/A/ship", "").text_at("error") == "held"
+    expect site.manager.post("/pallets/A/discard", `{"note":"Sour."}`).text_at("status")
+      == "discarded"
+    expect site.plan() == "ship, hold"
+  })
+}

@@ -8,3 +8,4 @@ pub type Code = Text
     "must be 1 to 64 letters, digits, hyphens or underscores"
 
 pub type Name = Text where not it.is_blank() and it.size <= 200, "must have 1 to 200 bytes"
+pub type Note = Text where not it.is_blank() and it.size <= 1_000, "must have 1 to 1,000 bytes"

@@ -1,14 +1,15 @@
 // Pallets, the lots on them, and what each scan does to those.
 import json { Json }
+import ./assessing { Hold }
 import ./product { MinuteCount }
-import ./units { Celsius }
+import ./units { Celsius, Minute, minute_of }
 
-pub type Event = received | moved | split | combined
+pub type Event = received | moved | split | combined | released | shipped | discarded
 pub Event is Json
 
 // A scan, as one lot went through it. `pallet` and `room` are where the lot was afterward, and `by`
 // is the name of whoever made the scan.
-pub data Step { event: Event, at: Moment, pallet: Text, room: Text, by: Text }
+pub data Step { event: Event, at: Moment, pallet: Text, room: Text, by: Text, note: Text? = none }
 
 // `code` is the supplier's, as it's printed on the cases.
 pub data Arrival { code: Text, celsius: Celsius, shelf_life_minutes: MinuteCount }
@@ -16,13 +17,19 @@ pub data Arrival { code: Text, celsius: Celsius, shelf_life_minutes: MinuteCount
 // A history is a lot's own copy, so it doesn't depend on what becomes of the pallets that it names.
 pub data History { arrival: Arrival, steps: List<Step> } where not steps.is_empty()
 
+// The minute that a history runs to, which is `now` unless the lot has left.
+pub fn History.end(self, now: Minute) -> Minute {
+  last = @steps[@steps.size - 1]
+  if last.event is :shipped | :discarded { min(minute_of(last.at), now) } else { now }
+}
+
 pub type Cases = Int where 1 <= it <= 1_000_000
 
 // Cases that have always been together. Lots are never merged, so no history is averaged away.
 pub data Lot { id: Text, cases: Cases, history: History }
 
 // A pallet that's been combined into another is `emptied`.
-pub type Status = stored | emptied
+pub type Status = stored | emptied | shipped | discarded
 pub Status is Json
 
 pub data Pallet {
@@ -34,7 +41,7 @@ pub data Pallet {
   combined_into: Text? = none,
 }
 
-pub data Scan { at: Moment, by: Text }
+pub data Scan { at: Moment, by: Text, note: Text? = none }
 
 pub type Refusal =
   | gone
@@ -46,6 +53,9 @@ pub type Refusal =
   | no_such_lot
   | too_few_cases
   | nothing_left
+  | held
+  | not_held
+  | lots_changed
 
 pub fn Pallet.new(
   customer: Str,
@@ -87,7 +97,7 @@ fn Pallet.check_scan(self, scan: Scan) {
 }
 
 fn Pallet.step_in_place(self, event: Event, scan: Scan) -> Step {
-  Step { ..@last_scan, event, at: scan.at, by: scan.by }
+  Step { ..@last_scan, event, at: scan.at, by: scan.by, note: scan.note }
 }
 
 fn Pallet.add_step(edit self, step: Step) {
@@ -212,4 +222,34 @@ pub fn Pallet.combine(edit self, edit other: Pallet, scan: Scan) {
   other.status = :emptied
   other.combined_into = @label()
   other.last_scan = other.step_in_place(:combined, scan)
+}
+
+// A pallet that leaves keeps its lots, for its history and for the count of cases.
+pub fn Pallet.ship(edit self, holds: [Hold], scan: Scan) {
+  claim succeeds == ((old self).can_be_scanned(scan) and holds.is_empty())
+  claim if succeeds { all_continue(@lots, old @lots, @last_scan) }
+
+  @check_scan(scan)
+  if not holds.is_empty() { fail Refusal.held }
+  @add_step(@step_in_place(:shipped, scan))
+  @status = :shipped
+}
+
+pub fn Pallet.discard(edit self, scan: Scan) {
+  claim if succeeds { all_continue(@lots, old @lots, @last_scan) }
+
+  @check_scan(scan)
+  @add_step(@step_in_place(:discarded, scan))
+  @status = :discarded
+}
+
+// Accepts the unmonitored minutes so far. `reviewed` names the lots that the manager looked at, so
+// that one which a driver has added since then isn't released unseen.
+pub fn Pallet.release(edit self, holds: [Hold], reviewed: [Text], scan: Scan) {
+  claim if succeeds { all_continue(@lots, old @lots, @last_scan) }
+
+  @check_scan(scan)
+  if not holds.has(:unmonitored) { fail Refusal.not_held }
+  if not @lots.all(lot => reviewed.has(lot.id)) { fail Refusal.lots_changed }
+  @add_step(@step_in_place(:released, scan))
 }

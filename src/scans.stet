@@ -1,12 +1,13 @@
-// The routes for what drivers scan. Each replies with the pallet as it is afterward.
+// The routes for what's done to a pallet. Each replies with the pallet as it is afterward.
 import error
 import json { Json }
 import server/http { Request, Response, SignedIn }
 import server/saved_state { Tx }
 import server/verbs { Verbs }
 import ./access { Action, Viewer }
+import ./assessing { Hold, holds_on }
 import ./inventory { Split }
-import ./names { Code, Name }
+import ./names { Code, Name, Note }
 import ./pallet { Arrival, Cases, Pallet, Refusal, Scan, Step }
 import ./product { MinuteCount }
 import ./state { database, State }
@@ -19,6 +20,9 @@ pub fn add_routes(edit router: http.Router<Text>) {
   router.write("POST /pallets/:label/move", move)
   router.write("POST /pallets/:label/split", split)
   router.write("POST /pallets/:label/combine", combine)
+  router.write("POST /pallets/:label/ship", ship)
+  router.write("POST /pallets/:label/release", release)
+  router.write("POST /pallets/:label/discard", discard)
 }
 
 table explain(refusal: Refusal) -> error.Sentence {
@@ -31,6 +35,9 @@ table explain(refusal: Refusal) -> error.Sentence {
   :no_such_lot     => "That lot isn't on the pallet."
   :too_few_cases   => "The lot doesn't have that many cases."
   :nothing_left    => "A split has to leave some cases behind."
+  :held            => "That pallet is on hold."
+  :not_held        => "That pallet isn't held for unmonitored minutes."
+  :lots_changed    => "That pallet has a lot that you haven't named. Review it again."
 }
 
 // Makes a scan in one change. `apply` returns the label of the pallet to reply with.
@@ -119,6 +126,39 @@ data Combination is Json { other_label: Code, at: Moment? }
 fn combine(caller: SignedIn<Text>, request: Request, label: Code, wanted: Combination) -> Response {
   write_scan(caller, request, :scan, wanted.at, (state, _, scan) => {
     state.inventory.combine(label, wanted.other_label, scan)
+    label
+  })
+}
+
+fn current_holds(state: State, tx: Tx, label: Str) -> List<Hold> {
+  viewer = access.permit(state, tx.user_id, :see_pallets)
+  holds_on(state, state.inventory.pallet(viewer, label), minute_of(tx.now))
+}
+
+// This takes no time from the caller, who could otherwise date it from before a hold began.
+fn ship(caller: SignedIn<Text>, request: Request, label: Code) -> Response {
+  write_scan(caller, request, :ship, none, (state, tx, scan) => {
+    holds = current_holds(state, tx, label)
+    state.inventory.ship(label, holds, scan)
+    label
+  })
+}
+
+data Release is Json { lots: List<Text>, note: Note }
+
+fn release(caller: SignedIn<Text>, request: Request, label: Code, wanted: Release) -> Response {
+  write_scan(caller, request, :review, none, (state, tx, scan) => {
+    holds = current_holds(state, tx, label)
+    state.inventory.release(label, holds, wanted.lots, Scan { ..scan, note: wanted.note })
+    label
+  })
+}
+
+data Disposal is Json { note: Note }
+
+fn discard(caller: SignedIn<Text>, request: Request, label: Code, wanted: Disposal) -> Response {
+  write_scan(caller, request, :review, none, (state, _, scan) => {
+    state.inventory.discard(label, Scan { ..scan, note: wanted.note })
     label
   })
 }

@@ -2,6 +2,7 @@
 // change is synced to a log on disk before its response is sent.
 import server/saved_state { Tx }
 import server/store
+import ./assessing { holds_on }
 import ./climate { Readings, Room }
 import ./inventory { Inventory }
 import ./names { Code, Name }
@@ -56,5 +57,11 @@ pub State is saved_state.Stored {
 
     tx.guard_rule("case counts balance", inventory.cases_balance(before.inventory))
     tx.guard_rule("cases keep their history", inventory.keeps_histories(before.inventory))
+
+    none_held = inventory.ships_only(before.inventory, pallet => {
+      holds_on(before, pallet, minute_of(tx.now)).is_empty()
+    })
+
+    tx.guard_rule("a held pallet doesn't ship", none_held)
   }
 }

@@ -15,6 +15,7 @@ pub data Stay is Json {
   pallet: Text,
   room: Text,
   by: Text?,
+  note: Text?,
   minutes: Int = 0,
   unmonitored_minutes: Int = 0,
   warm_degree_minutes: Degrees = 0,
@@ -66,12 +67,19 @@ pub fn of(
 ) -> Timeline {
   var stays = lot.history.steps.map(step => {
     by: Text? = if options.shows_names { step.by } else { none }
-    Stay { event: step.event, at: step.at, pallet: step.pallet, room: step.room, by }
+    Stay {
+      event: step.event,
+      at: step.at,
+      pallet: step.pallet,
+      room: step.room,
+      by,
+      note: step.note,
+    }
   })
 
   var exposure = on_arrival(lot.history), before = exposure, points = List<Point>()
   from = max(options.from else exposure.until, exposure.until)
-  to = min(options.to else now, now)
+  to = lot.history.end(min(options.to else now, now))
   minutes_per_point = max(to - from, 1).ceil_div(max_points)
   tracer.advance(edit exposure, lot.history, product, now, (index, air, after) => {
     unmonitored_minutes = after.unmonitored_minutes - before.unmonitored_minutes

@@ -30,14 +30,19 @@ pub fn Tracer.advance(
   until: Minute,
   observe: fn(Int, Air, Exposure),
 ) {
-  claim exposure.until == max(old exposure.until, until)
+  claim exposure.until == max(old exposure.until, history.end(until))
   claim exposure.life_used >= old exposure.life_used and exposure.warmth >= old exposure.warmth
 
+  last = history.end(until)
   for index, step in history.steps {
+    if step.event == :released and minute_of(step.at) == exposure.until {
+      exposure.unreviewed_minutes = 0
+    }
+
     end = if history.steps.get(index + 1) is some(next) {
-      min(minute_of(next.at), until)
+      min(minute_of(next.at), last)
     } else {
-      until
+      last
     }
 
     @stay(edit exposure, step.room, product, end, (air, after) => observe(index, air, after))
