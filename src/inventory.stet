@@ -1,6 +1,7 @@
 // Every pallet there has been, and the count of cases that came in. The tables are private, so a
 // route can only get a pallet for someone who may see it.
 import error
+import json { Json }
 import server/store
 import ./access { Viewer }
 import ./assessing { Hold }
@@ -70,6 +71,41 @@ fn Inventory.with_status(
 
   rows = @pallets.all_by(it => it.status_and_customer)
   if customer is some(id) { rows.under((status.name, id)) } else { rows.under(status.name) }
+}
+
+pub data Count is Json {
+  customer: Text,
+  product: Text,
+  received: Int,
+  stored: Int = 0,
+  shipped: Int = 0,
+  discarded: Int = 0,
+}
+
+// `received` comes from the ledger, and the rest are counted from the pallets.
+pub fn Inventory.counts(self, viewer: Viewer, customer: Text?) -> List<Count> {
+  wanted = viewer.narrow(customer)
+  var counts = Map<(Text, Text), Count>()
+  for row in @received.all() {
+    (owner, product) = row.key()
+    if wanted is some(id) and id != owner { continue }
+    counts[row.key()] = Count { customer: owner, product, received: row.value() }
+  }
+
+  for status in Status.all {
+    for row in @with_status(status, wanted) {
+      pallet = row.value()
+      edit count =
+        counts.get((pallet.customer, pallet.product)) else panic("its cases were received")
+      match status {
+        :stored | :emptied => count.stored += pallet.cases()
+        :shipped => count.shipped += pallet.cases()
+        :discarded => count.discarded += pallet.cases()
+      }
+    }
+  }
+
+  counts.values()
 }
 
 // ## Scans

@@ -330,3 +330,20 @@ test "an expired pallet can only be discarded" with scenarios {
     expect site.plan() == "ship, hold"
   })
 }
+
+test "every case that came in is stored, shipped or discarded" with scenarios {
+  with_server(() => {
+    site = open_site()
+    bo = add_customer(site.admin, "bo")
+    for label in ["A", "B"] { site.receive(label, "dock") }
+    _ = site.driver.post("/pallets/A/split", `{"new_label":"C","cases":3}`)
+    _ = site.driver.post("/pallets/A/split", `{"new_label":"D","cases":2}`)
+    _ = site.driver.post("/pallets/B/combine", `{"other_label":"C"}`)
+    _ = site.driver.post("/pallets/B/ship", "")
+    _ = site.manager.post("/pallets/D/discard", `{"note":"Crushed."}`)
+    expect site.ann.get("/stock").json_at("stock.0")
+      == `{"customer":"ann","product":"milk","received":20,"stored":5,"shipped":13,"discarded":2}`
+    expect bo.get("/stock").int_at("stock.size") == 0
+    expect bo.get("/stock?customer=ann").status() == 404
+  })
+}

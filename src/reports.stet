@@ -5,6 +5,7 @@ import server/verbs { Verbs }
 import ./access
 import ./assessing { assess }
 import ./dispatch { Entry, Plan }
+import ./inventory { Count }
 import ./listing { Listing, PageSize }
 import ./names { Code }
 import ./pallet { Status }
@@ -19,6 +20,7 @@ pub fn add_routes(edit router: http.Router<Text>) {
   router.read("GET /pallets/:label", show_pallet)
   router.read("GET /pallets/:label/history", show_history)
   router.read("GET /dispatch", show_plan)
+  router.read("GET /stock", show_stock)
 }
 
 data Search is http.Query {
@@ -86,5 +88,15 @@ fn show_plan(caller: SignedIn<Text>, request: Request, goods: Goods) -> Plan {
     })
 
     dispatch.plan(entries)
+  })
+}
+
+data Owner is http.Query { customer: Code? }
+data Stock is Json { stock: List<Count> }
+
+fn show_stock(caller: SignedIn<Text>, request: Request, owner: Owner) -> Stock {
+  database.read(request, state => {
+    viewer = access.permit(state, caller.id, :see_pallets)
+    Stock { stock: state.inventory.counts(viewer, owner.customer) }
   })
 }
