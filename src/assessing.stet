@@ -19,7 +19,7 @@ pub data Condition { lots: List<LotCondition>, holds: List<Hold> }
 pub fn assess(edit tracer: Tracer, pallet: Pallet, now: Minute) -> Condition {
   product = tracer.product_of(pallet)
   lots = pallet.lots.map(lot => {
-    exposure = tracer.exposure(lot.history, product, now)
+    exposure = tracer.exposure(lot, product, now)
     LotCondition { exposure, life_left: life_left(lot, exposure) }
   })
 

@@ -5,23 +5,28 @@ import json { Json }
 import server/store
 import ./access { Viewer }
 import ./assessing { Hold }
-import ./pallet { Arrival, Cases, History, Pallet, Scan, Status, Step }
+import ./checkpoints
+import ./exposure { Exposure }
+import ./pallet { Cases, History, Lot, Pallet, Scan, Status }
+import ./units { Minute }
 
 // A scan rewrites a whole pallet, so these keep one to a size that's quick to save.
 const max_lots = 100
 const max_steps = 50_000
 
-pub data PalletIndexes { status_and_customer: store.Index<(Text, Text)> }
+pub data PalletIndexes { status_and_customer: store.Index<(Text, Text)>, checkpoint_due: store.Due }
 
 pub PalletIndexes is store.Indexes<Text, Pallet> {
   fn add_keys(edit self, _label: Text, pallet: Pallet) {
     @status_and_customer.add((pallet.status.name, pallet.customer))
+    @checkpoint_due.add(checkpoints.next_due(pallet))
   }
 }
 
 pub type Inventory {
   pallets: store.Table<Text, Pallet, store.InMemory, PalletIndexes> = store.Table(),  // by label
   received: store.Table<(Text, Text), Int> = store.Table(),  // cases, by customer and product
+  final_before: Minute = 0,  // No checkpoint is later than this.
 }
 
 pub Inventory is store.Tables
@@ -176,6 +181,46 @@ pub fn Inventory.combine(edit self, label: Str, other_label: Str, scan: Scan) {
   @pallets.put(other_label, other)
 }
 
+// ## Checkpoints
+
+pub fn Inventory.checkpoint_times(self) -> store.Times<Text> {
+  @pallets.times(it => it.checkpoint_due)
+}
+
+pub fn Inventory.set_checkpoints(
+  edit self,
+  label: Str,
+  until: Minute,
+  exposure_of: fn(Pallet, Lot) -> Exposure,
+) {
+  var pallet = @pallets.get(label) else panic("a pallet is never removed")
+  exposures = pallet.lots.map(lot => exposure_of(pallet, lot))
+  for index, exposure in exposures {
+    // A lot that arrived after `until` has nothing final yet.
+    if exposure.until <= until { pallet.lots[index].checkpoint = exposure }
+  }
+
+  @pallets.put(label, pallet)
+  @final_before = max(@final_before, until)
+}
+
+// Call this in any change that affects histories from `minute` on. It only has work to do if the
+// server's clock has been set back.
+pub fn Inventory.reopen(edit self, minute: Minute) {
+  if minute >= @final_before { return }
+  for label in @pallets.all().keys() {
+    var pallet = @pallets.get(label) else panic("it was just listed")
+    if not pallet.lots.any(lot => lot.checkpoint is some(saved) and saved.until > minute) {
+      continue
+    }
+
+    for edit lot in pallet.lots { lot.checkpoint = none }
+    @pallets.put(label, pallet)
+  }
+
+  @final_before = minute
+}
+
 // ## Rules for every change
 
 pub fn Inventory.cases_balance(self, before: Inventory) -> Bool {
@@ -216,6 +261,7 @@ fn Inventory.leads_to(self, pallet: Pallet, history: History) -> Bool {
 pub fn Inventory.ships_only(self, before: Inventory, may_ship: fn(Pallet) -> Bool) -> Bool {
   @pallets.all_changes(before.pallets, (_, old_row, new_row) => {
     new_row?.status != :shipped
+      or old_row?.status == :shipped
       or (old_row is some(pallet) and pallet.status == :stored and may_ship(pallet))
   })
 }

@@ -10,6 +10,7 @@ import server/http
 import server/members
 import server/saved_state
 import ./accounts
+import ./checkpoints
 import ./products
 import ./reports
 import ./rooms
@@ -24,6 +25,7 @@ fn add_routes(edit router: http.Router<Text>) {
   products.add_routes(edit router)
   scans.add_routes(edit router)
   reports.add_routes(edit router)
+  checkpoints.add_job(edit router)
   router.health("/healthz", () => true)
 }
 

@@ -1,8 +1,9 @@
 // These tests run the real server on a simulated network, disk and clock.
 import json
-import server/scenarios { anonymous, as_user, kill, start, wait }
+import server/scenarios { anonymous, as_user, day, kill, move_clock, start, stored_rows, wait }
 import ./clients {
   add_customer, add_person, add_room, add_sensor, admin_settings, delivery, hire, log_in, open_site,
+  report,
 }
 import ./product { Profile }
 import ./samples { milk }
@@ -345,5 +346,23 @@ test "every case that came in is stored, shipped or discarded" with scenarios {
       == `{"customer":"ann","product":"milk","received":20,"stored":5,"shipped":13,"discarded":2}`
     expect bo.get("/stock").int_at("stock.size") == 0
     expect bo.get("/stock?customer=ann").status() == 404
+  })
+}
+
+fn has_checkpoint() -> Bool { stored_rows().any(row => row.value.contains("life_used")) }
+
+test "readings still count after the server's clock has jumped ahead and back" with scenarios {
+  with_server(() => {
+    site = open_site()
+    site.receive("A", "chiller")
+    move_clock(20 * day)
+    wait(10m)
+    expect has_checkpoint()
+
+    move_clock(-20 * day)
+    report(site.chiller, 2)
+    wait(21 * day)
+    expect site.ann.get("/pallets/A").int_at("lots.0.unmonitored_minutes") == 21 * 24 * 60 + 10 - 15
+    expect has_checkpoint()
   })
 }

@@ -1,6 +1,7 @@
 // Pallets, the lots on them, and what each scan does to those.
 import json { Json }
 import ./assessing { Hold }
+import ./exposure { Exposure }
 import ./product { MinuteCount }
 import ./units { Celsius, Minute, minute_of }
 
@@ -26,7 +27,8 @@ pub fn History.end(self, now: Minute) -> Minute {
 pub type Cases = Int where 1 <= it <= 1_000_000
 
 // Cases that have always been together. Lots are never merged, so no history is averaged away.
-pub data Lot { id: Text, cases: Cases, history: History }
+// `checkpoint` is a cache of its exposure (see checkpoints.stet).
+pub data Lot { id: Text, cases: Cases, history: History, checkpoint: Exposure? = none }
 
 // A pallet that's been combined into another is `emptied`.
 pub type Status = stored | emptied | shipped | discarded

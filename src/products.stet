@@ -35,6 +35,7 @@ fn set_profile(caller: SignedIn<Text>, request: Request, id: Code, profile: Prof
         fail error.conflict("That product has too many revisions.", code: "too_many_revisions")
       }
 
+      state.inventory.reopen(now)
       product.revisions.push(Revision { from: now, profile })
       state.products.put(id, product)
     }

@@ -55,6 +55,7 @@ fn write_scan(
       fail error.new(422, problem.sentence, code: "{problem}")
     }
 
+    state.inventory.reopen(minute_of(time))
     label = apply(edit state, edit tx, Scan {
       at: time,
       by: viewer.name(),

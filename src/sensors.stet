@@ -28,6 +28,7 @@ data Outcome is Json { accepted: Int = 0, refused: List<Refusal> = [] }
 fn add_readings(caller: SignedIn<Text>, request: Request, new: NewReadings) -> Response {
   database.write(request, caller, (state, tx) => {
     room = api_keys.team_of(tx.members, caller) else fail error.new(401, code: "key_revoked")
+    state.inventory.reopen(minute_of(tx.now - timing.max_lateness))
     var outcome = Outcome {}
     for index, reading in new.readings {
       at = timing.happened_at(reading.at, tx.now) catch problem {

@@ -2,7 +2,7 @@
 // arrives, so readings and scans can come late and in any order.
 import ./climate { Air }
 import ./exposure { Exposure }
-import ./pallet { History, Pallet }
+import ./pallet { History, Lot, Pallet }
 import ./product { Product }
 import ./state { State }
 import ./units { Minute, minute_of }
@@ -76,8 +76,13 @@ fn Tracer.stay(
   }
 }
 
-pub fn Tracer.exposure(edit self, history: History, product: Product, until: Minute) -> Exposure {
-  var exposure = on_arrival(history)
-  @advance(edit exposure, history, product, until, (_, _, _) => {})
+pub fn Tracer.exposure(edit self, lot: Lot, product: Product, until: Minute) -> Exposure {
+  var exposure = if lot.checkpoint is some(saved) and saved.until <= until {
+    saved
+  } else {
+    on_arrival(lot.history)
+  }
+
+  @advance(edit exposure, lot.history, product, until, (_, _, _) => {})
   exposure
 }

@@ -1,0 +1,39 @@
+// Saves each lot's exposure as of the time when its history became final, so that finding a
+// pallet's condition takes about a week of minutes, however long it's been stored. A checkpoint
+// never changes an answer.
+import server/http
+import server/jobs
+import server/saved_state { Tx }
+import ./pallet { Pallet }
+import ./state { database, State }
+import ./timing { max_lateness }
+import ./tracing { Tracer }
+import ./units { minute_of, start_of }
+
+// The extra hour keeps a small correction of the clock from reopening any.
+const age = max_lateness + 1h
+
+pub fn add_job(edit router: http.Router<Text>) {
+  router.background(
+    () => jobs.when_due(database, state => state.inventory.checkpoint_times(), advance)
+  )
+}
+
+// Once a day, until the checkpoints have reached the end of a pallet that has left.
+pub fn next_due(pallet: Pallet) -> Moment? {
+  unfinished = pallet.lots.filter_map(lot => {
+    reached = lot.checkpoint?.until else minute_of(lot.history.steps[0].at)
+    if lot.history.end(reached + 1) > reached { reached } else { none }
+  })
+
+  start_of(try unfinished.min()) + age + 24h
+}
+
+fn advance(edit state: State, edit tx: Tx, label: Str) {
+  until = minute_of(tx.now - age)
+  before = copy state
+  var tracer = Tracer(before)
+  state.inventory.set_checkpoints(label, until, (pallet, lot) => {
+    tracer.exposure(lot, tracer.product_of(pallet), until)
+  })
+}

@@ -1,0 +1,52 @@
+import ./access
+import ./assessing { assess, Condition }
+import ./samples { arrives, scan_at, warehouse }
+import ./state { Person }
+import ./units { Minute }
+
+const week = 7 * 24 * 60
+
+// The pallet was released in minute 200, so a checkpoint can fall on either side of that.
+fn with_a_pallet() -> State {
+  var state = warehouse()
+  state.people.insert("dee", Person { name: "dee", role: :dispatcher })
+  state.inventory.receive(arrives("A", 10, "dock", 100))
+  state.inventory.move("A", "shed", scan_at(150))
+  state.inventory.release("A", [:unmonitored], ["A"], scan_at(200))
+  state.inventory.move("A", "chiller", scan_at(210))
+  state
+}
+
+fn State.pallet(self) -> Pallet {
+  @inventory.pallet(access.permit(self, "dee", :see_pallets), "A")
+}
+
+fn State.condition(self, now: Minute) -> Condition {
+  var tracer = Tracer(self)
+  assess(edit tracer, @pallet(), now)
+}
+
+fn State.save_checkpoint(edit self, until: Minute) {
+  var tx = saved_state.fake_tx("", start_of(until) + age)
+  advance(edit self, edit tx, "A")
+}
+
+test "a checkpoint changes no answer, wherever it falls" {
+  var state = with_a_pallet()
+  until = each(101, 150, 199, 200, 201, 210, 700)
+  state.save_checkpoint(until)
+  expect state.pallet().lots[0].checkpoint?.until == until
+  for now in [120, 200, 205, 1_000] {
+    expect state.condition(now) == with_a_pallet().condition(now)
+  }
+}
+
+test "checkpoints are due daily, until they reach the end of the history" {
+  var state = with_a_pallet()
+  expect next_due(state.pallet()) == start_of(100 + week + 25 * 60)
+  state.inventory.discard("A", scan_at(5_000))
+  state.save_checkpoint(4_999)
+  expect next_due(state.pallet()) == start_of(4_999 + week + 25 * 60)
+  state.save_checkpoint(6_000)
+  expect next_due(state.pallet()) is none
+}
