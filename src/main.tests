@@ -1,6 +1,11 @@
 // These tests run the real server on a simulated network, disk and clock.
 import json
-import server/scenarios { anonymous, as_user, day, kill, move_clock, start, stored_rows, wait }
+import tasks
+import server/access_test
+import server/request_search
+import server/scenarios {
+  Reply, TestClient, anonymous, as_user, day, kill, move_clock, start, stored_rows, wait,
+}
 import ./clients {
   add_customer, add_person, add_room, add_sensor, admin_settings, delivery, hire, log_in, open_site,
   report,
@@ -364,5 +369,167 @@ test "readings still count after the server's clock has jumped ahead and back" w
     wait(21 * day)
     expect site.ann.get("/pallets/A").int_at("lots.0.unmonitored_minutes") == 21 * 24 * 60 + 10 - 15
     expect has_checkpoint()
+  })
+}
+
+// ## Who may do what
+
+test "each role may do its own job, and no other" with scenarios {
+  with_server(() => {
+    site = open_site()
+    people = [
+      ("admin", site.admin),
+      ("manager", site.manager),
+      ("dispatcher", site.dispatcher),
+      ("driver", site.driver),
+      ("customer", site.ann),
+    ]
+    routes = [
+      ("GET", "/people", "", "admin"),
+      ("POST", "/people", `{"name":"eve","password":"eve password","role":"driver"}`, "admin"),
+      ("DELETE", "/people/nobody", "", "admin"),
+      ("POST", "/customers", `{"id":"bo","name":"Bo"}`, "admin"),
+      ("POST", "/rooms", `{"id":"shed","kind":"storage","assumed_celsius":2}`, "admin"),
+      ("GET", "/rooms/dock/sensors", "", "admin"),
+      ("POST", "/rooms/dock/sensors", `{"label":"a"}`, "admin"),
+      ("DELETE", "/rooms/dock/sensors/none", "", "admin"),
+      ("GET", "/customers", "", "admin manager dispatcher driver"),
+      ("GET", "/rooms", "", "admin manager dispatcher driver"),
+      ("GET", "/rooms/dock/air", "", "admin manager dispatcher driver"),
+      ("GET", "/products", "", "admin manager dispatcher driver"),
+      ("PUT", "/products/milk", json.encode(milk), "manager"),
+      ("POST", "/pallets", delivery("A", "dock").finish(), "driver"),
+      ("POST", "/pallets/A/move", `{"room":"dock"}`, "driver"),
+      ("POST", "/pallets/A/split", `{"new_label":"B","cases":1}`, "driver"),
+      ("POST", "/pallets/A/combine", `{"other_label":"B"}`, "driver"),
+      ("GET", "/dispatch", "", "manager dispatcher"),
+      ("POST", "/pallets/A/release", `{"lots":[],"note":"Fine."}`, "manager"),
+      ("POST", "/pallets/A/ship", "", "dispatcher driver"),
+      ("POST", "/pallets/A/discard", `{"note":"Sour."}`, "manager"),
+    ]
+
+    for (method, path, body, allowed) in routes {
+      for (role, client) in people {
+        expect (client.call(method, path, body).status() == 403) == not allowed.contains(role)
+      }
+
+      expect site.dock.call(method, path, body).status() == 401
+    }
+  })
+}
+
+// Staff are shared by all customers, so they're hired before any customer is set up.
+fn with_site(scene: fn()) {
+  with_server(() => {
+    open_site().pass(1)
+    scene()
+  })
+}
+
+// A company with a login, and pallets that have been through each kind of scan.
+fn set_up_customer(name: Str) -> access_test.Customer {
+  (admin, manager, driver) = (log_in("root"), log_in("quinn"), log_in("dan"))
+  (id, company) = ("{name}-co", add_customer(admin, "{name}-co"))
+  spare_id = add_person(admin, "{name}-spare", "customer", id).text_at("id")
+  for label in ["{name}-1", "{name}-2", "{name}-3"] {
+    expect driver.post("/pallets", delivery(label, "dock", id).finish()).status() == 201
+  }
+
+  _ = driver.post(
+    "/pallets/{name}-1/split",
+    json.object().put("new_label", "{name}-4").put("cases", 2).finish(),
+  )
+  _ = driver.post(
+    "/pallets/{name}-2/combine",
+    json.object().put("other_label", "{name}-4").finish(),
+  )
+  _ = driver.post("/pallets/{name}-2/move", `{"room":"chiller"}`)
+  _ = driver.post("/pallets/{name}-3/ship", "")
+  _ = company.get("/pallets/{name}-2/history")
+  sensor = add_sensor(admin, "dock")
+  report(sensor, 20)
+  access_test.Customer {
+    people: [company],
+    staff: [admin, manager, driver, sensor],
+    staff_only: [
+      "/people/*", "/customers", "/rooms/*", "/products/*", "/readings", "/dispatch",
+      "POST /pallets/*",
+    ],
+    leavers: [(log_in("{name}-spare"), admin.new_request("DELETE", "/people/{spare_id}", ""))],
+  }
+}
+
+// This finds each route by itself, and fails if one customer can see or change another's data.
+test "each route keeps customers apart" with scenarios {
+  set_time_limit(5m)
+  access_test.run(with_site, set_up_customer)
+}
+
+// This sends thousands of generated requests, and fails if one breaks a rule in state.stet, causes
+// a panic or gets a 500.
+test "no sequence of requests breaks a rule" (seed: request_search.Seed) with scenarios {
+  request_search.run(with_site, seed, set_up_customer)
+}
+
+// ## Races and failures
+
+fn split_off(driver: TestClient, number: Int, cases: Int) -> Reply {
+  body = json.object().put("new_label", "S{number}").put("cases", cases).finish()
+  driver.with_header("idempotency-key", "split-{number}").post("/pallets/A/split", body)
+}
+
+test "drivers who split one pallet at once can't take the same cases" with scenarios {
+  with_server(() => {
+    site = open_site()
+    site.receive("A", "dock")
+    statuses =
+      simulate(only: [], () => tasks.map_index(3, i => split_off(site.driver, i, 4).status()))
+    expect statuses.sorted() == [201, 201, 409]
+    expect site.ann.get("/pallets/A").int_at("cases") == 2
+    expect site.ann.get("/stock").int_at("stock.0.stored") == 10
+  })
+}
+
+test "held cases don't leave on a pallet that ships as they're added to it" with scenarios {
+  with_server(() => {
+    site = open_site()
+    site.receive("A", "dock")
+    wait(31m)
+    site.receive("B", "dock")
+    statuses = simulate(only: [], () => tasks.map_index(2, i => match i {
+      0 => site.dispatcher.post("/pallets/B/ship", "").status()
+      else => site.driver.post("/pallets/B/combine", `{"other_label":"A"}`).status()
+    }))
+
+    expect statuses.sorted() == [200, 409]
+    expect site.ann.get("/stock").int_at("stock.0.shipped")
+      == if statuses[0] == 200 { 10 } else { 0 }
+  })
+}
+
+// This runs many times, with a crash, a power loss, a full disk or a failed sync at each write.
+test "whatever fails, cases balance, what was acknowledged is kept, and a retry is safe"
+    with scenarios {
+  with_server(() => {
+    site = open_site()
+    site.receive("A", "dock")
+    replies = simulate(() => tasks.map_index(3, i => match i {
+      2 => site.dock.post("/readings", `{"readings":[{"celsius":7}]}`)
+      else => split_off(site.driver, i, 3)
+    }))
+
+    expect site.ann.get("/stock").int_at("stock.0.stored") == 10
+    for i in 0..2 {
+      if replies[i].end is :status(201) {
+        expect site.ann.get("/pallets/S{i}").int_at("cases") == 3
+      }
+
+      expect split_off(site.driver, i, 3).status() == 201
+    }
+
+    expect site.ann.get("/pallets/A").int_at("cases") == 4
+    if replies[2].end is :status(200) {
+      expect site.driver.get("/rooms/dock/air").json_at("celsius") == "7.00"
+    }
   })
 }
