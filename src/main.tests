@@ -1,17 +1,20 @@
 // These tests run the real server on a simulated network, disk and clock.
 import json
 import tasks
+import time
 import server/access_test
 import server/request_search
 import server/scenarios {
   Reply, TestClient, anonymous, as_user, day, kill, move_clock, start, stored_rows, wait,
 }
 import ./clients {
-  add_customer, add_person, add_room, add_sensor, admin_settings, delivery, hire, log_in, open_site,
-  report,
+  Site, add_customer, add_person, add_room, add_sensor, admin_settings, delivery, hire, log_in,
+  open_site, report,
 }
-import ./product { Profile }
+import ./model { Case, Load, Model, Place, Reading }
+import ./product { Life, Profile }
 import ./samples { milk }
+import ./units
 
 fn with_server(scene: fn()) { scenarios.run(main, settings: admin_settings, scene) }
 
@@ -468,6 +471,7 @@ test "each route keeps customers apart" with scenarios {
 // This sends thousands of generated requests, and fails if one breaks a rule in state.stet, causes
 // a panic or gets a 500.
 test "no sequence of requests breaks a rule" (seed: request_search.Seed) with scenarios {
+  set_time_limit(5m)
   request_search.run(with_site, seed, set_up_customer)
 }
 
@@ -532,4 +536,183 @@ test "whatever fails, cases balance, what was acknowledged is kept, and a retry 
       expect site.driver.get("/rooms/dock/air").json_at("celsius") == "7.00"
     }
   })
+}
+
+// ## Against a plain model
+
+type Pick = Int where 0 <= it < 4
+type FewCases = Int where 1 <= it <= 10
+type FewMinutes = Int where 1 <= it <= 45
+type Lateness = Int where 0 <= it <= 60
+type Warmth = Int where -5 <= it <= 30
+
+type Action =
+  | receive(Place)
+  | move(Pick, Place)
+  | split(Pick, Pick, FewCases)
+  | combine(Pick, Pick)
+  | release(Pick)
+  | ship(Pick)
+  | read(Place, Warmth, Lateness)
+  | revise(Pick)
+  | wait(FewMinutes)
+  | wait_nine_days
+  | crash
+
+type Actions = List<Action>
+  where it.size <= 30 and it.count(action => action == :wait_nine_days) <= 2
+
+fn set_base_rate(site: Site, base_rate: Pick) {
+  profile = Profile {
+    ..milk,
+    shelf_life_minutes: model.full_life,
+    lag_minutes: model.lag,
+    base_rate: Life(base_rate),
+  }
+
+  expect site.manager.put("/products/milk", json.encode(profile)).status() == 200
+}
+
+// Does the same to the server and to the model. A pallet's label is its position in the model.
+fn act(site: Site, edit plain: Model, action: Action) {
+  count = plain.loads.size
+  match action {
+    :receive(room) => {
+      site.receive("{count}", room.name)
+      plain.loads.push(Load { room, lots: [List.filled(10, Case { received: plain.now })] })
+    }
+    :move(pick, room) => {
+      edit load = plain.loads[pick % count]
+      reply = site.driver.post(
+        "/pallets/{pick % count}/move",
+        json.object().put("room", room.name).finish(),
+      )
+      expect reply.status() == if load.is_stored { 200 } else { 409 }
+      if load.is_stored { load.room = room }
+    }
+    :split(pick, lot_pick, cases) => {
+      edit load = plain.loads[pick % count]
+      if load.lots.is_empty() { return }
+      (path, lot) = ("/pallets/{pick % count}", lot_pick % load.lots.size)
+      id = site.driver.get(path).text_at("lots.{lot}.id")
+      body = json.object().put("new_label", "{count}").put("cases", cases).put("lot", id)
+      fits =
+        load.is_stored and cases <= load.lots[lot].size and cases < load.lots.sum(it => it.size)
+      expect site.driver.post("{path}/split", body.finish()).status()
+        == if fits { 201 } else { 409 }
+      if not fits { return }
+      new = Load { room: load.room, lots: [load.lots[lot].split_off(load.lots[lot].size - cases)] }
+      load.lots.retain(it => not it.is_empty())
+      plain.loads.push(new)
+    }
+    :combine(pick, other_pick) => {
+      (into, from) = (pick % count, other_pick % count)
+      (target, source) = (plain.loads[into], plain.loads[from])
+      fits = into != from and target.is_stored and source.is_stored and target.room == source.room
+      body = json.object().put("other_label", "{from}").finish()
+      expect site.driver.post("/pallets/{into}/combine", body).status()
+        == if fits { 200 } else { 409 }
+      if not fits { return }
+      plain.loads[into].lots += source.lots
+      plain.loads[from] = Load { room: source.room, lots: [], is_stored: false }
+    }
+    :release(pick) => {
+      fits = plain.needs_review(plain.loads[pick % count])
+      reply = site.manager.post("/pallets/{pick % count}/release", site.review("{pick % count}"))
+      expect reply.status() == if fits { 200 } else { 409 }
+      if not fits { return }
+      for edit lot in plain.loads[pick % count].lots {
+        for edit case in lot { case.reviewed = plain.now }
+      }
+    }
+    :ship(pick) => {
+      fits = plain.loads[pick % count].is_stored and not plain.is_held(plain.loads[pick % count])
+      expect site.driver.post("/pallets/{pick % count}/ship", "").status()
+        == if fits { 200 } else { 409 }
+      if fits { plain.loads[pick % count].is_stored = false }
+    }
+    :read(room, celsius, lateness) => {
+      at = time.parse("2027-03-01T09:00:00Z") else panic("that's a time")
+      reading = json.object().put("celsius", celsius).put("at", at + 1m * (plain.now - lateness))
+      sensor = if room == :dock { site.dock } else { site.chiller }
+      expect sensor.post("/readings", "\{\"readings\":[{reading.finish()}]\}").status() == 200
+      plain.readings.push(Reading { room, minute: plain.now - lateness, celsius })
+    }
+    :revise(rate) => {
+      set_base_rate(site, rate)
+      plain.base_rates.push((plain.now, rate))
+    }
+    :wait(minutes) => {
+      wait(1m * minutes)
+      plain.wait(minutes)
+    }
+    :wait_nine_days => {
+      wait(9 * day)
+      plain.wait(9 * 24 * 60)
+    }
+    :crash => {
+      kill()
+      start([])
+    }
+  }
+}
+
+fn expect_agreement(site: Site, plain: Model) {
+  for label, load in plain.loads {
+    pallet = site.ann.get("/pallets/{label}")
+    expect pallet.int_at("lots.size") == load.lots.size
+    expect (pallet.int_at("holds.size") > 0) == plain.is_held(load)
+    for index, lot in load.lots {
+      totals = plain.totals(lot[0])
+      expect pallet.int_at("lots.{index}.cases") == lot.size
+      expect pallet.json_at("lots.{index}.shelf_life_left_minutes") == "{totals.life_left}.000"
+      expect pallet.json_at("lots.{index}.warm_degree_minutes")
+        == "{units.Degrees.units(totals.warmth)}"
+      expect pallet.int_at("lots.{index}.dock_minutes") == totals.dock
+      expect pallet.int_at("lots.{index}.unmonitored_minutes") == totals.unmonitored
+    }
+  }
+}
+
+fn compare_with_model(actions: [Action]) {
+  with_server(() => {
+    site = open_site()
+    set_base_rate(site, 1)
+    var plain = Model {}
+    for action in [Action.receive(:dock), :receive(:dock)] + actions {
+      act(site, edit plain, action)
+    }
+
+    expect_agreement(site, plain)
+    act(site, edit plain, :wait(20))
+    expect_agreement(site, plain)
+  })
+}
+
+test "the server agrees with a model that follows each case" (actions: Actions) with scenarios {
+  set_time_limit(2m)
+  compare_with_model(actions)
+}
+
+test "it still agrees when lots with checkpoints are split, combined and read late" with scenarios {
+  compare_with_model([
+    :read(:dock, 18, 0),
+    :wait(40),
+    :move(0, :chiller),
+    :release(0),
+    :wait_nine_days,
+    :split(0, 0, 3),
+    :move(1, :chiller),
+    :receive(:chiller),
+    :combine(3, 2),
+    :combine(3, 1),
+    :revise(3),
+    :wait(45),
+    :read(:chiller, -2, 60),
+    :crash,
+    :release(0),
+    :ship(0),
+    :wait_nine_days,
+    :split(3, 1, 3),
+  ])
 }
