@@ -17,6 +17,23 @@ pub Hold is Json
 pub data Condition { lots: List<LotCondition>, holds: List<Hold> }
 
 pub fn assess(edit tracer: Tracer, pallet: Pallet, now: Minute) -> Condition {
+  claim result.lots.size == pallet.lots.size
+  claim every i, lot in result.lots {
+    lot.life_left
+      == Life(pallet.lots[i].history.arrival.shelf_life_minutes) - lot.exposure.life_used
+  }
+
+  claim if pallet.status == :stored {
+    result.holds.has(:unmonitored) == any lot in result.lots {
+      lot.exposure.unreviewed_minutes
+        > (old tracer).product_of(pallet).profile_at(now).max_unmonitored_minutes
+    }
+  }
+
+  claim if pallet.status == :stored {
+    result.holds.has(:expired) == any lot in result.lots { lot.life_left <= 0 }
+  }
+
   product = tracer.product_of(pallet)
   lots = pallet.lots.map(lot => {
     exposure = tracer.exposure(lot, product, now)

@@ -10,8 +10,7 @@ import ./exposure { Exposure }
 import ./pallet { Cases, History, Lot, Pallet, Scan, Status }
 import ./units { Minute }
 
-// A scan rewrites a whole pallet, so these keep one to a size that's quick to save.
-const max_lots = 100
+// A scan rewrites a whole pallet, so this keeps one to a size that's quick to save.
 const max_steps = 50_000
 
 pub data PalletIndexes { status_and_customer: store.Index<(Text, Text)>, checkpoint_due: store.Due }
@@ -89,6 +88,8 @@ pub data Count is Json {
 
 // `received` comes from the ledger, and the rest are counted from the pallets.
 pub fn Inventory.counts(self, viewer: Viewer, customer: Text?) -> List<Count> {
+  claim if succeeds { result.all(count => viewer.sees(count.customer)) }
+
   wanted = viewer.narrow(customer)
   var counts = Map<(Text, Text), Count>()
   for row in @received.all() {
@@ -110,7 +111,7 @@ pub fn Inventory.counts(self, viewer: Viewer, customer: Text?) -> List<Count> {
     }
   }
 
-  counts.values()
+  counts.values().filter(count => viewer.sees(count.customer))
 }
 
 // ## Scans
@@ -125,8 +126,8 @@ fn Inventory.check_unused(self, label: Str) {
 }
 
 fn check_size(pallet: Pallet) {
-  if pallet.lots.size > max_lots or pallet.lots.sum(lot => lot.history.steps.size) > max_steps {
-    fail error.conflict("That's too many lots or scans for one pallet.", code: "pallet_full")
+  if pallet.lots.sum(lot => lot.history.steps.size) > max_steps {
+    fail error.conflict("That's too many scans for one pallet.", code: "too_many_scans")
   }
 }
 
@@ -195,11 +196,9 @@ pub fn Inventory.set_checkpoints(
 ) {
   var pallet = @pallets.get(label) else panic("a pallet is never removed")
   exposures = pallet.lots.map(lot => exposure_of(pallet, lot))
-  for index, exposure in exposures {
-    // A lot that arrived after `until` has nothing final yet.
-    if exposure.until <= until { pallet.lots[index].checkpoint = exposure }
-  }
 
+  // A lot that arrived after `until` has nothing final yet.
+  pallet.set_checkpoints(exposures.map(it => if it.until <= until { some(it) } else { none }))
   @pallets.put(label, pallet)
   @final_before = max(@final_before, until)
 }
@@ -214,7 +213,7 @@ pub fn Inventory.reopen(edit self, minute: Minute) {
       continue
     }
 
-    for edit lot in pallet.lots { lot.checkpoint = none }
+    pallet.set_checkpoints(List.filled(pallet.lots.size, none))
     @pallets.put(label, pallet)
   }
 

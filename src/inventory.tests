@@ -1,4 +1,5 @@
 // The routes never break these rules, so nothing else would notice if one were weakened.
+import ./pallet { Refusal }
 import ./samples { arrives, scan_at }
 
 fn with_one_pallet() -> Inventory {
@@ -44,5 +45,5 @@ test "a pallet takes a hundred lots, and no more" {
   var inventory = with_one_pallet()
   for number in 2..=101 { inventory.receive(arrives("P{number}", 1, "chiller", 0)) }
   for number in 2..=100 { inventory.combine("A", "P{number}", scan_at(6)) }
-  expect inventory.combine("A", "P101", scan_at(6)) fails error.Error { status: 409, .. }
+  expect inventory.combine("A", "P101", scan_at(6)) fails Refusal.too_many_lots
 }

@@ -30,6 +30,9 @@ pub type Cases = Int where 1 <= it <= 1_000_000
 // `checkpoint` is a cache of its exposure (see checkpoints.stet).
 pub data Lot { id: Text, cases: Cases, history: History, checkpoint: Exposure? = none }
 
+pub const max_lots = 100
+pub type Lots = List<Lot> where it.size <= max_lots
+
 // A pallet that's been combined into another is `emptied`.
 pub type Status = stored | emptied | shipped | discarded
 pub Status is Json
@@ -39,7 +42,7 @@ pub data Pallet {
   product: Text,
   status: Status,
   last_scan: Step,
-  lots: List<Lot>,
+  lots: Lots,
   combined_into: Text? = none,
 }
 
@@ -51,6 +54,7 @@ pub type Refusal =
   | same_pallet
   | different_goods
   | different_rooms
+  | too_many_lots
   | lot_needed
   | no_such_lot
   | too_few_cases
@@ -89,6 +93,12 @@ pub spec fn all_continue(later: [Lot], earlier: [Lot], step: Step) -> Bool {
   }
 }
 
+pub spec fn has_same_goods(later: Pallet, earlier: Pallet) -> Bool {
+  later.customer == earlier.customer
+    and later.product == earlier.product
+    and later.cases() == earlier.cases()
+}
+
 fn Pallet.can_be_scanned(self, scan: Scan) -> Bool {
   @status == :stored and scan.at >= @last_scan.at
 }
@@ -104,7 +114,7 @@ fn Pallet.step_in_place(self, event: Event, scan: Scan) -> Step {
 
 fn Pallet.add_step(edit self, step: Step) {
   claim all_continue(@lots, old @lots, step)
-  claim @lots.sum(lot => lot.cases) == (old @lots).sum(lot => lot.cases)
+  claim @cases() == (old self).cases()
   claim identical(self, Pallet { ..old self, lots: @lots, last_scan: step })
 
   for edit lot in @lots { lot.history.steps.push(step) }
@@ -164,11 +174,10 @@ pub fn Pallet.split(
     all_continue(@lots, without(old @lots, index, cases), @last_scan)
   }
 
-  claim if succeeds {
-    @lots.sum(lot => lot.cases) + cases == (old @lots).sum(lot => lot.cases)
-  }
+  claim if succeeds { @cases() + result.cases() == (old self).cases() }
 
   claim if succeeds { result.customer == @customer and result.product == @product }
+  claim @customer == old @customer and @product == old @product
 
   @check_scan(scan)
   var taken = @lots[index]
@@ -204,20 +213,23 @@ pub fn Pallet.combine(edit self, edit other: Pallet, scan: Scan) {
       and (old self).label() != (old other).label()
       and (old self).room() == (old other).room()
       and old @customer == old other.customer
-      and old @product == old other.product)
+      and old @product == old other.product
+      and old @lots.size + old other.lots.size <= max_lots)
 
   claim if succeeds { all_continue(@lots, old @lots + old other.lots, @last_scan) }
   claim if succeeds { other.lots.is_empty() }
   claim if succeeds {
-    @lots.sum(lot => lot.cases)
-      == (old @lots).sum(lot => lot.cases) + (old other.lots).sum(lot => lot.cases)
+    @cases() == (old self).cases() + (old other).cases() and other.cases() == 0
   }
+
+  claim @customer == old @customer and @product == old @product
 
   @check_scan(scan)
   other.check_scan(scan)
   if @label() == other.label() { fail Refusal.same_pallet }
   if @customer != other.customer or @product != other.product { fail Refusal.different_goods }
   if @room() != other.room() { fail Refusal.different_rooms }
+  if @lots.size + other.lots.size > max_lots { fail Refusal.too_many_lots }
 
   @lots.append(replace(edit other.lots, []))
   @add_step(@step_in_place(:combined, scan))
@@ -229,6 +241,7 @@ pub fn Pallet.combine(edit self, edit other: Pallet, scan: Scan) {
 // A pallet that leaves keeps its lots, for its history and for the count of cases.
 pub fn Pallet.ship(edit self, holds: [Hold], scan: Scan) {
   claim succeeds == ((old self).can_be_scanned(scan) and holds.is_empty())
+  claim has_same_goods(self, old self)
   claim if succeeds { all_continue(@lots, old @lots, @last_scan) }
 
   @check_scan(scan)
@@ -238,6 +251,7 @@ pub fn Pallet.ship(edit self, holds: [Hold], scan: Scan) {
 }
 
 pub fn Pallet.discard(edit self, scan: Scan) {
+  claim has_same_goods(self, old self)
   claim if succeeds { all_continue(@lots, old @lots, @last_scan) }
 
   @check_scan(scan)
@@ -248,10 +262,20 @@ pub fn Pallet.discard(edit self, scan: Scan) {
 // Accepts the unmonitored minutes so far. `reviewed` names the lots that the manager looked at, so
 // that one which a driver has added since then isn't released unseen.
 pub fn Pallet.release(edit self, holds: [Hold], reviewed: [Text], scan: Scan) {
+  claim has_same_goods(self, old self)
   claim if succeeds { all_continue(@lots, old @lots, @last_scan) }
 
   @check_scan(scan)
   if not holds.has(:unmonitored) { fail Refusal.not_held }
   if not @lots.all(lot => reviewed.has(lot.id)) { fail Refusal.lots_changed }
   @add_step(@step_in_place(:released, scan))
+}
+
+pub fn Pallet.set_checkpoints(edit self, checkpoints: [Exposure?]) {
+  require checkpoints.size == @lots.size
+
+  claim @cases() == (old self).cases()
+  claim identical(self, Pallet { ..old self, lots: @lots })
+
+  for index, edit lot in @lots { lot.checkpoint = checkpoints[index] }
 }

@@ -31,6 +31,7 @@ table explain(refusal: Refusal) -> error.Sentence {
   :same_pallet     => "A pallet can't be combined with itself."
   :different_goods => "Those pallets have different customers or products."
   :different_rooms => "Those pallets are in different rooms. Scan the move first."
+  :too_many_lots   => "That would be too many lots for one pallet."
   :lot_needed      => "That pallet has several lots. Say which."
   :no_such_lot     => "That lot isn't on the pallet."
   :too_few_cases   => "The lot doesn't have that many cases."

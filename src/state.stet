@@ -55,7 +55,9 @@ pub State is saved_state.Stored {
 
     tx.guard_rule("new tables don't apply to the past", only_revised)
 
-    tx.guard_rule("case counts balance", inventory.cases_balance(before.inventory))
+    kept_balance = tx.keeps_rule("case counts balance", inventory.cases_balance(before.inventory))
+    proved require kept_balance
+
     tx.guard_rule("cases keep their history", inventory.keeps_histories(before.inventory))
 
     none_held = inventory.ships_only(before.inventory, pallet => {
