@@ -170,6 +170,7 @@ pub fn Inventory.split(edit self, label: Str, split: Split, scan: Scan) {
   var pallet = @to_scan(label)
   @check_unused(split.new_label)
   new = pallet.split(pallet.find_lot(split.lot), split.cases, split.new_label, split.new_lot, scan)
+  check_size(pallet)
   @pallets.put(label, pallet)
   @pallets.insert(split.new_label, new)
 }
@@ -248,12 +249,15 @@ pub fn Inventory.keeps_histories(self, before: Inventory) -> Bool {
 fn Inventory.leads_to(self, pallet: Pallet, history: History) -> Bool {
   earlier_steps = history.steps[..history.steps.size - 1]
   previous = earlier_steps.last() else return false
-  source = @pallets.get(previous.pallet) else return false
-  source.customer == pallet.customer
-    and source.product == pallet.product
-    and source.lots.any(
-      it => it.history.arrival == history.arrival and it.history.steps == earlier_steps
-    )
+  has_source = @pallets.read(previous.pallet, source => {
+    source.customer == pallet.customer
+      and source.product == pallet.product
+      and source.lots.any(
+        it => it.history.arrival == history.arrival and it.history.steps == earlier_steps
+      )
+  })
+
+  has_source == true
 }
 
 // Whether each pallet that has just shipped was stored, and passed `may_ship`.

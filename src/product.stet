@@ -39,7 +39,8 @@ pub fn Profile.rate_at(self, celsius: Celsius) -> Rate {
     }
   }
 
-  @bands.last_where(band => celsius > band.above_celsius)?.rate else @base_rate
+  passed = @bands.partition_point(band => celsius > band.above_celsius)
+  if passed == 0 { @base_rate } else { @bands[passed - 1].rate }
 }
 
 pub data Revision { from: Minute, profile: Profile }
@@ -50,6 +51,21 @@ pub data Product { original: Profile, revisions: List<Revision> = [] }
 pub fn Product.profile_at(self, minute: Minute) -> read Profile {
   if @revisions.last_where(it => it.from <= minute) is some(revision) { return revision.profile }
   @original
+}
+
+// Returns how far the profile at `minute` is sure to apply, looking no further than `limit`.
+pub fn Product.unrevised_until(self, minute: Minute, limit: Minute) -> Minute {
+  require minute < limit
+
+  claim minute < result <= limit
+  claim @revisions.all(it => not (minute < it.from < result))
+
+  var end = limit
+  for revision in @revisions {
+    if minute < revision.from < end { end = revision.from }
+  }
+
+  end
 }
 
 pub fn Product.is_revision_of(self, earlier: Product, now: Minute) -> Bool {

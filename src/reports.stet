@@ -16,11 +16,14 @@ import ./units { minute_of }
 import ./views { PalletView }
 
 pub fn add_routes(edit router: http.Router<Text>) {
-  router.read("GET /pallets", list_pallets)
-  router.read("GET /pallets/:label", show_pallet)
-  router.read("GET /pallets/:label/history", show_history)
-  router.read("GET /dispatch", show_plan)
-  router.read("GET /stock", show_stock)
+  // These go through a week of minutes for each lot, or more, so a large one can take seconds.
+  router.with(http.Options { slow: :finish }, group => {
+    group.read("GET /pallets", list_pallets)
+    group.read("GET /pallets/:label", show_pallet)
+    group.read("GET /pallets/:label/history", show_history)
+    group.read("GET /dispatch", show_plan)
+    group.read("GET /stock", show_stock)
+  })
 }
 
 data Search is http.Query {

@@ -69,8 +69,12 @@ fn Tracer.stay(
       hour,
       () => climate.air_in_hour(@state.readings, room_id, room, hour),
     )
-    for minute in exposure.until..min(hour * 60 + 60, until) {
-      exposure.pass_minute(air[minute - hour * 60], room.kind == :dock, product.profile_at(minute))
+    profile = product.profile_at(exposure.until)
+    for minute in exposure.until..product.unrevised_until(
+      exposure.until,
+      min(hour * 60 + 60, until),
+    ) {
+      exposure.pass_minute(air[minute - hour * 60], room.kind == :dock, profile)
       observe(air[minute - hour * 60], exposure)
     }
   }
