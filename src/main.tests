@@ -440,7 +440,11 @@ fn set_up_customer(name: Str) -> access_test.Customer {
 
   _ = driver.post(
     "/pallets/{name}-1/split",
-    json.object().put("new_label", "{name}-4").put("cases", 2).finish(),
+    json.object()
+      .put("new_label", "{name}-4")
+      .put("cases", 2)
+      .put("at", "2027-03-01T09:02:00Z")
+      .finish(),
   )
   _ = driver.post(
     "/pallets/{name}-2/combine",
@@ -449,6 +453,11 @@ fn set_up_customer(name: Str) -> access_test.Customer {
   _ = driver.post("/pallets/{name}-2/move", `{"room":"chiller"}`)
   _ = driver.post("/pallets/{name}-3/ship", "")
   _ = company.get("/pallets/{name}-2/history")
+  _ = manager.put("/products/milk", json.encode(milk))
+  for role in ["quality_manager", "dispatcher"] { _ = add_person(admin, "{name}-{role}", role) }
+  passwords =
+    json.object().put("password", "{name}-driver password").put("new_password", "a new password")
+  _ = hire(admin, "{name}-driver", "driver").post("/password", passwords.finish())
   sensor = add_sensor(admin, "dock")
   report(sensor, 20)
   access_test.Customer {
