@@ -1,9 +1,11 @@
 # Notes
 
 ## Open questions about the spec
-- **May a late reading give shelf life back?** Sensors lose their network and upload later. Here a
-  late reading corrects the minutes that it covers, up or down, since it shows what really happened.
-  Nothing else raises a lot's shelf life.
+- **May a late reading or scan give shelf life back?** Devices lose their network and upload later.
+  Here what they send corrects the minutes that it covers, up or down, since it shows what really
+  happened. So it can also begin or end a hold. Nothing else raises a lot's shelf life.
+- **How late may they be?** Here 7 days, after which history is final. That's what lets a pallet that
+  has been stored for a year be assessed quickly.
 - **What ends a review?** Here the quality manager releases the pallet, with a note, or discards it.
   A released pallet gets its product's allowance afresh, and its earlier gaps stay in its history.
 - **Is "a shipping order" a sequence or a pick list?** Here it's the sequence in which to ship: least
@@ -20,3 +22,27 @@
    quality manager has reviewed it.
 5. Every minute that my food spends here is counted once, in the room where it was, the dock included.
 6. No customer sees another's pallets.
+
+## Other rules
+- A time up to 2 minutes ahead of the server's clock counts as now, and a later one is refused.
+- Shipping, releasing and discarding always happen now, and can't be backdated.
+- A minute counts once it's over. The minute of a scan is spent where that scan left the pallet.
+- A batch's bad readings are listed as `refused`, and the rest are saved. If none is, the status is 422.
+- Readings are rounded to hundredths. Of one sensor's readings in a minute, the warmest is kept.
+- A room can't be edited or removed. A revoked sensor's readings stay.
+- New tables apply from the minute that they're set. A new allowance applies to the minutes already
+  counted, and a new `shelf_life_minutes` only to later arrivals.
+- A driver may give an arrival less shelf life than its product's, but not more.
+- Shelf life left goes below zero once a lot has expired. An expired pallet can't be released for
+  shipping, but its good lots can be split off.
+- Unmonitored minutes are counted for each lot, and aren't added up across a pallet's lots.
+- A pallet has one customer and one product, and only pallets in the same room can be combined.
+- A label is never used again. A split goes onto a new label, and has to leave some cases behind.
+- Held pallets can still be moved, split and combined. The hold follows the cases.
+- Ties in the shipping order go by customer, and then by label.
+- Customers see the quality manager's notes, but not the names of staff. Another's pallet gets 404.
+- An admin sets each person's first password. For a forgotten one, they remove and add the person.
+- Ids and labels have up to 64 letters, digits, hyphens and underscores, and case matters.
+- Temperatures are from -100 to 100 °C. A reading stands for at most 240 minutes.
+- The quotas are 20,000 readings in a batch, 100 sensors in a room, 100 bands and 1,000 revisions for a
+  product, a million cases in a lot, and 100 lots on a pallet, with 50,000 steps between them.
