@@ -41,6 +41,8 @@ fn lagged(food: FineCelsius, air: FineCelsius, lag: LagMinutes) -> FineCelsius {
 
 pub fn Exposure.pass_minute(edit self, air: Air, is_dock: Bool, profile: Profile) {
   claim @until == old @until + 1
+  claim @temperature
+    == lagged(old @temperature, air.celsius.units * fine_per_hundredth, profile.lag_minutes)
   claim @life_used == old @life_used + profile.rate_at(@celsius())
   claim @unmonitored_minutes == old @unmonitored_minutes + Int(not air.is_measured)
   claim @unreviewed_minutes == old @unreviewed_minutes + Int(not air.is_measured)

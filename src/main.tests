@@ -448,10 +448,10 @@ fn set_up_customer(name: Str) -> access_test.Customer {
   )
   _ = driver.post(
     "/pallets/{name}-2/combine",
-    json.object().put("other_label", "{name}-4").finish(),
+    json.object().put("other_label", "{name}-3").finish(),
   )
   _ = driver.post("/pallets/{name}-2/move", `{"room":"chiller"}`)
-  _ = driver.post("/pallets/{name}-3/ship", "")
+  _ = driver.post("/pallets/{name}-4/ship", "")
   _ = company.get("/pallets/{name}-2/history")
   _ = manager.put("/products/milk", json.encode(milk))
   for role in ["quality_manager", "dispatcher"] { _ = add_person(admin, "{name}-{role}", role) }
