@@ -1,5 +1,5 @@
 // Joins a lot's movements to its rooms' air, a minute at a time. Nothing is deducted as a reading
-// arrives, so readings and scans can come late and in any order.
+// arrives, so readings and scans can come late.
 import ./climate { Air }
 import ./exposure { Exposure }
 import ./pallet { History, Lot, Pallet }
@@ -69,11 +69,10 @@ fn Tracer.stay(
       hour,
       () => climate.air_in_hour(@state.readings, room_id, room, hour),
     )
+
     profile = product.profile_at(exposure.until)
-    for minute in exposure.until..product.unrevised_until(
-      exposure.until,
-      min(hour * 60 + 60, until),
-    ) {
+    end = product.unrevised_until(exposure.until, min(hour * 60 + 60, until))
+    for minute in exposure.until..end {
       exposure.pass_minute(air[minute - hour * 60], room.kind == :dock, profile)
       observe(air[minute - hour * 60], exposure)
     }
