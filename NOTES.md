@@ -3,7 +3,8 @@
 ## Open questions about the spec
 - **May a late reading or scan give shelf life back?** Devices lose their network and upload later.
   Here what they send corrects the minutes that it covers, up or down, since it shows what really
-  happened. So it can also begin or end a hold. Nothing else raises a lot's shelf life.
+  happened. So it can also begin or end a hold. Apart from the server's clock being set back,
+  nothing else raises a lot's shelf life.
 - **How late may they be?** Here 7 days, after which history is final. That's what lets a pallet that
   has been stored for a year be assessed quickly.
 - **What ends a review?** Here the quality manager releases the pallet, with a note, or discards it.
@@ -46,3 +47,5 @@
 - Temperatures are from -100 to 100 °C. A reading stands for at most 240 minutes.
 - The quotas are 20,000 readings in a batch, 100 sensors in a room, 100 bands and 1,000 revisions for a
   product, a million cases in a lot, and 100 lots on a pallet, with 50,000 steps between them.
+- Time is the server's clock. If that's set back, pallets are shown as they were at the earlier time,
+  and one can't be scanned until the clock has passed its last scan.

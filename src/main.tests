@@ -542,7 +542,9 @@ test "whatever fails, cases balance, what was acknowledged is kept, and a retry 
 
     expect site.ann.get("/pallets/A").int_at("cases") == 4
     if replies[2].end is :status(200) {
-      expect site.driver.get("/rooms/dock/air").json_at("celsius") == "7.00"
+      // This looks at what's saved, since a fault may have set the clock back to before the
+      // reading.
+      expect stored_rows("readings").count(row => row.value.contains("700")) == 1
     }
   })
 }
