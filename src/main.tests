@@ -7,6 +7,7 @@ import server/request_search
 import server/scenarios {
   Reply, TestClient, anonymous, as_user, day, kill, move_clock, start, stored_rows, wait,
 }
+import server/two_worlds
 import ./clients {
   Site, add_customer, add_person, add_room, add_sensor, admin_settings, delivery, hire, log_in,
   open_site, report,
@@ -475,6 +476,44 @@ fn set_up_customer(name: Str) -> access_test.Customer {
 test "each route keeps customers apart" with scenarios {
   set_time_limit(5m)
   access_test.run(with_site, set_up_customer)
+}
+
+// This runs with another customer's pallets and without them, and fails if Ann is sent one
+// different byte. She has pallets from before theirs and after, with labels on both sides of
+// theirs.
+test "a customer's replies, cursors and refusals don't depend on another's pallets" with scenarios {
+  set_time_limit(5m)
+  name = each("al", "bo")  // These come before her and after her in the index.
+  two_worlds.run(with_server, worlds => {
+    site = open_site()
+    other = add_customer(site.admin, name)
+    site.receive("A", "dock")
+    move_clock(-1m)  // An id that's made from the time becomes a counter while the clock is behind.
+    their_page = worlds.secretly(owner: other, outsiders: [site.ann], () => {
+      for label in ["B1", "B2", "B3"] { site.receive(label, "dock", name) }
+      expect site.driver.post("/pallets/B1/combine", `{"other_label":"B2"}`).status() == 200
+      expect site.driver.post("/pallets/B3/ship", "").status() == 200
+      expect site.driver.post("/pallets/B1/move", `{"room":"chiller"}`).status() == 200
+      site.receive("B4", "dock", name)
+      other.get("/pallets?limit=1")
+    })
+
+    site.receive("C", "dock")
+    expect site.driver.post("/pallets/C/split", `{"new_label":"D","cases":3}`).status() == 201
+    wait(2m)
+
+    var cursor = ""
+    for _ in 0..2 {
+      cursor = site.ann.get("/pallets?limit=1&cursor={cursor}").text_at("next")
+    }
+
+    expect site.ann.get("/pallets?limit=1&cursor={cursor}").json_at("next") == "null"
+    worlds.also_get([
+      "/pallets?limit=1&cursor={their_page.text_at("next")}",
+      "/pallets?status=emptied",
+      "/pallets?status=shipped",
+    ])
+  })
 }
 
 // This sends thousands of generated requests, and fails if one breaks a rule in state.stet, causes

@@ -1,4 +1,5 @@
 // The routes for what's done to a pallet. Each replies with the pallet as it is afterward.
+import codec
 import error
 import json { Json }
 import server/http { Request, Response, SignedIn }
@@ -73,6 +74,10 @@ fn check_room(state: State, room: Str) {
   _ = error.check_field("room", state.rooms.get(room), "isn't a known room")
 }
 
+// Customers see these. The store's own ids are in sequence, so their gaps would count other
+// customers' scans.
+fn new_lot_id() -> Text { codec.hex(Random.bytes(16)) }
+
 data NewPallet is Json {
   label: Code,
   customer: Code,
@@ -86,7 +91,7 @@ data NewPallet is Json {
 }
 
 fn receive(caller: SignedIn<Text>, request: Request, new: NewPallet) -> Response {
-  write_scan(caller, request, :scan, new.at, is_new: true, (state, tx, scan) => {
+  write_scan(caller, request, :scan, new.at, is_new: true, (state, _, scan) => {
     _ = error.check_field("customer", state.customers.get(new.customer), "isn't a known customer")
     product = error.check_field("product", state.products.get(new.product), "isn't a known product")
     check_room(state, new.room)
@@ -97,7 +102,7 @@ fn receive(caller: SignedIn<Text>, request: Request, new: NewPallet) -> Response
     arrival = Arrival { code: new.lot_code, celsius: new.celsius, shelf_life_minutes }
     step = Step { event: :received, at: scan.at, pallet: new.label, room: new.room, by: scan.by }
     state.inventory.receive(
-      Pallet(new.customer, new.product, tx.new_id(), new.cases, arrival, step)
+      Pallet(new.customer, new.product, new_lot_id(), new.cases, arrival, step)
     )
     new.label
   })
@@ -116,9 +121,9 @@ fn move(caller: SignedIn<Text>, request: Request, label: Code, wanted: Move) -> 
 data NewSplit is Json { new_label: Code, cases: Cases, lot: Text?, at: Moment? }
 
 fn split(caller: SignedIn<Text>, request: Request, label: Code, wanted: NewSplit) -> Response {
-  write_scan(caller, request, :scan, wanted.at, is_new: true, (state, tx, scan) => {
+  write_scan(caller, request, :scan, wanted.at, is_new: true, (state, _, scan) => {
     NewSplit { new_label, cases, lot, .. } = wanted
-    state.inventory.split(label, Split { lot, cases, new_label, new_lot: tx.new_id() }, scan)
+    state.inventory.split(label, Split { lot, cases, new_label, new_lot: new_lot_id() }, scan)
     new_label
   })
 }
