@@ -7,7 +7,7 @@ import ./access { Viewer }
 import ./assessing { Hold }
 import ./checkpoints
 import ./exposure { Exposure }
-import ./pallet { Cases, History, Lot, Pallet, Scan, Status }
+import ./pallet { Arrival, Cases, History, Lot, Pallet, Scan, Status, Step }
 import ./units { Minute }
 
 // A scan rewrites a whole pallet, so this keeps one to a size that's quick to save.
@@ -234,30 +234,49 @@ pub fn Inventory.cases_balance(self, before: Inventory) -> Bool {
   )
 }
 
-// Each lot is new, or is as it was, or is one step on from a lot of the same goods.
-pub fn Inventory.keeps_histories(self, before: Inventory) -> Bool {
-  @pallets.all_changes(before.pallets, (_, old_row, new_row) => {
-    pallet = new_row else return false
-    pallet.lots.all(lot => match lot.history.steps.size {
-      1 if old_row is none => true
-      else => before.leads_to(pallet, lot.history)
-        or (old_row is some(earlier) and earlier.lots.any(it => it.history == lot.history))
-    })
-  })
+// Whose cases they are, and what they've been through.
+data Past { customer: Text, product: Text, arrival: Arrival, steps: List<Step> }
+
+fn past_of(pallet: Pallet, lot: Lot) -> Past {
+  History { arrival, steps } = lot.history
+  Past { customer: pallet.customer, product: pallet.product, arrival, steps }
 }
 
-fn Inventory.leads_to(self, pallet: Pallet, history: History) -> Bool {
-  earlier_steps = history.steps[..history.steps.size - 1]
-  previous = earlier_steps.last() else return false
-  has_source = @pallets.read(previous.pallet, source => {
-    source.customer == pallet.customer
-      and source.product == pallet.product
-      and source.lots.any(
-        it => it.history.arrival == history.arrival and it.history.steps == earlier_steps
-      )
+// Whether as many cases as had each history still have it, or are one step on from it. Only cases
+// that have just been received may have any other.
+pub fn Inventory.keeps_histories(self, before: Inventory) -> Bool {
+  var unaccounted = Map<Past, Int>()
+  _ = @pallets.all_old_rows(before.pallets, pallet => {
+    for lot in pallet.lots {
+      unaccounted.get_or_insert(past_of(pallet, lot), 0) += lot.cases
+    }
+
+    true
   })
 
-  has_source == true
+  _ = @pallets.all_changes(before.pallets, (_, old_row, new_row) => {
+    pallet = new_row else return true
+    for lot in pallet.lots {
+      if old_row is none and lot.history.steps is [first] and first.event == :received { continue }
+      var past = past_of(pallet, lot)
+      if not unaccounted.has(past) { _ = past.steps.pop() }
+      unaccounted.get_or_insert(past, 0) -= lot.cases
+    }
+
+    true
+  })
+
+  unaccounted.all((_, cases) => cases == 0)
+    and @pallets.all_changes(before.pallets, (_, _, new_row) => new_row is not none)
+}
+
+// Whether each lot's latest step is its pallet's last scan, so that its minutes are counted in the
+// room that the pallet is in.
+pub fn Inventory.lots_follow_pallets(self, before: Inventory) -> Bool {
+  @pallets.all_changes(before.pallets, (label, _, new_row) => {
+    pallet = new_row else return true
+    pallet.label() == label and pallet.lots.all(lot => lot.history.steps.last() == pallet.last_scan)
+  })
 }
 
 // Whether each pallet that has just shipped was stored, and passed `may_ship`.

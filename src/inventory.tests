@@ -41,6 +41,48 @@ test "the rules refuse a history that's cut short or rewritten" {
   expect not Inventory().keeps_histories(before)
 }
 
+// Pallet A has 10 cases that came by the dock, and 10 that never left the chiller.
+fn with_two_lots() -> Inventory {
+  var inventory = with_one_pallet()
+  inventory.receive(arrives("B", 10, "chiller", 0))
+  inventory.combine("A", "B", scan_at(6))
+  inventory
+}
+
+test "the rules refuse a split that gives its cases a fresh arrival, or the other lot's past" {
+  before = with_two_lots()
+  var fair = copy before
+  fair.split("A", Split { lot: "A", cases: 4, new_label: "C", new_lot: "new" }, scan_at(7))
+  expect fair.keeps_histories(before)
+
+  var fresh = copy fair
+  fresh.pallets.put("C", arrives("C", 4, "chiller", 7))
+  expect fresh.cases_balance(before) and not fresh.keeps_histories(before)
+
+  var swapped = copy fair
+  expect swapped.pallets.update("C", it => it.lots[0].history.steps[0].room = "chiller")
+  expect not swapped.keeps_histories(before)
+}
+
+test "the rules refuse to move cases from a warm lot to a cool one, with a scan or without" {
+  before = with_two_lots()
+  var after = copy before
+  if each(false, true) { after.move("A", "chiller", scan_at(7)) }
+  expect after.pallets.update("A", pallet => {
+    pallet.lots[0].cases -= 3
+    pallet.lots[1].cases += 3
+  })
+
+  expect after.cases_balance(before) and not after.keeps_histories(before)
+}
+
+test "the rules refuse a pallet that's moved or relabeled without its lots" {
+  before = with_one_pallet()
+  expect after_editing(it => it.move("dock", scan_at(6))).lots_follow_pallets(before)
+  expect not after_editing(it => it.last_scan.room = "dock").lots_follow_pallets(before)
+  expect not after_editing(it => it = arrives("B", 10, "dock", 0)).lots_follow_pallets(before)
+}
+
 test "a pallet takes a hundred lots, and no more" {
   var inventory = with_one_pallet()
   for number in 2..=101 { inventory.receive(arrives("P{number}", 1, "chiller", 0)) }

@@ -59,6 +59,7 @@ pub State is saved_state.Stored {
     proved require kept_balance
 
     tx.guard_rule("cases keep their history", inventory.keeps_histories(before.inventory))
+    tx.guard_rule("a lot is where its pallet is", inventory.lots_follow_pallets(before.inventory))
 
     none_held = inventory.ships_only(before.inventory, pallet => {
       holds_on(before, pallet, minute_of(tx.now)).is_empty()

@@ -1,5 +1,6 @@
 // These tests break `State.rules` on purpose. The routes never do, so nothing else would notice if
 // a rule were weakened or removed.
+import ./pallet { Pallet, Step }
 import ./product { Profile, Revision }
 import ./samples { arrives, milk, scan_at, warehouse }
 
@@ -17,6 +18,17 @@ fn broken_rule(make_edit: fn(edit State)) -> Text? {
 test "a held pallet doesn't ship, even if a route overlooks the hold" {
   expect broken_rule(state => state.inventory.ship("B", [], scan_at(100))) is none
   expect broken_rule(state => state.inventory.ship("A", [], scan_at(100))) is not none
+}
+
+test "a pallet doesn't come in with a made-up past, or in another room than its lot" {
+  var pallet = arrives("C", 10, "dock", 90)
+  expect broken_rule(state => state.inventory.receive(pallet)) is none
+
+  elsewhere = Pallet { ..pallet, last_scan: Step { ..pallet.last_scan, room: "chiller" } }
+  expect broken_rule(state => state.inventory.receive(elsewhere)) == "a lot is where its pallet is"
+
+  pallet.move("chiller", scan_at(95))
+  expect broken_rule(state => state.inventory.receive(pallet)) == "cases keep their history"
 }
 
 fn revise(edit state: State, from: Int) {
