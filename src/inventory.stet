@@ -7,7 +7,7 @@ import ./access { Viewer }
 import ./assessing { Hold }
 import ./checkpoints
 import ./exposure { Exposure }
-import ./pallet { Arrival, Cases, History, Lot, Pallet, Scan, Status, Step }
+import ./pallet { all_continue, Cases, continues, Event, History, Lot, Pallet, Past, Scan, Status }
 import ./units { Minute }
 
 // A scan rewrites a whole pallet, so this keeps one to a size that's quick to save.
@@ -118,6 +118,22 @@ pub fn Inventory.counts(self, viewer: Viewer, customer: Text?) -> List<Count> {
 
 fn Inventory.to_scan(self, label: Str) -> Pallet { error.found(@pallets.get(label)) }
 
+// Whether just this pallet has changed, by a step that records `scan` on each of its lots.
+spec fn Inventory.has_saved(
+  self,
+  before: Inventory,
+  label: Str,
+  event: Event,
+  moved_to: Str?,
+  scan: Scan,
+) -> Bool {
+  was = before.pallets.row(label) else return false
+  saved = @pallets.row(label) else return false
+  @pallets.differs_only_at(before.pallets, label)
+    and saved.records(event, moved_to else was.room(), scan)
+    and all_continue(saved.lots, was.lots, saved.last_scan)
+}
+
 // A label is never used again, so it always leads to one history.
 fn Inventory.check_unused(self, label: Str) {
   if @pallets.has(label) {
@@ -132,6 +148,12 @@ fn check_size(pallet: Pallet) {
 }
 
 pub fn Inventory.receive(edit self, take pallet: Pallet) {
+  claim @forgets_nothing(old self)
+  claim succeeds == (old @pallets.row(pallet.label()) is none)
+  claim if succeeds {
+    identical(@pallets.row((old pallet).label()), some(old pallet))
+  }
+
   label = Text(pallet.label())
   @check_unused(label)
   goods = (pallet.customer, pallet.product)
@@ -140,6 +162,9 @@ pub fn Inventory.receive(edit self, take pallet: Pallet) {
 }
 
 pub fn Inventory.move(edit self, label: Str, room: Str, scan: Scan) {
+  claim @forgets_nothing(old self)
+  claim if succeeds { @has_saved(old self, label, :moved, room, scan) }
+
   var pallet = @to_scan(label)
   pallet.move(room, scan)
   check_size(pallet)
@@ -147,18 +172,29 @@ pub fn Inventory.move(edit self, label: Str, room: Str, scan: Scan) {
 }
 
 pub fn Inventory.ship(edit self, label: Str, holds: [Hold], scan: Scan) {
+  claim @forgets_nothing(old self)
+  claim if succeeds {
+    @has_saved(old self, label, :shipped, none, scan) and holds.is_empty()
+  }
+
   var pallet = @to_scan(label)
   pallet.ship(holds, scan)
   @pallets.put(label, pallet)
 }
 
 pub fn Inventory.discard(edit self, label: Str, scan: Scan) {
+  claim @forgets_nothing(old self)
+  claim if succeeds { @has_saved(old self, label, :discarded, none, scan) }
+
   var pallet = @to_scan(label)
   pallet.discard(scan)
   @pallets.put(label, pallet)
 }
 
 pub fn Inventory.release(edit self, label: Str, holds: [Hold], reviewed: [Text], scan: Scan) {
+  claim @forgets_nothing(old self)
+  claim if succeeds { @has_saved(old self, label, :released, none, scan) }
+
   var pallet = @to_scan(label)
   pallet.release(holds, reviewed, scan)
   @pallets.put(label, pallet)
@@ -167,6 +203,21 @@ pub fn Inventory.release(edit self, label: Str, holds: [Hold], reviewed: [Text],
 pub data Split { lot: Text?, cases: Cases, new_label: Text, new_lot: Text }
 
 pub fn Inventory.split(edit self, label: Str, split: Split, scan: Scan) {
+  claim @forgets_nothing(old self)
+
+  // The new pallet has the cases that were asked for, with the history of the lot that was named.
+  claim if succeeds {
+    old @pallets.row(label) is some(was)
+      and @pallets.row(split.new_label) is some(saved)
+      and saved.records(:split, was.room(), scan)
+      and saved.lots is [taken]
+      and taken.cases == split.cases
+      and any source in was.lots {
+        (split.lot is not some(id) or source.id == id)
+          and continues(taken.history, source.history, saved.last_scan)
+      }
+  }
+
   var pallet = @to_scan(label)
   @check_unused(split.new_label)
   new = pallet.split(pallet.find_lot(split.lot), split.cases, split.new_label, split.new_lot, scan)
@@ -176,6 +227,15 @@ pub fn Inventory.split(edit self, label: Str, split: Split, scan: Scan) {
 }
 
 pub fn Inventory.combine(edit self, label: Str, other_label: Str, scan: Scan) {
+  claim @forgets_nothing(old self)
+  claim if succeeds {
+    old @pallets.row(label) is some(was)
+      and old @pallets.row(other_label) is some(other)
+      and @pallets.row(label) is some(saved)
+      and saved.records(:combined, was.room(), scan)
+      and all_continue(saved.lots, was.lots + other.lots, saved.last_scan)
+  }
+
   var pallet = @to_scan(label), other = @to_scan(other_label)
   pallet.combine(edit other, scan)
   check_size(pallet)
@@ -195,6 +255,8 @@ pub fn Inventory.set_checkpoints(
   until: Minute,
   exposure_of: fn(Pallet, Lot) -> Exposure,
 ) {
+  claim @forgets_nothing(old self)
+
   var pallet = @pallets.get(label) else panic("a pallet is never removed")
   exposures = pallet.lots.map(lot => exposure_of(pallet, lot))
 
@@ -207,6 +269,8 @@ pub fn Inventory.set_checkpoints(
 // Call this in any change that affects histories from `minute` on. It only has work to do if the
 // server's clock has been set back.
 pub fn Inventory.reopen(edit self, minute: Minute) {
+  claim @forgets_nothing(old self)
+
   if minute >= @final_before { return }
   for label in @pallets.all().keys() {
     var pallet = @pallets.get(label) else panic("it was just listed")
@@ -234,8 +298,14 @@ pub fn Inventory.cases_balance(self, before: Inventory) -> Bool {
   )
 }
 
-// Whose cases they are, and what they've been through.
-data Past { customer: Text, product: Text, arrival: Arrival, steps: List<Step> }
+// Whatever some cases had been through, at least as many cases still have that in their history.
+pub spec fn Inventory.forgets_nothing(self, before: Inventory) -> Bool {
+  every past: Past { @cases_with(past) >= before.cases_with(past) }
+}
+
+spec fn Inventory.cases_with(self, past: Past) -> Int {
+  @pallets.sum(pallet => pallet.cases_with(past))
+}
 
 fn past_of(pallet: Pallet, lot: Lot) -> Past {
   History { arrival, steps } = lot.history
@@ -273,10 +343,14 @@ pub fn Inventory.keeps_histories(self, before: Inventory) -> Bool {
 // Whether each lot's latest step is its pallet's last scan, so that its minutes are counted in the
 // room that the pallet is in.
 pub fn Inventory.lots_follow_pallets(self, before: Inventory) -> Bool {
-  @pallets.all_changes(before.pallets, (label, _, new_row) => {
-    pallet = new_row else return true
-    pallet.label() == label and pallet.lots.all(lot => lot.history.steps.last() == pallet.last_scan)
+  @pallets.all_changes(before.pallets, (label, old_row, new_row) => {
+    is_in_place(label, new_row) or not is_in_place(label, old_row)
   })
+}
+
+fn is_in_place(label: Str, row: Pallet?) -> Bool {
+  pallet = row else return true
+  pallet.label() == label and pallet.lots.all(lot => lot.history.steps.last() == pallet.last_scan)
 }
 
 // Whether each pallet that has just shipped was stored, and passed `may_ship`.

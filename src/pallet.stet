@@ -93,10 +93,33 @@ pub spec fn all_continue(later: [Lot], earlier: [Lot], step: Step) -> Bool {
   }
 }
 
+// Whether the pallet's last scan is this one, in this room.
+pub spec fn Pallet.records(self, event: Event, room: Str, scan: Scan) -> Bool {
+  step = @last_scan
+  step.event == event and step.room == room and step.at == scan.at and step.note == scan.note
+}
+
 pub spec fn has_same_goods(later: Pallet, earlier: Pallet) -> Bool {
   later.customer == earlier.customer
     and later.product == earlier.product
     and later.cases() == earlier.cases()
+}
+
+// Whose some cases are, and what they've been through.
+pub data Past { customer: Text, product: Text, arrival: Arrival, steps: List<Step> }
+
+// The lot's cases if its history begins with `past`, and otherwise none.
+pub spec fn Lot.cases_with(self, past: Past) -> Int {
+  if @history.arrival == past.arrival and past.steps.is_prefix_of(@history.steps) {
+    @cases
+  } else {
+    0
+  }
+}
+
+pub spec fn Pallet.cases_with(self, past: Past) -> Int {
+  if @customer != past.customer or @product != past.product { return 0 }
+  @lots.sum(lot => lot.cases_with(past))
 }
 
 fn Pallet.can_be_scanned(self, scan: Scan) -> Bool {
@@ -116,6 +139,7 @@ fn Pallet.add_step(edit self, step: Step) {
   claim all_continue(@lots, old @lots, step)
   claim @cases() == (old self).cases()
   claim identical(self, Pallet { ..old self, lots: @lots, last_scan: step })
+  claim every past: Past { @cases_with(past) >= (old self).cases_with(past) }
 
   for edit lot in @lots { lot.history.steps.push(step) }
   @last_scan = step
@@ -175,6 +199,11 @@ pub fn Pallet.split(
   }
 
   claim if succeeds { @cases() + result.cases() == (old self).cases() }
+  claim every past: Past {
+    if succeeds {
+      @cases_with(past) + result.cases_with(past) >= (old self).cases_with(past)
+    }
+  }
 
   claim if succeeds { result.customer == @customer and result.product == @product }
   claim @customer == old @customer and @product == old @product
@@ -198,6 +227,7 @@ pub fn Pallet.split(
   new
 }
 
+// The lots that are left once `cases` have been taken from the one at `index`.
 spec fn without(lots: [Lot], index: Int, cases: Int) -> [Lot] {
   lot = lots.get(index) else return lots
   rest = Cases.of(lot.cases - cases) else return lots[..index] + lots[index + 1..]
@@ -218,6 +248,12 @@ pub fn Pallet.combine(edit self, edit other: Pallet, scan: Scan) {
 
   claim if succeeds { all_continue(@lots, old @lots + old other.lots, @last_scan) }
   claim if succeeds { other.lots.is_empty() }
+  claim every past: Past {
+    if succeeds {
+      @cases_with(past) >= (old self).cases_with(past) + (old other).cases_with(past)
+    }
+  }
+
   claim if succeeds {
     @cases() == (old self).cases() + (old other).cases() and other.cases() == 0
   }
@@ -276,6 +312,11 @@ pub fn Pallet.set_checkpoints(edit self, checkpoints: [Exposure?]) {
 
   claim @cases() == (old self).cases()
   claim identical(self, Pallet { ..old self, lots: @lots })
+  claim @lots.size == old @lots.size and every i, lot in old @lots {
+    identical(@lots[i], Lot { ..lot, checkpoint: checkpoints[i] })
+  }
+
+  claim every past: Past { @cases_with(past) >= (old self).cases_with(past) }
 
   for index, edit lot in @lots { lot.checkpoint = checkpoints[index] }
 }

@@ -59,7 +59,11 @@ pub State is saved_state.Stored {
     proved require kept_balance
 
     tx.guard_rule("cases keep their history", inventory.keeps_histories(before.inventory))
-    tx.guard_rule("a lot is where its pallet is", inventory.lots_follow_pallets(before.inventory))
+    proved require tx.skips_proof or inventory.forgets_nothing(before.inventory)
+
+    in_place = inventory.lots_follow_pallets(before.inventory)
+    kept_place = tx.keeps_rule("a lot is where its pallet is", in_place)
+    proved require kept_place
 
     none_held = inventory.ships_only(before.inventory, pallet => {
       holds_on(before, pallet, minute_of(tx.now)).is_empty()
