@@ -1,6 +1,6 @@
 const chiller = Room { kind: :storage, assumed_celsius: 4, reading_minutes: 15 }
 
-fn air_at(readings: Readings, room: Room, minute: Minute) -> Air {
+fn air_in_minute(readings: Readings, room: Room, minute: Minute) -> Air {
   air_in_hour(readings, "chiller", room, minute / 60)[minute % 60]
 }
 
@@ -12,7 +12,7 @@ test "a reading stands for its room's minutes, and a gap is no colder than it or
   record(edit readings, "chiller", "a", 50, 2)
   record(edit readings, "chiller", "a", 100, 9)
   record(edit readings, "dock", "b", 70, 30)
-  expect [49, 50, 64, 65, 114, 115, 100_000].map(minute => air_at(readings, chiller, minute))
+  expect [49, 50, 64, 65, 114, 115, 100_000].map(minute => air_in_minute(readings, chiller, minute))
     == [assumed(4), measured(2), measured(2), assumed(4), measured(9), assumed(9), assumed(9)]
 }
 
@@ -21,7 +21,7 @@ test "a sensor replaces its own reading, and can't hide another's" {
   record(edit readings, "chiller", "door", 0, 8)
   record(edit readings, "chiller", "back", 1, 2)
   record(edit readings, "chiller", "door", 5, 1)
-  expect [4, 5, 16].map(minute => air_at(readings, chiller, minute))
+  expect [4, 5, 16].map(minute => air_in_minute(readings, chiller, minute))
     == [measured(8), measured(2), measured(1)]
 }
 
