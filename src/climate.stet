@@ -17,6 +17,8 @@ pub data Room {
   reading_minutes: ReadingMinutes,  // How long a reading stands, unless its sensor sends another.
 }
 
+pub type Rooms = store.Table<Text, Room>
+
 // One sensor's warmest reading in each minute of an hour, in hundredths of a degree. A row for each
 // reading would take about fifty times the memory.
 pub data SensorHour { hundredths: [i16?; 60] = [none; 60] }

@@ -32,7 +32,7 @@ pub fn Exposure.celsius(self) -> Celsius {
 
 // Returns the food's temperature a minute later. The step is rounded up, so that food gets all the
 // way to the air's temperature, and isn't left just on the wrong side of a band.
-fn lagged(food: FineCelsius, air: FineCelsius, lag: LagMinutes) -> FineCelsius {
+pub fn lagged(food: FineCelsius, air: FineCelsius, lag: LagMinutes) -> FineCelsius {
   claim min(food, air) <= result <= max(food, air)
   claim ((result - food).abs() - 1) * lag < (air - food).abs() <= (result - food).abs() * lag
 

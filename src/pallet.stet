@@ -18,6 +18,10 @@ pub data Arrival { code: Text, celsius: Celsius, shelf_life_minutes: MinuteCount
 // A history is a lot's own copy, so it doesn't depend on what becomes of the pallets that it names.
 pub data History { arrival: Arrival, steps: List<Step> } where not steps.is_empty()
 
+pub fn History.is_in_order(self) -> Bool {
+  every i in 1..@steps.size { @steps[i - 1].at <= @steps[i].at }
+}
+
 // The minute that a history runs to, which is `now` unless the lot has left.
 pub fn History.end(self, now: Minute) -> Minute {
   last = @steps[@steps.size - 1]

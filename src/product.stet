@@ -47,8 +47,16 @@ pub data Revision { from: Minute, profile: Profile }
 
 pub data Product { original: Profile, revisions: List<Revision> = [] }
 
+// The tables that were set last, of those that had begun by `minute`.
+pub spec fn Product.tables_in(self, minute: Int) -> Profile {
+  opaque
+  @revisions.filter(it => it.from <= minute).last()?.profile else @original
+}
+
 // A revision applies from the minute that it's made in, so it leaves what's been deducted alone.
 pub fn Product.profile_at(self, minute: Minute) -> read Profile {
+  claim identical(result, @tables_in(minute))
+
   if @revisions.last_where(it => it.from <= minute) is some(revision) { return revision.profile }
   @original
 }
@@ -59,6 +67,7 @@ pub fn Product.unrevised_until(self, minute: Minute, limit: Minute) -> Minute {
 
   claim minute < result <= limit
   claim @revisions.all(it => not (minute < it.from < result))
+  claim every later in minute..result { identical(@tables_in(later), @tables_in(minute)) }
 
   var end = limit
   for revision in @revisions {

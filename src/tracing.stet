@@ -1,19 +1,39 @@
 // Joins a lot's movements to its rooms' air, a minute at a time. Nothing is deducted as a reading
 // arrives, so readings and scans can come late.
-import ./climate { Air }
-import ./exposure { Exposure }
+part proofs/tracing
+
+import server/store
+import ./air_spec { air_at }
+import ./climate { Air, Readings, Room, Rooms }
+import ./journey { Journey }
+import ./exposure { Exposure, lagged }
 import ./pallet { History, Lot, Pallet }
 import ./product { Product }
 import ./state { State }
 import ./units { Minute, minute_of }
 
 // Remembers the air that it has worked out, since many lots share a room.
-pub type Tracer { state: read State, air: Map<Text, Map<Int, [Air; 60]>> = Map() }
+// It isn't given the pallets, so one customer's can't affect another's totals.
+pub type Tracer {
+  rooms: read Rooms,
+  readings: read Readings,
+  products: read store.Table<Text, Product>,
+  air: Map<Text, Map<Int, [Air; 60]>> = Map(),
+}
+  claim every id, hours in @air {
+    @rooms.row(id) is some(room) and is_air_of(hours, @readings, id, room)
+  }
 
-pub fn Tracer.new(state: State) -> Tracer { Tracer { state } }
+pub fn Tracer.new(state: State) -> Tracer {
+  Tracer { rooms: state.rooms, readings: state.readings, products: state.products }
+}
+
+pub spec fn Tracer.journey(self, history: History, product: Product) -> Journey {
+  Journey { history, product, rooms: @rooms, readings: @readings }
+}
 
 pub fn Tracer.product_of(self, pallet: Pallet) -> Product {
-  @state.products.get(pallet.product) else panic("a pallet's product is never removed")
+  @products.get(pallet.product) else panic("a pallet's product is never removed")
 }
 
 pub fn on_arrival(history: History) -> Exposure {
@@ -33,8 +53,30 @@ pub fn Tracer.advance(
   claim exposure.until == max(old exposure.until, history.end(until))
   claim exposure.life_used >= old exposure.life_used and exposure.warmth >= old exposure.warmth
 
+  spec journey = (old self).journey(history, product)
+  claim if journey.resumes_from(old exposure) {
+    journey.has_totals(exposure)
+      and exposure.unreviewed_minutes == journey.unreviewed(exposure.until)
+  }
+
   last = history.end(until)
   for index, step in history.steps {
+    invariant if journey.resumes_from(old exposure) {
+      journey.resumes_from(exposure)
+        and exposure.until
+          >= if index < history.steps.size {
+            min(minute_of(history.steps[index].at), last)
+          } else {
+            last
+          }
+        and every i in 0..index {
+          if history.steps[i].event == :released
+              and minute_of(history.steps[i].at) == exposure.until {
+            exposure.unreviewed_minutes == 0
+          }
+        }
+    }
+
     if step.event == :released and minute_of(step.at) == exposure.until {
       exposure.unreviewed_minutes = 0
     }
@@ -45,13 +87,27 @@ pub fn Tracer.advance(
       last
     }
 
-    @stay(edit exposure, step.room, product, end, (air, after) => observe(index, air, after))
+    proof {
+      if journey.resumes_from(old exposure) and exposure.until < end {
+        step_begins_stay(journey, index, exposure.until, end)
+      }
+    }
+
+    @stay(
+      edit exposure,
+      proof_only(history),
+      step.room,
+      product,
+      end,
+      (air, after) => observe(index, air, after),
+    )
   }
 }
 
 fn Tracer.stay(
   edit self,
   edit exposure: Exposure,
+  history: ProofOnly<History>,
   room_id: Str,
   product: Product,
   until: Minute,
@@ -60,26 +116,49 @@ fn Tracer.stay(
   claim exposure.until == max(old exposure.until, until)
   claim exposure.life_used >= old exposure.life_used and exposure.warmth >= old exposure.warmth
 
+  spec journey = (old self).journey(history, product)
+  spec from = old exposure.until
+  spec is_on_track = journey.has_totals(old exposure)
+    and old exposure.unreviewed_minutes == journey.unreviewed(from)
+    and is_stay(journey, room_id, from, until)
+  claim if from >= until {
+    exposure == old exposure
+  } else if is_on_track {
+    journey.has_totals(exposure) and exposure.unreviewed_minutes == journey.carried(until)
+  }
+
   if exposure.until >= until { return }
-  room = @state.rooms.get(room_id) else panic("a scan's room is never removed")
+  room = @rooms.get(room_id) else panic("a scan's room is never removed")
   edit hours = @air.get_or_insert(room_id, Map())
   while exposure.until < until {
+    invariant is_air_of(hours, @readings, room_id, room)
+    invariant if is_on_track { is_under_way(journey, exposure, from) }
+
     hour = exposure.until.floor_div(60)
-    air = hours.get_or_insert_by(
-      hour,
-      () => climate.air_in_hour(@state.readings, room_id, room, hour),
-    )
+    air = hours.get_or_insert_by(hour, () => climate.air_in_hour(@readings, room_id, room, hour))
 
     profile = product.profile_at(exposure.until)
     end = product.unrevised_until(exposure.until, min(hour * 60 + 60, until))
     for minute in exposure.until..end {
+      invariant exposure.until == minute
+      invariant if is_on_track { is_under_way(journey, exposure, from) }
+
+      spec before = exposure
       exposure.pass_minute(air[minute - hour * 60], room.kind == :dock, profile)
+      prove if is_on_track { air[minute - hour * 60] == journey.air(minute) }
+      proof {
+        if is_on_track { one_more_minute(journey, before, exposure) }
+      }
+
       observe(air[minute - hour * 60], exposure)
     }
   }
 }
 
 pub fn Tracer.exposure(edit self, lot: Lot, product: Product, until: Minute) -> Exposure {
+  spec journey = (old self).journey(lot.history, product)
+  claim if journey.is_sound(lot.checkpoint) { journey.gives(result, until) }
+
   var exposure = if lot.checkpoint is some(saved) and saved.until <= until {
     saved
   } else {

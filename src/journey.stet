@@ -1,0 +1,131 @@
+// A lot's totals, as README.md gives them: sums over the minutes since it arrived, each in the room
+// where it was. Only claims use this, and the tracer is proved to agree with it.
+import ./air_spec { air_at }
+import ./climate { Air, Readings, Room, Rooms }
+import ./exposure { Exposure, FineCelsius, lagged }
+import ./pallet { History }
+import ./product { Product }
+import ./units { Celsius, Degrees, Minute, minute_of }
+
+// All that a lot's totals depend on.
+pub spec data Journey { history: History, product: Product, rooms: Rooms, readings: Readings }
+
+pub spec fn Journey.arrival(self) -> Int { minute_of(@history.steps[0].at) }
+
+// The room of the last scan that was made in `minute` or before it.
+pub spec fn Journey.room_id(self, minute: Int) -> Text {
+  opaque
+  (@history.steps.last_where(step => minute_of(step.at) <= minute) else @history.steps[0]).room
+}
+
+pub spec fn Journey.is_on_dock(self, minute: Int) -> Bool {
+  @rooms.row(@room_id(minute))?.kind == :dock
+}
+
+// `has_totals` rules out a room that's missing.
+pub spec fn Journey.air(self, minute: Int) -> Air {
+  opaque
+  room = @rooms.row(@room_id(minute)) else return Air { celsius: 0, is_measured: false }
+  air_at(@readings, @room_id(minute), room, minute)
+}
+
+// The food's temperature at the start of the minute `until`.
+pub spec fn Journey.temperature(self, until: Int) -> FineCelsius {
+  decreases until - @arrival()
+
+  if until <= @arrival() { return @history.arrival.celsius.units * 10_000 }
+  minute = until - 1
+  lagged(
+    @temperature(minute),
+    @air(minute).celsius.units * 10_000,
+    @product.tables_in(minute).lag_minutes,
+  )
+}
+
+// The same, to the nearest hundredth of a degree.
+pub spec fn Journey.celsius(self, until: Int) -> Celsius {
+  Degrees.units((@temperature(until) + 5_000).floor_div(10_000))
+}
+
+pub spec fn Journey.peak(self, until: Int) -> Celsius {
+  decreases until - @arrival()
+
+  if until <= @arrival() {
+    @history.arrival.celsius
+  } else {
+    max(@peak(until - 1), @celsius(until))
+  }
+}
+
+// The shelf life that one minute uses, in thousandths of a minute.
+pub spec fn Journey.life_used_in(self, minute: Int) -> Int {
+  opaque
+
+  claim result >= 0
+
+  @product.tables_in(minute).rate_at(@celsius(minute + 1)).units
+}
+
+// In hundredths of a degree.
+pub spec fn Journey.warmth_in(self, minute: Int) -> Int {
+  opaque
+
+  claim result >= 0
+
+  max(@celsius(minute + 1).units - @product.tables_in(minute).warm_above_celsius.units, 0)
+}
+
+pub spec fn Journey.is_released_in(self, minute: Int) -> Bool {
+  any step in @history.steps { step.event == :released and minute_of(step.at) == minute }
+}
+
+// The unmonitored minutes before `until` that came after the last release before it.
+pub spec fn Journey.carried(self, until: Int) -> Int {
+  decreases until - @arrival()
+
+  if until <= @arrival() { return 0 }
+  minute = until - 1
+  Int(not @air(minute).is_measured) + if @is_released_in(minute) { 0 } else { @carried(minute) }
+}
+
+// A release covers the minutes before the one that it's made in.
+pub spec fn Journey.unreviewed(self, until: Int) -> Int {
+  if @is_released_in(until) { 0 } else { @carried(until) }
+}
+
+// Whether `exposure` counts each minute from the arrival to its `until` once.
+pub spec fn Journey.has_totals(self, exposure: Exposure) -> Bool {
+  opaque
+  minutes = range_list(@arrival(), exposure.until)
+  exposure.until >= @arrival()
+    and (every minute in @arrival()..exposure.until { @rooms.row(@room_id(minute)) is not none })
+    and exposure.temperature == @temperature(exposure.until)
+    and exposure.peak == @peak(exposure.until)
+    and exposure.life_used.units == minutes.sum(minute => @life_used_in(minute))
+    and exposure.warmth.units == minutes.sum(minute => @warmth_in(minute))
+    and exposure.dock_warmth.units
+      == minutes.sum(minute => if @is_on_dock(minute) { @warmth_in(minute) } else { 0 })
+    and exposure.dock_minutes == minutes.count(minute => @is_on_dock(minute))
+    and exposure.unmonitored_minutes == minutes.count(minute => not @air(minute).is_measured)
+}
+
+// Whether tracing can go on from `exposure`. It needn't have seen a release in its own minute yet.
+pub spec fn Journey.resumes_from(self, exposure: Exposure) -> Bool {
+  @history.is_in_order()
+    and @has_totals(exposure)
+    and (exposure.unreviewed_minutes == @carried(exposure.until)
+      or exposure.unreviewed_minutes == @unreviewed(exposure.until))
+}
+
+// Whether `exposure` is the lot's in the minute `now`, or when it left if that was earlier.
+pub spec fn Journey.gives(self, exposure: Exposure, now: Minute) -> Bool {
+  exposure.until == max(@arrival(), @history.end(now))
+    and @has_totals(exposure)
+    and exposure.unreviewed_minutes == @unreviewed(exposure.until)
+}
+
+// Whether the scans are in order of time, and the checkpoint, if there is one, is right.
+pub spec fn Journey.is_sound(self, checkpoint: Exposure?) -> Bool {
+  saved = checkpoint else return @history.is_in_order()
+  @resumes_from(saved) and @history.end(saved.until) == saved.until
+}
