@@ -1,6 +1,7 @@
 // How a pallet is doing, from what each of its lots has been through.
 import json { Json }
 import ./exposure { Exposure }
+import ./journey { Site }
 import ./pallet { Lot, Pallet }
 import ./product { Life }
 import ./state { State }
@@ -34,6 +35,14 @@ pub fn assess(edit tracer: Tracer, pallet: Pallet, now: Minute) -> Condition {
     result.holds.has(:expired) == any lot in result.lots { lot.life_left <= 0 }
   }
 
+  // Those totals are the ones that the lots' journeys give.
+  spec site = (old tracer).site()
+  claim site.products.row(pallet.product) is some(product) and every i, lot in pallet.lots {
+    if site.journey(lot.history, product).is_sound(lot.checkpoint) {
+      site.journey(lot.history, product).gives(result.lots[i].exposure, now)
+    }
+  }
+
   product = tracer.product_of(pallet)
   lots = pallet.lots.map(lot => {
     exposure = tracer.exposure(lot, product, now)
@@ -45,6 +54,16 @@ pub fn assess(edit tracer: Tracer, pallet: Pallet, now: Minute) -> Condition {
 }
 
 pub fn holds_on(state: State, pallet: Pallet, now: Minute) -> List<Hold> {
+  spec site = Site { rooms: state.rooms, readings: state.readings, products: state.products }
+  claim if pallet.status == :stored
+      and state.products.row(pallet.product) is some(product)
+      and every lot in pallet.lots { site.journey(lot.history, product).is_sound(lot.checkpoint) } {
+    result.has(:unmonitored)
+        == any lot in pallet.lots { site.journey(lot.history, product).needs_review(now) }
+      and result.has(:expired)
+        == any lot in pallet.lots { site.journey(lot.history, product).has_expired(now) }
+  }
+
   var tracer = Tracer(state)
   assess(edit tracer, pallet, now).holds
 }

@@ -1,11 +1,19 @@
 // A lot's totals, as README.md gives them: sums over the minutes since it arrived, each in the room
 // where it was. Only claims use this, and the tracer is proved to agree with it.
+import server/store
 import ./air_spec { air_at }
 import ./climate { Air, Readings, Room, Rooms }
 import ./exposure { Exposure, FineCelsius, lagged }
 import ./pallet { History }
 import ./product { Product }
 import ./units { Celsius, Degrees, Minute, minute_of }
+
+// The tables that totals are worked out from.
+pub spec data Site { rooms: Rooms, readings: Readings, products: store.Table<Text, Product> }
+
+pub spec fn Site.journey(self, history: History, product: Product) -> Journey {
+  Journey { history, product, rooms: @rooms, readings: @readings }
+}
 
 // All that a lot's totals depend on.
 pub spec data Journey { history: History, product: Product, rooms: Rooms, readings: Readings }
@@ -117,15 +125,59 @@ pub spec fn Journey.resumes_from(self, exposure: Exposure) -> Bool {
       or exposure.unreviewed_minutes == @unreviewed(exposure.until))
 }
 
-// Whether `exposure` is the lot's in the minute `now`, or when it left if that was earlier.
+// The minute `now`, unless the lot had left by then, or hadn't arrived.
+pub spec fn Journey.end(self, now: Minute) -> Int { max(@arrival(), @history.end(now)) }
+
+// Whether `exposure` is the lot's in the minute `now`.
 pub spec fn Journey.gives(self, exposure: Exposure, now: Minute) -> Bool {
-  exposure.until == max(@arrival(), @history.end(now))
+  exposure.until == @end(now)
     and @has_totals(exposure)
     and exposure.unreviewed_minutes == @unreviewed(exposure.until)
+}
+
+pub spec fn Journey.needs_review(self, now: Minute) -> Bool {
+  @unreviewed(@end(now)) > @product.tables_in(now).max_unmonitored_minutes
+}
+
+pub spec fn Journey.has_expired(self, now: Minute) -> Bool {
+  used = range_list(@arrival(), @end(now)).sum(minute => @life_used_in(minute))
+  used >= @history.arrival.shelf_life_minutes * 1_000
 }
 
 // Whether the scans are in order of time, and the checkpoint, if there is one, is right.
 pub spec fn Journey.is_sound(self, checkpoint: Exposure?) -> Bool {
   saved = checkpoint else return @history.is_in_order()
   @resumes_from(saved) and @history.end(saved.until) == saved.until
+}
+
+// What's held against the allowance is each unmonitored minute since the last release, or since
+// the arrival if there was none.
+pub proof fn unreviewed_since(journey: Journey, since: Int, until: Int) {
+  require journey.arrival() <= since <= until
+  require since == journey.arrival() or journey.is_released_in(since)
+  require every minute in since + 1..until + 1 { not journey.is_released_in(minute) }
+  decreases until - since
+
+  claim journey.unreviewed(until)
+    == range_list(since, until).count(minute => not journey.air(minute).is_measured)
+
+  if since < until { unreviewed_since(journey, since, until - 1) }
+}
+
+pub proof fn totals_only_grow(journey: Journey, earlier: Exposure, later: Exposure) {
+  require journey.has_totals(earlier), journey.has_totals(later), earlier.until <= later.until
+
+  claim earlier.life_used <= later.life_used and earlier.warmth <= later.warmth
+  claim earlier.peak <= later.peak
+
+  peak_only_grows(journey, earlier.until, later.until)
+}
+
+proof fn peak_only_grows(journey: Journey, earlier: Int, later: Int) {
+  require journey.arrival() <= earlier <= later
+  decreases later - earlier
+
+  claim journey.peak(earlier) <= journey.peak(later)
+
+  if earlier < later { peak_only_grows(journey, earlier, later - 1) }
 }

@@ -5,15 +5,15 @@ part proofs/tracing
 import server/store
 import ./air_spec { air_at }
 import ./climate { Air, Readings, Room, Rooms }
-import ./journey { Journey }
 import ./exposure { Exposure, lagged }
+import ./journey { Journey, Site, totals_only_grow }
 import ./pallet { History, Lot, Pallet }
 import ./product { Product }
 import ./state { State }
 import ./units { Minute, minute_of }
 
-// Remembers the air that it has worked out, since many lots share a room.
-// It isn't given the pallets, so one customer's can't affect another's totals.
+// Remembers the air that it has worked out, since many lots share a room. It isn't given the
+// pallets, so one customer's can't affect another's totals.
 pub type Tracer {
   rooms: read Rooms,
   readings: read Readings,
@@ -28,8 +28,8 @@ pub fn Tracer.new(state: State) -> Tracer {
   Tracer { rooms: state.rooms, readings: state.readings, products: state.products }
 }
 
-pub spec fn Tracer.journey(self, history: History, product: Product) -> Journey {
-  Journey { history, product, rooms: @rooms, readings: @readings }
+pub spec fn Tracer.site(self) -> Site {
+  Site { rooms: @rooms, readings: @readings, products: @products }
 }
 
 pub fn Tracer.product_of(self, pallet: Pallet) -> Product {
@@ -53,7 +53,7 @@ pub fn Tracer.advance(
   claim exposure.until == max(old exposure.until, history.end(until))
   claim exposure.life_used >= old exposure.life_used and exposure.warmth >= old exposure.warmth
 
-  spec journey = (old self).journey(history, product)
+  spec journey = (old self).site().journey(history, product)
   claim if journey.resumes_from(old exposure) {
     journey.has_totals(exposure)
       and exposure.unreviewed_minutes == journey.unreviewed(exposure.until)
@@ -61,21 +61,7 @@ pub fn Tracer.advance(
 
   last = history.end(until)
   for index, step in history.steps {
-    invariant if journey.resumes_from(old exposure) {
-      journey.resumes_from(exposure)
-        and exposure.until
-          >= if index < history.steps.size {
-            min(minute_of(history.steps[index].at), last)
-          } else {
-            last
-          }
-        and every i in 0..index {
-          if history.steps[i].event == :released
-              and minute_of(history.steps[i].at) == exposure.until {
-            exposure.unreviewed_minutes == 0
-          }
-        }
-    }
+    invariant if journey.resumes_from(old exposure) { has_reached(journey, exposure, index, last) }
 
     if step.event == :released and minute_of(step.at) == exposure.until {
       exposure.unreviewed_minutes = 0
@@ -116,7 +102,7 @@ fn Tracer.stay(
   claim exposure.until == max(old exposure.until, until)
   claim exposure.life_used >= old exposure.life_used and exposure.warmth >= old exposure.warmth
 
-  spec journey = (old self).journey(history, product)
+  spec journey = (old self).site().journey(history, product)
   spec from = old exposure.until
   spec is_on_track = journey.has_totals(old exposure)
     and old exposure.unreviewed_minutes == journey.unreviewed(from)
@@ -156,7 +142,8 @@ fn Tracer.stay(
 }
 
 pub fn Tracer.exposure(edit self, lot: Lot, product: Product, until: Minute) -> Exposure {
-  spec journey = (old self).journey(lot.history, product)
+  spec journey = (old self).site().journey(lot.history, product)
+  claim identical(@site(), (old self).site())
   claim if journey.is_sound(lot.checkpoint) { journey.gives(result, until) }
 
   var exposure = if lot.checkpoint is some(saved) and saved.until <= until {
@@ -167,4 +154,42 @@ pub fn Tracer.exposure(edit self, lot: Lot, product: Product, until: Minute) -> 
 
   @advance(edit exposure, lot.history, product, until, (_, _, _) => {})
   exposure
+}
+
+// ## Rules about two calls, which nothing has to run
+
+// Whatever the air does, a later minute never has more shelf life, less warmth or a lower peak.
+pub fn cooling_restores_nothing(
+  edit tracer: Tracer,
+  lot: Lot,
+  product: Product,
+  now: Minute,
+  later: Minute,
+) -> Bool {
+  spec journey = (old tracer).site().journey(lot.history, product)
+  claim if journey.is_sound(lot.checkpoint) and now <= later { result }
+
+  (first, second) = (tracer.exposure(lot, product, now), tracer.exposure(lot, product, later))
+  proof {
+    if journey.is_sound(lot.checkpoint) and now <= later {
+      totals_only_grow(journey, first, second)
+    }
+  }
+
+  first.life_used <= second.life_used
+    and first.warmth <= second.warmth
+    and first.peak <= second.peak
+}
+
+// Starting from a checkpoint gives the same totals as starting from the arrival.
+pub fn checkpoint_changes_nothing(
+  edit tracer: Tracer,
+  lot: Lot,
+  product: Product,
+  now: Minute,
+) -> Bool {
+  claim if (old tracer).site().journey(lot.history, product).is_sound(lot.checkpoint) { result }
+
+  tracer.exposure(lot, product, now)
+    == tracer.exposure(Lot { ..lot, checkpoint: none }, product, now)
 }

@@ -16,6 +16,19 @@ spec fn is_stay(journey: Journey, room_id: Str, from: Int, until: Int) -> Bool {
   }
 }
 
+// Whether `exposure` is right, having been through the steps before `index`.
+spec fn has_reached(journey: Journey, exposure: Exposure, index: Int, last: Int) -> Bool {
+  steps = journey.history.steps
+  next = if steps.get(index) is some(step) { min(minute_of(step.at), last) } else { last }
+  is_released = any i in 0..min(index, steps.size) {
+    steps[i].event == :released and minute_of(steps[i].at) == exposure.until
+  }
+
+  journey.resumes_from(exposure)
+    and exposure.until >= next
+    and (not is_released or exposure.unreviewed_minutes == 0)
+}
+
 proof fn steps_are_in_order(history: History, first: Int, last: Int) {
   require history.is_in_order(), 0 <= first <= last < history.steps.size
   decreases last - first
