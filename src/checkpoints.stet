@@ -33,7 +33,5 @@ fn advance(edit state: State, edit tx: Tx, label: Str) {
   until = minute_of(tx.now - age)
   before = copy state
   var tracer = Tracer(before)
-  state.inventory.set_checkpoints(label, until, (pallet, lot) => {
-    tracer.exposure(lot, tracer.product_of(pallet), until)
-  })
+  state.inventory.set_checkpoints(label, until, edit tracer)
 }

@@ -48,6 +48,18 @@ pub fn record(edit readings: Readings, room: Str, sensor: Str, minute: Minute, c
   readings.put(key, row)
 }
 
+// Whether readings have only been added or made warmer, and only in the minutes `first..=last`.
+pub fn only_adds(readings: Readings, before: Readings, first: Minute, last: Minute) -> Bool {
+  readings.all_changes(before, ((_, hour, _), old_row, new_row) => {
+    (was, saved) = (old_row else SensorHour {}, new_row else return false)
+    every offset, slot in saved.hundredths {
+      earlier = was.hundredths[offset]
+      slot == earlier
+        or (first <= hour * 60 + offset <= last and slot is some(new) and new >= (earlier else new))
+    }
+  })
+}
+
 pub data Air is Json { celsius: Celsius, is_measured: Bool }
 
 // Returns a room's air in each minute of an hour. Where sensors disagree, the warmest counts.

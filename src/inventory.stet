@@ -4,11 +4,11 @@ import error
 import json { Json }
 import server/store
 import ./access { Viewer }
-import ./assessing { Hold }
+import ./assessing { assess, Hold }
 import ./checkpoints
-import ./exposure { Exposure }
 import ./pallet { all_continue, Cases, continues, Event, History, Lot, Pallet, Past, Scan, Status }
-import ./units { Minute }
+import ./tracing { Tracer }
+import ./units { Minute, minute_of }
 
 // A scan rewrites a whole pallet, so this keeps one to a size that's quick to save.
 const max_steps = 50_000
@@ -25,7 +25,7 @@ pub PalletIndexes is store.Indexes<Text, Pallet> {
 pub type Inventory {
   pallets: store.Table<Text, Pallet, store.InMemory, PalletIndexes> = store.Table(),  // by label
   received: store.Table<(Text, Text), Int> = store.Table(),  // cases, by customer and product
-  final_before: Minute = 0,  // No checkpoint is later than this.
+  pub readonly final_before: Minute = 0,  // No checkpoint is later than this.
 }
 
 pub Inventory is store.Tables
@@ -249,16 +249,11 @@ pub fn Inventory.checkpoint_times(self) -> store.Times<Text> {
   @pallets.times(it => it.checkpoint_due)
 }
 
-pub fn Inventory.set_checkpoints(
-  edit self,
-  label: Str,
-  until: Minute,
-  exposure_of: fn(Pallet, Lot) -> Exposure,
-) {
+pub fn Inventory.set_checkpoints(edit self, label: Str, until: Minute, edit tracer: Tracer) {
   claim @forgets_nothing(old self)
 
   var pallet = @pallets.get(label) else panic("a pallet is never removed")
-  exposures = pallet.lots.map(lot => exposure_of(pallet, lot))
+  exposures = assess(edit tracer, pallet, until).lots.map(lot => lot.exposure)
 
   // A lot that arrived after `until` has nothing final yet.
   pallet.set_checkpoints(exposures.map(it => if it.until <= until { some(it) } else { none }))
@@ -351,6 +346,15 @@ pub fn Inventory.lots_follow_pallets(self, before: Inventory) -> Bool {
 fn is_in_place(label: Str, row: Pallet?) -> Bool {
   pallet = row else return true
   pallet.label() == label and pallet.lots.all(lot => lot.history.steps.last() == pallet.last_scan)
+}
+
+// Whether each new scan was made in the minutes `first..=last`.
+pub fn Inventory.scans_only_in(self, before: Inventory, first: Minute, last: Minute) -> Bool {
+  @pallets.all_new_values(
+    before.pallets,
+    it => it.last_scan,
+    scan => first <= minute_of(scan.at) <= last,
+  )
 }
 
 // Whether each pallet that has just shipped was stored, and passed `may_ship`.

@@ -7,6 +7,7 @@ import ./climate { Readings, Room }
 import ./inventory { Inventory }
 import ./names { Code, Name }
 import ./product { Product }
+import ./timing { max_lateness }
 import ./units { minute_of }
 
 pub type Role = admin | quality_manager | dispatcher | driver | customer
@@ -40,7 +41,7 @@ pub State is saved_state.Stored {
   // saved.
   fn rules(before: State, after: State, edit tx: Tx) {
     // A new table won't compile until it's listed here.
-    State { people, customers: _, rooms, readings: _, products, inventory } = after
+    State { people, customers: _, rooms, readings, products, inventory } = after
 
     only_admins = people.all_changes(before.people, (_, _, _) => tx.role >= admin_rank)
     tx.guard_rule("only an admin gives out roles", only_admins)
@@ -48,9 +49,18 @@ pub State is saved_state.Stored {
     // Histories are worked out from a room's settings, so an edit would rewrite them.
     tx.guard_rule("a room never changes", rooms.all_old_rows(before.rooms, _ => false))
 
+    // A minute is final once it's a week old, or a checkpoint has counted it.
+    now = minute_of(tx.now)
+    first_open = max(minute_of(tx.now - max_lateness), inventory.final_before)
+    only_added = climate.only_adds(readings, before.readings, first_open, now)
+    tx.guard_rule("readings are only added, and not to final minutes", only_added)
+
+    in_time = inventory.scans_only_in(before.inventory, first_open, now)
+    tx.guard_rule("scans aren't added to final minutes", in_time)
+
     only_revised = products.all_changes(before.products, (_, old_row, new_row) => {
       earlier = old_row else return true
-      new_row is some(later) and later.is_revision_of(earlier, minute_of(tx.now))
+      new_row is some(later) and later.is_revision_of(earlier, max(now, first_open))
     })
 
     tx.guard_rule("new tables don't apply to the past", only_revised)
@@ -65,9 +75,8 @@ pub State is saved_state.Stored {
     kept_place = tx.keeps_rule("a lot is where its pallet is", in_place)
     proved require kept_place
 
-    none_held = inventory.ships_only(before.inventory, pallet => {
-      holds_on(before, pallet, minute_of(tx.now)).is_empty()
-    })
+    none_held =
+      inventory.ships_only(before.inventory, pallet => { holds_on(before, pallet, now).is_empty() })
 
     tx.guard_rule("a held pallet doesn't ship", none_held)
   }

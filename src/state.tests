@@ -3,13 +3,20 @@
 import ./pallet { Pallet, Step }
 import ./product { Profile, Revision }
 import ./samples { arrives, milk, scan_at, warehouse }
+import ./tracing { Tracer }
 
-// Returns the rule that this edit breaks, in minute 100. Pallet A is then held, and B isn't.
-fn broken_rule(make_edit: fn(edit State)) -> Text? {
+// Returns the rule that this edit breaks. In minute 100, pallet A is held, and B isn't.
+fn broken_rule(make_edit: fn(edit State), now: Int = 100, checkpoint: Int? = none) -> Text? {
   var before = warehouse()
   before.inventory.receive(arrives("A", 10, "shed", 0))
   before.inventory.receive(arrives("B", 10, "chiller", 0))
-  var after = copy before, tx = saved_state.fake_tx("dan", scan_at(100).at)
+  if checkpoint is some(until) {
+    site = copy before
+    var tracer = Tracer(site)
+    before.inventory.set_checkpoints("B", until, edit tracer)
+  }
+
+  var after = copy before, tx = saved_state.fake_tx("dan", scan_at(now).at)
   make_edit(edit after)
   saved_state.run_rules(before, after, edit tx)
   (tx.broken_rule?.text()).map(line => copy Str(line))
@@ -41,6 +48,47 @@ test "nothing that histories are worked out from is rewritten" {
   expect broken_rule(state => revise(edit state, 99)) is not none
   expect broken_rule(state => state.products.remove("milk")) is not none
   expect broken_rule(state => state.rooms.remove("dock")) is not none
+}
+
+const week = 7 * 24 * 60
+
+fn report(edit state: State, minute: Int) {
+  climate.record(edit state.readings, "dock", "a", minute, 21)
+}
+
+test "no reading or scan is added to a minute that's final, or that hasn't come" {
+  // The last two have a checkpoint from before the clock was set back.
+  (now, checkpoint, minute, is_open) = each<(Int, Int?, Int, Bool)>(
+    (100, none, 100, true),
+    (100, none, 101, false),
+    (week + 30, none, 30, true),
+    (week + 31, none, 30, false),
+    (100, 50, 50, true),
+    (100, 50, 49, false),
+  )
+
+  reading = broken_rule(state => report(edit state, minute), now, checkpoint)
+  scan = broken_rule(state => state.inventory.move("B", "dock", scan_at(minute)), now, checkpoint)
+  if is_open {
+    expect reading is none and scan is none
+  } else {
+    expect reading == "readings are only added, and not to final minutes"
+    expect scan == "scans aren't added to final minutes"
+  }
+}
+
+test "a reading isn't removed or made colder" {
+  key: (Text, Int, Text) = ("dock", 0, "a")
+  rule = "readings are only added, and not to final minutes"
+  expect broken_rule(state => state.readings.remove(key)) == rule
+  slot = each<i16?>(none, 1_999)
+  expect broken_rule(state => _ = state.readings.update(key, row => row.hundredths[15] = slot))
+    == rule
+}
+
+test "new tables don't apply to minutes that a checkpoint has counted" {
+  expect broken_rule(state => revise(edit state, 100), checkpoint: 100) is none
+  expect broken_rule(state => revise(edit state, 100), checkpoint: 101) is not none
 }
 
 test "only an admin gives out roles" {
