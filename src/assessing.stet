@@ -1,7 +1,6 @@
 // How a pallet is doing, from what each of its lots has been through.
 import json { Json }
 import ./exposure { Exposure }
-import ./journey { Site }
 import ./pallet { Lot, Pallet }
 import ./product { Life }
 import ./state { State }
@@ -54,7 +53,7 @@ pub fn assess(edit tracer: Tracer, pallet: Pallet, now: Minute) -> Condition {
 }
 
 pub fn holds_on(state: State, pallet: Pallet, now: Minute) -> List<Hold> {
-  spec site = Site { rooms: state.rooms, readings: state.readings, products: state.products }
+  spec site = state.site()
   claim if pallet.status == :stored
       and state.products.row(pallet.product) is some(product)
       and every lot in pallet.lots { site.journey(lot.history, product).is_sound(lot.checkpoint) } {

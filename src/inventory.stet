@@ -6,7 +6,9 @@ import server/store
 import ./access { Viewer }
 import ./assessing { assess, Hold }
 import ./checkpoints
+import ./journey { Site }
 import ./pallet { all_continue, Cases, continues, Event, History, Lot, Pallet, Past, Scan, Status }
+import ./soundness { is_sound_pallet, keeps_the_past, pallet_outlasts_change, pallet_outlasts_scan }
 import ./tracing { Tracer }
 import ./units { Minute, minute_of }
 
@@ -149,6 +151,12 @@ fn check_size(pallet: Pallet) {
 
 pub fn Inventory.receive(edit self, take pallet: Pallet) {
   claim @forgets_nothing(old self)
+  claim if every lot in (old pallet).lots {
+    lot.history.steps == [(old pallet).last_scan] and lot.checkpoint is none
+  } {
+    @stays_sound(old self)
+  }
+
   claim succeeds == (old @pallets.row(pallet.label()) is none)
   claim if succeeds {
     identical(@pallets.row((old pallet).label()), some(old pallet))
@@ -163,40 +171,48 @@ pub fn Inventory.receive(edit self, take pallet: Pallet) {
 
 pub fn Inventory.move(edit self, label: Str, room: Str, scan: Scan) {
   claim @forgets_nothing(old self)
+  claim if minute_of(scan.at) >= @final_before { @stays_sound(old self) }
   claim if succeeds { @has_saved(old self, label, :moved, room, scan) }
 
   var pallet = @to_scan(label)
   pallet.move(room, scan)
   check_size(pallet)
+  proof pallet_outlasts_scan(pallet, @lots_on(label), @final_before)
   @pallets.put(label, pallet)
 }
 
 pub fn Inventory.ship(edit self, label: Str, holds: [Hold], scan: Scan) {
   claim @forgets_nothing(old self)
+  claim if minute_of(scan.at) >= @final_before { @stays_sound(old self) }
   claim if succeeds {
     @has_saved(old self, label, :shipped, none, scan) and holds.is_empty()
   }
 
   var pallet = @to_scan(label)
   pallet.ship(holds, scan)
+  proof pallet_outlasts_scan(pallet, @lots_on(label), @final_before)
   @pallets.put(label, pallet)
 }
 
 pub fn Inventory.discard(edit self, label: Str, scan: Scan) {
   claim @forgets_nothing(old self)
+  claim if minute_of(scan.at) >= @final_before { @stays_sound(old self) }
   claim if succeeds { @has_saved(old self, label, :discarded, none, scan) }
 
   var pallet = @to_scan(label)
   pallet.discard(scan)
+  proof pallet_outlasts_scan(pallet, @lots_on(label), @final_before)
   @pallets.put(label, pallet)
 }
 
 pub fn Inventory.release(edit self, label: Str, holds: [Hold], reviewed: [Text], scan: Scan) {
   claim @forgets_nothing(old self)
+  claim if minute_of(scan.at) >= @final_before { @stays_sound(old self) }
   claim if succeeds { @has_saved(old self, label, :released, none, scan) }
 
   var pallet = @to_scan(label)
   pallet.release(holds, reviewed, scan)
+  proof pallet_outlasts_scan(pallet, @lots_on(label), @final_before)
   @pallets.put(label, pallet)
 }
 
@@ -204,6 +220,7 @@ pub data Split { lot: Text?, cases: Cases, new_label: Text, new_lot: Text }
 
 pub fn Inventory.split(edit self, label: Str, split: Split, scan: Scan) {
   claim @forgets_nothing(old self)
+  claim if minute_of(scan.at) >= @final_before { @stays_sound(old self) }
 
   // The new pallet has the cases that were asked for, with the history of the lot that was named.
   claim if succeeds {
@@ -222,12 +239,15 @@ pub fn Inventory.split(edit self, label: Str, split: Split, scan: Scan) {
   @check_unused(split.new_label)
   new = pallet.split(pallet.find_lot(split.lot), split.cases, split.new_label, split.new_lot, scan)
   check_size(pallet)
+  proof pallet_outlasts_scan(pallet, @lots_on(label), @final_before)
+  proof pallet_outlasts_scan(new, @lots_on(label), @final_before)
   @pallets.put(label, pallet)
   @pallets.insert(split.new_label, new)
 }
 
 pub fn Inventory.combine(edit self, label: Str, other_label: Str, scan: Scan) {
   claim @forgets_nothing(old self)
+  claim if minute_of(scan.at) >= @final_before { @stays_sound(old self) }
   claim if succeeds {
     old @pallets.row(label) is some(was)
       and old @pallets.row(other_label) is some(other)
@@ -239,11 +259,44 @@ pub fn Inventory.combine(edit self, label: Str, other_label: Str, scan: Scan) {
   var pallet = @to_scan(label), other = @to_scan(other_label)
   pallet.combine(edit other, scan)
   check_size(pallet)
+  proof pallet_outlasts_scan(pallet, @lots_on(label) + @lots_on(other_label), @final_before)
   @pallets.put(label, pallet)
   @pallets.put(other_label, other)
 }
 
 // ## Checkpoints
+
+// Whether every lot's scans are in order, and every checkpoint is right.
+pub spec fn Inventory.is_sound(self, site: Site) -> Bool {
+  every label: Text {
+    @pallets.row(label) is not some(pallet) or is_sound_pallet(site, pallet, @final_before)
+  }
+}
+
+spec fn Inventory.stays_sound(self, before: Inventory) -> Bool {
+  every site: Site {
+    if before.is_sound(site) { @is_sound(site) }
+  }
+}
+
+spec fn Inventory.lots_on(self, label: Str) -> [Lot] { @pallets.row(label)?.lots else [] }
+
+pub proof fn outlasts_change(inventory: Inventory, later: Site, earlier: Site) {
+  spec holds =
+    inventory.is_sound(earlier) and keeps_the_past(later, earlier, inventory.final_before)
+  claim if holds { inventory.is_sound(later) }
+
+  if holds {
+    prove every label: Text {
+      inventory.pallets.row(label) is not some(pallet)
+        or is_sound_pallet(later, pallet, inventory.final_before)
+    } by {
+      if inventory.pallets.row(label) is some(pallet) {
+        pallet_outlasts_change(later, earlier, pallet, inventory.final_before)
+      }
+    }
+  }
+}
 
 pub fn Inventory.checkpoint_times(self) -> store.Times<Text> {
   @pallets.times(it => it.checkpoint_due)
@@ -251,6 +304,7 @@ pub fn Inventory.checkpoint_times(self) -> store.Times<Text> {
 
 pub fn Inventory.set_checkpoints(edit self, label: Str, until: Minute, edit tracer: Tracer) {
   claim @forgets_nothing(old self)
+  claim if (old self).is_sound((old tracer).site()) { @is_sound((old tracer).site()) }
 
   var pallet = @pallets.get(label) else panic("a pallet is never removed")
   exposures = assess(edit tracer, pallet, until).lots.map(lot => lot.exposure)
@@ -265,14 +319,20 @@ pub fn Inventory.set_checkpoints(edit self, label: Str, until: Minute, edit trac
 // server's clock has been set back.
 pub fn Inventory.reopen(edit self, minute: Minute) {
   claim @forgets_nothing(old self)
+  claim @stays_sound(old self) and @final_before == min(old @final_before, minute)
 
   if minute >= @final_before { return }
-  for label in @pallets.all().keys() {
-    var pallet = @pallets.get(label) else panic("it was just listed")
-    if not pallet.lots.any(lot => lot.checkpoint is some(saved) and saved.until > minute) {
-      continue
+  labels = @pallets.keys_in(:all)
+  for done, label in labels {
+    invariant @forgets_nothing(old self) and @stays_sound(old self)
+    invariant every other: Text {
+      if @pallets.row(other) is some(pallet) {
+        labels[done..].has(other) or not pallet.has_checkpoint_after(minute)
+      }
     }
 
+    var pallet = @pallets.get(label) else panic("it was just listed")
+    if not pallet.has_checkpoint_after(minute) { continue }
     pallet.set_checkpoints(List.filled(pallet.lots.size, none))
     @pallets.put(label, pallet)
   }

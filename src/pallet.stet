@@ -22,6 +22,14 @@ pub fn History.is_in_order(self) -> Bool {
   every i in 1..@steps.size { @steps[i - 1].at <= @steps[i].at }
 }
 
+pub proof fn steps_are_in_order(history: History, first: Int, last: Int) {
+  require history.is_in_order(), 0 <= first <= last < history.steps.size
+  decreases last - first
+  claim minute_of(history.steps[first].at) <= minute_of(history.steps[last].at)
+
+  if first < last { steps_are_in_order(history, first, last - 1) }
+}
+
 // The minute that a history runs to, which is `now` unless the lot has left.
 pub fn History.end(self, now: Minute) -> Minute {
   last = @steps[@steps.size - 1]
@@ -93,6 +101,7 @@ pub spec fn all_continue(later: [Lot], earlier: [Lot], step: Step) -> Bool {
   later.size == earlier.size and every i in 0..later.size {
     later[i].id == earlier[i].id
       and later[i].cases == earlier[i].cases
+      and later[i].checkpoint == earlier[i].checkpoint
       and continues(later[i].history, earlier[i].history, step)
   }
 }
@@ -195,6 +204,7 @@ pub fn Pallet.split(
   claim if succeeds {
     result.lots.size == 1
       and result.lots[0].cases == cases
+      and result.lots[0].checkpoint == source.checkpoint
       and continues(result.lots[0].history, source.history, result.last_scan)
   }
 
@@ -309,6 +319,10 @@ pub fn Pallet.release(edit self, holds: [Hold], reviewed: [Text], scan: Scan) {
   if not holds.has(:unmonitored) { fail Refusal.not_held }
   if not @lots.all(lot => reviewed.has(lot.id)) { fail Refusal.lots_changed }
   @add_step(@step_in_place(:released, scan))
+}
+
+pub fn Pallet.has_checkpoint_after(self, minute: Minute) -> Bool {
+  @lots.any(lot => lot.checkpoint is some(saved) and saved.until > minute)
 }
 
 pub fn Pallet.set_checkpoints(edit self, checkpoints: [Exposure?]) {

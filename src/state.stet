@@ -4,9 +4,11 @@ import server/saved_state { Tx }
 import server/store
 import ./assessing { holds_on }
 import ./climate { Readings, Room }
-import ./inventory { Inventory }
+import ./inventory { Inventory, outlasts_change }
+import ./journey { Site }
 import ./names { Code, Name }
 import ./product { Product }
+import ./soundness { keeps_the_past }
 import ./timing { max_lateness }
 import ./units { minute_of }
 
@@ -30,6 +32,16 @@ pub type State {
 pub State is store.Tables
 
 pub const database = saved_state.Database<State>.new()
+
+pub spec fn State.site(self) -> Site {
+  Site { rooms: @rooms, readings: @readings, products: @products }
+}
+
+// Whether every lot's scans are in order, and every checkpoint is right. The claims on a lot's
+// totals need this. It's true of a new server, and `rules` has every change keep it true.
+pub spec fn State.is_sound(self) -> Bool { @inventory.is_sound(@site()) }
+
+pub proof fn new_state_is_sound() { claim State {}.is_sound() }
 
 // The server library's role for an admin, which lets them manage other people's accounts.
 pub const admin_rank = 1
@@ -79,5 +91,11 @@ pub State is saved_state.Stored {
       inventory.ships_only(before.inventory, pallet => { holds_on(before, pallet, now).is_empty() })
 
     tx.guard_rule("a held pallet doesn't ship", none_held)
+
+    if not tx.skips_proof {
+      proved require keeps_the_past(after.site(), before.site(), inventory.final_before)
+      proof outlasts_change(inventory, after.site(), before.site())
+      proved require if before.is_sound() { after.is_sound() }
+    }
   }
 }

@@ -29,14 +29,6 @@ spec fn has_reached(journey: Journey, exposure: Exposure, index: Int, last: Int)
     and (not is_released or exposure.unreviewed_minutes == 0)
 }
 
-proof fn steps_are_in_order(history: History, first: Int, last: Int) {
-  require history.is_in_order(), 0 <= first <= last < history.steps.size
-  decreases last - first
-  claim minute_of(history.steps[first].at) <= minute_of(history.steps[last].at)
-
-  if first < last { steps_are_in_order(history, first, last - 1) }
-}
-
 proof fn step_begins_stay(journey: Journey, index: Int, from: Int, until: Int) {
   spec steps = journey.history.steps
 

@@ -1,0 +1,232 @@
+// Why a saved checkpoint stays right: nothing that it was worked out from changes. Only claims use
+// this. `State.rules` has it proved for every route and job.
+import ./air_spec { air_at, last_before, measured_at, Sample }
+import ./climate { Readings, Room }
+import ./journey { Journey, Site }
+import ./pallet { continues, Lot, Pallet, Step, steps_are_in_order }
+import ./exposure { Exposure }
+import ./product { Product }
+import ./units { Minute, minute_of }
+
+// Whether the lot's scans are in order, and any checkpoint is right and only counts final minutes.
+pub spec fn is_sound_lot(site: Site, product_id: Str, lot: Lot, final_before: Int) -> Bool {
+  opaque
+  saved = lot.checkpoint else return lot.history.is_in_order()
+  product = site.products.row(product_id) else return false
+  saved.until <= final_before and site.journey(lot.history, product).is_sound(saved)
+}
+
+pub spec fn is_sound_pallet(site: Site, pallet: Pallet, final_before: Int) -> Bool {
+  every lot in pallet.lots {
+    is_sound_lot(site, pallet.product, lot, final_before)
+      and last_step(lot).at <= pallet.last_scan.at
+  }
+}
+
+pub spec fn last_step(lot: Lot) -> Step { lot.history.steps[lot.history.steps.size - 1] }
+
+pub spec fn same_readings_before(a: Readings, b: Readings, until: Int) -> Bool {
+  every id: Text {
+    every sample: Sample {
+      sample.minute() >= until or sample.is_saved(a, id) == sample.is_saved(b, id)
+    }
+  }
+}
+
+pub spec fn same_tables_before(a: Product, b: Product, until: Int) -> Bool {
+  every minute: Int {
+    minute >= until or identical(a.tables_in(minute), b.tables_in(minute))
+  }
+}
+
+// Whether `later` says all that `earlier` did of the minutes before `until`.
+pub spec fn keeps_the_past(later: Site, earlier: Site, until: Int) -> Bool {
+  keeps_rooms = every id: Text {
+    earlier.rooms.row(id) is not some(room) or later.rooms.row(id) == room
+  }
+
+  keeps_tables = every id: Text {
+    if earlier.products.row(id) is some(was) {
+      later.products.row(id) is some(product) and same_tables_before(product, was, until)
+    }
+  }
+
+  keeps_rooms and keeps_tables and same_readings_before(later.readings, earlier.readings, until)
+}
+
+// A minute's air doesn't depend on later readings.
+proof fn air_stays(a: Readings, b: Readings, id: Text, room: Room, minute: Int, until: Int) {
+  require same_readings_before(a, b, until), minute < until
+
+  claim air_at(a, id, room, minute) == air_at(b, id, room, minute)
+
+  prove every sample: Sample {
+    sample.stands(a, id, room, minute) == sample.stands(b, id, room, minute)
+  }
+
+  prove every sample: Sample {
+    sample.is_last(a, id, minute) == sample.is_last(b, id, minute)
+  }
+
+  prove measured_at(a, id, room, minute) == measured_at(b, id, room, minute)
+  prove last_before(a, id, minute) == last_before(b, id, minute)
+}
+
+spec fn agree_before(a: Journey, b: Journey, until: Int) -> Bool {
+  a.arrival() == b.arrival()
+    and a.history.arrival == b.history.arrival
+    and every minute in a.arrival()..until {
+      b.rooms.row(b.room_id(minute)) is not none
+        and a.air(minute) == b.air(minute)
+        and a.is_on_dock(minute) == b.is_on_dock(minute)
+        and identical(a.product.tables_in(minute), b.product.tables_in(minute))
+        and a.is_released_in(minute) == b.is_released_in(minute)
+    }
+}
+
+proof fn food_agrees(a: Journey, b: Journey, minute: Int, until: Int) {
+  require agree_before(a, b, until), minute <= until
+  decreases minute - a.arrival()
+
+  claim a.temperature(minute) == b.temperature(minute) and a.peak(minute) == b.peak(minute)
+  claim a.carried(minute) == b.carried(minute)
+
+  if minute > a.arrival() { food_agrees(a, b, minute - 1, until) }
+}
+
+proof fn totals_agree(a: Journey, b: Journey, saved: Exposure) {
+  require agree_before(a, b, saved.until), a.has_totals(saved)
+
+  claim b.has_totals(saved) and a.carried(saved.until) == b.carried(saved.until)
+
+  food_agrees(a, b, saved.until, saved.until)
+  prove every minute in a.arrival()..saved.until {
+    a.life_used_in(minute) == b.life_used_in(minute) and a.warmth_in(minute) == b.warmth_in(minute)
+  } by {
+    food_agrees(a, b, minute + 1, saved.until)
+  }
+
+  minutes = range_list(a.arrival(), saved.until)
+  sum_same(
+    minutes,
+    minute => if a.is_on_dock(minute) { a.warmth_in(minute) } else { 0 },
+    minute => if b.is_on_dock(minute) { b.warmth_in(minute) } else { 0 },
+  )
+  count_same(minutes, minute => a.is_on_dock(minute), minute => b.is_on_dock(minute))
+  count_same(
+    minutes,
+    minute => not a.air(minute).is_measured,
+    minute => not b.air(minute).is_measured,
+  )
+}
+
+proof fn lot_outlasts_change(
+  later: Site,
+  earlier: Site,
+  product_id: Text,
+  lot: Lot,
+  final_before: Int,
+) {
+  require is_sound_lot(earlier, product_id, lot, final_before),
+    keeps_the_past(later, earlier, final_before)
+
+  claim is_sound_lot(later, product_id, lot, final_before)
+
+  if lot.checkpoint is some(saved)
+      and earlier.products.row(product_id) is some(was)
+      and later.products.row(product_id) is some(product) {
+    a = earlier.journey(lot.history, was)
+    b = later.journey(lot.history, product)
+    prove every minute in a.arrival()..saved.until {
+      a.room_id(minute) == b.room_id(minute) and a.air(minute) == b.air(minute)
+    } by {
+      prove a.room_id(minute) == b.room_id(minute)
+      if a.rooms.row(a.room_id(minute)) is some(room) {
+        air_stays(b.readings, a.readings, a.room_id(minute), room, minute, final_before)
+      }
+    }
+
+    totals_agree(a, b, saved)
+  }
+}
+
+pub proof fn pallet_outlasts_change(later: Site, earlier: Site, pallet: Pallet, final_before: Int) {
+  require is_sound_pallet(earlier, pallet, final_before),
+    keeps_the_past(later, earlier, final_before)
+
+  claim is_sound_pallet(later, pallet, final_before)
+
+  prove every lot in pallet.lots { is_sound_lot(later, pallet.product, lot, final_before) } by {
+    lot_outlasts_change(later, earlier, pallet.product, lot, final_before)
+  }
+}
+
+proof fn lot_outlasts_scan(
+  site: Site,
+  product_id: Text,
+  later: Lot,
+  earlier: Lot,
+  step: Step,
+  final_before: Int,
+) {
+  require is_sound_lot(site, product_id, earlier, final_before)
+  require continues(later.history, earlier.history, step), later.checkpoint == earlier.checkpoint
+  require last_step(earlier).at <= step.at, minute_of(step.at) >= final_before
+
+  claim is_sound_lot(site, product_id, later, final_before) and last_step(later) == step
+
+  prove later.history.is_in_order()
+
+  if earlier.checkpoint is some(saved) and site.products.row(product_id) is some(product) {
+    a = site.journey(earlier.history, product)
+    b = site.journey(later.history, product)
+    prove every minute in a.arrival()..saved.until { a.room_id(minute) == b.room_id(minute) }
+    prove every minute in a.arrival()..saved.until { a.air(minute) == b.air(minute) }
+    totals_agree(a, b, saved)
+  }
+}
+
+// Whether each of the pallet's lots is one of `earlier`'s, with the pallet's last scan added.
+pub spec fn comes_from(pallet: Pallet, earlier: [Lot]) -> Bool {
+  every lot in pallet.lots {
+    any source in earlier {
+      continues(lot.history, source.history, pallet.last_scan)
+        and lot.checkpoint == source.checkpoint
+    }
+  }
+}
+
+spec fn can_take(site: Site, pallet: Pallet, earlier: [Lot], final_before: Int) -> Bool {
+  minute_of(pallet.last_scan.at) >= final_before and every lot in earlier {
+    is_sound_lot(site, pallet.product, lot, final_before)
+      and last_step(lot).at <= pallet.last_scan.at
+  }
+}
+
+pub proof fn pallet_outlasts_scan(pallet: Pallet, earlier: [Lot], final_before: Int) {
+  require comes_from(pallet, earlier)
+
+  claim every site: Site {
+    if can_take(site, pallet, earlier, final_before) { is_sound_pallet(site, pallet, final_before) }
+  } by {
+    prove every lot in pallet.lots {
+      is_sound_lot(site, pallet.product, lot, final_before) and last_step(lot) == pallet.last_scan
+    } by {
+      if earlier.first_where(
+        it => continues(lot.history, it.history, pallet.last_scan)
+          and lot.checkpoint == it.checkpoint
+      ) is some(source) {
+        lot_outlasts_scan(site, pallet.product, lot, source, pallet.last_scan, final_before)
+      }
+    }
+  }
+}
+
+// A lot's totals make a sound checkpoint, once their minutes are final.
+pub proof fn totals_are_sound(journey: Journey, exposure: Exposure, now: Minute) {
+  require journey.history.is_in_order(), journey.gives(exposure, now)
+
+  claim journey.is_sound(exposure)
+
+  steps_are_in_order(journey.history, 0, journey.history.steps.size - 1)
+}
