@@ -54,6 +54,7 @@ pub fn assess(edit tracer: Tracer, pallet: Pallet, now: Minute) -> Condition {
 
 pub fn holds_on(state: State, pallet: Pallet, now: Minute) -> List<Hold> {
   spec site = state.site()
+  claim state.products.row(pallet.product) is not none
   claim if pallet.status == :stored
       and state.products.row(pallet.product) is some(product)
       and every lot in pallet.lots { site.journey(lot.history, product).is_sound(lot.checkpoint) } {

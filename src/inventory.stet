@@ -315,16 +315,38 @@ pub fn Inventory.set_checkpoints(edit self, label: Str, until: Minute, edit trac
   @final_before = max(@final_before, until)
 }
 
+// Whether nothing has changed but checkpoints.
+spec fn Inventory.has_same_pallets(self, before: Inventory) -> Bool {
+  every label: Text {
+    if before.pallets.row(label) is some(was) {
+      @pallets.row(label) is some(pallet)
+        and identical(pallet, Pallet { ..was, lots: pallet.lots })
+        and pallet.lots.size == was.lots.size
+        and every i in 0..was.lots.size { pallet.lots[i].history == was.lots[i].history }
+    } else {
+      @pallets.row(label) is none
+    }
+  }
+}
+
 // Call this in any change that affects histories from `minute` on. It only has work to do if the
 // server's clock has been set back.
 pub fn Inventory.reopen(edit self, minute: Minute) {
   claim @forgets_nothing(old self)
   claim @stays_sound(old self) and @final_before == min(old @final_before, minute)
+  claim @has_same_pallets(old self)
+  claim every label: Text {
+    every site: Site {
+      every now: Minute {
+        @is_held(label, site, now) == (old self).is_held(label, site, now)
+      }
+    }
+  }
 
   if minute >= @final_before { return }
   labels = @pallets.keys_in(:all)
   for done, label in labels {
-    invariant @forgets_nothing(old self) and @stays_sound(old self)
+    invariant @forgets_nothing(old self) and @stays_sound(old self) and @has_same_pallets(old self)
     invariant every other: Text {
       if @pallets.row(other) is some(pallet) {
         labels[done..].has(other) or not pallet.has_checkpoint_after(minute)
@@ -424,4 +446,17 @@ pub fn Inventory.ships_only(self, before: Inventory, may_ship: fn(Pallet) -> Boo
       or old_row?.status == :shipped
       or (old_row is some(pallet) and pallet.status == :stored and may_ship(pallet))
   })
+}
+
+pub spec fn Inventory.is_held(self, label: Str, site: Site, now: Minute) -> Bool {
+  @pallets.row(label) is some(pallet) and pallet.status == :stored and site.holds_back(pallet, now)
+}
+
+// The same rule, from the readings and scans themselves.
+pub spec fn Inventory.ships_nothing_held(self, before: Inventory, site: Site, now: Minute) -> Bool {
+  every label: Text {
+    if @pallets.row(label)?.status == :shipped and before.pallets.row(label)?.status != :shipped {
+      before.pallets.row(label)?.status == :stored and not before.is_held(label, site, now)
+    }
+  }
 }

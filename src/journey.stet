@@ -4,7 +4,7 @@ import server/store
 import ./air_spec { air_at }
 import ./climate { Air, Readings, Room, Rooms }
 import ./exposure { Exposure, FineCelsius, lagged }
-import ./pallet { History }
+import ./pallet { History, Pallet }
 import ./product { Product }
 import ./units { Celsius, Degrees, Minute, minute_of }
 
@@ -13,6 +13,16 @@ pub spec data Site { rooms: Rooms, readings: Readings, products: store.Table<Tex
 
 pub spec fn Site.journey(self, history: History, product: Product) -> Journey {
   Journey { history, product, rooms: @rooms, readings: @readings }
+}
+
+// Whether a lot on the pallet is over its allowance or out of shelf life, by its own journey.
+pub spec fn Site.holds_back(self, pallet: Pallet, now: Minute) -> Bool {
+  opaque
+  product = @products.row(pallet.product) else return true
+  any lot in pallet.lots {
+    @journey(lot.history, product).needs_review(now)
+      or @journey(lot.history, product).has_expired(now)
+  }
 }
 
 // All that a lot's totals depend on.

@@ -138,6 +138,10 @@ fn combine(caller: SignedIn<Text>, request: Request, label: Code, wanted: Combin
 }
 
 fn current_holds(state: State, tx: Tx, label: Str) -> List<Hold> {
+  claim if succeeds and state.is_sound() {
+    result.is_empty() == not state.inventory.is_held(label, state.site(), minute_of(tx.now))
+  }
+
   viewer = access.permit(state, tx.user_id, :see_pallets)
   holds_on(state, state.inventory.pallet(viewer, label), minute_of(tx.now))
 }

@@ -96,6 +96,9 @@ pub State is saved_state.Stored {
       proved require keeps_the_past(after.site(), before.site(), inventory.final_before)
       proof outlasts_change(inventory, after.site(), before.site())
       proved require if before.is_sound() { after.is_sound() }
+      proved require if before.is_sound() {
+        inventory.ships_nothing_held(before.inventory, before.site(), now)
+      }
     }
   }
 }
