@@ -45,6 +45,11 @@ pub fn Inventory.pallet(self, viewer: Viewer, label: Str) -> Pallet {
   fail error.not_found()
 }
 
+// The pallet with this label, if it's this customer's.
+pub spec fn Inventory.own_pallet(self, customer: Str, label: Str) -> Pallet? {
+  if @pallets.row(label) is some(pallet) and pallet.customer == customer { pallet } else { none }
+}
+
 pub fn Inventory.page(
   self,
   viewer: Viewer,

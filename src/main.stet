@@ -11,6 +11,7 @@ import server/members
 import server/saved_state
 import ./accounts
 import ./checkpoints
+import ./privacy
 import ./products
 import ./reports
 import ./rooms

@@ -8,11 +8,11 @@ import ./dispatch { Entry, Plan }
 import ./inventory { Count }
 import ./listing { Listing, PageSize }
 import ./names { Code }
-import ./pallet { Status }
-import ./state { database }
+import ./pallet { Pallet, Status }
+import ./state { database, State }
 import ./timeline { Timeline }
 import ./tracing { Tracer }
-import ./units { minute_of }
+import ./units { Minute, minute_of }
 import ./views { PalletView }
 
 pub fn add_routes(edit router: http.Router<Text>) {
@@ -46,14 +46,18 @@ fn list_pallets(caller: SignedIn<Text>, request: Request, search: Search) -> Lis
 
 fn show_pallet(caller: SignedIn<Text>, request: Request, label: Code) -> PalletView {
   now = Clock.now()
-  database.read(request, state => {
-    viewer = access.permit(state, caller.id, :see_pallets)
-    views.pallet_at(state, state.inventory.pallet(viewer, label), now)
-  })
+  database.read(request, state => pallet_reply(state, caller.id, label, now))
 }
 
-data Window is http.Query { from: Moment?, to: Moment? }
-data HistoryView is Json { label: Text, combined_into: Text?, lots: List<Timeline> }
+// privacy.stet covers this and `history_reply`, so put any new logic in them and not their
+// handlers.
+pub fn pallet_reply(state: State, user_id: Str, label: Str, now: Moment) -> PalletView {
+  viewer = access.permit(state, user_id, :see_pallets)
+  views.pallet_at(state, state.inventory.pallet(viewer, label), now)
+}
+
+pub data Window is http.Query { from: Moment?, to: Moment? }
+pub data HistoryView is Json { label: Text, combined_into: Text?, lots: List<Timeline> }
 
 fn show_history(
   caller: SignedIn<Text>,
@@ -61,21 +65,40 @@ fn show_history(
   label: Code,
   window: Window,
 ) -> HistoryView {
-  now = minute_of(Clock.now())
-  database.read(request, state => {
-    viewer = access.permit(state, caller.id, :see_pallets)
-    pallet = state.inventory.pallet(viewer, label)
-    options = timeline.Options {
-      from: window.from.map(moment => minute_of(moment)),
-      to: window.to.map(moment => minute_of(moment)),
-      shows_names: viewer.own_customer() is none,
-    }
+  now = Clock.now()
+  database.read(request, state => history_reply(state, caller.id, label, window, now))
+}
 
-    var tracer = Tracer(state)
-    product = tracer.product_of(pallet)
-    lots = pallet.lots.map(lot => timeline.of(edit tracer, lot, product, now, options))
-    HistoryView { label, combined_into: pallet.combined_into, lots }
-  })
+pub fn history_reply(
+  state: State,
+  user_id: Str,
+  label: Str,
+  window: Window,
+  now: Moment,
+) -> HistoryView {
+  viewer = access.permit(state, user_id, :see_pallets)
+  pallet = state.inventory.pallet(viewer, label)
+  options = timeline.Options {
+    from: window.from.map(moment => minute_of(moment)),
+    to: window.to.map(moment => minute_of(moment)),
+    shows_names: viewer.own_customer() is none,
+  }
+
+  HistoryView {
+    label,
+    combined_into: pallet.combined_into,
+    lots: timelines(Tracer(state), pallet, minute_of(now), options),
+  }
+}
+
+fn timelines(
+  take tracer: Tracer,
+  pallet: Pallet,
+  now: Minute,
+  options: timeline.Options,
+) -> List<Timeline> {
+  product = tracer.product_of(pallet)
+  pallet.lots.map(lot => timeline.of(edit tracer, lot, product, now, options))
 }
 
 data Goods is http.Query { customer: Code?, product: Code? }

@@ -1,0 +1,44 @@
+// Proves that what a customer is told about a label doesn't depend on anyone else's pallets.
+// Nothing calls this code. The prover can't follow a list's pages, so main.tests compares those in
+// two worlds.
+import error
+import ./inventory { Inventory }
+import ./reports { HistoryView, Window }
+import ./state { State }
+import ./views { PalletView }
+
+pub type Get = pallet | history(Window)
+
+type Outcome = pallet(PalletView) | history(HistoryView) | refused(error.Error)
+
+fn outcome_of(state: State, user_id: Str, get: Get, label: Str, now: Moment) -> Outcome {
+  {
+    match get {
+      :pallet => Outcome.pallet(reports.pallet_reply(state, user_id, label, now))
+      :history(window) => :history(reports.history_reply(state, user_id, label, window, now))
+    }
+  } catch refusal {
+    :refused(refusal)
+  }
+}
+
+// `other` may have any pallets at all, so long as this customer's own are the same. The reply or
+// the refusal is then the same too, so it doesn't even show whether another's label exists.
+pub fn other_pallets_change_no_reply(
+  edit state: State,
+  take other: Inventory,
+  user_id: Str,
+  get: Get,
+  label: Str,
+  now: Moment,
+) -> ProofOnly<Bool> fails nothing {
+  claim result
+
+  customer = state.people.get(user_id)?.customer else return proof_only(true)
+  spec has_same =
+    identical(state.inventory.own_pallet(customer, label), other.own_pallet(customer, label))
+  before = outcome_of(state, user_id, get, label, now)
+  state.inventory = other
+  after = outcome_of(state, user_id, get, label, now)
+  proof_only(not has_same or identical(before, after))
+}
