@@ -45,6 +45,11 @@ pub fn permit(state: State, user_id: Str, action: Action) -> Viewer {
 // The same, for whoever a change is made for.
 pub fn permit_change(state: State, tx: Tx, action: Action) { _ = permit(state, tx.user_id, action) }
 
+// For `State.rules`. It doesn't go through `may`, so that a slip there is caught.
+pub fn is_quality_manager(state: State, tx: Tx) -> Bool {
+  state.people.get(tx.user_id)?.role == :quality_manager
+}
+
 // The company that a customer is limited to. It's none for staff.
 pub fn Viewer.own_customer(self) -> Text? { @person.customer }
 

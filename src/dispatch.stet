@@ -16,6 +16,9 @@ pub data Entry is Json {
 
 // The pallet has to be a stored one.
 pub fn Entry.new(pallet: Pallet, condition: Condition) -> Entry {
+  claim result.label == pallet.label() and result.holds == condition.holds
+  claim condition.life_left() == result.shelf_life_left_minutes
+
   Entry {
     label: pallet.label(),
     customer: pallet.customer,
@@ -37,6 +40,10 @@ pub fn plan(entries: [Entry]) -> Plan {
   claim every entry in entries { result.ship.has(entry) or result.hold.has(entry) }
   claim every i in 1..result.ship.size {
     result.ship[i - 1].shelf_life_left_minutes <= result.ship[i].shelf_life_left_minutes
+  }
+
+  claim every i in 1..result.hold.size {
+    result.hold[i - 1].shelf_life_left_minutes <= result.hold[i].shelf_life_left_minutes
   }
 
   Plan {

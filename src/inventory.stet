@@ -444,6 +444,10 @@ pub fn Inventory.scans_only_in(self, before: Inventory, first: Minute, last: Min
   )
 }
 
+pub fn Inventory.releases_nothing(self, before: Inventory) -> Bool {
+  @pallets.all_new_values(before.pallets, it => it.last_scan, scan => scan.event != :released)
+}
+
 // Whether each pallet that has just shipped was stored, and passed `may_ship`.
 pub fn Inventory.ships_only(self, before: Inventory, may_ship: fn(Pallet) -> Bool) -> Bool {
   @pallets.all_changes(before.pallets, (_, old_row, new_row) => {

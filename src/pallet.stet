@@ -301,6 +301,7 @@ pub fn Pallet.ship(edit self, holds: [Hold], scan: Scan) {
 }
 
 pub fn Pallet.discard(edit self, scan: Scan) {
+  claim succeeds == (old self).can_be_scanned(scan)
   claim has_same_goods(self, old self)
   claim if succeeds { all_continue(@lots, old @lots, @last_scan) }
 
@@ -312,6 +313,10 @@ pub fn Pallet.discard(edit self, scan: Scan) {
 // Accepts the unmonitored minutes so far. `reviewed` names the lots that the manager looked at, so
 // that one which a driver has added since then isn't released unseen.
 pub fn Pallet.release(edit self, holds: [Hold], reviewed: [Text], scan: Scan) {
+  claim succeeds
+    == ((old self).can_be_scanned(scan)
+      and holds.has(:unmonitored)
+      and every lot in old @lots { reviewed.has(lot.id) })
   claim has_same_goods(self, old self)
   claim if succeeds { all_continue(@lots, old @lots, @last_scan) }
 

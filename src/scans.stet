@@ -137,19 +137,19 @@ fn combine(caller: SignedIn<Text>, request: Request, label: Code, wanted: Combin
   })
 }
 
-fn current_holds(state: State, tx: Tx, label: Str) -> List<Hold> {
+fn current_holds(state: State, tx: Tx, action: Action, label: Str) -> List<Hold> {
   claim if succeeds and state.is_sound() {
     result.is_empty() == not state.inventory.is_held(label, state.site(), minute_of(tx.now))
   }
 
-  viewer = access.permit(state, tx.user_id, :see_pallets)
+  viewer = access.permit(state, tx.user_id, action)
   holds_on(state, state.inventory.pallet(viewer, label), minute_of(tx.now))
 }
 
 // This takes no time from the caller, who could otherwise date it from before a hold began.
 fn ship(caller: SignedIn<Text>, request: Request, label: Code) -> Response {
   write_scan(caller, request, :ship, none, (state, tx, scan) => {
-    holds = current_holds(state, tx, label)
+    holds = current_holds(state, tx, :ship, label)
     state.inventory.ship(label, holds, scan)
     label
   })
@@ -159,7 +159,7 @@ data Release is Json { lots: List<Text>, note: Note }
 
 fn release(caller: SignedIn<Text>, request: Request, label: Code, wanted: Release) -> Response {
   write_scan(caller, request, :review, none, (state, tx, scan) => {
-    holds = current_holds(state, tx, label)
+    holds = current_holds(state, tx, :review, label)
     state.inventory.release(label, holds, wanted.lots, Scan { ..scan, note: wanted.note })
     label
   })

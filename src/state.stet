@@ -2,6 +2,7 @@
 // change is synced to a log on disk before its response is sent.
 import server/saved_state { Tx }
 import server/store
+import ./access
 import ./assessing { holds_on }
 import ./climate { Readings, Room }
 import ./inventory { Inventory, outlasts_change }
@@ -86,6 +87,14 @@ pub State is saved_state.Stored {
     in_place = inventory.lots_follow_pallets(before.inventory)
     kept_place = tx.keeps_rule("a lot is where its pallet is", in_place)
     proved require kept_place
+
+    // A release or a larger allowance would end a hold.
+    ends_no_hold = inventory.releases_nothing(before.inventory)
+      and products.all_changes(before.products, (_, _, _) => false)
+    only_manager = ends_no_hold or access.is_quality_manager(before, tx)
+    kept_reviewer =
+      tx.keeps_rule("only the quality manager releases pallets or sets tables", only_manager)
+    proved require kept_reviewer
 
     none_held =
       inventory.ships_only(before.inventory, pallet => { holds_on(before, pallet, now).is_empty() })

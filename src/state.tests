@@ -6,8 +6,14 @@ import ./samples { arrives, milk, scan_at, warehouse }
 import ./tracing { Tracer }
 
 // Returns the rule that this edit breaks. In minute 100, pallet A is held, and B isn't.
-fn broken_rule(make_edit: fn(edit State), now: Int = 100, checkpoint: Int? = none) -> Text? {
+fn broken_rule(
+  make_edit: fn(edit State),
+  now: Int = 100,
+  checkpoint: Int? = none,
+  role: Role = :quality_manager,
+) -> Text? {
   var before = warehouse()
+  before.people.insert("dan", Person { name: "dan", role })
   before.inventory.receive(arrives("A", 10, "shed", 0))
   before.inventory.receive(arrives("B", 10, "chiller", 0))
   if checkpoint is some(until) {
@@ -91,7 +97,23 @@ test "new tables don't apply to minutes that a checkpoint has counted" {
   expect broken_rule(state => revise(edit state, 100), checkpoint: 101) is not none
 }
 
+test "only the quality manager can end a hold, even if a route forgets to ask" {
+  role = each<Role>(:quality_manager, :admin, :dispatcher, :driver)
+  expected: Text? = if role == :quality_manager {
+    none
+  } else {
+    "only the quality manager releases pallets or sets tables"
+  }
+
+  expect broken_rule(
+    state => state.inventory.release("A", [:unmonitored], ["A"], scan_at(100)),
+    role: role,
+  ) == expected
+  expect broken_rule(state => revise(edit state, 100), role: role) == expected
+}
+
 test "only an admin gives out roles" {
   manager = Person { name: "dan", role: :quality_manager }
-  expect broken_rule(state => state.people.put("dan", manager)) is not none
+  expect broken_rule(state => state.people.put("dan", manager), role: :driver)
+    == "only an admin gives out roles"
 }
