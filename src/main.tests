@@ -12,8 +12,8 @@ import ./clients {
   Site, add_customer, add_person, add_room, add_sensor, admin_settings, delivery, hire, log_in,
   open_site, report,
 }
-import ./model { Case, Load, Model, Place, Reading }
-import ./product { Life, Profile }
+import ./model { Case, Food, Load, Model, Owner, Place, Reading, Sensor, Tables, Time }
+import ./product { Band, Life, Profile }
 import ./samples { milk }
 import ./units
 
@@ -590,21 +590,32 @@ test "whatever fails, cases balance, what was acknowledged is kept, and a retry 
 
 // ## Against a plain model
 
-type Pick = Int where 0 <= it < 4
+type Pick = Int where 0 <= it < 6
 type FewCases = Int where 1 <= it <= 10
 type FewMinutes = Int where 1 <= it <= 45
 type Lateness = Int where 0 <= it <= 60
 type Warmth = Int where -5 <= it <= 30
+type Allowance = Int where 0 <= it <= 90
+
+// `life` is for food that arrives with little left.
+data Delivery {
+  owner: Owner = :ann,
+  food: Food = :milk,
+  room: Place = :dock,
+  celsius: Warmth = 2,
+  life: Allowance? = none,
+}
 
 type Action =
-  | receive(Place)
-  | move(Pick, Place)
-  | split(Pick, Pick, FewCases)
-  | combine(Pick, Pick)
+  | receive(Delivery, Lateness)
+  | move(Pick, Place, Lateness)
+  | split(Pick, Pick, FewCases, Lateness)
+  | combine(Pick, Pick, Lateness)
   | release(Pick)
   | ship(Pick)
-  | read(Place, Warmth, Lateness)
-  | revise(Pick)
+  | discard(Pick)
+  | read(Place, Sensor, Warmth, Lateness)
+  | revise(Food, Pick, Allowance)
   | wait(FewMinutes)
   | wait_nine_days
   | crash
@@ -612,93 +623,179 @@ type Action =
 type Actions = List<Action>
   where it.size <= 30 and it.count(action => action == :wait_nine_days) <= 2
 
-fn set_base_rate(site: Site, base_rate: Pick) {
-  profile = Profile {
-    ..milk,
-    shelf_life_minutes: model.full_life,
-    lag_minutes: model.lag,
-    base_rate: Life(base_rate),
-  }
-
-  expect site.manager.put("/products/milk", json.encode(profile)).status() == 200
+// The server's callers, and the model that it's compared with.
+data Run {
+  site: Site,
+  bo: TestClient,
+  back_dock: TestClient,
+  back_chiller: TestClient,
+  plain: Model,
 }
 
-// Does the same to the server and to the model. A pallet's label is its position in the model.
-fn act(site: Site, edit plain: Model, action: Action) {
-  count = plain.loads.size
+fn Run.customer(self, owner: Owner) -> TestClient {
+  if owner == :ann { @site.ann } else { @bo }
+}
+
+fn Run.sensor(self, room: Place, sensor: Sensor) -> TestClient {
+  match (room, sensor) {
+    (:dock, :front) => @site.dock
+    (:dock, :back) => @back_dock
+    (:chiller, :front) => @site.chiller
+    (:chiller, :back) => @back_chiller
+  }
+}
+
+fn start_of_minute(minute: Int) -> Moment {
+  (time.parse("2027-03-01T09:00:00Z") else panic("that's a time")) + 1m * minute
+}
+
+fn dated(take body: json.Writer, at: Time) -> Text {
+  if at.is_live { body.finish() } else { body.put("at", start_of_minute(at.minute)).finish() }
+}
+
+fn Run.set_tables(edit self, tables: Tables) {
+  warm_above = units.Celsius(tables.warm_above)
+  profile = Profile {
+    shelf_life_minutes: tables.life,
+    lag_minutes: tables.lag,
+    warm_above_celsius: warm_above,
+    max_unmonitored_minutes: tables.allowance,
+    base_rate: Life(tables.base_rate),
+    bands: [
+      Band { above_celsius: warm_above, rate: 2 },
+      Band { above_celsius: warm_above + 6, rate: 6 },
+    ],
+  }
+
+  status = if @plain.tables.any(it => it.food == tables.food) { 200 } else { 201 }
+  expect @site.manager.put("/products/{tables.food.name}", json.encode(profile)).status() == status
+  @plain.tables.push(tables)
+}
+
+// A pallet's label is its position in the model.
+fn Run.receive(edit self, delivery: Delivery, at: Time) {
+  Delivery { owner, food, room, celsius, life } = delivery
+  var body = json.object()
+    .put("label", "{@plain.loads.size}")
+    .put("customer", owner.name)
+    .put("product", food.name)
+    .put("room", room.name)
+    .put("lot_code", "L1")
+    .put("cases", 10)
+    .put("celsius", celsius)
+  if life is some(minutes) { body = body.put("shelf_life_minutes", minutes) }
+  expect @site.driver.post("/pallets", dated(body, at)).status() == 201
+
+  case = Case {
+    food,
+    received: at.minute,
+    celsius,
+    life: life else @plain.tables_in(food, at.minute).life,
+    rooms: List.filled(@plain.now - at.minute, room),
+  }
+
+  @plain.loads.push(Load { owner, food, room, scanned: at, lots: [List.filled(10, case)] })
+}
+
+fn Run.move(edit self, label: Int, room: Place, at: Time) {
+  edit load = @plain.loads[label]
+  reply =
+    @site.driver.post("/pallets/{label}/move", dated(json.object().put("room", room.name), at))
+  expect reply.status() == if load.takes_scan(at) { 200 } else { 409 }
+  if not load.takes_scan(at) { return }
+  (load.room, load.scanned) = (room, at)
+  load.each_case(
+    case => for index in at.minute - case.received..case.rooms.size { case.rooms[index] = room }
+  )
+}
+
+fn Run.split(edit self, label: Int, lot_pick: Int, cases: Int, at: Time) {
+  new_label = @plain.loads.size
+  edit load = @plain.loads[label]
+  if load.lots.is_empty() { return }
+  lot = lot_pick % load.lots.size
+  id = @site.driver.get("/pallets/{label}").text_at("lots.{lot}.id")
+  body = json.object().put("new_label", "{new_label}").put("cases", cases).put("lot", id)
+  fits =
+    load.takes_scan(at) and cases <= load.lots[lot].size and cases < load.lots.sum(it => it.size)
+  expect @site.driver.post("/pallets/{label}/split", dated(body, at)).status()
+    == if fits { 201 } else { 409 }
+  if not fits { return }
+  load.scanned = at
+  taken = load.lots[lot].split_off(load.lots[lot].size - cases)
+  load.lots.retain(it => not it.is_empty())
+  new = Load { ..load, lots: [taken] }
+  @plain.loads.push(new)
+}
+
+fn Run.combine(edit self, into: Int, from: Int, at: Time) {
+  (target, source) = (@plain.loads[into], @plain.loads[from])
+  fits = into != from
+    and target.takes_scan(at)
+    and source.takes_scan(at)
+    and (target.owner, target.food, target.room) == (source.owner, source.food, source.room)
+  body = dated(json.object().put("other_label", "{from}"), at)
+  expect @site.driver.post("/pallets/{into}/combine", body).status() == if fits { 200 } else { 409 }
+  if not fits { return }
+  @plain.loads[into] = Load { ..target, scanned: at, lots: target.lots + source.lots }
+  @plain.loads[from] = Load { ..source, lots: [], status: :emptied }
+}
+
+fn Run.release(edit self, label: Int) {
+  (fits, at) = (@plain.holds_on(@plain.loads[label]).has("unmonitored"), @plain.time(0))
+  reply = @site.manager.post("/pallets/{label}/release", @site.review("{label}"))
+  expect reply.status() == if fits { 200 } else { 409 }
+  if not fits { return }
+  @plain.loads[label].scanned = at
+  @plain.loads[label].each_case(case => case.reviewed = at.minute)
+}
+
+fn Run.ship(edit self, label: Int) {
+  load = @plain.loads[label]
+  fits = load.status == :stored and @plain.holds_on(load).is_empty()
+  expect @site.driver.post("/pallets/{label}/ship", "").status() == if fits { 200 } else { 409 }
+  if fits { @plain.loads[label].status = :shipped }
+}
+
+fn Run.discard(edit self, label: Int) {
+  fits = @plain.loads[label].status == :stored
+  reply = @site.manager.post("/pallets/{label}/discard", `{"note":"Sour."}`)
+  expect reply.status() == if fits { 200 } else { 409 }
+  if fits { @plain.loads[label].status = :discarded }
+}
+
+// Does the same to the server and to the model.
+fn Run.act(edit self, action: Action) {
+  count = @plain.loads.size
   match action {
-    :receive(room) => {
-      site.receive("{count}", room.name)
-      plain.loads.push(Load { room, lots: [List.filled(10, Case { received: plain.now })] })
+    :receive(delivery, late) => @receive(delivery, @plain.time(late))
+    :move(pick, room, late) => @move(pick % count, room, @plain.time(late))
+    :split(pick, lot, cases, late) => @split(pick % count, lot, cases, @plain.time(late))
+    :combine(pick, other, late) => @combine(pick % count, other % count, @plain.time(late))
+    :release(pick) => @release(pick % count)
+    :ship(pick) => @ship(pick % count)
+    :discard(pick) => @discard(pick % count)
+    :read(room, sensor, celsius, late) => {
+      reading = dated(json.object().put("celsius", celsius), @plain.time(late))
+      expect @sensor(room, sensor).post("/readings", "\{\"readings\":[{reading}]\}").status() == 200
+      @plain.readings.push(Reading { room, sensor, minute: @plain.now - late, celsius })
     }
-    :move(pick, room) => {
-      edit load = plain.loads[pick % count]
-      reply = site.driver.post(
-        "/pallets/{pick % count}/move",
-        json.object().put("room", room.name).finish(),
-      )
-      expect reply.status() == if load.is_stored { 200 } else { 409 }
-      if load.is_stored { load.room = room }
-    }
-    :split(pick, lot_pick, cases) => {
-      edit load = plain.loads[pick % count]
-      if load.lots.is_empty() { return }
-      (path, lot) = ("/pallets/{pick % count}", lot_pick % load.lots.size)
-      id = site.driver.get(path).text_at("lots.{lot}.id")
-      body = json.object().put("new_label", "{count}").put("cases", cases).put("lot", id)
-      fits =
-        load.is_stored and cases <= load.lots[lot].size and cases < load.lots.sum(it => it.size)
-      expect site.driver.post("{path}/split", body.finish()).status()
-        == if fits { 201 } else { 409 }
-      if not fits { return }
-      new = Load { room: load.room, lots: [load.lots[lot].split_off(load.lots[lot].size - cases)] }
-      load.lots.retain(it => not it.is_empty())
-      plain.loads.push(new)
-    }
-    :combine(pick, other_pick) => {
-      (into, from) = (pick % count, other_pick % count)
-      (target, source) = (plain.loads[into], plain.loads[from])
-      fits = into != from and target.is_stored and source.is_stored and target.room == source.room
-      body = json.object().put("other_label", "{from}").finish()
-      expect site.driver.post("/pallets/{into}/combine", body).status()
-        == if fits { 200 } else { 409 }
-      if not fits { return }
-      plain.loads[into].lots += source.lots
-      plain.loads[from] = Load { room: source.room, lots: [], is_stored: false }
-    }
-    :release(pick) => {
-      fits = plain.needs_review(plain.loads[pick % count])
-      reply = site.manager.post("/pallets/{pick % count}/release", site.review("{pick % count}"))
-      expect reply.status() == if fits { 200 } else { 409 }
-      if not fits { return }
-      for edit lot in plain.loads[pick % count].lots {
-        for edit case in lot { case.reviewed = plain.now }
-      }
-    }
-    :ship(pick) => {
-      fits = plain.loads[pick % count].is_stored and not plain.is_held(plain.loads[pick % count])
-      expect site.driver.post("/pallets/{pick % count}/ship", "").status()
-        == if fits { 200 } else { 409 }
-      if fits { plain.loads[pick % count].is_stored = false }
-    }
-    :read(room, celsius, lateness) => {
-      at = time.parse("2027-03-01T09:00:00Z") else panic("that's a time")
-      reading = json.object().put("celsius", celsius).put("at", at + 1m * (plain.now - lateness))
-      sensor = if room == :dock { site.dock } else { site.chiller }
-      expect sensor.post("/readings", "\{\"readings\":[{reading.finish()}]\}").status() == 200
-      plain.readings.push(Reading { room, minute: plain.now - lateness, celsius })
-    }
-    :revise(rate) => {
-      set_base_rate(site, rate)
-      plain.base_rates.push((plain.now, rate))
-    }
+    :revise(food, number, allowance) => @set_tables(Tables {
+      food,
+      from: @plain.now,
+      life: 20_000 + number,
+      lag: 7 + number * 3,
+      warm_above: 4 + number,
+      allowance,
+      base_rate: number,
+    })
     :wait(minutes) => {
       wait(1m * minutes)
-      plain.wait(minutes)
+      @plain.wait(minutes)
     }
     :wait_nine_days => {
       wait(9 * day)
-      plain.wait(9 * 24 * 60)
+      @plain.wait(9 * 24 * 60)
     }
     :crash => {
       kill()
@@ -707,14 +804,14 @@ fn act(site: Site, edit plain: Model, action: Action) {
   }
 }
 
-fn expect_agreement(site: Site, plain: Model) {
-  for label, load in plain.loads {
-    pallet = site.ann.get("/pallets/{label}")
+fn Run.expect_agreement(self) {
+  for label, load in @plain.loads {
+    pallet = @customer(load.owner).get("/pallets/{label}")
+    lots = load.lots.map(lot => @plain.totals(lot[0]))
     expect pallet.int_at("lots.size") == load.lots.size
-    expect (pallet.int_at("holds.size") > 0) == plain.is_held(load)
-    for index, lot in load.lots {
-      totals = plain.totals(lot[0])
-      expect pallet.int_at("lots.{index}.cases") == lot.size
+    expect pallet.json_at("holds") == json.encode(@plain.holds(load, lots))
+    for index, totals in lots {
+      expect pallet.int_at("lots.{index}.cases") == load.lots[index].size
       expect pallet.json_at("lots.{index}.shelf_life_left_minutes") == "{totals.life_left}.000"
       expect pallet.json_at("lots.{index}.warm_degree_minutes")
         == "{units.Degrees.units(totals.warmth)}"
@@ -724,18 +821,42 @@ fn expect_agreement(site: Site, plain: Model) {
   }
 }
 
+// Pallets 0 and 1 are Ann's milk, 2 is Bo's, and 3 is Ann's cheese. They've been on the dock for
+// twenty minutes, so that a scan can be backdated.
+const opening: List<Action> = [
+  :revise(:milk, 1, 30),
+  :revise(:cheese, 3, 60),
+  :receive(Delivery {}, 20),
+  :receive(Delivery {}, 20),
+  :receive(Delivery { owner: :bo }, 20),
+  :receive(Delivery { food: :cheese }, 20),
+]
+
 fn compare_with_model(actions: [Action]) {
   with_server(() => {
     site = open_site()
-    set_base_rate(site, 1)
-    var plain = Model {}
-    for action in [Action.receive(:dock), :receive(:dock)] + actions {
-      act(site, edit plain, action)
+    first = Tables {
+      food: :milk,
+      from: 0,
+      life: 10_000,
+      lag: 1,
+      warm_above: 4,
+      allowance: 30,
+      base_rate: 1,
     }
 
-    expect_agreement(site, plain)
-    act(site, edit plain, :wait(20))
-    expect_agreement(site, plain)
+    var run = Run {
+      bo: add_customer(site.admin, "bo"),
+      back_dock: add_sensor(site.admin, "dock"),
+      back_chiller: add_sensor(site.admin, "chiller"),
+      site,
+      plain: Model { tables: [first] },
+    }
+
+    for action in opening + actions { run.act(action) }
+    run.expect_agreement()
+    run.act(:wait(20))
+    run.expect_agreement()
   })
 }
 
@@ -746,23 +867,46 @@ test "the server agrees with a model that follows each case" (actions: Actions) 
 
 test "it still agrees when lots with checkpoints are split, combined and read late" with scenarios {
   compare_with_model([
-    :read(:dock, 18, 0),
+    :read(:dock, :front, 18, 0),
     :wait(40),
-    :move(0, :chiller),
+    :move(0, :chiller, 0),
     :release(0),
     :wait_nine_days,
-    :split(0, 0, 3),
-    :move(1, :chiller),
-    :receive(:chiller),
-    :combine(3, 2),
-    :combine(3, 1),
-    :revise(3),
+    :split(0, 0, 3, 0),
+    :move(1, :chiller, 0),
+    :receive(Delivery { room: :chiller }, 0),
+    :combine(5, 4, 0),
+    :combine(5, 1, 0),
+    :revise(:milk, 3, 30),
     :wait(45),
-    :read(:chiller, -2, 60),
+    :read(:chiller, :front, -2, 60),
     :crash,
     :release(0),
     :ship(0),
     :wait_nine_days,
-    :split(3, 1, 3),
+    :split(5, 1, 3, 0),
+  ])
+}
+
+test "it still agrees when scans are backdated, sensors differ and allowances change"
+    with scenarios {
+  compare_with_model([
+    :read(:chiller, :front, 2, 10),
+    :read(:chiller, :back, 12, 18),
+    :split(0, 0, 4, 15),
+    :move(4, :chiller, 12),
+    :move(1, :chiller, 10),
+    :combine(1, 4, 11),
+    :combine(1, 4, 10),
+    :combine(0, 2, 0),
+    :combine(0, 3, 0),
+    :receive(Delivery { owner: :bo, food: :cheese, celsius: 28, life: 50 }, 5),
+    :revise(:milk, 0, 9),
+    :ship(1),
+    :ship(2),
+    :wait(10),
+    :revise(:milk, 2, 90),
+    :ship(2),
+    :discard(0),
   ])
 }
