@@ -12,9 +12,11 @@ import ./clients {
   Site, add_customer, add_person, add_room, add_sensor, admin_settings, delivery, hire, log_in,
   open_site, report,
 }
-import ./model { Case, Food, Load, Model, Owner, Place, Reading, Sensor, Tables, Time }
+import ./inventory { Count }
+import ./model { Case, Food, Load, Model, Owner, Place, Reading, Sensor, Tables, Time, Totals }
 import ./product { Band, Life, Profile }
 import ./samples { milk }
+import ./timeline { Timeline }
 import ./units
 
 fn with_server(scene: fn()) { scenarios.run(main, settings: admin_settings, scene) }
@@ -162,6 +164,9 @@ test "cases carry their time on the dock through a split and a combination" with
     expect combined.json_at("lots.0.shelf_life_left_minutes") == "9970.000"
     expect combined.json_at("lots.1.shelf_life_left_minutes") == "9870.000"
     expect combined.json_at("shelf_life_left_minutes") == "9870.000"
+    expect combined.json_at("lots.1.celsius") == "2.00"
+    expect combined.json_at("lots.1.peak_celsius") == "20.00"
+    expect combined.json_at("lots.0.peak_celsius") == "2.00"
     expect combined.int_at("lots.1.dock_minutes") == 20
     expect combined.json_at("lots.1.dock_warm_degree_minutes") == "320.00"
   })
@@ -286,6 +291,19 @@ test "a pallet is held one minute past its allowance, wherever its cases go" wit
     split = json.object().put("new_label", "D").put("cases", 1).put("lot", lot)
     _ = site.driver.post("/pallets/B/split", split.finish())
     expect site.plan() == "ship B, hold A D"
+  })
+}
+
+test "a new allowance applies to the minutes already counted, both ways" with scenarios {
+  with_server(() => {
+    site = open_site()
+    site.receive("A", "chiller")
+    wait(20m)
+    for (allowance, plan) in [(20, "ship A, hold"), (19, "ship, hold A"), (60, "ship A, hold")] {
+      tables = json.encode(Profile { ..milk, max_unmonitored_minutes: allowance })
+      expect site.manager.put("/products/milk", tables).status() == 200
+      expect site.plan() == plan
+    }
   })
 }
 
@@ -694,7 +712,9 @@ fn Run.receive(edit self, delivery: Delivery, at: Time) {
     rooms: List.filled(@plain.now - at.minute, room),
   }
 
-  @plain.loads.push(Load { owner, food, room, scanned: at, lots: [List.filled(10, case)] })
+  var load = Load { owner, food, room, scanned: at, lots: [List.filled(10, case)] }
+  load.scan("received", @plain.loads.size, at)
+  @plain.loads.push(load)
 }
 
 fn Run.move(edit self, label: Int, room: Place, at: Time) {
@@ -703,7 +723,8 @@ fn Run.move(edit self, label: Int, room: Place, at: Time) {
     @site.driver.post("/pallets/{label}/move", dated(json.object().put("room", room.name), at))
   expect reply.status() == if load.takes_scan(at) { 200 } else { 409 }
   if not load.takes_scan(at) { return }
-  (load.room, load.scanned) = (room, at)
+  load.room = room
+  load.scan("moved", label, at)
   load.each_case(
     case => for index in at.minute - case.received..case.rooms.size { case.rooms[index] = room }
   )
@@ -721,10 +742,11 @@ fn Run.split(edit self, label: Int, lot_pick: Int, cases: Int, at: Time) {
   expect @site.driver.post("/pallets/{label}/split", dated(body, at)).status()
     == if fits { 201 } else { 409 }
   if not fits { return }
-  load.scanned = at
   taken = load.lots[lot].split_off(load.lots[lot].size - cases)
   load.lots.retain(it => not it.is_empty())
-  new = Load { ..load, lots: [taken] }
+  load.scan("split", label, at)
+  var new = Load { ..load, lots: [taken] }
+  new.scan("split", new_label, at)
   @plain.loads.push(new)
 }
 
@@ -737,7 +759,8 @@ fn Run.combine(edit self, into: Int, from: Int, at: Time) {
   body = dated(json.object().put("other_label", "{from}"), at)
   expect @site.driver.post("/pallets/{into}/combine", body).status() == if fits { 200 } else { 409 }
   if not fits { return }
-  @plain.loads[into] = Load { ..target, scanned: at, lots: target.lots + source.lots }
+  @plain.loads[into] = Load { ..target, lots: target.lots + source.lots }
+  @plain.loads[into].scan("combined", into, at)
   @plain.loads[from] = Load { ..source, lots: [], status: :emptied }
 }
 
@@ -746,7 +769,7 @@ fn Run.release(edit self, label: Int) {
   reply = @site.manager.post("/pallets/{label}/release", @site.review("{label}"))
   expect reply.status() == if fits { 200 } else { 409 }
   if not fits { return }
-  @plain.loads[label].scanned = at
+  @plain.loads[label].scan("released", label, at)
   @plain.loads[label].each_case(case => case.reviewed = at.minute)
 }
 
@@ -754,14 +777,14 @@ fn Run.ship(edit self, label: Int) {
   load = @plain.loads[label]
   fits = load.status == :stored and @plain.holds_on(load).is_empty()
   expect @site.driver.post("/pallets/{label}/ship", "").status() == if fits { 200 } else { 409 }
-  if fits { @plain.loads[label].status = :shipped }
+  if fits { @plain.leave(label, :shipped) }
 }
 
 fn Run.discard(edit self, label: Int) {
   fits = @plain.loads[label].status == :stored
   reply = @site.manager.post("/pallets/{label}/discard", `{"note":"Sour."}`)
   expect reply.status() == if fits { 200 } else { 409 }
-  if fits { @plain.loads[label].status = :discarded }
+  if fits { @plain.leave(label, :discarded) }
 }
 
 // Does the same to the server and to the model.
@@ -804,21 +827,95 @@ fn Run.act(edit self, action: Action) {
   }
 }
 
+fn degrees(hundredths: Int) -> Text { "{units.Degrees.units(hundredths)}" }
+
+fn expect_totals(pallet: Reply, lot: Str, totals: Totals) {
+  expect pallet.json_at("{lot}.celsius") == degrees(totals.celsius)
+  expect pallet.json_at("{lot}.peak_celsius") == degrees(totals.peak)
+  expect pallet.json_at("{lot}.shelf_life_left_minutes") == "{totals.life_left}.000"
+  expect pallet.json_at("{lot}.shelf_life_used_minutes") == "{totals.whole.life_used}.000"
+  expect pallet.json_at("{lot}.warm_degree_minutes") == degrees(totals.whole.warmth)
+  expect pallet.json_at("{lot}.dock_warm_degree_minutes") == degrees(totals.dock.warmth)
+  expect pallet.int_at("{lot}.dock_minutes") == totals.dock.minutes
+  expect pallet.int_at("{lot}.unmonitored_minutes") == totals.whole.unmonitored
+}
+
+fn expect_history(history: Timeline, case: Case, totals: Totals) {
+  expect history.stays.size == case.scans.size
+  for index, stay in history.stays {
+    (scan, cost) = (case.scans[index], totals.stays[index])
+    expect stay.event.name == scan.event
+      and stay.pallet == "{scan.label}"
+      and stay.room == scan.room.name
+    expect start_of_minute(scan.minute) <= stay.at < start_of_minute(scan.minute + 1)
+    expect stay.minutes == cost.minutes and stay.unmonitored_minutes == cost.unmonitored
+    expect stay.warm_degree_minutes.units == cost.warmth
+    expect stay.shelf_life_used_minutes == Life(cost.life_used)
+  }
+
+  expect history.points.sum(point => point.minutes) == totals.whole.minutes
+  expect history.points.sum(point => point.unmonitored_minutes) == totals.whole.unmonitored
+  if history.points.last() is some(last) {
+    expect last.celsius.units == totals.celsius
+      and last.shelf_life_left_minutes == Life(totals.life_left)
+    warmest =
+      history.points.map(point => point.max_celsius.units).max() else panic("it has a point")
+    expect max(warmest, case.celsius * 100) == totals.peak
+  }
+}
+
+fn Run.expect_stock(self, owner: Owner) {
+  loads = @plain.loads.filter(load => load.owner == owner)
+  var stock = List<Count>()
+  for food in [Food.cheese, :milk] {
+    var count = Count { customer: owner.name, product: food.name, received: 0 }
+    for load in loads.filter(load => load.food == food) {
+      cases = load.lots.sum(lot => lot.size)
+      count.received += cases
+      match load.status {
+        :stored | :emptied => count.stored += cases
+        :shipped => count.shipped += cases
+        :discarded => count.discarded += cases
+      }
+    }
+
+    if count.received > 0 { stock.push(count) }
+  }
+
+  expect @customer(owner).get("/stock").json_at("stock") == json.encode(stock)
+}
+
 fn Run.expect_agreement(self) {
+  var queue = List<(Int, Text, Text, Bool)>()  // Shelf life, owner, label, and whether it's held.
   for label, load in @plain.loads {
-    pallet = @customer(load.owner).get("/pallets/{label}")
+    (owner, other) = (@customer(load.owner), @customer(if load.owner == :ann { :bo } else { :ann }))
+    (pallet, history) = (owner.get("/pallets/{label}"), owner.get("/pallets/{label}/history"))
+    expect other.get("/pallets/{label}").status() == 404
+
     lots = load.lots.map(lot => @plain.totals(lot[0]))
-    expect pallet.int_at("lots.size") == load.lots.size
-    expect pallet.json_at("holds") == json.encode(@plain.holds(load, lots))
+    holds = @plain.holds(load, lots)
+    expect pallet.text_at("status") == load.status.name and pallet.text_at("room") == load.room.name
+    expect pallet.int_at("lots.size") == lots.size and pallet.json_at("holds") == json.encode(holds)
     for index, totals in lots {
       expect pallet.int_at("lots.{index}.cases") == load.lots[index].size
-      expect pallet.json_at("lots.{index}.shelf_life_left_minutes") == "{totals.life_left}.000"
-      expect pallet.json_at("lots.{index}.warm_degree_minutes")
-        == "{units.Degrees.units(totals.warmth)}"
-      expect pallet.int_at("lots.{index}.dock_minutes") == totals.dock
-      expect pallet.int_at("lots.{index}.unmonitored_minutes") == totals.unmonitored
+      expect_totals(pallet, "lots.{index}", totals)
+      timeline = json.decode<Timeline>(history.json_at("lots.{index}"))
+      expect_history(timeline, load.lots[index][0], totals)
+    }
+
+    if lots.map(lot => lot.life_left).min() is some(least) {
+      expect pallet.json_at("shelf_life_left_minutes") == "{least}.000"
+      if load.status == :stored {
+        queue.push((least, load.owner.name, "{label}", not holds.is_empty()))
+      }
     }
   }
+
+  queue.sort()
+  ship = queue.filter(it => not it.3).map(it => " {it.2}").join("")
+  hold = queue.filter(it => it.3).map(it => " {it.2}").join("")
+  expect @site.plan() == "ship{ship}, hold{hold}"
+  for owner in Owner.all { @expect_stock(owner) }
 }
 
 // Pallets 0 and 1 are Ann's milk, 2 is Bo's, and 3 is Ann's cheese. They've been on the dock for

@@ -20,12 +20,16 @@ pub data Tables {
   base_rate: Int,
 }
 
+// `label` and `room` are where the scan left the case.
+pub data Scanned { event: Text, minute: Int, label: Int, room: Place }
+
 pub data Case {
   food: Food,
   received: Int,
   celsius: Int,
   life: Int,
   rooms: List<Place> = [],
+  scans: List<Scanned> = [],
   reviewed: Int? = none,
 }
 
@@ -54,6 +58,12 @@ pub fn Load.each_case(edit self, change: fn(edit Case)) {
   }
 }
 
+pub fn Load.scan(edit self, event: Str, label: Int, at: Time) {
+  scan = Scanned { event, minute: at.minute, label, room: @room }
+  @scanned = at
+  @each_case(case => case.scans.push(scan))
+}
+
 pub data Model {
   now: Int = 0,
   readings: List<Reading> = [],
@@ -61,16 +71,35 @@ pub data Model {
   tables: List<Tables>,
 }
 
+// `warmth` is in hundredths.
+pub data Cost { minutes: Int = 0, life_used: Int = 0, warmth: Int = 0, unmonitored: Int = 0 }
+
+fn Cost.add(edit self, other: Cost) {
+  @minutes += other.minutes
+  @life_used += other.life_used
+  @warmth += other.warmth
+  @unmonitored += other.unmonitored
+}
+
+// Temperatures are in hundredths. `stays` has the cost from each of the case's scans to the next.
 pub data Totals {
   life_left: Int,
-  warmth: Int = 0,
-  dock: Int = 0,
-  unmonitored: Int = 0,
+  celsius: Int,
+  peak: Int,
+  stays: List<Cost>,
+  whole: Cost = Cost {},
+  dock: Cost = Cost {},
   unreviewed: Int = 0,
 }
 
 pub fn Model.time(self, lateness: Int) -> Time {
   Time { minute: @now - lateness, is_live: lateness == 0 }
+}
+
+pub fn Model.leave(edit self, label: Int, status: Status) {
+  at = @time(0)
+  @loads[label].scan(status.name, label, at)
+  @loads[label].status = status
 }
 
 pub fn Model.wait(edit self, minutes: Int) {
@@ -120,22 +149,31 @@ fn Model.air(self, room: Place, minute: Int) -> (Int, Bool) {
   (warmest, true)
 }
 
-// `warmth` is in hundredths.
 pub fn Model.totals(self, case: Case) -> Totals {
-  var totals = Totals { life_left: case.life }, millionths = case.celsius * 1_000_000
+  var millionths = case.celsius * 1_000_000
+  var totals = Totals {
+    life_left: case.life,
+    celsius: case.celsius * 100,
+    peak: case.celsius * 100,
+    stays: case.scans.map(_ => Cost {}),
+  }
+
   for index, room in case.rooms {
     minute = case.received + index
     (air, is_measured) = @air(room, minute)
     tables = @tables_in(case.food, minute)
     gap = air * 1_000_000 - millionths
     millionths += gap.sign() * ((gap.abs() + tables.lag - 1) / tables.lag)
-    hundredths = (millionths + 5_000).floor_div(10_000)
+    totals.celsius = (millionths + 5_000).floor_div(10_000)
+    totals.peak = max(totals.peak, totals.celsius)
 
-    above = max(hundredths - tables.warm_above * 100, 0)
-    totals.life_left -= if above > 600 { 6 } else if above > 0 { 2 } else { tables.base_rate }
-    totals.warmth += above
-    if room == :dock { totals.dock += 1 }
-    if not is_measured { totals.unmonitored += 1 }
+    warmth = max(totals.celsius - tables.warm_above * 100, 0)
+    life_used = if warmth > 600 { 6 } else if warmth > 0 { 2 } else { tables.base_rate }
+    cost = Cost { minutes: 1, life_used, warmth, unmonitored: Int(not is_measured) }
+    totals.life_left -= life_used
+    totals.whole.add(cost)
+    totals.stays[case.scans.count(scan => scan.minute <= minute) - 1].add(cost)
+    if room == :dock { totals.dock.add(cost) }
     if not is_measured and minute >= (case.reviewed else minute) { totals.unreviewed += 1 }
   }
 
