@@ -394,6 +394,21 @@ test "readings still count after the server's clock has jumped ahead and back" w
   })
 }
 
+test "tables that are set after the clock has gone back replace those from before" with scenarios {
+  with_server(() => {
+    site = open_site()
+    move_clock(2h)
+    lax = json.encode(Profile { ..milk, max_unmonitored_minutes: 10_000 })
+    expect site.manager.put("/products/milk", lax).status() == 200
+
+    move_clock(-2h)
+    expect site.manager.put("/products/milk", json.encode(milk)).status() == 200
+    site.receive("A", "chiller")
+    wait(3h)
+    expect site.plan() == "ship, hold A"
+  })
+}
+
 // ## Who may do what
 
 test "each role may do its own job, and no other" with scenarios {

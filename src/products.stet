@@ -30,7 +30,9 @@ fn set_profile(caller: SignedIn<Text>, request: Request, id: Code, profile: Prof
     }
 
     now = minute_of(tx.now)
-    if product.profile_at(now) != profile {
+
+    // After the clock is set back, a revision may be dated ahead of it, and has to be overruled.
+    if product.profile_at(now) != profile or product.revisions.any(it => it.from > now) {
       if product.revisions.size >= max_revisions {
         fail error.conflict("That product has too many revisions.", code: "too_many_revisions")
       }
