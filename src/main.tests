@@ -486,6 +486,10 @@ fn set_up_customer(name: Str) -> access_test.Customer {
   )
   _ = driver.post("/pallets/{name}-2/move", `{"room":"chiller"}`)
   _ = driver.post("/pallets/{name}-4/ship", "")
+  unmonitored = delivery("{name}-5", "dock", id).put("at", "2027-03-01T08:00:00Z")
+  lot = driver.post("/pallets", unmonitored.finish()).text_at("lots.0.id")
+  review = json.object().put("lots", [lot]).put("note", "Probed for {name}.").finish()
+  expect manager.post("/pallets/{name}-5/release", review).status() == 200
   _ = company.get("/pallets/{name}-2/history")
   _ = manager.put("/products/milk", json.encode(milk))
   for role in ["quality_manager", "dispatcher"] { _ = add_person(admin, "{name}-{role}", role) }
