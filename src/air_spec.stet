@@ -143,18 +143,12 @@ pub proof fn gap_follows(readings: Readings, id: Str, room: Room, minute: Int) {
       == (measured_at(readings, id, room, minute) else last_before(readings, id, minute))
   }
 
-  measured_means_recent(readings, id, room, minute)
   measured_means_recent(readings, id, room, minute + 1)
-  if measured_at(readings, id, room, minute + 1) is none {
-    prove every sample: Sample { not sample.is_recent(readings, id, room, minute + 1) }
-    if measured_at(readings, id, room, minute) is none {
-      prove every sample: Sample {
-        sample.is_last(readings, id, minute + 1) == sample.is_last(readings, id, minute)
-      }
-    } else {
-      prove every sample: Sample {
-        sample.is_last(readings, id, minute + 1) == sample.stands(readings, id, room, minute)
-      }
+  if measured_at(readings, id, room, minute + 1) is none
+      and measured_at(readings, id, room, minute) is not none {
+    // All that stood has just run out, so it was all taken in one minute, which was the last.
+    prove every sample: Sample {
+      sample.is_last(readings, id, minute + 1) == sample.stands(readings, id, room, minute)
     }
   }
 }

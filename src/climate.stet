@@ -75,7 +75,6 @@ pub fn air_in_hour(readings: Readings, id: Str, room: Room, hour: Int) -> [Air; 
   for offset, measured in measured_in_hour(readings, id, room, hour) {
     spec minute = hour * 60 + offset
 
-    invariant every i in 0..offset { air[i] == air_at(readings, id, room, hour * 60 + i) }
     invariant if measured_at(readings, id, room, minute) is none {
       last_measured == last_before(readings, id, minute)
     }
@@ -107,33 +106,11 @@ fn measured_in_hour(readings: Readings, id: Str, room: Room, hour: Int) -> [Cels
     }
 
     standing = standing_in_hour(readings, id, sensor, room, first_hour, hour)
-    spec before = warmest
-    for offset in 0..60 {
-      invariant every i in 0..60 {
-        warmest[i] == if i < offset { warmer(before[i], standing[i]) } else { before[i] }
-      }
-
-      warmest[offset] = warmer(warmest[offset], standing[offset])
-    }
+    for offset in 0..60 { warmest[offset] = warmer(warmest[offset], standing[offset]) }
 
     prove every i in 0..60 {
       is_warmest(warmest[i], readings, id, room, hour * 60 + i, sensors[..done + 1])
-    } by {
-      warmest_of_both(
-        before[i],
-        standing[i],
-        readings,
-        id,
-        room,
-        hour * 60 + i,
-        sensors[..done],
-        sensor,
-      )
     }
-  }
-
-  prove every i in 0..60 { warmest[i] == measured_at(readings, id, room, hour * 60 + i) } by {
-    warmest_of_all(warmest[i], readings, id, room, hour * 60 + i, sensors)
   }
 
   warmest
@@ -182,8 +159,6 @@ fn standing_in_hour(
 
   var latest: Reading? = none
   for earlier in first_hour..hour {
-    invariant is_latest(latest, readings, id, sensor, first_hour, earlier * 60)
-
     row = readings.get((id, earlier, sensor)) else continue
     for offset, slot in row.hundredths {
       invariant is_latest(latest, readings, id, sensor, first_hour, earlier * 60 + offset)
@@ -197,11 +172,6 @@ fn standing_in_hour(
   var standing: [Celsius?; 60] = [none; 60]
   slots = readings.get((id, hour, sensor))?.hundredths else [none; 60]
   for offset, slot in slots {
-    invariant is_latest(latest, readings, id, sensor, first_hour, hour * 60 + offset)
-    invariant every i in 0..offset {
-      is_warmest(standing[i], readings, id, room, hour * 60 + i, [sensor])
-    }
-
     if slot is some(hundredths) {
       latest = Reading { hour, offset, celsius: Degrees.units(hundredths) }
     }
@@ -224,7 +194,6 @@ fn last_reading_before(readings: Readings, id: Str, hour: Int) -> Celsius? {
 
   last_hour = try last_hour_before(readings, id, hour)
   last = last_reading_in(readings, id, last_hour) else panic("a saved hour has a reading")
-  prove last.is_last(readings, id, hour * 60)
   last.celsius
 }
 

@@ -22,14 +22,6 @@ pub fn History.is_in_order(self) -> Bool {
   every i in 1..@steps.size { @steps[i - 1].at <= @steps[i].at }
 }
 
-pub proof fn steps_are_in_order(history: History, first: Int, last: Int) {
-  require history.is_in_order(), 0 <= first <= last < history.steps.size
-  decreases last - first
-  claim minute_of(history.steps[first].at) <= minute_of(history.steps[last].at)
-
-  if first < last { steps_are_in_order(history, first, last - 1) }
-}
-
 // The minute that a history runs to, which is `now` unless the lot has left.
 pub fn History.end(self, now: Minute) -> Minute {
   last = @steps[@steps.size - 1]

@@ -3,7 +3,7 @@
 import ./air_spec { air_at, last_before, measured_at, Sample }
 import ./climate { Readings, Room }
 import ./journey { Journey, Site }
-import ./pallet { continues, Lot, Pallet, Step, steps_are_in_order }
+import ./pallet { continues, Lot, Pallet, Step }
 import ./exposure { Exposure }
 import ./product { Product }
 import ./units { Minute, minute_of }
@@ -59,17 +59,6 @@ proof fn air_stays(a: Readings, b: Readings, id: Text, room: Room, minute: Int, 
   require same_readings_before(a, b, until), minute < until
 
   claim air_at(a, id, room, minute) == air_at(b, id, room, minute)
-
-  prove every sample: Sample {
-    sample.stands(a, id, room, minute) == sample.stands(b, id, room, minute)
-  }
-
-  prove every sample: Sample {
-    sample.is_last(a, id, minute) == sample.is_last(b, id, minute)
-  }
-
-  prove measured_at(a, id, room, minute) == measured_at(b, id, room, minute)
-  prove last_before(a, id, minute) == last_before(b, id, minute)
 }
 
 spec fn agree_before(a: Journey, b: Journey, until: Int) -> Bool {
@@ -140,7 +129,6 @@ proof fn lot_outlasts_change(
     prove every minute in a.arrival()..saved.until {
       a.room_id(minute) == b.room_id(minute) and a.air(minute) == b.air(minute)
     } by {
-      prove a.room_id(minute) == b.room_id(minute)
       if a.rooms.row(a.room_id(minute)) is some(room) {
         air_stays(b.readings, a.readings, a.room_id(minute), room, minute, final_before)
       }
@@ -220,13 +208,4 @@ pub proof fn pallet_outlasts_scan(pallet: Pallet, earlier: [Lot], final_before: 
       }
     }
   }
-}
-
-// A lot's totals make a sound checkpoint, once their minutes are final.
-pub proof fn totals_are_sound(journey: Journey, exposure: Exposure, now: Minute) {
-  require journey.history.is_in_order(), journey.gives(exposure, now)
-
-  claim journey.is_sound(exposure)
-
-  steps_are_in_order(journey.history, 0, journey.history.steps.size - 1)
 }

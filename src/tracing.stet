@@ -7,7 +7,7 @@ import ./air_spec { air_at }
 import ./climate { Air, Readings, Room, Rooms }
 import ./exposure { Exposure, lagged }
 import ./journey { Journey, Site, totals_only_grow }
-import ./pallet { History, Lot, Pallet, steps_are_in_order }
+import ./pallet { History, Lot, Pallet }
 import ./product { Product }
 import ./state { State }
 import ./units { Minute, minute_of }

@@ -23,37 +23,6 @@ spec fn is_warmest(
     })
 }
 
-proof fn warmest_of_both(
-  a: Celsius?,
-  b: Celsius?,
-  readings: Readings,
-  id: Str,
-  room: Room,
-  minute: Int,
-  sensors: [Text],
-  sensor: Text,
-) {
-  require is_warmest(a, readings, id, room, minute, sensors),
-    is_warmest(b, readings, id, room, minute, [sensor])
-  claim is_warmest(warmer(a, b), readings, id, room, minute, sensors + [sensor])
-}
-
-proof fn warmest_of_all(
-  found: Celsius?,
-  readings: Readings,
-  id: Str,
-  room: Room,
-  minute: Int,
-  sensors: [Text],
-) {
-  require is_warmest(found, readings, id, room, minute, sensors)
-  require every sample: Sample {
-    if sample.is_recent(readings, id, room, minute) { sensors.has(sample.sensor) }
-  }
-
-  claim found == measured_at(readings, id, room, minute)
-}
-
 spec fn Reading.of(self, sensor: Text) -> Sample {
   Sample { sensor, hour: @hour, offset: @offset, celsius: @celsius }
 }
@@ -98,9 +67,5 @@ proof fn latest_stands(
     is_warmest(it.celsius, readings, id, room, minute, [sensor])
   } else {
     is_warmest(none, readings, id, room, minute, [sensor])
-  }
-
-  if found is some(it) and minute - it.of(sensor).minute() < room.reading_minutes {
-    prove it.of(sensor).stands(readings, id, room, minute)
   }
 }

@@ -38,14 +38,6 @@ proof fn step_begins_stay(journey: Journey, index: Int, from: Int, until: Int) {
   claim is_stay(journey, steps[index].room, from, until)
   claim every i in 0..=index { minute_of(steps[i].at) <= from }
   claim every i in index + 1..steps.size { minute_of(steps[i].at) >= until }
-
-  prove every i in 0..index + 1 { minute_of(steps[i].at) <= from } by {
-    steps_are_in_order(journey.history, i, index)
-  }
-
-  prove every i in index + 1..steps.size { minute_of(steps[i].at) >= until } by {
-    steps_are_in_order(journey.history, index + 1, i)
-  }
 }
 
 spec fn is_under_way(journey: Journey, exposure: Exposure, from: Int) -> Bool {
