@@ -136,7 +136,11 @@ pub spec fn Journey.resumes_from(self, exposure: Exposure) -> Bool {
 }
 
 // The minute `now`, unless the lot had left by then, or hadn't arrived.
-pub spec fn Journey.end(self, now: Minute) -> Int { max(@arrival(), @history.end(now)) }
+pub spec fn Journey.end(self, now: Minute) -> Int {
+  last = @history.steps[@history.steps.size - 1]
+  has_left = (last.event == :shipped or last.event == :discarded) and minute_of(last.at) < now
+  max(@arrival(), if has_left { minute_of(last.at) } else { now })
+}
 
 // Whether `exposure` is the lot's in the minute `now`.
 pub spec fn Journey.gives(self, exposure: Exposure, now: Minute) -> Bool {

@@ -2,11 +2,11 @@
 // this. `State.rules` has it proved for every route and job.
 import ./air_spec { air_at, last_before, measured_at, Sample }
 import ./climate { Readings, Room }
+import ./exposure { Exposure }
 import ./journey { Journey, Site }
 import ./pallet { continues, Lot, Pallet, Step }
-import ./exposure { Exposure }
 import ./product { Product }
-import ./units { Minute, minute_of }
+import ./units { minute_of }
 
 // Whether the lot's scans are in order, and any checkpoint is right and only counts final minutes.
 pub spec fn is_sound_lot(site: Site, product_id: Str, lot: Lot, final_before: Int) -> Bool {
