@@ -22,7 +22,9 @@
 4. A pallet with more unmonitored minutes than its product allows is held, and doesn't ship until the
    quality manager has reviewed it.
 5. Every minute that my food spends here is counted once, in the room where it was, the dock included.
-6. No customer sees another's pallets.
+6. No customer sees another's pallets, or can tell from a reply that they exist.
+7. Once a minute is final, its readings, scans and tables never change. Only setting the server's clock
+   back can reopen it.
 
 ## Other rules
 - A time up to 2 minutes ahead of the server's clock counts as now, and a later one is refused.
@@ -43,9 +45,11 @@
 - Ties in the shipping order go by customer, and then by label.
 - Customers see the quality manager's notes, but not the names of staff. Another's pallet gets 404.
 - An admin sets each person's first password. For a forgotten one, they remove and add the person.
+- A lot's id is random, and says nothing of when or in what order it was made.
 - Ids and labels have up to 64 letters, digits, hyphens and underscores, and case matters.
 - Temperatures are from -100 to 100 °C. A reading stands for at most 240 minutes.
 - The quotas are 20,000 readings in a batch, 100 sensors in a room, 100 bands and 1,000 revisions for a
   product, a million cases in a lot, and 100 lots on a pallet, with 50,000 steps between them.
 - Time is the server's clock. If that's set back, pallets are shown as they were at the earlier time,
-  and one can't be scanned until the clock has passed its last scan.
+  and one can't be scanned until the clock has passed its last scan. Tables that are set meanwhile
+  overrule any that are dated later.
