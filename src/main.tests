@@ -130,6 +130,17 @@ test "a batch's good readings are saved, and its bad ones are named" with scenar
   })
 }
 
+test "a reading with no temperature doesn't lose the rest of its batch" with scenarios {
+  with_server(() => {
+    site = open_site()
+    reply = site.dock.post("/readings", `{"readings":[{"celsius":null},{"celsius":31}]}`)
+    expect reply.status() == 200 and reply.int_at("accepted") == 1
+    expect reply.int_at("refused.0.index") == 0
+    expect reply.text_at("refused.0.error") == "unreadable"
+    expect site.admin.get("/rooms/dock/air").body == `{"celsius":31.00,"is_measured":true}`
+  })
+}
+
 test "only the quality manager sets a product's tables, and they have to make sense"
     with scenarios {
   with_server(() => {
