@@ -141,6 +141,54 @@ test "a reading with no temperature doesn't lose the rest of its batch" with sce
   })
 }
 
+// What a faulty logger might send in place of a good reading.
+table Fault       | sent: Str {
+  no_temperature  | `{"celsius":null}`
+  empty           | `{}`
+  not_a_number    | `{"celsius":"NaN"}`
+  overflow        | `{"celsius":1e999}`
+  fault_code      | `{"celsius":-127}`
+  unset_clock     | `{"celsius":99,"at":"0000-00-00T00:00:00Z"}`
+  no_time_zone    | `{"celsius":99,"at":"2027-03-01T09:00:00"}`
+  misspelled_time | `{"celsius":99,"time":"2027-03-01T08:00:00Z"}`
+  too_late        | `{"celsius":99,"at":"1970-01-01T00:00:00Z"}`
+}
+
+type Sent = good(Warmth) | faulty(Fault) | number(Int) | text(Text) | list(List<Int>) | null
+
+fn Sent.json(self) -> Text {
+  match self {
+    :good(celsius) => json.object().put("celsius", celsius).finish()
+    :faulty(fault) => fault.sent
+    :number(number) => json.encode(number)
+    :text(text) => json.encode(text)
+    :list(list) => json.encode(list)
+    :null => "null"
+  }
+}
+
+type Batch = List<Sent> where 1 <= it.size <= 12
+
+test "whatever else is in a batch, just its good readings are saved" (batch: Batch) with scenarios {
+  with_server(() => {
+    admin = log_in("root")
+    add_room(admin, "dock", "dock", 50)
+    readings = batch.map(sent => sent.json()).join(",")
+    reply = add_sensor(admin, "dock").post("/readings", "\{\"readings\":[{readings}]\}")
+
+    var good = List<Int>(), bad = List<Int>()
+    for index, sent in batch {
+      if sent is :good(celsius) { good.push(celsius) } else { bad.push(index) }
+    }
+
+    expect reply.status() == if good.is_empty() { 422 } else { 200 }
+    expect reply.int_at("accepted") == good.size
+    expect List.filled_by(reply.int_at("refused.size"), i => reply.int_at("refused.{i}.index"))
+      == bad
+    expect admin.get("/rooms/dock/air").json_at("celsius") == "{good.max() else 50}.00"
+  })
+}
+
 test "only the quality manager sets a product's tables, and they have to make sense"
     with scenarios {
   with_server(() => {
