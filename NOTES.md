@@ -31,6 +31,7 @@
 - Shipping, releasing and discarding always happen now, and can't be backdated.
 - A minute counts once it's over. The minute of a scan is spent where that scan left the pallet.
 - A batch's bad readings are listed as `refused`, and the rest are saved. If none is, the status is 422.
+  One with a missing, malformed or unknown field is `unreadable`. A body that isn't strict JSON gets 400.
 - Readings are rounded to hundredths. Of one sensor's readings in a minute, the warmest is kept.
 - A room can't be edited or removed. A revoked sensor's readings stay.
 - New tables apply from the minute that they're set. A new allowance applies to the minutes already

@@ -557,6 +557,7 @@ fn set_up_customer(name: Str) -> access_test.Customer {
   _ = hire(admin, "{name}-driver", "driver").post("/password", passwords.finish())
   sensor = add_sensor(admin, "dock")
   report(sensor, 20)
+  expect sensor.post("/readings", `{"readings":[{"celsius":19},{"celsius":18}]}`).status() == 200
   access_test.Customer {
     people: [company],
     staff: [admin, manager, driver, sensor],

@@ -18,10 +18,11 @@ pub fn add_routes(edit router: http.Router<Text>) {
 // Sensors report any number of places, and report faults as temperatures such as -127.
 data NewReading is Json { celsius: F64, at: Moment? }
 
-type Batch = List<NewReading> where 1 <= it.size <= 20_000, "must have 1 to 20,000 readings"
+// Each is decoded by itself, so that one which isn't a `NewReading` can be refused alone.
+type Batch = List<json.RawJson> where 1 <= it.size <= 20_000, "must have 1 to 20,000 readings"
 data NewReadings is Json { readings: Batch }
 
-data Refusal is Json { index: Int, error: Text }
+data Refusal is Json { index: Int, error: Text, message: Text? = none }
 data Outcome is Json { accepted: Int = 0, refused: List<Refusal> = [] }
 
 // One bad reading doesn't spoil its batch, or a logger would send the same backlog for ever.
@@ -30,7 +31,15 @@ fn add_readings(caller: SignedIn<Text>, request: Request, new: NewReadings) -> R
     room = api_keys.team_of(tx.members, caller) else fail error.new(401, code: "key_revoked")
     state.inventory.reopen(minute_of(tx.now - timing.max_lateness))
     var outcome = Outcome {}
-    for index, reading in new.readings {
+    for index, sent in new.readings {
+      reading = json.decode_strict<NewReading>(
+        sent.text(),
+        accepts_non_finite: false,
+      ) catch problem {
+        outcome.refused.push(Refusal { index, error: "unreadable", message: "{problem}" })
+        continue
+      }
+
       at = timing.happened_at(reading.at, tx.now) catch problem {
         outcome.refused.push(Refusal { index, error: problem.name })
         continue
