@@ -67,6 +67,22 @@ test "a new password or a removal ends a person's sessions" with scenarios {
   })
 }
 
+// Restarts the server with this admin in its settings.
+fn appoint_admin(name: Str) -> TestClient {
+  kill()
+  start(["ADMIN_NAME={name}", "ADMIN_PASSWORD={name} password"])
+  log_in(name)
+}
+
+test "an admin who has left can be removed by the one who replaces them" with scenarios {
+  with_server(() => {
+    leaver = log_in("root")
+    successor = appoint_admin("sam")
+    expect successor.delete("/people/{leaver.get("/me").text_at("id")}").status() == 204
+    expect leaver.get("/pallets").status() == 401
+  })
+}
+
 test "an admin adds rooms and sensors, and a sensor's key isn't a login" with scenarios {
   with_server(() => {
     admin = log_in("root")
