@@ -78,8 +78,25 @@ test "an admin who has left can be removed by the one who replaces them" with sc
   with_server(() => {
     leaver = log_in("root")
     successor = appoint_admin("sam")
-    expect successor.delete("/people/{leaver.get("/me").text_at("id")}").status() == 204
+    expect successor.delete("/people/{id_of(leaver)}").status() == 204
     expect leaver.get("/pallets").status() == 401
+  })
+}
+
+fn id_of(client: TestClient) -> Text { client.get("/me").text_at("id") }
+
+// So the newest admin can remove everyone else, and someone who is leaving can't lock them out.
+test "an admin can remove anyone but themselves and later admins" with scenarios {
+  (by, whom) = (each(0..3), each(0..3))
+  with_server(() => {
+    (first, second) = (log_in("root"), appoint_admin("sam"))
+    driver = hire(second, "dan", "driver")
+    expect second.delete("/people/{id_of(first)}").status() == 204
+
+    by_rank = [driver, second, appoint_admin("toni")]
+    expect by_rank[by].delete("/people/{id_of(by_rank[whom])}").status()
+      == if by > whom { 204 } else { 403 }
+    expect by_rank[whom].get("/me").status() == if by > whom { 401 } else { 200 }
   })
 }
 
