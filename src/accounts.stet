@@ -1,5 +1,5 @@
-// Customers, people and their logins. Nobody signs up: the first admin comes from the server's
-// settings, and adds the others.
+// Customers, people and their logins. Nobody signs up: admins come from the server's settings,
+// and add the others.
 import error
 import json { Json }
 import server/account
@@ -27,12 +27,15 @@ pub fn add_routes(edit router: http.Router<Text>) {
   })
 }
 
-pub fn add_first_admin() {
+// A name is only added once. An admin can remove only those of a lower rank, so each new one
+// outranks the rest.
+pub fn add_admin_from_settings() {
+  highest = database.members().list().items.map(member => member.role).max() else 0
   members.add_admin_from_env_with(
     "ADMIN_NAME",
     "ADMIN_PASSWORD",
     database,
-    role: admin_rank,
+    role: max(highest + 1, admin_rank),
     (draft, admin) => {
       draft.state.people.insert(admin.id, Person { name: admin.name, role: :admin })
     },

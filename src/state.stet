@@ -44,7 +44,7 @@ pub spec fn State.is_sound(self) -> Bool { @inventory.is_sound(@site()) }
 
 pub proof fn new_state_is_sound() { claim State {}.is_sound() }
 
-// The server library's role for an admin, which lets them manage other people's accounts.
+// The server library's lowest role for an admin, which lets them manage other people's accounts.
 pub const admin_rank = 1
 
 pub State is saved_state.Stored {
