@@ -486,6 +486,20 @@ test "readings still count after the server's clock has jumped ahead and back" w
   })
 }
 
+// A lot with no checkpoint is worked out from its arrival, while other writes wait.
+test "a live reading drops no checkpoint after the clock is set back two hours" with scenarios {
+  with_server(() => {
+    site = open_site()
+    site.receive("A", "chiller")
+    wait(8 * day + 70m)
+    expect has_checkpoint()
+
+    move_clock(-2h)
+    report(site.chiller, 2)
+    expect has_checkpoint()
+  })
+}
+
 test "tables that are set after the clock has gone back replace those from before" with scenarios {
   with_server(() => {
     site = open_site()
