@@ -500,6 +500,37 @@ test "a live reading drops no checkpoint after the clock is set back two hours" 
   })
 }
 
+// Sends a live reading, and then a dated one in the same batch.
+fn report_late(sensor: TestClient, celsius: Int, at: Moment) -> Reply {
+  late = json.object().put("celsius", celsius).put("at", at).finish()
+  sensor.post("/readings", "\{\"readings\":[\{\"celsius\":2\},{late}]\}")
+}
+
+type Write = reading | refused_reading | scan | tables
+
+test "a write drops a checkpoint only if it changes a minute that was counted" with scenarios {
+  (write, set_back, late) = (each(Write.all), each(2h, 6 * day, 8 * day), each(0s, 1h, 167h))
+  with_server(() => {
+    site = open_site()
+    site.receive("A", "chiller")
+    wait(8 * day + 70m)
+    counted_until = start_of_minute(24 * 60)
+
+    move_clock(-set_back)
+    now = start_of_minute(8 * 24 * 60 + 70) - set_back
+    reply = match write {
+      :reading => report_late(site.dock, 2, now - late)
+      :refused_reading => report_late(site.dock, -127, now - late)
+      :scan => site.driver.post("/pallets", delivery("B", "dock").put("at", now - late).finish())
+      :tables => site.manager.put("/products/milk", json.encode(Profile { ..milk, base_rate: 2 }))
+    }
+
+    earliest_change = if write is :reading | :scan { now - late } else { now }
+    expect reply.status() == if write == :scan { 201 } else { 200 }
+    expect has_checkpoint() == (earliest_change >= counted_until)
+  })
+}
+
 test "tables that are set after the clock has gone back replace those from before" with scenarios {
   with_server(() => {
     site = open_site()
