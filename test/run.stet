@@ -11,6 +11,8 @@ const pallet_count = 1_000
 const most_readings = 20_000
 const most_lots = 100
 const most_bands = 100
+const most_sensors = 100
+const busy_rooms = 8
 
 data Session is Json { token: Text }
 data Sensor is Json { key: Text }
@@ -87,6 +89,27 @@ fn receive(driver: web.Client, label: Str, room: Str, at: Moment) {
   _ = driver.post("/pallets", :json(pallet.finish()))
 }
 
+// Gives the pallet "mixed" a lot from each of several rooms that are full of sensors. Its condition
+// then takes a week of all their readings to work out.
+fn mix_from_busy_rooms(admin: web.Client, driver: web.Client, now: Moment) {
+  week = List.filled_by(167, hour => Reading { celsius: 2.0, at: now - 1h * hour })
+  backlog = json.object().put("readings", week).finish()
+  receive(driver, "mixed", "chiller", now)
+  for number in 0..busy_rooms {
+    id = "busy{number}"
+    room = json.object().put("id", id).put("kind", "storage").put("assumed_celsius", 4)
+    _ = admin.post("/rooms", :json(room.put("reading_minutes", 240).finish()))
+    for _ in 0..most_sensors {
+      sensor = admin.post_json<Sensor>("/rooms/{id}/sensors", `{"label":"a"}`)
+      _ = client(sensor.key).post("/readings", :json(backlog))
+    }
+
+    receive(driver, id, id, now - 166h)
+    _ = driver.post("/pallets/{id}/move", :json(`{"room":"chiller"}`))
+    _ = driver.post("/pallets/mixed/combine", :json(json.object().put("other_label", id).finish()))
+  }
+}
+
 fn main() {
   var server = start()
   (admin, now) = (log_in("root"), Clock.now())
@@ -126,6 +149,9 @@ fn main() {
       != [Count { received, stored: received - shipped, shipped }] {
     panic("the cases don't balance")
   }
+
+  mix_from_busy_rooms(admin, driver, now)
+  _ = driver.post("/pallets/mixed/ship", :json("\{\}"))
 
   if exec.stop(server, :term, 10s) is not :exited(0) { panic("the server didn't stop cleanly") }
 }
