@@ -12,7 +12,7 @@ const most_readings = 20_000
 const most_lots = 100
 const most_bands = 100
 const most_sensors = 100
-const busy_rooms = 8
+const busy_rooms = 14
 
 data Session is Json { token: Text }
 data Sensor is Json { key: Text }
@@ -24,6 +24,8 @@ data Plan is Json { ship: List<Entry>, hold: List<Entry> }
 data Point is Json { minutes: Int }
 data Timeline is Json { points: List<Point> }
 data History is Json { lots: List<Timeline> }
+data Lot is Json { id: Text }
+data Pallet is Json { status: Text, lots: List<Lot> }
 data Count is Json { received: Int, stored: Int, shipped: Int }
 data Stock is Json { stock: List<Count> }
 
@@ -89,24 +91,45 @@ fn receive(driver: web.Client, label: Str, room: Str, at: Moment) {
   _ = driver.post("/pallets", :json(pallet.finish()))
 }
 
-// Gives the pallet "mixed" a lot from each of several rooms that are full of sensors. Its condition
-// then takes a week of all their readings to work out.
-fn mix_from_busy_rooms(admin: web.Client, driver: web.Client, now: Moment) {
+fn scan(by: web.Client, label: Str, event: Str, take body: json.Writer) -> Pallet {
+  by.post_json<Pallet>("/pallets/{label}/{event}", body.finish())
+}
+
+// Adds rooms that are full of sensors, each with a week of readings, and returns their ids.
+fn add_busy_rooms(admin: web.Client, now: Moment) -> List<Text> {
   week = List.filled_by(167, hour => Reading { celsius: 2.0, at: now - 1h * hour })
   backlog = json.object().put("readings", week).finish()
-  receive(driver, "mixed", "chiller", now)
-  for number in 0..busy_rooms {
-    id = "busy{number}"
+  rooms = List.filled_by(busy_rooms, number => "busy{number}")
+  for id in rooms {
     room = json.object().put("id", id).put("kind", "storage").put("assumed_celsius", 4)
     _ = admin.post("/rooms", :json(room.put("reading_minutes", 240).finish()))
     for _ in 0..most_sensors {
       sensor = admin.post_json<Sensor>("/rooms/{id}/sensors", `{"label":"a"}`)
       _ = client(sensor.key).post("/readings", :json(backlog))
     }
+  }
 
-    receive(driver, id, id, now - 166h)
-    _ = driver.post("/pallets/{id}/move", :json(`{"room":"chiller"}`))
-    _ = driver.post("/pallets/mixed/combine", :json(json.object().put("other_label", id).finish()))
+  rooms
+}
+
+// Makes a held pallet with a lot from each room, whose condition takes over a second to work out.
+// Its scans have to go through all the same.
+fn scan_mixed_pallet(driver: web.Client, manager: web.Client, rooms: [Text], now: Moment) {
+  receive(driver, "mixed", "dock", now - 2h)
+  for room in rooms {
+    receive(driver, room, room, now - 166h)
+    _ = scan(driver, room, "move", json.object().put("room", "dock"))
+    _ = scan(driver, "mixed", "combine", json.object().put("other_label", room))
+  }
+
+  lots = scan(driver, "mixed", "move", json.object().put("room", "chiller")).lots.map(lot => lot.id)
+  _ = scan(manager, "mixed", "release", json.object().put("lots", lots).put("note", "Probed."))
+  split = json.object().put("new_label", "sample").put("cases", 1).put("lot", lots[1])
+  _ = scan(driver, "mixed", "split", split)
+  _ = scan(manager, "sample", "discard", json.object().put("note", "Tasted."))
+  shipped = scan(driver, "mixed", "ship", json.object())
+  if shipped.status != "shipped" or shipped.lots.size != rooms.size + 1 {
+    panic("the mixed pallet didn't ship whole")
   }
 }
 
@@ -150,8 +173,7 @@ fn main() {
     panic("the cases don't balance")
   }
 
-  mix_from_busy_rooms(admin, driver, now)
-  _ = driver.post("/pallets/mixed/ship", :json("\{\}"))
+  scan_mixed_pallet(driver, manager, add_busy_rooms(admin, now), now)
 
   if exec.stop(server, :term, 10s) is not :exited(0) { panic("the server didn't stop cleanly") }
 }
