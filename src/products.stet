@@ -8,14 +8,15 @@ import ./access
 import ./listing { Listing, Wanted }
 import ./names { Code }
 import ./product { Product, Profile, Revision }
-import ./state { database }
+import ./state { database, long_change }
 import ./units { minute_of }
 
 const max_revisions = 1_000
 
 pub fn add_routes(edit router: http.Router<Text>) {
   router.read("GET /products", list_products)
-  router.write("PUT /products/:id", set_profile)
+  options = http.Options { time_limit: long_change }
+  router.with(options, group => group.write("PUT /products/:id", set_profile))
 }
 
 data ProductView is Json { id: Text, profile: format.Flat<Profile> }

@@ -11,19 +11,21 @@ import ./inventory { Split }
 import ./names { Code, Name, Note }
 import ./pallet { Arrival, Cases, Pallet, Refusal, Scan, Step }
 import ./product { MinuteCount }
-import ./state { database, State }
+import ./state { database, long_change, State }
 import ./timing { BadTime }
 import ./units { Celsius, minute_of }
 import ./views
 
 pub fn add_routes(edit router: http.Router<Text>) {
-  router.write("POST /pallets", receive)
-  router.write("POST /pallets/:label/move", move)
-  router.write("POST /pallets/:label/split", split)
-  router.write("POST /pallets/:label/combine", combine)
-  router.write("POST /pallets/:label/ship", ship)
-  router.write("POST /pallets/:label/release", release)
-  router.write("POST /pallets/:label/discard", discard)
+  router.with(http.Options { time_limit: long_change }, group => {
+    group.write("POST /pallets", receive)
+    group.write("POST /pallets/:label/move", move)
+    group.write("POST /pallets/:label/split", split)
+    group.write("POST /pallets/:label/combine", combine)
+    group.write("POST /pallets/:label/ship", ship)
+    group.write("POST /pallets/:label/release", release)
+    group.write("POST /pallets/:label/discard", discard)
+  })
 }
 
 table explain(refusal: Refusal) -> error.Sentence {

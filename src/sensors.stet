@@ -5,13 +5,19 @@ import server/api_keys
 import server/http { Request, Response, SignedIn }
 import server/verbs { Verbs }
 import ./climate
-import ./state { database }
+import ./state { database, long_change }
 import ./timing
 import ./units { Celsius, Degrees, Minute, minute_of }
 
 pub fn add_routes(edit router: http.Router<Text>) {
   // A sensor may not retry, so a busy server finishes its request and doesn't drop it.
-  options = http.Options { caller_kinds: ["team_key"], max_body: 2_000_000, slow: :finish }
+  options = http.Options {
+    caller_kinds: ["team_key"],
+    max_body: 2_000_000,
+    slow: :finish,
+    time_limit: long_change,
+  }
+
   router.with(options, group => group.write("POST /readings", add_readings))
 }
 

@@ -34,6 +34,10 @@ pub State is store.Tables
 
 pub const database = saved_state.Database<State>.new()
 
+// The time limit for a route that assesses a pallet or reopens history in its change, which can
+// take seconds. Without one, the server stops a change after a second.
+pub const long_change = 2m
+
 pub spec fn State.site(self) -> Site {
   Site { rooms: @rooms, readings: @readings, products: @products }
 }

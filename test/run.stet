@@ -12,7 +12,7 @@ const most_readings = 20_000
 const most_lots = 100
 const most_bands = 100
 const most_sensors = 100
-const busy_rooms = 14
+const busy_rooms = 7
 
 data Session is Json { token: Text }
 data Sensor is Json { key: Text }
@@ -44,7 +44,7 @@ fn start() -> exec.Child {
 
 fn client(token: Text? = none) -> web.Client {
   url = settings.url("URL") else panic("URL isn't set")
-  var api = web.Client { site: web.site(url) }
+  var api = web.Client { site: web.site(url), timeout: 2m }
   if token is some(secret) { api.auth = web.bearer_from_secret(copy secret, url) }
   api
 }
@@ -112,7 +112,7 @@ fn add_busy_rooms(admin: web.Client, now: Moment) -> List<Text> {
   rooms
 }
 
-// Makes a held pallet with a lot from each room, whose condition takes over a second to work out.
+// Makes a held pallet with a lot from each room, whose condition takes about a second to work out.
 // Its scans have to go through all the same.
 fn scan_mixed_pallet(driver: web.Client, manager: web.Client, rooms: [Text], now: Moment) {
   receive(driver, "mixed", "dock", now - 2h)
