@@ -1,10 +1,15 @@
 # Notes
 
 ## Open questions about the spec
+- **May a driver's backdated scan end a hold?** Here it can, since it looks just like an offline
+  scanner catching up. A pallet that's held and expired after three days on the dock ships with no
+  review, if a driver dates a move to the chiller from its arrival. Its history doesn't show that the
+  scan came late. Otherwise such a pallet could wait for the quality manager, which would also delay
+  honest late scans.
 - **May a late reading or scan give shelf life back?** Devices lose their network and upload later.
   Here what they send corrects the minutes that it covers, up or down, since it shows what really
   happened. So it can also begin or end a hold. Apart from the server's clock being set back,
-  nothing else raises a lot's shelf life.
+  nothing else raises a lot's shelf life. Otherwise late news could count only if it's worse.
 - **How late may they be?** Here 7 days, after which history is final. That's what lets a pallet that
   has been stored for a year be assessed quickly.
 - **What ends a review?** Here the quality manager releases the pallet, with a note, or discards it.
@@ -13,14 +18,21 @@
   shelf life first.
 - **Which cases leave a combined pallet in a split?** The driver has to name the lot, and is trusted.
 - **What about a scan that arrives after a later one of the same pallet?** It's refused, so the
-  stay that it describes is missing from the history.
+  stay that it describes is missing from the history, even hours on the dock, and nothing is held. A
+  release counts as a later scan. Otherwise it could be fitted in, or the pallet held for review.
+- **Who should hear of bad news about a pallet that has shipped?** A late reading can take its shelf
+  life below zero. Here that shows on the pallet, but no list points it out for a recall.
+- **May a wrong entry be corrected?** Here none can. One false reading of 85 °C costs every lot in its
+  room shelf life for good, and a pallet that's received for the wrong customer stays theirs.
+- **Should a hold outlast the server's clock being set back?** Here it goes by the clock, so a pallet
+  that was held can ship while the clock is behind the minute when its hold began.
 
 ## What must always hold
 1. My cases keep their whole history, however their pallets are split and combined.
 2. No case appears or vanishes: what came in is on a pallet, shipped or discarded.
 3. Cooling down never gives shelf life back.
 4. A pallet with more unmonitored minutes than its product allows is held, and doesn't ship until the
-   quality manager has reviewed it.
+   quality manager has reviewed it, or late readings or scans show that it was monitored after all.
 5. Every minute that my food spends here is counted once, in the room where it was, the dock included.
 6. No customer sees another's pallets, or can tell from a reply that they exist.
 7. Once a minute is final, its readings, scans and tables never change. Only setting the server's clock
