@@ -1,6 +1,7 @@
 // The people who call the server in its scenes.
 import json
 import server/scenarios { Reply, TestClient, anonymous, as_user }
+import ./product { Profile }
 import ./samples { milk }
 
 pub const admin_settings: List<Text> = ["ADMIN_NAME=root", "ADMIN_PASSWORD=root password"]
@@ -54,12 +55,12 @@ pub data Site {
 }
 
 // A warehouse that keeps milk for Ann. Its sensors haven't reported yet.
-pub fn open_site() -> Site {
+pub fn open_site(tables: Profile = milk) -> Site {
   admin = log_in("root")
   add_room(admin, "dock", "dock", 25)
   add_room(admin, "chiller", "storage", 4)
   manager = hire(admin, "quinn", "quality_manager")
-  expect manager.put("/products/milk", json.encode(milk)).status() == 201
+  expect manager.put("/products/milk", json.encode(tables)).status() == 201
   Site {
     admin,
     manager,

@@ -546,6 +546,65 @@ test "tables that are set after the clock has gone back replace those from befor
   })
 }
 
+// ## Late moves
+
+// README.md's warehouse and milk. The dock has no readings, and the chiller has read 3 degrees
+// every ten minutes for four days.
+fn open_readme_site() -> Site {
+  site = open_site(Profile {
+    ..milk,
+    shelf_life_minutes: 20_160,
+    lag_minutes: 120,
+    max_unmonitored_minutes: 60,
+  })
+
+  readings = List.filled_by(4 * 24 * 6 + 1, i => ago(json.object().put("celsius", 3), i * 10))
+  expect site.chiller.post("/readings", "\{\"readings\":[{readings.join(",")}]\}").status() == 200
+  site
+}
+
+// Dates a request this many minutes before the scene's first.
+fn ago(take body: json.Writer, minutes: Int) -> Text {
+  body.put("at", start_of_minute(-minutes)).finish()
+}
+
+// The pallet has 48 cases at 3 degrees.
+fn Site.receive_ago(self, label: Str, room: Str, minutes: Int) {
+  body = json.object()
+    .put("label", label)
+    .put("customer", "ann")
+    .put("product", "milk")
+    .put("room", room)
+    .put("lot_code", "L77")
+    .put("cases", 48)
+    .put("celsius", 3)
+  expect @driver.post("/pallets", ago(body, minutes)).status() == 201
+}
+
+fn Site.move_ago(self, label: Str, room: Str, minutes: Int) -> Reply {
+  @driver.post("/pallets/{label}/move", ago(json.object().put("room", room), minutes))
+}
+
+fn Site.holds(self, label: Str) -> Text { @ann.get("/pallets/{label}").json_at("holds") }
+
+test "a held pallet waits for a review, though a late move corrects its totals" with scenarios {
+  with_server(() => {
+    site = open_readme_site()
+    site.receive_ago("P1", "dock", 4_320)
+    expect site.holds("P1") == `["unmonitored","expired"]`
+
+    moved = site.move_ago("P1", "chiller", 4_320)
+    expect moved.status() == 200 and moved.json_at("shelf_life_left_minutes") == "15840.000"
+    expect moved.json_at("holds") == `["late_scan"]`
+    expect site.plan() == "ship, hold P1"
+    refused = site.driver.post("/pallets/P1/ship", "")
+    expect refused.status() == 409 and refused.text_at("error") == "held"
+
+    expect site.manager.post("/pallets/P1/release", site.review("P1")).json_at("holds") == "[]"
+    expect site.driver.post("/pallets/P1/ship", "").text_at("status") == "shipped"
+  })
+}
+
 // ## Who may do what
 
 test "each role may do its own job, and no other" with scenarios {
