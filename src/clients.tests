@@ -109,9 +109,12 @@ pub fn Site.plan(self, query: Str = "") -> Text {
     .join(", ")
 }
 
+pub fn lot_ids(pallet: Reply) -> List<Text> {
+  List.filled_by(pallet.int_at("lots.size"), i => pallet.text_at("lots.{i}.id"))
+}
+
 // The body that releases a pallet with the lots that it has now.
 pub fn Site.review(self, label: Str) -> Text {
-  pallet = @manager.get("/pallets/{label}")
-  lots = List.filled_by(pallet.int_at("lots.size"), i => pallet.text_at("lots.{i}.id"))
+  lots = lot_ids(@manager.get("/pallets/{label}"))
   json.object().put("lots", lots).put("note", "Probed at 3 degrees.").finish()
 }

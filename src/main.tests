@@ -10,7 +10,7 @@ import server/scenarios {
 import server/two_worlds
 import ./clients {
   Site, add_customer, add_person, add_room, add_sensor, admin_settings, delivery, hire, log_in,
-  open_site, report,
+  lot_ids, open_site, report,
 }
 import ./inventory { Count }
 import ./model { Case, Food, Load, Model, Owner, Place, Reading, Sensor, Tables, Time, Totals }
@@ -602,6 +602,59 @@ test "a held pallet waits for a review, though a late move corrects its totals" 
 
     expect site.manager.post("/pallets/P1/release", site.review("P1")).json_at("holds") == "[]"
     expect site.driver.post("/pallets/P1/ship", "").text_at("status") == "shipped"
+  })
+}
+
+type MinutesAgo = Int where 0 <= it <= 100
+
+type Trick =
+  | move(Pick, Place, MinutesAgo)
+  | split(Pick, Pick, FewCases, MinutesAgo)
+  | combine(Pick, Pick, MinutesAgo)
+  | ship(Pick)
+
+type Tricks = List<Trick> where 8 <= it.size <= 20
+
+// This doesn't know why a lot is held. It only remembers which have been.
+test "nothing that a driver sends ends a hold" (tricks: Tricks) with scenarios {
+  set_time_limit(2m)
+  with_server(() => {
+    site = open_readme_site()
+    site.receive_ago("0", "dock", 100)
+    short_lived = delivery("1", "dock").put("shelf_life_minutes", 60)
+    expect site.driver.post("/pallets", ago(short_lived, 50)).status() == 201
+    site.receive_ago("2", "chiller", 100)
+    expect ["0", "1", "2"].map(label => site.holds(label))
+      == [`["unmonitored"]`, `["expired"]`, "[]"]
+
+    var count = 3, held = Set.of(["0", "1"].flat_map(it => lot_ids(site.ann.get("/pallets/{it}"))))
+    for trick in tricks {
+      match trick {
+        :move(pick, room, late) => _ = site.move_ago("{pick % count}", room.name, late)
+        :split(pick, lot, cases, late) => {
+          lots = lot_ids(site.ann.get("/pallets/{pick % count}"))
+          id = lots.get(lot % max(lots.size, 1)) else continue
+          body = json.object().put("new_label", "{count}").put("cases", cases).put("lot", id)
+          reply = site.driver.post("/pallets/{pick % count}/split", ago(body, late))
+          if reply.status() == 201 {
+            count += 1
+            if held.has(id) { held.extend(lot_ids(reply)) }
+          }
+        }
+        :combine(pick, other, late) => {
+          body = json.object().put("other_label", "{other % count}")
+          _ = site.driver.post("/pallets/{pick % count}/combine", ago(body, late))
+        }
+        :ship(pick) => _ = site.driver.post("/pallets/{pick % count}/ship", "")
+      }
+
+      for label in 0..count {
+        pallet = site.ann.get("/pallets/{label}")
+        (lots, is_held) = (lot_ids(pallet), pallet.int_at("holds.size") > 0)
+        if lots.any(id => held.has(id)) { expect is_held and pallet.text_at("status") == "stored" }
+        if is_held and lots.size == 1 { held.extend(lots) }
+      }
+    }
   })
 }
 
