@@ -1,44 +1,32 @@
 # Notes
 
 ## Open questions about the spec
-- **May a driver's backdated scan end a hold?** Here it can, since it looks just like an offline
-  scanner catching up. A pallet that's held and expired after three days on the dock ships with no
-  review, if a driver dates a move to the chiller from its arrival. Its history doesn't show that the
-  scan came late. Otherwise such a pallet could wait for the quality manager, which would also delay
-  honest late scans.
-- **May a late reading or scan give shelf life back?** Devices lose their network and upload later.
-  Here what they send corrects the minutes that it covers, up or down, since it shows what really
-  happened. So it can also begin or end a hold. Apart from the server's clock being set back,
-  nothing else raises a lot's shelf life. Otherwise late news could count only if it's worse.
-- **How late may they be?** Here 7 days, after which history is final. That's what lets a pallet that
-  has been stored for a year be assessed quickly.
-- **What ends a review?** Here the quality manager releases the pallet, with a note, or discards it.
-  A released pallet gets its product's allowance afresh, and its earlier gaps stay in its history.
-- **Is "a shipping order" a sequence or a pick list?** Here it's the sequence in which to ship: least
-  shelf life first.
-- **Which cases leave a combined pallet in a split?** The driver has to name the lot, and is trusted.
 - **What about a scan that arrives after a later one of the same pallet?** It's refused, so the
   stay that it describes is missing from the history, even hours on the dock, and nothing is held. A
   release counts as a later scan. Otherwise it could be fitted in, or the pallet held for review.
-- **Who should hear of bad news about a pallet that has shipped?** A late reading can take its shelf
-  life below zero. Here that shows on the pallet, but no list points it out for a recall.
-- **May a wrong entry be corrected?** Here none can. One false reading of 85 °C costs every lot in its
-  room shelf life for good, and a pallet that's received for the wrong customer stays theirs.
-- **Should a hold outlast the server's clock being set back?** Here it goes by the clock, so a pallet
-  that was held can ship while the clock is behind the minute when its hold began.
 
 ## What must always hold
 1. My cases keep their whole history, however their pallets are split and combined.
 2. No case appears or vanishes: what came in is on a pallet, shipped or discarded.
 3. Cooling down never gives shelf life back.
 4. A pallet with more unmonitored minutes than its product allows is held, and doesn't ship until the
-   quality manager has reviewed it, or late readings or scans show that it was monitored after all.
+   quality manager has reviewed it, or late readings show that it was monitored after all.
 5. Every minute that my food spends here is counted once, in the room where it was, the dock included.
 6. No customer sees another's pallets, or can tell from a reply that they exist.
 7. Once a minute is final, its readings, scans and tables never change. Only setting the server's clock
    back can reopen it.
+8. Nothing that a driver sends lets held cases ship without the quality manager's review.
 
 ## Other rules
+- A late reading corrects the minutes that it covers, up or down. So it can begin or end a hold for
+  unmonitored minutes or expiry.
+- Readings and scans may be up to 7 days late. After that, history is final.
+- A release needs a note, and a hold for unmonitored minutes or a late scan. It starts the product's
+  allowance afresh, and the earlier gaps stay in the history.
+- The shipping order is a sequence, and not a pick list.
+- In a split of a pallet with several lots, the driver names the lot, and is trusted.
+- No entry can be corrected, such as a false reading or a pallet that's received for the wrong customer.
+- Bad news about a pallet that has shipped shows on the pallet, but no list points it out.
 - A time up to 2 minutes ahead of the server's clock counts as now, and a later one is refused.
 - Shipping, releasing and discarding always happen now, and can't be backdated.
 - A minute counts once it's over. The minute of a scan is spent where that scan left the pallet.
@@ -65,4 +53,5 @@
   product, a million cases in a lot, and 100 lots on a pallet, with 50,000 steps between them.
 - Time is the server's clock. If that's set back, pallets are shown as they were at the earlier time,
   and one can't be scanned until the clock has passed its last scan. Tables that are set meanwhile
-  overrule any that are dated later.
+  overrule any that are dated later. Holds for unmonitored minutes and expiry go by the clock too, so a
+  pallet can ship while it's behind the minute when they began. A `late_scan` hold stays.

@@ -7,10 +7,10 @@ import ./state { State }
 import ./tracing { Tracer }
 import ./units { Minute }
 
-pub data LotCondition { exposure: Exposure, life_left: Life }
+pub data LotCondition { exposure: Exposure, life_left: Life, has_late_scan: Bool }
 
 // A reason why a pallet mustn't ship.
-pub type Hold = unmonitored | expired
+pub type Hold = unmonitored | expired | late_scan
 pub Hold is Json
 
 // `lots` are in the pallet's order.
@@ -45,7 +45,7 @@ pub fn assess(edit tracer: Tracer, pallet: Pallet, now: Minute) -> Condition {
   product = tracer.product_of(pallet)
   lots = pallet.lots.map(lot => {
     exposure = tracer.exposure(lot, product, now)
-    LotCondition { exposure, life_left: life_left(lot, exposure) }
+    LotCondition { exposure, life_left: life_left(lot, exposure), has_late_scan: lot.has_late_scan }
   })
 
   allowance = product.profile_at(now).max_unmonitored_minutes
@@ -68,6 +68,13 @@ pub fn holds_on(state: State, pallet: Pallet, now: Minute) -> List<Hold> {
   assess(edit tracer, pallet, now).holds
 }
 
+// Whether each of the pallet's lots has a hold of its own.
+pub fn held_lots(state: State, pallet: Pallet, now: Minute) -> List<Bool> {
+  var tracer = Tracer(state)
+  allowance = tracer.product_of(pallet).profile_at(now).max_unmonitored_minutes
+  assess(edit tracer, pallet, now).lots.map(lot => not holds([lot], allowance).is_empty())
+}
+
 // One lot is enough to hold a pallet, so combining it with good ones doesn't hide it.
 fn holds(lots: [LotCondition], allowance: Int) -> List<Hold> {
   claim result.has(:unmonitored) == any lot in lots { lot.exposure.unreviewed_minutes > allowance }
@@ -76,6 +83,7 @@ fn holds(lots: [LotCondition], allowance: Int) -> List<Hold> {
   var found = List<Hold>()
   if lots.any(lot => lot.exposure.unreviewed_minutes > allowance) { found.push(:unmonitored) }
   if lots.any(lot => lot.life_left <= 0) { found.push(:expired) }
+  if lots.any(lot => lot.has_late_scan) { found.push(:late_scan) }
   found
 }
 

@@ -186,6 +186,12 @@ pub fn Inventory.move(edit self, label: Str, room: Str, scan: Scan) {
   @pallets.put(label, pallet)
 }
 
+pub fn Inventory.hold_for_late_scan(edit self, label: Str, chosen: [Bool]) {
+  var pallet = @to_scan(label)
+  pallet.hold_for_late_scan(chosen)
+  @pallets.put(label, pallet)
+}
+
 pub fn Inventory.ship(edit self, label: Str, holds: [Hold], scan: Scan) {
   claim @forgets_nothing(old self)
   claim if minute_of(scan.at) >= @final_before { @stays_sound(old self) }

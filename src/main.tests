@@ -548,16 +548,17 @@ test "tables that are set after the clock has gone back replace those from befor
 
 // ## Late moves
 
+const readme_milk = Profile {
+  ..milk,
+  shelf_life_minutes: 20_160,
+  lag_minutes: 120,
+  max_unmonitored_minutes: 60,
+}
+
 // README.md's warehouse and milk. The dock has no readings, and the chiller has read 3 degrees
 // every ten minutes for four days.
 fn open_readme_site() -> Site {
-  site = open_site(Profile {
-    ..milk,
-    shelf_life_minutes: 20_160,
-    lag_minutes: 120,
-    max_unmonitored_minutes: 60,
-  })
-
+  site = open_site(readme_milk)
   readings = List.filled_by(4 * 24 * 6 + 1, i => ago(json.object().put("celsius", 3), i * 10))
   expect site.chiller.post("/readings", "\{\"readings\":[{readings.join(",")}]\}").status() == 200
   site
@@ -602,6 +603,76 @@ test "a held pallet waits for a review, though a late move corrects its totals" 
 
     expect site.manager.post("/pallets/P1/release", site.review("P1")).json_at("holds") == "[]"
     expect site.driver.post("/pallets/P1/ship", "").text_at("status") == "shipped"
+  })
+}
+
+test "a late scan's hold follows the cases, and outlasts new tables and a restart" with scenarios {
+  with_server(() => {
+    site = open_readme_site()
+    site.receive_ago("P1", "dock", 4_320)
+    _ = site.move_ago("P1", "chiller", 4_320)
+    expect site.driver.post("/pallets/P1/split", `{"new_label":"P2","cases":12}`).status() == 201
+    site.receive_ago("P3", "chiller", 0)
+    lots = lot_ids(site.driver.post("/pallets/P3/combine", `{"other_label":"P2"}`))
+    lax = json.encode(Profile { ..readme_milk, max_unmonitored_minutes: 10_000 })
+    expect site.manager.put("/products/milk", lax).status() == 200
+    kill()
+    start([])
+    for label in ["P1", "P3"] { expect site.holds(label) == `["late_scan"]` }
+
+    split = json.object().put("new_label", "P4").put("cases", 48).put("lot", lots[0])
+    expect site.driver.post("/pallets/P3/split", split.finish()).json_at("holds") == "[]"
+    expect site.manager.post("/pallets/P1/release", site.review("P1")).json_at("holds") == "[]"
+    expect site.holds("P3") == `["late_scan"]`
+    expect site.manager.post("/pallets/P3/discard", `{"note":"Sour."}`).json_at("holds") == "[]"
+  })
+}
+
+test "a move holds a lot only if it's late, and the lot was held just before" with scenarios {
+  (received, moved, dock_minutes, holds) = each<(Int, Int?, Int, Str)>(
+    (60, 20, 40, "[]"),
+    (61, 1, 60, `["late_scan"]`),
+    (61, none, 61, `["unmonitored"]`),
+    (61, 0, 61, `["unmonitored"]`),
+    (62, 1, 61, `["unmonitored","late_scan"]`),
+    (4_320, 1, 4_319, `["unmonitored","expired","late_scan"]`),
+  )
+
+  with_server(() => {
+    site = open_readme_site()
+    site.receive_ago("A", "dock", received)
+    reply = if moved is some(minutes) {
+      site.move_ago("A", "chiller", minutes)
+    } else {
+      site.driver.post("/pallets/A/move", `{"room":"chiller"}`)
+    }
+
+    expect reply.int_at("lots.0.dock_minutes") == dock_minutes and reply.json_at("holds") == holds
+  })
+}
+
+test "a late move doesn't hold a good lot for sharing a pallet with a held one" with scenarios {
+  with_server(() => {
+    site = open_readme_site()
+    site.receive_ago("A", "dock", 30)
+    site.receive_ago("B", "dock", 90)
+    combination = ago(json.object().put("other_label", "B"), 30)
+    lots = lot_ids(site.driver.post("/pallets/A/combine", combination))
+    expect site.move_ago("A", "chiller", 30).json_at("holds") == `["late_scan"]`
+
+    split = json.object().put("new_label", "C").put("cases", 48).put("lot", lots[0])
+    expect site.driver.post("/pallets/A/split", split.finish()).json_at("holds") == "[]"
+    expect site.holds("A") == `["late_scan"]`
+  })
+}
+
+test "a late reading ends a hold for unmonitored minutes, but not for a late scan" with scenarios {
+  with_server(() => {
+    site = open_readme_site()
+    for label in ["A", "B"] { site.receive_ago(label, "dock", 70) }
+    expect site.move_ago("A", "dock", 1).json_at("holds") == `["unmonitored","late_scan"]`
+    expect report_late(site.dock, 20, start_of_minute(-70)).status() == 200
+    expect site.holds("A") == `["late_scan"]` and site.holds("B") == "[]"
   })
 }
 
@@ -987,11 +1058,13 @@ fn Run.receive(edit self, delivery: Delivery, at: Time) {
 }
 
 fn Run.move(edit self, label: Int, room: Place, at: Time) {
-  edit load = @plain.loads[label]
+  fits = @plain.loads[label].takes_scan(at)
   reply =
     @site.driver.post("/pallets/{label}/move", dated(json.object().put("room", room.name), at))
-  expect reply.status() == if load.takes_scan(at) { 200 } else { 409 }
-  if not load.takes_scan(at) { return }
+  expect reply.status() == if fits { 200 } else { 409 }
+  if not fits { return }
+  if at.minute < @plain.now { @plain.hold_again(label) }
+  edit load = @plain.loads[label]
   load.room = room
   load.scan("moved", label, at)
   load.each_case(
@@ -1034,12 +1107,16 @@ fn Run.combine(edit self, into: Int, from: Int, at: Time) {
 }
 
 fn Run.release(edit self, label: Int) {
-  (fits, at) = (@plain.holds_on(@plain.loads[label]).has("unmonitored"), @plain.time(0))
+  (holds, at) = (@plain.holds_on(@plain.loads[label]), @plain.time(0))
+  fits = holds.has("unmonitored") or holds.has("late_scan")
   reply = @site.manager.post("/pallets/{label}/release", @site.review("{label}"))
   expect reply.status() == if fits { 200 } else { 409 }
   if not fits { return }
   @plain.loads[label].scan("released", label, at)
-  @plain.loads[label].each_case(case => case.reviewed = at.minute)
+  @plain.loads[label].each_case(case => {
+    case.reviewed = at.minute
+    case.has_late_scan = false
+  })
 }
 
 fn Run.ship(edit self, label: Int) {

@@ -31,6 +31,7 @@ pub data Case {
   rooms: List<Place> = [],
   scans: List<Scanned> = [],
   reviewed: Int? = none,
+  has_late_scan: Bool = false,
 }
 
 // A backdated scan is dated at the very start of its minute, so it comes before any live one.
@@ -90,6 +91,7 @@ pub data Totals {
   whole: Cost = Cost {},
   dock: Cost = Cost {},
   unreviewed: Int = 0,
+  has_late_scan: Bool,
 }
 
 pub fn Model.time(self, lateness: Int) -> Time {
@@ -156,6 +158,7 @@ pub fn Model.totals(self, case: Case) -> Totals {
     celsius: case.celsius * 100,
     peak: case.celsius * 100,
     stays: case.scans.map(_ => Cost {}),
+    has_late_scan: case.has_late_scan,
   }
 
   for index, room in case.rooms {
@@ -187,7 +190,17 @@ pub fn Model.holds(self, load: Load, lots: [Totals]) -> List<Text> {
   allowance = @tables_in(load.food, @now).allowance
   if lots.any(lot => lot.unreviewed > allowance) { holds.push("unmonitored") }
   if lots.any(lot => lot.life_left <= 0) { holds.push("expired") }
+  if lots.any(lot => lot.has_late_scan) { holds.push("late_scan") }
   holds
+}
+
+// Call this just before a late move.
+pub fn Model.hold_again(edit self, label: Int) {
+  load = @loads[label]
+  for index, lot in load.lots {
+    if @holds(load, [@totals(lot[0])]).is_empty() { continue }
+    for edit case in @loads[label].lots[index] { case.has_late_scan = true }
+  }
 }
 
 pub fn Model.holds_on(self, load: Load) -> List<Text> {

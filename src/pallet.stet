@@ -31,8 +31,13 @@ pub fn History.end(self, now: Minute) -> Minute {
 pub type Cases = Int where 1 <= it <= 1_000_000
 
 // Cases that have always been together. Lots are never merged, so no history is averaged away.
-// `checkpoint` is a cache of its exposure (see checkpoints.stet).
-pub data Lot { id: Text, cases: Cases, history: History, checkpoint: Exposure? = none }
+pub data Lot {
+  id: Text,
+  cases: Cases,
+  history: History,
+  checkpoint: Exposure? = none,  // A cache of its exposure (see checkpoints.stet).
+  has_late_scan: Bool = false,   // The one hold that's saved, since only a release may end it.
+}
 
 pub const max_lots = 100
 pub type Lots = List<Lot> where it.size <= max_lots
@@ -302,20 +307,30 @@ pub fn Pallet.discard(edit self, scan: Scan) {
   @status = :discarded
 }
 
-// Accepts the unmonitored minutes so far. `reviewed` names the lots that the manager looked at, so
-// that one which a driver has added since then isn't released unseen.
+// Accepts the unmonitored minutes and late scans so far. `reviewed` names the lots that the manager
+// looked at, so that one which a driver has added since then isn't released unseen.
 pub fn Pallet.release(edit self, holds: [Hold], reviewed: [Text], scan: Scan) {
   claim succeeds
     == ((old self).can_be_scanned(scan)
-      and holds.has(:unmonitored)
+      and (holds.has(:unmonitored) or holds.has(:late_scan))
       and every lot in old @lots { reviewed.has(lot.id) })
   claim has_same_goods(self, old self)
   claim if succeeds { all_continue(@lots, old @lots, @last_scan) }
 
   @check_scan(scan)
-  if not holds.has(:unmonitored) { fail Refusal.not_held }
+  if not holds.has(:unmonitored) and not holds.has(:late_scan) { fail Refusal.not_held }
   if not @lots.all(lot => reviewed.has(lot.id)) { fail Refusal.lots_changed }
   @add_step(@step_in_place(:released, scan))
+  for edit lot in @lots { lot.has_late_scan = false }
+}
+
+// Holds the lots that `chosen` marks, and leaves the rest as they are.
+pub fn Pallet.hold_for_late_scan(edit self, chosen: [Bool]) {
+  require chosen.size == @lots.size
+
+  for index, edit lot in @lots {
+    if chosen[index] { lot.has_late_scan = true }
+  }
 }
 
 pub fn Pallet.has_checkpoint_after(self, minute: Minute) -> Bool {

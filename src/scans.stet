@@ -6,7 +6,7 @@ import server/http { Request, Response, SignedIn }
 import server/saved_state { Tx }
 import server/verbs { Verbs }
 import ./access { Action, Viewer }
-import ./assessing { Hold, holds_on }
+import ./assessing { held_lots, Hold, holds_on }
 import ./inventory { Split }
 import ./names { Code, Name, Note }
 import ./pallet { Arrival, Cases, Pallet, Refusal, Scan, Step }
@@ -40,7 +40,7 @@ table explain(refusal: Refusal) -> error.Sentence {
   :too_few_cases   => "The lot doesn't have that many cases."
   :nothing_left    => "A split has to leave some cases behind."
   :held            => "That pallet is on hold."
-  :not_held        => "That pallet isn't held for unmonitored minutes."
+  :not_held        => "That pallet isn't held for unmonitored minutes or a late scan."
   :lots_changed    => "That pallet has a lot that you haven't named. Review it again."
 }
 
@@ -113,11 +113,19 @@ fn receive(caller: SignedIn<Text>, request: Request, new: NewPallet) -> Response
 data Move is Json { room: Code, at: Moment? }
 
 fn move(caller: SignedIn<Text>, request: Request, label: Code, wanted: Move) -> Response {
-  write_scan(caller, request, :scan, wanted.at, (state, _, scan) => {
+  write_scan(caller, request, :scan, wanted.at, (state, tx, scan) => {
     check_room(state, wanted.room)
+    if minute_of(scan.at) < minute_of(tx.now) { secure_holds(edit state, tx, label) }
     state.inventory.move(label, wanted.room, scan)
     label
   })
+}
+
+// A late move changes minutes that have been counted, which could end a hold. So each lot that's
+// held first gets a hold that no scan can end.
+fn secure_holds(edit state: State, tx: Tx, label: Str) {
+  pallet = state.inventory.pallet(access.permit(state, tx.user_id, :scan), label)
+  state.inventory.hold_for_late_scan(label, held_lots(state, pallet, minute_of(tx.now)))
 }
 
 data NewSplit is Json { new_label: Code, cases: Cases, lot: Text?, at: Moment? }
