@@ -588,6 +588,10 @@ fn Site.move_ago(self, label: Str, room: Str, minutes: Int) -> Reply {
 
 fn Site.holds(self, label: Str) -> Text { @ann.get("/pallets/{label}").json_at("holds") }
 
+fn timeline_of(client: TestClient, label: Str, lot: Int = 0) -> Timeline {
+  json.decode<Timeline>(client.get("/pallets/{label}/history").json_at("lots.{lot}"))
+}
+
 test "a held pallet waits for a review, though a late move corrects its totals" with scenarios {
   with_server(() => {
     site = open_readme_site()
@@ -597,6 +601,10 @@ test "a held pallet waits for a review, though a late move corrects its totals" 
     moved = site.move_ago("P1", "chiller", 4_320)
     expect moved.status() == 200 and moved.json_at("shelf_life_left_minutes") == "15840.000"
     expect moved.json_at("holds") == `["late_scan"]`
+    stay = timeline_of(site.ann, "P1").stays[1]
+    expect stay.at == start_of_minute(-4_320)
+    expect stay.recorded_at is some(recorded_at) and is_in_minute(recorded_at, 0)
+
     expect site.plan() == "ship, hold P1"
     refused = site.driver.post("/pallets/P1/ship", "")
     expect refused.status() == 409 and refused.text_at("error") == "held"
@@ -1007,6 +1015,10 @@ fn start_of_minute(minute: Int) -> Moment {
   (time.parse("2027-03-01T09:00:00Z") else panic("that's a time")) + 1m * minute
 }
 
+fn is_in_minute(at: Moment, minute: Int) -> Bool {
+  start_of_minute(minute) <= at < start_of_minute(minute + 1)
+}
+
 fn dated(take body: json.Writer, at: Time) -> Text {
   if at.is_live { body.finish() } else { body.put("at", start_of_minute(at.minute)).finish() }
 }
@@ -1193,7 +1205,8 @@ fn expect_history(history: Timeline, case: Case, totals: Totals) {
     expect stay.event.name == scan.event
       and stay.pallet == "{scan.label}"
       and stay.room == scan.room.name
-    expect start_of_minute(scan.minute) <= stay.at < start_of_minute(scan.minute + 1)
+    expect is_in_minute(stay.at, scan.minute)
+    expect stay.recorded_at is some(recorded_at) and is_in_minute(recorded_at, scan.recorded)
     expect stay.minutes == cost.minutes and stay.unmonitored_minutes == cost.unmonitored
     expect stay.warm_degree_minutes.units == cost.warmth
     expect stay.shelf_life_used_minutes == Life(cost.life_used)

@@ -21,7 +21,7 @@ pub data Tables {
 }
 
 // `label` and `room` are where the scan left the case.
-pub data Scanned { event: Text, minute: Int, label: Int, room: Place }
+pub data Scanned { event: Text, minute: Int, recorded: Int, label: Int, room: Place }
 
 pub data Case {
   food: Food,
@@ -35,7 +35,7 @@ pub data Case {
 }
 
 // A backdated scan is dated at the very start of its minute, so it comes before any live one.
-pub data Time { minute: Int, is_live: Bool }
+pub data Time { minute: Int, is_live: Bool, recorded: Int }
 
 pub type Status = stored | emptied | shipped | discarded
 
@@ -60,7 +60,7 @@ pub fn Load.each_case(edit self, change: fn(edit Case)) {
 }
 
 pub fn Load.scan(edit self, event: Str, label: Int, at: Time) {
-  scan = Scanned { event, minute: at.minute, label, room: @room }
+  scan = Scanned { event, minute: at.minute, recorded: at.recorded, label, room: @room }
   @scanned = at
   @each_case(case => case.scans.push(scan))
 }
@@ -95,7 +95,7 @@ pub data Totals {
 }
 
 pub fn Model.time(self, lateness: Int) -> Time {
-  Time { minute: @now - lateness, is_live: lateness == 0 }
+  Time { minute: @now - lateness, is_live: lateness == 0, recorded: @now }
 }
 
 pub fn Model.leave(edit self, label: Int, status: Status) {

@@ -10,7 +10,15 @@ pub Event is Json
 
 // A scan, as one lot went through it. `pallet` and `room` are where the lot was afterward, and `by`
 // is the name of whoever made the scan.
-pub data Step { event: Event, at: Moment, pallet: Text, room: Text, by: Text, note: Text? = none }
+pub data Step {
+  event: Event,
+  at: Moment,
+  recorded_at: Moment? = none,  // When the server got it. The first release didn't save this.
+  pallet: Text,
+  room: Text,
+  by: Text,
+  note: Text? = none,
+}
 
 // `code` is the supplier's, as it's printed on the cases.
 pub data Arrival { code: Text, celsius: Celsius, shelf_life_minutes: MinuteCount }
@@ -55,7 +63,9 @@ pub data Pallet {
   combined_into: Text? = none,
 }
 
-pub data Scan { at: Moment, by: Text, note: Text? = none }
+pub data Scan { at: Moment, recorded_at: Moment, by: Text, note: Text? = none }
+
+pub fn Scan.is_late(self) -> Bool { minute_of(@at) < minute_of(@recorded_at) }
 
 pub type Refusal =
   | gone
@@ -106,7 +116,11 @@ pub spec fn all_continue(later: [Lot], earlier: [Lot], step: Step) -> Bool {
 // Whether the pallet's last scan is this one, in this room.
 pub spec fn Pallet.records(self, event: Event, room: Str, scan: Scan) -> Bool {
   step = @last_scan
-  step.event == event and step.room == room and step.at == scan.at and step.note == scan.note
+  step.event == event
+    and step.room == room
+    and step.at == scan.at
+    and step.recorded_at == scan.recorded_at
+    and step.note == scan.note
 }
 
 pub spec fn has_same_goods(later: Pallet, earlier: Pallet) -> Bool {
@@ -142,7 +156,14 @@ fn Pallet.check_scan(self, scan: Scan) {
 }
 
 fn Pallet.step_in_place(self, event: Event, scan: Scan) -> Step {
-  Step { ..@last_scan, event, at: scan.at, by: scan.by, note: scan.note }
+  Step {
+    ..@last_scan,
+    event,
+    at: scan.at,
+    recorded_at: scan.recorded_at,
+    by: scan.by,
+    note: scan.note,
+  }
 }
 
 fn Pallet.add_step(edit self, step: Step) {

@@ -14,7 +14,10 @@ pub const milk = Profile {
   bands: [Band { above_celsius: 4, rate: 2 }, Band { above_celsius: 10, rate: 6 }],
 }
 
-pub fn scan_at(minute: Int) -> Scan { Scan { at: Moment.from_seconds(minute * 60), by: "dan" } }
+pub fn scan_at(minute: Int) -> Scan {
+  at = Moment.from_seconds(minute * 60)
+  Scan { at, recorded_at: at, by: "dan" }
+}
 
 // A pallet of Ann's milk, which arrives at 2 degrees. Its lot's id is its label.
 pub fn arrives(label: Str, cases: Cases, room: Str, minute: Int) -> Pallet {

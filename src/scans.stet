@@ -60,10 +60,8 @@ fn write_scan(
     }
 
     state.inventory.reopen(minute_of(time))
-    label = apply(edit state, edit tx, Scan {
-      at: time,
-      by: viewer.name(),
-    }) catch Refusal(refusal) {
+    scan = Scan { at: time, recorded_at: tx.now, by: viewer.name() }
+    label = apply(edit state, edit tx, scan) catch Refusal(refusal) {
       fail error.conflict(explain(refusal), code: "{refusal}")
     }
 
@@ -102,7 +100,15 @@ fn receive(caller: SignedIn<Text>, request: Request, new: NewPallet) -> Response
     error.check(shelf_life_minutes <= full_life, "That's more shelf life than the product has.")
 
     arrival = Arrival { code: new.lot_code, celsius: new.celsius, shelf_life_minutes }
-    step = Step { event: :received, at: scan.at, pallet: new.label, room: new.room, by: scan.by }
+    step = Step {
+      event: :received,
+      at: scan.at,
+      recorded_at: scan.recorded_at,
+      pallet: new.label,
+      room: new.room,
+      by: scan.by,
+    }
+
     state.inventory.receive(
       Pallet(new.customer, new.product, new_lot_id(), new.cases, arrival, step)
     )
@@ -115,7 +121,7 @@ data Move is Json { room: Code, at: Moment? }
 fn move(caller: SignedIn<Text>, request: Request, label: Code, wanted: Move) -> Response {
   write_scan(caller, request, :scan, wanted.at, (state, tx, scan) => {
     check_room(state, wanted.room)
-    if minute_of(scan.at) < minute_of(tx.now) { secure_holds(edit state, tx, label) }
+    if scan.is_late() { secure_holds(edit state, tx, label) }
     state.inventory.move(label, wanted.room, scan)
     label
   })

@@ -12,6 +12,7 @@ const max_points = 500
 pub data Stay is Json {
   event: Event,
   at: Moment,
+  recorded_at: Moment?,
   pallet: Text,
   room: Text,
   by: Text?,
@@ -70,6 +71,7 @@ pub fn of(
     Stay {
       event: step.event,
       at: step.at,
+      recorded_at: step.recorded_at,
       pallet: step.pallet,
       room: step.room,
       by,
