@@ -684,6 +684,36 @@ test "a late reading ends a hold for unmonitored minutes, but not for a late sca
   })
 }
 
+// P5 was scanned into the chiller twice, and a move to the dock between the two has come since.
+fn upload_missed_move(site: Site) -> Reply {
+  site.receive_ago("P5", "chiller", 600)
+  expect site.move_ago("P5", "chiller", 100).status() == 200
+  site.move_ago("P5", "dock", 400)
+}
+
+test "a move that arrives after a later scan is kept for review" with scenarios {
+  with_server(() => {
+    site = open_readme_site()
+    kept = upload_missed_move(site)
+    expect kept.status() == 202 and kept.json_at("holds") == `["late_scan"]`
+    expect kept.text_at("room") == "chiller" and kept.int_at("lots.0.dock_minutes") == 0
+    expect kept.json_at("shelf_life_left_minutes") == "19560.000"
+    expect site.driver.post("/pallets/P5/ship", "").text_at("error") == "held"
+
+    history = site.ann.get("/pallets/P5/history")
+    expect history.int_at("lots.0.stays.size") == 2
+    expect history.int_at("lots.0.unplaced_moves.size") == 1 and not history.contains(`"by"`)
+    expect history.text_at("lots.0.unplaced_moves.0.pallet") == "P5"
+    expect history.text_at("lots.0.unplaced_moves.0.room") == "dock"
+    expect time.parse(history.text_at("lots.0.unplaced_moves.0.at")) == start_of_minute(-400)
+    expect history.text_at("lots.0.unplaced_moves.0.recorded_at").starts_with("2027-03-01T09:00:")
+    expect site.manager.get("/pallets/P5/history").text_at("lots.0.unplaced_moves.0.by") == "dan"
+
+    too_early = site.move_ago("P5", "dock", 601)
+    expect too_early.status() == 409 and too_early.text_at("error") == "out_of_order"
+  })
+}
+
 type MinutesAgo = Int where 0 <= it <= 100
 
 type Trick =
