@@ -1100,10 +1100,11 @@ fn Run.receive(edit self, delivery: Delivery, at: Time) {
 }
 
 fn Run.move(edit self, label: Int, room: Place, at: Time) {
-  fits = @plain.loads[label].takes_scan(at)
+  (fits, is_kept) = (@plain.loads[label].takes_scan(at), @plain.keeps(label, room, at))
   reply =
     @site.driver.post("/pallets/{label}/move", dated(json.object().put("room", room.name), at))
-  expect reply.status() == if fits { 200 } else { 409 }
+  expect reply.status() == if fits { 200 } else if is_kept { 202 } else { 409 }
+  if is_kept { @plain.keep(label, room, at) }
   if not fits { return }
   if at.minute < @plain.now { @plain.hold_again(label) }
   edit load = @plain.loads[label]
@@ -1145,7 +1146,7 @@ fn Run.combine(edit self, into: Int, from: Int, at: Time) {
   if not fits { return }
   @plain.loads[into] = Load { ..target, lots: target.lots + source.lots }
   @plain.loads[into].scan("combined", into, at)
-  @plain.loads[from] = Load { ..source, lots: [], status: :emptied }
+  @plain.loads[from] = Load { ..source, lots: [], status: :emptied, scanned: at }
 }
 
 fn Run.release(edit self, label: Int) {
@@ -1235,8 +1236,8 @@ fn expect_history(history: Timeline, case: Case, totals: Totals) {
     expect stay.event.name == scan.event
       and stay.pallet == "{scan.label}"
       and stay.room == scan.room.name
-    expect is_in_minute(stay.at, scan.minute)
-    expect stay.recorded_at is some(recorded_at) and is_in_minute(recorded_at, scan.recorded)
+    expect is_in_minute(stay.at, scan.at.minute)
+    expect stay.recorded_at is some(recorded_at) and is_in_minute(recorded_at, scan.at.recorded)
     expect stay.minutes == cost.minutes and stay.unmonitored_minutes == cost.unmonitored
     expect stay.warm_degree_minutes.units == cost.warmth
     expect stay.shelf_life_used_minutes == Life(cost.life_used)
@@ -1250,6 +1251,18 @@ fn expect_history(history: Timeline, case: Case, totals: Totals) {
     warmest =
       history.points.map(point => point.max_celsius.units).max() else panic("it has a point")
     expect max(warmest, case.celsius * 100) == totals.peak
+  }
+}
+
+fn expect_unplaced_moves(history: Reply, lot: Str, case: Case) {
+  expect history.int_at("{lot}.unplaced_moves.size") == case.unplaced.size
+  for index, kept in case.unplaced.sorted_by(it => it.at.minute) {
+    move = "{lot}.unplaced_moves.{index}"
+    expect history.text_at("{move}.pallet") == "{kept.label}"
+    expect history.text_at("{move}.room") == kept.room.name
+    expect time.parse(history.text_at("{move}.at")) == start_of_minute(kept.at.minute)
+    expect time.parse(history.text_at("{move}.recorded_at")) is some(recorded_at)
+      and is_in_minute(recorded_at, kept.at.recorded)
   }
 }
 
@@ -1290,6 +1303,7 @@ fn Run.expect_agreement(self) {
       expect_totals(pallet, "lots.{index}", totals)
       timeline = json.decode<Timeline>(history.json_at("lots.{index}"))
       expect_history(timeline, load.lots[index][0], totals)
+      expect_unplaced_moves(history, "lots.{index}", load.lots[index][0])
     }
 
     if lots.map(lot => lot.life_left).min() is some(least) {
@@ -1349,6 +1363,35 @@ fn compare_with_model(actions: [Action]) {
 test "the server agrees with a model that follows each case" (actions: Actions) with scenarios {
   set_time_limit(2m)
   compare_with_model(actions)
+}
+
+// There are few times, so that scans often tie or are repeated.
+type Fives = Int where 0 <= it <= 5
+
+type Upload =
+  | move(Pick, Place, Fives)
+  | move_twice(Pick, Place, Fives)
+  | split(Pick, Pick, FewCases, Fives)
+  | combine(Pick, Pick, Fives)
+  | release(Pick)
+  | ship(Pick)
+
+type Uploads = List<Upload> where 10 <= it.size <= 24
+
+fn Upload.actions(self) -> List<Action> {
+  match self {
+    :move(pick, room, late) => [:move(pick, room, late * 5)]
+    :move_twice(pick, room, late) => [:move(pick, room, late * 5), :move(pick, room, late * 5)]
+    :split(pick, lot, cases, late) => [:split(pick, lot, cases, late * 5)]
+    :combine(pick, other, late) => [:combine(pick, other, late * 5)]
+    :release(pick) => [:release(pick)]
+    :ship(pick) => [:ship(pick)]
+  }
+}
+
+test "it still agrees when scanners upload in any order" (uploads: Uploads) with scenarios {
+  set_time_limit(2m)
+  compare_with_model(uploads.flat_map(upload => upload.actions()))
 }
 
 test "it still agrees when lots with checkpoints are split, combined and read late" with scenarios {

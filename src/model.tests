@@ -21,7 +21,7 @@ pub data Tables {
 }
 
 // `label` and `room` are where the scan left the case.
-pub data Scanned { event: Text, minute: Int, recorded: Int, label: Int, room: Place }
+pub data Scanned { event: Text, at: Time, label: Int, room: Place }
 
 pub data Case {
   food: Food,
@@ -30,12 +30,19 @@ pub data Case {
   life: Int,
   rooms: List<Place> = [],
   scans: List<Scanned> = [],
+  unplaced: List<Scanned> = [],
   reviewed: Int? = none,
   has_late_scan: Bool = false,
 }
 
 // A backdated scan is dated at the very start of its minute, so it comes before any live one.
 pub data Time { minute: Int, is_live: Bool, recorded: Int }
+
+fn Time.is_before(self, other: Time) -> Bool { (@minute, @is_live) < (other.minute, other.is_live) }
+
+fn Case.was_on(self, label: Int, at: Time) -> Bool {
+  @scans.filter(scan => not at.is_before(scan.at)).last()?.label == label
+}
 
 pub type Status = stored | emptied | shipped | discarded
 
@@ -49,9 +56,7 @@ pub data Load {
   status: Status = :stored,
 }
 
-pub fn Load.takes_scan(self, at: Time) -> Bool {
-  @status == :stored and (at.minute, at.is_live) >= (@scanned.minute, @scanned.is_live)
-}
+pub fn Load.takes_scan(self, at: Time) -> Bool { @status == :stored and not at.is_before(@scanned) }
 
 pub fn Load.each_case(edit self, change: fn(edit Case)) {
   for edit lot in @lots {
@@ -60,7 +65,7 @@ pub fn Load.each_case(edit self, change: fn(edit Case)) {
 }
 
 pub fn Load.scan(edit self, event: Str, label: Int, at: Time) {
-  scan = Scanned { event, minute: at.minute, recorded: at.recorded, label, room: @room }
+  scan = Scanned { event, at, label, room: @room }
   @scanned = at
   @each_case(case => case.scans.push(scan))
 }
@@ -102,6 +107,29 @@ pub fn Model.leave(edit self, label: Int, status: Status) {
   at = @time(0)
   @loads[label].scan(status.name, label, at)
   @loads[label].status = status
+}
+
+// Whether a move is one to keep for review.
+pub fn Model.keeps(self, label: Int, room: Place, at: Time) -> Bool {
+  cases = @loads.flat_map(load => load.lots.map(lot => lot[0]))
+  is_repeat = cases.flat_map(case => case.scans + case.unplaced).any(it => {
+    (it.event, it.label, it.room) == (Text("moved"), label, room)
+      and (it.at.minute, it.at.is_live) == (at.minute, at.is_live)
+  })
+
+  at.is_before(@loads[label].scanned)
+    and cases.any(case => case.was_on(label, at))
+    and not is_repeat
+}
+
+pub fn Model.keep(edit self, label: Int, room: Place, at: Time) {
+  for edit load in @loads {
+    load.each_case(case => {
+      if not case.was_on(label, at) { return }
+      case.unplaced.push(Scanned { event: "moved", at, label, room })
+      case.has_late_scan = true
+    })
+  }
 }
 
 pub fn Model.wait(edit self, minutes: Int) {
@@ -175,7 +203,7 @@ pub fn Model.totals(self, case: Case) -> Totals {
     cost = Cost { minutes: 1, life_used, warmth, unmonitored: Int(not is_measured) }
     totals.life_left -= life_used
     totals.whole.add(cost)
-    totals.stays[case.scans.count(scan => scan.minute <= minute) - 1].add(cost)
+    totals.stays[case.scans.count(scan => scan.at.minute <= minute) - 1].add(cost)
     if room == :dock { totals.dock.add(cost) }
     if not is_measured and minute >= (case.reviewed else minute) { totals.unreviewed += 1 }
   }
