@@ -1,9 +1,8 @@
 # Notes
 
 ## Open questions about the spec
-- **What about a scan that arrives after a later one of the same pallet?** It's refused, so the
-  stay that it describes is missing from the history, even hours on the dock, and nothing is held. A
-  release counts as a later scan. Otherwise it could be fitted in, or the pallet held for review.
+- **Should a release have to name the unplaced moves that it covers?** Here it names only lots, so it
+  also covers a move that arrived between the quality manager's look at the history and the release.
 
 ## What must always hold
 1. My cases keep their whole history, however their pallets are split and combined.
@@ -12,10 +11,12 @@
 4. A pallet with more unmonitored minutes than its product allows is held, and doesn't ship until the
    quality manager has reviewed it, or late readings show that it was monitored after all.
 5. Every minute that my food spends here is counted once, in the room where it was, the dock included.
+   An unplaced move's minutes stay in the room that the other scans give.
 6. No customer sees another's pallets, or can tell from a reply that they exist.
 7. Once a minute is final, its readings, scans and tables never change. Only setting the server's clock
    back can reopen it.
 8. Nothing that a driver sends lets held cases ship without the quality manager's review.
+9. Cases with an unplaced move don't ship until they've been released since it arrived.
 
 ## Other rules
 - A late reading corrects the minutes that it covers, up or down. So it can begin or end a hold for
@@ -52,6 +53,7 @@
 - The quotas are 20,000 readings in a batch, 100 sensors in a room, 100 bands and 1,000 revisions for a
   product, a million cases in a lot, and 100 lots on a pallet, with 50,000 steps between them.
 - Time is the server's clock. If that's set back, pallets are shown as they were at the earlier time,
-  and one can't be scanned until the clock has passed its last scan. Tables that are set meanwhile
-  overrule any that are dated later. Holds for unmonitored minutes and expiry go by the clock too, so a
-  pallet can ship while it's behind the minute when they began. A `late_scan` hold stays.
+  and one can't be scanned until the clock has passed its last scan, except that a move is kept for
+  review, even if it has no date. Tables that are set meanwhile overrule any that are dated later.
+- Holds for unmonitored minutes and expiry go by that clock too, so a pallet can ship while it's behind
+  the minute when they began. A `late_scan` hold stays.

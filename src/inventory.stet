@@ -15,12 +15,17 @@ import ./units { Minute, minute_of }
 // A scan rewrites a whole pallet, so this keeps one to a size that's quick to save.
 const max_steps = 50_000
 
-pub data PalletIndexes { status_and_customer: store.Index<(Text, Text)>, checkpoint_due: store.Due }
+pub data PalletIndexes {
+  status_and_customer: store.Index<(Text, Text)>,
+  checkpoint_due: store.Due,
+  past_labels: store.Index<Text>,  // Each pallet that its lots have been on, including itself.
+}
 
 pub PalletIndexes is store.Indexes<Text, Pallet> {
   fn add_keys(edit self, _label: Text, pallet: Pallet) {
     @status_and_customer.add((pallet.status.name, pallet.customer))
     @checkpoint_due.add(checkpoints.next_due(pallet))
+    for label in pallet.past_labels() { @past_labels.add(label) }
   }
 }
 
@@ -184,6 +189,28 @@ pub fn Inventory.move(edit self, label: Str, room: Str, scan: Scan) {
   check_size(pallet)
   proof pallet_outlasts_scan(pallet, @lots_on(label), @final_before)
   @pallets.put(label, pallet)
+}
+
+// A move that's dated before its pallet's last scan may contradict the scans after it, so it isn't
+// fitted in. This keeps it with the cases that were on the pallet then, wherever they are now. It
+// returns false for any other move, a repeat, or one from before the pallet existed.
+pub fn Inventory.keep_for_review(edit self, label: Str, room: Str, scan: Scan) -> Bool {
+  if scan.at >= @to_scan(label).last_scan.at { return false }
+  move = scan.step(:moved, label, room)
+  var concerned = List<Text>()
+  for row in @pallets.all_with_key(it => it.past_labels, label) {
+    lots = row.value().lots
+    if lots.any(lot => lot.has_move(move)) { return false }
+    if lots.any(lot => lot.was_on(label, scan.at)) { concerned.push(row.key()) }
+  }
+
+  for other in concerned {
+    var pallet = @pallets.get(other) else panic("it was just listed")
+    pallet.keep_for_review(move)
+    @pallets.put(other, pallet)
+  }
+
+  not concerned.is_empty()
 }
 
 pub fn Inventory.hold_for_late_scan(edit self, label: Str, chosen: [Bool]) {

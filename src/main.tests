@@ -664,8 +664,7 @@ test "a late move doesn't hold a good lot for sharing a pallet with a held one" 
     site = open_readme_site()
     site.receive_ago("A", "dock", 30)
     site.receive_ago("B", "dock", 90)
-    combination = ago(json.object().put("other_label", "B"), 30)
-    lots = lot_ids(site.driver.post("/pallets/A/combine", combination))
+    lots = site.combine_ago("A", "B", 30)
     expect site.move_ago("A", "chiller", 30).json_at("holds") == `["late_scan"]`
 
     split = json.object().put("new_label", "C").put("cases", 48).put("lot", lots[0])
@@ -709,8 +708,107 @@ test "a move that arrives after a later scan is kept for review" with scenarios 
     expect history.text_at("lots.0.unplaced_moves.0.recorded_at").starts_with("2027-03-01T09:00:")
     expect site.manager.get("/pallets/P5/history").text_at("lots.0.unplaced_moves.0.by") == "dan"
 
-    too_early = site.move_ago("P5", "dock", 601)
-    expect too_early.status() == 409 and too_early.text_at("error") == "out_of_order"
+    expect refusal(site.move_ago("P5", "dock", 601)) == "409 out_of_order"
+  })
+}
+
+fn refusal(reply: Reply) -> Text { "{reply.status()} {reply.text_at("error")}" }
+
+test "a release covers an unplaced move and its repeats, but not the next one" with scenarios {
+  with_server(() => {
+    site = open_readme_site()
+    _ = upload_missed_move(site)
+    expect site.manager.post("/pallets/P5/release", site.review("P5")).json_at("holds") == "[]"
+    expect refusal(site.move_ago("P5", "dock", 400)) == "409 out_of_order"
+    expect site.holds("P5") == "[]"
+
+    kept = site.move_ago("P5", "dock", 50)
+    expect kept.status() == 202 and kept.json_at("holds") == `["late_scan"]`
+    expect site.move_ago("P5", "dock", 500).status() == 202
+    expect timeline_of(site.ann, "P5").unplaced_moves.map(move => move.at)
+      == [500, 400, 50].map(minutes => start_of_minute(-minutes))
+  })
+}
+
+fn Site.split_ago(self, label: Str, new_label: Str, cases: Int, minutes: Int, lot: Str? = none) {
+  var body = json.object().put("new_label", new_label).put("cases", cases)
+  if lot is some(id) { body = body.put("lot", id) }
+  expect @driver.post("/pallets/{label}/split", ago(body, minutes)).status() == 201
+}
+
+// Returns the ids of the lots that are then on the pallet.
+fn Site.combine_ago(self, label: Str, other_label: Str, minutes: Int) -> List<Text> {
+  body = json.object().put("other_label", other_label)
+  lot_ids(@driver.post("/pallets/{label}/combine", ago(body, minutes)))
+}
+
+// The cases in each lot, and how many unplaced moves it lists.
+fn Site.unplaced(self, label: Str) -> List<(Int, Int)> {
+  json.decode<List<Timeline>>(@ann.get("/pallets/{label}/history").json_at("lots"))
+    .map(lot => (lot.cases, lot.unplaced_moves.size))
+}
+
+test "an unplaced move concerns the cases that were on the pallet, wherever they are"
+    with scenarios {
+  with_server(() => {
+    site = open_readme_site()
+    for label in ["P6", "P9"] { site.receive_ago(label, "chiller", 600) }
+    site.split_ago("P6", "P7", 12, 400)
+    site.split_ago("P6", "P8", 12, 300)
+    _ = site.combine_ago("P9", "P6", 200)
+    expect site.driver.post("/pallets/P8/ship", "").status() == 200
+
+    kept = site.move_ago("P6", "dock", 400)
+    expect kept.status() == 202 and kept.text_at("status") == "emptied"
+    expect site.holds("P7") == "[]" and site.unplaced("P7") == [(12, 0)]
+    expect site.holds("P8") == "[]" and site.unplaced("P8") == [(12, 1)]
+    expect site.ann.get("/pallets/P8").text_at("status") == "shipped"
+    expect site.holds("P9") == `["late_scan"]` and site.unplaced("P9") == [(48, 0), (24, 1)]
+    expect refusal(site.move_ago("P6", "dock", 100)) == "409 gone"
+
+    // Cases that are split off later take the move with them.
+    site.split_ago("P9", "P10", 4, 0, lot_ids(site.ann.get("/pallets/P9"))[1])
+    expect site.holds("P10") == `["late_scan"]` and site.unplaced("P10") == [(4, 1)]
+  })
+}
+
+test "a scan that's out of order and can't be kept is refused, and holds nothing" with scenarios {
+  with_server(() => {
+    site = open_readme_site()
+    for label in ["A", "B", "C"] { site.receive_ago(label, "chiller", 600) }
+
+    // The cases that made A's move have left it by the end of that very instant.
+    expect site.move_ago("A", "chiller", 400).status() == 200
+    site.split_ago("A", "D", 48, 400, site.combine_ago("A", "B", 400)[0])
+    for label in ["A", "D"] { expect site.move_ago(label, "chiller", 100).status() == 200 }
+
+    expect refusal(site.move_ago("A", "chiller", 400)) == "409 out_of_order"
+    expect refusal(site.move_ago("D", "dock", 401)) == "409 out_of_order"
+    expect refusal(site.move_ago("B", "dock", 400)) == "409 gone"
+    expect refusal(site.move_ago("B", "dock", 601)) == "409 gone"
+    expect site.move_ago("A", "attic", 300).text_at("field") == "room"
+    expect refusal(site.move_ago("A", "dock", 7 * 24 * 60 + 1)) == "422 too_late"
+    split = ago(json.object().put("new_label", "E").put("cases", 1), 300)
+    expect refusal(site.driver.post("/pallets/A/split", split)) == "409 out_of_order"
+    combination = ago(json.object().put("other_label", "C"), 300)
+    expect refusal(site.driver.post("/pallets/A/combine", combination)) == "409 out_of_order"
+    expect site.plan() == "ship A C D, hold"
+
+    expect site.manager.post("/pallets/D/discard", `{"note":"Crushed."}`).status() == 200
+    expect refusal(site.move_ago("D", "chiller", 100)) == "409 gone"
+    expect site.move_ago("D", "dock", 100).status() == 202 and site.unplaced("D") == [(48, 1)]
+  })
+}
+
+test "setting the clock back doesn't let an old release cover a new unplaced move" with scenarios {
+  with_server(() => {
+    site = open_readme_site()
+    _ = upload_missed_move(site)
+    expect site.manager.post("/pallets/P5/release", site.review("P5")).json_at("holds") == "[]"
+    move_clock(-10m)
+    expect site.driver.post("/pallets/P5/move", `{"room":"dock"}`).status() == 202
+    wait(11m)
+    expect site.holds("P5") == `["late_scan"]`
   })
 }
 
@@ -848,6 +946,8 @@ fn set_up_customer(name: Str) -> access_test.Customer {
   lot = driver.post("/pallets", unmonitored.finish()).text_at("lots.0.id")
   review = json.object().put("lots", [lot]).put("note", "Probed for {name}.").finish()
   expect manager.post("/pallets/{name}-5/release", review).status() == 200
+  missed = ago(json.object().put("room", "chiller"), 30)
+  expect driver.post("/pallets/{name}-5/move", missed).status() == 202
   _ = company.get("/pallets/{name}-2/history")
   _ = manager.put("/products/milk", json.encode(milk))
   for role in ["quality_manager", "dispatcher"] { _ = add_person(admin, "{name}-{role}", role) }
@@ -952,6 +1052,23 @@ test "held cases don't leave on a pallet that ships as they're added to it" with
     expect statuses.sorted() == [200, 409]
     expect site.ann.get("/stock").int_at("stock.0.shipped")
       == if statuses[0] == 200 { 10 } else { 0 }
+  })
+}
+
+test "a move that two scanners upload as its pallet ships is kept once, and holds what's left"
+    with scenarios {
+  with_server(() => {
+    site = open_readme_site()
+    site.receive_ago("A", "chiller", 600)
+    site.split_ago("A", "B", 12, 100)
+    statuses = simulate(only: [], () => tasks.map_index(3, i => match i {
+      0 => site.dispatcher.post("/pallets/B/ship", "").status()
+      else => site.move_ago("A", "dock", 400).status()
+    }))
+
+    expect statuses[1..].sorted() == [202, 409]
+    expect site.unplaced("A") == [(36, 1)] and site.unplaced("B") == [(12, 1)]
+    expect site.plan() == if statuses[0] == 200 { "ship, hold A" } else { "ship, hold A B" }
   })
 }
 

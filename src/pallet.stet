@@ -43,8 +43,24 @@ pub data Lot {
   id: Text,
   cases: Cases,
   history: History,
-  checkpoint: Exposure? = none,  // A cache of its exposure (see checkpoints.stet).
-  has_late_scan: Bool = false,   // The one hold that's saved, since only a release may end it.
+  checkpoint: Exposure? = none,     // A cache of its exposure (see checkpoints.stet).
+  has_late_scan: Bool = false,      // The one hold that's saved, since only a release may end it.
+  unplaced_moves: List<Step> = [],  // They came after a later scan, and are in the order they came.
+}
+
+// Whether these cases were on that pallet at that time, after any scans with the very same time.
+pub fn Lot.was_on(self, label: Str, at: Moment) -> Bool {
+  @history.steps.last_where(step => step.at <= at) is some(step) and step.pallet == label
+}
+
+// Whether the lot has a move, counted or kept, with the same pallet, room and time.
+pub fn Lot.has_move(self, move: Step) -> Bool {
+  @history.steps.any(step => step.is_same_move(move))
+    or @unplaced_moves.any(step => step.is_same_move(move))
+}
+
+fn Step.is_same_move(self, move: Step) -> Bool {
+  @event == :moved and @at == move.at and @pallet == move.pallet and @room == move.room
 }
 
 pub const max_lots = 100
@@ -66,6 +82,10 @@ pub data Pallet {
 pub data Scan { at: Moment, recorded_at: Moment, by: Text, note: Text? = none }
 
 pub fn Scan.is_late(self) -> Bool { minute_of(@at) < minute_of(@recorded_at) }
+
+pub fn Scan.step(self, event: Event, pallet: Str, room: Str) -> Step {
+  Step { event, at: @at, recorded_at: @recorded_at, pallet, room, by: @by, note: @note }
+}
 
 pub type Refusal =
   | gone
@@ -97,6 +117,15 @@ pub fn Pallet.new(
 pub fn Pallet.label(self) -> Str { @last_scan.pallet }
 pub fn Pallet.room(self) -> Str { @last_scan.room }
 pub fn Pallet.cases(self) -> Int { @lots.sum(lot => lot.cases) }
+
+pub fn Pallet.past_labels(self) -> Set<Text> {
+  var labels = Set<Text>()
+  for lot in @lots {
+    for step in lot.history.steps { labels.add(step.pallet) }
+  }
+
+  labels
+}
 
 // Whether `later` is `earlier` with nothing lost or changed, and one more step.
 pub spec fn continues(later: History, earlier: History, step: Step) -> Bool {
@@ -156,14 +185,7 @@ fn Pallet.check_scan(self, scan: Scan) {
 }
 
 fn Pallet.step_in_place(self, event: Event, scan: Scan) -> Step {
-  Step {
-    ..@last_scan,
-    event,
-    at: scan.at,
-    recorded_at: scan.recorded_at,
-    by: scan.by,
-    note: scan.note,
-  }
+  scan.step(event, @label(), @room())
 }
 
 fn Pallet.add_step(edit self, step: Step) {
@@ -351,6 +373,16 @@ pub fn Pallet.hold_for_late_scan(edit self, chosen: [Bool]) {
 
   for index, edit lot in @lots {
     if chosen[index] { lot.has_late_scan = true }
+  }
+}
+
+// Adds an unplaced move to the lots that it concerns, and holds them.
+pub fn Pallet.keep_for_review(edit self, move: Step) {
+  for edit lot in @lots {
+    if lot.was_on(move.pallet, move.at) {
+      lot.unplaced_moves.push(move)
+      lot.has_late_scan = true
+    }
   }
 }
 

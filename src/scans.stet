@@ -9,7 +9,7 @@ import ./access { Action, Viewer }
 import ./assessing { held_lots, Hold, holds_on }
 import ./inventory { Split }
 import ./names { Code, Name, Note }
-import ./pallet { Arrival, Cases, Pallet, Refusal, Scan, Step }
+import ./pallet { Arrival, Cases, Pallet, Refusal, Scan }
 import ./product { MinuteCount }
 import ./state { database, long_change, State }
 import ./timing { BadTime }
@@ -44,14 +44,13 @@ table explain(refusal: Refusal) -> error.Sentence {
   :lots_changed    => "That pallet has a lot that you haven't named. Review it again."
 }
 
-// Makes a scan in one change. `apply` returns the label of the pallet to reply with.
+// Makes a scan in one change. `apply` returns the reply's status, and the label of its pallet.
 fn write_scan(
   caller: SignedIn<Text>,
   request: Request,
   action: Action,
   at: Moment?,
-  apply: fn(edit State, edit Tx, Scan) -> Text fails error.Error | Refusal,
-  is_new: Bool = false,
+  apply: fn(edit State, edit Tx, Scan) -> (u16, Text) fails error.Error | Refusal,
 ) -> Response {
   database.write(request, caller, (state, tx) => {
     viewer = access.permit(state, tx.user_id, action)
@@ -61,12 +60,12 @@ fn write_scan(
 
     state.inventory.reopen(minute_of(time))
     scan = Scan { at: time, recorded_at: tx.now, by: viewer.name() }
-    label = apply(edit state, edit tx, scan) catch Refusal(refusal) {
+    (status, label) = apply(edit state, edit tx, scan) catch Refusal(refusal) {
       fail error.conflict(explain(refusal), code: "{refusal}")
     }
 
     view = views.pallet_at(state, state.inventory.pallet(viewer, label), tx.now)
-    http.json_of(if is_new { 201 } else { 200 }, view)
+    http.json_of(status, view)
   })
 }
 
@@ -91,7 +90,7 @@ data NewPallet is Json {
 }
 
 fn receive(caller: SignedIn<Text>, request: Request, new: NewPallet) -> Response {
-  write_scan(caller, request, :scan, new.at, is_new: true, (state, _, scan) => {
+  write_scan(caller, request, :scan, new.at, (state, _, scan) => {
     _ = error.check_field("customer", state.customers.get(new.customer), "isn't a known customer")
     product = error.check_field("product", state.products.get(new.product), "isn't a known product")
     check_room(state, new.room)
@@ -100,19 +99,12 @@ fn receive(caller: SignedIn<Text>, request: Request, new: NewPallet) -> Response
     error.check(shelf_life_minutes <= full_life, "That's more shelf life than the product has.")
 
     arrival = Arrival { code: new.lot_code, celsius: new.celsius, shelf_life_minutes }
-    step = Step {
-      event: :received,
-      at: scan.at,
-      recorded_at: scan.recorded_at,
-      pallet: new.label,
-      room: new.room,
-      by: scan.by,
-    }
+    step = scan.step(:received, new.label, new.room)
 
     state.inventory.receive(
       Pallet(new.customer, new.product, new_lot_id(), new.cases, arrival, step)
     )
-    new.label
+    (201, new.label)
   })
 }
 
@@ -121,9 +113,10 @@ data Move is Json { room: Code, at: Moment? }
 fn move(caller: SignedIn<Text>, request: Request, label: Code, wanted: Move) -> Response {
   write_scan(caller, request, :scan, wanted.at, (state, tx, scan) => {
     check_room(state, wanted.room)
+    if state.inventory.keep_for_review(label, wanted.room, scan) { return (202, label) }
     if scan.is_late() { secure_holds(edit state, tx, label) }
     state.inventory.move(label, wanted.room, scan)
-    label
+    (200, label)
   })
 }
 
@@ -137,10 +130,10 @@ fn secure_holds(edit state: State, tx: Tx, label: Str) {
 data NewSplit is Json { new_label: Code, cases: Cases, lot: Text?, at: Moment? }
 
 fn split(caller: SignedIn<Text>, request: Request, label: Code, wanted: NewSplit) -> Response {
-  write_scan(caller, request, :scan, wanted.at, is_new: true, (state, _, scan) => {
+  write_scan(caller, request, :scan, wanted.at, (state, _, scan) => {
     NewSplit { new_label, cases, lot, .. } = wanted
     state.inventory.split(label, Split { lot, cases, new_label, new_lot: new_lot_id() }, scan)
-    new_label
+    (201, new_label)
   })
 }
 
@@ -149,7 +142,7 @@ data Combination is Json { other_label: Code, at: Moment? }
 fn combine(caller: SignedIn<Text>, request: Request, label: Code, wanted: Combination) -> Response {
   write_scan(caller, request, :scan, wanted.at, (state, _, scan) => {
     state.inventory.combine(label, wanted.other_label, scan)
-    label
+    (200, label)
   })
 }
 
@@ -167,7 +160,7 @@ fn ship(caller: SignedIn<Text>, request: Request, label: Code) -> Response {
   write_scan(caller, request, :ship, none, (state, tx, scan) => {
     holds = current_holds(state, tx, :ship, label)
     state.inventory.ship(label, holds, scan)
-    label
+    (200, label)
   })
 }
 
@@ -177,7 +170,7 @@ fn release(caller: SignedIn<Text>, request: Request, label: Code, wanted: Releas
   write_scan(caller, request, :review, none, (state, tx, scan) => {
     holds = current_holds(state, tx, :review, label)
     state.inventory.release(label, holds, wanted.lots, Scan { ..scan, note: wanted.note })
-    label
+    (200, label)
   })
 }
 
@@ -186,6 +179,6 @@ data Disposal is Json { note: Note }
 fn discard(caller: SignedIn<Text>, request: Request, label: Code, wanted: Disposal) -> Response {
   write_scan(caller, request, :review, none, (state, _, scan) => {
     state.inventory.discard(label, Scan { ..scan, note: wanted.note })
-    label
+    (200, label)
   })
 }

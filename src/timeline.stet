@@ -1,7 +1,7 @@
 // A lot's history as it's shown: what each stay cost it, and a series of temperatures to plot.
 import json { Json }
 import ./assessing { life_left }
-import ./pallet { Event, Lot }
+import ./pallet { Event, Lot, Step }
 import ./product { Life, Product }
 import ./tracing { Tracer, on_arrival }
 import ./units { Celsius, Degrees, Minute, start_of }
@@ -21,6 +21,15 @@ pub data Stay is Json {
   unmonitored_minutes: Int = 0,
   warm_degree_minutes: Degrees = 0,
   shelf_life_used_minutes: Life = 0,
+}
+
+// A move that came after a later scan. No minutes are counted in its room.
+pub data UnplacedMove is Json {
+  pallet: Text,
+  room: Text,
+  at: Moment,
+  recorded_at: Moment?,
+  by: Text?,
 }
 
 // One or more minutes. It has their extremes, so that a long history doesn't hide a short spike.
@@ -53,11 +62,16 @@ pub data Timeline is Json {
   received_celsius: Celsius,
   received_shelf_life_minutes: Int,
   stays: List<Stay>,
+  unplaced_moves: List<UnplacedMove>,
   points: List<Point>,
 }
 
 // The points cover the minutes from `from` up to `to`. The stays always cover the whole history.
 pub data Options { from: Minute?, to: Minute?, shows_names: Bool }
+
+fn Options.name_on(self, step: Step) -> Text? {
+  if @shows_names { step.by } else { none }
+}
 
 pub fn of(
   edit tracer: Tracer,
@@ -67,15 +81,24 @@ pub fn of(
   options: Options,
 ) -> Timeline {
   var stays = lot.history.steps.map(step => {
-    by: Text? = if options.shows_names { step.by } else { none }
     Stay {
       event: step.event,
       at: step.at,
       recorded_at: step.recorded_at,
       pallet: step.pallet,
       room: step.room,
-      by,
+      by: options.name_on(step),
       note: step.note,
+    }
+  })
+
+  unplaced_moves = lot.unplaced_moves.sorted_by(step => step.at).map(step => {
+    UnplacedMove {
+      pallet: step.pallet,
+      room: step.room,
+      at: step.at,
+      recorded_at: step.recorded_at,
+      by: options.name_on(step),
     }
   })
 
@@ -120,6 +143,7 @@ pub fn of(
     received_celsius: lot.history.arrival.celsius,
     received_shelf_life_minutes: lot.history.arrival.shelf_life_minutes,
     stays,
+    unplaced_moves,
     points,
   }
 }
