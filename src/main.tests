@@ -812,6 +812,46 @@ test "setting the clock back doesn't let an old release cover a new unplaced mov
   })
 }
 
+// The data folder of the release before late scans were recorded, as it was at `old_now`. P1 had
+// been on the dock for 4,320 minutes. P2 came to the chiller 600 minutes before, and P3 was split
+// from it 300 minutes before. P4 spent 30 minutes on the dock, and then 170 in the chiller.
+const old_data = embed "old_data/"
+const old_now = "2027-01-08T14:34:00Z"
+
+test "data from before late scans were recorded has the same totals and holds" with scenarios {
+  paths = old_data.map(((name, _)) => "data/{name}")
+  files = List.filled_by(paths.size, i => (paths[i][..], old_data[i].1))
+  scenarios.run(
+    main,
+    settings: ["ADMIN_NAME=sam", "ADMIN_PASSWORD=sam password"],
+    files: files,
+    () => {
+      now = time.parse(old_now) else panic("that's a time")
+      move_clock(now - start_of_minute(0))
+      driver = hire(log_in("sam"), "dora", "driver")
+      for (label, life_left, warmth, holds) in [
+        ("P1", "-5575.000", "88104.79", `["unmonitored","expired"]`),
+        ("P2", "19560.000", "0.00", "[]"),
+        ("P3", "19560.000", "0.00", "[]"),
+        ("P4", "19765.000", "322.14", "[]"),
+      ] {
+        pallet = driver.get("/pallets/{label}")
+        expect pallet.json_at("shelf_life_left_minutes") == life_left
+        expect pallet.json_at("lots.0.warm_degree_minutes") == warmth
+        expect pallet.json_at("holds") == holds
+        history = driver.get("/pallets/{label}/history")
+        expect not history.contains("recorded_at")
+          and history.json_at("lots.0.unplaced_moves") == "[]"
+      }
+
+      // An unplaced move finds the cases that were split off back then.
+      missed = json.object().put("room", "dock").put("at", now - 400m)
+      expect driver.post("/pallets/P2/move", missed.finish()).status() == 202
+      expect driver.get("/pallets/P3").json_at("holds") == `["late_scan"]`
+    },
+  )
+}
+
 type MinutesAgo = Int where 0 <= it <= 100
 
 type Trick =
