@@ -34,6 +34,11 @@ pub fn assess(edit tracer: Tracer, pallet: Pallet, now: Minute) -> Condition {
     result.holds.has(:expired) == any lot in result.lots { lot.life_left <= 0 }
   }
 
+  claim every i, lot in result.lots { lot.has_late_scan == pallet.lots[i].has_late_scan }
+  claim if pallet.status == :stored {
+    result.holds.has(:late_scan) == any lot in pallet.lots { lot.has_late_scan }
+  }
+
   // Those totals are the ones that the lots' journeys give.
   spec site = (old tracer).site()
   claim site.products.row(pallet.product) is some(product) and every i, lot in pallet.lots {
@@ -62,6 +67,7 @@ pub fn holds_on(state: State, pallet: Pallet, now: Minute) -> List<Hold> {
         == any lot in pallet.lots { site.journey(lot.history, product).needs_review(now) }
       and result.has(:expired)
         == any lot in pallet.lots { site.journey(lot.history, product).has_expired(now) }
+      and result.has(:late_scan) == any lot in pallet.lots { lot.has_late_scan }
   }
 
   var tracer = Tracer(state)
@@ -70,6 +76,14 @@ pub fn holds_on(state: State, pallet: Pallet, now: Minute) -> List<Hold> {
 
 // Whether each of the pallet's lots has a hold of its own.
 pub fn held_lots(state: State, pallet: Pallet, now: Minute) -> List<Bool> {
+  spec site = state.site()
+  claim result.size == pallet.lots.size
+  claim state.products.row(pallet.product) is some(product) and every i, lot in pallet.lots {
+    if site.journey(lot.history, product).is_sound(lot.checkpoint) {
+      result[i] == site.holds_lot(pallet.product, lot, now)
+    }
+  }
+
   var tracer = Tracer(state)
   allowance = tracer.product_of(pallet).profile_at(now).max_unmonitored_minutes
   assess(edit tracer, pallet, now).lots.map(lot => not holds([lot], allowance).is_empty())
@@ -79,6 +93,7 @@ pub fn held_lots(state: State, pallet: Pallet, now: Minute) -> List<Bool> {
 fn holds(lots: [LotCondition], allowance: Int) -> List<Hold> {
   claim result.has(:unmonitored) == any lot in lots { lot.exposure.unreviewed_minutes > allowance }
   claim result.has(:expired) == any lot in lots { lot.life_left <= 0 }
+  claim result.has(:late_scan) == any lot in lots { lot.has_late_scan }
 
   var found = List<Hold>()
   if lots.any(lot => lot.exposure.unreviewed_minutes > allowance) { found.push(:unmonitored) }

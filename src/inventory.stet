@@ -7,7 +7,9 @@ import ./access { Viewer }
 import ./assessing { assess, Hold }
 import ./checkpoints
 import ./journey { Site }
-import ./pallet { all_continue, Cases, continues, Event, History, Lot, Pallet, Past, Scan, Status }
+import ./pallet {
+  all_continue, Cases, continues, Event, History, Lot, Pallet, Past, Scan, Status, Step,
+}
 import ./soundness { is_sound_pallet, keeps_the_past, pallet_outlasts_change, pallet_outlasts_scan }
 import ./tracing { Tracer }
 import ./units { Minute, minute_of }
@@ -23,6 +25,10 @@ pub data PalletIndexes {
 
 pub PalletIndexes is store.Indexes<Text, Pallet> {
   fn add_keys(edit self, _label: Text, pallet: Pallet) {
+    claim every lot in pallet.lots {
+      every step in lot.history.steps { @past_labels.has(step.pallet) }
+    }
+
     @status_and_customer.add((pallet.status.name, pallet.customer))
     @checkpoint_due.add(checkpoints.next_due(pallet))
     for label in pallet.past_labels() { @past_labels.add(label) }
@@ -191,29 +197,91 @@ pub fn Inventory.move(edit self, label: Str, room: Str, scan: Scan) {
   @pallets.put(label, pallet)
 }
 
+// Returns the pallets that have the cases which were on this one at that time.
+fn Inventory.carriers(self, label: Str, at: Moment) -> List<Text> {
+  claim result.all_distinct(other => other)
+  claim every other: Text {
+    result.has(other) == @lots_on(other).any(lot => lot.was_on(label, at))
+  }
+
+  var labels = @pallets.all_with_key(it => it.past_labels, label).keys()
+  labels.retain(
+    other => @pallets.get(other) is some(pallet) and pallet.lots.any(lot => lot.was_on(label, at))
+  )
+  labels
+}
+
+// Whether the move's pallet has had a move like it. The lots that record it may be anywhere by now.
+fn Inventory.has_move(self, move: Step) -> Bool {
+  claim if result {
+    any other: Text { @lots_on(other).any(lot => lot.has_move(move)) }
+  }
+
+  candidates = @pallets.all_with_key(it => it.past_labels, move.pallet).keys()
+  candidates.any(other => @listed(other).lots.any(lot => lot.has_move(move)))
+}
+
+fn Inventory.listed(self, label: Str) -> Pallet {
+  @pallets.get(label) else panic("it was just listed")
+}
+
+// Whether each lot that the move concerns lists it and is held, and no other has changed.
+spec fn Inventory.has_kept(self, before: Inventory, move: Step) -> Bool {
+  every label: Text {
+    if before.pallets.row(label) is some(was) {
+      @pallets.row(label) is some(pallet) and pallet.has_kept(was, move)
+    } else {
+      @pallets.row(label) is none
+    }
+  }
+}
+
 // A move that's dated before its pallet's last scan may contradict the scans after it, so it isn't
 // fitted in. This keeps it with the cases that were on the pallet then, wherever they are now. It
 // returns false for any other move, a repeat, or one from before the pallet existed.
 pub fn Inventory.keep_for_review(edit self, label: Str, room: Str, scan: Scan) -> Bool {
-  if scan.at >= @to_scan(label).last_scan.at { return false }
+  claim @forgets_nothing(old self) and @stays_sound(old self)
+
+  spec kept = scan.step(:moved, label, room)
+  spec is_early = old @pallets.row(label) is some(pallet) and scan.at < pallet.last_scan.at
+  spec existed = any other: Text {
+    (old self).lots_on(other).any(lot => lot.was_on(label, scan.at))
+  }
+
+  spec is_repeat = any other: Text { (old self).lots_on(other).any(lot => lot.has_move(kept)) }
+  claim if is_early and existed and not is_repeat { succeeds and result }
+  claim if succeeds and result {
+    is_early and existed and @has_kept(old self, kept)
+  } else {
+    identical(self, old self)
+  }
+
   move = scan.step(:moved, label, room)
-  var concerned = List<Text>()
-  for row in @pallets.all_with_key(it => it.past_labels, label) {
-    lots = row.value().lots
-    if lots.any(lot => lot.has_move(move)) { return false }
-    if lots.any(lot => lot.was_on(label, scan.at)) { concerned.push(row.key()) }
-  }
+  if scan.at >= @to_scan(label).last_scan.at or @has_move(move) { return false }
+  labels = @carriers(label, scan.at)
+  for done, carrier in labels {
+    invariant @forgets_nothing(old self) and @stays_sound(old self)
+    invariant every other: Text {
+      if labels[..done].has(other) {
+        old @pallets.row(other) is some(was)
+          and @pallets.row(other) is some(pallet)
+          and pallet.has_kept(was, move)
+      } else {
+        identical(@pallets.row(other), old @pallets.row(other))
+      }
+    }
 
-  for other in concerned {
-    var pallet = @pallets.get(other) else panic("it was just listed")
+    var pallet = @listed(carrier)
     pallet.keep_for_review(move)
-    @pallets.put(other, pallet)
+    @pallets.put(carrier, pallet)
   }
 
-  not concerned.is_empty()
+  not labels.is_empty()
 }
 
 pub fn Inventory.hold_for_late_scan(edit self, label: Str, chosen: [Bool]) {
+  claim @forgets_nothing(old self) and @stays_sound(old self)
+
   var pallet = @to_scan(label)
   pallet.hold_for_late_scan(chosen)
   @pallets.put(label, pallet)
@@ -360,7 +428,9 @@ spec fn Inventory.has_same_pallets(self, before: Inventory) -> Bool {
       @pallets.row(label) is some(pallet)
         and identical(pallet, Pallet { ..was, lots: pallet.lots })
         and pallet.lots.size == was.lots.size
-        and every i in 0..was.lots.size { pallet.lots[i].history == was.lots[i].history }
+        and every i, lot in pallet.lots {
+          identical(lot, Lot { ..was.lots[i], checkpoint: lot.checkpoint })
+        }
     } else {
       @pallets.row(label) is none
     }
@@ -391,7 +461,7 @@ pub fn Inventory.reopen(edit self, minute: Minute) {
       }
     }
 
-    var pallet = @pallets.get(label) else panic("it was just listed")
+    var pallet = @listed(label)
     if not pallet.has_checkpoint_after(minute) { continue }
     pallet.set_checkpoints(List.filled(pallet.lots.size, none))
     @pallets.put(label, pallet)
@@ -424,11 +494,17 @@ spec fn Inventory.cases_with(self, past: Past) -> Int {
 
 fn past_of(pallet: Pallet, lot: Lot) -> Past {
   History { arrival, steps } = lot.history
-  Past { customer: pallet.customer, product: pallet.product, arrival, steps }
+  Past {
+    customer: pallet.customer,
+    product: pallet.product,
+    arrival,
+    steps,
+    unplaced_moves: lot.unplaced_moves,
+  }
 }
 
-// Whether as many cases as had each history still have it, or are one step on from it. Only cases
-// that have just been received may have any other.
+// Whether as many cases as had each history still have it, or are one step on from it, or are held
+// with one more unplaced move. Only cases that have just been received may have any other.
 pub fn Inventory.keeps_histories(self, before: Inventory) -> Bool {
   var unaccounted = Map<Past, Int>()
   _ = @pallets.all_old_rows(before.pallets, pallet => {
@@ -445,6 +521,11 @@ pub fn Inventory.keeps_histories(self, before: Inventory) -> Bool {
       if old_row is none and lot.history.steps is [first] and first.event == :received { continue }
       var past = past_of(pallet, lot)
       if not unaccounted.has(past) { _ = past.steps.pop() }
+      if not unaccounted.has(past) and lot.has_late_scan {
+        past = past_of(pallet, lot)
+        _ = past.unplaced_moves.pop()
+      }
+
       unaccounted.get_or_insert(past, 0) -= lot.cases
     }
 

@@ -41,6 +41,16 @@ test "the rules refuse a history that's cut short or rewritten" {
   expect not Inventory().keeps_histories(before)
 }
 
+test "the rules refuse an unplaced move that's dropped, or that doesn't hold its cases" {
+  before = with_one_pallet()
+  var after = copy before
+  expect after.keep_for_review("A", "shed", scan_at(3)) and after.keeps_histories(before)
+  expect not before.keeps_histories(after)
+
+  expect after.pallets.update("A", it => it.lots[0].has_late_scan = false)
+  expect not after.keeps_histories(before)
+}
+
 // Pallet A has 10 cases that came by the dock, and 10 that never left the chiller.
 fn with_two_lots() -> Inventory {
   var inventory = with_one_pallet()

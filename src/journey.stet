@@ -4,7 +4,7 @@ import server/store
 import ./air_spec { air_at }
 import ./climate { Air, Readings, Room, Rooms }
 import ./exposure { Exposure, FineCelsius, lagged }
-import ./pallet { History, Pallet }
+import ./pallet { History, Lot, Pallet }
 import ./product { Product }
 import ./units { Celsius, Degrees, Minute, minute_of }
 
@@ -15,14 +15,22 @@ pub spec fn Site.journey(self, history: History, product: Product) -> Journey {
   Journey { history, product, rooms: @rooms, readings: @readings }
 }
 
-// Whether a lot on the pallet is over its allowance or out of shelf life, by its own journey.
+// Whether cases with this history are over their allowance or out of shelf life.
+pub spec fn Site.is_past_limits(self, product_id: Str, history: History, now: Minute) -> Bool {
+  opaque
+  product = @products.row(product_id) else return true
+  @journey(history, product).needs_review(now) or @journey(history, product).has_expired(now)
+}
+
+// Whether the lot has a hold of its own.
+pub spec fn Site.holds_lot(self, product_id: Str, lot: Lot, now: Minute) -> Bool {
+  lot.has_late_scan or @is_past_limits(product_id, lot.history, now)
+}
+
 pub spec fn Site.holds_back(self, pallet: Pallet, now: Minute) -> Bool {
   opaque
-  product = @products.row(pallet.product) else return true
-  any lot in pallet.lots {
-    @journey(lot.history, product).needs_review(now)
-      or @journey(lot.history, product).has_expired(now)
-  }
+  @products.row(pallet.product) is none
+    or any lot in pallet.lots { @holds_lot(pallet.product, lot, now) }
 }
 
 // All that a lot's totals depend on.

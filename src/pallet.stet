@@ -50,6 +50,15 @@ pub data Lot {
 
 // Whether these cases were on that pallet at that time, after any scans with the very same time.
 pub fn Lot.was_on(self, label: Str, at: Moment) -> Bool {
+  spec steps = @history.steps
+  claim if @history.is_in_order() {
+    result == any i in 0..steps.size {
+      steps[i].pallet == label
+        and steps[i].at <= at
+        and (i + 1 == steps.size or at < steps[i + 1].at)
+    }
+  }
+
   @history.steps.last_where(step => step.at <= at) is some(step) and step.pallet == label
 }
 
@@ -119,6 +128,10 @@ pub fn Pallet.room(self) -> Str { @last_scan.room }
 pub fn Pallet.cases(self) -> Int { @lots.sum(lot => lot.cases) }
 
 pub fn Pallet.past_labels(self) -> Set<Text> {
+  claim every lot in @lots {
+    every step in lot.history.steps { result.has(step.pallet) }
+  }
+
   var labels = Set<Text>()
   for lot in @lots {
     for step in lot.history.steps { labels.add(step.pallet) }
@@ -132,6 +145,12 @@ pub spec fn continues(later: History, earlier: History, step: Step) -> Bool {
   later.arrival == earlier.arrival and later.steps == earlier.steps + [step]
 }
 
+// Whether `later` has the unplaced moves of `earlier`, and its hold unless the step is a release.
+pub spec fn keeps_late_scans(later: Lot, earlier: Lot, step: Step) -> Bool {
+  later.unplaced_moves == earlier.unplaced_moves
+    and later.has_late_scan == (earlier.has_late_scan and step.event != :released)
+}
+
 // Whether `later` are the same lots with the same cases, each one step further on.
 pub spec fn all_continue(later: [Lot], earlier: [Lot], step: Step) -> Bool {
   later.size == earlier.size and every i in 0..later.size {
@@ -139,6 +158,7 @@ pub spec fn all_continue(later: [Lot], earlier: [Lot], step: Step) -> Bool {
       and later[i].cases == earlier[i].cases
       and later[i].checkpoint == earlier[i].checkpoint
       and continues(later[i].history, earlier[i].history, step)
+      and keeps_late_scans(later[i], earlier[i], step)
   }
 }
 
@@ -159,11 +179,19 @@ pub spec fn has_same_goods(later: Pallet, earlier: Pallet) -> Bool {
 }
 
 // Whose some cases are, and what they've been through.
-pub data Past { customer: Text, product: Text, arrival: Arrival, steps: List<Step> }
+pub data Past {
+  customer: Text,
+  product: Text,
+  arrival: Arrival,
+  steps: List<Step>,
+  unplaced_moves: List<Step>,
+}
 
 // The lot's cases if its history begins with `past`, and otherwise none.
 pub spec fn Lot.cases_with(self, past: Past) -> Int {
-  if @history.arrival == past.arrival and past.steps.is_prefix_of(@history.steps) {
+  if @history.arrival == past.arrival
+      and past.steps.is_prefix_of(@history.steps)
+      and past.unplaced_moves.is_prefix_of(@unplaced_moves) {
     @cases
   } else {
     0
@@ -194,7 +222,11 @@ fn Pallet.add_step(edit self, step: Step) {
   claim identical(self, Pallet { ..old self, lots: @lots, last_scan: step })
   claim every past: Past { @cases_with(past) >= (old self).cases_with(past) }
 
-  for edit lot in @lots { lot.history.steps.push(step) }
+  for edit lot in @lots {
+    lot.history.steps.push(step)
+    if step.event == :released { lot.has_late_scan = false }
+  }
+
   @last_scan = step
 }
 
@@ -246,6 +278,7 @@ pub fn Pallet.split(
       and result.lots[0].cases == cases
       and result.lots[0].checkpoint == source.checkpoint
       and continues(result.lots[0].history, source.history, result.last_scan)
+      and keeps_late_scans(result.lots[0], source, result.last_scan)
   }
 
   claim if succeeds {
@@ -364,20 +397,46 @@ pub fn Pallet.release(edit self, holds: [Hold], reviewed: [Text], scan: Scan) {
   if not holds.has(:unmonitored) and not holds.has(:late_scan) { fail Refusal.not_held }
   if not @lots.all(lot => reviewed.has(lot.id)) { fail Refusal.lots_changed }
   @add_step(@step_in_place(:released, scan))
-  for edit lot in @lots { lot.has_late_scan = false }
 }
 
 // Holds the lots that `chosen` marks, and leaves the rest as they are.
 pub fn Pallet.hold_for_late_scan(edit self, chosen: [Bool]) {
   require chosen.size == @lots.size
 
+  claim @cases() == (old self).cases()
+  claim identical(self, Pallet { ..old self, lots: @lots })
+  claim @lots.size == old @lots.size and every i, lot in old @lots {
+    identical(@lots[i], Lot { ..lot, has_late_scan: lot.has_late_scan or chosen[i] })
+  }
+
+  claim every past: Past { @cases_with(past) >= (old self).cases_with(past) }
+
   for index, edit lot in @lots {
     if chosen[index] { lot.has_late_scan = true }
   }
 }
 
+// Whether each lot that the move concerns lists it and is held, and nothing else has changed.
+pub spec fn Pallet.has_kept(self, before: Pallet, move: Step) -> Bool {
+  identical(self, Pallet { ..before, lots: @lots })
+    and @lots.size == before.lots.size
+    and every i, was in before.lots {
+      lot = @lots[i]
+      if was.was_on(move.pallet, move.at) {
+        lot.unplaced_moves == was.unplaced_moves + [move]
+          and identical(lot, Lot { ..was, unplaced_moves: lot.unplaced_moves, has_late_scan: true })
+      } else {
+        identical(lot, was)
+      }
+    }
+}
+
 // Adds an unplaced move to the lots that it concerns, and holds them.
 pub fn Pallet.keep_for_review(edit self, move: Step) {
+  claim @cases() == (old self).cases()
+  claim @has_kept(old self, move)
+  claim every past: Past { @cases_with(past) >= (old self).cases_with(past) }
+
   for edit lot in @lots {
     if lot.was_on(move.pallet, move.at) {
       lot.unplaced_moves.push(move)
