@@ -6,11 +6,14 @@ import server/store
 import ./access { Viewer }
 import ./assessing { assess, Hold }
 import ./checkpoints
+import ./holding { held_on, holds_outlast_edit, holds_outlast_scan, holds_outlast_split }
 import ./journey { Site }
 import ./pallet {
   all_continue, Cases, continues, Event, History, Lot, Pallet, Past, Scan, Status, Step,
 }
-import ./soundness { is_sound_pallet, keeps_the_past, pallet_outlasts_change, pallet_outlasts_scan }
+import ./soundness {
+  is_sound_pallet, keeps_the_past, pallet_outlasts_change, pallet_outlasts_scan, status_fits,
+}
 import ./tracing { Tracer }
 import ./units { Minute, minute_of }
 
@@ -167,7 +170,8 @@ fn check_size(pallet: Pallet) {
 
 pub fn Inventory.receive(edit self, take pallet: Pallet) {
   claim @forgets_nothing(old self)
-  claim if every lot in (old pallet).lots {
+  claim @keeps_every_hold(old self)
+  claim if status_fits(old pallet) and every lot in (old pallet).lots {
     lot.history.steps == [(old pallet).last_scan] and lot.checkpoint is none
   } {
     @stays_sound(old self)
@@ -189,10 +193,17 @@ pub fn Inventory.move(edit self, label: Str, room: Str, scan: Scan) {
   claim @forgets_nothing(old self)
   claim if minute_of(scan.at) >= @final_before { @stays_sound(old self) }
   claim if succeeds { @has_saved(old self, label, :moved, room, scan) }
+  claim every site: Site, now: Minute {
+    if (old self).is_sound(site)
+        and (minute_of(scan.at) >= now or (old self).has_secured(label, site, now)) {
+      @keeps_holds(old self, site, now)
+    }
+  }
 
   var pallet = @to_scan(label)
   pallet.move(room, scan)
   check_size(pallet)
+  proof holds_outlast_scan(pallet.lots, @lots_on(label), pallet.last_scan)
   proof pallet_outlasts_scan(pallet, @lots_on(label), @final_before)
   @pallets.put(label, pallet)
 }
@@ -240,7 +251,7 @@ spec fn Inventory.has_kept(self, before: Inventory, move: Step) -> Bool {
 // fitted in. This keeps it with the cases that were on the pallet then, wherever they are now. It
 // returns false for any other move, a repeat, or one from before the pallet existed.
 pub fn Inventory.keep_for_review(edit self, label: Str, room: Str, scan: Scan) -> Bool {
-  claim @forgets_nothing(old self) and @stays_sound(old self)
+  claim @forgets_nothing(old self) and @stays_sound(old self) and @keeps_every_hold(old self)
 
   spec kept = scan.step(:moved, label, room)
   spec is_early = old @pallets.row(label) is some(pallet) and scan.at < pallet.last_scan.at
@@ -260,7 +271,7 @@ pub fn Inventory.keep_for_review(edit self, label: Str, room: Str, scan: Scan) -
   if scan.at >= @to_scan(label).last_scan.at or @has_move(move) { return false }
   labels = @carriers(label, scan.at)
   for done, carrier in labels {
-    invariant @forgets_nothing(old self) and @stays_sound(old self)
+    invariant @forgets_nothing(old self) and @stays_sound(old self) and @keeps_every_hold(old self)
     invariant every other: Text {
       if labels[..done].has(other) {
         old @pallets.row(other) is some(was)
@@ -272,7 +283,9 @@ pub fn Inventory.keep_for_review(edit self, label: Str, room: Str, scan: Scan) -
     }
 
     var pallet = @listed(carrier)
+    spec was = pallet
     pallet.keep_for_review(move)
+    proof holds_outlast_edit(pallet, was)
     @pallets.put(carrier, pallet)
   }
 
@@ -280,7 +293,13 @@ pub fn Inventory.keep_for_review(edit self, label: Str, room: Str, scan: Scan) -
 }
 
 pub fn Inventory.hold_for_late_scan(edit self, label: Str, chosen: [Bool]) {
-  claim @forgets_nothing(old self) and @stays_sound(old self)
+  claim @forgets_nothing(old self) and @stays_sound(old self) and @keeps_every_hold(old self)
+  claim @has_same_scans(old self) and @final_before == old @final_before
+  claim if succeeds {
+    every i, lot in @lots_on(label) {
+      lot.has_late_scan == ((old self).lots_on(label)[i].has_late_scan or chosen[i])
+    }
+  }
 
   var pallet = @to_scan(label)
   pallet.hold_for_late_scan(chosen)
@@ -292,6 +311,10 @@ pub fn Inventory.ship(edit self, label: Str, holds: [Hold], scan: Scan) {
   claim if minute_of(scan.at) >= @final_before { @stays_sound(old self) }
   claim if succeeds {
     @has_saved(old self, label, :shipped, none, scan) and holds.is_empty()
+  }
+
+  claim every site: Site, now: Minute {
+    if not (old self).is_held(label, site, now) { @keeps_holds(old self, site, now) }
   }
 
   var pallet = @to_scan(label)
@@ -325,7 +348,7 @@ pub fn Inventory.release(edit self, label: Str, holds: [Hold], reviewed: [Text],
 pub data Split { lot: Text?, cases: Cases, new_label: Text, new_lot: Text }
 
 pub fn Inventory.split(edit self, label: Str, split: Split, scan: Scan) {
-  claim @forgets_nothing(old self)
+  claim @forgets_nothing(old self) and @keeps_every_hold(old self)
   claim if minute_of(scan.at) >= @final_before { @stays_sound(old self) }
 
   // The new pallet has the cases that were asked for, with the history of the lot that was named.
@@ -343,8 +366,11 @@ pub fn Inventory.split(edit self, label: Str, split: Split, scan: Scan) {
 
   var pallet = @to_scan(label)
   @check_unused(split.new_label)
-  new = pallet.split(pallet.find_lot(split.lot), split.cases, split.new_label, split.new_lot, scan)
+  spec was = pallet
+  index = pallet.find_lot(split.lot)
+  new = pallet.split(index, split.cases, split.new_label, split.new_lot, scan)
   check_size(pallet)
+  proof holds_outlast_split(pallet, new, was, index)
   proof pallet_outlasts_scan(pallet, @lots_on(label), @final_before)
   proof pallet_outlasts_scan(new, @lots_on(label), @final_before)
   @pallets.put(label, pallet)
@@ -352,7 +378,7 @@ pub fn Inventory.split(edit self, label: Str, split: Split, scan: Scan) {
 }
 
 pub fn Inventory.combine(edit self, label: Str, other_label: Str, scan: Scan) {
-  claim @forgets_nothing(old self)
+  claim @forgets_nothing(old self) and @keeps_every_hold(old self)
   claim if minute_of(scan.at) >= @final_before { @stays_sound(old self) }
   claim if succeeds {
     old @pallets.row(label) is some(was)
@@ -365,6 +391,7 @@ pub fn Inventory.combine(edit self, label: Str, other_label: Str, scan: Scan) {
   var pallet = @to_scan(label), other = @to_scan(other_label)
   pallet.combine(edit other, scan)
   check_size(pallet)
+  proof holds_outlast_scan(pallet.lots, @lots_on(label) + @lots_on(other_label), pallet.last_scan)
   proof pallet_outlasts_scan(pallet, @lots_on(label) + @lots_on(other_label), @final_before)
   @pallets.put(label, pallet)
   @pallets.put(other_label, other)
@@ -409,7 +436,7 @@ pub fn Inventory.checkpoint_times(self) -> store.Times<Text> {
 }
 
 pub fn Inventory.set_checkpoints(edit self, label: Str, until: Minute, edit tracer: Tracer) {
-  claim @forgets_nothing(old self)
+  claim @forgets_nothing(old self) and @keeps_every_hold(old self)
   claim if (old self).is_sound((old tracer).site()) { @is_sound((old tracer).site()) }
 
   var pallet = @pallets.get(label) else panic("a pallet is never removed")
@@ -419,6 +446,20 @@ pub fn Inventory.set_checkpoints(edit self, label: Str, until: Minute, edit trac
   pallet.set_checkpoints(exposures.map(it => if it.until <= until { some(it) } else { none }))
   @pallets.put(label, pallet)
   @final_before = max(@final_before, until)
+}
+
+// Whether each pallet is where it was, and its lots have the same histories.
+spec fn Inventory.has_same_scans(self, before: Inventory) -> Bool {
+  every label: Text {
+    if before.pallets.row(label) is some(was) {
+      @pallets.row(label) is some(pallet)
+        and identical(pallet, Pallet { ..was, lots: pallet.lots })
+        and pallet.lots.size == was.lots.size
+        and every i in 0..was.lots.size { pallet.lots[i].history == was.lots[i].history }
+    } else {
+      @pallets.row(label) is none
+    }
+  }
 }
 
 // Whether nothing has changed but checkpoints.
@@ -440,7 +481,7 @@ spec fn Inventory.has_same_pallets(self, before: Inventory) -> Bool {
 // Call this in any change that affects histories from `minute` on. It only has work to do if the
 // server's clock has been set back.
 pub fn Inventory.reopen(edit self, minute: Minute) {
-  claim @forgets_nothing(old self)
+  claim @forgets_nothing(old self) and @keeps_every_hold(old self)
   claim @stays_sound(old self) and @final_before == min(old @final_before, minute)
   claim @has_same_pallets(old self)
   claim every label: Text {
@@ -455,6 +496,7 @@ pub fn Inventory.reopen(edit self, minute: Minute) {
   labels = @pallets.keys_in(:all)
   for done, label in labels {
     invariant @forgets_nothing(old self) and @stays_sound(old self) and @has_same_pallets(old self)
+    invariant @keeps_every_hold(old self)
     invariant every other: Text {
       if @pallets.row(other) is some(pallet) {
         labels[done..].has(other) or not pallet.has_checkpoint_after(minute)
@@ -463,7 +505,9 @@ pub fn Inventory.reopen(edit self, minute: Minute) {
 
     var pallet = @listed(label)
     if not pallet.has_checkpoint_after(minute) { continue }
+    spec was = pallet
     pallet.set_checkpoints(List.filled(pallet.lots.size, none))
+    proof holds_outlast_edit(pallet, was)
     @pallets.put(label, pallet)
   }
 
@@ -573,6 +617,31 @@ pub fn Inventory.ships_only(self, before: Inventory, may_ship: fn(Pallet) -> Boo
 
 pub spec fn Inventory.is_held(self, label: Str, site: Site, now: Minute) -> Bool {
   @pallets.row(label) is some(pallet) and pallet.status == :stored and site.holds_back(pallet, now)
+}
+
+// Whatever some held cases had been through, at least as many with that past are still held here.
+pub spec fn Inventory.keeps_holds(self, before: Inventory, site: Site, now: Minute) -> Bool {
+  every past: Past {
+    @held_cases(site, past, now) >= before.held_cases(site, past, now)
+  }
+}
+
+spec fn Inventory.held_cases(self, site: Site, past: Past, now: Minute) -> Int {
+  @pallets.sum(pallet => held_on(site, pallet, past, now))
+}
+
+spec fn Inventory.keeps_every_hold(self, before: Inventory) -> Bool {
+  every site: Site, now: Minute {
+    if before.is_sound(site) { @keeps_holds(before, site, now) }
+  }
+}
+
+// Whether each of the pallet's held lots has the hold that no scan can end.
+pub spec fn Inventory.has_secured(self, label: Str, site: Site, now: Minute) -> Bool {
+  pallet = @pallets.row(label) else return true
+  every lot in pallet.lots {
+    lot.has_late_scan or not site.holds_lot(pallet.product, lot, now)
+  }
 }
 
 // The same rule, from the readings and scans themselves.

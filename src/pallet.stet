@@ -315,7 +315,7 @@ pub fn Pallet.split(
 }
 
 // The lots that are left once `cases` have been taken from the one at `index`.
-spec fn without(lots: [Lot], index: Int, cases: Int) -> [Lot] {
+pub spec fn without(lots: [Lot], index: Int, cases: Int) -> [Lot] {
   lot = lots.get(index) else return lots
   rest = Cases.of(lot.cases - cases) else return lots[..index] + lots[index + 1..]
   lots[..index] + [Lot { ..lot, cases: rest }] + lots[index + 1..]

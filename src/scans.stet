@@ -123,6 +123,10 @@ fn move(caller: SignedIn<Text>, request: Request, label: Code, wanted: Move) -> 
 // A late move changes minutes that have been counted, which could end a hold. So each lot that's
 // held first gets a hold that no scan can end.
 fn secure_holds(edit state: State, tx: Tx, label: Str) {
+  claim if succeeds and (old state).is_sound() {
+    state.inventory.has_secured(label, state.site(), minute_of(tx.now))
+  }
+
   pallet = state.inventory.pallet(access.permit(state, tx.user_id, :scan), label)
   state.inventory.hold_for_late_scan(label, held_lots(state, pallet, minute_of(tx.now)))
 }
@@ -177,7 +181,9 @@ fn release(caller: SignedIn<Text>, request: Request, label: Code, wanted: Releas
 data Disposal is Json { note: Note }
 
 fn discard(caller: SignedIn<Text>, request: Request, label: Code, wanted: Disposal) -> Response {
-  write_scan(caller, request, :review, none, (state, _, scan) => {
+  write_scan(caller, request, :review, none, (state, tx, scan) => {
+    // A proof can't see which action `write_scan` checked.
+    access.permit_change(state, tx, :review)
     state.inventory.discard(label, Scan { ..scan, note: wanted.note })
     (200, label)
   })

@@ -17,10 +17,14 @@ pub spec fn is_sound_lot(site: Site, product_id: Str, lot: Lot, final_before: In
 }
 
 pub spec fn is_sound_pallet(site: Site, pallet: Pallet, final_before: Int) -> Bool {
-  every lot in pallet.lots {
-    is_sound_lot(site, pallet.product, lot, final_before)
-      and last_step(lot).at <= pallet.last_scan.at
+  status_fits(pallet) and every lot in pallet.lots {
+    is_sound_lot(site, pallet.product, lot, final_before) and last_step(lot) == pallet.last_scan
   }
+}
+
+// A pallet whose last scan took it out of the warehouse isn't stored.
+pub spec fn status_fits(pallet: Pallet) -> Bool {
+  pallet.status != :stored or pallet.last_scan.event is not :shipped | :discarded
 }
 
 pub spec fn last_step(lot: Lot) -> Step { lot.history.steps[lot.history.steps.size - 1] }
@@ -61,11 +65,11 @@ proof fn air_stays(a: Readings, b: Readings, id: Text, room: Room, minute: Int, 
   claim air_at(a, id, room, minute) == air_at(b, id, room, minute)
 }
 
-spec fn agree_before(a: Journey, b: Journey, until: Int) -> Bool {
+pub spec fn agree_before(a: Journey, b: Journey, until: Int) -> Bool {
   a.arrival() == b.arrival()
     and a.history.arrival == b.history.arrival
     and every minute in a.arrival()..until {
-      b.rooms.row(b.room_id(minute)) is not none
+      (a.rooms.row(a.room_id(minute)) is none or b.rooms.row(b.room_id(minute)) is not none)
         and a.air(minute) == b.air(minute)
         and a.is_on_dock(minute) == b.is_on_dock(minute)
         and identical(a.product.tables_in(minute), b.product.tables_in(minute))
@@ -73,7 +77,7 @@ spec fn agree_before(a: Journey, b: Journey, until: Int) -> Bool {
     }
 }
 
-proof fn food_agrees(a: Journey, b: Journey, minute: Int, until: Int) {
+pub proof fn food_agrees(a: Journey, b: Journey, minute: Int, until: Int) {
   require agree_before(a, b, until), minute <= until
   decreases minute - a.arrival()
 
@@ -192,7 +196,7 @@ spec fn can_take(site: Site, pallet: Pallet, earlier: [Lot], final_before: Int) 
 }
 
 pub proof fn pallet_outlasts_scan(pallet: Pallet, earlier: [Lot], final_before: Int) {
-  require comes_from(pallet, earlier)
+  require comes_from(pallet, earlier), status_fits(pallet)
 
   claim every site: Site {
     if can_take(site, pallet, earlier, final_before) { is_sound_pallet(site, pallet, final_before) }

@@ -95,7 +95,8 @@ pub State is saved_state.Stored {
     // A release or a larger allowance would end a hold.
     ends_no_hold = inventory.releases_nothing(before.inventory)
       and products.all_changes(before.products, (_, _, _) => false)
-    only_manager = ends_no_hold or access.is_quality_manager(before, tx)
+    is_manager = access.is_quality_manager(before, tx)
+    only_manager = ends_no_hold or is_manager
     kept_reviewer =
       tx.keeps_rule("only the quality manager releases pallets or sets tables", only_manager)
     proved require kept_reviewer
@@ -111,6 +112,11 @@ pub State is saved_state.Stored {
       proved require if before.is_sound() { after.is_sound() }
       proved require if before.is_sound() {
         inventory.ships_nothing_held(before.inventory, before.site(), now)
+      }
+
+      // With the readings and tables as they were, nobody else ends a hold in any way.
+      proved require if before.is_sound() and not is_manager {
+        inventory.keeps_holds(before.inventory, before.site(), now)
       }
     }
   }
