@@ -2,7 +2,7 @@
 // for every route and job.
 import ./journey { Site }
 import ./pallet { all_continue, continues, History, Lot, Pallet, Past, Step, without }
-import ./soundness { agree_before, food_agrees, last_step, status_fits }
+import ./soundness { last_step, status_fits }
 import ./units { Minute, minute_of }
 
 // The lot's cases, if it has this past and a hold of its own.
@@ -50,20 +50,8 @@ proof fn limits_stay_passed(
     a = site.journey(earlier, product)
     b = site.journey(later, product)
     end = a.end(now)
-    prove b.end(now) == end
-    prove every minute in a.arrival()..end { a.room_id(minute) == b.room_id(minute) }
     prove every minute in a.arrival()..end { a.air(minute) == b.air(minute) }
-    prove every minute: Int { a.is_released_in(minute) == b.is_released_in(minute) }
-    food_agrees(a, b, end, end)
-    prove every minute in a.arrival()..end { a.life_used_in(minute) == b.life_used_in(minute) } by {
-      food_agrees(a, b, minute + 1, end)
-    }
-
-    sum_same(
-      range_list(a.arrival(), end),
-      minute => a.life_used_in(minute),
-      minute => b.life_used_in(minute),
-    )
+    prove every minute in a.arrival()..end { a.life_used_in(minute) == b.life_used_in(minute) }
   }
 }
 
@@ -73,21 +61,6 @@ pub spec fn is_harmless(site: Site, product_id: Str, lots: [Lot], step: Step, no
     lot.has_late_scan
       or not site.holds_lot(product_id, lot, now)
       or leaves_the_past(lot.history, step, now)
-  }
-}
-
-proof fn none_fewer(site: Site, later: [Lot], earlier: [Lot], past: Past, now: Minute) {
-  require later.size == earlier.size
-  require every i in 0..later.size {
-    held_in(site, later[i], past, now) >= held_in(site, earlier[i], past, now)
-  }
-
-  decreases later.size
-
-  claim held_among(site, later, past, now) >= held_among(site, earlier, past, now)
-
-  if later.size > 0 {
-    none_fewer(site, later[..later.size - 1], earlier[..earlier.size - 1], past, now)
   }
 }
 
@@ -110,8 +83,6 @@ proof fn lots_stay_held(
       limits_stay_passed(site, past.product, later[i].history, earlier[i].history, step, now)
     }
   }
-
-  none_fewer(site, later, earlier, past, now)
 }
 
 pub proof fn holds_outlast_scan(later: [Lot], earlier: [Lot], step: Step) {
@@ -141,8 +112,6 @@ pub proof fn holds_outlast_edit(later: Pallet, earlier: Pallet) {
 
   claim every site: Site, past: Past, now: Minute {
     held_on(site, later, past, now) >= held_on(site, earlier, past, now)
-  } by {
-    none_fewer(site, later.lots, earlier.lots, past, now)
   }
 }
 

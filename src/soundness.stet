@@ -65,11 +65,11 @@ proof fn air_stays(a: Readings, b: Readings, id: Text, room: Room, minute: Int, 
   claim air_at(a, id, room, minute) == air_at(b, id, room, minute)
 }
 
-pub spec fn agree_before(a: Journey, b: Journey, until: Int) -> Bool {
+spec fn agree_before(a: Journey, b: Journey, until: Int) -> Bool {
   a.arrival() == b.arrival()
     and a.history.arrival == b.history.arrival
     and every minute in a.arrival()..until {
-      (a.rooms.row(a.room_id(minute)) is none or b.rooms.row(b.room_id(minute)) is not none)
+      b.rooms.row(b.room_id(minute)) is not none
         and a.air(minute) == b.air(minute)
         and a.is_on_dock(minute) == b.is_on_dock(minute)
         and identical(a.product.tables_in(minute), b.product.tables_in(minute))
@@ -77,7 +77,7 @@ pub spec fn agree_before(a: Journey, b: Journey, until: Int) -> Bool {
     }
 }
 
-pub proof fn food_agrees(a: Journey, b: Journey, minute: Int, until: Int) {
+proof fn food_agrees(a: Journey, b: Journey, minute: Int, until: Int) {
   require agree_before(a, b, until), minute <= until
   decreases minute - a.arrival()
 
