@@ -1,0 +1,89 @@
+// What the scripts share. Each starts in an empty folder, with the program's path in PROGRAM and
+// its address in URL.
+import exec
+import json { Json }
+import settings
+import web
+
+const most_bands = 100
+
+data Session is Json { token: Text }
+pub data Sensor { key: Text }
+pub Sensor is Json
+pub data Reading { celsius: F64, at: Moment }
+pub Reading is Json
+data Band is Json { above_celsius: Int, rate: Int }
+pub data Entry { label: Text }
+pub Entry is Json
+pub data Plan { ship: List<Entry>, hold: List<Entry> }
+pub Plan is Json
+
+// Starts the server, and waits until it says that it's ready.
+pub fn start() -> exec.Child {
+  program = settings.program("PROGRAM") else panic("PROGRAM isn't set")
+  env = [
+    exec.Variable { name: "ADMIN_NAME", value: "root" },
+    exec.Variable { name: "ADMIN_PASSWORD", value: "a long password" },
+  ]
+  options = exec.Start { output: :pipe, error: :inherit, env, overrides: exec.any_environment() }
+  :started(server) = exec.start(program, options) else panic("the server didn't start")
+  if Exec.stream(server, :output)?.next() is none { panic("the server didn't start") }
+  server
+}
+
+pub fn client(token: Text? = none) -> web.Client {
+  url = settings.url("URL") else panic("URL isn't set")
+  var api = web.Client { site: web.site(url), timeout: 2m }
+  if token is some(secret) { api.auth = web.bearer_from_secret(copy secret, url) }
+  api
+}
+
+fn log_in(name: Str) -> web.Client {
+  login = json.object().put("name", name).put("password", "a long password")
+  client(client().post_json<Session>("/login", login.finish()).token)
+}
+
+fn hire(admin: web.Client, role: Str) -> web.Client {
+  person = json.object().put("name", role).put("password", "a long password").put("role", role)
+  _ = admin.post("/people", :json(person.finish()))
+  log_in(role)
+}
+
+fn set_tables(manager: web.Client) {
+  tables = json.object()
+    .put("shelf_life_minutes", 1_000_000)
+    .put("lag_minutes", 240)
+    .put("warm_above_celsius", 4)
+    .put("max_unmonitored_minutes", 60)
+    .put("base_rate", 1)
+    .put("bands", List.filled_by(most_bands, i => Band { above_celsius: i, rate: i + 1 }))
+  _ = manager.request("/products/milk", web.Request { method: "PUT", body: :json(tables.finish()) })
+}
+
+pub fn receive(driver: web.Client, label: Str, room: Str, at: Moment) {
+  pallet = json.object()
+    .put("label", label)
+    .put("customer", "ann")
+    .put("product", "milk")
+    .put("room", room)
+    .put("lot_code", "L1")
+    .put("cases", 1_000_000)
+    .put("celsius", 3)
+    .put("at", at)
+  _ = driver.post("/pallets", :json(pallet.finish()))
+}
+
+// Sets up a warehouse for Ann's milk, and returns its admin, driver and quality manager.
+pub fn open_site() -> (web.Client, web.Client, web.Client) {
+  admin = log_in("root")
+  (driver, manager) = (hire(admin, "driver"), hire(admin, "quality_manager"))
+  _ = admin.post("/customers", :json(`{"id":"ann","name":"Ann's dairy"}`))
+  _ = admin.post("/rooms", :json(`{"id":"chiller","kind":"storage","assumed_celsius":4}`))
+  _ = admin.post("/rooms", :json(`{"id":"dock","kind":"dock","assumed_celsius":20}`))
+  set_tables(manager)
+  (admin, driver, manager)
+}
+
+pub fn stop(take server: exec.Child) {
+  if exec.stop(server, :term, 10s) is not :exited(0) { panic("the server didn't stop cleanly") }
+}
