@@ -3,6 +3,10 @@
 ## Open questions about the spec
 - **Should a release have to name the unplaced moves that it covers?** Here it names only lots, so it
   also covers a move that arrived between the quality manager's look at the history and the release.
+- **Should there be a quota on splits, or on unplaced moves?** The ticket gives none. An unplaced move is
+  saved on all of its cases' pallets in one change, which has to fit the server's limit on a request's
+  memory. That's enough for a pallet that has since been split 1,000 times, but not 1,500. Past that the
+  move gets 413, and nothing is saved or held.
 
 ## What must always hold
 1. My cases keep their whole history, however their pallets are split and combined.
