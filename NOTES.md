@@ -55,7 +55,8 @@
 - Ids and labels have up to 64 letters, digits, hyphens and underscores, and case matters.
 - Temperatures are from -100 to 100 °C. A reading stands for at most 240 minutes.
 - The quotas are 20,000 readings in a batch, 100 sensors in a room, 100 bands and 1,000 revisions for a
-  product, a million cases in a lot, and 100 lots on a pallet, with 50,000 steps between them.
+  product, a million cases in a lot, and 100 lots on a pallet, with 50,000 steps between them. An
+  unplaced move isn't a step, and is kept even on a pallet that has no room for more.
 - Time is the server's clock. If that's set back, pallets are shown as they were at the earlier time,
   and one can't be scanned until the clock has passed its last scan, except that a move is kept for
   review, even if it has no date. Tables that are set meanwhile overrule any that are dated later.
