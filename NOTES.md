@@ -1,12 +1,8 @@
 # Notes
 
 ## Open questions about the spec
-- **Should a release have to name the unplaced moves that it covers?** Here it names only lots, so it
-  also covers a move that arrived between the quality manager's look at the history and the release.
-- **Should there be a quota on splits, or on unplaced moves?** The ticket gives none. An unplaced move is
-  saved on all of its cases' pallets in one change, which has to fit the server's limit on a request's
-  memory. That's enough for a pallet that has since been split 1,000 times, but not 1,500. Past that the
-  move gets 413, and nothing is saved or held.
+- **Should a tab or a line break at the end of a lot code be ignored too?** The ticket says spaces, so
+  here only those are, and a recall of "L77" misses a lot that was received with a tab after its code.
 
 ## What must always hold
 1. My cases keep their whole history, however their pallets are split and combined.
@@ -21,13 +17,29 @@
    back can reopen it.
 8. Nothing that a driver sends lets held cases ship without the quality manager's review.
 9. Cases with an unplaced move don't ship until they've been released since it arrived.
+10. No case ships while an open recall covers it, or while its unreviewed warmth is over its product's
+    limit.
+11. A recall's report accounts for every case that it covers, exactly once, however the pallets were
+    split and combined.
 
 ## Other rules
 - A late reading corrects the minutes that it covers, up or down. So it can begin or end a hold for
-  unmonitored minutes or expiry.
+  unmonitored minutes, expiry or warmth.
 - Readings and scans may be up to 7 days late. After that, history is final.
-- A release needs a note, and a hold for unmonitored minutes or a late scan. It starts the product's
-  allowance afresh, and the earlier gaps stay in the history.
+- A release needs a note, and a hold for unmonitored minutes, a late scan or warmth. Whichever it's for,
+  it starts the product's allowance afresh and accepts the warmth so far. The history keeps both.
+- A release names only lots, so it also covers a move or a reading that arrived between the quality
+  manager's look at the history and the release.
+- Unreviewed warmth is a lot's total, less the smaller of the total that it showed at its last release
+  and its warmth before that release's minute, as that's now known. A release from before there were
+  limits on warmth accepts none.
+- A recall covers each lot of its product with its code, later arrivals included, or only its customer's
+  if it names one. Codes match whatever the case of their ASCII letters, ignoring spaces at either end.
+- No release ends a `recalled` hold. It lasts until each recall that covers the lot has been lifted.
+- A recall can't be edited or opened again, and its id is never used again.
+- A late move holds a recalled or too warm lot as `late_scan`, so it still needs a release once the
+  recall is lifted or the limit is raised.
+- Pallets are listed by customer and then by label, but a search by `lot_code` goes by label alone.
 - The shipping order is a sequence, and not a pick list.
 - In a split of a pallet with several lots, the driver names the lot, and is trusted.
 - No entry can be corrected, such as a false reading or a pallet that's received for the wrong customer.
@@ -39,8 +51,8 @@
   One with a missing, malformed or unknown field is `unreadable`. A body that isn't strict JSON gets 400.
 - Readings are rounded to hundredths. Of one sensor's readings in a minute, the warmest is kept.
 - A room can't be edited or removed. A revoked sensor's readings stay.
-- New tables apply from the minute that they're set. A new allowance applies to the minutes already
-  counted, and a new `shelf_life_minutes` only to later arrivals.
+- New tables apply from the minute that they're set. A new allowance or limit on warmth applies to the
+  minutes already counted, and a new `shelf_life_minutes` only to later arrivals.
 - A driver may give an arrival less shelf life than its product's, but not more.
 - Shelf life left goes below zero once a lot has expired. An expired pallet can't be released for
   shipping, but its good lots can be split off.
@@ -57,8 +69,11 @@
 - The quotas are 20,000 readings in a batch, 100 sensors in a room, 100 bands and 1,000 revisions for a
   product, a million cases in a lot, and 100 lots on a pallet, with 50,000 steps between them. An
   unplaced move isn't a step, and is kept even on a pallet that has no room for more.
+- There's no quota on splits or unplaced moves. An unplaced move is saved on all of its cases' pallets in
+  one change, which has to fit a request's memory. That's enough for a pallet that has since been split
+  1,000 times, but not 1,500. Past that the move gets 413, and nothing is saved or held.
 - Time is the server's clock. If that's set back, pallets are shown as they were at the earlier time,
   and one can't be scanned until the clock has passed its last scan, except that a move is kept for
   review, even if it has no date. Tables that are set meanwhile overrule any that are dated later.
-- Holds for unmonitored minutes and expiry go by that clock too, so a pallet can ship while it's behind
-  the minute when they began. A `late_scan` hold stays.
+- Holds for unmonitored minutes, expiry and warmth go by that clock too, so a pallet can ship while it's
+  behind the minute when they began. A `late_scan` hold stays, and a recall stays open or lifted.
