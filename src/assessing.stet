@@ -57,6 +57,11 @@ pub fn assess(edit tracer: Tracer, pallet: Pallet, now: Minute) -> Condition {
   Condition { holds: if pallet.status == :stored { holds(lots, allowance) } else { [] }, lots }
 }
 
+pub fn condition_of(state: State, pallet: Pallet, now: Minute) -> Condition {
+  var tracer = Tracer(state)
+  assess(edit tracer, pallet, now)
+}
+
 pub fn holds_on(state: State, pallet: Pallet, now: Minute) -> List<Hold> {
   spec site = state.site()
   claim state.products.row(pallet.product) is not none
@@ -70,8 +75,7 @@ pub fn holds_on(state: State, pallet: Pallet, now: Minute) -> List<Hold> {
       and result.has(:late_scan) == any lot in pallet.lots { lot.has_late_scan }
   }
 
-  var tracer = Tracer(state)
-  assess(edit tracer, pallet, now).holds
+  condition_of(state, pallet, now).holds
 }
 
 // Whether each of the pallet's lots has a hold of its own.

@@ -12,7 +12,7 @@ fn with_a_pallet() -> State {
   state.people.insert("dee", Person { name: "dee", role: :dispatcher })
   state.inventory.receive(arrives("A", 10, "dock", 100))
   state.inventory.move("A", "shed", scan_at(150))
-  state.inventory.release("A", [:unmonitored], ["A"], scan_at(200))
+  state.inventory.release("A", [:unmonitored], [900], ["A"], scan_at(200))
   state.inventory.move("A", "chiller", scan_at(210))
   state
 }

@@ -18,7 +18,8 @@ pub data Exposure {
   dock_warmth: Degrees = 0,
   dock_minutes: Int = 0,
   unmonitored_minutes: Int = 0,
-  unreviewed_minutes: Int = 0,  // The unmonitored minutes since the last review.
+  unreviewed_minutes: Int = 0,   // The unmonitored minutes since the last review.
+  accepted_warmth: Degrees = 0,  // The part of `warmth` that the last review covers.
 }
 
 pub fn Exposure.new(arrival: Minute, celsius: Celsius) -> Exposure {
@@ -29,6 +30,8 @@ pub fn Exposure.new(arrival: Minute, celsius: Celsius) -> Exposure {
 pub fn Exposure.celsius(self) -> Celsius {
   Degrees.units((@temperature + fine_per_hundredth / 2).floor_div(fine_per_hundredth))
 }
+
+pub fn Exposure.unreviewed_warmth(self) -> Degrees { @warmth - @accepted_warmth }
 
 // Returns the food's temperature a minute later. The step is rounded up, so that food gets all the
 // way to the air's temperature, and isn't left just on the wrong side of a band.

@@ -15,7 +15,7 @@ import ./soundness {
   is_sound_pallet, keeps_the_past, pallet_outlasts_change, pallet_outlasts_scan, status_fits,
 }
 import ./tracing { Tracer }
-import ./units { Minute, minute_of }
+import ./units { Degrees, Minute, minute_of }
 
 // A scan rewrites a whole pallet, so this keeps one to a size that's quick to save.
 const max_steps = 50_000
@@ -334,13 +334,20 @@ pub fn Inventory.discard(edit self, label: Str, scan: Scan) {
   @pallets.put(label, pallet)
 }
 
-pub fn Inventory.release(edit self, label: Str, holds: [Hold], reviewed: [Text], scan: Scan) {
+pub fn Inventory.release(
+  edit self,
+  label: Str,
+  holds: [Hold],
+  warmth: [Degrees],
+  reviewed: [Text],
+  scan: Scan,
+) {
   claim @forgets_nothing(old self)
   claim if minute_of(scan.at) >= @final_before { @stays_sound(old self) }
   claim if succeeds { @has_saved(old self, label, :released, none, scan) }
 
   var pallet = @to_scan(label)
-  pallet.release(holds, reviewed, scan)
+  pallet.release(holds, warmth, reviewed, scan)
   proof pallet_outlasts_scan(pallet, @lots_on(label), @final_before)
   @pallets.put(label, pallet)
 }
@@ -537,7 +544,7 @@ spec fn Inventory.cases_with(self, past: Past) -> Int {
 }
 
 fn past_of(pallet: Pallet, lot: Lot) -> Past {
-  History { arrival, steps } = lot.history
+  History { arrival, steps, .. } = lot.history
   Past {
     customer: pallet.customer,
     product: pallet.product,

@@ -1307,16 +1307,11 @@ fn Run.combine(edit self, into: Int, from: Int, at: Time) {
 }
 
 fn Run.release(edit self, label: Int) {
-  (holds, at) = (@plain.holds_on(@plain.loads[label]), @plain.time(0))
+  holds = @plain.holds_on(@plain.loads[label])
   fits = holds.has("unmonitored") or holds.has("late_scan")
   reply = @site.manager.post("/pallets/{label}/release", @site.review("{label}"))
   expect reply.status() == if fits { 200 } else { 409 }
-  if not fits { return }
-  @plain.loads[label].scan("released", label, at)
-  @plain.loads[label].each_case(case => {
-    case.reviewed = at.minute
-    case.has_late_scan = false
-  })
+  if fits { @plain.release(label) }
 }
 
 fn Run.ship(edit self, label: Int) {
@@ -1381,6 +1376,7 @@ fn expect_totals(pallet: Reply, lot: Str, totals: Totals) {
   expect pallet.json_at("{lot}.shelf_life_left_minutes") == "{totals.life_left}.000"
   expect pallet.json_at("{lot}.shelf_life_used_minutes") == "{totals.whole.life_used}.000"
   expect pallet.json_at("{lot}.warm_degree_minutes") == degrees(totals.whole.warmth)
+  expect pallet.json_at("{lot}.unreviewed_warm_degree_minutes") == degrees(totals.unreviewed_warmth)
   expect pallet.json_at("{lot}.dock_warm_degree_minutes") == degrees(totals.dock.warmth)
   expect pallet.int_at("{lot}.dock_minutes") == totals.dock.minutes
   expect pallet.int_at("{lot}.unmonitored_minutes") == totals.whole.unmonitored
@@ -1594,5 +1590,21 @@ test "it still agrees when scans are backdated, sensors differ and allowances ch
     :revise(:milk, 2, 90),
     :ship(2),
     :discard(0),
+  ])
+}
+
+test "it still agrees when late readings change the warmth that a release accepted" with scenarios {
+  compare_with_model([
+    :receive(Delivery { celsius: 12 }, 10),
+    :combine(0, 4, 0),
+    :wait(15),
+    :release(0),
+    :release(1),
+    :read(:dock, :front, 30, 30),
+    :split(0, 1, 3, 0),
+    :move(0, :dock, 5),
+    :release(0),
+    :wait(5),
+    :read(:dock, :back, 24, 10),
   ])
 }

@@ -32,6 +32,7 @@ pub data Case {
   scans: List<Scanned> = [],
   unplaced: List<Scanned> = [],
   reviewed: Int? = none,
+  shown_warmth: Int = 0,  // Its total when it was last released.
   has_late_scan: Bool = false,
 }
 
@@ -96,6 +97,7 @@ pub data Totals {
   whole: Cost = Cost {},
   dock: Cost = Cost {},
   unreviewed: Int = 0,
+  unreviewed_warmth: Int = 0,
   has_late_scan: Bool,
 }
 
@@ -180,7 +182,7 @@ fn Model.air(self, room: Place, minute: Int) -> (Int, Bool) {
 }
 
 pub fn Model.totals(self, case: Case) -> Totals {
-  var millionths = case.celsius * 1_000_000
+  var millionths = case.celsius * 1_000_000, warmth_before_review = 0
   var totals = Totals {
     life_left: case.life,
     celsius: case.celsius * 100,
@@ -206,8 +208,10 @@ pub fn Model.totals(self, case: Case) -> Totals {
     totals.stays[case.scans.count(scan => scan.at.minute <= minute) - 1].add(cost)
     if room == :dock { totals.dock.add(cost) }
     if not is_measured and minute >= (case.reviewed else minute) { totals.unreviewed += 1 }
+    if minute < (case.reviewed else minute) { warmth_before_review += warmth }
   }
 
+  totals.unreviewed_warmth = totals.whole.warmth - min(case.shown_warmth, warmth_before_review)
   totals
 }
 
@@ -220,6 +224,19 @@ pub fn Model.holds(self, load: Load, lots: [Totals]) -> List<Text> {
   if lots.any(lot => lot.life_left <= 0) { holds.push("expired") }
   if lots.any(lot => lot.has_late_scan) { holds.push("late_scan") }
   holds
+}
+
+pub fn Model.release(edit self, label: Int) {
+  at = @time(0)
+  @loads[label].scan("released", label, at)
+  shown = @loads[label].lots.map(lot => @totals(lot[0]).whole.warmth)
+  for index, edit lot in @loads[label].lots {
+    for edit case in lot {
+      case.reviewed = at.minute
+      case.shown_warmth = shown[index]
+      case.has_late_scan = false
+    }
+  }
 }
 
 // Call this just before a late move.

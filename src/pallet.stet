@@ -3,7 +3,7 @@ import json { Json }
 import ./assessing { Hold }
 import ./exposure { Exposure }
 import ./product { MinuteCount }
-import ./units { Celsius, Minute, minute_of }
+import ./units { Celsius, Degrees, Minute, minute_of }
 
 pub type Event = received | moved | split | combined | released | shipped | discarded
 pub Event is Json
@@ -23,8 +23,19 @@ pub data Step {
 // `code` is the supplier's, as it's printed on the cases.
 pub data Arrival { code: Text, celsius: Celsius, shelf_life_minutes: MinuteCount }
 
+// The total warmth that a lot showed as it was released. Late readings can change the total, so
+// this can't be worked out afterward.
+pub data Review { minute: Minute, warmth: Degrees }
+
 // A history is a lot's own copy, so it doesn't depend on what becomes of the pallets that it names.
-pub data History { arrival: Arrival, steps: List<Step> } where not steps.is_empty()
+pub data History { arrival: Arrival, steps: List<Step>, reviews: List<Review> = [] }
+  where not steps.is_empty()
+
+// The total that the lot showed at its last release in this minute. A release from before there
+// were limits on warmth has no review, and accepts nothing.
+pub fn History.shown_warmth(self, minute: Minute) -> Degrees {
+  @reviews.last_where(review => review.minute == minute)?.warmth else 0
+}
 
 pub fn History.is_in_order(self) -> Bool {
   every i in 1..@steps.size { @steps[i - 1].at <= @steps[i].at }
@@ -142,7 +153,16 @@ pub fn Pallet.past_labels(self) -> Set<Text> {
 
 // Whether `later` is `earlier` with nothing lost or changed, and one more step.
 pub spec fn continues(later: History, earlier: History, step: Step) -> Bool {
-  later.arrival == earlier.arrival and later.steps == earlier.steps + [step]
+  later.arrival == earlier.arrival
+    and later.steps == earlier.steps + [step]
+    and (later.reviews == earlier.reviews or adds_review(later, earlier, step))
+}
+
+spec fn adds_review(later: History, earlier: History, step: Step) -> Bool {
+  step.event == :released
+    and later.reviews.last() is some(review)
+    and review.minute == minute_of(step.at)
+    and later.reviews == earlier.reviews + [review]
 }
 
 // Whether `later` has the unplaced moves of `earlier`, and its hold unless the step is a release.
@@ -383,20 +403,29 @@ pub fn Pallet.discard(edit self, scan: Scan) {
   @status = :discarded
 }
 
-// Accepts the unmonitored minutes and late scans so far. `reviewed` names the lots that the manager
-// looked at, so that one which a driver has added since then isn't released unseen.
-pub fn Pallet.release(edit self, holds: [Hold], reviewed: [Text], scan: Scan) {
+// Accepts the unmonitored minutes and late scans so far, and the total that `warmth` gives for each
+// lot. `reviewed` names the lots that the manager looked at, so that one which a driver has added
+// since then isn't released unseen.
+pub fn Pallet.release(edit self, holds: [Hold], warmth: [Degrees], reviewed: [Text], scan: Scan) {
+  require warmth.size == @lots.size
+
   claim succeeds
     == ((old self).can_be_scanned(scan)
       and (holds.has(:unmonitored) or holds.has(:late_scan))
       and every lot in old @lots { reviewed.has(lot.id) })
   claim has_same_goods(self, old self)
   claim if succeeds { all_continue(@lots, old @lots, @last_scan) }
+  claim if succeeds {
+    every i, lot in @lots { lot.history.shown_warmth(minute_of(scan.at)) == warmth[i] }
+  }
 
   @check_scan(scan)
   if not holds.has(:unmonitored) and not holds.has(:late_scan) { fail Refusal.not_held }
   if not @lots.all(lot => reviewed.has(lot.id)) { fail Refusal.lots_changed }
   @add_step(@step_in_place(:released, scan))
+  for index, edit lot in @lots {
+    lot.history.reviews.push(Review { minute: minute_of(scan.at), warmth: warmth[index] })
+  }
 }
 
 // Holds the lots that `chosen` marks, and leaves the rest as they are.

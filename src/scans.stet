@@ -6,7 +6,7 @@ import server/http { Request, Response, SignedIn }
 import server/saved_state { Tx }
 import server/verbs { Verbs }
 import ./access { Action, Viewer }
-import ./assessing { held_lots, Hold, holds_on }
+import ./assessing { Condition, condition_of, held_lots, Hold, holds_on }
 import ./inventory { Split }
 import ./names { Code, Name, Note }
 import ./pallet { Arrival, Cases, Pallet, Refusal, Scan }
@@ -150,19 +150,19 @@ fn combine(caller: SignedIn<Text>, request: Request, label: Code, wanted: Combin
   })
 }
 
-fn current_holds(state: State, tx: Tx, action: Action, label: Str) -> List<Hold> {
+fn current_holds(state: State, tx: Tx, label: Str) -> List<Hold> {
   claim if succeeds and state.is_sound() {
     result.is_empty() == not state.inventory.is_held(label, state.site(), minute_of(tx.now))
   }
 
-  viewer = access.permit(state, tx.user_id, action)
+  viewer = access.permit(state, tx.user_id, :ship)
   holds_on(state, state.inventory.pallet(viewer, label), minute_of(tx.now))
 }
 
 // This takes no time from the caller, who could otherwise date it from before a hold began.
 fn ship(caller: SignedIn<Text>, request: Request, label: Code) -> Response {
   write_scan(caller, request, :ship, none, (state, tx, scan) => {
-    holds = current_holds(state, tx, :ship, label)
+    holds = current_holds(state, tx, label)
     state.inventory.ship(label, holds, scan)
     (200, label)
   })
@@ -172,8 +172,10 @@ data Release is Json { lots: List<Text>, note: Note }
 
 fn release(caller: SignedIn<Text>, request: Request, label: Code, wanted: Release) -> Response {
   write_scan(caller, request, :review, none, (state, tx, scan) => {
-    holds = current_holds(state, tx, :review, label)
-    state.inventory.release(label, holds, wanted.lots, Scan { ..scan, note: wanted.note })
+    pallet = state.inventory.pallet(access.permit(state, tx.user_id, :review), label)
+    Condition { lots, holds } = condition_of(state, pallet, minute_of(tx.now))
+    warmth = lots.map(lot => lot.exposure.warmth)
+    state.inventory.release(label, holds, warmth, wanted.lots, Scan { ..scan, note: wanted.note })
     (200, label)
   })
 }

@@ -106,7 +106,7 @@ test "only the quality manager can end a hold, even if a route forgets to ask" {
   }
 
   expect broken_rule(
-    state => state.inventory.release("A", [:unmonitored], ["A"], scan_at(100)),
+    state => state.inventory.release("A", [:unmonitored], [400], ["A"], scan_at(100)),
     role: role,
   ) == expected
   expect broken_rule(state => revise(edit state, 100), role: role) == expected

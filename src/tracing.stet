@@ -65,6 +65,7 @@ pub fn Tracer.advance(
 
     if step.event == :released and minute_of(step.at) == exposure.until {
       exposure.unreviewed_minutes = 0
+      exposure.accepted_warmth = min(history.shown_warmth(exposure.until), exposure.warmth)
     }
 
     end = if history.steps.get(index + 1) is some(next) {

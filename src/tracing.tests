@@ -1,6 +1,7 @@
 import ./pallet { Pallet }
 import ./product { Profile, Revision }
 import ./samples { arrives, milk, scan_at, warehouse }
+import ./units { Degrees }
 
 fn exposures(
   pallet: Pallet,
@@ -36,4 +37,22 @@ test "new tables apply from their own minute" {
   revision = Revision { from: 70, profile: Profile { ..milk, base_rate: 0.5 } }
   product = Product { original: milk, revisions: [revision] }
   expect exposures(arrives("A", 10, "chiller", 0), 100, product)[0].life_used == 70 + 15
+}
+
+test "a release accepts what it was shown, or the warmth before it if that's less" {
+  (shown, unreviewed) = each<(Degrees, Degrees)>((100, 60 + 80), (160, 80), (500, 80))
+  var pallet = arrives("A", 10, "dock", 0)
+  pallet.release([:unmonitored], [64], ["A"], scan_at(4))
+  pallet.release([:unmonitored], [shown], ["A"], scan_at(10))
+  expect exposures(pallet, 15)[0].unreviewed_warmth() == unreviewed
+
+  // With the clock set back, it's the earlier release that counts.
+  expect [3, 4, 9].map(now => exposures(pallet, now)[0].unreviewed_warmth()) == [48, 0, 80]
+}
+
+test "the last release in a minute is the one that counts" {
+  var pallet = arrives("A", 10, "dock", 0)
+  pallet.release([:unmonitored], [150], ["A"], scan_at(10))
+  pallet.release([:unmonitored], [100], ["A"], scan_at(10))
+  expect exposures(pallet, 10)[0].unreviewed_warmth() == 60
 }

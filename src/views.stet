@@ -15,6 +15,7 @@ pub data LotView is Json {
   celsius: Celsius,
   peak_celsius: Celsius,
   warm_degree_minutes: Degrees,
+  unreviewed_warm_degree_minutes: Degrees,
   dock_warm_degree_minutes: Degrees,
   dock_minutes: Int,
   unmonitored_minutes: Int,
@@ -45,6 +46,7 @@ fn lot_view(lot: Lot, condition: LotCondition) -> LotView {
     celsius: exposure.celsius(),
     peak_celsius: exposure.peak,
     warm_degree_minutes: exposure.warmth,
+    unreviewed_warm_degree_minutes: exposure.unreviewed_warmth(),
     dock_warm_degree_minutes: exposure.dock_warmth,
     dock_minutes: exposure.dock_minutes,
     unmonitored_minutes: exposure.unmonitored_minutes,
