@@ -2,7 +2,7 @@
 import json { Json }
 import ./exposure { Exposure }
 import ./pallet { Lot, Pallet }
-import ./product { Life }
+import ./product { Life, Profile }
 import ./state { State }
 import ./tracing { Tracer }
 import ./units { Minute }
@@ -10,7 +10,7 @@ import ./units { Minute }
 pub data LotCondition { exposure: Exposure, life_left: Life, has_late_scan: Bool }
 
 // A reason why a pallet mustn't ship.
-pub type Hold = unmonitored | expired | late_scan
+pub type Hold = unmonitored | expired | late_scan | too_warm
 pub Hold is Json
 
 // `lots` are in the pallet's order.
@@ -53,8 +53,8 @@ pub fn assess(edit tracer: Tracer, pallet: Pallet, now: Minute) -> Condition {
     LotCondition { exposure, life_left: life_left(lot, exposure), has_late_scan: lot.has_late_scan }
   })
 
-  allowance = product.profile_at(now).max_unmonitored_minutes
-  Condition { holds: if pallet.status == :stored { holds(lots, allowance) } else { [] }, lots }
+  profile = product.profile_at(now)
+  Condition { holds: if pallet.status == :stored { holds(lots, profile) } else { [] }, lots }
 }
 
 pub fn condition_of(state: State, pallet: Pallet, now: Minute) -> Condition {
@@ -89,20 +89,34 @@ pub fn held_lots(state: State, pallet: Pallet, now: Minute) -> List<Bool> {
   }
 
   var tracer = Tracer(state)
-  allowance = tracer.product_of(pallet).profile_at(now).max_unmonitored_minutes
-  assess(edit tracer, pallet, now).lots.map(lot => not holds([lot], allowance).is_empty())
+  product = tracer.product_of(pallet)
+  assess(edit tracer, pallet, now).lots
+    .map(lot => not holds([lot], product.profile_at(now)).is_empty())
 }
 
 // One lot is enough to hold a pallet, so combining it with good ones doesn't hide it.
-fn holds(lots: [LotCondition], allowance: Int) -> List<Hold> {
-  claim result.has(:unmonitored) == any lot in lots { lot.exposure.unreviewed_minutes > allowance }
+fn holds(lots: [LotCondition], profile: Profile) -> List<Hold> {
+  claim result.has(:unmonitored) == any lot in lots {
+    lot.exposure.unreviewed_minutes > profile.max_unmonitored_minutes
+  }
+
   claim result.has(:expired) == any lot in lots { lot.life_left <= 0 }
   claim result.has(:late_scan) == any lot in lots { lot.has_late_scan }
+  claim result.has(:too_warm) == any lot in lots {
+    profile.max_warm_degree_minutes is some(limit)
+      and lot.exposure.warmth - lot.exposure.accepted_warmth > limit
+  }
 
   var found = List<Hold>()
+  allowance = profile.max_unmonitored_minutes
   if lots.any(lot => lot.exposure.unreviewed_minutes > allowance) { found.push(:unmonitored) }
   if lots.any(lot => lot.life_left <= 0) { found.push(:expired) }
   if lots.any(lot => lot.has_late_scan) { found.push(:late_scan) }
+  if profile.max_warm_degree_minutes is some(limit)
+      and lots.any(lot => lot.exposure.unreviewed_warmth() > limit) {
+    found.push(:too_warm)
+  }
+
   found
 }
 

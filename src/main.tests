@@ -14,7 +14,7 @@ import ./clients {
 }
 import ./inventory { Count }
 import ./model { Case, Food, Load, Model, Owner, Place, Reading, Sensor, Tables, Time, Totals }
-import ./product { Band, Life, Profile }
+import ./product { Band, Life, Profile, WarmthLimit }
 import ./samples { milk }
 import ./timeline { Timeline }
 import ./units
@@ -559,9 +559,13 @@ const readme_milk = Profile {
 // every ten minutes for four days.
 fn open_readme_site() -> Site {
   site = open_site(readme_milk)
-  readings = List.filled_by(4 * 24 * 6 + 1, i => ago(json.object().put("celsius", 3), i * 10))
-  expect site.chiller.post("/readings", "\{\"readings\":[{readings.join(",")}]\}").status() == 200
+  report_ago(site.chiller, 3, List.filled_by(4 * 24 * 6 + 1, i => i * 10))
   site
+}
+
+fn report_ago(sensor: TestClient, celsius: Int, minutes: [Int]) {
+  readings = minutes.map(it => ago(json.object().put("celsius", celsius), it))
+  expect sensor.post("/readings", "\{\"readings\":[{readings.join(",")}]\}").status() == 200
 }
 
 // Dates a request this many minutes before the scene's first.
@@ -570,11 +574,11 @@ fn ago(take body: json.Writer, minutes: Int) -> Text {
 }
 
 // The pallet has 48 cases at 3 degrees.
-fn Site.receive_ago(self, label: Str, room: Str, minutes: Int) {
+fn Site.receive_ago(self, label: Str, room: Str, minutes: Int, product: Str = "milk") {
   body = json.object()
     .put("label", label)
     .put("customer", "ann")
-    .put("product", "milk")
+    .put("product", product)
     .put("room", room)
     .put("lot_code", "L77")
     .put("cases", 48)
@@ -871,10 +875,13 @@ test "nothing that a driver sends ends a hold" (tricks: Tricks) with scenarios {
     short_lived = delivery("1", "dock").put("shelf_life_minutes", 60)
     expect site.driver.post("/pallets", ago(short_lived, 50)).status() == 201
     site.receive_ago("2", "chiller", 100)
-    expect ["0", "1", "2"].map(label => site.holds(label))
-      == [`["unmonitored"]`, `["expired"]`, "[]"]
+    expect site.manager.put("/products/cream", json.encode(cream)).status() == 201
+    site.receive_ago("3", "dock", 40, "cream")
+    expect ["0", "1", "2", "3"].map(label => site.holds(label))
+      == [`["unmonitored"]`, `["expired"]`, "[]", `["too_warm"]`]
 
-    var count = 3, held = Set.of(["0", "1"].flat_map(it => lot_ids(site.ann.get("/pallets/{it}"))))
+    var count = 4
+    var held = Set.of(["0", "1", "3"].flat_map(it => lot_ids(site.ann.get("/pallets/{it}"))))
     for trick in tricks {
       match trick {
         :move(pick, room, late) => _ = site.move_ago("{pick % count}", room.name, late)
@@ -902,6 +909,144 @@ test "nothing that a driver sends ends a hold" (tricks: Tricks) with scenarios {
         if is_held and lots.size == 1 { held.extend(lots) }
       }
     }
+  })
+}
+
+// ## Warmth
+
+const cream = Profile { ..readme_milk, lag_minutes: 1, max_warm_degree_minutes: 600 }
+
+// This adds cream, and the dock has read 14 degrees every ten minutes for the last 300.
+fn open_cream_site() -> Site {
+  site = open_readme_site()
+  expect site.manager.put("/products/cream", json.encode(cream)).status() == 201
+  report_ago(site.dock, 14, List.filled_by(31, i => i * 10))
+  site
+}
+
+fn Site.limit_cream(self, limit: WarmthLimit?) {
+  tables = json.encode(Profile { ..cream, max_warm_degree_minutes: limit })
+  expect @manager.put("/products/cream", tables).status() == 200
+}
+
+// The first lot's total and its unreviewed warmth, and the pallet's holds.
+fn warmth_of(pallet: Reply) -> Text {
+  ["lots.0.warm_degree_minutes", "lots.0.unreviewed_warm_degree_minutes", "holds"]
+    .map(path => pallet.json_at(path))
+    .join(" ")
+}
+
+fn Site.warmth(self, label: Str) -> Text { warmth_of(@ann.get("/pallets/{label}")) }
+
+fn Site.release(self, label: Str) -> Reply {
+  @manager.post("/pallets/{label}/release", @review(label))
+}
+
+test "a lot is held while its warmth is over the limit that its product has now" with scenarios {
+  with_server(() => {
+    site = open_cream_site()
+    site.receive_ago("A", "dock", 60, "cream")
+    site.receive_ago("B", "dock", 61, "cream")
+    expect site.warmth("A") == "600.00 600.00 []"
+    expect site.warmth("B") == `610.00 610.00 ["too_warm"]`
+    expect site.plan() == "ship A, hold B"
+    expect refusal(site.driver.post("/pallets/B/ship", "")) == "409 held"
+    expect refusal(site.release("A")) == "409 not_held"
+    expect site.driver.post("/pallets/B/move", `{"room":"chiller"}`).json_at("holds")
+      == `["too_warm"]`
+
+    limits: List<(WarmthLimit?, Bool)> = [
+      (610, false),
+      (609.99, true),
+      (600, true),
+      (none, false),
+      (0, true),
+      (100_000_000, false),
+    ]
+    for (limit, is_held) in limits {
+      site.limit_cream(limit)
+      expect site.holds("B") == if is_held { `["too_warm"]` } else { "[]" }
+    }
+  })
+}
+
+test "a limit on warmth is optional, and is written and shown in degrees" with scenarios {
+  with_server(() => {
+    site = open_cream_site()
+    products = site.driver.get("/products")
+    expect products.json_at("items.0.max_warm_degree_minutes") == "600.00"
+    expect not products.json_at("items.1").contains("max_warm")
+    for limit in ["-1", "100000000.01"] {
+      reply = site.manager.put("/products/cream", json.encode(cream).replace("600.00", limit))
+      expect reply.status() == 400 and reply.text_at("field") == "max_warm_degree_minutes"
+    }
+  })
+}
+
+test "a late move doesn't let a lot that was too warm ship unreviewed" with scenarios {
+  with_server(() => {
+    site = open_cream_site()
+    site.receive_ago("C", "dock", 100, "cream")
+    expect site.warmth("C") == `1000.00 1000.00 ["too_warm"]`
+    expect warmth_of(site.move_ago("C", "chiller", 90)) == `100.00 100.00 ["late_scan"]`
+  })
+}
+
+test "a late reading can end a hold for warmth" with scenarios {
+  with_server(() => {
+    site = open_cream_site()
+    site.receive_ago("A", "dock", 61, "cream")
+    report_ago(site.dock, 4, [31])
+    expect site.warmth("A") == "600.00 600.00 []"
+  })
+}
+
+test "late bad news counts against a lot that was released, wherever its cases are" with scenarios {
+  with_server(() => {
+    site = open_cream_site()
+    site.receive_ago("D", "dock", 100, "cream")
+    expect site.driver.post("/pallets/D/move", `{"room":"chiller"}`).status() == 200
+    expect warmth_of(site.release("D")) == "1000.00 0.00 []"
+    expect site.driver.post("/pallets/D/split", `{"new_label":"E","cases":12}`).status() == 201
+
+    second = add_sensor(site.admin, "dock")
+    report_ago(second, 24, [90, 75, 60, 45])
+    for label in ["D", "E"] { expect site.warmth(label) == "1600.00 600.00 []" }
+    report_ago(second, 24, [30])
+    for _ in 0..2 {
+      for label in ["D", "E"] { expect site.warmth(label) == `1750.00 750.00 ["too_warm"]` }
+      kill()
+      start([])
+    }
+
+    // Each lot on a pallet has its own total accepted.
+    site.receive_ago("G", "chiller", 0, "cream")
+    expect site.driver.post("/pallets/G/combine", `{"other_label":"E"}`).json_at("holds")
+      == `["too_warm"]`
+    released = site.release("G")
+    expect warmth_of(released) == "0.00 0.00 []"
+    expect released.json_at("lots.1.unreviewed_warm_degree_minutes") == "0.00"
+    expect site.plan() == "ship G, hold D"
+  })
+}
+
+test "late good news gives a lot that was released no credit" with scenarios {
+  with_server(() => {
+    site = open_cream_site()
+    site.receive_ago("F", "dock", 400, "cream")
+    expect site.warmth("F") == `5100.00 5100.00 ["unmonitored","too_warm"]`
+    expect site.release("F").status() == 200
+    report_ago(site.dock, 14, List.filled_by(10, i => 310 + i * 10))
+    expect site.warmth("F") == "4000.00 0.00 []"
+
+    for _ in 0..6 {
+      wait(10m)
+      report(site.dock, 14)
+    }
+
+    expect site.warmth("F") == "4600.00 600.00 []"
+    wait(1m)
+    expect site.warmth("F") == `4610.00 610.00 ["too_warm"]`
   })
 }
 
@@ -1149,6 +1294,7 @@ type FewMinutes = Int where 1 <= it <= 45
 type Lateness = Int where 0 <= it <= 60
 type Warmth = Int where -5 <= it <= 30
 type Allowance = Int where 0 <= it <= 90
+type DegreeMinutes = Int where 0 <= it <= 600
 
 // `life` is for food that arrives with little left.
 data Delivery {
@@ -1169,6 +1315,7 @@ type Action =
   | discard(Pick)
   | read(Place, Sensor, Warmth, Lateness)
   | revise(Food, Pick, Allowance)
+  | limit_warmth(Food, DegreeMinutes?)
   | wait(FewMinutes)
   | wait_nine_days
   | crash
@@ -1217,6 +1364,7 @@ fn Run.set_tables(edit self, tables: Tables) {
     lag_minutes: tables.lag,
     warm_above_celsius: warm_above,
     max_unmonitored_minutes: tables.allowance,
+    max_warm_degree_minutes: tables.warmth_limit.map(limit => WarmthLimit(limit)),
     base_rate: Life(tables.base_rate),
     bands: [
       Band { above_celsius: warm_above, rate: 2 },
@@ -1308,7 +1456,7 @@ fn Run.combine(edit self, into: Int, from: Int, at: Time) {
 
 fn Run.release(edit self, label: Int) {
   holds = @plain.holds_on(@plain.loads[label])
-  fits = holds.has("unmonitored") or holds.has("late_scan")
+  fits = holds.has("unmonitored") or holds.has("late_scan") or holds.has("too_warm")
   reply = @site.manager.post("/pallets/{label}/release", @site.review("{label}"))
   expect reply.status() == if fits { 200 } else { 409 }
   if fits { @plain.release(label) }
@@ -1353,6 +1501,9 @@ fn Run.act(edit self, action: Action) {
       allowance,
       base_rate: number,
     })
+    :limit_warmth(food, warmth_limit) => {
+      @set_tables(Tables { ..@plain.tables_in(food, @plain.now), from: @plain.now, warmth_limit })
+    }
     :wait(minutes) => {
       wait(1m * minutes)
       @plain.wait(minutes)
@@ -1595,6 +1746,7 @@ test "it still agrees when scans are backdated, sensors differ and allowances ch
 
 test "it still agrees when late readings change the warmth that a release accepted" with scenarios {
   compare_with_model([
+    :limit_warmth(:milk, 100),
     :receive(Delivery { celsius: 12 }, 10),
     :combine(0, 4, 0),
     :wait(15),

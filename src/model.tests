@@ -17,6 +17,7 @@ pub data Tables {
   lag: Int,
   warm_above: Int,
   allowance: Int,
+  warmth_limit: Int? = none,
   base_rate: Int,
 }
 
@@ -219,10 +220,14 @@ pub fn Model.totals(self, case: Case) -> Totals {
 pub fn Model.holds(self, load: Load, lots: [Totals]) -> List<Text> {
   var holds = List<Text>()
   if load.status != :stored { return holds }
-  allowance = @tables_in(load.food, @now).allowance
+  Tables { allowance, warmth_limit, .. } = @tables_in(load.food, @now)
   if lots.any(lot => lot.unreviewed > allowance) { holds.push("unmonitored") }
   if lots.any(lot => lot.life_left <= 0) { holds.push("expired") }
   if lots.any(lot => lot.has_late_scan) { holds.push("late_scan") }
+  if warmth_limit is some(limit) and lots.any(lot => lot.unreviewed_warmth > limit * 100) {
+    holds.push("too_warm")
+  }
+
   holds
 }
 

@@ -411,7 +411,7 @@ pub fn Pallet.release(edit self, holds: [Hold], warmth: [Degrees], reviewed: [Te
 
   claim succeeds
     == ((old self).can_be_scanned(scan)
-      and (holds.has(:unmonitored) or holds.has(:late_scan))
+      and (holds.has(:unmonitored) or holds.has(:late_scan) or holds.has(:too_warm))
       and every lot in old @lots { reviewed.has(lot.id) })
   claim has_same_goods(self, old self)
   claim if succeeds { all_continue(@lots, old @lots, @last_scan) }
@@ -420,7 +420,7 @@ pub fn Pallet.release(edit self, holds: [Hold], warmth: [Degrees], reviewed: [Te
   }
 
   @check_scan(scan)
-  if not holds.has(:unmonitored) and not holds.has(:late_scan) { fail Refusal.not_held }
+  if not holds.any(hold => hold is :unmonitored | :late_scan | :too_warm) { fail Refusal.not_held }
   if not @lots.all(lot => reviewed.has(lot.id)) { fail Refusal.lots_changed }
   @add_step(@step_in_place(:released, scan))
   for index, edit lot in @lots {

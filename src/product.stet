@@ -1,6 +1,6 @@
 // The quality manager's tables for a product.
 import json { Json }
-import ./units { Celsius, Minute }
+import ./units { Celsius, Degrees, Minute }
 
 // Minutes of shelf life.
 pub type Life = Decimal(3)
@@ -19,13 +19,15 @@ fn is_rising(bands: [Band]) -> Bool {
 
 pub type LagMinutes = Int where 1 <= it <= 100_000
 pub type MinuteCount = Int where 0 <= it <= 100_000_000
+pub type WarmthLimit = Degrees where 0 <= it <= 100_000_000
 
 pub data Profile is Json {
   shelf_life_minutes: MinuteCount,  // What a lot has as it arrives.
   lag_minutes: LagMinutes,  // Each minute, the food closes this fraction of its gap to the air.
   warm_above_celsius: Celsius,  // Warmth is totaled from here up.
   max_unmonitored_minutes: MinuteCount,
-  base_rate: Rate,  // For food that's not above any band.
+  max_warm_degree_minutes: WarmthLimit? = none,  // Of unreviewed warmth.
+  base_rate: Rate,                               // For food that's not above any band.
   bands: Bands,
 }
 

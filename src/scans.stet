@@ -40,7 +40,7 @@ table explain(refusal: Refusal) -> error.Sentence {
   :too_few_cases   => "The lot doesn't have that many cases."
   :nothing_left    => "A split has to leave some cases behind."
   :held            => "That pallet is on hold."
-  :not_held        => "That pallet isn't held for unmonitored minutes or a late scan."
+  :not_held        => "That pallet isn't held for unmonitored minutes, a late scan or warmth."
   :lots_changed    => "That pallet has a lot that you haven't named. Review it again."
 }
 

@@ -92,7 +92,7 @@ pub State is saved_state.Stored {
     kept_place = tx.keeps_rule("a lot is where its pallet is", in_place)
     proved require kept_place
 
-    // A release or a larger allowance would end a hold.
+    // A release or a larger allowance or limit would end a hold.
     ends_no_hold = inventory.releases_nothing(before.inventory)
       and products.all_changes(before.products, (_, _, _) => false)
     is_manager = access.is_quality_manager(before, tx)
