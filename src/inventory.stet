@@ -8,6 +8,7 @@ import ./assessing { assess, Hold }
 import ./checkpoints
 import ./holding { held_on, holds_outlast_edit, holds_outlast_scan, holds_outlast_split }
 import ./journey { Site }
+import ./names { code_key }
 import ./pallet {
   all_continue, Cases, continues, Event, History, Lot, Pallet, Past, Scan, Status, Step,
 }
@@ -24,6 +25,7 @@ pub data PalletIndexes {
   status_and_customer: store.Index<(Text, Text)>,
   checkpoint_due: store.Due,
   past_labels: store.Index<Text>,  // Each pallet that its lots have been on, including itself.
+  lot_codes: store.Index<Text>,    // The `code_key` of each of its lots.
 }
 
 pub PalletIndexes is store.Indexes<Text, Pallet> {
@@ -32,9 +34,12 @@ pub PalletIndexes is store.Indexes<Text, Pallet> {
       every step in lot.history.steps { @past_labels.has(step.pallet) }
     }
 
+    claim every lot in pallet.lots { @lot_codes.has(code_key(lot.history.arrival.code)) }
+
     @status_and_customer.add((pallet.status.name, pallet.customer))
     @checkpoint_due.add(checkpoints.next_due(pallet))
     for label in pallet.past_labels() { @past_labels.add(label) }
+    for lot in pallet.lots { @lot_codes.add(code_key(lot.history.arrival.code)) }
   }
 }
 
@@ -69,13 +74,22 @@ pub fn Inventory.page(
   viewer: Viewer,
   status: Status,
   customer: Text?,
+  lot_code: Str?,
   cursor: Str,
   limit: Int,
 ) -> store.Page<Pallet> {
   claim if succeeds { result.items.all(pallet => viewer.sees(pallet.customer)) }
 
-  @with_status(status, viewer.narrow(customer)).page<Pallet>(cursor, limit, (_, pallet) => {
-    if viewer.sees(pallet.customer) { pallet } else { none }
+  wanted = viewer.narrow(customer)
+  code = lot_code
+    else return @with_status(status, wanted).page<Pallet>(cursor, limit, (_, pallet) => {
+      if viewer.sees(pallet.customer) { pallet } else { none }
+    })
+
+  rows = @pallets.all_with_key(it => it.lot_codes, code_key(code))
+  rows.page<Pallet>(cursor, limit, (_, pallet) => {
+    is_wanted = pallet.status == status and (wanted is not some(id) or id == pallet.customer)
+    if is_wanted and viewer.sees(pallet.customer) { pallet } else { none }
   })
 }
 

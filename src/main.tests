@@ -1050,6 +1050,79 @@ test "late good news gives a lot that was released no credit" with scenarios {
   })
 }
 
+// ## Lot codes and recalls
+
+fn Site.receive_lot(self, label: Str, customer: Str, product: Str, code: Str, cases: Int) -> Reply {
+  body = json.object()
+    .put("label", label)
+    .put("customer", customer)
+    .put("product", product)
+    .put("room", "chiller")
+    .put("lot_code", code)
+    .put("cases", cases)
+    .put("celsius", 3)
+  reply = @driver.post("/pallets", body.finish())
+  expect reply.status() == 201
+  reply
+}
+
+fn Site.split(self, label: Str, new_label: Str, cases: Int, lot: Int = 0) {
+  id = lot_ids(@driver.get("/pallets/{label}"))[lot]
+  body = json.object().put("new_label", new_label).put("cases", cases).put("lot", id)
+  expect @driver.post("/pallets/{label}/split", body.finish()).status() == 201
+}
+
+// Ann's milk L77 is spread over P1, P3 (beside L78), P5, which has shipped, and P6, which has been
+// discarded. P2 is Bo's milk with the same code, and P4 is cream with it.
+fn open_scattered_site() -> Site {
+  site = open_cream_site()
+  _ = add_customer(site.admin, "bo")
+  _ = site.receive_lot("P1", "ann", "milk", "L77", 48)
+  _ = site.receive_lot("P2", "bo", "milk", " l77", 20)
+  _ = site.receive_lot("P3", "ann", "milk", "L78", 48)
+  _ = site.receive_lot("P4", "ann", "cream", "L77", 48)
+  for (label, cases) in [("P5", 12), ("P6", 6), ("P7", 10)] { site.split("P1", label, cases) }
+  expect site.driver.post("/pallets/P5/ship", "").status() == 200
+  expect site.manager.post("/pallets/P6/discard", `{"note":"Crushed."}`).status() == 200
+  expect site.driver.post("/pallets/P3/combine", `{"other_label":"P7"}`).status() == 200
+  site
+}
+
+// Follows a list's cursors, and returns one field of each of its items.
+fn listed(client: TestClient, path: Str, field: Str = "label") -> Text {
+  var found = List<Text>(), cursor = ""
+  loop {
+    page = client.get("{path}&cursor={cursor}")
+    for i in 0..page.int_at("items.size") { found.push(page.text_at("items.{i}.{field}")) }
+    if page.json_at("next") == "null" { return found.join(" ") }
+    cursor = page.text_at("next")
+  }
+}
+
+test "a lot code is traced to its pallets, however it's typed" with scenarios {
+  with_server(() => {
+    site = open_scattered_site()
+    for limit in [100, 1] {
+      search = "/pallets?limit={limit}&lot_code="
+      expect listed(site.dispatcher, "{search}l77") == "P1 P2 P3 P4"
+      expect listed(site.dispatcher, "{search}%20L77%20&customer=bo") == "P2"
+      expect listed(site.ann, "{search}l77") == "P1 P3 P4"
+      expect listed(site.dispatcher, "{search}l77&status=shipped") == "P5"
+      expect listed(site.dispatcher, "{search}l77&status=emptied") == ""
+      expect listed(site.dispatcher, "{search}L7") == ""
+    }
+
+    expect site.ann.get("/pallets?lot_code=l77&customer=bo").status() == 404
+    expect site.plan() == "ship P1 P3 P4 P2, hold"
+
+    // A pallet comes once for two such lots, and not at all once they've left it.
+    expect site.driver.post("/pallets/P3/combine", `{"other_label":"P1"}`).status() == 200
+    site.split("P3", "P8", 48)
+    expect listed(site.ann, "/pallets?limit=1&lot_code=l77") == "P3 P4"
+    expect listed(site.ann, "/pallets?limit=1&lot_code=l78") == "P8"
+  })
+}
+
 // ## Who may do what
 
 test "each role may do its own job, and no other" with scenarios {
@@ -1176,6 +1249,7 @@ test "a customer's replies, cursors and refusals don't depend on another's palle
       expect site.driver.post("/pallets/B3/ship", "").status() == 200
       expect site.driver.post("/pallets/B1/move", `{"room":"chiller"}`).status() == 200
       site.receive("B4", "dock", name)
+      for label in ["B5", "E"] { _ = site.receive_lot(label, name, "milk", "ann lot", 10) }
       other.get("/pallets?limit=1")
     })
 
@@ -1189,7 +1263,9 @@ test "a customer's replies, cursors and refusals don't depend on another's palle
     }
 
     expect site.ann.get("/pallets?limit=1&cursor={cursor}").json_at("next") == "null"
+    expect listed(site.ann, "/pallets?limit=1&lot_code=ann+lot") == "A C D"
     worlds.also_get([
+      "/pallets?lot_code={name}+lot",
       "/pallets?limit=1&cursor={their_page.text_at("next")}",
       "/pallets?status=emptied",
       "/pallets?status=shipped",

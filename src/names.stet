@@ -9,3 +9,12 @@ pub type Code = Text
 
 pub type Name = Text where not it.is_blank() and it.size <= 200, "must have 1 to 200 bytes"
 pub type Note = Text where not it.is_blank() and it.size <= 1_000, "must have 1 to 1,000 bytes"
+
+// Lot codes are typed by hand, so two of them match if they have the same key.
+pub fn code_key(lot_code: Str) -> Text { lot_code.trim_chars(" ").lower_ascii() }
+
+test code_key {
+  "  L77-b " => "l77-b"
+  "L 77"     => "l 77"
+  "É77"      => "É77"
+}

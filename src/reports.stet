@@ -7,7 +7,7 @@ import ./assessing { assess }
 import ./dispatch { Entry, Plan }
 import ./inventory { Count }
 import ./listing { Listing, PageSize }
-import ./names { Code }
+import ./names { Code, Name }
 import ./pallet { Pallet, Status }
 import ./state { database, State }
 import ./timeline { Timeline }
@@ -29,6 +29,7 @@ pub fn add_routes(edit router: http.Router<Text>) {
 data Search is http.Query {
   status: Status = :stored,
   customer: Code?,
+  lot_code: Name?,
   cursor: Text = "",
   limit: PageSize = 100,
 }
@@ -38,7 +39,8 @@ fn list_pallets(caller: SignedIn<Text>, request: Request, search: Search) -> Lis
   database.read(request, state => {
     viewer = access.permit(state, caller.id, :see_pallets)
     var tracer = Tracer(state)
-    page = state.inventory.page(viewer, search.status, search.customer, search.cursor, search.limit)
+    Search { status, customer, lot_code, cursor, limit } = search
+    page = state.inventory.page(viewer, status, customer, lot_code, cursor, limit)
     items = page.items.map(pallet => views.pallet_view(pallet, assess(edit tracer, pallet, now)))
     Listing { items, next: page.next }
   })
