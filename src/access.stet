@@ -13,11 +13,14 @@ pub type Action =
   | see_dispatch
   | ship
   | review
+  | see_recalls
+  | recall
 
 pub table may(role: Role, action: Action) -> Bool {
   _                               | :see_pallets     => true
   :customer                       | _                => false
   _                               | :see_setup       => true
+  _                               | :see_recalls     => true
   :admin                          | :manage_accounts => true
   :admin                          | :manage_rooms    => true
   :quality_manager                | :set_tables      => true
@@ -25,6 +28,7 @@ pub table may(role: Role, action: Action) -> Bool {
   :dispatcher or :quality_manager | :see_dispatch    => true
   :dispatcher or :driver          | :ship            => true
   :quality_manager                | :review          => true
+  :quality_manager                | :recall          => true
   _                               | _                => false
 }
 

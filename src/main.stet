@@ -13,6 +13,7 @@ import ./accounts
 import ./checkpoints
 import ./privacy
 import ./products
+import ./recalls
 import ./reports
 import ./rooms
 import ./scans
@@ -25,6 +26,7 @@ fn add_routes(edit router: http.Router<Text>) {
   sensors.add_routes(edit router)
   products.add_routes(edit router)
   scans.add_routes(edit router)
+  recalls.add_routes(edit router)
   reports.add_routes(edit router)
   checkpoints.add_job(edit router)
   router.health("/healthz", () => true)

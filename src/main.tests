@@ -1123,6 +1123,64 @@ test "a lot code is traced to its pallets, however it's typed" with scenarios {
   })
 }
 
+fn new_recall(id: Str, code: Str, customer: Str? = none, product: Str = "milk") -> Text {
+  var body = json.object().put("id", id).put("product", product).put("lot_code", code)
+  if customer is some(only) { body = body.put("customer", only) }
+  body.put("note", "Listeria.").finish()
+}
+
+fn Site.recall(self, id: Str, code: Str, customer: Str? = none, product: Str = "milk") -> Reply {
+  @manager.post("/recalls", new_recall(id, code, customer, product))
+}
+
+fn Site.lift(self, id: Str) -> Reply { @manager.post("/recalls/{id}/lift", `{"note":"Cleared."}`) }
+
+test "a recall says who opened and lifted it, and each happens once" with scenarios {
+  with_server(() => {
+    site = open_site()
+    opened = site.recall("R2", " l77", "ann")
+    expect opened.status() == 201 and not opened.contains("lifted")
+    expect ["id", "product", "lot_code", "customer", "note", "status", "opened.by", "opened.note"]
+        .map(field => opened.text_at(field))
+        .join(",")
+      == "R2,milk, l77,ann,Listeria.,open,quinn,Listeria."
+    expect opened.text_at("opened.at").starts_with("2027-03-01T09:00:")
+    expect site.driver.get("/recalls/R2").body == opened.body
+
+    wait(5m)
+    lifted = site.lift("R2")
+    expect lifted.status() == 200 and lifted.text_at("status") == "lifted"
+    expect lifted.json_at("opened") == opened.json_at("opened")
+    expect lifted.text_at("lifted.by") == "quinn" and lifted.text_at("lifted.note") == "Cleared."
+    expect lifted.text_at("lifted.at").starts_with("2027-03-01T09:05:")
+    expect refusal(site.lift("R2")) == "409 already_lifted"
+    expect refusal(site.recall("R2", "L1")) == "409 taken"
+    expect site.driver.get("/recalls/R2").body == lifted.body
+
+    expect not site.recall("R1", "L1").contains("customer")
+    expect listed(site.admin, "/recalls?limit=1", "id") == "R1 R2"
+    expect listed(site.admin, "/recalls?limit=5", "status") == "open lifted"
+  })
+}
+
+test "a recall that's refused says why, and isn't saved" with scenarios {
+  with_server(() => {
+    site = open_site()
+    for (field, reply) in [
+      ("product", site.recall("R1", "L77", product: "eggs")),
+      ("customer", site.recall("R1", "L77", "nobody")),
+      ("lot_code", site.recall("R1", "  ")),
+      ("id", site.recall("R/1", "L77")),
+    ] {
+      expect reply.status() == 400 and reply.text_at("field") == field
+    }
+
+    expect site.driver.get("/recalls/R1").status() == 404 and site.lift("R1").status() == 404
+    expect site.ann.get("/recalls/R1").status() == 403
+    expect site.driver.get("/recalls").int_at("items.size") == 0
+  })
+}
+
 // ## Who may do what
 
 test "each role may do its own job, and no other" with scenarios {
@@ -1157,6 +1215,10 @@ test "each role may do its own job, and no other" with scenarios {
       ("POST", "/pallets/A/release", `{"lots":[],"note":"Fine."}`, "manager"),
       ("POST", "/pallets/A/ship", "", "dispatcher driver"),
       ("POST", "/pallets/A/discard", `{"note":"Sour."}`, "manager"),
+      ("POST", "/recalls", new_recall("R1", "L77", "ann"), "manager"),
+      ("GET", "/recalls", "", "admin manager dispatcher driver"),
+      ("GET", "/recalls/R1", "", "admin manager dispatcher driver"),
+      ("POST", "/recalls/R1/lift", `{"note":"Cleared."}`, "manager"),
     ]
 
     for (method, path, body, allowed) in routes {
@@ -1206,6 +1268,11 @@ fn set_up_customer(name: Str) -> access_test.Customer {
   expect manager.post("/pallets/{name}-5/release", review).status() == 200
   missed = ago(json.object().put("room", "chiller"), 30)
   expect driver.post("/pallets/{name}-5/move", missed).status() == 202
+  for recall in [new_recall("{name}-r1", "{id} lot"), new_recall("{name}-r2", "{id} lot", id)] {
+    expect manager.post("/recalls", recall).status() == 201
+  }
+
+  expect manager.post("/recalls/{name}-r1/lift", `{"note":"Cleared."}`).status() == 200
   _ = company.get("/pallets/{name}-2/history")
   _ = manager.put("/products/milk", json.encode(milk))
   for role in ["quality_manager", "dispatcher"] { _ = add_person(admin, "{name}-{role}", role) }
@@ -1220,7 +1287,7 @@ fn set_up_customer(name: Str) -> access_test.Customer {
     staff: [admin, manager, driver, sensor],
     staff_only: [
       "/people/*", "/customers", "/rooms/*", "/products/*", "/readings", "/dispatch",
-      "POST /pallets/*",
+      "/recalls/*", "POST /pallets/*",
     ],
     leavers: [(log_in("{name}-spare"), admin.new_request("DELETE", "/people/{spare_id}", ""))],
   }

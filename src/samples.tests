@@ -2,6 +2,7 @@
 import ./climate { Room }
 import ./pallet { Arrival, Cases, Pallet, Scan, Step }
 import ./product { Band, Product, Profile }
+import ./recall { Decision, Recall }
 import ./state { State }
 
 // It takes the air's temperature at once, so that tests can do its sums by hand.
@@ -24,6 +25,14 @@ pub fn arrives(label: Str, cases: Cases, room: Str, minute: Int) -> Pallet {
   arrival = Arrival { code: "L1", celsius: 2, shelf_life_minutes: milk.shelf_life_minutes }
   step = Step { event: :received, at: scan_at(minute).at, pallet: label, room, by: "dan" }
   Pallet("ann", "milk", label, cases, arrival, step)
+}
+
+pub fn decision() -> Decision {
+  Decision { at: scan_at(0).at, by: "quinn", note: "Listeria." }
+}
+
+pub fn recall_of(lot_code: Str) -> Recall {
+  Recall { product: "milk", lot_code, customer: none, opened: decision() }
 }
 
 // The dock is 20 degrees and the chiller 2, for the first ten hours. The shed has no sensor.

@@ -9,6 +9,7 @@ import ./inventory { Inventory, outlasts_change }
 import ./journey { Site }
 import ./names { Code, Name }
 import ./product { Product }
+import ./recall { only_opens_or_lifts, Recalls }
 import ./soundness { keeps_the_past }
 import ./timing { max_lateness }
 import ./units { minute_of }
@@ -28,6 +29,7 @@ pub type State {
   pub readings: Readings = store.Table(),
   pub products: store.Table<Text, Product> = store.Table(),
   pub inventory: Inventory = Inventory(),
+  pub recalls: Recalls = store.Table(),
 }
 
 pub State is store.Tables
@@ -58,7 +60,7 @@ pub State is saved_state.Stored {
   // saved.
   fn rules(before: State, after: State, edit tx: Tx) {
     // A new table won't compile until it's listed here.
-    State { people, customers: _, rooms, readings, products, inventory } = after
+    State { people, customers: _, rooms, readings, products, inventory, recalls } = after
 
     only_admins = people.all_changes(before.people, (_, _, _) => tx.role >= admin_rank)
     tx.guard_rule("only an admin gives out roles", only_admins)
@@ -100,6 +102,12 @@ pub State is saved_state.Stored {
     kept_reviewer =
       tx.keeps_rule("only the quality manager releases pallets or sets tables", only_manager)
     proved require kept_reviewer
+
+    tx.guard_rule("a recall is only opened or lifted", only_opens_or_lifts(recalls, before.recalls))
+    manager_recalls = is_manager or recalls.all_changes(before.recalls, (_, _, _) => false)
+    kept_recaller =
+      tx.keeps_rule("only the quality manager opens or lifts recalls", manager_recalls)
+    proved require kept_recaller
 
     none_held =
       inventory.ships_only(before.inventory, pallet => { holds_on(before, pallet, now).is_empty() })

@@ -2,7 +2,8 @@
 // a rule were weakened or removed.
 import ./pallet { Pallet, Step }
 import ./product { Profile, Revision }
-import ./samples { arrives, milk, scan_at, warehouse }
+import ./recall { Recall }
+import ./samples { arrives, decision, milk, recall_of, scan_at, warehouse }
 import ./tracing { Tracer }
 
 // Returns the rule that this edit breaks. In minute 100, pallet A is held, and B isn't.
@@ -16,6 +17,8 @@ fn broken_rule(
   before.people.insert("dan", Person { name: "dan", role })
   before.inventory.receive(arrives("A", 10, "shed", 0))
   before.inventory.receive(arrives("B", 10, "chiller", 0))
+  before.recalls.insert("open", recall_of("L2"))
+  before.recalls.insert("lifted", Recall { ..recall_of("L1"), lifted: decision() })
   if checkpoint is some(until) {
     site = copy before
     var tracer = Tracer(site)
@@ -110,6 +113,32 @@ test "only the quality manager can end a hold, even if a route forgets to ask" {
     role: role,
   ) == expected
   expect broken_rule(state => revise(edit state, 100), role: role) == expected
+}
+
+fn edit_recall(edit state: State, id: Str, change: fn(edit Recall)) {
+  expect state.recalls.update(id, change)
+}
+
+test "only the quality manager opens or lifts a recall, even if a route forgets to ask" {
+  role = each<Role>(:quality_manager, :admin, :dispatcher, :driver)
+  expected: Text? = if role == :quality_manager {
+    none
+  } else {
+    "only the quality manager opens or lifts recalls"
+  }
+
+  expect broken_rule(state => state.recalls.insert("new", recall_of("L3")), role: role) == expected
+  expect broken_rule(
+    state => edit_recall(edit state, "open", it => it.lifted = decision()),
+    role: role,
+  ) == expected
+}
+
+test "a recall isn't removed, narrowed or opened again" {
+  rule = "a recall is only opened or lifted"
+  expect broken_rule(state => state.recalls.remove("open")) == rule
+  expect broken_rule(state => edit_recall(edit state, "open", it => it.customer = "bo")) == rule
+  expect broken_rule(state => edit_recall(edit state, "lifted", it => it.lifted = none)) == rule
 }
 
 test "only an admin gives out roles" {
