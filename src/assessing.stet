@@ -7,10 +7,15 @@ import ./state { State }
 import ./tracing { Tracer }
 import ./units { Minute }
 
-pub data LotCondition { exposure: Exposure, life_left: Life, has_late_scan: Bool }
+pub data LotCondition {
+  exposure: Exposure,
+  life_left: Life,
+  has_late_scan: Bool,
+  is_recalled: Bool,
+}
 
 // A reason why a pallet mustn't ship.
-pub type Hold = unmonitored | expired | late_scan | too_warm
+pub type Hold = unmonitored | expired | late_scan | too_warm | recalled
 pub Hold is Json
 
 // `lots` are in the pallet's order.
@@ -50,7 +55,12 @@ pub fn assess(edit tracer: Tracer, pallet: Pallet, now: Minute) -> Condition {
   product = tracer.product_of(pallet)
   lots = pallet.lots.map(lot => {
     exposure = tracer.exposure(lot, product, now)
-    LotCondition { exposure, life_left: life_left(lot, exposure), has_late_scan: lot.has_late_scan }
+    LotCondition {
+      exposure,
+      life_left: life_left(lot, exposure),
+      has_late_scan: lot.has_late_scan,
+      is_recalled: tracer.is_recalled(pallet, lot),
+    }
   })
 
   profile = product.profile_at(now)
@@ -107,6 +117,8 @@ fn holds(lots: [LotCondition], profile: Profile) -> List<Hold> {
       and lot.exposure.warmth - lot.exposure.accepted_warmth > limit
   }
 
+  claim result.has(:recalled) == any lot in lots { lot.is_recalled }
+
   var found = List<Hold>()
   allowance = profile.max_unmonitored_minutes
   if lots.any(lot => lot.exposure.unreviewed_minutes > allowance) { found.push(:unmonitored) }
@@ -117,6 +129,7 @@ fn holds(lots: [LotCondition], profile: Profile) -> List<Hold> {
     found.push(:too_warm)
   }
 
+  if lots.any(lot => lot.is_recalled) { found.push(:recalled) }
   found
 }
 

@@ -6,10 +6,16 @@ import ./climate { Air, Readings, Room, Rooms }
 import ./exposure { Exposure, FineCelsius, lagged }
 import ./pallet { History, Lot, Pallet }
 import ./product { Product }
+import ./recall { Recalls }
 import ./units { Celsius, Degrees, Minute, minute_of }
 
-// The tables that totals are worked out from.
-pub spec data Site { rooms: Rooms, readings: Readings, products: store.Table<Text, Product> }
+// The tables that totals and holds are worked out from.
+pub spec data Site {
+  rooms: Rooms,
+  readings: Readings,
+  products: store.Table<Text, Product>,
+  recalls: Recalls,
+}
 
 pub spec fn Site.journey(self, history: History, product: Product) -> Journey {
   Journey { history, product, rooms: @rooms, readings: @readings }

@@ -857,12 +857,13 @@ test "data from before late scans were recorded has the same totals and holds" w
 }
 
 type MinutesAgo = Int where 0 <= it <= 100
+type Target = Int where 0 <= it < 8
 
 type Trick =
-  | move(Pick, Place, MinutesAgo)
-  | split(Pick, Pick, FewCases, MinutesAgo)
-  | combine(Pick, Pick, MinutesAgo)
-  | ship(Pick)
+  | move(Target, Place, MinutesAgo)
+  | split(Target, Pick, FewCases, MinutesAgo)
+  | combine(Target, Target, MinutesAgo)
+  | ship(Target)
 
 type Tricks = List<Trick> where 8 <= it.size <= 20
 
@@ -877,11 +878,13 @@ test "nothing that a driver sends ends a hold" (tricks: Tricks) with scenarios {
     site.receive_ago("2", "chiller", 100)
     expect site.manager.put("/products/cream", json.encode(cream)).status() == 201
     site.receive_ago("3", "dock", 40, "cream")
-    expect ["0", "1", "2", "3"].map(label => site.holds(label))
-      == [`["unmonitored"]`, `["expired"]`, "[]", `["too_warm"]`]
+    _ = site.receive_lot("4", "ann", "milk", "L78", 48)
+    _ = site.recall("R1", "L78")
+    expect ["0", "1", "2", "3", "4"].map(label => site.holds(label))
+      == [`["unmonitored"]`, `["expired"]`, "[]", `["too_warm"]`, `["recalled"]`]
 
-    var count = 4
-    var held = Set.of(["0", "1", "3"].flat_map(it => lot_ids(site.ann.get("/pallets/{it}"))))
+    var count = 5
+    var held = Set.of(["0", "1", "3", "4"].flat_map(it => lot_ids(site.ann.get("/pallets/{it}"))))
     for trick in tricks {
       match trick {
         :move(pick, room, late) => _ = site.move_ago("{pick % count}", room.name, late)
@@ -1181,6 +1184,97 @@ test "a recall that's refused says why, and isn't saved" with scenarios {
   })
 }
 
+// The pallet's holds, and whether each of its lots is recalled.
+fn recalled_on(client: TestClient, label: Str) -> Text {
+  pallet = client.get("/pallets/{label}")
+  lots = List.filled_by(pallet.int_at("lots.size"), i => pallet.json_at("lots.{i}.recalled"))
+  "{pallet.json_at("holds")} {lots.join(" ")}"
+}
+
+test "a recall holds its cases wherever they are, and no release ends that" with scenarios {
+  with_server(() => {
+    site = open_scattered_site()
+    expect site.recall("R1", "L77").status() == 201
+    for label in ["P1", "P2"] {
+      expect recalled_on(site.driver, label) == `["recalled"] true`
+    }
+
+    expect recalled_on(site.ann, "P3") == `["recalled"] false true`
+    expect recalled_on(site.ann, "P4") == "[] false"
+    for label in ["P5", "P6"] { expect recalled_on(site.ann, label) == "[] true" }
+    expect site.plan() == "ship P4, hold P1 P3 P2"
+    expect refusal(site.release("P1")) == "409 not_held"
+    expect refusal(site.driver.post("/pallets/P3/ship", "")) == "409 held"
+
+    site.split("P3", "P8", 48)
+    expect site.driver.post("/pallets/P8/ship", "").text_at("status") == "shipped"
+    for (path, body) in [("move", `{"room":"chiller"}`), ("combine", `{"other_label":"P3"}`)] {
+      expect site.driver.post("/pallets/P1/{path}", body).json_at("holds") == `["recalled"]`
+    }
+
+    expect site.manager.post("/pallets/P1/discard", `{"note":"Recalled."}`).json_at("holds") == "[]"
+  })
+}
+
+test "a recall holds later arrivals, and a lot is held until its last recall is lifted"
+    with scenarios {
+  with_server(() => {
+    site = open_scattered_site()
+    _ = site.recall("R1", "L77")
+    expect site.receive_lot("P9", "ann", "milk", "l77", 5).json_at("holds") == `["recalled"]`
+    expect site.recall("R2", "L77", "bo").status() == 201
+    kill()
+    start([])
+
+    expect site.lift("R1").status() == 200
+    for label in ["P1", "P3", "P9"] { expect site.holds(label) == "[]" }
+    expect recalled_on(site.ann, "P5") == "[] false"
+    expect recalled_on(site.driver, "P2") == `["recalled"] true`
+    expect refusal(site.lift("R1")) == "409 already_lifted"
+    expect refusal(site.recall("R1", "L77")) == "409 taken"
+
+    expect site.driver.get("/recalls/R2").status() == 200
+    expect site.driver.post("/recalls/R2/lift", `{"note":"Fine."}`).status() == 403
+    expect site.driver.post("/recalls", new_recall("R3", "L78")).status() == 403
+    expect log_in("bo").get("/recalls/R2").status() == 403
+  })
+}
+
+test "the holds come in order, and a release leaves a recall and expiry" with scenarios {
+  with_server(() => {
+    site = open_cream_site()
+    site.receive_ago("A", "dock", 4_320, "cream")
+    _ = site.recall("R1", "L77", product: "cream")
+    expect site.move_ago("A", "chiller", 1).json_at("holds")
+      == `["unmonitored","expired","late_scan","too_warm","recalled"]`
+    expect site.release("A").json_at("holds") == `["expired","recalled"]`
+  })
+}
+
+test "a late move holds a recalled lot for review, which outlasts the recall" with scenarios {
+  with_server(() => {
+    site = open_readme_site()
+    site.receive_ago("A", "chiller", 30)
+    _ = site.recall("R1", "L77")
+    expect site.move_ago("A", "chiller", 10).json_at("holds") == `["late_scan","recalled"]`
+    _ = site.lift("R1")
+    expect site.holds("A") == `["late_scan"]`
+  })
+}
+
+test "setting the clock back doesn't end a recall, or bring one back" with scenarios {
+  with_server(() => {
+    site = open_readme_site()
+    site.receive_ago("A", "chiller", 600)
+    _ = site.recall("R1", "L77")
+    move_clock(-1h)
+    expect refusal(site.driver.post("/pallets/A/ship", "")) == "409 held"
+    _ = site.lift("R1")
+    move_clock(-1h)
+    expect site.holds("A") == "[]"
+  })
+}
+
 // ## Who may do what
 
 test "each role may do its own job, and no other" with scenarios {
@@ -1268,7 +1362,7 @@ fn set_up_customer(name: Str) -> access_test.Customer {
   expect manager.post("/pallets/{name}-5/release", review).status() == 200
   missed = ago(json.object().put("room", "chiller"), 30)
   expect driver.post("/pallets/{name}-5/move", missed).status() == 202
-  for recall in [new_recall("{name}-r1", "{id} lot"), new_recall("{name}-r2", "{id} lot", id)] {
+  for recall in [new_recall("{name}-r1", "{id} lot"), new_recall("{name}-r2", "{id} old", id)] {
     expect manager.post("/recalls", recall).status() == 201
   }
 

@@ -1,8 +1,7 @@
 // A supplier's recall of a lot code, and the lots that it covers.
 import json { Json }
 import server/store
-import ./names { code_key }
-import ./pallet { Lot, Pallet }
+import ./names { Code, code_key }
 
 // `by` is the quality manager's name.
 pub data Decision is Json { at: Moment, by: Text, note: Text }
@@ -12,18 +11,51 @@ pub data Decision is Json { at: Moment, by: Text, note: Text }
 pub data Recall {
   product: Text,
   lot_code: Text,
-  customer: Text?,
+  customer: Code?,
   opened: Decision,
   lifted: Decision? = none,
 }
 
-pub fn Recall.covers(self, pallet: Pallet, lot: Lot) -> Bool {
-  @product == pallet.product
-    and (@customer is not some(only) or only == pallet.customer)
-    and code_key(@lot_code) == code_key(lot.history.arrival.code)
+pub spec fn Recall.covers(self, customer: Str, product: Str, lot_code: Str) -> Bool {
+  @product == product
+    and (@customer is not some(only) or only == customer)
+    and keys_match(@lot_code, lot_code)
 }
 
-pub type Recalls = store.Table<Text, Recall>
+spec fn keys_match(a: Str, b: Str) -> Bool {
+  a.trim_chars(" ").lower_ascii() == b.trim_chars(" ").lower_ascii()
+}
+
+const every_customer = ""
+
+// By product, `code_key` and customer.
+pub data RecallIndexes { open: store.Index<(Text, Text, Text)> }
+
+pub RecallIndexes is store.Indexes<Text, Recall> {
+  fn add_keys(edit self, _id: Text, recall: Recall) {
+    if recall.lifted is not none { return }
+    @open.add((recall.product, code_key(recall.lot_code), recall.customer else every_customer))
+  }
+}
+
+pub type Recalls = store.Table<Text, Recall, store.InMemory, RecallIndexes>
+
+pub spec fn has_open_recall(recalls: Recalls, customer: Str, product: Str, lot_code: Str) -> Bool {
+  opaque
+  any id: Text {
+    recalls.row(id) is some(recall)
+      and recall.lifted is none
+      and recall.covers(customer, product, lot_code)
+  }
+}
+
+pub fn is_recalled(recalls: Recalls, customer: Str, product: Str, lot_code: Str) -> Bool {
+  claim result == has_open_recall(recalls, customer, product, lot_code)
+
+  key = code_key(lot_code)
+  recalls.count_by(it => it.open, (product, key, every_customer)) > 0
+    or recalls.count_by(it => it.open, (product, key, customer)) > 0
+}
 
 // Whether recalls have only been added, or have gone from open to lifted.
 pub fn only_opens_or_lifts(recalls: Recalls, before: Recalls) -> Bool {

@@ -41,7 +41,7 @@ pub const database = saved_state.Database<State>.new()
 pub const long_change = 2m
 
 pub spec fn State.site(self) -> Site {
-  Site { rooms: @rooms, readings: @readings, products: @products }
+  Site { rooms: @rooms, readings: @readings, products: @products, recalls: @recalls }
 }
 
 // Whether every lot's scans are in order, and every checkpoint is right. The claims on a lot's

@@ -12,12 +12,13 @@ fn broken_rule(
   now: Int = 100,
   checkpoint: Int? = none,
   role: Role = :quality_manager,
+  recalled: Str = "L2",
 ) -> Text? {
   var before = warehouse()
   before.people.insert("dan", Person { name: "dan", role })
   before.inventory.receive(arrives("A", 10, "shed", 0))
   before.inventory.receive(arrives("B", 10, "chiller", 0))
-  before.recalls.insert("open", recall_of("L2"))
+  before.recalls.insert("open", recall_of(recalled))
   before.recalls.insert("lifted", Recall { ..recall_of("L1"), lifted: decision() })
   if checkpoint is some(until) {
     site = copy before
@@ -34,6 +35,11 @@ fn broken_rule(
 test "a held pallet doesn't ship, even if a route overlooks the hold" {
   expect broken_rule(state => state.inventory.ship("B", [], scan_at(100))) is none
   expect broken_rule(state => state.inventory.ship("A", [], scan_at(100))) is not none
+}
+
+test "a pallet doesn't ship while a recall covers it, even if a route overlooks that" {
+  expect broken_rule(state => state.inventory.ship("B", [], scan_at(100)), recalled: " l1")
+    == "a held pallet doesn't ship"
 }
 
 test "a pallet doesn't come in with a made-up past, or in another room than its lot" {

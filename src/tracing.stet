@@ -9,6 +9,7 @@ import ./exposure { Exposure, lagged }
 import ./journey { Journey, Site, totals_only_grow }
 import ./pallet { History, Lot, Pallet }
 import ./product { Product }
+import ./recall { is_recalled, Recalls }
 import ./state { State }
 import ./units { Minute, minute_of }
 
@@ -18,6 +19,7 @@ pub type Tracer {
   rooms: read Rooms,
   readings: read Readings,
   products: read store.Table<Text, Product>,
+  recalls: read Recalls,
   air: Map<Text, Map<Int, [Air; 60]>> = Map(),
 }
   claim every id, hours in @air {
@@ -25,15 +27,24 @@ pub type Tracer {
   }
 
 pub fn Tracer.new(state: State) -> Tracer {
-  Tracer { rooms: state.rooms, readings: state.readings, products: state.products }
+  Tracer {
+    rooms: state.rooms,
+    readings: state.readings,
+    products: state.products,
+    recalls: state.recalls,
+  }
 }
 
 pub spec fn Tracer.site(self) -> Site {
-  Site { rooms: @rooms, readings: @readings, products: @products }
+  Site { rooms: @rooms, readings: @readings, products: @products, recalls: @recalls }
 }
 
 pub fn Tracer.product_of(self, pallet: Pallet) -> Product {
   @products.get(pallet.product) else panic("a pallet's product is never removed")
+}
+
+pub fn Tracer.is_recalled(self, pallet: Pallet, lot: Lot) -> Bool {
+  is_recalled(@recalls, pallet.customer, pallet.product, lot.history.arrival.code)
 }
 
 pub fn on_arrival(history: History) -> Exposure {

@@ -21,6 +21,7 @@ pub data LotView is Json {
   unmonitored_minutes: Int,
   shelf_life_used_minutes: Life,
   shelf_life_left_minutes: Life,
+  recalled: Bool,
 }
 
 pub data PalletView is Json {
@@ -52,6 +53,7 @@ fn lot_view(lot: Lot, condition: LotCondition) -> LotView {
     unmonitored_minutes: exposure.unmonitored_minutes,
     shelf_life_used_minutes: exposure.life_used,
     shelf_life_left_minutes: condition.life_left,
+    recalled: condition.is_recalled,
   }
 }
 
