@@ -6,12 +6,14 @@ import server/store
 import ./access { Viewer }
 import ./assessing { assess, Hold }
 import ./checkpoints
+import ./coverage { covered_on, CoveredLot }
 import ./holding { held_on, holds_outlast_edit, holds_outlast_scan, holds_outlast_split }
 import ./journey { Site }
 import ./names { code_key }
 import ./pallet {
   all_continue, Cases, continues, Event, History, Lot, Pallet, Past, Scan, Status, Step,
 }
+import ./recall { Recall }
 import ./soundness {
   is_sound_pallet, keeps_the_past, pallet_outlasts_change, pallet_outlasts_scan, status_fits,
 }
@@ -110,6 +112,18 @@ fn Inventory.with_status(
 
   rows = @pallets.all_by(it => it.status_and_customer)
   if customer is some(id) { rows.under((status.name, id)) } else { rows.under(status.name) }
+}
+
+// Returns the lots that a recall covers, including those that have left. They go by label, and then
+// in their pallet's order.
+pub fn Inventory.covered_by(self, viewer: Viewer, recall: Recall) -> List<CoveredLot> {
+  var lots = List<CoveredLot>()
+  for label in @pallets.all_with_key(it => it.lot_codes, code_key(recall.lot_code)).keys() {
+    pallet = @listed(label)
+    if viewer.sees(pallet.customer) { lots.append(covered_on(pallet, recall)) }
+  }
+
+  lots
 }
 
 pub data Count is Json {

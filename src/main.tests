@@ -12,6 +12,7 @@ import ./clients {
   Site, add_customer, add_person, add_room, add_sensor, admin_settings, delivery, hire, log_in,
   lot_ids, open_site, report,
 }
+import ./coverage { CoveredLot }
 import ./inventory { Count }
 import ./model { Case, Food, Load, Model, Owner, Place, Reading, Sensor, Tables, Time, Totals }
 import ./product { Band, Life, Profile, WarmthLimit }
@@ -1275,6 +1276,61 @@ test "setting the clock back doesn't end a recall, or bring one back" with scena
   })
 }
 
+fn covered_lots(report: Reply) -> List<CoveredLot> {
+  json.decode<List<CoveredLot>>(report.json_at("lots"))
+}
+
+test "a recall's report finds its cases, whether they're stored, shipped or discarded"
+    with scenarios {
+  with_server(() => {
+    site = open_scattered_site()
+    wait(5m)
+    opened = site.recall("R1", "L77")
+    expect opened.json_at("cases") == `{"stored":50,"shipped":12,"discarded":6}`
+    lots = covered_lots(opened)
+    expect lots.map(it => "{it.pallet} {it.customer} {it.cases} {it.status.name} {it.room}") == [
+      "P1 ann 20 stored chiller",
+      "P2 bo 20 stored chiller",
+      "P3 ann 10 stored chiller",
+      "P5 ann 12 shipped chiller",
+      "P6 ann 6 discarded chiller",
+    ]
+    expect lots[2].lot == lot_ids(site.ann.get("/pallets/P3"))[1]
+    for i in 0..3 { expect not opened.json_at("lots.{i}").contains("left_at") }
+    for lot in lots[3..] {
+      expect lot.left_at == timeline_of(site.ann, lot.pallet).stays.last()?.at
+    }
+
+    _ = site.receive_lot("P9", "ann", "milk", "l77", 5)
+    expect site.driver.get("/recalls/R1").int_at("cases.stored") == 55
+    expect site.recall("R2", "L77", "bo").json_at("cases")
+      == `{"stored":20,"shipped":0,"discarded":0}`
+    kill()
+    start([])
+
+    // It goes on following the cases once it's lifted.
+    expect site.lift("R1").int_at("cases.stored") == 55
+    expect site.driver.post("/pallets/P9/combine", `{"other_label":"P1"}`).status() == 200
+    expect site.driver.post("/pallets/P9/ship", "").status() == 200
+    later = site.driver.get("/recalls/R1")
+    expect later.json_at("cases") == `{"stored":30,"shipped":37,"discarded":6}`
+    expect covered_lots(later).map(it => "{it.pallet} {it.cases}").join(", ")
+      == "P2 20, P3 10, P5 12, P6 6, P9 5, P9 20"
+  })
+}
+
+test "a recall that matches nothing has an empty report, and a list has no reports" with scenarios {
+  with_server(() => {
+    site = open_scattered_site()
+    opened = site.recall("R1", "L7")
+    expect opened.status() == 201 and opened.json_at("lots") == "[]"
+    expect opened.json_at("cases") == `{"stored":0,"shipped":0,"discarded":0}`
+    list = site.driver.get("/recalls")
+    expect list.text_at("items.0.id") == "R1"
+    expect not list.contains(`"cases"`) and not list.contains(`"lots"`)
+  })
+}
+
 // ## Who may do what
 
 test "each role may do its own job, and no other" with scenarios {
@@ -1491,6 +1547,28 @@ test "a move that two scanners upload as its pallet ships is kept once, and hold
     expect statuses[1..].sorted() == [202, 409]
     expect site.unplaced("A") == [(36, 1)] and site.unplaced("B") == [(12, 1)]
     expect site.plan() == if statuses[0] == 200 { "ship, hold A" } else { "ship, hold A B" }
+  })
+}
+
+test "pallets that ship as they're recalled are either held or reported as shipped" with scenarios {
+  with_server(() => {
+    site = open_site()
+    for label in ["A", "B"] { site.receive(label, "chiller") }
+    replies = simulate(only: [], () => tasks.map_index(4, i => match i {
+      0 => site.dispatcher.post("/pallets/A/ship", "")
+      1 => split_off(site.driver, 1, 4)
+      else => site.recall("R1", "ann lot")
+    }))
+
+    expect replies[2..].map(reply => reply.status()).sorted() == [201, 409]
+    opened = replies[if replies[2].status() == 201 { 2 } else { 3 }]
+    shipped = if replies[0].status() == 200 { replies[0].int_at("cases") } else { 0 }
+    for report in [opened, site.driver.get("/recalls/R1")] {
+      expect report.int_at("cases.shipped") == shipped
+      expect report.int_at("cases.stored") == 20 - shipped
+    }
+
+    expect site.plan().starts_with("ship, hold")
   })
 }
 

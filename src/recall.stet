@@ -16,14 +16,10 @@ pub data Recall {
   lifted: Decision? = none,
 }
 
-pub spec fn Recall.covers(self, customer: Str, product: Str, lot_code: Str) -> Bool {
+pub fn Recall.covers(self, customer: Str, product: Str, lot_code: Str) -> Bool {
   @product == product
     and (@customer is not some(only) or only == customer)
-    and keys_match(@lot_code, lot_code)
-}
-
-spec fn keys_match(a: Str, b: Str) -> Bool {
-  a.trim_chars(" ").lower_ascii() == b.trim_chars(" ").lower_ascii()
+    and code_key(@lot_code) == code_key(lot_code)
 }
 
 const every_customer = ""

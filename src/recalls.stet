@@ -1,19 +1,25 @@
 // The routes for recalls.
 import error
+import format
 import json { Json }
 import server/http { Request, Response, SignedIn }
 import server/verbs { Verbs }
-import ./access
+import ./access { Viewer }
+import ./coverage { CaseCounts, count_cases, CoveredLot }
 import ./listing { Listing, Wanted }
 import ./names { Code, Name, Note }
 import ./recall { Decision, Recall }
-import ./state { database }
+import ./state { database, long_change, State }
 
 pub fn add_routes(edit router: http.Router<Text>) {
   router.read("GET /recalls", list_recalls)
-  router.read("GET /recalls/:id", show_recall)
-  router.write("POST /recalls", open)
-  router.write("POST /recalls/:id/lift", lift)
+
+  // These reply with a report, which goes through every pallet that has the code.
+  router.with(http.Options { time_limit: long_change }, group => {
+    group.read("GET /recalls/:id", show_recall)
+    group.write("POST /recalls", open)
+    group.write("POST /recalls/:id/lift", lift)
+  })
 }
 
 type RecallStatus = open | lifted
@@ -35,6 +41,14 @@ fn recall_view(id: Str, recall: Recall) -> RecallView {
   RecallView { id, product, lot_code, customer, note: opened.note, status, opened, lifted }
 }
 
+data Report is Json { recall: format.Flat<RecallView>, cases: CaseCounts, lots: List<CoveredLot> }
+
+fn report(state: State, viewer: Viewer, id: Str) -> Report {
+  recall = error.found(state.recalls.get(id))
+  lots = state.inventory.covered_by(viewer, recall)
+  Report { recall: format.Flat(recall_view(id, recall)), cases: count_cases(lots), lots }
+}
+
 fn list_recalls(caller: SignedIn<Text>, request: Request, wanted: Wanted) -> Listing<RecallView> {
   database.read(request, state => {
     _ = access.permit(state, caller.id, :see_recalls)
@@ -44,11 +58,8 @@ fn list_recalls(caller: SignedIn<Text>, request: Request, wanted: Wanted) -> Lis
   })
 }
 
-fn show_recall(caller: SignedIn<Text>, request: Request, id: Code) -> RecallView {
-  database.read(request, state => {
-    _ = access.permit(state, caller.id, :see_recalls)
-    recall_view(id, error.found(state.recalls.get(id)))
-  })
+fn show_recall(caller: SignedIn<Text>, request: Request, id: Code) -> Report {
+  database.read(request, state => report(state, access.permit(state, caller.id, :see_recalls), id))
 }
 
 data NewRecall is Json { id: Code, product: Code, lot_code: Name, customer: Code?, note: Note }
@@ -64,9 +75,8 @@ fn open(caller: SignedIn<Text>, request: Request, new: NewRecall) -> Response {
 
     if state.recalls.has(id) { fail error.conflict("That id has been used.", code: "taken") }
     opened = Decision { at: tx.now, by: viewer.name(), note }
-    recall = Recall { product, lot_code, customer, opened }
-    state.recalls.insert(id, recall)
-    http.json_of(201, recall_view(id, recall))
+    state.recalls.insert(id, Recall { product, lot_code, customer, opened })
+    http.json_of(201, report(state, viewer, id))
   })
 }
 
@@ -82,6 +92,6 @@ fn lift(caller: SignedIn<Text>, request: Request, id: Code, wanted: Lift) -> Res
 
     recall.lifted = Decision { at: tx.now, by: viewer.name(), note: wanted.note }
     state.recalls.put(id, recall)
-    http.json_of(200, recall_view(id, recall))
+    http.json_of(200, report(state, viewer, id))
   })
 }

@@ -1,0 +1,46 @@
+// Where the cases that a recall covers are now.
+import json { Json }
+import ./pallet { Lot, Pallet, Status }
+import ./recall { Recall }
+
+pub data CoveredLot is Json {
+  pallet: Text,
+  lot: Text,
+  customer: Text,
+  cases: Int,
+  status: Status,
+  room: Text,
+  left_at: Moment?,
+}
+
+fn CoveredLot.new(pallet: Pallet, lot: Lot) -> CoveredLot {
+  CoveredLot {
+    pallet: pallet.label(),
+    lot: lot.id,
+    customer: pallet.customer,
+    cases: lot.cases,
+    status: pallet.status,
+    room: pallet.room(),
+    left_at: if pallet.status is :shipped | :discarded { pallet.last_scan.at } else { none },
+  }
+}
+
+pub fn covered_on(pallet: Pallet, recall: Recall) -> List<CoveredLot> {
+  pallet.lots
+    .filter(lot => recall.covers(pallet.customer, pallet.product, lot.history.arrival.code))
+    .map(lot => CoveredLot(pallet, lot))
+}
+
+pub data CaseCounts is Json { stored: Int, shipped: Int, discarded: Int }
+
+pub fn count_cases(lots: [CoveredLot]) -> CaseCounts {
+  CaseCounts {
+    stored: cases_in(lots, :stored),
+    shipped: cases_in(lots, :shipped),
+    discarded: cases_in(lots, :discarded),
+  }
+}
+
+fn cases_in(lots: [CoveredLot], status: Status) -> Int {
+  lots.sum(lot => if lot.status == status { lot.cases } else { 0 })
+}
