@@ -14,7 +14,9 @@ import ./clients {
 }
 import ./coverage { CoveredLot }
 import ./inventory { Count }
-import ./model { Case, Food, Load, Model, Owner, Place, Reading, Sensor, Tables, Time, Totals }
+import ./model {
+  Case, Food, Load, LotCode, Model, Owner, Place, Reading, Recall, Sensor, Tables, Time, Totals,
+}
 import ./product { Band, Life, Profile, WarmthLimit }
 import ./samples { milk }
 import ./timeline { Timeline }
@@ -1280,6 +1282,10 @@ fn covered_lots(report: Reply) -> List<CoveredLot> {
   json.decode<List<CoveredLot>>(report.json_at("lots"))
 }
 
+fn covered_text(lot: CoveredLot) -> Text {
+  "{lot.pallet} {lot.customer} {lot.cases} {lot.status.name} {lot.room}"
+}
+
 test "a recall's report finds its cases, whether they're stored, shipped or discarded"
     with scenarios {
   with_server(() => {
@@ -1288,7 +1294,7 @@ test "a recall's report finds its cases, whether they're stored, shipped or disc
     opened = site.recall("R1", "L77")
     expect opened.json_at("cases") == `{"stored":50,"shipped":12,"discarded":6}`
     lots = covered_lots(opened)
-    expect lots.map(it => "{it.pallet} {it.customer} {it.cases} {it.status.name} {it.room}") == [
+    expect lots.map(it => covered_text(it)) == [
       "P1 ann 20 stored chiller",
       "P2 bo 20 stored chiller",
       "P3 ann 10 stored chiller",
@@ -1615,6 +1621,7 @@ type DegreeMinutes = Int where 0 <= it <= 600
 data Delivery {
   owner: Owner = :ann,
   food: Food = :milk,
+  code: LotCode = :plain,
   room: Place = :dock,
   celsius: Warmth = 2,
   life: Allowance? = none,
@@ -1631,6 +1638,8 @@ type Action =
   | read(Place, Sensor, Warmth, Lateness)
   | revise(Food, Pick, Allowance)
   | limit_warmth(Food, DegreeMinutes?)
+  | recall(Food, LotCode, Owner?)
+  | lift(Pick)
   | wait(FewMinutes)
   | wait_nine_days
   | crash
@@ -1694,20 +1703,22 @@ fn Run.set_tables(edit self, tables: Tables) {
 
 // A pallet's label is its position in the model.
 fn Run.receive(edit self, delivery: Delivery, at: Time) {
-  Delivery { owner, food, room, celsius, life } = delivery
+  Delivery { owner, food, code, room, celsius, life } = delivery
   var body = json.object()
     .put("label", "{@plain.loads.size}")
     .put("customer", owner.name)
     .put("product", food.name)
     .put("room", room.name)
-    .put("lot_code", "L1")
+    .put("lot_code", code.typed)
     .put("cases", 10)
     .put("celsius", celsius)
   if life is some(minutes) { body = body.put("shelf_life_minutes", minutes) }
   expect @site.driver.post("/pallets", dated(body, at)).status() == 201
 
   case = Case {
+    owner,
     food,
+    code,
     received: at.minute,
     celsius,
     life: life else @plain.tables_in(food, at.minute).life,
@@ -1791,6 +1802,26 @@ fn Run.discard(edit self, label: Int) {
   if fits { @plain.leave(label, :discarded) }
 }
 
+// A recall's id is its position in the model.
+fn Run.recall(edit self, recall: Recall) {
+  customer = recall.owner.map(owner => owner.name)
+  expect @site.recall("{@plain.recalls.size}", recall.code.typed, customer, recall.food.name)
+      .status()
+    == 201
+  @plain.recalls.push(recall)
+}
+
+fn Run.lift(edit self, id: Int) {
+  status = @site.lift("{id}").status()
+  edit recall = @plain.recalls.get(id) else {
+    expect status == 404
+    return
+  }
+
+  expect status == if recall.is_open { 200 } else { 409 }
+  recall.is_open = false
+}
+
 // Does the same to the server and to the model.
 fn Run.act(edit self, action: Action) {
   count = @plain.loads.size
@@ -1819,6 +1850,8 @@ fn Run.act(edit self, action: Action) {
     :limit_warmth(food, warmth_limit) => {
       @set_tables(Tables { ..@plain.tables_in(food, @plain.now), from: @plain.now, warmth_limit })
     }
+    :recall(food, code, owner) => @recall(Recall { food, code, owner })
+    :lift(pick) => @lift(pick % max(@plain.recalls.size, 1))
     :wait(minutes) => {
       wait(1m * minutes)
       @plain.wait(minutes)
@@ -1846,6 +1879,7 @@ fn expect_totals(pallet: Reply, lot: Str, totals: Totals) {
   expect pallet.json_at("{lot}.dock_warm_degree_minutes") == degrees(totals.dock.warmth)
   expect pallet.int_at("{lot}.dock_minutes") == totals.dock.minutes
   expect pallet.int_at("{lot}.unmonitored_minutes") == totals.whole.unmonitored
+  expect pallet.json_at("{lot}.recalled") == "{totals.is_recalled}"
 }
 
 fn expect_history(history: Timeline, case: Case, totals: Totals) {
@@ -1906,6 +1940,25 @@ fn Run.expect_stock(self, owner: Owner) {
   expect @customer(owner).get("/stock").json_at("stock") == json.encode(stock)
 }
 
+fn Run.expect_report(self, id: Int, recall: Recall) {
+  report = @site.driver.get("/recalls/{id}")
+  expect report.text_at("status") == if recall.is_open { "open" } else { "lifted" }
+
+  var lots = List<Text>(), cases = Map<Text, Int>()
+  for label in List.filled_by(@plain.loads.size, i => i).sorted_by(i => "{i}") {
+    load = @plain.loads[label]
+    for lot in load.lots.filter(lot => recall.covers(lot[0])) {
+      lots.push("{label} {load.owner.name} {lot.size} {load.status.name} {load.room.name}")
+      cases.get_or_insert(load.status.name, 0) += lot.size
+    }
+  }
+
+  expect covered_lots(report).map(it => covered_text(it)) == lots
+  for status in ["stored", "shipped", "discarded"] {
+    expect report.int_at("cases.{status}") == (cases.get(status) else 0)
+  }
+}
+
 fn Run.expect_agreement(self) {
   var queue = List<(Int, Text, Text, Bool)>()  // Shelf life, owner, label, and whether it's held.
   for label, load in @plain.loads {
@@ -1938,6 +1991,7 @@ fn Run.expect_agreement(self) {
   hold = queue.filter(it => it.3).map(it => " {it.2}").join("")
   expect @site.plan() == "ship{ship}, hold{hold}"
   for owner in Owner.all { @expect_stock(owner) }
+  for id, recall in @plain.recalls { @expect_report(id, recall) }
 }
 
 // Pallets 0 and 1 are Ann's milk, 2 is Bo's, and 3 is Ann's cheese. They've been on the dock for
@@ -2013,6 +2067,27 @@ test "it still agrees when scanners upload in any order" (uploads: Uploads) with
   compare_with_model(uploads.flat_map(upload => upload.actions()))
 }
 
+// Pallets 4 and 5 are Ann's milk too, with other codes. They're combined, so lots start out mixed.
+const recalled_opening: List<Action> = [
+  :limit_warmth(:milk, 100),
+  :receive(Delivery { code: :sloppy }, 20),
+  :receive(Delivery { code: :other }, 20),
+  :combine(5, 4, 20),
+  :recall(:milk, :plain, some(:ann)),
+]
+
+test "it still agrees when they do that during a recall" (before: Uploads, after: Uploads)
+    with scenarios {
+  set_time_limit(2m)
+  lift: List<Action> = [:lift(0), :recall(:milk, :other, none), :wait(10)]
+  compare_with_model(
+    recalled_opening
+      + before.flat_map(it => it.actions())
+      + lift
+      + after.flat_map(it => it.actions())
+  )
+}
+
 test "it still agrees when lots with checkpoints are split, combined and read late" with scenarios {
   compare_with_model([
     :read(:dock, :front, 18, 0),
@@ -2073,5 +2148,7 @@ test "it still agrees when late readings change the warmth that a release accept
     :release(0),
     :wait(5),
     :read(:dock, :back, 24, 10),
+    :wait_nine_days,
+    :release(1),
   ])
 }

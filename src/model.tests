@@ -6,6 +6,19 @@ pub type Sensor = front | back
 pub type Owner = ann | bo
 pub type Food = milk | cheese
 
+// Codes that are `meant` the same match.
+pub table LotCode | typed: Str | meant: Int {
+  plain           | "L1"       | 1
+  sloppy          | " l1  "    | 1
+  other           | "L 1"      | 2
+}
+
+pub data Recall { food: Food, code: LotCode, owner: Owner?, is_open: Bool = true }
+
+pub fn Recall.covers(self, case: Case) -> Bool {
+  @food == case.food and @code.meant == case.code.meant and (@owner else case.owner) == case.owner
+}
+
 // Temperatures are in whole degrees, and minutes count from the start of the scene.
 pub data Reading { room: Place, sensor: Sensor, minute: Int, celsius: Int }
 
@@ -25,7 +38,9 @@ pub data Tables {
 pub data Scanned { event: Text, at: Time, label: Int, room: Place }
 
 pub data Case {
+  owner: Owner,
   food: Food,
+  code: LotCode,
   received: Int,
   celsius: Int,
   life: Int,
@@ -77,6 +92,7 @@ pub data Model {
   readings: List<Reading> = [],
   loads: List<Load> = [],
   tables: List<Tables>,
+  recalls: List<Recall> = [],
 }
 
 // `warmth` is in hundredths.
@@ -100,6 +116,7 @@ pub data Totals {
   unreviewed: Int = 0,
   unreviewed_warmth: Int = 0,
   has_late_scan: Bool,
+  is_recalled: Bool,
 }
 
 pub fn Model.time(self, lateness: Int) -> Time {
@@ -190,6 +207,7 @@ pub fn Model.totals(self, case: Case) -> Totals {
     peak: case.celsius * 100,
     stays: case.scans.map(_ => Cost {}),
     has_late_scan: case.has_late_scan,
+    is_recalled: @recalls.any(recall => recall.is_open and recall.covers(case)),
   }
 
   for index, room in case.rooms {
@@ -228,6 +246,7 @@ pub fn Model.holds(self, load: Load, lots: [Totals]) -> List<Text> {
     holds.push("too_warm")
   }
 
+  if lots.any(lot => lot.is_recalled) { holds.push("recalled") }
   holds
 }
 
