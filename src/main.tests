@@ -825,38 +825,39 @@ test "setting the clock back doesn't let an old release cover a new unplaced mov
 const old_data = embed "old_data/"
 const old_now = "2027-01-08T14:34:00Z"
 
-test "data from before late scans were recorded has the same totals and holds" with scenarios {
-  paths = old_data.map(((name, _)) => "data/{name}")
-  files = List.filled_by(paths.size, i => (paths[i][..], old_data[i].1))
-  scenarios.run(
-    main,
-    settings: ["ADMIN_NAME=sam", "ADMIN_PASSWORD=sam password"],
-    files: files,
-    () => {
-      now = time.parse(old_now) else panic("that's a time")
-      move_clock(now - start_of_minute(0))
-      driver = hire(log_in("sam"), "dora", "driver")
-      for (label, life_left, warmth, holds) in [
-        ("P1", "-5575.000", "88104.79", `["unmonitored","expired"]`),
-        ("P2", "19560.000", "0.00", "[]"),
-        ("P3", "19560.000", "0.00", "[]"),
-        ("P4", "19765.000", "322.14", "[]"),
-      ] {
-        pallet = driver.get("/pallets/{label}")
-        expect pallet.json_at("shelf_life_left_minutes") == life_left
-        expect pallet.json_at("lots.0.warm_degree_minutes") == warmth
-        expect pallet.json_at("holds") == holds
-        history = driver.get("/pallets/{label}/history")
-        expect not history.contains("recorded_at")
-          and history.json_at("lots.0.unplaced_moves") == "[]"
-      }
+// Starts the server on this data folder, with Sam as a new admin.
+fn with_saved_data(folder: [(Str, [u8])], scene: fn()) {
+  paths = folder.map(((name, _)) => "data/{name}")
+  files = List.filled_by(paths.size, i => (paths[i][..], folder[i].1))
+  settings = ["ADMIN_NAME=sam", "ADMIN_PASSWORD=sam password"]
+  scenarios.run(main, settings: settings, files: files, scene)
+}
 
-      // An unplaced move finds the cases that were split off back then.
-      missed = json.object().put("room", "dock").put("at", now - 400m)
-      expect driver.post("/pallets/P2/move", missed.finish()).status() == 202
-      expect driver.get("/pallets/P3").json_at("holds") == `["late_scan"]`
-    },
-  )
+test "data from before late scans were recorded has the same totals and holds" with scenarios {
+  with_saved_data(old_data, () => {
+    now = time.parse(old_now) else panic("that's a time")
+    move_clock(now - start_of_minute(0))
+    driver = hire(log_in("sam"), "dora", "driver")
+    for (label, life_left, warmth, holds) in [
+      ("P1", "-5575.000", "88104.79", `["unmonitored","expired"]`),
+      ("P2", "19560.000", "0.00", "[]"),
+      ("P3", "19560.000", "0.00", "[]"),
+      ("P4", "19765.000", "322.14", "[]"),
+    ] {
+      pallet = driver.get("/pallets/{label}")
+      expect pallet.json_at("shelf_life_left_minutes") == life_left
+      expect pallet.json_at("lots.0.warm_degree_minutes") == warmth
+      expect pallet.json_at("holds") == holds
+      history = driver.get("/pallets/{label}/history")
+      expect not history.contains("recorded_at")
+        and history.json_at("lots.0.unplaced_moves") == "[]"
+    }
+
+    // An unplaced move finds the cases that were split off back then.
+    missed = json.object().put("room", "dock").put("at", now - 400m)
+    expect driver.post("/pallets/P2/move", missed.finish()).status() == 202
+    expect driver.get("/pallets/P3").json_at("holds") == `["late_scan"]`
+  })
 }
 
 type MinutesAgo = Int where 0 <= it <= 100
@@ -1334,6 +1335,51 @@ test "a recall that matches nothing has an empty report, and a list has no repor
     list = site.driver.get("/recalls")
     expect list.text_at("items.0.id") == "R1"
     expect not list.contains(`"cases"`) and not list.contains(`"lots"`)
+  })
+}
+
+// The data folder of the release before limits on warmth and recalls, as it was in a scene's first
+// minute. OLD was released ten days before, which its checkpoint has counted, and GONE was then
+// split from it and shipped. RELEASED and HELD had an unplaced move, and one has been released.
+const data_before_recalls = embed "data_before_recalls/"
+
+test "in data from before limits and recalls, no release has accepted any warmth" with scenarios {
+  with_saved_data(data_before_recalls, () => {
+    expect has_checkpoint()
+    manager = hire(log_in("sam"), "quincy", "quality_manager")
+    for (label, life_left, warmth) in [
+      ("OLD", "4268.000", "1871.37 1871.37 []"),
+      ("GONE", "19774.000", "558.09 558.09 []"),
+      ("RELEASED", "19809.000", "431.90 431.90 []"),
+      ("HELD", "19809.000", `431.90 431.90 ["late_scan"]`),
+    ] {
+      pallet = manager.get("/pallets/{label}")
+      expect pallet.json_at("shelf_life_left_minutes") == life_left and warmth_of(pallet) == warmth
+      expect pallet.json_at("lots.0.recalled") == "false"
+    }
+
+    expect not manager.get("/products").contains("max_warm")
+    expect manager.get("/recalls").int_at("items.size") == 0
+
+    tables = Profile {
+      ..readme_milk,
+      max_unmonitored_minutes: 100_000,
+      max_warm_degree_minutes: 431,
+    }
+
+    expect manager.put("/products/milk", json.encode(tables)).status() == 200
+    for label in ["OLD", "RELEASED"] {
+      expect manager.get("/pallets/{label}").json_at("holds") == `["too_warm"]`
+    }
+
+    expect listed(manager, "/pallets?lot_code=l77") == "HELD RELEASED"
+    expect covered_lots(manager.post("/recalls", new_recall("R1", "Ann Lot")))
+        .map(it => covered_text(it))
+      == ["GONE ann 4 shipped chiller", "OLD ann 6 stored chiller"]
+
+    review = json.object().put("lots", lot_ids(manager.get("/pallets/OLD"))).put("note", "Fine.")
+    expect warmth_of(manager.post("/pallets/OLD/release", review.finish()))
+      == `1871.37 0.00 ["recalled"]`
   })
 }
 
