@@ -44,12 +44,27 @@ pub fn assess(edit tracer: Tracer, pallet: Pallet, now: Minute) -> Condition {
     result.holds.has(:late_scan) == any lot in pallet.lots { lot.has_late_scan }
   }
 
+  claim if pallet.status == :stored {
+    result.holds.has(:too_warm) == any lot in result.lots {
+      (old tracer).product_of(pallet).profile_at(now).max_warm_degree_minutes is some(limit)
+        and lot.exposure.warmth - lot.exposure.accepted_warmth > limit
+    }
+  }
+
   // Those totals are the ones that the lots' journeys give.
   spec site = (old tracer).site()
   claim site.products.row(pallet.product) is some(product) and every i, lot in pallet.lots {
     if site.journey(lot.history, product).is_sound(lot.checkpoint) {
       site.journey(lot.history, product).gives(result.lots[i].exposure, now)
     }
+  }
+
+  claim every i, lot in pallet.lots {
+    result.lots[i].is_recalled == site.is_recalled(pallet.customer, pallet.product, lot)
+  }
+
+  claim if pallet.status == :stored {
+    result.holds.has(:recalled) == any lot in result.lots { lot.is_recalled }
   }
 
   product = tracer.product_of(pallet)
@@ -83,6 +98,10 @@ pub fn holds_on(state: State, pallet: Pallet, now: Minute) -> List<Hold> {
       and result.has(:expired)
         == any lot in pallet.lots { site.journey(lot.history, product).has_expired(now) }
       and result.has(:late_scan) == any lot in pallet.lots { lot.has_late_scan }
+      and result.has(:too_warm)
+        == any lot in pallet.lots { site.journey(lot.history, product).is_too_warm(now) }
+      and result.has(:recalled)
+        == any lot in pallet.lots { site.is_recalled(pallet.customer, pallet.product, lot) }
   }
 
   condition_of(state, pallet, now).holds
@@ -94,7 +113,7 @@ pub fn held_lots(state: State, pallet: Pallet, now: Minute) -> List<Bool> {
   claim result.size == pallet.lots.size
   claim state.products.row(pallet.product) is some(product) and every i, lot in pallet.lots {
     if site.journey(lot.history, product).is_sound(lot.checkpoint) {
-      result[i] == site.holds_lot(pallet.product, lot, now)
+      result[i] == site.holds_lot(pallet.customer, pallet.product, lot, now)
     }
   }
 

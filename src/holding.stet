@@ -2,12 +2,12 @@
 // for every route and job.
 import ./journey { Site }
 import ./pallet { all_continue, continues, History, Lot, Pallet, Past, Step, without }
-import ./soundness { last_step, status_fits }
+import ./soundness { accepted_agrees, last_step, status_fits }
 import ./units { Minute, minute_of }
 
 // The lot's cases, if it has this past and a hold of its own.
 spec fn held_in(site: Site, lot: Lot, past: Past, now: Minute) -> Int {
-  if site.holds_lot(past.product, lot, now) { lot.cases_with(past) } else { 0 }
+  if site.holds_lot(past.customer, past.product, lot, now) { lot.cases_with(past) } else { 0 }
 }
 
 pub spec fn held_among(site: Site, lots: [Lot], past: Past, now: Minute) -> Int {
@@ -52,14 +52,26 @@ proof fn limits_stay_passed(
     end = a.end(now)
     prove every minute in a.arrival()..end { a.air(minute) == b.air(minute) }
     prove every minute in a.arrival()..end { a.life_used_in(minute) == b.life_used_in(minute) }
+    prove every minute in a.arrival()..end { a.warmth_in(minute) == b.warmth_in(minute) }
+    prove b.end(now) == end and later.reviews == earlier.reviews
+    prove every minute in a.arrival()..end + 1 {
+      a.is_released_in(minute) == b.is_released_in(minute)
+        and a.shown_in(minute) == b.shown_in(minute)
+    }
+
+    accepted_agrees(a, b, end)
+    prove a.accepted(end) == b.accepted(end)
+    prove a.is_too_warm(now) == b.is_too_warm(now)
+    prove a.needs_review(now) == b.needs_review(now)
+    prove a.has_expired(now) == b.has_expired(now)
   }
 }
 
 // Whether the step can't end any of these lots' holds.
-pub spec fn is_harmless(site: Site, product_id: Str, lots: [Lot], step: Step, now: Minute) -> Bool {
+pub spec fn is_harmless(site: Site, past: Past, lots: [Lot], step: Step, now: Minute) -> Bool {
   step.event != :released and every lot in lots {
     lot.has_late_scan
-      or not site.holds_lot(product_id, lot, now)
+      or not site.holds_lot(past.customer, past.product, lot, now)
       or leaves_the_past(lot.history, step, now)
   }
 }
@@ -72,7 +84,7 @@ proof fn lots_stay_held(
   past: Past,
   now: Minute,
 ) {
-  require all_continue(later, earlier, step), is_harmless(site, past.product, earlier, step, now)
+  require all_continue(later, earlier, step), is_harmless(site, past, earlier, step, now)
 
   claim held_among(site, later, past, now) >= held_among(site, earlier, past, now)
 
@@ -89,7 +101,7 @@ pub proof fn holds_outlast_scan(later: [Lot], earlier: [Lot], step: Step) {
   require all_continue(later, earlier, step)
 
   claim every site: Site, past: Past, now: Minute {
-    if is_harmless(site, past.product, earlier, step, now) {
+    if is_harmless(site, past, earlier, step, now) {
       held_among(site, later, past, now) >= held_among(site, earlier, past, now)
     }
   } by {

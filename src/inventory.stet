@@ -41,7 +41,7 @@ pub PalletIndexes is store.Indexes<Text, Pallet> {
     @status_and_customer.add((pallet.status.name, pallet.customer))
     @checkpoint_due.add(checkpoints.next_due(pallet))
     for label in pallet.past_labels() { @past_labels.add(label) }
-    for lot in pallet.lots { @lot_codes.add(code_key(lot.history.arrival.code)) }
+    for key in pallet.code_keys() { @lot_codes.add(key) }
   }
 }
 
@@ -330,7 +330,9 @@ pub fn Inventory.hold_for_late_scan(edit self, label: Str, chosen: [Bool]) {
   }
 
   var pallet = @to_scan(label)
+  spec was = pallet
   pallet.hold_for_late_scan(chosen)
+  proof holds_outlast_edit(pallet, was)
   @pallets.put(label, pallet)
 }
 
@@ -478,7 +480,9 @@ pub fn Inventory.set_checkpoints(edit self, label: Str, until: Minute, edit trac
   exposures = assess(edit tracer, pallet, until).lots.map(lot => lot.exposure)
 
   // A lot that arrived after `until` has nothing final yet.
+  spec was = pallet
   pallet.set_checkpoints(exposures.map(it => if it.until <= until { some(it) } else { none }))
+  proof holds_outlast_edit(pallet, was)
   @pallets.put(label, pallet)
   @final_before = max(@final_before, until)
 }
@@ -675,7 +679,7 @@ spec fn Inventory.keeps_every_hold(self, before: Inventory) -> Bool {
 pub spec fn Inventory.has_secured(self, label: Str, site: Site, now: Minute) -> Bool {
   pallet = @pallets.row(label) else return true
   every lot in pallet.lots {
-    lot.has_late_scan or not site.holds_lot(pallet.product, lot, now)
+    lot.has_late_scan or not site.holds_lot(pallet.customer, pallet.product, lot, now)
   }
 }
 

@@ -6,7 +6,7 @@ import ./climate { Air, Readings, Room, Rooms }
 import ./exposure { Exposure, FineCelsius, lagged }
 import ./pallet { History, Lot, Pallet }
 import ./product { Product }
-import ./recall { Recalls }
+import ./recall { has_open_recall, Recalls }
 import ./units { Celsius, Degrees, Minute, minute_of }
 
 // The tables that totals and holds are worked out from.
@@ -21,22 +21,29 @@ pub spec fn Site.journey(self, history: History, product: Product) -> Journey {
   Journey { history, product, rooms: @rooms, readings: @readings }
 }
 
-// Whether cases with this history are over their allowance or out of shelf life.
+// Whether cases with this history are over their allowance, out of shelf life or too warm.
 pub spec fn Site.is_past_limits(self, product_id: Str, history: History, now: Minute) -> Bool {
   opaque
   product = @products.row(product_id) else return true
-  @journey(history, product).needs_review(now) or @journey(history, product).has_expired(now)
+  journey = @journey(history, product)
+  journey.needs_review(now) or journey.has_expired(now) or journey.is_too_warm(now)
+}
+
+pub spec fn Site.is_recalled(self, customer: Str, product_id: Str, lot: Lot) -> Bool {
+  has_open_recall(@recalls, customer, product_id, lot.history.arrival.code)
 }
 
 // Whether the lot has a hold of its own.
-pub spec fn Site.holds_lot(self, product_id: Str, lot: Lot, now: Minute) -> Bool {
-  lot.has_late_scan or @is_past_limits(product_id, lot.history, now)
+pub spec fn Site.holds_lot(self, customer: Str, product_id: Str, lot: Lot, now: Minute) -> Bool {
+  lot.has_late_scan
+    or @is_past_limits(product_id, lot.history, now)
+    or @is_recalled(customer, product_id, lot)
 }
 
 pub spec fn Site.holds_back(self, pallet: Pallet, now: Minute) -> Bool {
   opaque
   @products.row(pallet.product) is none
-    or any lot in pallet.lots { @holds_lot(pallet.product, lot, now) }
+    or any lot in pallet.lots { @holds_lot(pallet.customer, pallet.product, lot, now) }
 }
 
 // All that a lot's totals depend on.
@@ -125,6 +132,30 @@ pub spec fn Journey.unreviewed(self, until: Int) -> Int {
   if @is_released_in(until) { 0 } else { @carried(until) }
 }
 
+// The warmth of the minutes before `until`.
+pub spec fn Journey.warmth(self, until: Int) -> Int {
+  range_list(@arrival(), until).sum(minute => @warmth_in(minute))
+}
+
+// The total that the lot showed at its last release in this minute, or 0 if that wasn't saved.
+pub spec fn Journey.shown_in(self, minute: Int) -> Int {
+  opaque
+  review = @history.reviews.last_where(it => it.minute == minute) else return 0
+  review.warmth.units
+}
+
+// The warmth that's accepted by the last release in `minute` or before it.
+pub spec fn Journey.accepted(self, minute: Int) -> Int {
+  decreases minute - @arrival()
+
+  if @is_released_in(minute) { return min(@shown_in(minute), @warmth(minute)) }
+  if minute <= @arrival() { 0 } else { @accepted(minute - 1) }
+}
+
+pub spec fn Journey.accepted_before(self, minute: Int) -> Int {
+  if minute <= @arrival() { 0 } else { @accepted(minute - 1) }
+}
+
 // Whether `exposure` counts each minute from the arrival to its `until` once.
 pub spec fn Journey.has_totals(self, exposure: Exposure) -> Bool {
   opaque
@@ -147,6 +178,8 @@ pub spec fn Journey.resumes_from(self, exposure: Exposure) -> Bool {
     and @has_totals(exposure)
     and (exposure.unreviewed_minutes == @carried(exposure.until)
       or exposure.unreviewed_minutes == @unreviewed(exposure.until))
+    and (@is_released_in(exposure.until)
+      or exposure.accepted_warmth.units == @accepted_before(exposure.until))
 }
 
 // The minute `now`, unless the lot had left by then, or hadn't arrived.
@@ -161,6 +194,7 @@ pub spec fn Journey.gives(self, exposure: Exposure, now: Minute) -> Bool {
   exposure.until == @end(now)
     and @has_totals(exposure)
     and exposure.unreviewed_minutes == @unreviewed(exposure.until)
+    and exposure.accepted_warmth.units == @accepted(exposure.until)
 }
 
 pub spec fn Journey.needs_review(self, now: Minute) -> Bool {
@@ -170,6 +204,13 @@ pub spec fn Journey.needs_review(self, now: Minute) -> Bool {
 pub spec fn Journey.has_expired(self, now: Minute) -> Bool {
   used = range_list(@arrival(), @end(now)).sum(minute => @life_used_in(minute))
   used >= @history.arrival.shelf_life_minutes * 1_000
+}
+
+pub spec fn Journey.unreviewed_warmth(self, until: Int) -> Int { @warmth(until) - @accepted(until) }
+
+pub spec fn Journey.is_too_warm(self, now: Minute) -> Bool {
+  limit = @product.tables_in(now).max_warm_degree_minutes else return false
+  @unreviewed_warmth(@end(now)) > limit.units
 }
 
 // Whether the scans are in order of time, and the checkpoint, if there is one, is right.
@@ -190,6 +231,20 @@ pub proof fn unreviewed_since(journey: Journey, since: Int, until: Int) {
     == range_list(since, until).count(minute => not journey.air(minute).is_measured)
 
   if since < until { unreviewed_since(journey, since, until - 1) }
+}
+
+// No reading, however late, lets a release excuse warmth that came after it, or more than the
+// quality manager was shown. Nor does it excuse less than both of those allow.
+pub proof fn release_gives_no_credit(journey: Journey, released: Int, until: Int) {
+  require journey.arrival() <= released <= until, journey.is_released_in(released)
+  require every minute in released + 1..until + 1 { not journey.is_released_in(minute) }
+  decreases until - released
+
+  spec since = range_list(released, until).sum(minute => journey.warmth_in(minute))
+  spec unseen = journey.warmth(until) - journey.shown_in(released)
+  claim journey.unreviewed_warmth(until) == max(since, unseen)
+
+  if released < until { release_gives_no_credit(journey, released, until - 1) }
 }
 
 pub proof fn totals_only_grow(journey: Journey, earlier: Exposure, later: Exposure) {

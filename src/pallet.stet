@@ -2,6 +2,7 @@
 import json { Json }
 import ./assessing { Hold }
 import ./exposure { Exposure }
+import ./names { code_key }
 import ./product { MinuteCount }
 import ./units { Celsius, Degrees, Minute, minute_of }
 
@@ -149,6 +150,14 @@ pub fn Pallet.past_labels(self) -> Set<Text> {
   }
 
   labels
+}
+
+pub fn Pallet.code_keys(self) -> Set<Text> {
+  claim every lot in @lots { result.has(code_key(lot.history.arrival.code)) }
+
+  var keys = Set<Text>()
+  for lot in @lots { keys.add(code_key(lot.history.arrival.code)) }
+  keys
 }
 
 // Whether `later` is `earlier` with nothing lost or changed, and one more step.
@@ -415,6 +424,10 @@ pub fn Pallet.release(edit self, holds: [Hold], warmth: [Degrees], reviewed: [Te
       and every lot in old @lots { reviewed.has(lot.id) })
   claim has_same_goods(self, old self)
   claim if succeeds { all_continue(@lots, old @lots, @last_scan) }
+  claim if succeeds {
+    @label() == (old self).label() and every lot in @lots { lot.history.steps.last() == @last_scan }
+  }
+
   claim if succeeds {
     every i, lot in @lots { lot.history.shown_warmth(minute_of(scan.at)) == warmth[i] }
   }

@@ -74,6 +74,7 @@ spec fn agree_before(a: Journey, b: Journey, until: Int) -> Bool {
         and a.is_on_dock(minute) == b.is_on_dock(minute)
         and identical(a.product.tables_in(minute), b.product.tables_in(minute))
         and a.is_released_in(minute) == b.is_released_in(minute)
+        and a.shown_in(minute) == b.shown_in(minute)
     }
 }
 
@@ -87,10 +88,26 @@ proof fn food_agrees(a: Journey, b: Journey, minute: Int, until: Int) {
   if minute > a.arrival() { food_agrees(a, b, minute - 1, until) }
 }
 
+pub proof fn accepted_agrees(a: Journey, b: Journey, until: Int) {
+  require a.arrival() == b.arrival()
+  require every minute in a.arrival()..until {
+    a.warmth_in(minute) == b.warmth_in(minute)
+      and a.is_released_in(minute) == b.is_released_in(minute)
+      and a.shown_in(minute) == b.shown_in(minute)
+  }
+
+  decreases until - a.arrival()
+
+  claim a.warmth(until) == b.warmth(until) and a.accepted_before(until) == b.accepted_before(until)
+
+  if until > a.arrival() { accepted_agrees(a, b, until - 1) }
+}
+
 proof fn totals_agree(a: Journey, b: Journey, saved: Exposure) {
   require agree_before(a, b, saved.until), a.has_totals(saved)
 
   claim b.has_totals(saved) and a.carried(saved.until) == b.carried(saved.until)
+  claim a.accepted_before(saved.until) == b.accepted_before(saved.until)
 
   food_agrees(a, b, saved.until, saved.until)
   prove every minute in a.arrival()..saved.until {
@@ -99,6 +116,7 @@ proof fn totals_agree(a: Journey, b: Journey, saved: Exposure) {
     food_agrees(a, b, minute + 1, saved.until)
   }
 
+  accepted_agrees(a, b, saved.until)
   minutes = range_list(a.arrival(), saved.until)
   sum_same(
     minutes,
@@ -174,6 +192,7 @@ proof fn lot_outlasts_scan(
     b = site.journey(later.history, product)
     prove every minute in a.arrival()..saved.until { a.room_id(minute) == b.room_id(minute) }
     prove every minute in a.arrival()..saved.until { a.air(minute) == b.air(minute) }
+    prove every minute in a.arrival()..saved.until { a.shown_in(minute) == b.shown_in(minute) }
     totals_agree(a, b, saved)
   }
 }

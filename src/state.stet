@@ -122,7 +122,7 @@ pub State is saved_state.Stored {
         inventory.ships_nothing_held(before.inventory, before.site(), now)
       }
 
-      // With the readings and tables as they were, nobody else ends a hold in any way.
+      // With the readings, tables and recalls as they were, nobody else ends a hold in any way.
       proved require if before.is_sound() and not is_manager {
         inventory.keeps_holds(before.inventory, before.site(), now)
       }

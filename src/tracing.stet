@@ -68,6 +68,7 @@ pub fn Tracer.advance(
   claim if journey.resumes_from(old exposure) {
     journey.has_totals(exposure)
       and exposure.unreviewed_minutes == journey.unreviewed(exposure.until)
+      and exposure.accepted_warmth.units == journey.accepted(exposure.until)
   }
 
   last = history.end(until)
@@ -118,11 +119,14 @@ fn Tracer.stay(
   spec from = old exposure.until
   spec is_on_track = journey.has_totals(old exposure)
     and old exposure.unreviewed_minutes == journey.unreviewed(from)
+    and old exposure.accepted_warmth.units == journey.accepted(from)
     and is_stay(journey, room_id, from, until)
   claim if from >= until {
     exposure == old exposure
   } else if is_on_track {
-    journey.has_totals(exposure) and exposure.unreviewed_minutes == journey.carried(until)
+    journey.has_totals(exposure)
+      and exposure.unreviewed_minutes == journey.carried(until)
+      and exposure.accepted_warmth.units == journey.accepted_before(until)
   }
 
   if exposure.until >= until { return }

@@ -27,6 +27,7 @@ spec fn has_reached(journey: Journey, exposure: Exposure, index: Int, last: Int)
   journey.resumes_from(exposure)
     and exposure.until >= next
     and (not is_released or exposure.unreviewed_minutes == 0)
+    and (not is_released or exposure.accepted_warmth.units == journey.accepted(exposure.until))
 }
 
 proof fn step_begins_stay(journey: Journey, index: Int, from: Int, until: Int) {
@@ -43,6 +44,7 @@ proof fn step_begins_stay(journey: Journey, index: Int, from: Int, until: Int) {
 spec fn is_under_way(journey: Journey, exposure: Exposure, from: Int) -> Bool {
   exposure.until >= from
     and journey.has_totals(exposure)
+    and exposure.accepted_warmth.units == journey.accepted(max(exposure.until - 1, from))
     and exposure.unreviewed_minutes
       == if exposure.until == from {
         journey.unreviewed(from)
