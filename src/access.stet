@@ -57,6 +57,8 @@ pub fn is_quality_manager(state: State, tx: Tx) -> Bool {
 // The company that a customer is limited to. It's none for staff.
 pub fn Viewer.own_customer(self) -> Text? { @person.customer }
 
+pub spec fn Viewer.is_staff(self) -> Bool { @person.role != :customer }
+
 pub fn Viewer.sees(self, customer: Str) -> Bool {
   claim result == (@person.role != :customer or @person.customer == some(Text(customer)))
 

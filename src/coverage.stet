@@ -25,7 +25,27 @@ fn CoveredLot.new(pallet: Pallet, lot: Lot) -> CoveredLot {
   }
 }
 
+// The pallet's cases that the recall covers, if it has this status.
+pub spec fn covered_cases(pallet: Pallet, recall: Recall, status: Status) -> Int {
+  if pallet.status != status { return 0 }
+  pallet.lots.sum(lot => {
+    if recall.covers(pallet.customer, pallet.product, lot.history.arrival.code) {
+      lot.cases
+    } else {
+      0
+    }
+  })
+}
+
+pub spec fn listed_cases(lots: [CoveredLot], status: Status) -> Int {
+  lots.sum(lot => if lot.status == status { lot.cases } else { 0 })
+}
+
 pub fn covered_on(pallet: Pallet, recall: Recall) -> List<CoveredLot> {
+  claim every status: Status {
+    listed_cases(result, status) == covered_cases(pallet, recall, status)
+  }
+
   pallet.lots
     .filter(lot => recall.covers(pallet.customer, pallet.product, lot.history.arrival.code))
     .map(lot => CoveredLot(pallet, lot))
@@ -34,6 +54,10 @@ pub fn covered_on(pallet: Pallet, recall: Recall) -> List<CoveredLot> {
 pub data CaseCounts is Json { stored: Int, shipped: Int, discarded: Int }
 
 pub fn count_cases(lots: [CoveredLot]) -> CaseCounts {
+  claim result.stored == listed_cases(lots, :stored)
+    and result.shipped == listed_cases(lots, :shipped)
+    and result.discarded == listed_cases(lots, :discarded)
+
   CaseCounts {
     stored: cases_in(lots, :stored),
     shipped: cases_in(lots, :shipped),

@@ -6,7 +6,7 @@ import server/store
 import ./access { Viewer }
 import ./assessing { assess, Hold }
 import ./checkpoints
-import ./coverage { covered_on, CoveredLot }
+import ./coverage { covered_cases, covered_on, CoveredLot, listed_cases }
 import ./holding { held_on, holds_outlast_edit, holds_outlast_scan, holds_outlast_split }
 import ./journey { Site }
 import ./names { code_key }
@@ -117,13 +117,82 @@ fn Inventory.with_status(
 // Returns the lots that a recall covers, including those that have left. They go by label, and then
 // in their pallet's order.
 pub fn Inventory.covered_by(self, viewer: Viewer, recall: Recall) -> List<CoveredLot> {
+  claim if viewer.is_staff() {
+    every status: Status { listed_cases(result, status) == @all_covered(recall, status) }
+  }
+
+  labels = @pallets.all_with_key(it => it.lot_codes, code_key(recall.lot_code)).keys()
+  prove labels.all_distinct(label => label)
+  prove every entry in @pallets.entries() {
+    labels.has(entry.0) or every status: Status { covered_cases(entry.1, recall, status) == 0 }
+  }
+
   var lots = List<CoveredLot>()
-  for label in @pallets.all_with_key(it => it.lot_codes, code_key(recall.lot_code)).keys() {
+  for done, label in labels {
+    invariant if viewer.is_staff() {
+      every status: Status {
+        listed_cases(lots, status) == @covered_among(labels[..done], recall, status)
+      }
+    }
+
     pallet = @listed(label)
+    proof covers_one_more(self, labels, done, recall)
     if viewer.sees(pallet.customer) { lots.append(covered_on(pallet, recall)) }
   }
 
+  proof covers_all(self, labels, recall)
   lots
+}
+
+// The cases that a recall covers, on every pallet that has this status.
+pub spec fn Inventory.all_covered(self, recall: Recall, status: Status) -> Int {
+  @pallets.entries().sum(entry => covered_cases(entry.1, recall, status))
+}
+
+spec fn Inventory.covered_among(self, labels: [Text], recall: Recall, status: Status) -> Int {
+  @pallets.entries()
+    .sum(entry => if labels.has(entry.0) { covered_cases(entry.1, recall, status) } else { 0 })
+}
+
+proof fn covers_one_more(inventory: Inventory, labels: [Text], done: Int, recall: Recall) {
+  require 0 <= done < labels.size, not labels[..done].has(labels[done])
+
+  claim every status: Status {
+    if inventory.pallets.row(labels[done]) is some(pallet) {
+      inventory.covered_among(labels[..done + 1], recall, status)
+        == inventory.covered_among(labels[..done], recall, status)
+          + covered_cases(pallet, recall, status)
+    }
+  } by {
+    entries = inventory.pallets.entries()
+    if entries.find_where(entry => entry.0 == labels[done]) is some(at) {
+      prove every i, entry in entries { i == at or entry.0 != labels[done] }
+      sum_differs_at(
+        entries,
+        at,
+        entry => if labels[..done + 1].has(entry.0) {
+          covered_cases(entry.1, recall, status)
+        } else {
+          0
+        },
+        entry => if labels[..done].has(entry.0) {
+          covered_cases(entry.1, recall, status)
+        } else {
+          0
+        },
+      )
+    }
+  }
+}
+
+proof fn covers_all(inventory: Inventory, labels: [Text], recall: Recall) {
+  require every entry in inventory.pallets.entries() {
+    labels.has(entry.0) or every status: Status { covered_cases(entry.1, recall, status) == 0 }
+  }
+
+  claim every status: Status {
+    inventory.covered_among(labels, recall, status) == inventory.all_covered(recall, status)
+  }
 }
 
 pub data Count is Json {

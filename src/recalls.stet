@@ -44,6 +44,14 @@ fn recall_view(id: Str, recall: Recall) -> RecallView {
 data Report is Json { recall: format.Flat<RecallView>, cases: CaseCounts, lots: List<CoveredLot> }
 
 fn report(state: State, viewer: Viewer, id: Str) -> Report {
+  // Each case that the recall covers is counted once, by what has become of it.
+  claim if succeeds and viewer.is_staff() {
+    state.recalls.row(id) is some(saved)
+      and result.cases.stored == state.inventory.all_covered(saved, :stored)
+      and result.cases.shipped == state.inventory.all_covered(saved, :shipped)
+      and result.cases.discarded == state.inventory.all_covered(saved, :discarded)
+  }
+
   recall = error.found(state.recalls.get(id))
   lots = state.inventory.covered_by(viewer, recall)
   Report { recall: format.Flat(recall_view(id, recall)), cases: count_cases(lots), lots }
