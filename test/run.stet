@@ -15,6 +15,28 @@ data Timeline is Json { points: List<Point> }
 data History is Json { lots: List<Timeline> }
 data Count is Json { received: Int, stored: Int, shipped: Int }
 data Stock is Json { stock: List<Count> }
+data Cases is Json { stored: Int, shipped: Int }
+data CoveredLot is Json { cases: Int }
+data Report is Json { cases: Cases, lots: List<CoveredLot> }
+
+// Every pallet has the code, and the texts are as long as they may be.
+fn recall_everything(manager: web.Client, cases: Cases) {
+  note = "n".repeat(1_000)
+  recall = json.object().put("id", "R1").put("product", "milk").put("lot_code", "l1".pad_end(200))
+  opened = manager.post_json<Report>("/recalls", recall.put("note", note).finish())
+  if opened.cases != cases or opened.lots.size != pallet_count + 1 {
+    panic("the recall's report is wrong")
+  }
+
+  if not manager.get_json<Plan>("/dispatch").ship.is_empty() {
+    panic("a recalled pallet isn't held")
+  }
+
+  lift = json.object().put("note", note).finish()
+  if manager.post_json<Report>("/recalls/R1/lift", lift) != opened {
+    panic("the report has changed")
+  }
+}
 
 fn send_backlog(sensor: web.Client, now: Moment) {
   readings =
@@ -59,5 +81,6 @@ fn main() {
     panic("the cases don't balance")
   }
 
+  recall_everything(manager, Cases { stored: received - shipped, shipped })
   stop(server)
 }
