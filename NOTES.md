@@ -37,6 +37,8 @@
   if it names one. Codes match whatever the case of their ASCII letters, ignoring spaces at either end.
 - No release ends a `recalled` hold. It lasts until each recall that covers the lot has been lifted.
 - A recall can't be edited or opened again, and its id is never used again.
+- A very large report isn't kept for a repeat with the same `idempotency-key`, which gets 409
+  `already_done`. The recall was saved, and can be read.
 - A late move holds a recalled or too warm lot as `late_scan`, so it still needs a release once the
   recall is lifted or the limit is raised.
 - Pallets are listed by customer and then by label, but a search by `lot_code` goes by label alone.
