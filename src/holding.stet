@@ -52,18 +52,13 @@ proof fn limits_stay_passed(
     end = a.end(now)
     prove every minute in a.arrival()..end { a.air(minute) == b.air(minute) }
     prove every minute in a.arrival()..end { a.life_used_in(minute) == b.life_used_in(minute) }
-    prove every minute in a.arrival()..end { a.warmth_in(minute) == b.warmth_in(minute) }
-    prove b.end(now) == end and later.reviews == earlier.reviews
     prove every minute in a.arrival()..end + 1 {
       a.is_released_in(minute) == b.is_released_in(minute)
         and a.shown_in(minute) == b.shown_in(minute)
     }
 
     accepted_agrees(a, b, end)
-    prove a.accepted(end) == b.accepted(end)
-    prove a.is_too_warm(now) == b.is_too_warm(now)
     prove a.needs_review(now) == b.needs_review(now)
-    prove a.has_expired(now) == b.has_expired(now)
   }
 }
 

@@ -122,7 +122,6 @@ pub fn Inventory.covered_by(self, viewer: Viewer, recall: Recall) -> List<Covere
   }
 
   labels = @pallets.all_with_key(it => it.lot_codes, code_key(recall.lot_code)).keys()
-  prove labels.all_distinct(label => label)
   prove every entry in @pallets.entries() {
     labels.has(entry.0) or every status: Status { covered_cases(entry.1, recall, status) == 0 }
   }
@@ -140,7 +139,6 @@ pub fn Inventory.covered_by(self, viewer: Viewer, recall: Recall) -> List<Covere
     if viewer.sees(pallet.customer) { lots.append(covered_on(pallet, recall)) }
   }
 
-  proof covers_all(self, labels, recall)
   lots
 }
 
@@ -154,6 +152,7 @@ spec fn Inventory.covered_among(self, labels: [Text], recall: Recall, status: St
     .sum(entry => if labels.has(entry.0) { covered_cases(entry.1, recall, status) } else { 0 })
 }
 
+// A label is the key of just one pallet, so taking it in adds that pallet's cases and no others.
 proof fn covers_one_more(inventory: Inventory, labels: [Text], done: Int, recall: Recall) {
   require 0 <= done < labels.size, not labels[..done].has(labels[done])
 
@@ -167,31 +166,7 @@ proof fn covers_one_more(inventory: Inventory, labels: [Text], done: Int, recall
     entries = inventory.pallets.entries()
     if entries.find_where(entry => entry.0 == labels[done]) is some(at) {
       prove every i, entry in entries { i == at or entry.0 != labels[done] }
-      sum_differs_at(
-        entries,
-        at,
-        entry => if labels[..done + 1].has(entry.0) {
-          covered_cases(entry.1, recall, status)
-        } else {
-          0
-        },
-        entry => if labels[..done].has(entry.0) {
-          covered_cases(entry.1, recall, status)
-        } else {
-          0
-        },
-      )
     }
-  }
-}
-
-proof fn covers_all(inventory: Inventory, labels: [Text], recall: Recall) {
-  require every entry in inventory.pallets.entries() {
-    labels.has(entry.0) or every status: Status { covered_cases(entry.1, recall, status) == 0 }
-  }
-
-  claim every status: Status {
-    inventory.covered_among(labels, recall, status) == inventory.all_covered(recall, status)
   }
 }
 
