@@ -1,8 +1,12 @@
 # Notes
 
 ## Open questions about the spec
-- **Should a tab or a line break at the end of a lot code be ignored too?** The ticket says spaces, so
-  here only those are, and a recall of "L77" misses a lot that was received with a tab after its code.
+- **Should a driver be able to correct stored cases out of an open recall?** The ticket lets a driver
+  correct any code, but that would end a `recalled` hold with no review, against rule 8. So here the
+  driver gets 409 `recalled`, and the quality manager makes that correction. It's the same if another
+  recall covers the new code, since lifting that one would let the cases ship while the first is open.
+- **And cases that have all left?** They aren't held, so here a driver may correct them, which takes
+  them off the recall's report. Only their histories then show the code that they had.
 
 ## What must always hold
 1. My cases keep their whole history, however their pallets are split and combined.
@@ -21,6 +25,9 @@
     limit.
 11. A recall's report accounts for every case that it covers, exactly once, however the pallets were
     split and combined.
+12. Cases that arrived together always show the same lot code, and every code that they've had can
+    still be read.
+13. A correction changes no lot's id, case count, stays or totals.
 
 ## Other rules
 - A late reading corrects the minutes that it covers, up or down. So it can begin or end a hold for
@@ -34,8 +41,14 @@
   and its warmth before that release's minute, as that's now known. A release from before there were
   limits on warmth accepts none.
 - A recall covers each lot of its product with its code, later arrivals included, or only its customer's
-  if it names one. Codes match whatever the case of their ASCII letters, ignoring spaces at either end.
-- No release ends a `recalled` hold. It lasts until each recall that covers the lot has been lifted.
+  if it names one. Codes match whatever the case of their ASCII letters, ignoring spaces, tabs, carriage
+  returns and line feeds at either end. That goes for codes and recalls that were already saved too.
+- No release ends a `recalled` hold. It lasts until each recall that covers the lot has been lifted, or
+  the quality manager has corrected the lot's code to one that none covers.
+- Cases arrived together if one `POST /pallets` received them. A correction of their lot code reaches
+  them all, even if they've left, and searches and recalls then go by the new code alone.
+- A correction happens now, and isn't a scan. Corrections are listed in the order that they were made,
+  even if the clock was set back between them.
 - A recall can't be edited or opened again, and its id is never used again.
 - A very large report isn't kept for a repeat with the same `idempotency-key`, which gets 409
   `already_done`. The recall was saved, and can be read.
@@ -44,7 +57,8 @@
 - Pallets are listed by customer and then by label, but a search by `lot_code` goes by label alone.
 - The shipping order is a sequence, and not a pick list.
 - In a split of a pallet with several lots, the driver names the lot, and is trusted.
-- No entry can be corrected, such as a false reading or a pallet that's received for the wrong customer.
+- Only a lot code can be corrected, and not a false reading or a pallet that's received for the wrong
+  customer.
 - Bad news about a pallet that has shipped shows on the pallet, but no list points it out.
 - A time up to 2 minutes ahead of the server's clock counts as now, and a later one is refused.
 - Shipping, releasing and discarding always happen now, and can't be backdated.
@@ -63,7 +77,8 @@
 - A label is never used again. A split goes onto a new label, and has to leave some cases behind.
 - Held pallets can still be moved, split and combined. The hold follows the cases.
 - Ties in the shipping order go by customer, and then by label.
-- Customers see the quality manager's notes, but not the names of staff. Another's pallet gets 404.
+- Customers see the quality manager's notes and those on corrections, but not the names of staff.
+  Another's pallet gets 404.
 - An admin sets each person's first password. For a forgotten one, they remove and add the person.
 - A lot's id is random, and says nothing of when or in what order it was made.
 - Ids and labels have up to 64 letters, digits, hyphens and underscores, and case matters.
