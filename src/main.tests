@@ -577,13 +577,20 @@ fn ago(take body: json.Writer, minutes: Int) -> Text {
 }
 
 // The pallet has 48 cases at 3 degrees.
-fn Site.receive_ago(self, label: Str, room: Str, minutes: Int, product: Str = "milk") {
+fn Site.receive_ago(
+  self,
+  label: Str,
+  room: Str,
+  minutes: Int,
+  product: Str = "milk",
+  code: Str = "L77",
+) {
   body = json.object()
     .put("label", label)
     .put("customer", "ann")
     .put("product", product)
     .put("room", room)
-    .put("lot_code", "L77")
+    .put("lot_code", code)
     .put("cases", 48)
     .put("celsius", 3)
   expect @driver.post("/pallets", ago(body, minutes)).status() == 201
@@ -1380,6 +1387,57 @@ test "in data from before limits and recalls, no release has accepted any warmth
     review = json.object().put("lots", lot_ids(manager.get("/pallets/OLD"))).put("note", "Fine.")
     expect warmth_of(manager.post("/pallets/OLD/release", review.finish()))
       == `1871.37 0.00 ["recalled"]`
+  })
+}
+
+// P1 arrived as "L77\r\n", P2 as "\tl77" and P3 as "L7\t7", and R1 recalls "L77".
+fn expect_padding_ignored(driver: TestClient) {
+  for code in ["L77", "%09L77%0D%0A"] {
+    expect listed(driver, "/pallets?lot_code={code}") == "P1 P2"
+  }
+
+  expect driver.get("/recalls/R1").json_at("cases") == `{"stored":96,"shipped":0,"discarded":0}`
+  for label in ["P1", "P2"] {
+    expect recalled_on(driver, label) == `["recalled"] true`
+    expect refusal(driver.post("/pallets/{label}/ship", "")) == "409 held"
+  }
+
+  expect driver.get("/pallets/P1").text_at("lots.0.lot_code") == "L77\r\n"
+  expect driver.post("/pallets/P3/ship", "").text_at("status") == "shipped"
+}
+
+test "the tabs and line breaks that a scanner adds to a code's ends are ignored" with scenarios {
+  with_server(() => {
+    site = open_readme_site()
+    for (label, code) in [("P1", "L77\r\n"), ("P2", "\tl77"), ("P3", "L7\t7")] {
+      site.receive_ago(label, "chiller", 600, code: code)
+    }
+
+    expect site.recall("R1", "L77").int_at("cases.stored") == 96
+    expect_padding_ignored(site.driver)
+  })
+}
+
+// The data folder of the release before corrections, which held none of its pallets. P1 to P3 and
+// R1 are as above. P4 arrived as "L78", and R2 recalls "L78\r\n". P5 arrived as "L71", and 12 of
+// its cases were split onto P6.
+const data_before_corrections = embed "data_before_corrections/"
+
+// Runs the scene on that data in the minute after it was saved, with a new driver.
+fn with_data_before_corrections(scene: fn(TestClient)) {
+  with_saved_data(data_before_corrections, () => {
+    move_clock(
+      (time.parse("2027-01-08T17:34:00Z") else panic("that's a time")) - start_of_minute(0)
+    )
+    scene(hire(log_in("sam"), "dora", "driver"))
+  })
+}
+
+test "they're ignored in codes and recalls that were already saved" with scenarios {
+  with_data_before_corrections(driver => {
+    expect_padding_ignored(driver)
+    expect recalled_on(driver, "P4") == `["recalled"] true`
+    expect driver.get("/recalls/R2").int_at("cases.stored") == 48
   })
 }
 

@@ -10,6 +10,7 @@ pub type Food = milk | cheese
 pub table LotCode | typed: Str | meant: Int {
   plain           | "L1"       | 1
   sloppy          | " l1  "    | 1
+  scanned         | "\tL1\r\n" | 1
   other           | "L 1"      | 2
 }
 

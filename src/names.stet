@@ -10,11 +10,17 @@ pub type Code = Text
 pub type Name = Text where not it.is_blank() and it.size <= 200, "must have 1 to 200 bytes"
 pub type Note = Text where not it.is_blank() and it.size <= 1_000, "must have 1 to 1,000 bytes"
 
+// People add spaces to a lot code, and barcode scanners add the others.
+const padding = ascii_set(" \t\r\n")
+
 // Lot codes are typed by hand, so two of them match if they have the same key.
-pub fn code_key(lot_code: Str) -> Text { lot_code.trim_chars(" ").lower_ascii() }
+pub fn code_key(lot_code: Str) -> Text { lot_code.trim_chars(padding).lower_ascii() }
 
 test code_key {
-  "  L77-b " => "l77-b"
-  "L 77"     => "l 77"
-  "É77"      => "É77"
+  "  L77-b "    => "l77-b"
+  "L 77"        => "l 77"
+  "É77"         => "É77"
+  "\t L77 \r\n" => "l77"
+  "\r\nL77\t"   => "l77"
+  "L7\t7"       => "l7\t7"
 }
