@@ -15,6 +15,7 @@ pub type Action =
   | review
   | see_recalls
   | recall
+  | correct_code
 
 pub table may(role: Role, action: Action) -> Bool {
   _                               | :see_pallets     => true
@@ -29,6 +30,7 @@ pub table may(role: Role, action: Action) -> Bool {
   :dispatcher or :driver          | :ship            => true
   :quality_manager                | :review          => true
   :quality_manager                | :recall          => true
+  :quality_manager                | :correct_code    => true
   _                               | _                => false
 }
 

@@ -29,11 +29,7 @@ fn CoveredLot.new(pallet: Pallet, lot: Lot) -> CoveredLot {
 pub spec fn covered_cases(pallet: Pallet, recall: Recall, status: Status) -> Int {
   if pallet.status != status { return 0 }
   pallet.lots.sum(lot => {
-    if recall.covers(pallet.customer, pallet.product, lot.history.arrival.code) {
-      lot.cases
-    } else {
-      0
-    }
+    if recall.covers(pallet.customer, pallet.product, lot.code()) { lot.cases } else { 0 }
   })
 }
 
@@ -47,7 +43,7 @@ pub fn covered_on(pallet: Pallet, recall: Recall) -> List<CoveredLot> {
   }
 
   pallet.lots
-    .filter(lot => recall.covers(pallet.customer, pallet.product, lot.history.arrival.code))
+    .filter(lot => recall.covers(pallet.customer, pallet.product, lot.code()))
     .map(lot => CoveredLot(pallet, lot))
 }
 

@@ -11,7 +11,7 @@ import ./holding { held_on, holds_outlast_edit, holds_outlast_scan, holds_outlas
 import ./journey { Site }
 import ./names { code_key }
 import ./pallet {
-  all_continue, Cases, continues, Event, History, Lot, Pallet, Past, Scan, Status, Step,
+  all_continue, Cases, continues, Correction, Event, History, Lot, Pallet, Past, Scan, Status, Step,
 }
 import ./recall { Recall }
 import ./soundness {
@@ -36,7 +36,7 @@ pub PalletIndexes is store.Indexes<Text, Pallet> {
       every step in lot.history.steps { @past_labels.has(step.pallet) }
     }
 
-    claim every lot in pallet.lots { @lot_codes.has(code_key(lot.history.arrival.code)) }
+    claim every lot in pallet.lots { @lot_codes.has(code_key(lot.code())) }
 
     @status_and_customer.add((pallet.status.name, pallet.customer))
     @checkpoint_due.add(checkpoints.next_due(pallet))
@@ -478,6 +478,26 @@ pub fn Inventory.combine(edit self, label: Str, other_label: Str, scan: Scan) {
   @pallets.put(other_label, other)
 }
 
+// ## Corrections
+
+// Returns the pallets that have the cases which were received on this label, even if they've left.
+fn Inventory.carriers_of(self, origin: Str) -> List<Text> {
+  var labels = @pallets.all_with_key(it => it.past_labels, origin).keys()
+  labels.retain(
+    label => @pallets.get(label) is some(pallet) and pallet.lots.any(lot => lot.origin() == origin)
+  )
+  labels
+}
+
+// Gives a new code to all the cases that were received on this label, wherever they are now.
+pub fn Inventory.correct_code(edit self, origin: Str, correction: Correction) {
+  for label in @carriers_of(origin) {
+    var pallet = @listed(label)
+    pallet.correct_code(origin, correction)
+    @pallets.put(label, pallet)
+  }
+}
+
 // ## Checkpoints
 
 // Whether every lot's scans are in order, and every checkpoint is right.
@@ -627,11 +647,13 @@ fn past_of(pallet: Pallet, lot: Lot) -> Past {
     arrival,
     steps,
     unplaced_moves: lot.unplaced_moves,
+    corrections: lot.corrections,
   }
 }
 
-// Whether as many cases as had each history still have it, or are one step on from it, or are held
-// with one more unplaced move. Only cases that have just been received may have any other.
+// Whether as many cases as had each history still have it, or are one step or one correction on
+// from it, or are held with one more unplaced move. Only cases that have just been received may
+// have any other.
 pub fn Inventory.keeps_histories(self, before: Inventory) -> Bool {
   var unaccounted = Map<Past, Int>()
   _ = @pallets.all_old_rows(before.pallets, pallet => {
@@ -648,6 +670,11 @@ pub fn Inventory.keeps_histories(self, before: Inventory) -> Bool {
       if old_row is none and lot.history.steps is [first] and first.event == :received { continue }
       var past = past_of(pallet, lot)
       if not unaccounted.has(past) { _ = past.steps.pop() }
+      if not unaccounted.has(past) {
+        past = past_of(pallet, lot)
+        _ = past.corrections.pop()
+      }
+
       if not unaccounted.has(past) and lot.has_late_scan {
         past = past_of(pallet, lot)
         _ = past.unplaced_moves.pop()

@@ -51,6 +51,18 @@ test "the rules refuse an unplaced move that's dropped, or that doesn't hold its
   expect not after.keeps_histories(before)
 }
 
+test "the rules refuse a lot code that's overwritten, or a correction that's dropped or edited" {
+  before = with_one_pallet()
+  var after = copy before
+  after.correct_code("A", Correction { code: "L2", at: scan_at(6).at, by: "dan", note: "Misread" })
+  expect after.keeps_histories(before) and not before.keeps_histories(after)
+  expect not after_editing(it => it.lots[0].history.arrival.code = "L2").keeps_histories(before)
+
+  var edited = copy after
+  expect edited.pallets.update("A", it => it.lots[0].corrections[0].code = "L3")
+  expect not edited.keeps_histories(after)
+}
+
 // Pallet A has 10 cases that came by the dock, and 10 that never left the chiller.
 fn with_two_lots() -> Inventory {
   var inventory = with_one_pallet()

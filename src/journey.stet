@@ -30,7 +30,7 @@ pub spec fn Site.is_past_limits(self, product_id: Str, history: History, now: Mi
 }
 
 pub spec fn Site.is_recalled(self, customer: Str, product_id: Str, lot: Lot) -> Bool {
-  has_open_recall(@recalls, customer, product_id, lot.history.arrival.code)
+  has_open_recall(@recalls, customer, product_id, lot.code())
 }
 
 // Whether the lot has a hold of its own.

@@ -1441,6 +1441,148 @@ test "they're ignored in codes and recalls that were already saved" with scenari
   })
 }
 
+// ## Corrections
+
+fn correct(client: TestClient, label: Str, code: Str, lot: Str? = none) -> Reply {
+  var body = json.object().put("lot_code", code).put("note", "Misread")
+  if lot is some(id) { body = body.put("lot", id) }
+  client.post("/pallets/{label}/correct_code", body.finish())
+}
+
+// Each lot's code and its corrections, as in "L77: L71 to L77 by dan; L78".
+fn codes_on(client: TestClient, label: Str) -> Text {
+  pallet = client.get("/pallets/{label}")
+  lots = List.filled_by(pallet.int_at("lots.size"), i => {
+    history = timeline_of(client, label, i)
+    expect history.lot_code == pallet.text_at("lots.{i}.lot_code")
+    made = history.code_corrections.map(it => "{it.from} to {it.to} by {it.by else "someone"}")
+    if made.is_empty() { history.lot_code } else { "{history.lot_code}: {made.join(", ")}" }
+  })
+
+  lots.join("; ")
+}
+
+// README.md's warehouse, where each of these pallets came to the chiller 600 minutes ago as "L71".
+fn open_mistyped_site(labels: [Str]) -> Site {
+  site = open_readme_site()
+  for label in labels { site.receive_ago(label, "chiller", 600, code: "L71") }
+  site
+}
+
+test "a correction changes one arrival's code, and nothing else" with scenarios {
+  with_server(() => {
+    site = open_mistyped_site(["P1", "P2"])
+    (before, stays) = (site.driver.get("/pallets/P1"), timeline_of(site.driver, "P1").stays)
+    corrected = correct(site.manager, "P1", "L77")
+    expect corrected.status() == 200 and corrected.body == before.body.replace("L71", "L77")
+    expect corrected.json_at("shelf_life_left_minutes") == "19560.000"
+    expect corrected.json_at("holds") == "[]"
+
+    for _ in 0..2 {
+      history = timeline_of(site.driver, "P1")
+      expect history.stays == stays and stays.size == 1
+      expect history.code_corrections is [made]
+        and made.note == "Misread"
+        and is_in_minute(made.at, 0)
+      expect codes_on(site.driver, "P1") == "L77: L71 to L77 by quinn"
+      expect codes_on(site.ann, "P1") == "L77: L71 to L77 by someone"
+      expect not site.ann.get("/pallets/P1/history").contains(`"by"`)
+      expect site.ann.get("/pallets/P2/history").json_at("lots.0.code_corrections") == "[]"
+      expect codes_on(site.driver, "P2") == "L71"
+      expect listed(site.driver, "/pallets?lot_code=l77") == "P1"
+      expect listed(site.driver, "/pallets?lot_code=L71") == "P2"
+      kill()
+      start([])
+    }
+  })
+}
+
+test "a correction reaches the cases that arrived together, wherever they are" with scenarios {
+  with_server(() => {
+    site = open_mistyped_site(["P1"])
+    site.receive_ago("P3", "chiller", 600, code: "L78")
+    for (label, cases) in [("P5", 12), ("P6", 6), ("P7", 10)] { site.split("P1", label, cases) }
+    expect site.driver.post("/pallets/P5/ship", "").status() == 200
+    expect site.manager.post("/pallets/P6/discard", `{"note":"Crushed."}`).status() == 200
+    lots = lot_ids(site.driver.post("/pallets/P3/combine", `{"other_label":"P7"}`))
+
+    expect refusal(correct(site.manager, "P3", "L77")) == "409 lot_needed"
+    elsewhere = lot_ids(site.driver.get("/pallets/P1"))[0]
+    expect refusal(correct(site.manager, "P3", "L77", elsewhere)) == "409 no_such_lot"
+    expect refusal(correct(site.manager, "P7", "L77")) == "409 gone"
+    expect correct(site.manager, "P3", "L77", lots[1]).status() == 200
+
+    expect codes_on(site.driver, "P3") == "L78; L77: L71 to L77 by quinn"
+    for label in ["P1", "P5", "P6"] {
+      expect codes_on(site.driver, label) == "L77: L71 to L77 by quinn"
+    }
+
+    expect site.recall("R1", "L77").json_at("cases") == `{"stored":30,"shipped":12,"discarded":6}`
+
+    // The lot of 10 has been on P3, but didn't arrive on it.
+    expect correct(site.manager, "P3", "L79", lots[0]).status() == 200
+    expect codes_on(site.driver, "P3") == "L79: L78 to L79 by quinn; L77: L71 to L77 by quinn"
+    expect correct(site.manager, "P6", "L80").text_at("status") == "discarded"
+  })
+}
+
+test "a lot that's corrected to a recalled code is held and reported" with scenarios {
+  with_server(() => {
+    site = open_mistyped_site(["P1"])
+    expect site.recall("R1", "L77").json_at("lots") == "[]"
+    corrected = correct(site.manager, "P1", "l77")
+    expect corrected.json_at("holds") == `["recalled"]`
+      and corrected.text_at("lots.0.lot_code") == "l77"
+    expect site.driver.get("/recalls/R1").int_at("cases.stored") == 48
+    expect refusal(site.driver.post("/pallets/P1/ship", "")) == "409 held"
+  })
+}
+
+test "cases keep each correction, and one that's refused changes nothing" with scenarios {
+  with_server(() => {
+    site = open_mistyped_site(["P1"])
+    expect correct(site.manager, "P1", "L17").status() == 200
+    site.split("P1", "P2", 12)
+    expect site.driver.post("/pallets/P2/ship", "").status() == 200
+    expect correct(site.manager, "P2", "L77").text_at("status") == "shipped"
+
+    expect refusal(correct(site.manager, "P1", "L77")) == "409 unchanged"
+    for blank in ["", " \t\r\n"] { expect correct(site.manager, "P1", blank).status() == 400 }
+    expect site.manager.post("/pallets/P1/correct_code", `{"lot_code":"L1"}`).status() == 400
+    expect correct(site.manager, "P9", "L1").status() == 404
+    for client in [site.dispatcher, site.ann] { expect correct(client, "P1", "L1").status() == 403 }
+    for label in ["P1", "P2"] {
+      expect codes_on(site.driver, label) == "L77: L71 to L17 by quinn, L17 to L77 by quinn"
+    }
+
+    expect correct(site.manager, "P1", "l77").status() == 200
+  })
+}
+
+test "a move may be dated before a correction" with scenarios {
+  with_server(() => {
+    site = open_mistyped_site(["P1"])
+    expect correct(site.manager, "P1", "L77").status() == 200
+    moved = site.move_ago("P1", "dock", 30)
+    expect moved.status() == 200 and moved.int_at("lots.0.dock_minutes") == 30
+    expect moved.json_at("holds") == "[]"
+    history = timeline_of(site.ann, "P1")
+    expect history.stays.size == 2 and history.unplaced_moves.is_empty()
+  })
+}
+
+test "lots that were already saved have no corrections, and take one together" with scenarios {
+  with_data_before_corrections(driver => {
+    for number in 1..=6 {
+      expect driver.get("/pallets/P{number}/history").json_at("lots.0.code_corrections") == "[]"
+    }
+
+    manager = hire(log_in("sam"), "quincy", "quality_manager")
+    expect correct(manager, "P6", "L77").json_at("holds") == `["recalled"]`
+    expect codes_on(driver, "P5") == "L77: L71 to L77 by quincy"
+  })
+}
+
 // ## Who may do what
 
 test "each role may do its own job, and no other" with scenarios {
@@ -1475,6 +1617,7 @@ test "each role may do its own job, and no other" with scenarios {
       ("POST", "/pallets/A/release", `{"lots":[],"note":"Fine."}`, "manager"),
       ("POST", "/pallets/A/ship", "", "dispatcher driver"),
       ("POST", "/pallets/A/discard", `{"note":"Sour."}`, "manager"),
+      ("POST", "/pallets/A/correct_code", `{"lot_code":"L2","note":"Misread"}`, "manager"),
       ("POST", "/recalls", new_recall("R1", "L77", "ann"), "manager"),
       ("GET", "/recalls", "", "admin manager dispatcher driver"),
       ("GET", "/recalls/R1", "", "admin manager dispatcher driver"),
@@ -1533,6 +1676,7 @@ fn set_up_customer(name: Str) -> access_test.Customer {
   }
 
   expect manager.post("/recalls/{name}-r1/lift", `{"note":"Cleared."}`).status() == 200
+  expect correct(manager, "{name}-1", "{id} corrected").status() == 200
   _ = company.get("/pallets/{name}-2/history")
   _ = manager.put("/products/milk", json.encode(milk))
   for role in ["quality_manager", "dispatcher"] { _ = add_person(admin, "{name}-{role}", role) }

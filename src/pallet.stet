@@ -21,7 +21,7 @@ pub data Step {
   note: Text? = none,
 }
 
-// `code` is the supplier's, as it's printed on the cases.
+// `code` is the supplier's, as the driver entered it. `Lot.code` takes in any corrections.
 pub data Arrival { code: Text, celsius: Celsius, shelf_life_minutes: MinuteCount }
 
 // The total warmth that a lot showed as it was released. Late readings can change the total, so
@@ -48,6 +48,9 @@ pub fn History.end(self, now: Minute) -> Minute {
   if last.event is :shipped | :discarded { min(minute_of(last.at), now) } else { now }
 }
 
+// A new lot code. It replaces that of the correction before it, or else the arrival's.
+pub data Correction { code: Text, at: Moment, by: Text, note: Text }
+
 pub type Cases = Int where 1 <= it <= 1_000_000
 
 // Cases that have always been together. Lots are never merged, so no history is averaged away.
@@ -55,10 +58,23 @@ pub data Lot {
   id: Text,
   cases: Cases,
   history: History,
-  checkpoint: Exposure? = none,     // A cache of its exposure (see checkpoints.stet).
-  has_late_scan: Bool = false,      // The one hold that's saved, since only a release may end it.
+  checkpoint: Exposure? = none,  // A cache of its exposure (see checkpoints.stet).
+  has_late_scan: Bool = false,  // The one hold that's saved, since only a release may end it.
   unplaced_moves: List<Step> = [],  // They came after a later scan, and are in the order they came.
+  corrections: List<Correction> = [],  // Oldest first.
 }
+
+pub fn Lot.code(self) -> Str {
+  if @corrections.is_empty() {
+    @history.arrival.code
+  } else {
+    @corrections[@corrections.size - 1].code
+  }
+}
+
+// The label that these cases were received on. A label is never used again, so lots have the same
+// one just if they arrived together.
+pub fn Lot.origin(self) -> Str { @history.steps[0].pallet }
 
 // Whether these cases were on that pallet at that time, after any scans with the very same time.
 pub fn Lot.was_on(self, label: Str, at: Moment) -> Bool {
@@ -122,6 +138,7 @@ pub type Refusal =
   | held
   | not_held
   | lots_changed
+  | unchanged
 
 pub fn Pallet.new(
   customer: Str,
@@ -153,10 +170,10 @@ pub fn Pallet.past_labels(self) -> Set<Text> {
 }
 
 pub fn Pallet.code_keys(self) -> Set<Text> {
-  claim every lot in @lots { result.has(code_key(lot.history.arrival.code)) }
+  claim every lot in @lots { result.has(code_key(lot.code())) }
 
   var keys = Set<Text>()
-  for lot in @lots { keys.add(code_key(lot.history.arrival.code)) }
+  for lot in @lots { keys.add(code_key(lot.code())) }
   keys
 }
 
@@ -214,13 +231,15 @@ pub data Past {
   arrival: Arrival,
   steps: List<Step>,
   unplaced_moves: List<Step>,
+  corrections: List<Correction>,
 }
 
 // The lot's cases if its history begins with `past`, and otherwise none.
 pub spec fn Lot.cases_with(self, past: Past) -> Int {
   if @history.arrival == past.arrival
       and past.steps.is_prefix_of(@history.steps)
-      and past.unplaced_moves.is_prefix_of(@unplaced_moves) {
+      and past.unplaced_moves.is_prefix_of(@unplaced_moves)
+      and past.corrections.is_prefix_of(@corrections) {
     @cases
   } else {
     0
@@ -484,6 +503,21 @@ pub fn Pallet.keep_for_review(edit self, move: Step) {
       lot.unplaced_moves.push(move)
       lot.has_late_scan = true
     }
+  }
+}
+
+// Returns the origin of the lot that's to be given this code. Its pallet may have left.
+pub fn Pallet.origin_to_correct(self, lot_id: Str?, code: Str) -> Text {
+  if @status == :emptied { fail Refusal.gone }
+  lot = @lots[@find_lot(lot_id)]
+  if lot.code() == code { fail Refusal.unchanged }
+  lot.origin()
+}
+
+// Adds a correction to the lots that have this origin.
+pub fn Pallet.correct_code(edit self, origin: Str, correction: Correction) {
+  for edit lot in @lots {
+    if lot.origin() == origin { lot.corrections.push(correction) }
   }
 }
 

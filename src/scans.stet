@@ -9,7 +9,7 @@ import ./access { Action, Viewer }
 import ./assessing { Condition, condition_of, held_lots, Hold, holds_on }
 import ./inventory { Split }
 import ./names { Code, Name, Note }
-import ./pallet { Arrival, Cases, Pallet, Refusal, Scan }
+import ./pallet { Arrival, Cases, Correction, Pallet, Refusal, Scan }
 import ./product { MinuteCount }
 import ./state { database, long_change, State }
 import ./timing { BadTime }
@@ -25,6 +25,7 @@ pub fn add_routes(edit router: http.Router<Text>) {
     group.write("POST /pallets/:label/ship", ship)
     group.write("POST /pallets/:label/release", release)
     group.write("POST /pallets/:label/discard", discard)
+    group.write("POST /pallets/:label/correct_code", correct_code)
   })
 }
 
@@ -42,7 +43,10 @@ table explain(refusal: Refusal) -> error.Sentence {
   :held            => "That pallet is on hold."
   :not_held        => "That pallet isn't held for unmonitored minutes, a late scan or warmth."
   :lots_changed    => "That pallet has a lot that you haven't named. Review it again."
+  :unchanged       => "The lot already has that code."
 }
+
+fn conflict(refusal: Refusal) -> error.Error { error.conflict(explain(refusal), code: "{refusal}") }
 
 // Makes a scan in one change. `apply` returns the reply's status, and the label of its pallet.
 fn write_scan(
@@ -61,7 +65,7 @@ fn write_scan(
     state.inventory.reopen(minute_of(time))
     scan = Scan { at: time, recorded_at: tx.now, by: viewer.name() }
     (status, label) = apply(edit state, edit tx, scan) catch Refusal(refusal) {
-      fail error.conflict(explain(refusal), code: "{refusal}")
+      fail conflict(refusal)
     }
 
     view = views.pallet_at(state, state.inventory.pallet(viewer, label), tx.now)
@@ -189,4 +193,41 @@ fn discard(caller: SignedIn<Text>, request: Request, label: Code, wanted: Dispos
     state.inventory.discard(label, Scan { ..scan, note: wanted.note })
     (200, label)
   })
+}
+
+data NewCode is Json { lot_code: Name, lot: Text?, note: Note }
+
+// This isn't a scan. It adds no step, so a move that's uploaded later may be dated before it.
+fn correct_code(
+  caller: SignedIn<Text>,
+  request: Request,
+  label: Code,
+  wanted: NewCode,
+) -> Response {
+  database.write(request, caller, (state, tx) => {
+    viewer = access.permit(state, tx.user_id, :correct_code)
+    correction = Correction {
+      code: wanted.lot_code,
+      at: tx.now,
+      by: viewer.name(),
+      note: wanted.note,
+    }
+
+    apply_correction(edit state, viewer, label, wanted.lot, correction) catch Refusal(refusal) {
+      fail conflict(refusal)
+    }
+
+    http.json_of(200, views.pallet_at(state, state.inventory.pallet(viewer, label), tx.now))
+  })
+}
+
+fn apply_correction(
+  edit state: State,
+  viewer: Viewer,
+  label: Str,
+  lot_id: Str?,
+  correction: Correction,
+) {
+  origin = state.inventory.pallet(viewer, label).origin_to_correct(lot_id, correction.code)
+  state.inventory.correct_code(origin, correction)
 }

@@ -1,7 +1,7 @@
 // A lot's history as it's shown: what each stay cost it, and a series of temperatures to plot.
 import json { Json }
 import ./assessing { life_left }
-import ./pallet { Event, Lot, Step }
+import ./pallet { Correction, Event, Lot }
 import ./product { Life, Product }
 import ./tracing { Tracer, on_arrival }
 import ./units { Celsius, Degrees, Minute, start_of }
@@ -31,6 +31,8 @@ pub data UnplacedMove is Json {
   recorded_at: Moment?,
   by: Text?,
 }
+
+pub data CodeCorrection is Json { from: Text, to: Text, at: Moment, note: Text, by: Text? }
 
 // One or more minutes. It has their extremes, so that a long history doesn't hide a short spike.
 // `celsius` and the shelf life are as of its end.
@@ -63,14 +65,23 @@ pub data Timeline is Json {
   received_shelf_life_minutes: Int,
   stays: List<Stay>,
   unplaced_moves: List<UnplacedMove>,
+  code_corrections: List<CodeCorrection>,
   points: List<Point>,
 }
 
 // The points cover the minutes from `from` up to `to`. The stays always cover the whole history.
 pub data Options { from: Minute?, to: Minute?, shows_names: Bool }
 
-fn Options.name_on(self, step: Step) -> Text? {
-  if @shows_names { step.by } else { none }
+fn Options.shown(self, name: Str) -> Text? {
+  if @shows_names { name } else { none }
+}
+
+fn code_corrections(lot: Lot, options: Options) -> List<CodeCorrection> {
+  List.filled_by(lot.corrections.size, i => {
+    Correction { code, at, by, note } = lot.corrections[i]
+    from = if i == 0 { lot.history.arrival.code } else { lot.corrections[i - 1].code }
+    CodeCorrection { from, to: code, at, note, by: options.shown(by) }
+  })
 }
 
 pub fn of(
@@ -87,7 +98,7 @@ pub fn of(
       recorded_at: step.recorded_at,
       pallet: step.pallet,
       room: step.room,
-      by: options.name_on(step),
+      by: options.shown(step.by),
       note: step.note,
     }
   })
@@ -98,7 +109,7 @@ pub fn of(
       room: step.room,
       at: step.at,
       recorded_at: step.recorded_at,
-      by: options.name_on(step),
+      by: options.shown(step.by),
     }
   })
 
@@ -138,12 +149,13 @@ pub fn of(
 
   Timeline {
     id: lot.id,
-    lot_code: lot.history.arrival.code,
+    lot_code: lot.code(),
     cases: lot.cases,
     received_celsius: lot.history.arrival.celsius,
     received_shelf_life_minutes: lot.history.arrival.shelf_life_minutes,
     stays,
     unplaced_moves,
+    code_corrections: code_corrections(lot, options),
     points,
   }
 }

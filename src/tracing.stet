@@ -44,7 +44,7 @@ pub fn Tracer.product_of(self, pallet: Pallet) -> Product {
 }
 
 pub fn Tracer.is_recalled(self, pallet: Pallet, lot: Lot) -> Bool {
-  is_recalled(@recalls, pallet.customer, pallet.product, lot.history.arrival.code)
+  is_recalled(@recalls, pallet.customer, pallet.product, lot.code())
 }
 
 pub fn on_arrival(history: History) -> Exposure {

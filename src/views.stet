@@ -41,7 +41,7 @@ fn lot_view(lot: Lot, condition: LotCondition) -> LotView {
   exposure = condition.exposure
   LotView {
     id: lot.id,
-    lot_code: lot.history.arrival.code,
+    lot_code: lot.code(),
     cases: lot.cases,
     received_at: lot.history.steps[0].at,
     celsius: exposure.celsius(),
