@@ -30,7 +30,7 @@ pub table may(role: Role, action: Action) -> Bool {
   :dispatcher or :driver          | :ship            => true
   :quality_manager                | :review          => true
   :quality_manager                | :recall          => true
-  :quality_manager                | :correct_code    => true
+  :driver or :quality_manager     | :correct_code    => true
   _                               | _                => false
 }
 
@@ -66,6 +66,9 @@ pub fn Viewer.sees(self, customer: Str) -> Bool {
 
   @person.customer is not some(own) or own == customer
 }
+
+// Taking cases out from under a recall is as good as lifting it for them.
+pub fn Viewer.may_end_recall(self) -> Bool { may(@person.role, :recall) }
 
 pub fn Viewer.name(self) -> Str { @person.name }
 

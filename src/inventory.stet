@@ -13,7 +13,7 @@ import ./names { code_key }
 import ./pallet {
   all_continue, Cases, continues, Correction, Event, History, Lot, Pallet, Past, Scan, Status, Step,
 }
-import ./recall { Recall }
+import ./recall { is_recalled, Recall, Recalls }
 import ./soundness {
   is_sound_pallet, keeps_the_past, pallet_outlasts_change, pallet_outlasts_scan, status_fits,
 }
@@ -487,6 +487,18 @@ fn Inventory.carriers_of(self, origin: Str) -> List<Text> {
     label => @pallets.get(label) is some(pallet) and pallet.lots.any(lot => lot.origin() == origin)
   )
   labels
+}
+
+// Whether an open recall holds some of those cases, and wouldn't cover them with this code.
+pub fn Inventory.would_escape(self, recalls: Recalls, origin: Str, code: Str) -> Bool {
+  @carriers_of(origin).any(label => {
+    pallet = @listed(label)
+    pallet.status == :stored and pallet.lots.any(lot => {
+      lot.origin() == origin
+        and code_key(lot.code()) != code_key(code)
+        and is_recalled(recalls, pallet.customer, pallet.product, lot.code())
+    })
+  })
 }
 
 // Gives a new code to all the cases that were received on this label, wherever they are now.

@@ -874,6 +874,7 @@ type Trick =
   | move(Target, Place, MinutesAgo)
   | split(Target, Pick, FewCases, MinutesAgo)
   | combine(Target, Target, MinutesAgo)
+  | correct(Target, Pick, LotCode)
   | ship(Target)
 
 type Tricks = List<Trick> where 8 <= it.size <= 20
@@ -912,6 +913,11 @@ test "nothing that a driver sends ends a hold" (tricks: Tricks) with scenarios {
         :combine(pick, other, late) => {
           body = json.object().put("other_label", "{other % count}")
           _ = site.driver.post("/pallets/{pick % count}/combine", ago(body, late))
+        }
+        :correct(pick, lot, code) => {
+          lots = lot_ids(site.ann.get("/pallets/{pick % count}"))
+          id = lots.get(lot % max(lots.size, 1)) else continue
+          _ = correct(site.driver, "{pick % count}", code.typed, id)
         }
         :ship(pick) => _ = site.driver.post("/pallets/{pick % count}/ship", "")
       }
@@ -1473,7 +1479,7 @@ test "a correction changes one arrival's code, and nothing else" with scenarios 
   with_server(() => {
     site = open_mistyped_site(["P1", "P2"])
     (before, stays) = (site.driver.get("/pallets/P1"), timeline_of(site.driver, "P1").stays)
-    corrected = correct(site.manager, "P1", "L77")
+    corrected = correct(site.driver, "P1", "L77")
     expect corrected.status() == 200 and corrected.body == before.body.replace("L71", "L77")
     expect corrected.json_at("shelf_life_left_minutes") == "19560.000"
     expect corrected.json_at("holds") == "[]"
@@ -1484,7 +1490,7 @@ test "a correction changes one arrival's code, and nothing else" with scenarios 
       expect history.code_corrections is [made]
         and made.note == "Misread"
         and is_in_minute(made.at, 0)
-      expect codes_on(site.driver, "P1") == "L77: L71 to L77 by quinn"
+      expect codes_on(site.driver, "P1") == "L77: L71 to L77 by dan"
       expect codes_on(site.ann, "P1") == "L77: L71 to L77 by someone"
       expect not site.ann.get("/pallets/P1/history").contains(`"by"`)
       expect site.ann.get("/pallets/P2/history").json_at("lots.0.code_corrections") == "[]"
@@ -1506,22 +1512,22 @@ test "a correction reaches the cases that arrived together, wherever they are" w
     expect site.manager.post("/pallets/P6/discard", `{"note":"Crushed."}`).status() == 200
     lots = lot_ids(site.driver.post("/pallets/P3/combine", `{"other_label":"P7"}`))
 
-    expect refusal(correct(site.manager, "P3", "L77")) == "409 lot_needed"
+    expect refusal(correct(site.driver, "P3", "L77")) == "409 lot_needed"
     elsewhere = lot_ids(site.driver.get("/pallets/P1"))[0]
-    expect refusal(correct(site.manager, "P3", "L77", elsewhere)) == "409 no_such_lot"
-    expect refusal(correct(site.manager, "P7", "L77")) == "409 gone"
-    expect correct(site.manager, "P3", "L77", lots[1]).status() == 200
+    expect refusal(correct(site.driver, "P3", "L77", elsewhere)) == "409 no_such_lot"
+    expect refusal(correct(site.driver, "P7", "L77")) == "409 gone"
+    expect correct(site.driver, "P3", "L77", lots[1]).status() == 200
 
-    expect codes_on(site.driver, "P3") == "L78; L77: L71 to L77 by quinn"
+    expect codes_on(site.driver, "P3") == "L78; L77: L71 to L77 by dan"
     for label in ["P1", "P5", "P6"] {
-      expect codes_on(site.driver, label) == "L77: L71 to L77 by quinn"
+      expect codes_on(site.driver, label) == "L77: L71 to L77 by dan"
     }
 
     expect site.recall("R1", "L77").json_at("cases") == `{"stored":30,"shipped":12,"discarded":6}`
 
     // The lot of 10 has been on P3, but didn't arrive on it.
-    expect correct(site.manager, "P3", "L79", lots[0]).status() == 200
-    expect codes_on(site.driver, "P3") == "L79: L78 to L79 by quinn; L77: L71 to L77 by quinn"
+    expect correct(site.driver, "P3", "L79", lots[0]).status() == 200
+    expect codes_on(site.driver, "P3") == "L79: L78 to L79 by dan; L77: L71 to L77 by dan"
     expect correct(site.manager, "P6", "L80").text_at("status") == "discarded"
   })
 }
@@ -1530,7 +1536,7 @@ test "a lot that's corrected to a recalled code is held and reported" with scena
   with_server(() => {
     site = open_mistyped_site(["P1"])
     expect site.recall("R1", "L77").json_at("lots") == "[]"
-    corrected = correct(site.manager, "P1", "l77")
+    corrected = correct(site.driver, "P1", "l77")
     expect corrected.json_at("holds") == `["recalled"]`
       and corrected.text_at("lots.0.lot_code") == "l77"
     expect site.driver.get("/recalls/R1").int_at("cases.stored") == 48
@@ -1541,28 +1547,28 @@ test "a lot that's corrected to a recalled code is held and reported" with scena
 test "cases keep each correction, and one that's refused changes nothing" with scenarios {
   with_server(() => {
     site = open_mistyped_site(["P1"])
-    expect correct(site.manager, "P1", "L17").status() == 200
+    expect correct(site.driver, "P1", "L17").status() == 200
     site.split("P1", "P2", 12)
     expect site.driver.post("/pallets/P2/ship", "").status() == 200
     expect correct(site.manager, "P2", "L77").text_at("status") == "shipped"
 
-    expect refusal(correct(site.manager, "P1", "L77")) == "409 unchanged"
-    for blank in ["", " \t\r\n"] { expect correct(site.manager, "P1", blank).status() == 400 }
-    expect site.manager.post("/pallets/P1/correct_code", `{"lot_code":"L1"}`).status() == 400
-    expect correct(site.manager, "P9", "L1").status() == 404
+    expect refusal(correct(site.driver, "P1", "L77")) == "409 unchanged"
+    for blank in ["", " \t\r\n"] { expect correct(site.driver, "P1", blank).status() == 400 }
+    expect site.driver.post("/pallets/P1/correct_code", `{"lot_code":"L1"}`).status() == 400
+    expect correct(site.driver, "P9", "L1").status() == 404
     for client in [site.dispatcher, site.ann] { expect correct(client, "P1", "L1").status() == 403 }
     for label in ["P1", "P2"] {
-      expect codes_on(site.driver, label) == "L77: L71 to L17 by quinn, L17 to L77 by quinn"
+      expect codes_on(site.driver, label) == "L77: L71 to L17 by dan, L17 to L77 by quinn"
     }
 
-    expect correct(site.manager, "P1", "l77").status() == 200
+    expect correct(site.driver, "P1", "l77").status() == 200
   })
 }
 
 test "a move may be dated before a correction" with scenarios {
   with_server(() => {
     site = open_mistyped_site(["P1"])
-    expect correct(site.manager, "P1", "L77").status() == 200
+    expect correct(site.driver, "P1", "L77").status() == 200
     moved = site.move_ago("P1", "dock", 30)
     expect moved.status() == 200 and moved.int_at("lots.0.dock_minutes") == 30
     expect moved.json_at("holds") == "[]"
@@ -1577,9 +1583,69 @@ test "lots that were already saved have no corrections, and take one together" w
       expect driver.get("/pallets/P{number}/history").json_at("lots.0.code_corrections") == "[]"
     }
 
-    manager = hire(log_in("sam"), "quincy", "quality_manager")
-    expect correct(manager, "P6", "L77").json_at("holds") == `["recalled"]`
-    expect codes_on(driver, "P5") == "L77: L71 to L77 by quincy"
+    expect correct(driver, "P6", "L77").json_at("holds") == `["recalled"]`
+    expect codes_on(driver, "P5") == "L77: L71 to L77 by dora"
+  })
+}
+
+test "only the quality manager corrects stored cases out of a recall" with scenarios {
+  with_server(() => {
+    site = open_mistyped_site(["P1"])
+    site.split("P1", "P2", 12)
+    expect site.driver.post("/pallets/P2/ship", "").status() == 200
+    for (id, code) in [("R1", "L71"), ("R2", "L72")] {
+      expect site.recall(id, code).status() == 201
+    }
+
+    // P2 has left, but its code is P1's. Lifting R2 mustn't be enough to ship what R1 held.
+    for label in ["P1", "P2"] {
+      for code in ["L77", "L72"] {
+        expect refusal(correct(site.driver, label, code)) == "409 recalled"
+      }
+
+      expect codes_on(site.driver, label) == "L71"
+    }
+
+    expect correct(site.driver, "P1", "l71\n").json_at("holds") == `["recalled"]`
+    expect refusal(site.driver.post("/pallets/P1/ship", "")) == "409 held"
+
+    expect correct(site.manager, "P1", "L77").json_at("holds") == "[]"
+    expect site.driver.get("/recalls/R1").json_at("lots") == "[]"
+    expect site.driver.post("/pallets/P1/ship", "").status() == 200
+  })
+}
+
+type NoClash = lifted | other_customer | other_product | other_lot | all_left | other_holds
+
+test "a driver corrects any cases that no recall holds, and their holds stay" with scenarios {
+  situation = each(NoClash.all)
+  with_server(() => {
+    site = open_cream_site()
+    _ = add_customer(site.admin, "bo")
+    site.receive_ago("P1", "chiller", 600, code: "L71")
+    match situation {
+      :lifted => expect site.recall("R1", "L71").status() == 201 and site.lift("R1").status() == 200
+      :other_customer => expect site.recall("R1", "L71", "bo").status() == 201
+      :other_product => expect site.recall("R1", "L71", product: "cream").status() == 201
+      :other_lot => {
+        site.receive_ago("P2", "chiller", 600, code: "L78")
+        expect site.combine_ago("P1", "P2", 0).size == 2
+          and site.recall("R1", "L78").status() == 201
+      }
+      :all_left => {
+        expect site.driver.post("/pallets/P1/ship", "").status() == 200
+        expect site.recall("R1", "L71").int_at("cases.shipped") == 48
+      }
+      :other_holds => {
+        for minutes in [600, 500] { expect site.move_ago("P1", "dock", minutes).status() == 200 }
+        expect site.holds("P1") == `["unmonitored","late_scan"]`
+      }
+    }
+
+    before = site.driver.get("/pallets/P1")
+    corrected = correct(site.driver, "P1", "L77", lot_ids(before)[0])
+    expect corrected.text_at("lots.0.lot_code") == "L77"
+    expect corrected.json_at("holds") == before.json_at("holds")
   })
 }
 
@@ -1617,7 +1683,7 @@ test "each role may do its own job, and no other" with scenarios {
       ("POST", "/pallets/A/release", `{"lots":[],"note":"Fine."}`, "manager"),
       ("POST", "/pallets/A/ship", "", "dispatcher driver"),
       ("POST", "/pallets/A/discard", `{"note":"Sour."}`, "manager"),
-      ("POST", "/pallets/A/correct_code", `{"lot_code":"L2","note":"Misread"}`, "manager"),
+      ("POST", "/pallets/A/correct_code", `{"lot_code":"L2","note":"Misread"}`, "manager driver"),
       ("POST", "/recalls", new_recall("R1", "L77", "ann"), "manager"),
       ("GET", "/recalls", "", "admin manager dispatcher driver"),
       ("GET", "/recalls/R1", "", "admin manager dispatcher driver"),
@@ -1676,7 +1742,7 @@ fn set_up_customer(name: Str) -> access_test.Customer {
   }
 
   expect manager.post("/recalls/{name}-r1/lift", `{"note":"Cleared."}`).status() == 200
-  expect correct(manager, "{name}-1", "{id} corrected").status() == 200
+  expect correct(driver, "{name}-1", "{id} corrected").status() == 200
   _ = company.get("/pallets/{name}-2/history")
   _ = manager.put("/products/milk", json.encode(milk))
   for role in ["quality_manager", "dispatcher"] { _ = add_person(admin, "{name}-{role}", role) }

@@ -139,6 +139,7 @@ pub type Refusal =
   | not_held
   | lots_changed
   | unchanged
+  | recalled
 
 pub fn Pallet.new(
   customer: Str,

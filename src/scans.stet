@@ -44,6 +44,7 @@ table explain(refusal: Refusal) -> error.Sentence {
   :not_held        => "That pallet isn't held for unmonitored minutes, a late scan or warmth."
   :lots_changed    => "That pallet has a lot that you haven't named. Review it again."
   :unchanged       => "The lot already has that code."
+  :recalled        => "A recall holds those cases, so only the quality manager can correct their code."
 }
 
 fn conflict(refusal: Refusal) -> error.Error { error.conflict(explain(refusal), code: "{refusal}") }
@@ -229,5 +230,10 @@ fn apply_correction(
   correction: Correction,
 ) {
   origin = state.inventory.pallet(viewer, label).origin_to_correct(lot_id, correction.code)
+  if not viewer.may_end_recall()
+      and state.inventory.would_escape(state.recalls, origin, correction.code) {
+    fail Refusal.recalled
+  }
+
   state.inventory.correct_code(origin, correction)
 }
