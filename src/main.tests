@@ -1892,6 +1892,47 @@ test "pallets that ship as they're recalled are either held or reported as shipp
   })
 }
 
+test "cases that are split, shipped and recalled as they're corrected end up with one code"
+    with scenarios {
+  with_server(() => {
+    site = open_mistyped_site(["A"])
+    site.split("A", "B", 12)
+    statuses = simulate(only: [], () => tasks.map_index(5, i => match i {
+      0 => correct(site.driver, "A", "L77").status()
+      1 => correct(site.driver, "B", "L77").status()
+      2 => site.recall("R1", "L71").status()
+      3 => site.dispatcher.post("/pallets/B/ship", "").status()
+      else => split_off(site.driver, 1, 4).status()
+    }))
+
+    // Either the recall came first and still holds the cases, or just one correction was made.
+    is_corrected = statuses[..2].has(200)
+    expect statuses[..2].sorted() == if is_corrected { [200, 409] } else { [409, 409] }
+    for label in ["A", "B", "S1"] {
+      expect codes_on(site.driver, label)
+        == if is_corrected { "L77: L71 to L77 by dan" } else { "L71" }
+    }
+
+    expect site.holds("A") == if is_corrected { "[]" } else { `["recalled"]` }
+  })
+}
+
+test "whatever fails, a correction reaches all of its cases or none, and a retry is safe"
+    with scenarios {
+  with_server(() => {
+    site = open_site()
+    site.receive("A", "dock")
+    site.split("A", "B", 4)
+    driver = site.driver.with_header("idempotency-key", "correction")
+    reply = simulate(() => correct(driver, "A", "L77"))
+
+    corrected = "L77: ann lot to L77 by dan"
+    expect codes_on(site.driver, "A") == codes_on(site.driver, "B")
+    if reply.end is :status(200) { expect codes_on(site.driver, "B") == corrected }
+    expect correct(driver, "A", "L77").status() == 200 and codes_on(site.driver, "B") == corrected
+  })
+}
+
 // This runs many times, with a crash, a power loss, a full disk or a failed sync at each write.
 test "whatever fails, cases balance, what was acknowledged is kept, and a retry is safe"
     with scenarios {
@@ -1941,6 +1982,8 @@ data Delivery {
   life: Allowance? = none,
 }
 
+type Corrector = driver | manager
+
 type Action =
   | receive(Delivery, Lateness)
   | move(Pick, Place, Lateness)
@@ -1954,6 +1997,7 @@ type Action =
   | limit_warmth(Food, DegreeMinutes?)
   | recall(Food, LotCode, Owner?)
   | lift(Pick)
+  | correct(Pick, Pick, LotCode, Corrector)
   | wait(FewMinutes)
   | wait_nine_days
   | crash
@@ -2032,6 +2076,7 @@ fn Run.receive(edit self, delivery: Delivery, at: Time) {
   case = Case {
     owner,
     food,
+    arrival: @plain.loads.size,
     code,
     received: at.minute,
     celsius,
@@ -2136,6 +2181,27 @@ fn Run.lift(edit self, id: Int) {
   recall.is_open = false
 }
 
+fn Run.correct(edit self, label: Int, lot_pick: Int, code: LotCode, by: Corrector) {
+  client = if by == :driver { @site.driver } else { @site.manager }
+  lots = @plain.loads[label].lots
+  if lots.is_empty() {
+    expect refusal(correct(client, "{label}", code.typed)) == "409 gone"
+    return
+  }
+
+  lot = lot_pick % lots.size
+  case = lots[lot][0]
+  reply = correct(client, "{label}", code.typed, lot_ids(client.get("/pallets/{label}"))[lot])
+  if case.code == code {
+    expect refusal(reply) == "409 unchanged"
+  } else if by == :driver and @plain.escapes(case.arrival, code) {
+    expect refusal(reply) == "409 recalled"
+  } else {
+    expect reply.status() == 200
+    @plain.correct(case.arrival, code)
+  }
+}
+
 // Does the same to the server and to the model.
 fn Run.act(edit self, action: Action) {
   count = @plain.loads.size
@@ -2166,6 +2232,7 @@ fn Run.act(edit self, action: Action) {
     }
     :recall(food, code, owner) => @recall(Recall { food, code, owner })
     :lift(pick) => @lift(pick % max(@plain.recalls.size, 1))
+    :correct(pick, lot, code, by) => @correct(pick % count, lot, code, by)
     :wait(minutes) => {
       wait(1m * minutes)
       @plain.wait(minutes)
@@ -2233,6 +2300,28 @@ fn expect_unplaced_moves(history: Reply, lot: Str, case: Case) {
   }
 }
 
+fn expect_codes(history: Timeline, case: Case) {
+  expect history.lot_code == case.code.typed
+    and history.code_corrections.size == case.corrections.size
+  for index, shown in history.code_corrections {
+    made = case.corrections[index]
+    expect shown.from == made.from.typed and shown.to == made.to.typed
+    expect is_in_minute(shown.at, made.minute)
+  }
+}
+
+fn Run.expect_search(self, code: LotCode) {
+  var labels = List<Text>()
+  for label, load in @plain.loads {
+    if load.status == :stored and load.lots.any(lot => lot[0].code.meant == code.meant) {
+      labels.push("{label}")
+    }
+  }
+
+  expect listed(@site.driver, "/pallets?lot_code={code.typed.percent_encode()}")
+    == labels.sorted().join(" ")
+}
+
 fn Run.expect_stock(self, owner: Owner) {
   loads = @plain.loads.filter(load => load.owner == owner)
   var stock = List<Count>()
@@ -2289,6 +2378,7 @@ fn Run.expect_agreement(self) {
       expect_totals(pallet, "lots.{index}", totals)
       timeline = json.decode<Timeline>(history.json_at("lots.{index}"))
       expect_history(timeline, load.lots[index][0], totals)
+      expect_codes(timeline, load.lots[index][0])
       expect_unplaced_moves(history, "lots.{index}", load.lots[index][0])
     }
 
@@ -2305,6 +2395,7 @@ fn Run.expect_agreement(self) {
   hold = queue.filter(it => it.3).map(it => " {it.2}").join("")
   expect @site.plan() == "ship{ship}, hold{hold}"
   for owner in Owner.all { @expect_stock(owner) }
+  for code in [LotCode.plain, :other] { @expect_search(code) }
   for id, recall in @plain.recalls { @expect_report(id, recall) }
 }
 
@@ -2402,6 +2493,25 @@ test "it still agrees when they do that during a recall" (before: Uploads, after
   )
 }
 
+data Retyping { pallet: Pick, lot: Pick, code: LotCode, by: Corrector }
+type Retypings = List<Retyping> where 4 <= it.size <= 10
+
+test "it still agrees when codes are corrected between those uploads" (
+  uploads: Uploads,
+  retypings: Retypings,
+) with scenarios {
+  set_time_limit(2m)
+  var actions = copy recalled_opening
+  for index, upload in uploads {
+    actions.append(upload.actions())
+    if retypings.get(index / 2) is some(it) and index % 2 == 1 {
+      actions.push(:correct(it.pallet, it.lot, it.code, it.by))
+    }
+  }
+
+  compare_with_model(actions)
+}
+
 test "it still agrees when lots with checkpoints are split, combined and read late" with scenarios {
   compare_with_model([
     :read(:dock, :front, 18, 0),
@@ -2422,6 +2532,7 @@ test "it still agrees when lots with checkpoints are split, combined and read la
     :ship(0),
     :wait_nine_days,
     :split(5, 1, 3, 0),
+    :correct(0, 0, :other, :driver),
   ])
 }
 

@@ -38,10 +38,14 @@ pub data Tables {
 // `label` and `room` are where the scan left the case.
 pub data Scanned { event: Text, at: Time, label: Int, room: Place }
 
+pub data Corrected { from: LotCode, to: LotCode, minute: Int }
+
 pub data Case {
   owner: Owner,
   food: Food,
+  arrival: Int,  // Cases that arrived together have the same number.
   code: LotCode,
+  corrections: List<Corrected> = [],
   received: Int,
   celsius: Int,
   life: Int,
@@ -149,6 +153,26 @@ pub fn Model.keep(edit self, label: Int, room: Place, at: Time) {
       if not case.was_on(label, at) { return }
       case.unplaced.push(Scanned { event: "moved", at, label, room })
       case.has_late_scan = true
+    })
+  }
+}
+
+// Whether a recall that holds one of an arrival's cases would stop holding it with this code.
+pub fn Model.escapes(self, arrival: Int, code: LotCode) -> Bool {
+  stored =
+    @loads.filter(load => load.status == :stored).flat_map(load => load.lots.map(lot => lot[0]))
+  stored.filter(case => case.arrival == arrival).any(case => {
+    @recalls.any(it => it.is_open and it.covers(case) and not it.covers(Case { ..case, code }))
+  })
+}
+
+pub fn Model.correct(edit self, arrival: Int, code: LotCode) {
+  minute = @now
+  for edit load in @loads {
+    load.each_case(case => {
+      if case.arrival != arrival { return }
+      case.corrections.push(Corrected { from: case.code, to: code, minute })
+      case.code = code
     })
   }
 }
