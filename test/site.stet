@@ -17,6 +17,8 @@ pub data Entry { label: Text }
 pub Entry is Json
 pub data Plan { ship: List<Entry>, hold: List<Entry> }
 pub Plan is Json
+pub data Lot is Json { id: Text }
+pub data Pallet is Json { status: Text, holds: List<Text>, lots: List<Lot> }
 
 // Starts the server, and waits until it says that it's ready.
 pub fn start() -> exec.Child {
@@ -71,6 +73,10 @@ pub fn receive(driver: web.Client, label: Str, room: Str, at: Moment) {
     .put("celsius", 3)
     .put("at", at)
   _ = driver.post("/pallets", :json(pallet.finish()))
+}
+
+pub fn scan(by: web.Client, label: Str, event: Str, take body: json.Writer) -> Pallet {
+  by.post_json<Pallet>("/pallets/{label}/{event}", body.finish())
 }
 
 // Sets up a warehouse for Ann's milk, and returns its admin, driver and quality manager.

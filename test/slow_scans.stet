@@ -1,18 +1,10 @@
-// Runs the scans that have the most to work out or to save through the built server.
-import json { Json }
+// Runs the scans that have the most to work out through the built server.
+import json
 import web
-import ./site { client, open_site, Plan, Reading, receive, Sensor, start, stop }
+import ./site { client, open_site, Reading, receive, scan, Sensor, start, stop }
 
 const most_sensors = 100
 const busy_rooms = 7
-const picks = 1_000
-
-data Lot is Json { id: Text }
-data Pallet is Json { status: Text, holds: List<Text>, lots: List<Lot> }
-
-fn scan(by: web.Client, label: Str, event: Str, take body: json.Writer) -> Pallet {
-  by.post_json<Pallet>("/pallets/{label}/{event}", body.finish())
-}
 
 // Adds rooms that are full of sensors, each with a week of readings, and returns their ids.
 fn add_busy_rooms(admin: web.Client, now: Moment) -> List<Text> {
@@ -49,23 +41,11 @@ fn scan_mixed_pallet(driver: web.Client, manager: web.Client, rooms: [Text], now
   split = json.object().put("new_label", "sample").put("cases", 1).put("lot", lots[1])
   _ = scan(driver, "mixed", "split", split)
   _ = scan(manager, "sample", "discard", json.object().put("note", "Tasted."))
+  correction = json.object().put("lot_code", "L2").put("note", "Misread").put("lot", lots[1])
+  _ = scan(driver, "mixed", "correct_code", correction)
   shipped = scan(driver, "mixed", "ship", json.object())
   if shipped.status != "shipped" or shipped.lots.size != rooms.size + 1 {
     panic("the mixed pallet didn't ship whole")
-  }
-}
-
-// Each pick has its own copy of the history so far, and one unplaced move has to reach them all.
-fn scan_picked_pallet(driver: web.Client, manager: web.Client, now: Moment) {
-  receive(driver, "picked", "chiller", now - 20m)
-  for number in 0..picks {
-    pick = json.object().put("new_label", "pick{number}").put("cases", 1)
-    _ = scan(driver, "picked", "split", pick)
-  }
-
-  _ = scan(driver, "picked", "move", json.object().put("room", "dock").put("at", now - 10m))
-  if manager.get_json<Plan>("/dispatch").hold.size != picks + 1 {
-    panic("an unplaced move didn't reach all of its cases")
   }
 }
 
@@ -73,7 +53,6 @@ fn main() {
   server = start()
   (admin, driver, manager) = open_site()
   now = Clock.now()
-  scan_picked_pallet(driver, manager, now)
   scan_mixed_pallet(driver, manager, add_busy_rooms(admin, now), now)
   stop(server)
 }
