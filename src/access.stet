@@ -68,7 +68,11 @@ pub fn Viewer.sees(self, customer: Str) -> Bool {
 }
 
 // Taking cases out from under a recall is as good as lifting it for them.
-pub fn Viewer.may_end_recall(self) -> Bool { may(@person.role, :recall) }
+pub fn Viewer.may_end_recall(self) -> Bool {
+  claim result == (@person.role == :quality_manager)
+
+  may(@person.role, :recall)
+}
 
 pub fn Viewer.name(self) -> Str { @person.name }
 

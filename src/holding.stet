@@ -1,7 +1,9 @@
-// Why a scan ends no hold, unless it's a release. Only claims use this. `State.rules` has it proved
-// for every route and job.
+// Why a scan ends no hold, unless it's a release, and when a correction ends none. Only claims use
+// this. `State.rules` has it proved for every route and job.
 import ./journey { Site }
-import ./pallet { all_continue, continues, History, Lot, Pallet, Past, Step, without }
+import ./names { code_key }
+import ./recall { has_open_recall, only_the_key_matters, Recalls }
+import ./pallet { all_continue, continues, Correction, History, Lot, Pallet, Past, Step, without }
 import ./soundness { accepted_agrees, last_step, status_fits }
 import ./units { Minute, minute_of }
 
@@ -104,10 +106,11 @@ pub proof fn holds_outlast_scan(later: [Lot], earlier: [Lot], step: Step) {
   }
 }
 
-// Whether `later` has the same cases and scans, and has lost no unplaced move or saved hold.
+// Whether `later` has the same cases, scans and codes, and has lost no unplaced move or saved hold.
 spec fn only_gains(later: Lot, earlier: Lot) -> Bool {
   later.cases == earlier.cases
     and later.history == earlier.history
+    and later.corrections == earlier.corrections
     and earlier.unplaced_moves.is_prefix_of(later.unplaced_moves)
     and (later.has_late_scan or not earlier.has_late_scan)
 }
@@ -119,6 +122,40 @@ pub proof fn holds_outlast_edit(later: Pallet, earlier: Pallet) {
 
   claim every site: Site, past: Past, now: Minute {
     held_on(site, later, past, now) >= held_on(site, earlier, past, now)
+  }
+}
+
+// Whether a recall holds a lot of this origin on the pallet, and wouldn't cover it with this code.
+pub spec fn escapes_from(pallet: Pallet, recalls: Recalls, origin: Str, code: Str) -> Bool {
+  pallet.status == :stored and any lot in pallet.lots {
+    lot.origin() == origin
+      and code_key(lot.code()) != code_key(code)
+      and has_open_recall(recalls, pallet.customer, pallet.product, lot.code())
+  }
+}
+
+pub proof fn holds_outlast_correction(
+  later: Pallet,
+  earlier: Pallet,
+  origin: Text,
+  correction: Correction,
+) {
+  require later.has_corrected(earlier, origin, correction)
+
+  claim every site: Site, past: Past, now: Minute {
+    if not escapes_from(earlier, site.recalls, origin, correction.code) {
+      held_on(site, later, past, now) >= held_on(site, earlier, past, now)
+    }
+  } by {
+    if earlier.status == :stored
+        and earlier.customer == past.customer
+        and earlier.product == past.product {
+      prove every i, was in earlier.lots {
+        held_in(site, later.lots[i], past, now) >= held_in(site, was, past, now)
+      } by {
+        only_the_key_matters(site.recalls, past.customer, past.product, was.code(), correction.code)
+      }
+    }
   }
 }
 

@@ -7,7 +7,10 @@ import ./access { Viewer }
 import ./assessing { assess, Hold }
 import ./checkpoints
 import ./coverage { covered_cases, covered_on, CoveredLot, listed_cases }
-import ./holding { held_on, holds_outlast_edit, holds_outlast_scan, holds_outlast_split }
+import ./holding {
+  escapes_from, held_on, holds_outlast_correction, holds_outlast_edit, holds_outlast_scan,
+  holds_outlast_split,
+}
 import ./journey { Site }
 import ./names { code_key }
 import ./pallet {
@@ -265,6 +268,7 @@ pub fn Inventory.move(edit self, label: Str, room: Str, scan: Scan) {
   claim @forgets_nothing(old self)
   claim if minute_of(scan.at) >= @final_before { @stays_sound(old self) }
   claim if succeeds { @has_saved(old self, label, :moved, room, scan) }
+  claim @keeps_places(old self)
   claim every site: Site, now: Minute {
     if (old self).is_sound(site)
         and (minute_of(scan.at) >= now or (old self).has_secured(label, site, now)) {
@@ -324,6 +328,7 @@ spec fn Inventory.has_kept(self, before: Inventory, move: Step) -> Bool {
 // returns false for any other move, a repeat, or one from before the pallet existed.
 pub fn Inventory.keep_for_review(edit self, label: Str, room: Str, scan: Scan) -> Bool {
   claim @forgets_nothing(old self) and @stays_sound(old self) and @keeps_every_hold(old self)
+  claim @keeps_places(old self)
 
   spec kept = scan.step(:moved, label, room)
   spec is_early = old @pallets.row(label) is some(pallet) and scan.at < pallet.last_scan.at
@@ -366,6 +371,7 @@ pub fn Inventory.keep_for_review(edit self, label: Str, room: Str, scan: Scan) -
 
 pub fn Inventory.hold_for_late_scan(edit self, label: Str, chosen: [Bool]) {
   claim @forgets_nothing(old self) and @stays_sound(old self) and @keeps_every_hold(old self)
+  claim @keeps_places(old self)
   claim @has_same_scans(old self) and @final_before == old @final_before
   claim if succeeds {
     every i, lot in @lots_on(label) {
@@ -482,6 +488,11 @@ pub fn Inventory.combine(edit self, label: Str, other_label: Str, scan: Scan) {
 
 // Returns the pallets that have the cases which were received on this label, even if they've left.
 fn Inventory.carriers_of(self, origin: Str) -> List<Text> {
+  claim result.all_distinct(label => label)
+  claim every label: Text {
+    result.has(label) == @lots_on(label).any(lot => lot.origin() == origin)
+  }
+
   var labels = @pallets.all_with_key(it => it.past_labels, origin).keys()
   labels.retain(
     label => @pallets.get(label) is some(pallet) and pallet.lots.any(lot => lot.origin() == origin)
@@ -489,8 +500,16 @@ fn Inventory.carriers_of(self, origin: Str) -> List<Text> {
   labels
 }
 
+pub spec fn Inventory.escapes(self, recalls: Recalls, origin: Str, code: Str) -> Bool {
+  any label: Text {
+    @pallets.row(label) is some(pallet) and escapes_from(pallet, recalls, origin, code)
+  }
+}
+
 // Whether an open recall holds some of those cases, and wouldn't cover them with this code.
 pub fn Inventory.would_escape(self, recalls: Recalls, origin: Str, code: Str) -> Bool {
+  claim result == @escapes(recalls, origin, code)
+
   @carriers_of(origin).any(label => {
     pallet = @listed(label)
     pallet.status == :stored and pallet.lots.any(lot => {
@@ -501,11 +520,68 @@ pub fn Inventory.would_escape(self, recalls: Recalls, origin: Str, code: Str) ->
   })
 }
 
+// Whether each lot with this origin has had the correction, and nothing else has changed.
+pub spec fn Inventory.has_corrected(
+  self,
+  before: Inventory,
+  origin: Str,
+  correction: Correction,
+) -> Bool {
+  every label: Text {
+    if before.pallets.row(label) is some(was) {
+      @pallets.row(label) is some(pallet) and pallet.has_corrected(was, origin, correction)
+    } else {
+      @pallets.row(label) is none
+    }
+  }
+}
+
+// Whether each open recall still covers every stored lot that it did.
+pub spec fn Inventory.stays_covered(self, before: Inventory, recalls: Recalls) -> Bool {
+  every label: Text, id: Text {
+    if before.pallets.row(label) is some(was)
+        and was.status == :stored
+        and recalls.row(id) is some(recall)
+        and recall.lifted is none {
+      every i, lot in was.lots {
+        if recall.covers(was.customer, was.product, lot.code()) {
+          @lots_on(label).get(i) is some(later)
+            and recall.covers(was.customer, was.product, later.code())
+        }
+      }
+    }
+  }
+}
+
 // Gives a new code to all the cases that were received on this label, wherever they are now.
 pub fn Inventory.correct_code(edit self, origin: Str, correction: Correction) {
-  for label in @carriers_of(origin) {
+  claim @forgets_nothing(old self) and @stays_sound(old self)
+  claim @has_corrected(old self, origin, correction)
+  claim every site: Site, now: Minute {
+    (old self).escapes(site.recalls, origin, correction.code) or @keeps_holds(old self, site, now)
+  }
+
+  labels = @carriers_of(origin)
+  for done, label in labels {
+    invariant @forgets_nothing(old self) and @stays_sound(old self)
+    invariant every site: Site, now: Minute {
+      (old self).escapes(site.recalls, origin, correction.code) or @keeps_holds(old self, site, now)
+    }
+
+    invariant every other: Text {
+      if labels[..done].has(other) {
+        old @pallets.row(other) is some(was)
+          and @pallets.row(other) is some(pallet)
+          and pallet.has_corrected(was, origin, correction)
+      } else {
+        identical(@pallets.row(other), old @pallets.row(other))
+      }
+    }
+
     var pallet = @listed(label)
+    spec was = pallet
     pallet.correct_code(origin, correction)
+    proof holds_outlast_correction(pallet, was, origin, correction)
     @pallets.put(label, pallet)
   }
 }
@@ -525,7 +601,7 @@ spec fn Inventory.stays_sound(self, before: Inventory) -> Bool {
   }
 }
 
-spec fn Inventory.lots_on(self, label: Str) -> [Lot] { @pallets.row(label)?.lots else [] }
+pub spec fn Inventory.lots_on(self, label: Str) -> [Lot] { @pallets.row(label)?.lots else [] }
 
 pub proof fn outlasts_change(inventory: Inventory, later: Site, earlier: Site) {
   spec holds =
@@ -598,7 +674,7 @@ spec fn Inventory.has_same_pallets(self, before: Inventory) -> Bool {
 pub fn Inventory.reopen(edit self, minute: Minute) {
   claim @forgets_nothing(old self) and @keeps_every_hold(old self)
   claim @stays_sound(old self) and @final_before == min(old @final_before, minute)
-  claim @has_same_pallets(old self)
+  claim @has_same_pallets(old self) and @keeps_places(old self)
   claim every label: Text {
     every site: Site {
       every now: Minute {
@@ -708,6 +784,13 @@ pub fn Inventory.lots_follow_pallets(self, before: Inventory) -> Bool {
   @pallets.all_changes(before.pallets, (label, old_row, new_row) => {
     is_in_place(label, new_row) or not is_in_place(label, old_row)
   })
+}
+
+// The same rule, in a form that holds across several edits if it does for each.
+pub spec fn Inventory.keeps_places(self, before: Inventory) -> Bool {
+  every label: Text {
+    is_in_place(label, @pallets.row(label)) or not is_in_place(label, before.pallets.row(label))
+  }
 }
 
 fn is_in_place(label: Str, row: Pallet?) -> Bool {

@@ -192,9 +192,11 @@ spec fn adds_review(later: History, earlier: History, step: Step) -> Bool {
     and later.reviews == earlier.reviews + [review]
 }
 
-// Whether `later` has the unplaced moves of `earlier`, and its hold unless the step is a release.
-pub spec fn keeps_late_scans(later: Lot, earlier: Lot, step: Step) -> Bool {
+// Whether `later` has the unplaced moves and corrections of `earlier`, and its hold unless the step
+// is a release.
+pub spec fn carries_over(later: Lot, earlier: Lot, step: Step) -> Bool {
   later.unplaced_moves == earlier.unplaced_moves
+    and later.corrections == earlier.corrections
     and later.has_late_scan == (earlier.has_late_scan and step.event != :released)
 }
 
@@ -205,7 +207,7 @@ pub spec fn all_continue(later: [Lot], earlier: [Lot], step: Step) -> Bool {
       and later[i].cases == earlier[i].cases
       and later[i].checkpoint == earlier[i].checkpoint
       and continues(later[i].history, earlier[i].history, step)
-      and keeps_late_scans(later[i], earlier[i], step)
+      and carries_over(later[i], earlier[i], step)
   }
 }
 
@@ -327,7 +329,7 @@ pub fn Pallet.split(
       and result.lots[0].cases == cases
       and result.lots[0].checkpoint == source.checkpoint
       and continues(result.lots[0].history, source.history, result.last_scan)
-      and keeps_late_scans(result.lots[0], source, result.last_scan)
+      and carries_over(result.lots[0], source, result.last_scan)
   }
 
   claim if succeeds {
@@ -509,14 +511,48 @@ pub fn Pallet.keep_for_review(edit self, move: Step) {
 
 // Returns the origin of the lot that's to be given this code. Its pallet may have left.
 pub fn Pallet.origin_to_correct(self, lot_id: Str?, code: Str) -> Text {
+  claim if succeeds {
+    any lot in @lots {
+      (if lot_id is some(id) { lot.id == id } else { @lots.size == 1 })
+        and result == lot.origin()
+        and lot.code() != code
+    }
+  }
+
   if @status == :emptied { fail Refusal.gone }
   lot = @lots[@find_lot(lot_id)]
   if lot.code() == code { fail Refusal.unchanged }
   lot.origin()
 }
 
+// Whether each lot with this origin shows the new code and lists the correction, and nothing else
+// has changed. So each has the same id, cases and history, which is all that its totals come from.
+pub spec fn Pallet.has_corrected(
+  self,
+  before: Pallet,
+  origin: Str,
+  correction: Correction,
+) -> Bool {
+  identical(self, Pallet { ..before, lots: @lots })
+    and @lots.size == before.lots.size
+    and every i, was in before.lots {
+      lot = @lots[i]
+      if was.origin() == origin {
+        lot.code() == correction.code
+          and lot.corrections == was.corrections + [correction]
+          and identical(lot, Lot { ..was, corrections: lot.corrections })
+      } else {
+        identical(lot, was)
+      }
+    }
+}
+
 // Adds a correction to the lots that have this origin.
 pub fn Pallet.correct_code(edit self, origin: Str, correction: Correction) {
+  claim @cases() == (old self).cases()
+  claim @has_corrected(old self, origin, correction)
+  claim every past: Past { @cases_with(past) >= (old self).cases_with(past) }
+
   for edit lot in @lots {
     if lot.origin() == origin { lot.corrections.push(correction) }
   }

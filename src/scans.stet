@@ -118,11 +118,21 @@ data Move is Json { room: Code, at: Moment? }
 fn move(caller: SignedIn<Text>, request: Request, label: Code, wanted: Move) -> Response {
   write_scan(caller, request, :scan, wanted.at, (state, tx, scan) => {
     check_room(state, wanted.room)
-    if state.inventory.keep_for_review(label, wanted.room, scan) { return (202, label) }
-    if scan.is_late() { secure_holds(edit state, tx, label) }
-    state.inventory.move(label, wanted.room, scan)
-    (200, label)
+    (apply_move(edit state, tx, label, wanted.room, scan), label)
   })
+}
+
+// Returns the reply's status.
+fn apply_move(edit state: State, tx: Tx, label: Str, room: Str, scan: Scan) -> u16 {
+  claim state.inventory.keeps_places((old state).inventory)
+  claim if succeeds and (old state).is_sound() and scan.recorded_at == tx.now {
+    state.inventory.keeps_holds((old state).inventory, (old state).site(), minute_of(tx.now))
+  }
+
+  if state.inventory.keep_for_review(label, room, scan) { return 202 }
+  if scan.is_late() { secure_holds(edit state, tx, label) }
+  state.inventory.move(label, room, scan)
+  200
 }
 
 // A late move changes minutes that have been counted, which could end a hold. So each lot that's
@@ -229,6 +239,17 @@ fn apply_correction(
   lot_id: Str?,
   correction: Correction,
 ) {
+  claim if fails { identical(state, old state) }
+  claim if succeeds {
+    any lot in (old state).inventory.lots_on(label) {
+      (lot_id is not some(id) or lot.id == id)
+        and state.inventory.has_corrected((old state).inventory, lot.origin(), correction)
+    }
+  }
+
+  claim viewer.may_end_recall()
+    or state.inventory.stays_covered((old state).inventory, (old state).recalls)
+
   origin = state.inventory.pallet(viewer, label).origin_to_correct(lot_id, correction.code)
   if not viewer.may_end_recall()
       and state.inventory.would_escape(state.recalls, origin, correction.code) {
