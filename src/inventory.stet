@@ -245,6 +245,10 @@ fn check_size(pallet: Pallet) {
 
 pub fn Inventory.receive(edit self, take pallet: Pallet) {
   claim @forgets_nothing(old self)
+  claim if (old pallet).lots is [lot] and lot.origin() == (old pallet).label() {
+    @keeps_codes(old self)
+  }
+
   claim @keeps_every_hold(old self)
   claim if status_fits(old pallet) and every lot in (old pallet).lots {
     lot.history.steps == [(old pallet).last_scan] and lot.checkpoint is none
@@ -265,7 +269,7 @@ pub fn Inventory.receive(edit self, take pallet: Pallet) {
 }
 
 pub fn Inventory.move(edit self, label: Str, room: Str, scan: Scan) {
-  claim @forgets_nothing(old self)
+  claim @forgets_nothing(old self) and @keeps_codes(old self)
   claim if minute_of(scan.at) >= @final_before { @stays_sound(old self) }
   claim if succeeds { @has_saved(old self, label, :moved, room, scan) }
   claim @keeps_places(old self)
@@ -328,6 +332,7 @@ spec fn Inventory.has_kept(self, before: Inventory, move: Step) -> Bool {
 // returns false for any other move, a repeat, or one from before the pallet existed.
 pub fn Inventory.keep_for_review(edit self, label: Str, room: Str, scan: Scan) -> Bool {
   claim @forgets_nothing(old self) and @stays_sound(old self) and @keeps_every_hold(old self)
+  claim @keeps_codes(old self)
   claim @keeps_places(old self)
 
   spec kept = scan.step(:moved, label, room)
@@ -349,6 +354,7 @@ pub fn Inventory.keep_for_review(edit self, label: Str, room: Str, scan: Scan) -
   labels = @carriers(label, scan.at)
   for done, carrier in labels {
     invariant @forgets_nothing(old self) and @stays_sound(old self) and @keeps_every_hold(old self)
+    invariant @keeps_codes(old self)
     invariant every other: Text {
       if labels[..done].has(other) {
         old @pallets.row(other) is some(was)
@@ -371,6 +377,7 @@ pub fn Inventory.keep_for_review(edit self, label: Str, room: Str, scan: Scan) -
 
 pub fn Inventory.hold_for_late_scan(edit self, label: Str, chosen: [Bool]) {
   claim @forgets_nothing(old self) and @stays_sound(old self) and @keeps_every_hold(old self)
+  claim @keeps_codes(old self)
   claim @keeps_places(old self)
   claim @has_same_scans(old self) and @final_before == old @final_before
   claim if succeeds {
@@ -387,7 +394,7 @@ pub fn Inventory.hold_for_late_scan(edit self, label: Str, chosen: [Bool]) {
 }
 
 pub fn Inventory.ship(edit self, label: Str, holds: [Hold], scan: Scan) {
-  claim @forgets_nothing(old self)
+  claim @forgets_nothing(old self) and @keeps_codes(old self)
   claim if minute_of(scan.at) >= @final_before { @stays_sound(old self) }
   claim if succeeds {
     @has_saved(old self, label, :shipped, none, scan) and holds.is_empty()
@@ -398,13 +405,19 @@ pub fn Inventory.ship(edit self, label: Str, holds: [Hold], scan: Scan) {
   }
 
   var pallet = @to_scan(label)
+
+  // This step keeps the proof on holds quick.
+  prove every site: Site, past: Past, now: Minute {
+    @is_held(label, site, now) or held_on(site, pallet, past, now) == 0
+  }
+
   pallet.ship(holds, scan)
   proof pallet_outlasts_scan(pallet, @lots_on(label), @final_before)
   @pallets.put(label, pallet)
 }
 
 pub fn Inventory.discard(edit self, label: Str, scan: Scan) {
-  claim @forgets_nothing(old self)
+  claim @forgets_nothing(old self) and @keeps_codes(old self)
   claim if minute_of(scan.at) >= @final_before { @stays_sound(old self) }
   claim if succeeds { @has_saved(old self, label, :discarded, none, scan) }
 
@@ -422,7 +435,7 @@ pub fn Inventory.release(
   reviewed: [Text],
   scan: Scan,
 ) {
-  claim @forgets_nothing(old self)
+  claim @forgets_nothing(old self) and @keeps_codes(old self)
   claim if minute_of(scan.at) >= @final_before { @stays_sound(old self) }
   claim if succeeds { @has_saved(old self, label, :released, none, scan) }
 
@@ -435,7 +448,7 @@ pub fn Inventory.release(
 pub data Split { lot: Text?, cases: Cases, new_label: Text, new_lot: Text }
 
 pub fn Inventory.split(edit self, label: Str, split: Split, scan: Scan) {
-  claim @forgets_nothing(old self) and @keeps_every_hold(old self)
+  claim @forgets_nothing(old self) and @keeps_codes(old self) and @keeps_every_hold(old self)
   claim if minute_of(scan.at) >= @final_before { @stays_sound(old self) }
 
   // The new pallet has the cases that were asked for, with the history of the lot that was named.
@@ -465,7 +478,7 @@ pub fn Inventory.split(edit self, label: Str, split: Split, scan: Scan) {
 }
 
 pub fn Inventory.combine(edit self, label: Str, other_label: Str, scan: Scan) {
-  claim @forgets_nothing(old self) and @keeps_every_hold(old self)
+  claim @forgets_nothing(old self) and @keeps_codes(old self) and @keeps_every_hold(old self)
   claim if minute_of(scan.at) >= @final_before { @stays_sound(old self) }
   claim if succeeds {
     old @pallets.row(label) is some(was)
@@ -485,6 +498,22 @@ pub fn Inventory.combine(edit self, label: Str, other_label: Str, scan: Scan) {
 }
 
 // ## Corrections
+
+// Whether cases that arrived together have the same code, and have had the same ones before it. An
+// origin is always a label that's been used, so no later arrival can share it.
+pub spec fn Inventory.codes_agree(self) -> Bool {
+  opaque
+  every a: Text, b: Text {
+    every lot in @lots_on(a) {
+      @pallets.row(lot.origin()) is not none
+        and every other in @lots_on(b) { other.origin() != lot.origin() or other.has_codes_of(lot) }
+    }
+  }
+}
+
+spec fn Inventory.keeps_codes(self, before: Inventory) -> Bool {
+  not before.codes_agree() or @codes_agree()
+}
 
 // Returns the pallets that have the cases which were received on this label, even if they've left.
 fn Inventory.carriers_of(self, origin: Str) -> List<Text> {
@@ -555,7 +584,7 @@ pub spec fn Inventory.stays_covered(self, before: Inventory, recalls: Recalls) -
 
 // Gives a new code to all the cases that were received on this label, wherever they are now.
 pub fn Inventory.correct_code(edit self, origin: Str, correction: Correction) {
-  claim @forgets_nothing(old self) and @stays_sound(old self)
+  claim @forgets_nothing(old self) and @keeps_codes(old self) and @stays_sound(old self)
   claim @has_corrected(old self, origin, correction)
   claim every site: Site, now: Minute {
     (old self).escapes(site.recalls, origin, correction.code) or @keeps_holds(old self, site, now)
@@ -625,7 +654,7 @@ pub fn Inventory.checkpoint_times(self) -> store.Times<Text> {
 }
 
 pub fn Inventory.set_checkpoints(edit self, label: Str, until: Minute, edit tracer: Tracer) {
-  claim @forgets_nothing(old self) and @keeps_every_hold(old self)
+  claim @forgets_nothing(old self) and @keeps_codes(old self) and @keeps_every_hold(old self)
   claim if (old self).is_sound((old tracer).site()) { @is_sound((old tracer).site()) }
 
   var pallet = @pallets.get(label) else panic("a pallet is never removed")
@@ -672,7 +701,7 @@ spec fn Inventory.has_same_pallets(self, before: Inventory) -> Bool {
 // Call this in any change that affects histories from `minute` on. It only has work to do if the
 // server's clock has been set back.
 pub fn Inventory.reopen(edit self, minute: Minute) {
-  claim @forgets_nothing(old self) and @keeps_every_hold(old self)
+  claim @forgets_nothing(old self) and @keeps_codes(old self) and @keeps_every_hold(old self)
   claim @stays_sound(old self) and @final_before == min(old @final_before, minute)
   claim @has_same_pallets(old self) and @keeps_places(old self)
   claim every label: Text {
@@ -687,6 +716,7 @@ pub fn Inventory.reopen(edit self, minute: Minute) {
   labels = @pallets.keys_in(:all)
   for done, label in labels {
     invariant @forgets_nothing(old self) and @stays_sound(old self) and @has_same_pallets(old self)
+    invariant @keeps_codes(old self)
     invariant @keeps_every_hold(old self)
     invariant every other: Text {
       if @pallets.row(other) is some(pallet) {

@@ -76,6 +76,12 @@ pub fn Lot.code(self) -> Str {
 // one just if they arrived together.
 pub fn Lot.origin(self) -> Str { @history.steps[0].pallet }
 
+pub spec fn Lot.has_codes_of(self, other: Lot) -> Bool {
+  @code() == other.code()
+    and @history.arrival.code == other.history.arrival.code
+    and @corrections == other.corrections
+}
+
 // Whether these cases were on that pallet at that time, after any scans with the very same time.
 pub fn Lot.was_on(self, label: Str, at: Moment) -> Bool {
   spec steps = @history.steps

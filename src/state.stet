@@ -49,6 +49,7 @@ pub spec fn State.site(self) -> Site {
 pub spec fn State.is_sound(self) -> Bool { @inventory.is_sound(@site()) }
 
 pub proof fn new_state_is_sound() { claim State {}.is_sound() }
+pub proof fn new_codes_agree() { claim State {}.inventory.codes_agree() }
 
 // The server library's lowest role for an admin, which lets them manage other people's accounts.
 pub const admin_rank = 1
@@ -121,6 +122,9 @@ pub State is saved_state.Stored {
       proved require if before.is_sound() {
         inventory.ships_nothing_held(before.inventory, before.site(), now)
       }
+
+      // Cases that arrived together always show the same lot code.
+      proved require if before.inventory.codes_agree() { inventory.codes_agree() }
 
       // With the readings, tables and recalls as they were, nobody else ends a hold in any way.
       proved require if before.is_sound() and not is_manager {
