@@ -2,7 +2,7 @@
 // this. `State.rules` has it proved for every route and job.
 import ./journey { Site }
 import ./names { code_key }
-import ./recall { has_open_recall, only_the_key_matters, Recalls }
+import ./recall { has_open_recall, Recalls }
 import ./pallet { all_continue, continues, Correction, History, Lot, Pallet, Past, Step, without }
 import ./soundness { accepted_agrees, last_step, status_fits }
 import ./units { Minute, minute_of }
@@ -152,8 +152,6 @@ pub proof fn holds_outlast_correction(
         and earlier.product == past.product {
       prove every i, was in earlier.lots {
         held_in(site, later.lots[i], past, now) >= held_in(site, was, past, now)
-      } by {
-        only_the_key_matters(site.recalls, past.customer, past.product, was.code(), correction.code)
       }
     }
   }

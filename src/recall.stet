@@ -45,18 +45,6 @@ pub spec fn has_open_recall(recalls: Recalls, customer: Str, product: Str, lot_c
   }
 }
 
-pub proof fn only_the_key_matters(
-  recalls: Recalls,
-  customer: Text,
-  product: Text,
-  a: Text,
-  b: Text,
-) {
-  claim if code_key(a) == code_key(b) {
-    has_open_recall(recalls, customer, product, a) == has_open_recall(recalls, customer, product, b)
-  }
-}
-
 pub fn is_recalled(recalls: Recalls, customer: Str, product: Str, lot_code: Str) -> Bool {
   claim result == has_open_recall(recalls, customer, product, lot_code)
 
