@@ -51,3 +51,63 @@ Each was seen, and README.md or NOTES.md allows it. All but the last let doubtfu
 - **A move that's sent again with no `idempotency-key` can count twice.** Repeating the latest move adds a
   stay, and adds `late_scan` if the pallet is held. Repeating the first of two moves put the pallet back in
   the first room, if both had the same time or the scanner's clock was a minute fast.
+
+## 2027-01-08, a second look, of 47d93ee
+Ran the built server, and looked where the review above didn't. Tried retries a day later, a clock that's
+behind, two years of readings from 50 sensors, sensors that fail, start late or lie, mistyped tables, odd
+windows and filters, admins' names and restarts, a second copy on the same data, a data file cut short, and
+a full memory. With 12,500 pallets of 20 lots each, `GET /dispatch` took 17 seconds. Unless they say
+otherwise, the inputs use README.md's warehouse and milk, with readings in the chiller and none on the dock.
+
+### Bugs, worst first
+**1. A retry with the same `idempotency-key` is done again after a day, and undoes what came between.**
+- Input: receive P1 as "L71". The driver corrects it to "L17" with the key `k1`, and the quality manager
+  then corrects it to "L77". After 25 hours, the driver's request is sent again, with the same key and body.
+  Recall "L77", and ship P1.
+- Right answer: the retry changes nothing, as it doesn't after 23 hours. The recall has 48 cases stored,
+  and shipping gets 409 `held`. README.md says that "a write can be retried safely" with that header, and
+  gives no time limit. Scanners may be offline for 7 days, and one that lost its reply will send it again.
+- What it did: 200, and the code went back to "L17". The recall had no cases, and P1 shipped.
+- A move to the chiller with no `at`, retried in the same way, took a pallet off the dock where it had since
+  been scanned. Five hours later it shipped, with no dock minutes and no hold. A retried release ended a new
+  hold, for 120 unmonitored minutes that the quality manager had never seen.
+
+**2. One reading while the clock is behind leaves old stock with no shipping order for over ten minutes.**
+- Input: keep ten pallets for two years in a freezer whose 50 sensors report every 10 minutes, with three
+  years of shelf life, and split them into 5,000. `GET /dispatch` takes 0.4 seconds, and a move 0.01. Set
+  the server's clock back 30 days, as a machine's may be when it boots. Post one reading with no `at`, and
+  put the clock right at once.
+- Right answer: the shipping order in a second or so, as before. NOTES.md allows for the clock being set
+  back, and README.md says that old stock stays quick to assess. Only one reading was added.
+- What it did: `GET /dispatch` got 504 after 30 seconds, also after a restart, and still did 10 minutes
+  later. From 15 minutes on it answered in 25 seconds, and was no quicker when I stopped after 24. All
+  that time, a reading took about a second, and a move up to 3. With 200 pallets, that lasted two minutes.
+- This isn't the first bug of the review above. The clock was never ahead, and no write was refused.
+
+### Gaps for the owner to decide
+Each was seen, and README.md or NOTES.md allows it or doesn't say.
+- **A scanner whose clock is a few seconds slow loses a move.** P2 was split off, and another scanner dated
+  its move to the dock 12 seconds before that. The move got 409 `out_of_order`, and nothing was kept or
+  held. Five hours later P2 shipped with no dock minutes. A move by a label that was just emptied, or from
+  a clock that's 3 minutes fast, is also refused and not kept.
+- **A sensor that's added today can vouch for last week.** A pallet with 4,000 unmonitored minutes on the
+  dock was held, and expired. A new sensor posted 3 °C for that time, and it shipped with no review. So an
+  admin, who can add sensors but can't release a pallet, can end those holds.
+- **A room's warm sensor can die unnoticed.** One read 12 °C and stopped, while another went on at 3 °C.
+  The next ten hours counted as monitored, at 3 °C. When both stop, the later one decides: after 20 °C from
+  one and 3 °C from the other a minute later, the gap was counted at the assumed 4 °C.
+- **A false reading costs shelf life for good.** One of 85 °C, which some probes send as they power up, took
+  456 minutes from a pallet. As a room's last reading, it kept the air at 85 °C for the two days after it.
+- **So does a slip in the tables, and one can add shelf life too.** Half an hour of `base_rate` 1000 left
+  a fresh pallet expired, and no release ends that. A pallet that arrived while `shelf_life_minutes` had an
+  extra zero kept its 140 days once that was put right.
+- **A pallet that's received for the wrong customer escapes its owner's recall.** A recall that named the
+  right customer had no cases, and the pallet shipped. Its owner gets 404 for it.
+- **One `NaN` loses a whole batch of readings.** The reply is 400, as it is for a repeated key in one
+  reading. Python's JSON writer sends `NaN` for a failed probe by default.
+- **Picked pallets fill the memory, and shipping them frees none.** With `STET_MEMORY=1G`, about 760 pallets
+  of 100 cases filled it, picked a case at a time and shipped. So did nine of 1,000 cases. Opening a recall
+  then got 507, also after a restart, while a pallet could still ship. One reading of three got 507 too.
+  README.md doesn't say how much memory a warehouse needs.
+- **An ordinary restart logs a false warning.** With the same `ADMIN_NAME`, it says that "no working admin
+  has the admin's name", and to give a new one. That admin still works.
