@@ -1649,6 +1649,66 @@ test "a driver corrects any cases that no recall holds, and their holds stay" wi
   })
 }
 
+// ## Retries
+
+fn with_key(client: TestClient, key: Str) -> TestClient {
+  client.with_header("idempotency-key", key)
+}
+
+// Lets the scene's minutes `from..until` pass, with the chiller at 3 degrees. It sends a day's
+// readings at a time.
+fn Site.keep_chilled(self, from: Int, until: Int) {
+  for first in from..until by 24 * 60 {
+    minutes = min(until - first, 24 * 60)
+    wait(1m * minutes)
+    report_ago(@chiller, 3, List.filled_by(minutes / 10 + 1, i => -first - i * 10))
+  }
+}
+
+test "a correction that's retried days later doesn't undo the one after it" with scenarios {
+  with_server(() => {
+    site = open_mistyped_site(["P1"])
+    driver = with_key(site.driver, "k1")
+    first = correct(driver, "P1", "L17")
+    expect first.status() == 200 and correct(site.manager, "P1", "L77").status() == 200
+
+    site.keep_chilled(0, 25 * 60)
+    expect outcome(correct(driver, "P1", "L17")) == outcome(first)
+    site.keep_chilled(25 * 60, 191 * 60)
+    kill()
+    start([])
+    expect outcome(correct(with_key(log_in("dan"), "k1"), "P1", "L17")) == outcome(first)
+
+    expect codes_on(site.driver, "P1") == "L77: L71 to L17 by dan, L17 to L77 by quinn"
+    expect site.recall("R1", "L77").int_at("cases.stored") == 48
+    expect refusal(site.driver.post("/pallets/P1/ship", "")) == "409 held"
+  })
+}
+
+fn outcome(reply: Reply) -> Text { "{reply.status()} {reply.body}" }
+
+test "a move or a release that's retried a day later isn't made again" with scenarios {
+  with_server(() => {
+    site = open_readme_site()
+    site.receive_ago("P2", "chiller", 600)
+    site.receive_ago("P3", "dock", 70)
+    (driver, manager) = (with_key(site.driver, "k2"), with_key(site.manager, "k3"))
+    review = site.review("P3")
+    moved = driver.post("/pallets/P2/move", `{"room":"chiller"}`)
+    expect site.driver.post("/pallets/P2/move", `{"room":"dock"}`).status() == 200
+    released = manager.post("/pallets/P3/release", review)
+    expect moved.status() == 200 and released.status() == 200
+
+    site.keep_chilled(0, 25 * 60)
+    expect outcome(driver.post("/pallets/P2/move", `{"room":"chiller"}`)) == outcome(moved)
+    expect outcome(manager.post("/pallets/P3/release", review)) == outcome(released)
+    pallet = site.ann.get("/pallets/P2")
+    expect pallet.text_at("room") == "dock" and pallet.int_at("lots.0.dock_minutes") == 1_500
+    expect timeline_of(site.ann, "P2").stays.size == 3
+    for label in ["P2", "P3"] { expect site.holds(label) == `["unmonitored"]` }
+  })
+}
+
 // ## Who may do what
 
 test "each role may do its own job, and no other" with scenarios {
