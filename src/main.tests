@@ -1709,6 +1709,70 @@ test "a move or a release that's retried a day later isn't made again" with scen
   })
 }
 
+// One call of each route that writes, each with a key of its own. They succeed in this order.
+fn every_write(site: Site) -> List<(TestClient, Str, Text, Text)> {
+  Site { admin, manager, driver, .. } = site
+  site.receive_ago("H", "dock", 70)
+  sensor = admin.get("/rooms/chiller/sensors").text_at("items.0.id")
+  passwords = `{"password":"dee password","new_password":"a new password"}`
+  var writes: List<(TestClient, Str, Text, Text)> = [
+    (admin, "POST", "/customers", `{"id":"bo","name":"Bo"}`),
+    (admin, "POST", "/people", `{"name":"eve","password":"eve password","role":"driver"}`),
+    (admin, "DELETE", "/people/{id_of(site.ann)}", ""),
+    (admin, "POST", "/rooms", `{"id":"shed","kind":"storage","assumed_celsius":2}`),
+    (admin, "POST", "/rooms/shed/sensors", `{"label":"a","password":"root password"}`),
+    (admin, "DELETE", "/rooms/chiller/sensors/{sensor}", ""),
+    (site.dispatcher, "POST", "/password", passwords),
+    (log_in("dan"), "POST", "/logout", ""),
+    (site.dock, "POST", "/readings", `{"readings":[{"celsius":7}]}`),
+    (manager, "PUT", "/products/cream", json.encode(cream)),
+    (driver, "POST", "/pallets", delivery("A", "dock").finish()),
+    (driver, "POST", "/pallets/A/correct_code", `{"lot_code":"L2","note":"Misread"}`),
+    (driver, "POST", "/pallets/A/split", `{"new_label":"B","cases":1}`),
+    (driver, "POST", "/pallets/A/combine", `{"other_label":"B"}`),
+    (driver, "POST", "/pallets/H/move", `{"room":"chiller"}`),
+    (manager, "POST", "/pallets/H/release", site.review("H")),
+    (driver, "POST", "/pallets/H/ship", ""),
+    (manager, "POST", "/pallets/A/discard", `{"note":"Sour."}`),
+    (manager, "POST", "/recalls", new_recall("R1", "L77")),
+    (manager, "POST", "/recalls/R1/lift", `{"note":"Cleared."}`),
+  ]
+
+  for index, edit write in writes { write.0 = with_key(write.0, "k{index}") }
+  writes
+}
+
+fn warehouse_rows() -> List<scenarios.StoredRow> {
+  stored_rows().filter(row => not row.table.starts_with("kit_"))
+}
+
+test "for eight days, a repeat of any write is treated as it is at once" with scenarios {
+  (later, restarts) = (each(25h, 7 * day, 8 * day - 1m), each(false, true))
+  with_server(() => {
+    writes = every_write(open_readme_site())
+
+    // A route that's added has to be listed. The one that's left out is `POST /login`.
+    expect writes.size == scenarios.served_routes().count(route => route.0 != "GET") - 1
+    for (client, method, path, body) in writes {
+      expect client.call(method, path, body).status() < 300
+    }
+
+    at_once = writes.map(((client, method, path, body)) => outcome(client.call(method, path, body)))
+    wait(later)
+    if restarts {
+      kill()
+      start([])
+    }
+
+    before = warehouse_rows()
+    for index, (client, method, path, body) in writes {
+      expect outcome(client.call(method, path, body)) == at_once[index]
+    }
+
+    expect warehouse_rows() == before
+  })
+}
+
 // ## Who may do what
 
 test "each role may do its own job, and no other" with scenarios {
