@@ -7,6 +7,9 @@
   recall covers the new code, since lifting that one would let the cases ship while the first is open.
 - **And cases that have all left?** They aren't held, so here a driver may correct them, which takes
   them off the recall's report. Only their histories then show the code that they had.
+- **Should a key outlast a clock that ran ahead?** Rule 14's 8 days go by the server's clock. So if that
+  runs 20 days ahead for a minute, the store forgets every key, and once it's put right a retry of an
+  earlier write is done again. To prevent that, the service would have to keep the keys itself.
 
 ## What must always hold
 1. My cases keep their whole history, however their pallets are split and combined.
@@ -28,6 +31,7 @@
 12. Cases that arrived together always show the same lot code, and every code that they've had can
     still be read.
 13. A correction changes no lot's id, case count, stays or totals.
+14. A write that's retried with its key within 8 days is done only once.
 
 ## Other rules
 - A late reading corrects the minutes that it covers, up or down. So it can begin or end a hold for

@@ -18,7 +18,7 @@ import ./reports
 import ./rooms
 import ./scans
 import ./sensors
-import ./state { admin_rank, database }
+import ./state { admin_rank, database, store_options }
 
 fn add_routes(edit router: http.Router<Text>) {
   accounts.add_routes(edit router)
@@ -50,7 +50,7 @@ fn main() {
 
   // Check the settings first, since opening the data may upgrade it, and that can't be undone.
   http_config.validate(host)
-  with saved_state.Store = database.open() {
+  with saved_state.Store = database.open(store_options) {
     accounts.add_admin_from_settings()
 
     // Up to four cores serve requests. They share what's provided above, and each has its own

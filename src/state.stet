@@ -36,6 +36,15 @@ pub State is store.Tables
 
 pub const database = saved_state.Database<State>.new()
 
+// A scanner may be offline for a week, and then send again what it got no reply to.
+const retry_days = 8
+const daily_keys_per_caller = 100_000
+
+pub const store_options = saved_state.Options {
+  idempotency_key_ttl: 24h * retry_days,
+  max_idempotency_keys_per_caller: daily_keys_per_caller * retry_days,
+}
+
 // The time limit for a route that assesses a pallet or reopens history in its change, which can
 // take seconds. Without one, the server stops a change after a second.
 pub const long_change = 2m
