@@ -62,14 +62,21 @@ fn set_tables(manager: web.Client) {
   _ = manager.request("/products/milk", web.Request { method: "PUT", body: :json(tables.finish()) })
 }
 
-pub fn receive(driver: web.Client, label: Str, room: Str, at: Moment) {
+pub fn receive(
+  driver: web.Client,
+  label: Str,
+  room: Str,
+  at: Moment,
+  code: Str = "L1",
+  cases: Int = 1_000_000,
+) {
   pallet = json.object()
     .put("label", label)
     .put("customer", "ann")
     .put("product", "milk")
     .put("room", room)
-    .put("lot_code", "L1")
-    .put("cases", 1_000_000)
+    .put("lot_code", code)
+    .put("cases", cases)
     .put("celsius", 3)
     .put("at", at)
   _ = driver.post("/pallets", :json(pallet.finish()))
