@@ -90,11 +90,9 @@
 - The quotas are 20,000 readings in a batch, 100 sensors in a room, 100 bands and 1,000 revisions for a
   product, a million cases in a lot, and 100 lots on a pallet, with 50,000 steps between them. An
   unplaced move isn't a step, and is kept even on a pallet that has no room for more.
-- There's no quota on splits or unplaced moves. An unplaced move is saved on all of its cases' pallets in
-  one change, which has to fit a request's memory. That's enough for a pallet that has since been split
-  1,000 times, but not 1,500. Past that the move gets 413, and nothing is saved or held.
-- There's no quota on corrections either, and one has to fit a request's memory in the same way. If it
-  gets 413, the cases can still be recalled by the code that they have.
+- There's no quota on splits, unplaced moves or corrections. An unplaced move or a correction is saved on
+  all of its cases' pallets or on none, and has to work for a pallet that's been picked for 999 orders.
+  If a correction doesn't fit the server's memory, the cases can still be recalled by the code they have.
 - Time is the server's clock. If that's set back, pallets are shown as they were at the earlier time,
   and one can't be scanned until the clock has passed its last scan, except that a move is kept for
   review, even if it has no date. Tables that are set meanwhile overrule any that are dated later.

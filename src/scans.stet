@@ -2,6 +2,7 @@
 import codec
 import error
 import json { Json }
+import system
 import server/http { Request, Response, SignedIn }
 import server/saved_state { Tx }
 import server/verbs { Verbs }
@@ -16,15 +17,27 @@ import ./timing { BadTime }
 import ./units { Celsius, minute_of }
 import ./views
 
+// An unplaced move or a correction rewrites every pallet that has its cases, and can't be sent in
+// smaller parts. So it may use the server's spare memory, and compute for all of its time, which is
+// 40 times `cpu`.
+const reaches_all_cases = http.Options {
+  time_limit: long_change,
+  cpu: long_change / 40,
+  memory: system.no_limit,
+}
+
 pub fn add_routes(edit router: http.Router<Text>) {
   router.with(http.Options { time_limit: long_change }, group => {
     group.write("POST /pallets", receive)
-    group.write("POST /pallets/:label/move", move)
     group.write("POST /pallets/:label/split", split)
     group.write("POST /pallets/:label/combine", combine)
     group.write("POST /pallets/:label/ship", ship)
     group.write("POST /pallets/:label/release", release)
     group.write("POST /pallets/:label/discard", discard)
+  })
+
+  router.with(reaches_all_cases, group => {
+    group.write("POST /pallets/:label/move", move)
     group.write("POST /pallets/:label/correct_code", correct_code)
   })
 }

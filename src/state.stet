@@ -1,5 +1,6 @@
 // The stored data, and the rules that every change has to follow. Rows are kept in memory, and each
 // change is synced to a log on disk before its response is sent.
+import system
 import server/saved_state { Tx }
 import server/store
 import ./access
@@ -43,6 +44,7 @@ const daily_keys_per_caller = 100_000
 pub const store_options = saved_state.Options {
   idempotency_key_ttl: 24h * retry_days,
   max_idempotency_keys_per_caller: daily_keys_per_caller * retry_days,
+  max_change_bytes: system.no_limit,  // See `reaches_all_cases` in scans.stet.
 }
 
 // The time limit for a route that assesses a pallet or reopens history in its change, which can
