@@ -1447,6 +1447,72 @@ test "they're ignored in codes and recalls that were already saved" with scenari
   })
 }
 
+const invisible_codes: List<(Str, Str)> = [
+  ("P1", "L77\u{1d}"),
+  ("P2", "\u{feff}\u{a0}l77"),
+  ("P3", "L77\u{0} \u{200b}"),
+  ("P4", "L7\u{1d}7"),
+]
+
+// Those pallets have arrived, and R1 recalls "L77".
+fn expect_invisible_ends_ignored(driver: TestClient) {
+  for (_, code) in invisible_codes[..3] + [("", "L77")] {
+    expect listed(driver, "/pallets?lot_code={code.percent_encode()}") == "P1 P2 P3"
+  }
+
+  for (label, code) in invisible_codes { expect codes_on(driver, label) == code }
+  expect driver.get("/recalls/R1").json_at("cases") == `{"stored":144,"shipped":0,"discarded":0}`
+  for label in ["P1", "P2", "P3"] {
+    expect recalled_on(driver, label) == `["recalled"] true`
+    expect refusal(driver.post("/pallets/{label}/ship", "")) == "409 held"
+  }
+
+  expect driver.post("/pallets/P4/ship", "").text_at("status") == "shipped"
+}
+
+test "an invisible character at a code's end doesn't get it past a recall" with scenarios {
+  with_server(() => {
+    site = open_readme_site()
+    for (label, code) in invisible_codes { site.receive_ago(label, "chiller", 600, code: code) }
+    expect site.recall("R1", "L77").int_at("cases.stored") == 144
+    expect_invisible_ends_ignored(site.driver)
+  })
+}
+
+// The data folder of the release that only ignored spaces, tabs and line breaks. P1 to P4 and R1
+// are as above. P5 arrived as "L78", R2 recalls "\u{3000}L78\u{7f}", and P6 arrived as "\u{1d}".
+const data_before_invisible = embed "data_before_invisible/"
+
+test "nor does one in a code or a recall that was already saved" with scenarios {
+  with_saved_data(data_before_invisible, () => {
+    saved_at = time.parse("2027-01-09T00:45:00Z") else panic("that's a time")
+    move_clock(saved_at - start_of_minute(0))
+    driver = hire(log_in("sam"), "dora", "driver")
+    expect_invisible_ends_ignored(driver)
+    expect recalled_on(driver, "P5") == `["recalled"] true`
+    expect driver.get("/recalls/R2").int_at("cases.stored") == 48
+
+    // A code with nothing else in it can still be found, and corrected.
+    expect listed(driver, "/pallets?lot_code=%1D") == "P6"
+    expect correct(driver, "P6", "L79").status() == 200
+  })
+}
+
+test "a new code with nothing but invisible characters is refused" with scenarios {
+  code = each(" ", "\u{1d}", "\u{0}\u{a0}\u{7f}\u{feff}")
+  with_server(() => {
+    site = open_mistyped_site(["P1"])
+    arrival = delivery("P2", "dock").finish().replace(`"ann lot"`, json.quote(code))
+    for reply in [
+      site.driver.post("/pallets", arrival),
+      correct(site.driver, "P1", code),
+      site.recall("R1", code),
+    ] {
+      expect reply.status() == 400 and reply.text_at("field") == "lot_code"
+    }
+  })
+}
+
 // ## Corrections
 
 fn correct(client: TestClient, label: Str, code: Str, lot: Str? = none) -> Reply {

@@ -1,0 +1,2 @@
+
+3100472162 23860 27 2 5844
