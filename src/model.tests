@@ -7,11 +7,13 @@ pub type Owner = ann | bo
 pub type Food = milk | cheese
 
 // Codes that are `meant` the same match.
-pub table LotCode | typed: Str | meant: Int {
-  plain           | "L1"       | 1
-  sloppy          | " l1  "    | 1
-  scanned         | "\tL1\r\n" | 1
-  other           | "L 1"      | 2
+pub table LotCode | typed: Str         | meant: Int {
+  plain           | "L1"               | 1
+  sloppy          | " l1  "            | 1
+  scanned         | "\tL1\r\n"         | 1
+  barcode         | "\u{feff}L1\u{1d}" | 1
+  other           | "L 1"              | 2
+  separated       | "L\u{1d}1"         | 3
 }
 
 pub data Recall { food: Food, code: LotCode, owner: Owner?, is_open: Bool = true }
