@@ -45,8 +45,9 @@
   and its warmth before that release's minute, as that's now known. A release from before there were
   limits on warmth accepts none.
 - A recall covers each lot of its product with its code, later arrivals included, or only its customer's
-  if it names one. Codes match whatever the case of their ASCII letters, ignoring spaces, tabs, carriage
-  returns and line feeds at either end. That goes for codes and recalls that were already saved too.
+  if it names one. README.md says how codes match, and that goes for those already saved too.
+- A saved code with only ignored characters can be searched for, as by `lot_code=%1D`, but has to be
+  corrected before a new recall can name it.
 - No release ends a `recalled` hold. It lasts until each recall that covers the lot has been lifted, or
   the quality manager has corrected the lot's code to one that none covers.
 - Cases arrived together if one `POST /pallets` received them. A correction of their lot code reaches

@@ -1,4 +1,5 @@
 // The texts that people choose.
+import unicode
 
 const code_characters = ascii_set_where(c => c is 'a'..='z' | 'A'..='Z' | '0'..='9' | '-' | '_')
 
@@ -10,11 +11,17 @@ pub type Code = Text
 pub type Name = Text where not it.is_blank() and it.size <= 200, "must have 1 to 200 bytes"
 pub type Note = Text where not it.is_blank() and it.size <= 1_000, "must have 1 to 1,000 bytes"
 
-// People add spaces to a lot code, and barcode scanners add the others.
-const padding = ascii_set(" \t\r\n")
+// What people, spreadsheets and barcode scanners add to a lot code without seeing it.
+fn is_padding(c: Char) -> Bool {
+  c.is_space() or c is '\u{0}'..='\u{1f}' | '\u{7f}' | '\u{200b}' | '\u{feff}'
+}
 
 // Lot codes are typed by hand, so two of them match if they have the same key.
-pub fn code_key(lot_code: Str) -> Text { lot_code.trim_chars(padding).lower_ascii() }
+pub fn code_key(lot_code: Str) -> Text { unicode.trim_where(lot_code, is_padding).lower_ascii() }
+
+// A new lot code. One that was saved earlier may have an empty key.
+pub type LotCode = Name
+  where not code_key(it).is_empty(), "must have more than spaces and invisible characters"
 
 test code_key {
   "  L77-b "    => "l77-b"

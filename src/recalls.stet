@@ -7,7 +7,7 @@ import server/verbs { Verbs }
 import ./access { Viewer }
 import ./coverage { CaseCounts, count_cases, CoveredLot }
 import ./listing { Listing, Wanted }
-import ./names { Code, Name, Note }
+import ./names { Code, LotCode, Note }
 import ./recall { Decision, Recall }
 import ./state { database, long_change, State }
 
@@ -70,7 +70,7 @@ fn show_recall(caller: SignedIn<Text>, request: Request, id: Code) -> Report {
   database.read(request, state => report(state, access.permit(state, caller.id, :see_recalls), id))
 }
 
-data NewRecall is Json { id: Code, product: Code, lot_code: Name, customer: Code?, note: Note }
+data NewRecall is Json { id: Code, product: Code, lot_code: LotCode, customer: Code?, note: Note }
 
 fn open(caller: SignedIn<Text>, request: Request, new: NewRecall) -> Response {
   database.write(request, caller, (state, tx) => {

@@ -9,7 +9,7 @@ import server/verbs { Verbs }
 import ./access { Action, Viewer }
 import ./assessing { Condition, condition_of, held_lots, Hold, holds_on }
 import ./inventory { Split }
-import ./names { Code, Name, Note }
+import ./names { Code, LotCode, Note }
 import ./pallet { Arrival, Cases, Correction, Pallet, Refusal, Scan }
 import ./product { MinuteCount }
 import ./state { database, long_change, State }
@@ -100,7 +100,7 @@ data NewPallet is Json {
   customer: Code,
   product: Code,
   room: Code,
-  lot_code: Name,
+  lot_code: LotCode,
   cases: Cases,
   celsius: Celsius,
   shelf_life_minutes: MinuteCount?,  // For food that arrives with some already used.
@@ -219,7 +219,7 @@ fn discard(caller: SignedIn<Text>, request: Request, label: Code, wanted: Dispos
   })
 }
 
-data NewCode is Json { lot_code: Name, lot: Text?, note: Note }
+data NewCode is Json { lot_code: LotCode, lot: Text?, note: Note }
 
 // This isn't a scan. It adds no step, so a move that's uploaded later may be dated before it.
 fn correct_code(
