@@ -1681,6 +1681,30 @@ test "only the quality manager corrects stored cases out of a recall" with scena
   })
 }
 
+test "a driver can't take cases that have left off an open recall's report" with scenarios {
+  with_server(() => {
+    site = open_readme_site()
+    for label in ["P1", "P2"] { site.receive_ago(label, "chiller", 600) }
+    expect site.driver.post("/pallets/P1/ship", "").status() == 200
+    expect site.manager.post("/pallets/P2/discard", `{"note":"Crushed."}`).status() == 200
+    expect site.recall("R1", "L77").status() == 201
+    for label in ["P1", "P2"] {
+      expect refusal(correct(site.driver, label, "L71")) == "409 recalled"
+      expect codes_on(site.driver, label) == "L77"
+    }
+
+    expect correct(site.driver, "P1", "l77").status() == 200
+    expect site.driver.get("/recalls/R1").json_at("cases")
+      == `{"stored":0,"shipped":48,"discarded":48}`
+    expect correct(site.manager, "P2", "L71").status() == 200
+    expect site.driver.get("/recalls/R1").json_at("cases")
+      == `{"stored":0,"shipped":48,"discarded":0}`
+
+    expect site.lift("R1").status() == 200
+    expect correct(site.driver, "P1", "L71").status() == 200
+  })
+}
+
 type NoClash = lifted | other_customer | other_product | other_lot | all_left | other_holds
 
 test "a driver corrects any cases that no recall holds, and their holds stay" with scenarios {
