@@ -29,6 +29,11 @@ pub data RecallIndexes { open: store.Index<(Text, Text, Text)> }
 
 pub RecallIndexes is store.Indexes<Text, Recall> {
   fn add_keys(edit self, _id: Text, recall: Recall) {
+    spec own = (recall.product, code_key(recall.lot_code), recall.customer else every_customer)
+    claim every key: (Text, Text, Text) {
+      @open.has(key) == ((old self).open.has(key) or (recall.lifted is none and key == own))
+    }
+
     if recall.lifted is not none { return }
     @open.add((recall.product, code_key(recall.lot_code), recall.customer else every_customer))
   }
