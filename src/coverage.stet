@@ -33,6 +33,16 @@ pub spec fn covered_cases(pallet: Pallet, recall: Recall, status: Status) -> Int
   })
 }
 
+// The pallet's cases that were received on this label and are on the recall's report.
+pub spec fn reported_on(pallet: Pallet, recall: Recall, origin: Str) -> Int {
+  opaque
+  if pallet.status == :emptied { return 0 }
+  pallet.lots.sum(lot => {
+    is_covered = recall.covers(pallet.customer, pallet.product, lot.code())
+    if is_covered and lot.origin() == origin { lot.cases } else { 0 }
+  })
+}
+
 pub spec fn listed_cases(lots: [CoveredLot], status: Status) -> Int {
   lots.sum(lot => if lot.status == status { lot.cases } else { 0 })
 }

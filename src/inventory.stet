@@ -6,7 +6,7 @@ import server/store
 import ./access { Viewer }
 import ./assessing { assess, Hold }
 import ./checkpoints
-import ./coverage { covered_cases, covered_on, CoveredLot, listed_cases }
+import ./coverage { covered_cases, covered_on, CoveredLot, listed_cases, reported_on }
 import ./holding {
   escapes_from, held_on, holds_outlast_correction, holds_outlast_edit, holds_outlast_scan,
   holds_outlast_split,
@@ -270,6 +270,7 @@ pub fn Inventory.receive(edit self, take pallet: Pallet) {
 
 pub fn Inventory.move(edit self, label: Str, room: Str, scan: Scan) {
   claim @forgets_nothing(old self) and @keeps_codes(old self)
+  claim @keeps_every_report(old self)
   claim if minute_of(scan.at) >= @final_before { @stays_sound(old self) }
   claim if succeeds { @has_saved(old self, label, :moved, room, scan) }
   claim @keeps_places(old self)
@@ -332,6 +333,7 @@ spec fn Inventory.has_kept(self, before: Inventory, move: Step) -> Bool {
 // returns false for any other move, a repeat, or one from before the pallet existed.
 pub fn Inventory.keep_for_review(edit self, label: Str, room: Str, scan: Scan) -> Bool {
   claim @forgets_nothing(old self) and @stays_sound(old self) and @keeps_every_hold(old self)
+  claim @keeps_every_report(old self)
   claim @keeps_codes(old self)
   claim @keeps_places(old self)
 
@@ -354,7 +356,7 @@ pub fn Inventory.keep_for_review(edit self, label: Str, room: Str, scan: Scan) -
   labels = @carriers(label, scan.at)
   for done, carrier in labels {
     invariant @forgets_nothing(old self) and @stays_sound(old self) and @keeps_every_hold(old self)
-    invariant @keeps_codes(old self)
+    invariant @keeps_codes(old self) and @keeps_every_report(old self)
     invariant every other: Text {
       if labels[..done].has(other) {
         old @pallets.row(other) is some(was)
@@ -377,6 +379,7 @@ pub fn Inventory.keep_for_review(edit self, label: Str, room: Str, scan: Scan) -
 
 pub fn Inventory.hold_for_late_scan(edit self, label: Str, chosen: [Bool]) {
   claim @forgets_nothing(old self) and @stays_sound(old self) and @keeps_every_hold(old self)
+  claim @keeps_every_report(old self)
   claim @keeps_codes(old self)
   claim @keeps_places(old self)
   claim @has_same_scans(old self) and @final_before == old @final_before
@@ -395,6 +398,7 @@ pub fn Inventory.hold_for_late_scan(edit self, label: Str, chosen: [Bool]) {
 
 pub fn Inventory.ship(edit self, label: Str, holds: [Hold], scan: Scan) {
   claim @forgets_nothing(old self) and @keeps_codes(old self)
+  claim @keeps_every_report(old self)
   claim if minute_of(scan.at) >= @final_before { @stays_sound(old self) }
   claim if succeeds {
     @has_saved(old self, label, :shipped, none, scan) and holds.is_empty()
@@ -449,6 +453,7 @@ pub data Split { lot: Text?, cases: Cases, new_label: Text, new_lot: Text }
 
 pub fn Inventory.split(edit self, label: Str, split: Split, scan: Scan) {
   claim @forgets_nothing(old self) and @keeps_codes(old self) and @keeps_every_hold(old self)
+  claim @keeps_every_report(old self)
   claim if minute_of(scan.at) >= @final_before { @stays_sound(old self) }
 
   // The new pallet has the cases that were asked for, with the history of the lot that was named.
@@ -479,6 +484,7 @@ pub fn Inventory.split(edit self, label: Str, split: Split, scan: Scan) {
 
 pub fn Inventory.combine(edit self, label: Str, other_label: Str, scan: Scan) {
   claim @forgets_nothing(old self) and @keeps_codes(old self) and @keeps_every_hold(old self)
+  claim @keeps_every_report(old self)
   claim if minute_of(scan.at) >= @final_before { @stays_sound(old self) }
   claim if succeeds {
     old @pallets.row(label) is some(was)
@@ -489,9 +495,18 @@ pub fn Inventory.combine(edit self, label: Str, other_label: Str, scan: Scan) {
   }
 
   var pallet = @to_scan(label), other = @to_scan(other_label)
+  spec was = pallet
+  spec other_was = other
   pallet.combine(edit other, scan)
   check_size(pallet)
   proof holds_outlast_scan(pallet.lots, @lots_on(label) + @lots_on(other_label), pallet.last_scan)
+  prove every site: Site, past: Past, now: Minute {
+    if @is_sound(site) {
+      held_on(site, pallet, past, now)
+        >= held_on(site, was, past, now) + held_on(site, other_was, past, now)
+    }
+  }
+
   proof pallet_outlasts_scan(pallet, @lots_on(label) + @lots_on(other_label), @final_before)
   @pallets.put(label, pallet)
   @pallets.put(other_label, other)
@@ -565,11 +580,10 @@ pub spec fn Inventory.has_corrected(
   }
 }
 
-// Whether each open recall still covers every stored lot that it did.
+// Whether each open recall still covers every lot that it did, even one that has left.
 pub spec fn Inventory.stays_covered(self, before: Inventory, recalls: Recalls) -> Bool {
   every label: Text, id: Text {
     if before.pallets.row(label) is some(was)
-        and was.status == :stored
         and recalls.row(id) is some(recall)
         and recall.lifted is none {
       every i, lot in was.lots {
@@ -590,11 +604,19 @@ pub fn Inventory.correct_code(edit self, origin: Str, correction: Correction) {
     (old self).escapes(site.recalls, origin, correction.code) or @keeps_holds(old self, site, now)
   }
 
+  claim every recalls: Recalls {
+    (old self).escapes(recalls, origin, correction.code) or @keeps_reports(old self, recalls)
+  }
+
   labels = @carriers_of(origin)
   for done, label in labels {
     invariant @forgets_nothing(old self) and @stays_sound(old self)
     invariant every site: Site, now: Minute {
       (old self).escapes(site.recalls, origin, correction.code) or @keeps_holds(old self, site, now)
+    }
+
+    invariant every recalls: Recalls {
+      (old self).escapes(recalls, origin, correction.code) or @keeps_reports(old self, recalls)
     }
 
     invariant every other: Text {
@@ -655,6 +677,7 @@ pub fn Inventory.checkpoint_times(self) -> store.Times<Text> {
 
 pub fn Inventory.set_checkpoints(edit self, label: Str, until: Minute, edit tracer: Tracer) {
   claim @forgets_nothing(old self) and @keeps_codes(old self) and @keeps_every_hold(old self)
+  claim @keeps_every_report(old self)
   claim if (old self).is_sound((old tracer).site()) { @is_sound((old tracer).site()) }
 
   var pallet = @pallets.get(label) else panic("a pallet is never removed")
@@ -702,6 +725,7 @@ spec fn Inventory.has_same_pallets(self, before: Inventory) -> Bool {
 // server's clock has been set back.
 pub fn Inventory.reopen(edit self, minute: Minute) {
   claim @forgets_nothing(old self) and @keeps_codes(old self) and @keeps_every_hold(old self)
+  claim @keeps_every_report(old self)
   claim @stays_sound(old self) and @final_before == min(old @final_before, minute)
   claim @has_same_pallets(old self) and @keeps_places(old self)
   claim every label: Text {
@@ -716,7 +740,7 @@ pub fn Inventory.reopen(edit self, minute: Minute) {
   labels = @pallets.keys_in(:all)
   for done, label in labels {
     invariant @forgets_nothing(old self) and @stays_sound(old self) and @has_same_pallets(old self)
-    invariant @keeps_codes(old self)
+    invariant @keeps_codes(old self) and @keeps_every_report(old self)
     invariant @keeps_every_hold(old self)
     invariant every other: Text {
       if @pallets.row(other) is some(pallet) {
@@ -869,6 +893,25 @@ spec fn Inventory.keeps_every_hold(self, before: Inventory) -> Bool {
   every site: Site, now: Minute {
     if before.is_sound(site) { @keeps_holds(before, site, now) }
   }
+}
+
+// Whether each open recall's report has at least as many of each arrival's cases as it had.
+pub spec fn Inventory.keeps_reports(self, before: Inventory, recalls: Recalls) -> Bool {
+  every id: Text, origin: Text {
+    if recalls.row(id) is some(recall) and recall.lifted is none {
+      @reported(recall, origin) >= before.reported(recall, origin)
+    }
+  }
+}
+
+spec fn Inventory.keeps_every_report(self, before: Inventory) -> Bool {
+  every recall: Recall, origin: Text {
+    @reported(recall, origin) >= before.reported(recall, origin)
+  }
+}
+
+spec fn Inventory.reported(self, recall: Recall, origin: Str) -> Int {
+  @pallets.sum(pallet => reported_on(pallet, recall, origin))
 }
 
 // Whether each of the pallet's held lots has the hold that no scan can end.

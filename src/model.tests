@@ -159,11 +159,10 @@ pub fn Model.keep(edit self, label: Int, room: Place, at: Time) {
   }
 }
 
-// Whether a recall that holds one of an arrival's cases would stop holding it with this code.
+// Whether an open recall that covers one of an arrival's cases wouldn't cover it with this code.
 pub fn Model.escapes(self, arrival: Int, code: LotCode) -> Bool {
-  stored =
-    @loads.filter(load => load.status == :stored).flat_map(load => load.lots.map(lot => lot[0]))
-  stored.filter(case => case.arrival == arrival).any(case => {
+  cases = @loads.flat_map(load => load.lots.map(lot => lot[0]))
+  cases.filter(case => case.arrival == arrival).any(case => {
     @recalls.any(it => it.is_open and it.covers(case) and not it.covers(Case { ..case, code }))
   })
 }

@@ -1,9 +1,11 @@
 // Pallets, the lots on them, and what each scan does to those.
 import json { Json }
 import ./assessing { Hold }
+import ./coverage { reported_on }
 import ./exposure { Exposure }
 import ./names { code_key }
 import ./product { MinuteCount }
+import ./recall { Recall }
 import ./units { Celsius, Degrees, Minute, minute_of }
 
 pub type Event = received | moved | split | combined | released | shipped | discarded
@@ -278,6 +280,9 @@ fn Pallet.add_step(edit self, step: Step) {
   claim @cases() == (old self).cases()
   claim identical(self, Pallet { ..old self, lots: @lots, last_scan: step })
   claim every past: Past { @cases_with(past) >= (old self).cases_with(past) }
+  claim every recall: Recall, origin: Text {
+    reported_on(self, recall, origin) == reported_on(old self, recall, origin)
+  }
 
   for edit lot in @lots {
     lot.history.steps.push(step)
@@ -349,6 +354,13 @@ pub fn Pallet.split(
     }
   }
 
+  claim every recall: Recall, origin: Text {
+    if succeeds {
+      reported_on(self, recall, origin) + reported_on(result, recall, origin)
+        == reported_on(old self, recall, origin)
+    }
+  }
+
   claim if succeeds { result.customer == @customer and result.product == @product }
   claim @customer == old @customer and @product == old @product
 
@@ -395,6 +407,13 @@ pub fn Pallet.combine(edit self, edit other: Pallet, scan: Scan) {
   claim every past: Past {
     if succeeds {
       @cases_with(past) >= (old self).cases_with(past) + (old other).cases_with(past)
+    }
+  }
+
+  claim every recall: Recall, origin: Text {
+    if succeeds {
+      reported_on(self, recall, origin) + reported_on(other, recall, origin)
+        == reported_on(old self, recall, origin) + reported_on(old other, recall, origin)
     }
   }
 

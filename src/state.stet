@@ -137,6 +137,9 @@ pub State is saved_state.Stored {
       // Cases that arrived together always show the same lot code.
       proved require if before.inventory.codes_agree() { inventory.codes_agree() }
 
+      // Nobody else takes a case off an open recall's report, wherever the case is.
+      proved require is_manager or inventory.keeps_reports(before.inventory, before.recalls)
+
       // With the readings, tables and recalls as they were, nobody else ends a hold in any way.
       proved require if before.is_sound() and not is_manager {
         inventory.keeps_holds(before.inventory, before.site(), now)
