@@ -1,12 +1,6 @@
 # Notes
 
 ## Open questions about the spec
-- **Should a driver be able to correct stored cases out of an open recall?** The ticket lets a driver
-  correct any code, but that would end a `recalled` hold with no review, against rule 8. So here the
-  driver gets 409 `recalled`, and the quality manager makes that correction. It's the same if another
-  recall covers the new code, since lifting that one would let the cases ship while the first is open.
-- **And cases that have all left?** They aren't held, so here a driver may correct them, which takes
-  them off the recall's report. Only their histories then show the code that they had.
 - **Should a key outlast a clock that ran ahead?** Rule 14's 8 days go by the server's clock. So if that
   runs 20 days ahead for a minute, the store forgets every key, and once it's put right a retry of an
   earlier write is done again. To prevent that, the service would have to keep the keys itself.
@@ -32,6 +26,7 @@
     still be read.
 13. A correction changes no lot's id, case count, stays or totals.
 14. A write that's retried with its key within 8 days is done only once.
+15. Nothing that a driver sends takes a case off an open recall's report.
 
 ## Other rules
 - A late reading corrects the minutes that it covers, up or down. So it can begin or end a hold for
@@ -50,6 +45,7 @@
   corrected before a new recall can name it.
 - No release ends a `recalled` hold. It lasts until each recall that covers the lot has been lifted, or
   the quality manager has corrected the lot's code to one that none covers.
+- A driver can't correct cases out of an open recall even if another covers the new code.
 - Cases arrived together if one `POST /pallets` received them. A correction of their lot code reaches
   them all, even if they've left, and searches and recalls then go by the new code alone.
 - A correction happens now, and isn't a scan. Corrections are listed in the order that they were made,

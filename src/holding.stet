@@ -125,9 +125,9 @@ pub proof fn holds_outlast_edit(later: Pallet, earlier: Pallet) {
   }
 }
 
-// Whether a recall holds a lot of this origin on the pallet, and wouldn't cover it with this code.
+// Whether an open recall covers a lot of this origin on the pallet, and wouldn't with this code.
 pub spec fn escapes_from(pallet: Pallet, recalls: Recalls, origin: Str, code: Str) -> Bool {
-  pallet.status == :stored and any lot in pallet.lots {
+  any lot in pallet.lots {
     lot.origin() == origin
       and code_key(lot.code()) != code_key(code)
       and has_open_recall(recalls, pallet.customer, pallet.product, lot.code())

@@ -550,13 +550,13 @@ pub spec fn Inventory.escapes(self, recalls: Recalls, origin: Str, code: Str) ->
   }
 }
 
-// Whether an open recall holds some of those cases, and wouldn't cover them with this code.
+// Whether an open recall covers some of those cases, and wouldn't with this code.
 pub fn Inventory.would_escape(self, recalls: Recalls, origin: Str, code: Str) -> Bool {
   claim result == @escapes(recalls, origin, code)
 
   @carriers_of(origin).any(label => {
     pallet = @listed(label)
-    pallet.status == :stored and pallet.lots.any(lot => {
+    pallet.lots.any(lot => {
       lot.origin() == origin
         and code_key(lot.code()) != code_key(code)
         and is_recalled(recalls, pallet.customer, pallet.product, lot.code())

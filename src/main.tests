@@ -1707,7 +1707,7 @@ test "a driver can't take cases that have left off an open recall's report" with
 
 type NoClash = lifted | other_customer | other_product | other_lot | all_left | other_holds
 
-test "a driver corrects any cases that no recall holds, and their holds stay" with scenarios {
+test "a driver corrects any cases that no open recall covers, and their holds stay" with scenarios {
   situation = each(NoClash.all)
   with_server(() => {
     site = open_cream_site()
@@ -1722,10 +1722,7 @@ test "a driver corrects any cases that no recall holds, and their holds stay" wi
         expect site.combine_ago("P1", "P2", 0).size == 2
           and site.recall("R1", "L78").status() == 201
       }
-      :all_left => {
-        expect site.driver.post("/pallets/P1/ship", "").status() == 200
-        expect site.recall("R1", "L71").int_at("cases.shipped") == 48
-      }
+      :all_left => expect site.driver.post("/pallets/P1/ship", "").status() == 200
       :other_holds => {
         for minutes in [600, 500] { expect site.move_ago("P1", "dock", minutes).status() == 200 }
         expect site.holds("P1") == `["unmonitored","late_scan"]`

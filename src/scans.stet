@@ -57,7 +57,7 @@ table explain(refusal: Refusal) -> error.Sentence {
   :not_held        => "That pallet isn't held for unmonitored minutes, a late scan or warmth."
   :lots_changed    => "That pallet has a lot that you haven't named. Review it again."
   :unchanged       => "The lot already has that code."
-  :recalled        => "A recall holds those cases, so only the quality manager can correct their code."
+  :recalled        => "A recall covers those cases, so only the quality manager can correct their code."
 }
 
 fn conflict(refusal: Refusal) -> error.Error { error.conflict(explain(refusal), code: "{refusal}") }
