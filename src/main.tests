@@ -1860,6 +1860,80 @@ test "for eight days, a repeat of any write is treated as it is at once" with sc
   })
 }
 
+// ## A clock that's put right
+
+// Each pallet has 1,000 cases, and then one is split off it again and again.
+fn Site.receive_and_pick(self, pallets: Int, picks: Int) {
+  for number in 0..pallets {
+    body = json.object()
+      .put("label", "P{number}")
+      .put("customer", "ann")
+      .put("product", "milk")
+      .put("room", "chiller")
+      .put("lot_code", "L77")
+      .put("cases", 1_000)
+      .put("celsius", 3)
+    expect @driver.post("/pallets", ago(body, 600)).status() == 201
+    for pick in 0..picks {
+      split = json.object().put("new_label", "P{number}-{pick}").put("cases", 1)
+      expect @driver.post("/pallets/P{number}/split", split.finish()).status() == 201
+    }
+  }
+}
+
+// The clock goes 20 days ahead for a minute, in which nothing is sent, and returns to where it was.
+fn run_ahead_and_back(restarts: Bool) {
+  move_clock(20 * day)
+  wait(1m)
+  expect has_checkpoint()
+  if restarts { kill() }
+  move_clock(-20 * day - 1m)
+  if restarts { start([]) }
+}
+
+// P0's shelf life, its unmonitored minutes and its holds.
+fn Site.first_pallet(self) -> Text {
+  pallet = @ann.get("/pallets/P0")
+  ["shelf_life_left_minutes", "lots.0.unmonitored_minutes", "holds"]
+    .map(path => pallet.json_at(path))
+    .join(" ")
+}
+
+fn Site.expect_to_carry_on(self) {
+  report(@chiller, 3)
+  report_ago(@chiller, 3, [156 * 60])
+  expect @first_pallet() == "19560.000 0 []"
+  expect @driver.post("/pallets/P1/move", `{"room":"dock"}`).status() == 200
+  expect @driver.post("/pallets/P2/ship", "").status() == 200
+  expect @manager.post("/pallets/P3/discard", `{"note":"Crushed."}`).status() == 200
+  @receive("N", "chiller")
+  tables = json.encode(Profile { ..readme_milk, lag_minutes: 100 })
+  expect @manager.put("/products/milk", tables).status() == 200
+}
+
+// A scene has less CPU time than the built server, so this is large enough to use it up.
+test "a large warehouse carries on once a clock that ran ahead is put right" with scenarios {
+  set_time_limit(10m)
+  with_server(() => {
+    site = open_readme_site()
+    site.receive_and_pick(40, 100)
+    run_ahead_and_back(restarts: false)
+    site.expect_to_carry_on()
+  })
+}
+
+test "its totals are then as if the clock had never been ahead" with scenarios {
+  restarts = each(false, true)
+  with_server(() => {
+    site = open_readme_site()
+    site.receive_and_pick(4, 3)
+    run_ahead_and_back(restarts)
+    site.expect_to_carry_on()
+    site.keep_chilled(0, 13 * 24 * 60)
+    expect site.first_pallet() == "840.000 0 []"
+  })
+}
+
 // ## Who may do what
 
 test "each role may do its own job, and no other" with scenarios {
