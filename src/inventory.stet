@@ -721,6 +721,10 @@ spec fn Inventory.has_same_pallets(self, before: Inventory) -> Bool {
   }
 }
 
+pub spec fn Inventory.has_same_rows(self, before: Inventory) -> Bool {
+  identical(@pallets, before.pallets)
+}
+
 // Call this in any change that affects histories from `minute` on. It only has work to do if the
 // server's clock has been set back.
 pub fn Inventory.reopen(edit self, minute: Minute) {
@@ -728,6 +732,7 @@ pub fn Inventory.reopen(edit self, minute: Minute) {
   claim @keeps_every_report(old self)
   claim @stays_sound(old self) and @final_before == min(old @final_before, minute)
   claim @has_same_pallets(old self) and @keeps_places(old self)
+  claim @has_same_rows(old self)
   claim every label: Text {
     every site: Site {
       every now: Minute {

@@ -134,6 +134,10 @@ pub State is saved_state.Stored {
         inventory.ships_nothing_held(before.inventory, before.site(), now)
       }
 
+      // Saving readings or tables rewrites no pallet, so the warehouse's size can't get in its way.
+      proved require inventory.has_same_rows(before.inventory)
+        or (identical(readings, before.readings) and identical(products, before.products))
+
       // Cases that arrived together always show the same lot code.
       proved require if before.inventory.codes_agree() { inventory.codes_agree() }
 
