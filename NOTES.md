@@ -27,6 +27,7 @@
 13. A correction changes no lot's id, case count, stays or totals.
 14. A write that's retried with its key within 8 days is done only once.
 15. Nothing that a driver sends takes a case off an open recall's report.
+16. Putting the clock right never stops the warehouse from recording its readings.
 
 ## Other rules
 - A late reading corrects the minutes that it covers, up or down. So it can begin or end a hold for
@@ -93,5 +94,6 @@
 - Time is the server's clock. If that's set back, pallets are shown as they were at the earlier time,
   and one can't be scanned until the clock has passed its last scan, except that a move is kept for
   review, even if it has no date. Tables that are set meanwhile overrule any that are dated later.
-- Holds for unmonitored minutes, expiry and warmth go by that clock too, so a pallet can ship while it's
+- If nothing was sent while the clock was ahead, totals and holds are afterward as if it never had been.
+- Holds for unmonitored minutes, expiry and warmth go by the clock too, so a pallet can ship while it's
   behind the minute when they began. A `late_scan` hold stays, and a recall stays open or lifted.

@@ -3,6 +3,7 @@
 // never changes an answer.
 import server/http
 import server/jobs
+import server/rules
 import server/saved_state { Tx }
 import ./pallet { Pallet }
 import ./state { database, State }
@@ -13,10 +14,23 @@ import ./units { minute_of, start_of }
 // The extra hour keeps a small correction of the clock from reopening any.
 const age = max_lateness + 1h
 
-pub fn add_job(edit router: http.Router<Text>) {
+pub fn add_jobs(edit router: http.Router<Text>) {
   router.background(
     () => jobs.when_due(database, state => state.inventory.checkpoint_times(), advance)
   )
+  router.background(() => drop_stale())
+}
+
+// Once the clock has been set back, one write can make every checkpoint stale. This drops them a
+// pallet at a time, so that no change grows with the warehouse, and they then fall due again.
+fn drop_stale() {
+  loop {
+    stale = database.watch(state => state.inventory.find_stale() is not none)
+    if not stale.key.wait_until(() => stale.is_due()) { return }
+    database.change(rules.no_caller(), (state, _) => {
+      if state.inventory.find_stale() is some(label) { state.inventory.drop_stale(label) }
+    })
+  }
 }
 
 // Once a day, until the checkpoints have reached the end of a pallet that has left.

@@ -29,8 +29,9 @@ const max_steps = 50_000
 pub data PalletIndexes {
   status_and_customer: store.Index<(Text, Text)>,
   checkpoint_due: store.Due,
-  past_labels: store.Index<Text>,  // Each pallet that its lots have been on, including itself.
-  lot_codes: store.Index<Text>,    // The `code_key` of each of its lots.
+  checkpoints: store.Index<Minute>,  // The minute that each of its checkpoints has reached.
+  past_labels: store.Index<Text>,    // Each pallet that its lots have been on, including itself.
+  lot_codes: store.Index<Text>,      // The `code_key` of each of its lots.
 }
 
 pub PalletIndexes is store.Indexes<Text, Pallet> {
@@ -40,18 +41,24 @@ pub PalletIndexes is store.Indexes<Text, Pallet> {
     }
 
     claim every lot in pallet.lots { @lot_codes.has(code_key(lot.code())) }
+    claim every lot in pallet.lots {
+      if lot.checkpoint is some(saved) { @checkpoints.has(saved.until) }
+    }
 
     @status_and_customer.add((pallet.status.name, pallet.customer))
     @checkpoint_due.add(checkpoints.next_due(pallet))
     for label in pallet.past_labels() { @past_labels.add(label) }
     for key in pallet.code_keys() { @lot_codes.add(key) }
+    for lot in pallet.lots {
+      if lot.checkpoint is some(saved) { @checkpoints.add(saved.until) }
+    }
   }
 }
 
 pub type Inventory {
   pallets: store.Table<Text, Pallet, store.InMemory, PalletIndexes> = store.Table(),  // by label
   received: store.Table<(Text, Text), Int> = store.Table(),  // cases, by customer and product
-  pub readonly final_before: Minute = 0,  // No checkpoint is later than this.
+  pub readonly final_before: Minute = 0,  // A checkpoint that's later than this is stale.
 }
 
 pub Inventory is store.Tables
@@ -60,18 +67,32 @@ pub fn Inventory.new() -> Inventory { Inventory {} }
 
 // ## Reading
 
+// A stale checkpoint may be wrong, so no pallet is handed out or assessed with one.
+fn Inventory.without_stale(self, take pallet: Pallet) -> Pallet {
+  pallet.drop_checkpoints_after(@final_before)
+  pallet
+}
+
 // Another customer's pallet gets 404, as if it didn't exist.
 pub fn Inventory.pallet(self, viewer: Viewer, label: Str) -> Pallet {
   claim succeeds == (@pallets.get(label) is some(found) and viewer.sees(found.customer))
   claim if succeeds { viewer.sees(result.customer) }
+  claim if succeeds { not result.has_checkpoint_after(@final_before) }
 
-  if @pallets.get(label) is some(found) and viewer.sees(found.customer) { return found }
+  if @pallets.get(label) is some(found) and viewer.sees(found.customer) {
+    return @without_stale(found)
+  }
+
   fail error.not_found()
 }
 
 // The pallet with this label, if it's this customer's.
 pub spec fn Inventory.own_pallet(self, customer: Str, label: Str) -> Pallet? {
-  if @pallets.row(label) is some(pallet) and pallet.customer == customer { pallet } else { none }
+  if @pallets.row(label) is some(pallet) and pallet.customer == customer {
+    @without_stale(pallet)
+  } else {
+    none
+  }
 }
 
 pub fn Inventory.page(
@@ -84,24 +105,31 @@ pub fn Inventory.page(
   limit: Int,
 ) -> store.Page<Pallet> {
   claim if succeeds { result.items.all(pallet => viewer.sees(pallet.customer)) }
+  claim if succeeds {
+    result.items.all(pallet => not pallet.has_checkpoint_after(@final_before))
+  }
 
   wanted = viewer.narrow(customer)
-  code = lot_code
-    else return @with_status(status, wanted).page<Pallet>(cursor, limit, (_, pallet) => {
+  var page = if lot_code is some(code) {
+    rows = @pallets.all_with_key(it => it.lot_codes, code_key(code))
+    rows.page<Pallet>(cursor, limit, (_, pallet) => {
+      is_wanted = pallet.status == status and (wanted is not some(id) or id == pallet.customer)
+      if is_wanted and viewer.sees(pallet.customer) { pallet } else { none }
+    })
+  } else {
+    @with_status(status, wanted).page<Pallet>(cursor, limit, (_, pallet) => {
       if viewer.sees(pallet.customer) { pallet } else { none }
     })
+  }
 
-  rows = @pallets.all_with_key(it => it.lot_codes, code_key(code))
-  rows.page<Pallet>(cursor, limit, (_, pallet) => {
-    is_wanted = pallet.status == status and (wanted is not some(id) or id == pallet.customer)
-    if is_wanted and viewer.sees(pallet.customer) { pallet } else { none }
-  })
+  for edit pallet in page.items { pallet.drop_checkpoints_after(@final_before) }
+  page
 }
 
 // Visits the pallets that are in the warehouse, by customer and then by label.
 pub fn Inventory.each_stored(self, viewer: Viewer, customer: Text?, visit: fn(Pallet)) {
   for row in @with_status(:stored, viewer.narrow(customer)) {
-    if viewer.sees(row.value().customer) { visit(row.value()) }
+    if viewer.sees(row.value().customer) { visit(@without_stale(row.value())) }
   }
 }
 
@@ -249,7 +277,7 @@ pub fn Inventory.receive(edit self, take pallet: Pallet) {
     @keeps_codes(old self)
   }
 
-  claim @keeps_every_hold(old self)
+  claim @keeps_every_hold(old self) and @keeps_every_report(old self)
   claim if status_fits(old pallet) and every lot in (old pallet).lots {
     lot.history.steps == [(old pallet).last_scan] and lot.checkpoint is none
   } {
@@ -639,7 +667,7 @@ pub fn Inventory.correct_code(edit self, origin: Str, correction: Correction) {
 
 // ## Checkpoints
 
-// Whether every lot's scans are in order, and every checkpoint is right.
+// Whether every lot's scans are in order, and every checkpoint is right unless it's stale.
 pub spec fn Inventory.is_sound(self, site: Site) -> Bool {
   every label: Text {
     @pallets.row(label) is not some(pallet) or is_sound_pallet(site, pallet, @final_before)
@@ -675,13 +703,37 @@ pub fn Inventory.checkpoint_times(self) -> store.Times<Text> {
   @pallets.times(it => it.checkpoint_due)
 }
 
-pub fn Inventory.set_checkpoints(edit self, label: Str, until: Minute, edit tracer: Tracer) {
+// Returns a pallet that has a stale checkpoint, if any has.
+pub fn Inventory.find_stale(self) -> Text? {
+  claim if result is none {
+    every label: Text {
+      @pallets.row(label) is not some(pallet) or not pallet.has_checkpoint_after(@final_before)
+    }
+  }
+
+  @pallets.all_by(it => it.checkpoints).after(@final_before).limit(1).keys().first()
+}
+
+pub fn Inventory.drop_stale(edit self, label: Str) {
+  claim @forgets_nothing(old self) and @keeps_codes(old self) and @keeps_every_hold(old self)
+  claim @keeps_every_report(old self) and @stays_sound(old self)
+
+  var pallet = @listed(label)
+  spec was = pallet
+  pallet.drop_checkpoints_after(@final_before)
+  proof holds_outlast_edit(pallet, was)
+  @pallets.put(label, pallet)
+}
+
+pub fn Inventory.set_checkpoints(edit self, label: Str, wanted: Minute, edit tracer: Tracer) {
   claim @forgets_nothing(old self) and @keeps_codes(old self) and @keeps_every_hold(old self)
   claim @keeps_every_report(old self)
   claim if (old self).is_sound((old tracer).site()) { @is_sound((old tracer).site()) }
 
+  // Making more minutes final would bring a stale checkpoint back into use.
+  until = if wanted > @final_before and @find_stale() is not none { @final_before } else { wanted }
   var pallet = @pallets.get(label) else panic("a pallet is never removed")
-  exposures = assess(edit tracer, pallet, until).lots.map(lot => lot.exposure)
+  exposures = assess(edit tracer, @without_stale(pallet), until).lots.map(lot => lot.exposure)
 
   // A lot that arrived after `until` has nothing final yet.
   spec was = pallet
@@ -705,63 +757,17 @@ spec fn Inventory.has_same_scans(self, before: Inventory) -> Bool {
   }
 }
 
-// Whether nothing has changed but checkpoints.
-spec fn Inventory.has_same_pallets(self, before: Inventory) -> Bool {
-  every label: Text {
-    if before.pallets.row(label) is some(was) {
-      @pallets.row(label) is some(pallet)
-        and identical(pallet, Pallet { ..was, lots: pallet.lots })
-        and pallet.lots.size == was.lots.size
-        and every i, lot in pallet.lots {
-          identical(lot, Lot { ..was.lots[i], checkpoint: lot.checkpoint })
-        }
-    } else {
-      @pallets.row(label) is none
-    }
-  }
-}
-
 pub spec fn Inventory.has_same_rows(self, before: Inventory) -> Bool {
   identical(@pallets, before.pallets)
 }
 
-// Call this in any change that affects histories from `minute` on. It only has work to do if the
-// server's clock has been set back.
+// Call this in any change that affects histories from `minute` on. If the server's clock has been
+// set back, any checkpoint that has counted that minute becomes stale, and a job drops it later.
 pub fn Inventory.reopen(edit self, minute: Minute) {
-  claim @forgets_nothing(old self) and @keeps_codes(old self) and @keeps_every_hold(old self)
-  claim @keeps_every_report(old self)
-  claim @stays_sound(old self) and @final_before == min(old @final_before, minute)
-  claim @has_same_pallets(old self) and @keeps_places(old self)
-  claim @has_same_rows(old self)
-  claim every label: Text {
-    every site: Site {
-      every now: Minute {
-        @is_held(label, site, now) == (old self).is_held(label, site, now)
-      }
-    }
-  }
+  claim @has_same_rows(old self) and @stays_sound(old self)
+  claim @final_before == min(old @final_before, minute)
 
-  if minute >= @final_before { return }
-  labels = @pallets.keys_in(:all)
-  for done, label in labels {
-    invariant @forgets_nothing(old self) and @stays_sound(old self) and @has_same_pallets(old self)
-    invariant @keeps_codes(old self) and @keeps_every_report(old self)
-    invariant @keeps_every_hold(old self)
-    invariant every other: Text {
-      if @pallets.row(other) is some(pallet) {
-        labels[done..].has(other) or not pallet.has_checkpoint_after(minute)
-      }
-    }
-
-    var pallet = @listed(label)
-    if not pallet.has_checkpoint_after(minute) { continue }
-    spec was = pallet
-    pallet.set_checkpoints(List.filled(pallet.lots.size, none))
-    proof holds_outlast_edit(pallet, was)
-    @pallets.put(label, pallet)
-  }
-
-  @final_before = minute
+  @final_before = min(@final_before, minute)
 }
 
 // ## Rules for every change
@@ -875,7 +881,9 @@ pub fn Inventory.ships_only(self, before: Inventory, may_ship: fn(Pallet) -> Boo
   @pallets.all_changes(before.pallets, (_, old_row, new_row) => {
     new_row?.status != :shipped
       or old_row?.status == :shipped
-      or (old_row is some(pallet) and pallet.status == :stored and may_ship(pallet))
+      or (old_row is some(pallet)
+        and pallet.status == :stored
+        and may_ship(before.without_stale(pallet)))
   })
 }
 

@@ -28,7 +28,7 @@ fn add_routes(edit router: http.Router<Text>) {
   scans.add_routes(edit router)
   recalls.add_routes(edit router)
   reports.add_routes(edit router)
-  checkpoints.add_job(edit router)
+  checkpoints.add_jobs(edit router)
   router.health("/healthz", () => true)
 }
 

@@ -1934,6 +1934,46 @@ test "its totals are then as if the clock had never been ahead" with scenarios {
   })
 }
 
+// The minutes that the saved checkpoints have reached, counted from the scene's first.
+fn checkpoint_minutes() -> List<Int> {
+  stored_rows("inventory.pallets").filter_map(row => {
+    until = try json.parse(row.value).at("lots").item(0).at("checkpoint").at("until").opt_int()
+    until - units.minute_of(start_of_minute(0))
+  })
+}
+
+// Without them, it would be worked out from its arrival until the clock had caught up.
+test "old stock soon has checkpoints again, even if the server is killed meanwhile" with scenarios {
+  with_server(() => {
+    site = open_site()
+    for label in ["A", "B", "C"] { site.receive(label, "chiller") }
+    wait(10 * day)
+    run_ahead_and_back(restarts: false)
+    expect checkpoint_minutes() == List.filled(3, (23 * 24 - 1) * 60)
+
+    simulate(
+      only: [:crash],
+      () => _ = site.chiller.post("/readings", `{"readings":[{"celsius":2}]}`),
+    )
+    report(site.chiller, 2)
+    wait(10s)
+    expect checkpoint_minutes() == List.filled(3, (3 * 24 - 1) * 60)
+  })
+}
+
+test "so it does after a reading while the clock was behind" with scenarios {
+  with_server(() => {
+    site = open_site()
+    for label in ["A", "B", "C"] { site.receive(label, "chiller") }
+    wait(10 * day)
+    move_clock(-30 * day)
+    report(site.chiller, 2)
+    move_clock(30 * day)
+    wait(2m)
+    expect checkpoint_minutes().map(minute => minute / 60) == List.filled(3, 3 * 24 - 1)
+  })
+}
+
 // ## Who may do what
 
 test "each role may do its own job, and no other" with scenarios {

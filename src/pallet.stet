@@ -78,6 +78,11 @@ pub fn Lot.code(self) -> Str {
 // one just if they arrived together.
 pub fn Lot.origin(self) -> Str { @history.steps[0].pallet }
 
+// Its checkpoint, unless that's later than `minute`.
+pub fn Lot.checkpoint_by(self, minute: Minute) -> Exposure? {
+  if @checkpoint is some(saved) and saved.until <= minute { saved } else { none }
+}
+
 pub spec fn Lot.has_codes_of(self, other: Lot) -> Bool {
   @code() == other.code()
     and @history.arrival.code == other.history.arrival.code
@@ -583,8 +588,12 @@ pub fn Pallet.correct_code(edit self, origin: Str, correction: Correction) {
   }
 }
 
-pub fn Pallet.has_checkpoint_after(self, minute: Minute) -> Bool {
+pub spec fn Pallet.has_checkpoint_after(self, minute: Minute) -> Bool {
   @lots.any(lot => lot.checkpoint is some(saved) and saved.until > minute)
+}
+
+pub fn Pallet.drop_checkpoints_after(edit self, minute: Minute) {
+  @set_checkpoints(@lots.map(lot => lot.checkpoint_by(minute)))
 }
 
 pub fn Pallet.set_checkpoints(edit self, checkpoints: [Exposure?]) {

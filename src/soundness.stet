@@ -8,12 +8,13 @@ import ./pallet { continues, Lot, Pallet, Step }
 import ./product { Product }
 import ./units { minute_of }
 
-// Whether the lot's scans are in order, and any checkpoint is right and only counts final minutes.
+// Whether the lot's scans are in order, and any checkpoint that only counts final minutes is right.
 pub spec fn is_sound_lot(site: Site, product_id: Str, lot: Lot, final_before: Int) -> Bool {
   opaque
   saved = lot.checkpoint else return lot.history.is_in_order()
+  if saved.until > final_before { return lot.history.is_in_order() }
   product = site.products.row(product_id) else return false
-  saved.until <= final_before and site.journey(lot.history, product).is_sound(saved)
+  site.journey(lot.history, product).is_sound(saved)
 }
 
 pub spec fn is_sound_pallet(site: Site, pallet: Pallet, final_before: Int) -> Bool {
@@ -144,6 +145,7 @@ proof fn lot_outlasts_change(
   claim is_sound_lot(later, product_id, lot, final_before)
 
   if lot.checkpoint is some(saved)
+      and saved.until <= final_before
       and earlier.products.row(product_id) is some(was)
       and later.products.row(product_id) is some(product) {
     a = earlier.journey(lot.history, was)
@@ -187,7 +189,9 @@ proof fn lot_outlasts_scan(
 
   prove later.history.is_in_order()
 
-  if earlier.checkpoint is some(saved) and site.products.row(product_id) is some(product) {
+  if earlier.checkpoint is some(saved)
+      and saved.until <= final_before
+      and site.products.row(product_id) is some(product) {
     a = site.journey(earlier.history, product)
     b = site.journey(later.history, product)
     prove every minute in a.arrival()..saved.until { a.room_id(minute) == b.room_id(minute) }

@@ -55,8 +55,9 @@ pub spec fn State.site(self) -> Site {
   Site { rooms: @rooms, readings: @readings, products: @products, recalls: @recalls }
 }
 
-// Whether every lot's scans are in order, and every checkpoint is right. The claims on a lot's
-// totals need this. It's true of a new server, and `rules` has every change keep it true.
+// Whether every lot's scans are in order, and every checkpoint is right unless it's stale. The
+// claims on a lot's totals need this. It's true of a new server, and `rules` has every change keep
+// it true.
 pub spec fn State.is_sound(self) -> Bool { @inventory.is_sound(@site()) }
 
 pub proof fn new_state_is_sound() { claim State {}.is_sound() }
