@@ -1,5 +1,6 @@
 // Why a scan ends no hold, unless it's a release, and when a correction ends none. Only claims use
 // this. `State.rules` has it proved for every route and job.
+import ./coverage { reported_on }
 import ./journey { Site }
 import ./names { code_key }
 import ./recall { has_open_recall, Recalls }
@@ -153,6 +154,23 @@ pub proof fn holds_outlast_correction(
       prove every i, was in earlier.lots {
         held_in(site, later.lots[i], past, now) >= held_in(site, was, past, now)
       }
+    }
+  }
+}
+
+pub proof fn reports_outlast_correction(
+  later: Pallet,
+  earlier: Pallet,
+  origin: Text,
+  correction: Correction,
+) {
+  require later.has_corrected(earlier, origin, correction)
+
+  claim every recalls: Recalls, id: Text, arrival: Text {
+    if recalls.row(id) is some(recall)
+        and recall.lifted is none
+        and not escapes_from(earlier, recalls, origin, correction.code) {
+      reported_on(later, recall, arrival) >= reported_on(earlier, recall, arrival)
     }
   }
 }

@@ -9,7 +9,7 @@ import ./checkpoints
 import ./coverage { covered_cases, covered_on, CoveredLot, listed_cases, reported_on }
 import ./holding {
   escapes_from, held_on, holds_outlast_correction, holds_outlast_edit, holds_outlast_scan,
-  holds_outlast_split,
+  holds_outlast_split, reports_outlast_correction,
 }
 import ./journey { Site }
 import ./names { code_key }
@@ -661,6 +661,7 @@ pub fn Inventory.correct_code(edit self, origin: Str, correction: Correction) {
     spec was = pallet
     pallet.correct_code(origin, correction)
     proof holds_outlast_correction(pallet, was, origin, correction)
+    proof reports_outlast_correction(pallet, was, origin, correction)
     @pallets.put(label, pallet)
   }
 }
