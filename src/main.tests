@@ -8,17 +8,25 @@ import server/scenarios {
   Reply, TestClient, anonymous, as_user, day, kill, move_clock, start, stored_rows, wait,
 }
 import server/two_worlds
-import ./clients {
-  Site, add_customer, add_person, add_room, add_sensor, admin_settings, delivery, hire, log_in,
-  lot_ids, open_site, report,
-}
-import ./coverage { CoveredLot }
 import ./inventory { Count }
 import ./model {
   Case, Food, Load, LotCode, Model, Owner, Place, Reading, Recall, Sensor, Tables, Time, Totals,
 }
 import ./product { Band, Life, Profile, WarmthLimit }
 import ./samples { milk }
+import ./scenes/helpers/clients {
+  add_customer, add_person, add_room, add_sensor, admin_settings, hire, id_of, log_in, report,
+  report_ago, report_late, with_key,
+}
+import ./scenes/helpers/replies {
+  codes_on, covered_lots, covered_text, listed, lot_ids, recalled_on, refusal, timeline_of,
+  warmth_of,
+}
+import ./scenes/helpers/site {
+  Site, correct, cream, delivery, new_recall, open_cream_site, open_mistyped_site, open_readme_site,
+  open_scattered_site, open_site, readme_milk, upload_missed_move,
+}
+import ./scenes/helpers/times { ago, is_in_minute, start_of_minute }
 import ./timeline { Timeline }
 import ./units
 
@@ -85,8 +93,6 @@ test "an admin who has left can be removed by the one who replaces them" with sc
     expect leaver.get("/pallets").status() == 401
   })
 }
-
-fn id_of(client: TestClient) -> Text { client.get("/me").text_at("id") }
 
 // So the newest admin can remove everyone else, and someone who is leaving can't lock them out.
 test "an admin can remove anyone but themselves and later admins" with scenarios {
@@ -503,12 +509,6 @@ test "a live reading drops no checkpoint after the clock is set back two hours" 
   })
 }
 
-// Sends a live reading, and then a dated one in the same batch.
-fn report_late(sensor: TestClient, celsius: Int, at: Moment) -> Reply {
-  late = json.object().put("celsius", celsius).put("at", at).finish()
-  sensor.post("/readings", "\{\"readings\":[\{\"celsius\":2\},{late}]\}")
-}
-
 type Write = reading | refused_reading | scan | tables
 
 test "a write drops a checkpoint only if it changes a minute that was counted" with scenarios {
@@ -550,61 +550,6 @@ test "tables that are set after the clock has gone back replace those from befor
 }
 
 // ## Late moves
-
-const readme_milk = Profile {
-  ..milk,
-  shelf_life_minutes: 20_160,
-  lag_minutes: 120,
-  max_unmonitored_minutes: 60,
-}
-
-// README.md's warehouse and milk. The dock has no readings, and the chiller has read 3 degrees
-// every ten minutes for four days.
-fn open_readme_site() -> Site {
-  site = open_site(readme_milk)
-  report_ago(site.chiller, 3, List.filled_by(4 * 24 * 6 + 1, i => i * 10))
-  site
-}
-
-fn report_ago(sensor: TestClient, celsius: Int, minutes: [Int]) {
-  readings = minutes.map(it => ago(json.object().put("celsius", celsius), it))
-  expect sensor.post("/readings", "\{\"readings\":[{readings.join(",")}]\}").status() == 200
-}
-
-// Dates a request this many minutes before the scene's first.
-fn ago(take body: json.Writer, minutes: Int) -> Text {
-  body.put("at", start_of_minute(-minutes)).finish()
-}
-
-// The pallet has 48 cases at 3 degrees.
-fn Site.receive_ago(
-  self,
-  label: Str,
-  room: Str,
-  minutes: Int,
-  product: Str = "milk",
-  code: Str = "L77",
-) {
-  body = json.object()
-    .put("label", label)
-    .put("customer", "ann")
-    .put("product", product)
-    .put("room", room)
-    .put("lot_code", code)
-    .put("cases", 48)
-    .put("celsius", 3)
-  expect @driver.post("/pallets", ago(body, minutes)).status() == 201
-}
-
-fn Site.move_ago(self, label: Str, room: Str, minutes: Int) -> Reply {
-  @driver.post("/pallets/{label}/move", ago(json.object().put("room", room), minutes))
-}
-
-fn Site.holds(self, label: Str) -> Text { @ann.get("/pallets/{label}").json_at("holds") }
-
-fn timeline_of(client: TestClient, label: Str, lot: Int = 0) -> Timeline {
-  json.decode<Timeline>(client.get("/pallets/{label}/history").json_at("lots.{lot}"))
-}
 
 test "a held pallet waits for a review, though a late move corrects its totals" with scenarios {
   with_server(() => {
@@ -697,13 +642,6 @@ test "a late reading ends a hold for unmonitored minutes, but not for a late sca
   })
 }
 
-// P5 was scanned into the chiller twice, and a move to the dock between the two has come since.
-fn upload_missed_move(site: Site) -> Reply {
-  site.receive_ago("P5", "chiller", 600)
-  expect site.move_ago("P5", "chiller", 100).status() == 200
-  site.move_ago("P5", "dock", 400)
-}
-
 test "a move that arrives after a later scan is kept for review" with scenarios {
   with_server(() => {
     site = open_readme_site()
@@ -726,8 +664,6 @@ test "a move that arrives after a later scan is kept for review" with scenarios 
   })
 }
 
-fn refusal(reply: Reply) -> Text { "{reply.status()} {reply.text_at("error")}" }
-
 test "a release covers an unplaced move and its repeats, but not the next one" with scenarios {
   with_server(() => {
     site = open_readme_site()
@@ -742,24 +678,6 @@ test "a release covers an unplaced move and its repeats, but not the next one" w
     expect timeline_of(site.ann, "P5").unplaced_moves.map(move => move.at)
       == [500, 400, 50].map(minutes => start_of_minute(-minutes))
   })
-}
-
-fn Site.split_ago(self, label: Str, new_label: Str, cases: Int, minutes: Int, lot: Str? = none) {
-  var body = json.object().put("new_label", new_label).put("cases", cases)
-  if lot is some(id) { body = body.put("lot", id) }
-  expect @driver.post("/pallets/{label}/split", ago(body, minutes)).status() == 201
-}
-
-// Returns the ids of the lots that are then on the pallet.
-fn Site.combine_ago(self, label: Str, other_label: Str, minutes: Int) -> List<Text> {
-  body = json.object().put("other_label", other_label)
-  lot_ids(@driver.post("/pallets/{label}/combine", ago(body, minutes)))
-}
-
-// The cases in each lot, and how many unplaced moves it lists.
-fn Site.unplaced(self, label: Str) -> List<(Int, Int)> {
-  json.decode<List<Timeline>>(@ann.get("/pallets/{label}/history").json_at("lots"))
-    .map(lot => (lot.cases, lot.unplaced_moves.size))
 }
 
 test "an unplaced move concerns the cases that were on the pallet, wherever they are"
@@ -934,33 +852,12 @@ test "nothing that a driver sends ends a hold" (tricks: Tricks) with scenarios {
 
 // ## Warmth
 
-const cream = Profile { ..readme_milk, lag_minutes: 1, max_warm_degree_minutes: 600 }
-
-// This adds cream, and the dock has read 14 degrees every ten minutes for the last 300.
-fn open_cream_site() -> Site {
-  site = open_readme_site()
-  expect site.manager.put("/products/cream", json.encode(cream)).status() == 201
-  report_ago(site.dock, 14, List.filled_by(31, i => i * 10))
-  site
-}
-
 fn Site.limit_cream(self, limit: WarmthLimit?) {
   tables = json.encode(Profile { ..cream, max_warm_degree_minutes: limit })
   expect @manager.put("/products/cream", tables).status() == 200
 }
 
-// The first lot's total and its unreviewed warmth, and the pallet's holds.
-fn warmth_of(pallet: Reply) -> Text {
-  ["lots.0.warm_degree_minutes", "lots.0.unreviewed_warm_degree_minutes", "holds"]
-    .map(path => pallet.json_at(path))
-    .join(" ")
-}
-
 fn Site.warmth(self, label: Str) -> Text { warmth_of(@ann.get("/pallets/{label}")) }
-
-fn Site.release(self, label: Str) -> Reply {
-  @manager.post("/pallets/{label}/release", @review(label))
-}
 
 test "a lot is held while its warmth is over the limit that its product has now" with scenarios {
   with_server(() => {
@@ -1072,53 +969,6 @@ test "late good news gives a lot that was released no credit" with scenarios {
 
 // ## Lot codes and recalls
 
-fn Site.receive_lot(self, label: Str, customer: Str, product: Str, code: Str, cases: Int) -> Reply {
-  body = json.object()
-    .put("label", label)
-    .put("customer", customer)
-    .put("product", product)
-    .put("room", "chiller")
-    .put("lot_code", code)
-    .put("cases", cases)
-    .put("celsius", 3)
-  reply = @driver.post("/pallets", body.finish())
-  expect reply.status() == 201
-  reply
-}
-
-fn Site.split(self, label: Str, new_label: Str, cases: Int, lot: Int = 0) {
-  id = lot_ids(@driver.get("/pallets/{label}"))[lot]
-  body = json.object().put("new_label", new_label).put("cases", cases).put("lot", id)
-  expect @driver.post("/pallets/{label}/split", body.finish()).status() == 201
-}
-
-// Ann's milk L77 is spread over P1, P3 (beside L78), P5, which has shipped, and P6, which has been
-// discarded. P2 is Bo's milk with the same code, and P4 is cream with it.
-fn open_scattered_site() -> Site {
-  site = open_cream_site()
-  _ = add_customer(site.admin, "bo")
-  _ = site.receive_lot("P1", "ann", "milk", "L77", 48)
-  _ = site.receive_lot("P2", "bo", "milk", " l77", 20)
-  _ = site.receive_lot("P3", "ann", "milk", "L78", 48)
-  _ = site.receive_lot("P4", "ann", "cream", "L77", 48)
-  for (label, cases) in [("P5", 12), ("P6", 6), ("P7", 10)] { site.split("P1", label, cases) }
-  expect site.driver.post("/pallets/P5/ship", "").status() == 200
-  expect site.manager.post("/pallets/P6/discard", `{"note":"Crushed."}`).status() == 200
-  expect site.driver.post("/pallets/P3/combine", `{"other_label":"P7"}`).status() == 200
-  site
-}
-
-// Follows a list's cursors, and returns one field of each of its items.
-fn listed(client: TestClient, path: Str, field: Str = "label") -> Text {
-  var found = List<Text>(), cursor = ""
-  loop {
-    page = client.get("{path}&cursor={cursor}")
-    for i in 0..page.int_at("items.size") { found.push(page.text_at("items.{i}.{field}")) }
-    if page.json_at("next") == "null" { return found.join(" ") }
-    cursor = page.text_at("next")
-  }
-}
-
 test "a lot code is traced to its pallets, however it's typed" with scenarios {
   with_server(() => {
     site = open_scattered_site()
@@ -1142,18 +992,6 @@ test "a lot code is traced to its pallets, however it's typed" with scenarios {
     expect listed(site.ann, "/pallets?limit=1&lot_code=l78") == "P8"
   })
 }
-
-fn new_recall(id: Str, code: Str, customer: Str? = none, product: Str = "milk") -> Text {
-  var body = json.object().put("id", id).put("product", product).put("lot_code", code)
-  if customer is some(only) { body = body.put("customer", only) }
-  body.put("note", "Listeria.").finish()
-}
-
-fn Site.recall(self, id: Str, code: Str, customer: Str? = none, product: Str = "milk") -> Reply {
-  @manager.post("/recalls", new_recall(id, code, customer, product))
-}
-
-fn Site.lift(self, id: Str) -> Reply { @manager.post("/recalls/{id}/lift", `{"note":"Cleared."}`) }
 
 test "a recall says who opened and lifted it, and each happens once" with scenarios {
   with_server(() => {
@@ -1199,13 +1037,6 @@ test "a recall that's refused says why, and isn't saved" with scenarios {
     expect site.ann.get("/recalls/R1").status() == 403
     expect site.driver.get("/recalls").int_at("items.size") == 0
   })
-}
-
-// The pallet's holds, and whether each of its lots is recalled.
-fn recalled_on(client: TestClient, label: Str) -> Text {
-  pallet = client.get("/pallets/{label}")
-  lots = List.filled_by(pallet.int_at("lots.size"), i => pallet.json_at("lots.{i}.recalled"))
-  "{pallet.json_at("holds")} {lots.join(" ")}"
 }
 
 test "a recall holds its cases wherever they are, and no release ends that" with scenarios {
@@ -1290,14 +1121,6 @@ test "setting the clock back doesn't end a recall, or bring one back" with scena
     move_clock(-1h)
     expect site.holds("A") == "[]"
   })
-}
-
-fn covered_lots(report: Reply) -> List<CoveredLot> {
-  json.decode<List<CoveredLot>>(report.json_at("lots"))
-}
-
-fn covered_text(lot: CoveredLot) -> Text {
-  "{lot.pallet} {lot.customer} {lot.cases} {lot.status.name} {lot.room}"
 }
 
 test "a recall's report finds its cases, whether they're stored, shipped or discarded"
@@ -1515,32 +1338,6 @@ test "a new code with nothing but invisible characters is refused" with scenario
 
 // ## Corrections
 
-fn correct(client: TestClient, label: Str, code: Str, lot: Str? = none) -> Reply {
-  var body = json.object().put("lot_code", code).put("note", "Misread")
-  if lot is some(id) { body = body.put("lot", id) }
-  client.post("/pallets/{label}/correct_code", body.finish())
-}
-
-// Each lot's code and its corrections, as in "L77: L71 to L77 by dan; L78".
-fn codes_on(client: TestClient, label: Str) -> Text {
-  pallet = client.get("/pallets/{label}")
-  lots = List.filled_by(pallet.int_at("lots.size"), i => {
-    history = timeline_of(client, label, i)
-    expect history.lot_code == pallet.text_at("lots.{i}.lot_code")
-    made = history.code_corrections.map(it => "{it.from} to {it.to} by {it.by else "someone"}")
-    if made.is_empty() { history.lot_code } else { "{history.lot_code}: {made.join(", ")}" }
-  })
-
-  lots.join("; ")
-}
-
-// README.md's warehouse, where each of these pallets came to the chiller 600 minutes ago as "L71".
-fn open_mistyped_site(labels: [Str]) -> Site {
-  site = open_readme_site()
-  for label in labels { site.receive_ago(label, "chiller", 600, code: "L71") }
-  site
-}
-
 test "a correction changes one arrival's code, and nothing else" with scenarios {
   with_server(() => {
     site = open_mistyped_site(["P1", "P2"])
@@ -1737,20 +1534,6 @@ test "a driver corrects any cases that no open recall covers, and their holds st
 }
 
 // ## Retries
-
-fn with_key(client: TestClient, key: Str) -> TestClient {
-  client.with_header("idempotency-key", key)
-}
-
-// Lets the scene's minutes `from..until` pass, with the chiller at 3 degrees. It sends a day's
-// readings at a time.
-fn Site.keep_chilled(self, from: Int, until: Int) {
-  for first in from..until by 24 * 60 {
-    minutes = min(until - first, 24 * 60)
-    wait(1m * minutes)
-    report_ago(@chiller, 3, List.filled_by(minutes / 10 + 1, i => -first - i * 10))
-  }
-}
 
 test "a correction that's retried days later doesn't undo the one after it" with scenarios {
   with_server(() => {
@@ -2350,14 +2133,6 @@ fn Run.sensor(self, room: Place, sensor: Sensor) -> TestClient {
     (:chiller, :front) => @site.chiller
     (:chiller, :back) => @back_chiller
   }
-}
-
-fn start_of_minute(minute: Int) -> Moment {
-  (time.parse("2027-03-01T09:00:00Z") else panic("that's a time")) + 1m * minute
-}
-
-fn is_in_minute(at: Moment, minute: Int) -> Bool {
-  start_of_minute(minute) <= at < start_of_minute(minute + 1)
 }
 
 fn dated(take body: json.Writer, at: Time) -> Text {

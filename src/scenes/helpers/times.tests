@@ -1,0 +1,16 @@
+// A scene's times, which are counted in minutes from its first.
+import json
+import time
+
+pub fn start_of_minute(minute: Int) -> Moment {
+  (time.parse("2027-03-01T09:00:00Z") else panic("that's a time")) + 1m * minute
+}
+
+pub fn is_in_minute(at: Moment, minute: Int) -> Bool {
+  start_of_minute(minute) <= at < start_of_minute(minute + 1)
+}
+
+// Dates a request this many minutes before the scene's first.
+pub fn ago(take body: json.Writer, minutes: Int) -> Text {
+  body.put("at", start_of_minute(-minutes)).finish()
+}
