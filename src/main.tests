@@ -1325,7 +1325,7 @@ test "a new code with nothing but invisible characters is refused" with scenario
   code = each(" ", "\u{1d}", "\u{0}\u{a0}\u{7f}\u{feff}")
   with_server(() => {
     site = open_mistyped_site(["P1"])
-    arrival = delivery("P2", "dock").finish().replace(`"ann lot"`, json.quote(code))
+    arrival = delivery("P2", "dock", code: code).finish()
     for reply in [
       site.driver.post("/pallets", arrival),
       correct(site.driver, "P1", code),
@@ -1648,15 +1648,7 @@ test "for eight days, a repeat of any write is treated as it is at once" with sc
 // Each pallet has 1,000 cases, and then one is split off it again and again.
 fn Site.receive_and_pick(self, pallets: Int, picks: Int) {
   for number in 0..pallets {
-    body = json.object()
-      .put("label", "P{number}")
-      .put("customer", "ann")
-      .put("product", "milk")
-      .put("room", "chiller")
-      .put("lot_code", "L77")
-      .put("cases", 1_000)
-      .put("celsius", 3)
-    expect @driver.post("/pallets", ago(body, 600)).status() == 201
+    @receive_ago("P{number}", "chiller", 600, cases: 1_000)
     for pick in 0..picks {
       split = json.object().put("new_label", "P{number}-{pick}").put("cases", 1)
       expect @driver.post("/pallets/P{number}/split", split.finish()).status() == 201
@@ -2160,16 +2152,10 @@ fn Run.set_tables(edit self, tables: Tables) {
 }
 
 // A pallet's label is its position in the model.
-fn Run.receive(edit self, delivery: Delivery, at: Time) {
-  Delivery { owner, food, code, room, celsius, life } = delivery
-  var body = json.object()
-    .put("label", "{@plain.loads.size}")
-    .put("customer", owner.name)
-    .put("product", food.name)
-    .put("room", room.name)
-    .put("lot_code", code.typed)
-    .put("cases", 10)
-    .put("celsius", celsius)
+fn Run.receive(edit self, goods: Delivery, at: Time) {
+  Delivery { owner, food, code, room, celsius, life } = goods
+  var body =
+    delivery("{@plain.loads.size}", room.name, owner.name, food.name, code.typed, 10, celsius)
   if life is some(minutes) { body = body.put("shelf_life_minutes", minutes) }
   expect @site.driver.post("/pallets", dated(body, at)).status() == 201
 
@@ -2306,7 +2292,7 @@ fn Run.correct(edit self, label: Int, lot_pick: Int, code: LotCode, by: Correcto
 fn Run.act(edit self, action: Action) {
   count = @plain.loads.size
   match action {
-    :receive(delivery, late) => @receive(delivery, @plain.time(late))
+    :receive(goods, late) => @receive(goods, @plain.time(late))
     :move(pick, room, late) => @move(pick % count, room, @plain.time(late))
     :split(pick, lot, cases, late) => @split(pick % count, lot, cases, @plain.time(late))
     :combine(pick, other, late) => @combine(pick % count, other % count, @plain.time(late))

@@ -109,23 +109,31 @@ pub fn Site.keep_chilled(self, from: Int, until: Int) {
 
 // ## Scans
 
-// The body that receives ten cases of milk at 2 degrees.
-pub fn delivery(label: Str, room: Str, customer: Str = "ann") -> json.Writer {
+// The body of an arrival. Its code is the customer's own, as in "ann lot", unless one is given.
+pub fn delivery(
+  label: Str,
+  room: Str,
+  customer: Str = "ann",
+  product: Str = "milk",
+  code: Str? = none,
+  cases: Int = 10,
+  celsius: Int = 2,
+) -> json.Writer {
   json.object()
     .put("label", label)
     .put("customer", customer)
-    .put("product", "milk")
+    .put("product", product)
     .put("room", room)
-    .put("lot_code", "{customer} lot")
-    .put("cases", 10)
-    .put("celsius", 2)
+    .put("lot_code", code else "{customer} lot")
+    .put("cases", cases)
+    .put("celsius", celsius)
 }
 
 pub fn Site.receive(self, label: Str, room: Str, customer: Str = "ann") {
   expect @driver.post("/pallets", delivery(label, room, customer).finish()).status() == 201
 }
 
-// The pallet has 48 cases at 3 degrees.
+// Receives a pallet as README.md does, for Ann and at 3 degrees.
 pub fn Site.receive_ago(
   self,
   label: Str,
@@ -133,18 +141,13 @@ pub fn Site.receive_ago(
   minutes: Int,
   product: Str = "milk",
   code: Str = "L77",
+  cases: Int = 48,
 ) {
-  body = json.object()
-    .put("label", label)
-    .put("customer", "ann")
-    .put("product", product)
-    .put("room", room)
-    .put("lot_code", code)
-    .put("cases", 48)
-    .put("celsius", 3)
+  body = delivery(label, room, "ann", product, code, cases, celsius: 3)
   expect @driver.post("/pallets", ago(body, minutes)).status() == 201
 }
 
+// Receives these goods into the chiller now, at 3 degrees.
 pub fn Site.receive_lot(
   self,
   label: Str,
@@ -153,14 +156,7 @@ pub fn Site.receive_lot(
   code: Str,
   cases: Int,
 ) -> Reply {
-  body = json.object()
-    .put("label", label)
-    .put("customer", customer)
-    .put("product", product)
-    .put("room", "chiller")
-    .put("lot_code", code)
-    .put("cases", cases)
-    .put("celsius", 3)
+  body = delivery(label, "chiller", customer, product, code, cases, celsius: 3)
   reply = @driver.post("/pallets", body.finish())
   expect reply.status() == 201
   reply
