@@ -24,7 +24,7 @@ import ./scenes/helpers/replies {
 }
 import ./scenes/helpers/site {
   Site, correct, cream, delivery, new_recall, open_cream_site, open_mistyped_site, open_readme_site,
-  open_scattered_site, open_site, readme_milk, upload_missed_move,
+  open_scattered_site, open_site, readme_milk, send_split, upload_missed_move,
 }
 import ./scenes/helpers/times { ago, is_in_minute, start_of_minute }
 import ./timeline { Timeline }
@@ -256,7 +256,7 @@ test "cases carry their time on the dock through a split and a combination" with
     site.receive("A", "dock")
     site.receive("B", "chiller")
     site.pass(20)
-    expect site.driver.post("/pallets/A/split", `{"new_label":"C","cases":3}`).status() == 201
+    site.split("A", "C", 3)
     expect site.driver.post("/pallets/C/move", `{"room":"chiller"}`).text_at("room") == "chiller"
     site.pass(10)
 
@@ -385,12 +385,11 @@ test "a pallet is held one minute past its allowance, wherever its cases go" wit
     expect site.dispatcher.get("/dispatch").json_at("hold.0.holds") == `["unmonitored"]`
 
     site.receive("B", "chiller")
-    lot = site.driver.post("/pallets/A/split", `{"new_label":"C","cases":1}`).text_at("lots.0.id")
+    lot = send_split(site.driver, "A", "C", 1).text_at("lots.0.id")
     _ = site.driver.post("/pallets/B/combine", `{"other_label":"C"}`)
     expect site.plan() == "ship, hold A B"
 
-    split = json.object().put("new_label", "D").put("cases", 1).put("lot", lot)
-    _ = site.driver.post("/pallets/B/split", split.finish())
+    site.split("B", "D", 1, lot)
     expect site.plan() == "ship B, hold A D"
   })
 }
@@ -465,8 +464,8 @@ test "every case that came in is stored, shipped or discarded" with scenarios {
     site = open_site()
     bo = add_customer(site.admin, "bo")
     for label in ["A", "B"] { site.receive(label, "dock") }
-    _ = site.driver.post("/pallets/A/split", `{"new_label":"C","cases":3}`)
-    _ = site.driver.post("/pallets/A/split", `{"new_label":"D","cases":2}`)
+    site.split("A", "C", 3)
+    site.split("A", "D", 2)
     _ = site.driver.post("/pallets/B/combine", `{"other_label":"C"}`)
     _ = site.driver.post("/pallets/B/ship", "")
     _ = site.manager.post("/pallets/D/discard", `{"note":"Crushed."}`)
@@ -578,7 +577,7 @@ test "a late scan's hold follows the cases, and outlasts new tables and a restar
     site = open_readme_site()
     site.receive_ago("P1", "dock", 4_320)
     _ = site.move_ago("P1", "chiller", 4_320)
-    expect site.driver.post("/pallets/P1/split", `{"new_label":"P2","cases":12}`).status() == 201
+    site.split("P1", "P2", 12)
     site.receive_ago("P3", "chiller", 0)
     lots = lot_ids(site.driver.post("/pallets/P3/combine", `{"other_label":"P2"}`))
     lax = json.encode(Profile { ..readme_milk, max_unmonitored_minutes: 10_000 })
@@ -587,8 +586,7 @@ test "a late scan's hold follows the cases, and outlasts new tables and a restar
     start([])
     for label in ["P1", "P3"] { expect site.holds(label) == `["late_scan"]` }
 
-    split = json.object().put("new_label", "P4").put("cases", 48).put("lot", lots[0])
-    expect site.driver.post("/pallets/P3/split", split.finish()).json_at("holds") == "[]"
+    expect send_split(site.driver, "P3", "P4", 48, lots[0]).json_at("holds") == "[]"
     expect site.manager.post("/pallets/P1/release", site.review("P1")).json_at("holds") == "[]"
     expect site.holds("P3") == `["late_scan"]`
     expect site.manager.post("/pallets/P3/discard", `{"note":"Sour."}`).json_at("holds") == "[]"
@@ -626,8 +624,7 @@ test "a late move doesn't hold a good lot for sharing a pallet with a held one" 
     lots = site.combine_ago("A", "B", 30)
     expect site.move_ago("A", "chiller", 30).json_at("holds") == `["late_scan"]`
 
-    split = json.object().put("new_label", "C").put("cases", 48).put("lot", lots[0])
-    expect site.driver.post("/pallets/A/split", split.finish()).json_at("holds") == "[]"
+    expect send_split(site.driver, "A", "C", 48, lots[0]).json_at("holds") == "[]"
     expect site.holds("A") == `["late_scan"]`
   })
 }
@@ -685,8 +682,8 @@ test "an unplaced move concerns the cases that were on the pallet, wherever they
   with_server(() => {
     site = open_readme_site()
     for label in ["P6", "P9"] { site.receive_ago(label, "chiller", 600) }
-    site.split_ago("P6", "P7", 12, 400)
-    site.split_ago("P6", "P8", 12, 300)
+    site.split("P6", "P7", 12, minutes_ago: 400)
+    site.split("P6", "P8", 12, minutes_ago: 300)
     _ = site.combine_ago("P9", "P6", 200)
     expect site.driver.post("/pallets/P8/ship", "").status() == 200
 
@@ -699,7 +696,7 @@ test "an unplaced move concerns the cases that were on the pallet, wherever they
     expect refusal(site.move_ago("P6", "dock", 100)) == "409 gone"
 
     // Cases that are split off later take the move with them.
-    site.split_ago("P9", "P10", 4, 0, lot_ids(site.ann.get("/pallets/P9"))[1])
+    site.split("P9", "P10", 4, lot_ids(site.ann.get("/pallets/P9"))[1], minutes_ago: 0)
     expect site.holds("P10") == `["late_scan"]` and site.unplaced("P10") == [(4, 1)]
   })
 }
@@ -711,7 +708,7 @@ test "a scan that's out of order and can't be kept is refused, and holds nothing
 
     // The cases that made A's move have left it by the end of that very instant.
     expect site.move_ago("A", "chiller", 400).status() == 200
-    site.split_ago("A", "D", 48, 400, site.combine_ago("A", "B", 400)[0])
+    site.split("A", "D", 48, site.combine_ago("A", "B", 400)[0], minutes_ago: 400)
     for label in ["A", "D"] { expect site.move_ago(label, "chiller", 100).status() == 200 }
 
     expect refusal(site.move_ago("A", "chiller", 400)) == "409 out_of_order"
@@ -720,8 +717,7 @@ test "a scan that's out of order and can't be kept is refused, and holds nothing
     expect refusal(site.move_ago("B", "dock", 601)) == "409 gone"
     expect site.move_ago("A", "attic", 300).text_at("field") == "room"
     expect refusal(site.move_ago("A", "dock", 7 * 24 * 60 + 1)) == "422 too_late"
-    split = ago(json.object().put("new_label", "E").put("cases", 1), 300)
-    expect refusal(site.driver.post("/pallets/A/split", split)) == "409 out_of_order"
+    expect refusal(send_split(site.driver, "A", "E", 1, minutes_ago: 300)) == "409 out_of_order"
     combination = ago(json.object().put("other_label", "C"), 300)
     expect refusal(site.driver.post("/pallets/A/combine", combination)) == "409 out_of_order"
     expect site.plan() == "ship A C D, hold"
@@ -821,8 +817,7 @@ test "nothing that a driver sends ends a hold" (tricks: Tricks) with scenarios {
         :split(pick, lot, cases, late) => {
           lots = lot_ids(site.ann.get("/pallets/{pick % count}"))
           id = lots.get(lot % max(lots.size, 1)) else continue
-          body = json.object().put("new_label", "{count}").put("cases", cases).put("lot", id)
-          reply = site.driver.post("/pallets/{pick % count}/split", ago(body, late))
+          reply = send_split(site.driver, "{pick % count}", "{count}", cases, id, late)
           if reply.status() == 201 {
             count += 1
             if held.has(id) { held.extend(lot_ids(reply)) }
@@ -924,7 +919,7 @@ test "late bad news counts against a lot that was released, wherever its cases a
     site.receive_ago("D", "dock", 100, "cream")
     expect site.driver.post("/pallets/D/move", `{"room":"chiller"}`).status() == 200
     expect warmth_of(site.release("D")) == "1000.00 0.00 []"
-    expect site.driver.post("/pallets/D/split", `{"new_label":"E","cases":12}`).status() == 201
+    site.split("D", "E", 12)
 
     second = add_sensor(site.admin, "dock")
     report_ago(second, 24, [90, 75, 60, 45])
@@ -987,7 +982,7 @@ test "a lot code is traced to its pallets, however it's typed" with scenarios {
 
     // A pallet comes once for two such lots, and not at all once they've left it.
     expect site.driver.post("/pallets/P3/combine", `{"other_label":"P1"}`).status() == 200
-    site.split("P3", "P8", 48)
+    site.split("P3", "P8", 48, lot_ids(site.driver.get("/pallets/P3"))[0])
     expect listed(site.ann, "/pallets?limit=1&lot_code=l77") == "P3 P4"
     expect listed(site.ann, "/pallets?limit=1&lot_code=l78") == "P8"
   })
@@ -1054,7 +1049,7 @@ test "a recall holds its cases wherever they are, and no release ends that" with
     expect refusal(site.release("P1")) == "409 not_held"
     expect refusal(site.driver.post("/pallets/P3/ship", "")) == "409 held"
 
-    site.split("P3", "P8", 48)
+    site.split("P3", "P8", 48, lot_ids(site.driver.get("/pallets/P3"))[0])
     expect site.driver.post("/pallets/P8/ship", "").text_at("status") == "shipped"
     for (path, body) in [("move", `{"room":"chiller"}`), ("combine", `{"other_label":"P3"}`)] {
       expect site.driver.post("/pallets/P1/{path}", body).json_at("holds") == `["recalled"]`
@@ -1649,10 +1644,7 @@ test "for eight days, a repeat of any write is treated as it is at once" with sc
 fn Site.receive_and_pick(self, pallets: Int, picks: Int) {
   for number in 0..pallets {
     @receive_ago("P{number}", "chiller", 600, cases: 1_000)
-    for pick in 0..picks {
-      split = json.object().put("new_label", "P{number}-{pick}").put("cases", 1)
-      expect @driver.post("/pallets/P{number}/split", split.finish()).status() == 201
-    }
+    for pick in 0..picks { @split("P{number}", "P{number}-{pick}", 1) }
   }
 }
 
@@ -1817,14 +1809,7 @@ fn set_up_customer(name: Str) -> access_test.Customer {
     expect driver.post("/pallets", delivery(label, "dock", id).finish()).status() == 201
   }
 
-  _ = driver.post(
-    "/pallets/{name}-1/split",
-    json.object()
-      .put("new_label", "{name}-4")
-      .put("cases", 2)
-      .put("at", "2027-03-01T09:02:00Z")
-      .finish(),
-  )
+  _ = send_split(driver, "{name}-1", "{name}-4", 2, minutes_ago: -2)
   _ = driver.post(
     "/pallets/{name}-2/combine",
     json.object().put("other_label", "{name}-3").finish(),
@@ -1891,7 +1876,7 @@ test "a customer's replies, cursors and refusals don't depend on another's palle
     })
 
     site.receive("C", "dock")
-    expect site.driver.post("/pallets/C/split", `{"new_label":"D","cases":3}`).status() == 201
+    site.split("C", "D", 3)
     wait(2m)
 
     var cursor = ""
@@ -1919,17 +1904,17 @@ test "no sequence of requests breaks a rule" (seed: request_search.Seed) with sc
 
 // ## Races and failures
 
-fn split_off(driver: TestClient, number: Int, cases: Int) -> Reply {
-  body = json.object().put("new_label", "S{number}").put("cases", cases).finish()
-  driver.with_header("idempotency-key", "split-{number}").post("/pallets/A/split", body)
-}
-
 test "drivers who split one pallet at once can't take the same cases" with scenarios {
   with_server(() => {
     site = open_site()
     site.receive("A", "dock")
-    statuses =
-      simulate(only: [], () => tasks.map_index(3, i => split_off(site.driver, i, 4).status()))
+    statuses = simulate(
+      only: [],
+      () => tasks.map_index(
+        3,
+        i => send_split(with_key(site.driver, "k{i}"), "A", "S{i}", 4).status(),
+      ),
+    )
     expect statuses.sorted() == [201, 201, 409]
     expect site.ann.get("/pallets/A").int_at("cases") == 2
     expect site.ann.get("/stock").int_at("stock.0.stored") == 10
@@ -1958,7 +1943,7 @@ test "a move that two scanners upload as its pallet ships is kept once, and hold
   with_server(() => {
     site = open_readme_site()
     site.receive_ago("A", "chiller", 600)
-    site.split_ago("A", "B", 12, 100)
+    site.split("A", "B", 12, minutes_ago: 100)
     statuses = simulate(only: [], () => tasks.map_index(3, i => match i {
       0 => site.dispatcher.post("/pallets/B/ship", "").status()
       else => site.move_ago("A", "dock", 400).status()
@@ -1976,7 +1961,7 @@ test "pallets that ship as they're recalled are either held or reported as shipp
     for label in ["A", "B"] { site.receive(label, "chiller") }
     replies = simulate(only: [], () => tasks.map_index(4, i => match i {
       0 => site.dispatcher.post("/pallets/A/ship", "")
-      1 => split_off(site.driver, 1, 4)
+      1 => send_split(with_key(site.driver, "k1"), "A", "S1", 4)
       else => site.recall("R1", "ann lot")
     }))
 
@@ -2002,7 +1987,7 @@ test "cases that are split, shipped and recalled as they're corrected end up wit
       1 => correct(site.driver, "B", "L77").status()
       2 => site.recall("R1", "L71").status()
       3 => site.dispatcher.post("/pallets/B/ship", "").status()
-      else => split_off(site.driver, 1, 4).status()
+      else => send_split(with_key(site.driver, "k1"), "A", "S1", 4).status()
     }))
 
     // Either the recall came first and still holds the cases, or just one correction was made.
@@ -2023,7 +2008,7 @@ test "whatever fails, a correction reaches all of its cases or none, and a retry
     site = open_site()
     site.receive("A", "dock")
     site.split("A", "B", 4)
-    driver = site.driver.with_header("idempotency-key", "correction")
+    driver = with_key(site.driver, "correction")
     reply = simulate(() => correct(driver, "A", "L77"))
 
     corrected = "L77: ann lot to L77 by dan"
@@ -2041,7 +2026,7 @@ test "whatever fails, cases balance, what was acknowledged is kept, and a retry 
     site.receive("A", "dock")
     replies = simulate(() => tasks.map_index(3, i => match i {
       2 => site.dock.post("/readings", `{"readings":[{"celsius":7}]}`)
-      else => split_off(site.driver, i, 3)
+      else => send_split(with_key(site.driver, "k{i}"), "A", "S{i}", 3)
     }))
 
     expect site.ann.get("/stock").int_at("stock.0.stored") == 10
@@ -2050,7 +2035,7 @@ test "whatever fails, cases balance, what was acknowledged is kept, and a retry 
         expect site.ann.get("/pallets/S{i}").int_at("cases") == 3
       }
 
-      expect split_off(site.driver, i, 3).status() == 201
+      expect send_split(with_key(site.driver, "k{i}"), "A", "S{i}", 3).status() == 201
     }
 
     expect site.ann.get("/pallets/A").int_at("cases") == 4
@@ -2127,9 +2112,11 @@ fn Run.sensor(self, room: Place, sensor: Sensor) -> TestClient {
   }
 }
 
-fn dated(take body: json.Writer, at: Time) -> Text {
-  if at.is_live { body.finish() } else { body.put("at", start_of_minute(at.minute)).finish() }
+fn minutes_ago(at: Time) -> Int? {
+  if at.is_live { none } else { -at.minute }
 }
+
+fn dated(take body: json.Writer, at: Time) -> Text { ago(body, minutes_ago(at)) }
 
 fn Run.set_tables(edit self, tables: Tables) {
   warm_above = units.Celsius(tables.warm_above)
@@ -2197,11 +2184,10 @@ fn Run.split(edit self, label: Int, lot_pick: Int, cases: Int, at: Time) {
   if load.lots.is_empty() { return }
   lot = lot_pick % load.lots.size
   id = @site.driver.get("/pallets/{label}").text_at("lots.{lot}.id")
-  body = json.object().put("new_label", "{new_label}").put("cases", cases).put("lot", id)
   fits =
     load.takes_scan(at) and cases <= load.lots[lot].size and cases < load.lots.sum(it => it.size)
-  expect @site.driver.post("/pallets/{label}/split", dated(body, at)).status()
-    == if fits { 201 } else { 409 }
+  reply = send_split(@site.driver, "{label}", "{new_label}", cases, id, minutes_ago(at))
+  expect reply.status() == if fits { 201 } else { 409 }
   if not fits { return }
   taken = load.lots[lot].split_off(load.lots[lot].size - cases)
   load.lots.retain(it => not it.is_empty())

@@ -166,23 +166,29 @@ pub fn Site.move_ago(self, label: Str, room: Str, minutes: Int) -> Reply {
   @driver.post("/pallets/{label}/move", ago(json.object().put("room", room), minutes))
 }
 
-pub fn Site.split(self, label: Str, new_label: Str, cases: Int, lot: Int = 0) {
-  id = lot_ids(@driver.get("/pallets/{label}"))[lot]
-  body = json.object().put("new_label", new_label).put("cases", cases).put("lot", id)
-  expect @driver.post("/pallets/{label}/split", body.finish()).status() == 201
+pub fn send_split(
+  driver: TestClient,
+  label: Str,
+  new_label: Str,
+  cases: Int,
+  lot: Str? = none,
+  minutes_ago: Int? = none,
+) -> Reply {
+  var body = json.object().put("new_label", new_label).put("cases", cases)
+  if lot is some(id) { body = body.put("lot", id) }
+  driver.post("/pallets/{label}/split", ago(body, minutes_ago))
 }
 
-pub fn Site.split_ago(
+// Makes a split that has to succeed.
+pub fn Site.split(
   self,
   label: Str,
   new_label: Str,
   cases: Int,
-  minutes: Int,
   lot: Str? = none,
+  minutes_ago: Int? = none,
 ) {
-  var body = json.object().put("new_label", new_label).put("cases", cases)
-  if lot is some(id) { body = body.put("lot", id) }
-  expect @driver.post("/pallets/{label}/split", ago(body, minutes)).status() == 201
+  expect send_split(@driver, label, new_label, cases, lot, minutes_ago).status() == 201
 }
 
 // Returns the ids of the lots that are then on the pallet.

@@ -10,7 +10,8 @@ pub fn is_in_minute(at: Moment, minute: Int) -> Bool {
   start_of_minute(minute) <= at < start_of_minute(minute + 1)
 }
 
-// Dates a request this many minutes before the scene's first.
-pub fn ago(take body: json.Writer, minutes: Int) -> Text {
-  body.put("at", start_of_minute(-minutes)).finish()
+// Dates a request this many minutes before the scene's first. With none, it has no date.
+pub fn ago(take body: json.Writer, minutes: Int?) -> Text {
+  before = minutes else return body.finish()
+  body.put("at", start_of_minute(-before)).finish()
 }
