@@ -15,8 +15,8 @@ import ./model {
 import ./product { Band, Life, Profile, WarmthLimit }
 import ./samples { milk }
 import ./scenes/helpers/clients {
-  add_customer, add_person, add_room, add_sensor, admin_settings, hire, id_of, log_in, report,
-  report_ago, report_late, with_key,
+  add_customer, add_person, add_room, add_sensor, admin_settings, hire, id_of, log_in,
+  send_late_reading, send_reading, send_readings_ago, with_key,
 }
 import ./scenes/helpers/replies {
   codes_on, covered_lots, covered_text, listed, lot_ids, recalled_on, refusal, timeline_of,
@@ -30,13 +30,17 @@ import ./scenes/helpers/times { ago, is_in_minute, start_of_minute }
 import ./timeline { Timeline }
 import ./units
 
-fn with_server(scene: fn()) { scenarios.run(main, settings: admin_settings, scene) }
+pub fn with_server(scene: fn()) { scenarios.run(main, settings: admin_settings, scene) }
+
+pub fn restart() {
+  kill()
+  start([])
+}
 
 test "the first admin comes from the settings, and stays logged in through a crash" with scenarios {
   with_server(() => {
     admin = log_in("root")
-    kill()
-    start([])
+    restart()
     expect admin.get("/me").text_at("role") == "admin"
     expect anonymous().get("/me").status() == 401
 
@@ -487,7 +491,7 @@ test "readings still count after the server's clock has jumped ahead and back" w
     expect has_checkpoint()
 
     move_clock(-20 * day)
-    report(site.chiller, 2)
+    send_reading(site.chiller, 2)
     wait(21 * day)
     expect site.ann.get("/pallets/A").int_at("lots.0.unmonitored_minutes") == 21 * 24 * 60 + 10 - 15
     expect has_checkpoint()
@@ -503,7 +507,7 @@ test "a live reading drops no checkpoint after the clock is set back two hours" 
     expect has_checkpoint()
 
     move_clock(-2h)
-    report(site.chiller, 2)
+    send_reading(site.chiller, 2)
     expect has_checkpoint()
   })
 }
@@ -521,8 +525,8 @@ test "a write drops a checkpoint only if it changes a minute that was counted" w
     move_clock(-set_back)
     now = start_of_minute(8 * 24 * 60 + 70) - set_back
     reply = match write {
-      :reading => report_late(site.dock, 2, now - late)
-      :refused_reading => report_late(site.dock, -127, now - late)
+      :reading => send_late_reading(site.dock, 2, now - late)
+      :refused_reading => send_late_reading(site.dock, -127, now - late)
       :scan => site.driver.post("/pallets", delivery("B", "dock").put("at", now - late).finish())
       :tables => site.manager.put("/products/milk", json.encode(Profile { ..milk, base_rate: 2 }))
     }
@@ -582,8 +586,7 @@ test "a late scan's hold follows the cases, and outlasts new tables and a restar
     lots = lot_ids(site.driver.post("/pallets/P3/combine", `{"other_label":"P2"}`))
     lax = json.encode(Profile { ..readme_milk, max_unmonitored_minutes: 10_000 })
     expect site.manager.put("/products/milk", lax).status() == 200
-    kill()
-    start([])
+    restart()
     for label in ["P1", "P3"] { expect site.holds(label) == `["late_scan"]` }
 
     expect send_split(site.driver, "P3", "P4", 48, lots[0]).json_at("holds") == "[]"
@@ -634,7 +637,7 @@ test "a late reading ends a hold for unmonitored minutes, but not for a late sca
     site = open_readme_site()
     for label in ["A", "B"] { site.receive_ago(label, "dock", 70) }
     expect site.move_ago("A", "dock", 1).json_at("holds") == `["unmonitored","late_scan"]`
-    expect report_late(site.dock, 20, start_of_minute(-70)).status() == 200
+    expect send_late_reading(site.dock, 20, start_of_minute(-70)).status() == 200
     expect site.holds("A") == `["late_scan"]` and site.holds("B") == "[]"
   })
 }
@@ -908,7 +911,7 @@ test "a late reading can end a hold for warmth" with scenarios {
   with_server(() => {
     site = open_cream_site()
     site.receive_ago("A", "dock", 61, "cream")
-    report_ago(site.dock, 4, [31])
+    send_readings_ago(site.dock, 4, [31])
     expect site.warmth("A") == "600.00 600.00 []"
   })
 }
@@ -922,13 +925,12 @@ test "late bad news counts against a lot that was released, wherever its cases a
     site.split("D", "E", 12)
 
     second = add_sensor(site.admin, "dock")
-    report_ago(second, 24, [90, 75, 60, 45])
+    send_readings_ago(second, 24, [90, 75, 60, 45])
     for label in ["D", "E"] { expect site.warmth(label) == "1600.00 600.00 []" }
-    report_ago(second, 24, [30])
+    send_readings_ago(second, 24, [30])
     for _ in 0..2 {
       for label in ["D", "E"] { expect site.warmth(label) == `1750.00 750.00 ["too_warm"]` }
-      kill()
-      start([])
+      restart()
     }
 
     // Each lot on a pallet has its own total accepted.
@@ -948,12 +950,12 @@ test "late good news gives a lot that was released no credit" with scenarios {
     site.receive_ago("F", "dock", 400, "cream")
     expect site.warmth("F") == `5100.00 5100.00 ["unmonitored","too_warm"]`
     expect site.release("F").status() == 200
-    report_ago(site.dock, 14, List.filled_by(10, i => 310 + i * 10))
+    send_readings_ago(site.dock, 14, List.filled_by(10, i => 310 + i * 10))
     expect site.warmth("F") == "4000.00 0.00 []"
 
     for _ in 0..6 {
       wait(10m)
-      report(site.dock, 14)
+      send_reading(site.dock, 14)
     }
 
     expect site.warmth("F") == "4600.00 600.00 []"
@@ -1066,8 +1068,7 @@ test "a recall holds later arrivals, and a lot is held until its last recall is 
     _ = site.recall("R1", "L77")
     expect site.receive_lot("P9", "ann", "milk", "l77", 5).json_at("holds") == `["recalled"]`
     expect site.recall("R2", "L77", "bo").status() == 201
-    kill()
-    start([])
+    restart()
 
     expect site.lift("R1").status() == 200
     for label in ["P1", "P3", "P9"] { expect site.holds(label) == "[]" }
@@ -1143,8 +1144,7 @@ test "a recall's report finds its cases, whether they're stored, shipped or disc
     expect site.driver.get("/recalls/R1").int_at("cases.stored") == 55
     expect site.recall("R2", "L77", "bo").json_at("cases")
       == `{"stored":20,"shipped":0,"discarded":0}`
-    kill()
-    start([])
+    restart()
 
     // It goes on following the cases once it's lifted.
     expect site.lift("R1").int_at("cases.stored") == 55
@@ -1355,8 +1355,7 @@ test "a correction changes one arrival's code, and nothing else" with scenarios 
       expect codes_on(site.driver, "P2") == "L71"
       expect listed(site.driver, "/pallets?lot_code=l77") == "P1"
       expect listed(site.driver, "/pallets?lot_code=L71") == "P2"
-      kill()
-      start([])
+      restart()
     }
   })
 }
@@ -1540,8 +1539,7 @@ test "a correction that's retried days later doesn't undo the one after it" with
     site.keep_chilled(0, 25 * 60)
     expect outcome(correct(driver, "P1", "L17")) == outcome(first)
     site.keep_chilled(25 * 60, 191 * 60)
-    kill()
-    start([])
+    restart()
     expect outcome(correct(with_key(log_in("dan"), "k1"), "P1", "L17")) == outcome(first)
 
     expect codes_on(site.driver, "P1") == "L77: L71 to L17 by dan, L17 to L77 by quinn"
@@ -1624,10 +1622,7 @@ test "for eight days, a repeat of any write is treated as it is at once" with sc
 
     at_once = writes.map(((client, method, path, body)) => outcome(client.call(method, path, body)))
     wait(later)
-    if restarts {
-      kill()
-      start([])
-    }
+    if restarts { restart() }
 
     before = warehouse_rows()
     for index, (client, method, path, body) in writes {
@@ -1667,8 +1662,8 @@ fn Site.first_pallet(self) -> Text {
 }
 
 fn Site.expect_to_carry_on(self) {
-  report(@chiller, 3)
-  report_ago(@chiller, 3, [156 * 60])
+  send_reading(@chiller, 3)
+  send_readings_ago(@chiller, 3, [156 * 60])
   expect @first_pallet() == "19560.000 0 []"
   expect @driver.post("/pallets/P1/move", `{"room":"dock"}`).status() == 200
   expect @driver.post("/pallets/P2/ship", "").status() == 200
@@ -1722,7 +1717,7 @@ test "old stock soon has checkpoints again, even if the server is killed meanwhi
       only: [:crash],
       () => _ = site.chiller.post("/readings", `{"readings":[{"celsius":2}]}`),
     )
-    report(site.chiller, 2)
+    send_reading(site.chiller, 2)
     wait(10s)
     expect checkpoint_minutes() == List.filled(3, (3 * 24 - 1) * 60)
   })
@@ -1734,7 +1729,7 @@ test "so it does after a reading while the clock was behind" with scenarios {
     for label in ["A", "B", "C"] { site.receive(label, "chiller") }
     wait(10 * day)
     move_clock(-30 * day)
-    report(site.chiller, 2)
+    send_reading(site.chiller, 2)
     move_clock(30 * day)
     wait(2m)
     expect checkpoint_minutes().map(minute => minute / 60) == List.filled(3, 3 * 24 - 1)
@@ -1835,7 +1830,7 @@ fn set_up_customer(name: Str) -> access_test.Customer {
     json.object().put("password", "{name}-driver password").put("new_password", "a new password")
   _ = hire(admin, "{name}-driver", "driver").post("/password", passwords.finish())
   sensor = add_sensor(admin, "dock")
-  report(sensor, 20)
+  send_reading(sensor, 20)
   expect sensor.post("/readings", `{"readings":[{"celsius":19},{"celsius":18}]}`).status() == 200
   access_test.Customer {
     people: [company],
@@ -2313,10 +2308,7 @@ fn Run.act(edit self, action: Action) {
       wait(9 * day)
       @plain.wait(9 * 24 * 60)
     }
-    :crash => {
-      kill()
-      start([])
-    }
+    :crash => restart()
   }
 }
 

@@ -45,17 +45,18 @@ pub fn add_sensor(admin: TestClient, room: Str) -> TestClient {
   as_user("sensor in {room}").with_header("authorization", "Bearer {added.text_at("key")}")
 }
 
-pub fn report(sensor: TestClient, celsius: Int) {
+pub fn send_reading(sensor: TestClient, celsius: Int) {
   expect sensor.post("/readings", "\{\"readings\":[\{\"celsius\":{celsius}\}]\}").status() == 200
 }
 
-pub fn report_ago(sensor: TestClient, celsius: Int, minutes: [Int]) {
+// Sends one batch, with a reading from each of these minutes before the scene's first.
+pub fn send_readings_ago(sensor: TestClient, celsius: Int, minutes: [Int]) {
   readings = minutes.map(it => ago(json.object().put("celsius", celsius), it))
   expect sensor.post("/readings", "\{\"readings\":[{readings.join(",")}]\}").status() == 200
 }
 
 // Sends a live reading, and then a dated one in the same batch.
-pub fn report_late(sensor: TestClient, celsius: Int, at: Moment) -> Reply {
+pub fn send_late_reading(sensor: TestClient, celsius: Int, at: Moment) -> Reply {
   late = json.object().put("celsius", celsius).put("at", at).finish()
   sensor.post("/readings", "\{\"readings\":[\{\"celsius\":2\},{late}]\}")
 }

@@ -4,7 +4,9 @@ import server/scenarios { Reply, TestClient, wait }
 import /src/product { Profile }
 import /src/samples { milk }
 import /src/timeline { Timeline }
-import ./clients { add_customer, add_room, add_sensor, hire, log_in, report, report_ago }
+import ./clients {
+  add_customer, add_room, add_sensor, hire, log_in, send_reading, send_readings_ago,
+}
 import ./replies { lot_ids }
 import ./times { ago }
 
@@ -49,7 +51,7 @@ pub const readme_milk = Profile {
 // every ten minutes for four days.
 pub fn open_readme_site() -> Site {
   site = open_site(readme_milk)
-  report_ago(site.chiller, 3, List.filled_by(4 * 24 * 6 + 1, i => i * 10))
+  send_readings_ago(site.chiller, 3, List.filled_by(4 * 24 * 6 + 1, i => i * 10))
   site
 }
 
@@ -59,7 +61,7 @@ pub const cream = Profile { ..readme_milk, lag_minutes: 1, max_warm_degree_minut
 pub fn open_cream_site() -> Site {
   site = open_readme_site()
   expect site.manager.put("/products/cream", json.encode(cream)).status() == 201
-  report_ago(site.dock, 14, List.filled_by(31, i => i * 10))
+  send_readings_ago(site.dock, 14, List.filled_by(31, i => i * 10))
   site
 }
 
@@ -91,8 +93,8 @@ pub fn open_scattered_site() -> Site {
 // Lets time pass, with the dock at 20 degrees and the chiller at 2.
 pub fn Site.pass(self, minutes: Int) {
   for done in 0..minutes by 10 {
-    report(@dock, 20)
-    report(@chiller, 2)
+    send_reading(@dock, 20)
+    send_reading(@chiller, 2)
     scenarios.wait(1m * min(minutes - done, 10))
   }
 }
@@ -103,7 +105,7 @@ pub fn Site.keep_chilled(self, from: Int, until: Int) {
   for first in from..until by 24 * 60 {
     minutes = min(until - first, 24 * 60)
     wait(1m * minutes)
-    report_ago(@chiller, 3, List.filled_by(minutes / 10 + 1, i => -first - i * 10))
+    send_readings_ago(@chiller, 3, List.filled_by(minutes / 10 + 1, i => -first - i * 10))
   }
 }
 
