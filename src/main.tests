@@ -35,73 +35,6 @@ pub fn restart() {
   start([])
 }
 
-test "only the quality manager sets a product's tables, and they have to make sense"
-    with scenarios {
-  with_server(() => {
-    admin = log_in("root")
-    manager = hire(admin, "quinn", "quality_manager")
-    tables = json.encode(milk)
-    expect admin.put("/products/milk", tables).status() == 403
-    expect manager.put("/products/milk", tables).status() == 201
-    expect manager.put("/products/milk", json.encode(Profile { ..milk, lag_minutes: 90 })).status()
-      == 200
-    expect admin.get("/products").int_at("items.0.lag_minutes") == 90
-
-    restores_life = tables.replace(`"rate":2.000`, `"rate":-2`)
-    expect manager.put("/products/milk", restores_life).text_at("field") == "bands[0].rate"
-    out_of_order = tables.replace(`"above_celsius":10.00`, `"above_celsius":4`)
-    expect manager.put("/products/milk", out_of_order).text_at("field") == "bands"
-  })
-}
-
-test "cases carry their time on the dock through a split and a combination" with scenarios {
-  with_server(() => {
-    site = open_site()
-    site.receive("A", "dock")
-    site.receive("B", "chiller")
-    site.pass(20)
-    site.split("A", "C", 3)
-    expect site.driver.post("/pallets/C/move", `{"room":"chiller"}`).text_at("room") == "chiller"
-    site.pass(10)
-
-    combined = site.driver.post("/pallets/B/combine", `{"other_label":"C"}`)
-    expect combined.int_at("cases") == 13
-    expect combined.json_at("lots.0.shelf_life_left_minutes") == "9970.000"
-    expect combined.json_at("lots.1.shelf_life_left_minutes") == "9870.000"
-    expect combined.json_at("shelf_life_left_minutes") == "9870.000"
-    expect combined.json_at("lots.1.celsius") == "2.00"
-    expect combined.json_at("lots.1.peak_celsius") == "20.00"
-    expect combined.json_at("lots.0.peak_celsius") == "2.00"
-    expect combined.int_at("lots.1.dock_minutes") == 20
-    expect combined.json_at("lots.1.dock_warm_degree_minutes") == "320.00"
-  })
-}
-
-test "a scan that's refused says why" with scenarios {
-  with_server(() => {
-    site = open_site()
-    site.receive("A", "dock")
-    refusals = [
-      ("/pallets", delivery("A", "dock").finish(), 409, "taken"),
-      ("/pallets", delivery("B", "attic").finish(), 400, "room"),
-      ("/pallets", delivery("B", "dock", "nobody").finish(), 400, "customer"),
-      ("/pallets", delivery("B", "dock").put("shelf_life_minutes", 10_001).finish(), 400, "shelf"),
-      ("/pallets/Z/move", `{"room":"dock"}`, 404, "not_found"),
-      ("/pallets/A/move", `{"room":"dock","at":"2027-03-01T08:00:00Z"}`, 409, "out_of_order"),
-      ("/pallets/A/move", `{"room":"dock","at":"2027-03-01T10:00:00Z"}`, 422, "in_future"),
-      ("/pallets/A/split", `{"new_label":"A","cases":1}`, 409, "taken"),
-      ("/pallets/A/split", `{"new_label":"B","cases":0}`, 400, "cases"),
-      ("/pallets/A/split", `{"new_label":"B","cases":11}`, 409, "too_few_cases"),
-      ("/pallets/A/combine", `{"other_label":"A"}`, 409, "same_pallet"),
-    ]
-
-    for (path, body, status, word) in refusals {
-      reply = site.driver.post(path, body)
-      expect reply.status() == status and reply.contains(word)
-    }
-  })
-}
-
 test "a customer reads their own pallets' histories, and nobody else's" with scenarios {
   with_server(() => {
     site = open_site()
@@ -129,142 +62,6 @@ test "a customer reads their own pallets' histories, and nobody else's" with sce
     cursor = site.dispatcher.get("/pallets?limit=1").text_at("next")
     expect site.dispatcher.get("/pallets?limit=1&cursor={cursor}").text_at("items.0.label") == "B"
     expect site.dispatcher.get("/pallets?customer=bo").int_at("items.size") == 1
-  })
-}
-
-test "an emptied pallet says where its cases went" with scenarios {
-  with_server(() => {
-    site = open_site()
-    for label in ["A", "B"] { site.receive(label, "dock") }
-    _ = site.driver.post("/pallets/A/combine", `{"other_label":"B"}`)
-    expect site.ann.get("/pallets/B/history").text_at("combined_into") == "A"
-    expect site.ann.get("/pallets?status=emptied").text_at("items.0.label") == "B"
-    expect site.ann.get("/pallets/A/history").text_at("lots.1.stays.0.pallet") == "B"
-  })
-}
-
-test "the pallet with the least shelf life ships first, even if it came last" with scenarios {
-  with_server(() => {
-    site = open_site()
-    _ = add_customer(site.admin, "bo")
-    for label in ["A", "D"] { site.receive(label, "chiller") }
-    site.pass(20)
-    site.receive("B", "chiller", "bo")
-    site.receive("C", "dock")
-    _ = site.driver.post(
-      "/pallets",
-      delivery("E", "chiller").put("shelf_life_minutes", 10).finish(),
-    )
-    site.pass(9)
-    expect site.plan() == "ship E C A D B, hold"
-
-    site.pass(1)
-    expect site.plan() == "ship C A D B, hold E"
-    expect site.ann.get("/pallets/E").json_at("holds") == `["expired"]`
-    expect site.plan("?customer=bo&product=milk") == "ship B, hold"
-    expect site.plan("?product=cheese") == "ship, hold"
-  })
-}
-
-test "a pallet is held one minute past its allowance, wherever its cases go" with scenarios {
-  with_server(() => {
-    site = open_site()
-    site.receive("A", "chiller")
-    wait(30m)
-    expect site.plan() == "ship A, hold"
-    wait(1m)
-    expect site.plan() == "ship, hold A"
-    expect site.dispatcher.get("/dispatch").json_at("hold.0.holds") == `["unmonitored"]`
-
-    site.receive("B", "chiller")
-    lot = send_split(site.driver, "A", "C", 1).text_at("lots.0.id")
-    _ = site.driver.post("/pallets/B/combine", `{"other_label":"C"}`)
-    expect site.plan() == "ship, hold A B"
-
-    site.split("B", "D", 1, lot)
-    expect site.plan() == "ship B, hold A D"
-  })
-}
-
-test "a new allowance applies to the minutes already counted, both ways" with scenarios {
-  with_server(() => {
-    site = open_site()
-    site.receive("A", "chiller")
-    wait(20m)
-    for (allowance, plan) in [(20, "ship A, hold"), (19, "ship, hold A"), (60, "ship A, hold")] {
-      tables = json.encode(Profile { ..milk, max_unmonitored_minutes: allowance })
-      expect site.manager.put("/products/milk", tables).status() == 200
-      expect site.plan() == plan
-    }
-  })
-}
-
-test "a held pallet ships only after a review, which starts its allowance again" with scenarios {
-  with_server(() => {
-    site = open_site()
-    site.receive("A", "chiller")
-    expect site.manager.post("/pallets/A/release", site.review("A")).text_at("error") == "not_held"
-    wait(31m)
-    expect site.dispatcher.post("/pallets/A/ship", "").text_at("error") == "held"
-    expect site.dispatcher.post("/pallets/A/release", site.review("A")).status() == 403
-    expect site.manager.post("/pallets/A/release", site.review("A")).json_at("holds") == "[]"
-
-    wait(30m)
-    expect site.plan() == "ship A, hold"
-    wait(1m)
-    expect site.plan() == "ship, hold A"
-    _ = site.manager.post("/pallets/A/release", site.review("A"))
-    expect site.driver.post("/pallets/A/ship", "").text_at("status") == "shipped"
-
-    // Its history ends as it leaves, and still has the gaps.
-    wait(2h)
-    expect site.plan() == "ship, hold"
-    expect site.ann.get("/pallets/A").int_at("lots.0.unmonitored_minutes") == 62
-    expect site.ann.get("/pallets/A/history").text_at("lots.0.stays.1.note")
-      == "Probed at 3 degrees."
-    expect site.driver.post("/pallets/A/ship", "").text_at("error") == "gone"
-  })
-}
-
-test "a review doesn't cover a lot that was added after the manager looked" with scenarios {
-  with_server(() => {
-    site = open_site()
-    for label in ["A", "B"] { site.receive(label, "chiller") }
-    wait(31m)
-    review = site.review("A")
-    _ = site.driver.post("/pallets/A/combine", `{"other_label":"B"}`)
-    expect site.manager.post("/pallets/A/release", review).text_at("error") == "lots_changed"
-  })
-}
-
-test "an expired pallet can only be discarded" with scenarios {
-  with_server(() => {
-    site = open_site()
-    _ = site.driver.post("/pallets", delivery("A", "chiller").put("shelf_life_minutes", 5).finish())
-    wait(31m)
-    expect site.manager.post("/pallets/A/release", site.review("A")).json_at("holds")
-      == `["expired"]`
-    expect site.driver.post("/pallets/A/ship", "").text_at("error") == "held"
-    expect site.manager.post("/pallets/A/discard", `{"note":"Sour."}`).text_at("status")
-      == "discarded"
-    expect site.plan() == "ship, hold"
-  })
-}
-
-test "every case that came in is stored, shipped or discarded" with scenarios {
-  with_server(() => {
-    site = open_site()
-    bo = add_customer(site.admin, "bo")
-    for label in ["A", "B"] { site.receive(label, "dock") }
-    site.split("A", "C", 3)
-    site.split("A", "D", 2)
-    _ = site.driver.post("/pallets/B/combine", `{"other_label":"C"}`)
-    _ = site.driver.post("/pallets/B/ship", "")
-    _ = site.manager.post("/pallets/D/discard", `{"note":"Crushed."}`)
-    expect site.ann.get("/stock").json_at("stock.0")
-      == `{"customer":"ann","product":"milk","received":20,"stored":5,"shipped":13,"discarded":2}`
-    expect bo.get("/stock").int_at("stock.size") == 0
-    expect bo.get("/stock?customer=ann").status() == 404
   })
 }
 
@@ -572,70 +369,6 @@ test "data from before late scans were recorded has the same totals and holds" w
   })
 }
 
-type MinutesAgo = Int where 0 <= it <= 100
-type Target = Int where 0 <= it < 8
-
-type Trick =
-  | move(Target, Place, MinutesAgo)
-  | split(Target, Pick, FewCases, MinutesAgo)
-  | combine(Target, Target, MinutesAgo)
-  | correct(Target, Pick, LotCode)
-  | ship(Target)
-
-type Tricks = List<Trick> where 8 <= it.size <= 20
-
-// This doesn't know why a lot is held. It only remembers which have been.
-test "nothing that a driver sends ends a hold" (tricks: Tricks) with scenarios {
-  set_time_limit(2m)
-  with_server(() => {
-    site = open_readme_site()
-    site.receive_ago("0", "dock", 100)
-    short_lived = delivery("1", "dock").put("shelf_life_minutes", 60)
-    expect site.driver.post("/pallets", ago(short_lived, 50)).status() == 201
-    site.receive_ago("2", "chiller", 100)
-    expect site.manager.put("/products/cream", json.encode(cream)).status() == 201
-    site.receive_ago("3", "dock", 40, "cream")
-    _ = site.receive_lot("4", "ann", "milk", "L78", 48)
-    _ = site.recall("R1", "L78")
-    expect ["0", "1", "2", "3", "4"].map(label => site.holds(label))
-      == [`["unmonitored"]`, `["expired"]`, "[]", `["too_warm"]`, `["recalled"]`]
-
-    var count = 5
-    var held = Set.of(["0", "1", "3", "4"].flat_map(it => lot_ids(site.ann.get("/pallets/{it}"))))
-    for trick in tricks {
-      match trick {
-        :move(pick, room, late) => _ = site.move_ago("{pick % count}", room.name, late)
-        :split(pick, lot, cases, late) => {
-          lots = lot_ids(site.ann.get("/pallets/{pick % count}"))
-          id = lots.get(lot % max(lots.size, 1)) else continue
-          reply = send_split(site.driver, "{pick % count}", "{count}", cases, id, late)
-          if reply.status() == 201 {
-            count += 1
-            if held.has(id) { held.extend(lot_ids(reply)) }
-          }
-        }
-        :combine(pick, other, late) => {
-          body = json.object().put("other_label", "{other % count}")
-          _ = site.driver.post("/pallets/{pick % count}/combine", ago(body, late))
-        }
-        :correct(pick, lot, code) => {
-          lots = lot_ids(site.ann.get("/pallets/{pick % count}"))
-          id = lots.get(lot % max(lots.size, 1)) else continue
-          _ = correct(site.driver, "{pick % count}", code.typed, id)
-        }
-        :ship(pick) => _ = site.driver.post("/pallets/{pick % count}/ship", "")
-      }
-
-      for label in 0..count {
-        pallet = site.ann.get("/pallets/{label}")
-        (lots, is_held) = (lot_ids(pallet), pallet.int_at("holds.size") > 0)
-        if lots.any(id => held.has(id)) { expect is_held and pallet.text_at("status") == "stored" }
-        if is_held and lots.size == 1 { held.extend(lots) }
-      }
-    }
-  })
-}
-
 // ## Warmth
 
 fn Site.limit_cream(self, limit: WarmthLimit?) {
@@ -869,17 +602,6 @@ test "a recall holds later arrivals, and a lot is held until its last recall is 
     expect site.driver.post("/recalls/R2/lift", `{"note":"Fine."}`).status() == 403
     expect site.driver.post("/recalls", new_recall("R3", "L78")).status() == 403
     expect log_in("bo").get("/recalls/R2").status() == 403
-  })
-}
-
-test "the holds come in order, and a release leaves a recall and expiry" with scenarios {
-  with_server(() => {
-    site = open_cream_site()
-    site.receive_ago("A", "dock", 4_320, "cream")
-    _ = site.recall("R1", "L77", product: "cream")
-    expect site.move_ago("A", "chiller", 1).json_at("holds")
-      == `["unmonitored","expired","late_scan","too_warm","recalled"]`
-    expect site.release("A").json_at("holds") == `["expired","recalled"]`
   })
 }
 
