@@ -17,12 +17,11 @@ import ./scenes/helpers/clients {
   send_reading, send_readings_ago, with_key,
 }
 import ./scenes/helpers/replies {
-  codes_on, covered_lots, covered_text, listed, lot_ids, recalled_on, refusal, timeline_of,
-  warmth_of,
+  codes_on, covered_lots, covered_text, listed, lot_ids, refusal, timeline_of,
 }
 import ./scenes/helpers/site {
   Site, correct, cream, delivery, new_recall, open_cream_site, open_mistyped_site, open_readme_site,
-  open_scattered_site, open_site, readme_milk, send_split, upload_missed_move,
+  open_site, readme_milk, send_split, upload_missed_move,
 }
 import ./scenes/helpers/times { ago, is_in_minute, start_of_minute }
 import ./timeline { Timeline }
@@ -65,7 +64,7 @@ test "a customer reads their own pallets' histories, and nobody else's" with sce
   })
 }
 
-fn has_checkpoint() -> Bool { stored_rows().any(row => row.value.contains("life_used")) }
+pub fn has_checkpoint() -> Bool { stored_rows().any(row => row.value.contains("life_used")) }
 
 test "readings still count after the server's clock has jumped ahead and back" with scenarios {
   with_server(() => {
@@ -151,72 +150,15 @@ test "setting the clock back doesn't let an old release cover a new unplaced mov
   })
 }
 
-// The data folder of the release before late scans were recorded, as it was at `old_now`. P1 had
-// been on the dock for 4,320 minutes. P2 came to the chiller 600 minutes before, and P3 was split
-// from it 300 minutes before. P4 spent 30 minutes on the dock, and then 170 in the chiller.
-const old_data = embed "old_data/"
-const old_now = "2027-01-08T14:34:00Z"
-
 // Starts the server on this data folder, with Sam as a new admin.
-fn with_saved_data(folder: [(Str, [u8])], scene: fn()) {
+pub fn with_saved_data(folder: [(Str, [u8])], scene: fn()) {
   paths = folder.map(((name, _)) => "data/{name}")
   files = List.filled_by(paths.size, i => (paths[i][..], folder[i].1))
   settings = ["ADMIN_NAME=sam", "ADMIN_PASSWORD=sam password"]
   scenarios.run(main, settings: settings, files: files, scene)
 }
 
-test "data from before late scans were recorded has the same totals and holds" with scenarios {
-  with_saved_data(old_data, () => {
-    now = time.parse(old_now) else panic("that's a time")
-    move_clock(now - start_of_minute(0))
-    driver = hire(log_in("sam"), "dora", "driver")
-    for (label, life_left, warmth, holds) in [
-      ("P1", "-5575.000", "88104.79", `["unmonitored","expired"]`),
-      ("P2", "19560.000", "0.00", "[]"),
-      ("P3", "19560.000", "0.00", "[]"),
-      ("P4", "19765.000", "322.14", "[]"),
-    ] {
-      pallet = driver.get("/pallets/{label}")
-      expect pallet.json_at("shelf_life_left_minutes") == life_left
-      expect pallet.json_at("lots.0.warm_degree_minutes") == warmth
-      expect pallet.json_at("holds") == holds
-      history = driver.get("/pallets/{label}/history")
-      expect not history.contains("recorded_at")
-        and history.json_at("lots.0.unplaced_moves") == "[]"
-    }
-
-    // An unplaced move finds the cases that were split off back then.
-    missed = json.object().put("room", "dock").put("at", now - 400m)
-    expect driver.post("/pallets/P2/move", missed.finish()).status() == 202
-    expect driver.get("/pallets/P3").json_at("holds") == `["late_scan"]`
-  })
-}
-
 // ## Lot codes and recalls
-
-test "a lot code is traced to its pallets, however it's typed" with scenarios {
-  with_server(() => {
-    site = open_scattered_site()
-    for limit in [100, 1] {
-      search = "/pallets?limit={limit}&lot_code="
-      expect listed(site.dispatcher, "{search}l77") == "P1 P2 P3 P4"
-      expect listed(site.dispatcher, "{search}%20L77%20&customer=bo") == "P2"
-      expect listed(site.ann, "{search}l77") == "P1 P3 P4"
-      expect listed(site.dispatcher, "{search}l77&status=shipped") == "P5"
-      expect listed(site.dispatcher, "{search}l77&status=emptied") == ""
-      expect listed(site.dispatcher, "{search}L7") == ""
-    }
-
-    expect site.ann.get("/pallets?lot_code=l77&customer=bo").status() == 404
-    expect site.plan() == "ship P1 P3 P4 P2, hold"
-
-    // A pallet comes once for two such lots, and not at all once they've left it.
-    expect site.driver.post("/pallets/P3/combine", `{"other_label":"P1"}`).status() == 200
-    site.split("P3", "P8", 48, lot_ids(site.driver.get("/pallets/P3"))[0])
-    expect listed(site.ann, "/pallets?limit=1&lot_code=l77") == "P3 P4"
-    expect listed(site.ann, "/pallets?limit=1&lot_code=l78") == "P8"
-  })
-}
 
 test "setting the clock back doesn't end a recall, or bring one back" with scenarios {
   with_server(() => {
@@ -228,168 +170,6 @@ test "setting the clock back doesn't end a recall, or bring one back" with scena
     _ = site.lift("R1")
     move_clock(-1h)
     expect site.holds("A") == "[]"
-  })
-}
-
-// The data folder of the release before limits on warmth and recalls, as it was in a scene's first
-// minute. OLD was released ten days before, which its checkpoint has counted, and GONE was then
-// split from it and shipped. RELEASED and HELD had an unplaced move, and one has been released.
-const data_before_recalls = embed "data_before_recalls/"
-
-test "in data from before limits and recalls, no release has accepted any warmth" with scenarios {
-  with_saved_data(data_before_recalls, () => {
-    expect has_checkpoint()
-    manager = hire(log_in("sam"), "quincy", "quality_manager")
-    for (label, life_left, warmth) in [
-      ("OLD", "4268.000", "1871.37 1871.37 []"),
-      ("GONE", "19774.000", "558.09 558.09 []"),
-      ("RELEASED", "19809.000", "431.90 431.90 []"),
-      ("HELD", "19809.000", `431.90 431.90 ["late_scan"]`),
-    ] {
-      pallet = manager.get("/pallets/{label}")
-      expect pallet.json_at("shelf_life_left_minutes") == life_left and warmth_of(pallet) == warmth
-      expect pallet.json_at("lots.0.recalled") == "false"
-    }
-
-    expect not manager.get("/products").contains("max_warm")
-    expect manager.get("/recalls").int_at("items.size") == 0
-
-    tables = Profile {
-      ..readme_milk,
-      max_unmonitored_minutes: 100_000,
-      max_warm_degree_minutes: 431,
-    }
-
-    expect manager.put("/products/milk", json.encode(tables)).status() == 200
-    for label in ["OLD", "RELEASED"] {
-      expect manager.get("/pallets/{label}").json_at("holds") == `["too_warm"]`
-    }
-
-    expect listed(manager, "/pallets?lot_code=l77") == "HELD RELEASED"
-    expect covered_lots(manager.post("/recalls", new_recall("R1", "Ann Lot")))
-        .map(it => covered_text(it))
-      == ["GONE ann 4 shipped chiller", "OLD ann 6 stored chiller"]
-
-    review = json.object().put("lots", lot_ids(manager.get("/pallets/OLD"))).put("note", "Fine.")
-    expect warmth_of(manager.post("/pallets/OLD/release", review.finish()))
-      == `1871.37 0.00 ["recalled"]`
-  })
-}
-
-// P1 arrived as "L77\r\n", P2 as "\tl77" and P3 as "L7\t7", and R1 recalls "L77".
-fn expect_padding_ignored(driver: TestClient) {
-  for code in ["L77", "%09L77%0D%0A"] {
-    expect listed(driver, "/pallets?lot_code={code}") == "P1 P2"
-  }
-
-  expect driver.get("/recalls/R1").json_at("cases") == `{"stored":96,"shipped":0,"discarded":0}`
-  for label in ["P1", "P2"] {
-    expect recalled_on(driver, label) == `["recalled"] true`
-    expect refusal(driver.post("/pallets/{label}/ship", "")) == "409 held"
-  }
-
-  expect driver.get("/pallets/P1").text_at("lots.0.lot_code") == "L77\r\n"
-  expect driver.post("/pallets/P3/ship", "").text_at("status") == "shipped"
-}
-
-test "the tabs and line breaks that a scanner adds to a code's ends are ignored" with scenarios {
-  with_server(() => {
-    site = open_readme_site()
-    for (label, code) in [("P1", "L77\r\n"), ("P2", "\tl77"), ("P3", "L7\t7")] {
-      site.receive_ago(label, "chiller", 600, code: code)
-    }
-
-    expect site.recall("R1", "L77").int_at("cases.stored") == 96
-    expect_padding_ignored(site.driver)
-  })
-}
-
-// The data folder of the release before corrections, which held none of its pallets. P1 to P3 and
-// R1 are as above. P4 arrived as "L78", and R2 recalls "L78\r\n". P5 arrived as "L71", and 12 of
-// its cases were split onto P6.
-const data_before_corrections = embed "data_before_corrections/"
-
-// Runs the scene on that data in the minute after it was saved, with a new driver.
-fn with_data_before_corrections(scene: fn(TestClient)) {
-  with_saved_data(data_before_corrections, () => {
-    move_clock(
-      (time.parse("2027-01-08T17:34:00Z") else panic("that's a time")) - start_of_minute(0)
-    )
-    scene(hire(log_in("sam"), "dora", "driver"))
-  })
-}
-
-test "they're ignored in codes and recalls that were already saved" with scenarios {
-  with_data_before_corrections(driver => {
-    expect_padding_ignored(driver)
-    expect recalled_on(driver, "P4") == `["recalled"] true`
-    expect driver.get("/recalls/R2").int_at("cases.stored") == 48
-  })
-}
-
-const invisible_codes: List<(Str, Str)> = [
-  ("P1", "L77\u{1d}"),
-  ("P2", "\u{feff}\u{a0}l77"),
-  ("P3", "L77\u{0} \u{200b}"),
-  ("P4", "L7\u{1d}7"),
-]
-
-// Those pallets have arrived, and R1 recalls "L77".
-fn expect_invisible_ends_ignored(driver: TestClient) {
-  for (_, code) in invisible_codes[..3] + [("", "L77")] {
-    expect listed(driver, "/pallets?lot_code={code.percent_encode()}") == "P1 P2 P3"
-  }
-
-  for (label, code) in invisible_codes { expect codes_on(driver, label) == code }
-  expect driver.get("/recalls/R1").json_at("cases") == `{"stored":144,"shipped":0,"discarded":0}`
-  for label in ["P1", "P2", "P3"] {
-    expect recalled_on(driver, label) == `["recalled"] true`
-    expect refusal(driver.post("/pallets/{label}/ship", "")) == "409 held"
-  }
-
-  expect driver.post("/pallets/P4/ship", "").text_at("status") == "shipped"
-}
-
-test "an invisible character at a code's end doesn't get it past a recall" with scenarios {
-  with_server(() => {
-    site = open_readme_site()
-    for (label, code) in invisible_codes { site.receive_ago(label, "chiller", 600, code: code) }
-    expect site.recall("R1", "L77").int_at("cases.stored") == 144
-    expect_invisible_ends_ignored(site.driver)
-  })
-}
-
-// The data folder of the release that only ignored spaces, tabs and line breaks. P1 to P4 and R1
-// are as above. P5 arrived as "L78", R2 recalls "\u{3000}L78\u{7f}", and P6 arrived as "\u{1d}".
-const data_before_invisible = embed "data_before_invisible/"
-
-test "nor does one in a code or a recall that was already saved" with scenarios {
-  with_saved_data(data_before_invisible, () => {
-    saved_at = time.parse("2027-01-09T00:45:00Z") else panic("that's a time")
-    move_clock(saved_at - start_of_minute(0))
-    driver = hire(log_in("sam"), "dora", "driver")
-    expect_invisible_ends_ignored(driver)
-    expect recalled_on(driver, "P5") == `["recalled"] true`
-    expect driver.get("/recalls/R2").int_at("cases.stored") == 48
-
-    // A code with nothing else in it can still be found, and corrected.
-    expect listed(driver, "/pallets?lot_code=%1D") == "P6"
-    expect correct(driver, "P6", "L79").status() == 200
-  })
-}
-
-test "a new code with nothing but invisible characters is refused" with scenarios {
-  code = each(" ", "\u{1d}", "\u{0}\u{a0}\u{7f}\u{feff}")
-  with_server(() => {
-    site = open_mistyped_site(["P1"])
-    arrival = delivery("P2", "dock", code: code).finish()
-    for reply in [
-      site.driver.post("/pallets", arrival),
-      correct(site.driver, "P1", code),
-      site.recall("R1", code),
-    ] {
-      expect reply.status() == 400 and reply.text_at("field") == "lot_code"
-    }
   })
 }
 
@@ -493,17 +273,6 @@ test "a move may be dated before a correction" with scenarios {
     expect moved.json_at("holds") == "[]"
     history = timeline_of(site.ann, "P1")
     expect history.stays.size == 2 and history.unplaced_moves.is_empty()
-  })
-}
-
-test "lots that were already saved have no corrections, and take one together" with scenarios {
-  with_data_before_corrections(driver => {
-    for number in 1..=6 {
-      expect driver.get("/pallets/P{number}/history").json_at("lots.0.code_corrections") == "[]"
-    }
-
-    expect correct(driver, "P6", "L77").json_at("holds") == `["recalled"]`
-    expect codes_on(driver, "P5") == "L77: L71 to L77 by dora"
   })
 }
 

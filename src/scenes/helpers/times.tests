@@ -2,9 +2,9 @@
 import json
 import time
 
-pub fn start_of_minute(minute: Int) -> Moment {
-  (time.parse("2027-03-01T09:00:00Z") else panic("that's a time")) + 1m * minute
-}
+pub fn moment(text: Str) -> Moment { time.parse(text) else panic("that's a time") }
+
+pub fn start_of_minute(minute: Int) -> Moment { moment("2027-03-01T09:00:00Z") + 1m * minute }
 
 pub fn is_in_minute(at: Moment, minute: Int) -> Bool {
   start_of_minute(minute) <= at < start_of_minute(minute + 1)
