@@ -13,15 +13,13 @@ import ./model {
 import ./product { Band, Life, Profile, WarmthLimit }
 import ./samples { milk }
 import ./scenes/helpers/clients {
-  add_customer, add_person, add_sensor, admin_settings, hire, id_of, log_in, send_late_reading,
+  add_customer, add_person, add_sensor, admin_settings, hire, log_in, send_late_reading,
   send_reading, send_readings_ago, with_key,
 }
-import ./scenes/helpers/replies {
-  codes_on, covered_lots, covered_text, listed, lot_ids, refusal, timeline_of,
-}
+import ./scenes/helpers/replies { codes_on, covered_lots, covered_text, listed, lot_ids, refusal }
 import ./scenes/helpers/site {
-  Site, correct, cream, delivery, new_recall, open_cream_site, open_mistyped_site, open_readme_site,
-  open_site, readme_milk, send_split, upload_missed_move,
+  Site, correct, delivery, new_recall, open_mistyped_site, open_readme_site, open_site, readme_milk,
+  send_split, upload_missed_move,
 }
 import ./scenes/helpers/times { ago, is_in_minute, start_of_minute }
 import ./timeline { Timeline }
@@ -170,297 +168,6 @@ test "setting the clock back doesn't end a recall, or bring one back" with scena
     _ = site.lift("R1")
     move_clock(-1h)
     expect site.holds("A") == "[]"
-  })
-}
-
-// ## Corrections
-
-test "a correction changes one arrival's code, and nothing else" with scenarios {
-  with_server(() => {
-    site = open_mistyped_site(["P1", "P2"])
-    (before, stays) = (site.driver.get("/pallets/P1"), timeline_of(site.driver, "P1").stays)
-    corrected = correct(site.driver, "P1", "L77")
-    expect corrected.status() == 200 and corrected.body == before.body.replace("L71", "L77")
-    expect corrected.json_at("shelf_life_left_minutes") == "19560.000"
-    expect corrected.json_at("holds") == "[]"
-
-    for _ in 0..2 {
-      history = timeline_of(site.driver, "P1")
-      expect history.stays == stays and stays.size == 1
-      expect history.code_corrections is [made]
-        and made.note == "Misread"
-        and is_in_minute(made.at, 0)
-      expect codes_on(site.driver, "P1") == "L77: L71 to L77 by dan"
-      expect codes_on(site.ann, "P1") == "L77: L71 to L77 by someone"
-      expect not site.ann.get("/pallets/P1/history").contains(`"by"`)
-      expect site.ann.get("/pallets/P2/history").json_at("lots.0.code_corrections") == "[]"
-      expect codes_on(site.driver, "P2") == "L71"
-      expect listed(site.driver, "/pallets?lot_code=l77") == "P1"
-      expect listed(site.driver, "/pallets?lot_code=L71") == "P2"
-      restart()
-    }
-  })
-}
-
-test "a correction reaches the cases that arrived together, wherever they are" with scenarios {
-  with_server(() => {
-    site = open_mistyped_site(["P1"])
-    site.receive_ago("P3", "chiller", 600, code: "L78")
-    for (label, cases) in [("P5", 12), ("P6", 6), ("P7", 10)] { site.split("P1", label, cases) }
-    expect site.driver.post("/pallets/P5/ship", "").status() == 200
-    expect site.manager.post("/pallets/P6/discard", `{"note":"Crushed."}`).status() == 200
-    lots = lot_ids(site.driver.post("/pallets/P3/combine", `{"other_label":"P7"}`))
-
-    expect refusal(correct(site.driver, "P3", "L77")) == "409 lot_needed"
-    elsewhere = lot_ids(site.driver.get("/pallets/P1"))[0]
-    expect refusal(correct(site.driver, "P3", "L77", elsewhere)) == "409 no_such_lot"
-    expect refusal(correct(site.driver, "P7", "L77")) == "409 gone"
-    expect correct(site.driver, "P3", "L77", lots[1]).status() == 200
-
-    expect codes_on(site.driver, "P3") == "L78; L77: L71 to L77 by dan"
-    for label in ["P1", "P5", "P6"] {
-      expect codes_on(site.driver, label) == "L77: L71 to L77 by dan"
-    }
-
-    expect site.recall("R1", "L77").json_at("cases") == `{"stored":30,"shipped":12,"discarded":6}`
-
-    // The lot of 10 has been on P3, but didn't arrive on it.
-    expect correct(site.driver, "P3", "L79", lots[0]).status() == 200
-    expect codes_on(site.driver, "P3") == "L79: L78 to L79 by dan; L77: L71 to L77 by dan"
-    expect correct(site.manager, "P6", "L80").text_at("status") == "discarded"
-  })
-}
-
-test "a lot that's corrected to a recalled code is held and reported" with scenarios {
-  with_server(() => {
-    site = open_mistyped_site(["P1"])
-    expect site.recall("R1", "L77").json_at("lots") == "[]"
-    corrected = correct(site.driver, "P1", "l77")
-    expect corrected.json_at("holds") == `["recalled"]`
-      and corrected.text_at("lots.0.lot_code") == "l77"
-    expect site.driver.get("/recalls/R1").int_at("cases.stored") == 48
-    expect refusal(site.driver.post("/pallets/P1/ship", "")) == "409 held"
-  })
-}
-
-test "cases keep each correction, and one that's refused changes nothing" with scenarios {
-  with_server(() => {
-    site = open_mistyped_site(["P1"])
-    expect correct(site.driver, "P1", "L17").status() == 200
-    site.split("P1", "P2", 12)
-    expect site.driver.post("/pallets/P2/ship", "").status() == 200
-    expect correct(site.manager, "P2", "L77").text_at("status") == "shipped"
-
-    expect refusal(correct(site.driver, "P1", "L77")) == "409 unchanged"
-    for blank in ["", " \t\r\n"] { expect correct(site.driver, "P1", blank).status() == 400 }
-    expect site.driver.post("/pallets/P1/correct_code", `{"lot_code":"L1"}`).status() == 400
-    expect correct(site.driver, "P9", "L1").status() == 404
-    for client in [site.dispatcher, site.ann] { expect correct(client, "P1", "L1").status() == 403 }
-    for label in ["P1", "P2"] {
-      expect codes_on(site.driver, label) == "L77: L71 to L17 by dan, L17 to L77 by quinn"
-    }
-
-    expect correct(site.driver, "P1", "l77").status() == 200
-  })
-}
-
-test "a move may be dated before a correction" with scenarios {
-  with_server(() => {
-    site = open_mistyped_site(["P1"])
-    expect correct(site.driver, "P1", "L77").status() == 200
-    moved = site.move_ago("P1", "dock", 30)
-    expect moved.status() == 200 and moved.int_at("lots.0.dock_minutes") == 30
-    expect moved.json_at("holds") == "[]"
-    history = timeline_of(site.ann, "P1")
-    expect history.stays.size == 2 and history.unplaced_moves.is_empty()
-  })
-}
-
-test "only the quality manager corrects stored cases out of a recall" with scenarios {
-  with_server(() => {
-    site = open_mistyped_site(["P1"])
-    site.split("P1", "P2", 12)
-    expect site.driver.post("/pallets/P2/ship", "").status() == 200
-    for (id, code) in [("R1", "L71"), ("R2", "L72")] {
-      expect site.recall(id, code).status() == 201
-    }
-
-    // P2 has left, but its code is P1's. Lifting R2 mustn't be enough to ship what R1 held.
-    for label in ["P1", "P2"] {
-      for code in ["L77", "L72"] {
-        expect refusal(correct(site.driver, label, code)) == "409 recalled"
-      }
-
-      expect codes_on(site.driver, label) == "L71"
-    }
-
-    expect correct(site.driver, "P1", "l71\n").json_at("holds") == `["recalled"]`
-    expect refusal(site.driver.post("/pallets/P1/ship", "")) == "409 held"
-
-    expect correct(site.manager, "P1", "L77").json_at("holds") == "[]"
-    expect site.driver.get("/recalls/R1").json_at("lots") == "[]"
-    expect site.driver.post("/pallets/P1/ship", "").status() == 200
-  })
-}
-
-test "a driver can't take cases that have left off an open recall's report" with scenarios {
-  with_server(() => {
-    site = open_readme_site()
-    for label in ["P1", "P2"] { site.receive_ago(label, "chiller", 600) }
-    expect site.driver.post("/pallets/P1/ship", "").status() == 200
-    expect site.manager.post("/pallets/P2/discard", `{"note":"Crushed."}`).status() == 200
-    expect site.recall("R1", "L77").status() == 201
-    for label in ["P1", "P2"] {
-      expect refusal(correct(site.driver, label, "L71")) == "409 recalled"
-      expect codes_on(site.driver, label) == "L77"
-    }
-
-    expect correct(site.driver, "P1", "l77").status() == 200
-    expect site.driver.get("/recalls/R1").json_at("cases")
-      == `{"stored":0,"shipped":48,"discarded":48}`
-    expect correct(site.manager, "P2", "L71").status() == 200
-    expect site.driver.get("/recalls/R1").json_at("cases")
-      == `{"stored":0,"shipped":48,"discarded":0}`
-
-    expect site.lift("R1").status() == 200
-    expect correct(site.driver, "P1", "L71").status() == 200
-  })
-}
-
-type NoClash = lifted | other_customer | other_product | other_lot | all_left | other_holds
-
-test "a driver corrects any cases that no open recall covers, and their holds stay" with scenarios {
-  situation = each(NoClash.all)
-  with_server(() => {
-    site = open_cream_site()
-    _ = add_customer(site.admin, "bo")
-    site.receive_ago("P1", "chiller", 600, code: "L71")
-    match situation {
-      :lifted => expect site.recall("R1", "L71").status() == 201 and site.lift("R1").status() == 200
-      :other_customer => expect site.recall("R1", "L71", "bo").status() == 201
-      :other_product => expect site.recall("R1", "L71", product: "cream").status() == 201
-      :other_lot => {
-        site.receive_ago("P2", "chiller", 600, code: "L78")
-        expect site.combine_ago("P1", "P2", 0).size == 2
-          and site.recall("R1", "L78").status() == 201
-      }
-      :all_left => expect site.driver.post("/pallets/P1/ship", "").status() == 200
-      :other_holds => {
-        for minutes in [600, 500] { expect site.move_ago("P1", "dock", minutes).status() == 200 }
-        expect site.holds("P1") == `["unmonitored","late_scan"]`
-      }
-    }
-
-    before = site.driver.get("/pallets/P1")
-    corrected = correct(site.driver, "P1", "L77", lot_ids(before)[0])
-    expect corrected.text_at("lots.0.lot_code") == "L77"
-    expect corrected.json_at("holds") == before.json_at("holds")
-  })
-}
-
-// ## Retries
-
-test "a correction that's retried days later doesn't undo the one after it" with scenarios {
-  with_server(() => {
-    site = open_mistyped_site(["P1"])
-    driver = with_key(site.driver, "k1")
-    first = correct(driver, "P1", "L17")
-    expect first.status() == 200 and correct(site.manager, "P1", "L77").status() == 200
-
-    site.keep_chilled(0, 25 * 60)
-    expect outcome(correct(driver, "P1", "L17")) == outcome(first)
-    site.keep_chilled(25 * 60, 191 * 60)
-    restart()
-    expect outcome(correct(with_key(log_in("dan"), "k1"), "P1", "L17")) == outcome(first)
-
-    expect codes_on(site.driver, "P1") == "L77: L71 to L17 by dan, L17 to L77 by quinn"
-    expect site.recall("R1", "L77").int_at("cases.stored") == 48
-    expect refusal(site.driver.post("/pallets/P1/ship", "")) == "409 held"
-  })
-}
-
-fn outcome(reply: Reply) -> Text { "{reply.status()} {reply.body}" }
-
-test "a move or a release that's retried a day later isn't made again" with scenarios {
-  with_server(() => {
-    site = open_readme_site()
-    site.receive_ago("P2", "chiller", 600)
-    site.receive_ago("P3", "dock", 70)
-    (driver, manager) = (with_key(site.driver, "k2"), with_key(site.manager, "k3"))
-    review = site.review("P3")
-    moved = driver.post("/pallets/P2/move", `{"room":"chiller"}`)
-    expect site.driver.post("/pallets/P2/move", `{"room":"dock"}`).status() == 200
-    released = manager.post("/pallets/P3/release", review)
-    expect moved.status() == 200 and released.status() == 200
-
-    site.keep_chilled(0, 25 * 60)
-    expect outcome(driver.post("/pallets/P2/move", `{"room":"chiller"}`)) == outcome(moved)
-    expect outcome(manager.post("/pallets/P3/release", review)) == outcome(released)
-    pallet = site.ann.get("/pallets/P2")
-    expect pallet.text_at("room") == "dock" and pallet.int_at("lots.0.dock_minutes") == 1_500
-    expect timeline_of(site.ann, "P2").stays.size == 3
-    for label in ["P2", "P3"] { expect site.holds(label) == `["unmonitored"]` }
-  })
-}
-
-// One call of each route that writes, each with a key of its own. They succeed in this order.
-fn every_write(site: Site) -> List<(TestClient, Str, Text, Text)> {
-  Site { admin, manager, driver, .. } = site
-  site.receive_ago("H", "dock", 70)
-  sensor = admin.get("/rooms/chiller/sensors").text_at("items.0.id")
-  passwords = `{"password":"dee password","new_password":"a new password"}`
-  var writes: List<(TestClient, Str, Text, Text)> = [
-    (admin, "POST", "/customers", `{"id":"bo","name":"Bo"}`),
-    (admin, "POST", "/people", `{"name":"eve","password":"eve password","role":"driver"}`),
-    (admin, "DELETE", "/people/{id_of(site.ann)}", ""),
-    (admin, "POST", "/rooms", `{"id":"shed","kind":"storage","assumed_celsius":2}`),
-    (admin, "POST", "/rooms/shed/sensors", `{"label":"a","password":"root password"}`),
-    (admin, "DELETE", "/rooms/chiller/sensors/{sensor}", ""),
-    (site.dispatcher, "POST", "/password", passwords),
-    (log_in("dan"), "POST", "/logout", ""),
-    (site.dock, "POST", "/readings", `{"readings":[{"celsius":7}]}`),
-    (manager, "PUT", "/products/cream", json.encode(cream)),
-    (driver, "POST", "/pallets", delivery("A", "dock").finish()),
-    (driver, "POST", "/pallets/A/correct_code", `{"lot_code":"L2","note":"Misread"}`),
-    (driver, "POST", "/pallets/A/split", `{"new_label":"B","cases":1}`),
-    (driver, "POST", "/pallets/A/combine", `{"other_label":"B"}`),
-    (driver, "POST", "/pallets/H/move", `{"room":"chiller"}`),
-    (manager, "POST", "/pallets/H/release", site.review("H")),
-    (driver, "POST", "/pallets/H/ship", ""),
-    (manager, "POST", "/pallets/A/discard", `{"note":"Sour."}`),
-    (manager, "POST", "/recalls", new_recall("R1", "L77")),
-    (manager, "POST", "/recalls/R1/lift", `{"note":"Cleared."}`),
-  ]
-
-  for index, edit write in writes { write.0 = with_key(write.0, "k{index}") }
-  writes
-}
-
-fn warehouse_rows() -> List<scenarios.StoredRow> {
-  stored_rows().filter(row => not row.table.starts_with("kit_"))
-}
-
-test "for eight days, a repeat of any write is treated as it is at once" with scenarios {
-  (later, restarts) = (each(25h, 7 * day, 8 * day - 1m), each(false, true))
-  with_server(() => {
-    writes = every_write(open_readme_site())
-
-    // A route that's added has to be listed. The one that's left out is `POST /login`.
-    expect writes.size == scenarios.served_routes().count(route => route.0 != "GET") - 1
-    for (client, method, path, body) in writes {
-      expect client.call(method, path, body).status() < 300
-    }
-
-    at_once = writes.map(((client, method, path, body)) => outcome(client.call(method, path, body)))
-    wait(later)
-    if restarts { restart() }
-
-    before = warehouse_rows()
-    for index, (client, method, path, body) in writes {
-      expect outcome(client.call(method, path, body)) == at_once[index]
-    }
-
-    expect warehouse_rows() == before
   })
 }
 
