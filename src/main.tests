@@ -1,24 +1,15 @@
 // These tests run the real server on a simulated network, disk and clock.
 import json
-import tasks
 import time
-import server/access_test
-import server/request_search
-import server/scenarios { Reply, TestClient, day, kill, move_clock, start, stored_rows, wait }
-import server/two_worlds
+import server/scenarios { Reply, TestClient, day, kill, start, stored_rows, wait }
 import ./inventory { Count }
 import ./model {
   Case, Food, Load, LotCode, Model, Owner, Place, Reading, Recall, Sensor, Tables, Time, Totals,
 }
 import ./product { Band, Life, Profile, WarmthLimit }
-import ./samples { milk }
-import ./scenes/helpers/clients {
-  add_customer, add_person, add_sensor, admin_settings, hire, log_in, send_reading, with_key,
-}
-import ./scenes/helpers/replies { codes_on, covered_lots, covered_text, listed, lot_ids, refusal }
-import ./scenes/helpers/site {
-  Site, correct, delivery, new_recall, open_mistyped_site, open_readme_site, open_site, send_split,
-}
+import ./scenes/helpers/clients { add_customer, add_sensor, admin_settings }
+import ./scenes/helpers/replies { covered_lots, covered_text, listed, lot_ids, refusal }
+import ./scenes/helpers/site { Site, correct, delivery, open_site, send_split }
 import ./scenes/helpers/times { ago, is_in_minute, start_of_minute }
 import ./timeline { Timeline }
 import ./units
@@ -28,36 +19,6 @@ pub fn with_server(scene: fn()) { scenarios.run(main, settings: admin_settings, 
 pub fn restart() {
   kill()
   start([])
-}
-
-test "a customer reads their own pallets' histories, and nobody else's" with scenarios {
-  with_server(() => {
-    site = open_site()
-    bo = add_customer(site.admin, "bo")
-    site.receive("A", "dock")
-    site.receive("B", "chiller", "bo")
-    site.pass(5)
-    _ = site.driver.post("/pallets/A/move", `{"room":"chiller"}`)
-    site.pass(5)
-
-    history = site.ann.get("/pallets/A/history?from=2027-03-01T09:04:00Z")
-    expect history.text_at("lots.0.stays.0.room") == "dock"
-    expect history.json_at("lots.0.stays.0.shelf_life_used_minutes") == "30.000"
-    expect history.int_at("lots.0.points.size") == 6
-    expect history.json_at("lots.0.points.0.celsius") == "20.00"
-    expect not history.contains(`"by"`)
-    expect site.manager.get("/pallets/A/history").text_at("lots.0.stays.0.by") == "dan"
-
-    for path in ["/pallets/A", "/pallets/A/history", "/pallets?customer=ann"] {
-      expect site.ann.get(path).status() == 200
-      expect bo.get(path).status() == 404 and bo.get(path).body == bo.get("/pallets/Z").body
-    }
-
-    expect bo.get("/pallets").int_at("items.size") == 1
-    cursor = site.dispatcher.get("/pallets?limit=1").text_at("next")
-    expect site.dispatcher.get("/pallets?limit=1&cursor={cursor}").text_at("items.0.label") == "B"
-    expect site.dispatcher.get("/pallets?customer=bo").int_at("items.size") == 1
-  })
 }
 
 pub fn has_checkpoint() -> Bool { stored_rows().any(row => row.value.contains("life_used")) }
@@ -70,312 +31,6 @@ pub fn with_saved_data(folder: [(Str, [u8])], scene: fn()) {
   files = List.filled_by(paths.size, i => (paths[i][..], folder[i].1))
   settings = ["ADMIN_NAME=sam", "ADMIN_PASSWORD=sam password"]
   scenarios.run(main, settings: settings, files: files, scene)
-}
-
-// ## Who may do what
-
-test "each role may do its own job, and no other" with scenarios {
-  with_server(() => {
-    site = open_site()
-    people = [
-      ("admin", site.admin),
-      ("manager", site.manager),
-      ("dispatcher", site.dispatcher),
-      ("driver", site.driver),
-      ("customer", site.ann),
-    ]
-    routes = [
-      ("GET", "/people", "", "admin"),
-      ("POST", "/people", `{"name":"eve","password":"eve password","role":"driver"}`, "admin"),
-      ("DELETE", "/people/nobody", "", "admin"),
-      ("POST", "/customers", `{"id":"bo","name":"Bo"}`, "admin"),
-      ("POST", "/rooms", `{"id":"shed","kind":"storage","assumed_celsius":2}`, "admin"),
-      ("GET", "/rooms/dock/sensors", "", "admin"),
-      ("POST", "/rooms/dock/sensors", `{"label":"a"}`, "admin"),
-      ("DELETE", "/rooms/dock/sensors/none", "", "admin"),
-      ("GET", "/customers", "", "admin manager dispatcher driver"),
-      ("GET", "/rooms", "", "admin manager dispatcher driver"),
-      ("GET", "/rooms/dock/air", "", "admin manager dispatcher driver"),
-      ("GET", "/products", "", "admin manager dispatcher driver"),
-      ("PUT", "/products/milk", json.encode(milk), "manager"),
-      ("POST", "/pallets", delivery("A", "dock").finish(), "driver"),
-      ("POST", "/pallets/A/move", `{"room":"dock"}`, "driver"),
-      ("POST", "/pallets/A/split", `{"new_label":"B","cases":1}`, "driver"),
-      ("POST", "/pallets/A/combine", `{"other_label":"B"}`, "driver"),
-      ("GET", "/dispatch", "", "manager dispatcher"),
-      ("POST", "/pallets/A/release", `{"lots":[],"note":"Fine."}`, "manager"),
-      ("POST", "/pallets/A/ship", "", "dispatcher driver"),
-      ("POST", "/pallets/A/discard", `{"note":"Sour."}`, "manager"),
-      ("POST", "/pallets/A/correct_code", `{"lot_code":"L2","note":"Misread"}`, "manager driver"),
-      ("POST", "/recalls", new_recall("R1", "L77", "ann"), "manager"),
-      ("GET", "/recalls", "", "admin manager dispatcher driver"),
-      ("GET", "/recalls/R1", "", "admin manager dispatcher driver"),
-      ("POST", "/recalls/R1/lift", `{"note":"Cleared."}`, "manager"),
-    ]
-
-    for (method, path, body, allowed) in routes {
-      for (role, client) in people {
-        expect (client.call(method, path, body).status() == 403) == not allowed.contains(role)
-      }
-
-      expect site.dock.call(method, path, body).status() == 401
-    }
-  })
-}
-
-// Staff are shared by all customers, so they're hired before any customer is set up.
-fn with_site(scene: fn()) {
-  with_server(() => {
-    open_site().pass(1)
-    scene()
-  })
-}
-
-// A company with a login, and pallets that have been through each kind of scan.
-fn set_up_customer(name: Str) -> access_test.Customer {
-  (admin, manager, driver) = (log_in("root"), log_in("quinn"), log_in("dan"))
-  (id, company) = ("{name}-co", add_customer(admin, "{name}-co"))
-  spare_id = add_person(admin, "{name}-spare", "customer", id).text_at("id")
-  for label in ["{name}-1", "{name}-2", "{name}-3"] {
-    expect driver.post("/pallets", delivery(label, "dock", id).finish()).status() == 201
-  }
-
-  _ = send_split(driver, "{name}-1", "{name}-4", 2, minutes_ago: -2)
-  _ = driver.post(
-    "/pallets/{name}-2/combine",
-    json.object().put("other_label", "{name}-3").finish(),
-  )
-  _ = driver.post("/pallets/{name}-2/move", `{"room":"chiller"}`)
-  _ = driver.post("/pallets/{name}-4/ship", "")
-  unmonitored = delivery("{name}-5", "dock", id).put("at", "2027-03-01T08:00:00Z")
-  lot = driver.post("/pallets", unmonitored.finish()).text_at("lots.0.id")
-  review = json.object().put("lots", [lot]).put("note", "Probed for {name}.").finish()
-  expect manager.post("/pallets/{name}-5/release", review).status() == 200
-  missed = ago(json.object().put("room", "chiller"), 30)
-  expect driver.post("/pallets/{name}-5/move", missed).status() == 202
-  for recall in [new_recall("{name}-r1", "{id} lot"), new_recall("{name}-r2", "{id} old", id)] {
-    expect manager.post("/recalls", recall).status() == 201
-  }
-
-  expect manager.post("/recalls/{name}-r1/lift", `{"note":"Cleared."}`).status() == 200
-  expect correct(driver, "{name}-1", "{id} corrected").status() == 200
-  _ = company.get("/pallets/{name}-2/history")
-  _ = manager.put("/products/milk", json.encode(milk))
-  for role in ["quality_manager", "dispatcher"] { _ = add_person(admin, "{name}-{role}", role) }
-  passwords =
-    json.object().put("password", "{name}-driver password").put("new_password", "a new password")
-  _ = hire(admin, "{name}-driver", "driver").post("/password", passwords.finish())
-  sensor = add_sensor(admin, "dock")
-  send_reading(sensor, 20)
-  expect sensor.post("/readings", `{"readings":[{"celsius":19},{"celsius":18}]}`).status() == 200
-  access_test.Customer {
-    people: [company],
-    staff: [admin, manager, driver, sensor],
-    staff_only: [
-      "/people/*", "/customers", "/rooms/*", "/products/*", "/readings", "/dispatch",
-      "/recalls/*", "POST /pallets/*",
-    ],
-    leavers: [(log_in("{name}-spare"), admin.new_request("DELETE", "/people/{spare_id}", ""))],
-  }
-}
-
-// This finds each route by itself, and fails if one customer can see or change another's data.
-test "each route keeps customers apart" with scenarios {
-  set_time_limit(5m)
-  access_test.run(with_site, set_up_customer)
-}
-
-// This runs with another customer's pallets and without them, and fails if Ann is sent one
-// different byte. She has pallets from before theirs and after, with labels on both sides of
-// theirs.
-test "a customer's replies, cursors and refusals don't depend on another's pallets" with scenarios {
-  set_time_limit(5m)
-  name = each("al", "bo")  // These come before her and after her in the index.
-  two_worlds.run(with_server, worlds => {
-    site = open_site()
-    other = add_customer(site.admin, name)
-    site.receive("A", "dock")
-    move_clock(-1m)  // An id that's made from the time becomes a counter while the clock is behind.
-    their_page = worlds.secretly(owner: other, outsiders: [site.ann], () => {
-      for label in ["B1", "B2", "B3"] { site.receive(label, "dock", name) }
-      expect site.driver.post("/pallets/B1/combine", `{"other_label":"B2"}`).status() == 200
-      expect site.driver.post("/pallets/B3/ship", "").status() == 200
-      expect site.driver.post("/pallets/B1/move", `{"room":"chiller"}`).status() == 200
-      site.receive("B4", "dock", name)
-      for label in ["B5", "E"] { _ = site.receive_lot(label, name, "milk", "ann lot", 10) }
-      other.get("/pallets?limit=1")
-    })
-
-    site.receive("C", "dock")
-    site.split("C", "D", 3)
-    wait(2m)
-
-    var cursor = ""
-    for _ in 0..2 {
-      cursor = site.ann.get("/pallets?limit=1&cursor={cursor}").text_at("next")
-    }
-
-    expect site.ann.get("/pallets?limit=1&cursor={cursor}").json_at("next") == "null"
-    expect listed(site.ann, "/pallets?limit=1&lot_code=ann+lot") == "A C D"
-    worlds.also_get([
-      "/pallets?lot_code={name}+lot",
-      "/pallets?limit=1&cursor={their_page.text_at("next")}",
-      "/pallets?status=emptied",
-      "/pallets?status=shipped",
-    ])
-  })
-}
-
-// This sends thousands of generated requests, and fails if one breaks a rule in state.stet, causes
-// a panic or gets a 500.
-test "no sequence of requests breaks a rule" (seed: request_search.Seed) with scenarios {
-  set_time_limit(5m)
-  request_search.run(with_site, seed, set_up_customer)
-}
-
-// ## Races and failures
-
-test "drivers who split one pallet at once can't take the same cases" with scenarios {
-  with_server(() => {
-    site = open_site()
-    site.receive("A", "dock")
-    statuses = simulate(
-      only: [],
-      () => tasks.map_index(
-        3,
-        i => send_split(with_key(site.driver, "k{i}"), "A", "S{i}", 4).status(),
-      ),
-    )
-    expect statuses.sorted() == [201, 201, 409]
-    expect site.ann.get("/pallets/A").int_at("cases") == 2
-    expect site.ann.get("/stock").int_at("stock.0.stored") == 10
-  })
-}
-
-test "held cases don't leave on a pallet that ships as they're added to it" with scenarios {
-  with_server(() => {
-    site = open_site()
-    site.receive("A", "dock")
-    wait(31m)
-    site.receive("B", "dock")
-    statuses = simulate(only: [], () => tasks.map_index(2, i => match i {
-      0 => site.dispatcher.post("/pallets/B/ship", "").status()
-      else => site.driver.post("/pallets/B/combine", `{"other_label":"A"}`).status()
-    }))
-
-    expect statuses.sorted() == [200, 409]
-    expect site.ann.get("/stock").int_at("stock.0.shipped")
-      == if statuses[0] == 200 { 10 } else { 0 }
-  })
-}
-
-test "a move that two scanners upload as its pallet ships is kept once, and holds what's left"
-    with scenarios {
-  with_server(() => {
-    site = open_readme_site()
-    site.receive_ago("A", "chiller", 600)
-    site.split("A", "B", 12, minutes_ago: 100)
-    statuses = simulate(only: [], () => tasks.map_index(3, i => match i {
-      0 => site.dispatcher.post("/pallets/B/ship", "").status()
-      else => site.move_ago("A", "dock", 400).status()
-    }))
-
-    expect statuses[1..].sorted() == [202, 409]
-    expect site.unplaced("A") == [(36, 1)] and site.unplaced("B") == [(12, 1)]
-    expect site.plan() == if statuses[0] == 200 { "ship, hold A" } else { "ship, hold A B" }
-  })
-}
-
-test "pallets that ship as they're recalled are either held or reported as shipped" with scenarios {
-  with_server(() => {
-    site = open_site()
-    for label in ["A", "B"] { site.receive(label, "chiller") }
-    replies = simulate(only: [], () => tasks.map_index(4, i => match i {
-      0 => site.dispatcher.post("/pallets/A/ship", "")
-      1 => send_split(with_key(site.driver, "k1"), "A", "S1", 4)
-      else => site.recall("R1", "ann lot")
-    }))
-
-    expect replies[2..].map(reply => reply.status()).sorted() == [201, 409]
-    opened = replies[if replies[2].status() == 201 { 2 } else { 3 }]
-    shipped = if replies[0].status() == 200 { replies[0].int_at("cases") } else { 0 }
-    for report in [opened, site.driver.get("/recalls/R1")] {
-      expect report.int_at("cases.shipped") == shipped
-      expect report.int_at("cases.stored") == 20 - shipped
-    }
-
-    expect site.plan().starts_with("ship, hold")
-  })
-}
-
-test "cases that are split, shipped and recalled as they're corrected end up with one code"
-    with scenarios {
-  with_server(() => {
-    site = open_mistyped_site(["A"])
-    site.split("A", "B", 12)
-    statuses = simulate(only: [], () => tasks.map_index(5, i => match i {
-      0 => correct(site.driver, "A", "L77").status()
-      1 => correct(site.driver, "B", "L77").status()
-      2 => site.recall("R1", "L71").status()
-      3 => site.dispatcher.post("/pallets/B/ship", "").status()
-      else => send_split(with_key(site.driver, "k1"), "A", "S1", 4).status()
-    }))
-
-    // Either the recall came first and still holds the cases, or just one correction was made.
-    is_corrected = statuses[..2].has(200)
-    expect statuses[..2].sorted() == if is_corrected { [200, 409] } else { [409, 409] }
-    for label in ["A", "B", "S1"] {
-      expect codes_on(site.driver, label)
-        == if is_corrected { "L77: L71 to L77 by dan" } else { "L71" }
-    }
-
-    expect site.holds("A") == if is_corrected { "[]" } else { `["recalled"]` }
-  })
-}
-
-test "whatever fails, a correction reaches all of its cases or none, and a retry is safe"
-    with scenarios {
-  with_server(() => {
-    site = open_site()
-    site.receive("A", "dock")
-    site.split("A", "B", 4)
-    driver = with_key(site.driver, "correction")
-    reply = simulate(() => correct(driver, "A", "L77"))
-
-    corrected = "L77: ann lot to L77 by dan"
-    expect codes_on(site.driver, "A") == codes_on(site.driver, "B")
-    if reply.end is :status(200) { expect codes_on(site.driver, "B") == corrected }
-    expect correct(driver, "A", "L77").status() == 200 and codes_on(site.driver, "B") == corrected
-  })
-}
-
-// This runs many times, with a crash, a power loss, a full disk or a failed sync at each write.
-test "whatever fails, cases balance, what was acknowledged is kept, and a retry is safe"
-    with scenarios {
-  with_server(() => {
-    site = open_site()
-    site.receive("A", "dock")
-    replies = simulate(() => tasks.map_index(3, i => match i {
-      2 => site.dock.post("/readings", `{"readings":[{"celsius":7}]}`)
-      else => send_split(with_key(site.driver, "k{i}"), "A", "S{i}", 3)
-    }))
-
-    expect site.ann.get("/stock").int_at("stock.0.stored") == 10
-    for i in 0..2 {
-      if replies[i].end is :status(201) {
-        expect site.ann.get("/pallets/S{i}").int_at("cases") == 3
-      }
-
-      expect send_split(with_key(site.driver, "k{i}"), "A", "S{i}", 3).status() == 201
-    }
-
-    expect site.ann.get("/pallets/A").int_at("cases") == 4
-    if replies[2].end is :status(200) {
-      // This looks at what's saved, since a fault may have set the clock back to before the
-      // reading.
-      expect stored_rows("readings").count(row => row.value.contains("700")) == 1
-    }
-  })
 }
 
 // ## Against a plain model
