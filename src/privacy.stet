@@ -1,6 +1,6 @@
 // Proves that what a customer is told about a label doesn't depend on anyone else's pallets.
-// Nothing calls this code. The prover can't follow a list's pages, so main.tests compares those in
-// two worlds.
+// Nothing calls this code. The prover can't follow a list's pages, so scenes/access.tests compares
+// those in two worlds.
 import error
 import ./inventory { Inventory }
 import ./reports { HistoryView, Window }

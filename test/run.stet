@@ -1,5 +1,5 @@
 // Runs the built server on real sockets and files, with the largest requests that it takes and a
-// week-old warehouse. Tests of behavior, races and failures are in src/main.tests.
+// week-old warehouse. Tests of behavior, races and failures are in src/scenes.
 import exec
 import json { Json }
 import web
