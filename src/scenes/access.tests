@@ -8,7 +8,7 @@ import /src/main { with_server }
 import /src/samples { milk }
 import ./helpers/clients { add_customer, add_person, add_sensor, hire, log_in, send_reading }
 import ./helpers/replies { listed }
-import ./helpers/site { correct, delivery, new_recall, open_site, send_split }
+import ./helpers/site { correct, delivery, move_now, new_recall, open_site, send_split }
 import ./helpers/times { ago }
 
 with scenarios
@@ -69,7 +69,7 @@ test "a customer reads their own pallets' histories, and nobody else's" {
     site.receive("A", "dock")
     site.receive("B", "chiller", "bo")
     site.pass(5)
-    _ = site.driver.post("/pallets/A/move", `{"room":"chiller"}`)
+    _ = move_now(site.driver, "A", "chiller")
     site.pass(5)
 
     history = site.ann.get("/pallets/A/history?from=2027-03-01T09:04:00Z")
@@ -107,7 +107,7 @@ test "a customer's replies, cursors and refusals don't depend on another's palle
       for label in ["B1", "B2", "B3"] { site.receive(label, "dock", name) }
       expect site.driver.post("/pallets/B1/combine", `{"other_label":"B2"}`).status() == 200
       expect site.driver.post("/pallets/B3/ship", "").status() == 200
-      expect site.driver.post("/pallets/B1/move", `{"room":"chiller"}`).status() == 200
+      expect move_now(site.driver, "B1", "chiller").status() == 200
       site.receive("B4", "dock", name)
       for label in ["B5", "E"] { _ = site.receive_lot(label, name, "milk", "ann lot", 10) }
       other.get("/pallets?limit=1")
@@ -157,7 +157,7 @@ fn set_up_customer(name: Str) -> access_test.Customer {
     "/pallets/{name}-2/combine",
     json.object().put("other_label", "{name}-3").finish(),
   )
-  _ = driver.post("/pallets/{name}-2/move", `{"room":"chiller"}`)
+  _ = move_now(driver, "{name}-2", "chiller")
   _ = driver.post("/pallets/{name}-4/ship", "")
   unmonitored = delivery("{name}-5", "dock", id).put("at", "2027-03-01T08:00:00Z")
   lot = driver.post("/pallets", unmonitored.finish()).text_at("lots.0.id")

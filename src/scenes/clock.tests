@@ -6,15 +6,16 @@ import /src/product { Profile }
 import /src/samples { milk }
 import /src/units
 import ./helpers/clients { send_late_reading, send_reading, send_readings_ago }
-import ./helpers/replies { refusal }
+import ./helpers/replies { codes_on, refusal, timeline_of }
 import ./helpers/site {
-  Site, delivery, open_readme_site, open_site, readme_milk, upload_missed_move,
+  Site, correct, delivery, move_now, open_mistyped_site, open_readme_site, open_site, readme_milk,
+  upload_missed_move,
 }
 import ./helpers/times { start_of_minute }
 
 with scenarios
 
-// ## Tables and holds
+// ## Tables, holds and corrections
 
 test "tables that are set after the clock has gone back replace those from before" {
   with_server(() => {
@@ -37,7 +38,7 @@ test "setting the clock back doesn't let an old release cover a new unplaced mov
     _ = upload_missed_move(site)
     expect site.manager.post("/pallets/P5/release", site.review("P5")).json_at("holds") == "[]"
     move_clock(-10m)
-    expect site.driver.post("/pallets/P5/move", `{"room":"dock"}`).status() == 202
+    expect move_now(site.driver, "P5", "dock").status() == 202
     wait(11m)
     expect site.holds("P5") == `["late_scan"]`
   })
@@ -53,6 +54,19 @@ test "setting the clock back doesn't end a recall, or bring one back" {
     _ = site.lift("R1")
     move_clock(-1h)
     expect site.holds("A") == "[]"
+  })
+}
+
+test "corrections are listed in the order they were made, even if the clock was set back" {
+  with_server(() => {
+    site = open_mistyped_site(["P1"])
+    expect correct(site.driver, "P1", "L17").status() == 200
+    move_clock(-1h)
+    expect correct(site.driver, "P1", "L77").status() == 200
+
+    expect codes_on(site.driver, "P1") == "L77: L71 to L17 by dan, L17 to L77 by dan"
+    expect timeline_of(site.driver, "P1").code_corrections is [first, second]
+      and second.at < first.at
   })
 }
 
@@ -145,7 +159,7 @@ fn Site.expect_to_carry_on(self) {
   send_reading(@chiller, 3)
   send_readings_ago(@chiller, 3, [156 * 60])
   expect @first_pallet() == "19560.000 0 []"
-  expect @driver.post("/pallets/P1/move", `{"room":"dock"}`).status() == 200
+  expect move_now(@driver, "P1", "dock").status() == 200
   expect @driver.post("/pallets/P2/ship", "").status() == 200
   expect @manager.post("/pallets/P3/discard", `{"note":"Crushed."}`).status() == 200
   @receive("N", "chiller")

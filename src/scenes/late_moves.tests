@@ -6,7 +6,7 @@ import /src/main { restart, with_server }
 import /src/product { Profile }
 import ./helpers/clients { send_late_reading }
 import ./helpers/replies { lot_ids, refusal, timeline_of }
-import ./helpers/site { open_readme_site, readme_milk, send_split, upload_missed_move }
+import ./helpers/site { move_now, open_readme_site, readme_milk, send_split, upload_missed_move }
 import ./helpers/times { ago, is_in_minute, start_of_minute }
 
 with scenarios
@@ -71,7 +71,7 @@ test "a move holds a lot only if it's late, and the lot was held just before" {
     reply = if moved is some(minutes) {
       site.move_ago("A", "chiller", minutes)
     } else {
-      site.driver.post("/pallets/A/move", `{"room":"chiller"}`)
+      move_now(site.driver, "A", "chiller")
     }
 
     expect reply.int_at("lots.0.dock_minutes") == dock_minutes and reply.json_at("holds") == holds

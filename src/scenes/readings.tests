@@ -2,8 +2,8 @@
 import json
 import server/scenarios { wait }
 import /src/main { with_server }
-import ./helpers/clients { add_room, add_sensor, hire, log_in }
-import ./helpers/site { open_site }
+import ./helpers/clients { add_room, add_sensor, hire, log_in, send_readings_ago }
+import ./helpers/site { open_readme_site, open_site }
 
 with scenarios
 
@@ -44,6 +44,25 @@ test "a sensor reports for its own room, until its key is revoked" {
   })
 }
 
+test "a revoked sensor's reading still stands for its room's minutes, and no longer" {
+  with_server(() => {
+    site = open_readme_site()
+    shed = `{"id":"shed","kind":"storage","assumed_celsius":4,"reading_minutes":240}`
+    expect site.admin.post("/rooms", shed).status() == 201
+    send_readings_ago(add_sensor(site.admin, "shed"), 3, [300])
+    site.receive_ago("P1", "shed", 300)
+    sensor = site.admin.get("/rooms/shed/sensors").text_at("items.0.id")
+    expect site.admin.delete("/rooms/shed/sensors/{sensor}").status() == 204
+
+    pallet = site.ann.get("/pallets/P1")
+    expect pallet.int_at("lots.0.unmonitored_minutes") == 60
+    expect pallet.json_at("shelf_life_left_minutes") == "19860.000"
+    expect pallet.json_at("holds") == "[]"
+    wait(1m)
+    expect site.holds("P1") == `["unmonitored"]`
+  })
+}
+
 test "a batch's good readings are saved, and its bad ones are named" {
   with_server(() => {
     admin = log_in("root")
@@ -78,6 +97,18 @@ test "a reading with no temperature doesn't lose the rest of its batch" {
     expect reply.int_at("refused.0.index") == 0
     expect reply.text_at("refused.0.error") == "unreadable"
     expect site.admin.get("/rooms/dock/air").body == `{"celsius":31.00,"is_measured":true}`
+  })
+}
+
+test "a batch that isn't strict JSON, is empty or is too large is refused whole" {
+  with_server(() => {
+    site = open_readme_site()
+    too_many = List.filled(20_001, Text(`{"celsius":7}`)).join(",")
+    for readings in [`{"celsius":7},{"celsius":NaN}`, "", too_many] {
+      expect site.dock.post("/readings", "\{\"readings\":[{readings}]\}").status() == 400
+    }
+
+    expect site.admin.get("/rooms/dock/air").body == `{"celsius":25.00,"is_measured":false}`
   })
 }
 

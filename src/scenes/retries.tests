@@ -2,10 +2,10 @@
 import json
 import server/scenarios { Reply, TestClient, day, stored_rows, wait }
 import /src/main { restart, with_server }
-import ./helpers/clients { id_of, log_in, with_key }
+import ./helpers/clients { hire, id_of, log_in, with_key }
 import ./helpers/replies { codes_on, refusal, timeline_of }
 import ./helpers/site {
-  Site, correct, cream, delivery, new_recall, open_mistyped_site, open_readme_site,
+  Site, correct, cream, delivery, move_now, new_recall, open_mistyped_site, open_readme_site,
 }
 
 with scenarios
@@ -38,18 +38,54 @@ test "a move or a release that's retried a day later isn't made again" {
     site.receive_ago("P3", "dock", 70)
     (driver, manager) = (with_key(site.driver, "k2"), with_key(site.manager, "k3"))
     review = site.review("P3")
-    moved = driver.post("/pallets/P2/move", `{"room":"chiller"}`)
-    expect site.driver.post("/pallets/P2/move", `{"room":"dock"}`).status() == 200
+    moved = move_now(driver, "P2", "chiller")
+    expect move_now(site.driver, "P2", "dock").status() == 200
     released = manager.post("/pallets/P3/release", review)
     expect moved.status() == 200 and released.status() == 200
 
     site.keep_chilled(0, 25 * 60)
-    expect outcome(driver.post("/pallets/P2/move", `{"room":"chiller"}`)) == outcome(moved)
+    expect outcome(move_now(driver, "P2", "chiller")) == outcome(moved)
     expect outcome(manager.post("/pallets/P3/release", review)) == outcome(released)
     pallet = site.ann.get("/pallets/P2")
     expect pallet.text_at("room") == "dock" and pallet.int_at("lots.0.dock_minutes") == 1_500
     expect timeline_of(site.ann, "P2").stays.size == 3
     for label in ["P2", "P3"] { expect site.holds(label) == `["unmonitored"]` }
+  })
+}
+
+// The pallet's room, and how many stays its lot has.
+fn Site.whereabouts(self, label: Str) -> (Text, Int) {
+  (@ann.get("/pallets/{label}").text_at("room"), timeline_of(@ann, label).stays.size)
+}
+
+test "a key is used up only by a write that's done, and only for the caller who sent it" {
+  with_server(() => {
+    site = open_readme_site()
+    driver = with_key(site.driver, "k1")
+    expect move_now(driver, "P1", "dock").status() == 404
+    site.receive_ago("P1", "chiller", 600)
+    expect move_now(driver, "P1", "dock").status() == 200
+
+    expect refusal(move_now(driver, "P1", "chiller")) == "409 key_reused"
+    expect site.whereabouts("P1") == ("dock", 2)
+
+    other = with_key(hire(site.admin, "dora", "driver"), "k1")
+    expect move_now(other, "P1", "chiller").status() == 200
+    expect site.whereabouts("P1") == ("chiller", 3)
+  })
+}
+
+test "after eight days a key is forgotten, and a repeat is done as a new write" {
+  with_server(() => {
+    site = open_readme_site()
+    site.receive_ago("P1", "chiller", 600)
+    driver = with_key(site.driver, "k1")
+    expect move_now(driver, "P1", "chiller").status() == 200
+    expect move_now(site.driver, "P1", "dock").status() == 200
+
+    wait(8 * day + 1h)
+    expect move_now(driver, "P1", "chiller").status() == 200
+    expect site.whereabouts("P1") == ("chiller", 4)
   })
 }
 

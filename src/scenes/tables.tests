@@ -1,11 +1,12 @@
 // The quality manager's tables for a product.
 import json
-import server/scenarios { wait }
+import server/scenarios { Reply, wait }
 import /src/main { with_server }
 import /src/product { Profile }
 import /src/samples { milk }
 import ./helpers/clients { hire, log_in }
-import ./helpers/site { open_site }
+import ./helpers/replies { refusal }
+import ./helpers/site { Site, open_readme_site, open_site, readme_milk }
 
 with scenarios
 
@@ -37,5 +38,19 @@ test "a new allowance applies to the minutes already counted, both ways" {
       expect site.manager.put("/products/milk", tables).status() == 200
       expect site.plan() == plan
     }
+  })
+}
+
+fn Site.set_lag(self, lag_minutes: Int) -> Reply {
+  @manager.put("/products/milk", json.encode(Profile { ..readme_milk, lag_minutes }))
+}
+
+test "a product takes a thousand revisions, and after that only the tables that it has" {
+  with_server(() => {
+    site = open_readme_site()
+    for lag in 121..=1_120 { expect site.set_lag(lag).status() == 200 }
+    expect refusal(site.set_lag(1_121)) == "409 too_many_revisions"
+    expect site.set_lag(1_120).status() == 200
+    expect site.manager.get("/products").int_at("items.0.lag_minutes") == 1_120
   })
 }

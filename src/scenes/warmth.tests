@@ -5,7 +5,7 @@ import /src/main { restart, with_server }
 import /src/product { Profile, WarmthLimit }
 import ./helpers/clients { add_sensor, send_reading, send_readings_ago }
 import ./helpers/replies { refusal, warmth_of }
-import ./helpers/site { Site, cream, open_cream_site }
+import ./helpers/site { Site, cream, move_now, open_cream_site }
 
 with scenarios
 
@@ -26,8 +26,7 @@ test "a lot is held while its warmth is over the limit that its product has now"
     expect site.plan() == "ship A, hold B"
     expect refusal(site.driver.post("/pallets/B/ship", "")) == "409 held"
     expect refusal(site.release("A")) == "409 not_held"
-    expect site.driver.post("/pallets/B/move", `{"room":"chiller"}`).json_at("holds")
-      == `["too_warm"]`
+    expect move_now(site.driver, "B", "chiller").json_at("holds") == `["too_warm"]`
 
     limits: List<(WarmthLimit?, Bool)> = [
       (610, false),
@@ -79,7 +78,7 @@ test "late bad news counts against a lot that was released, wherever its cases a
   with_server(() => {
     site = open_cream_site()
     site.receive_ago("D", "dock", 100, "cream")
-    expect site.driver.post("/pallets/D/move", `{"room":"chiller"}`).status() == 200
+    expect move_now(site.driver, "D", "chiller").status() == 200
     expect warmth_of(site.release("D")) == "1000.00 0.00 []"
     site.split("D", "E", 12)
 

@@ -164,6 +164,10 @@ pub fn Site.receive_lot(
   reply
 }
 
+pub fn move_now(driver: TestClient, label: Str, room: Str) -> Reply {
+  driver.post("/pallets/{label}/move", json.object().put("room", room).finish())
+}
+
 pub fn Site.move_ago(self, label: Str, room: Str, minutes: Int) -> Reply {
   @driver.post("/pallets/{label}/move", ago(json.object().put("room", room), minutes))
 }
