@@ -1,29 +1,18 @@
 // Runs the built server on real sockets and files, with the largest requests that it takes and a
 // week-old warehouse. Tests of behavior, races and failures are in src/scenes.
 import exec
-import json { Json }
+import json
 import web
-import ./site { client, Entry, open_site, Plan, Reading, receive, Sensor, start, stop }
+import ./replies { Cases, Count, Entry, History, Outcome, Plan, Report, Stock }
+import ./site { add_sensor, longest_note, open_site, Reading, recall, receive, start, stop }
 
 const pallet_count = 1_000
 const most_readings = 20_000
 const most_lots = 100
 
-data Outcome is Json { accepted: Int }
-data Point is Json { minutes: Int }
-data Timeline is Json { points: List<Point> }
-data History is Json { lots: List<Timeline> }
-data Count is Json { received: Int, stored: Int, shipped: Int }
-data Stock is Json { stock: List<Count> }
-data Cases is Json { stored: Int, shipped: Int }
-data CoveredLot is Json { cases: Int }
-data Report is Json { cases: Cases, lots: List<CoveredLot> }
-
 // Every pallet has the code, and the texts are as long as they may be.
 fn recall_everything(manager: web.Client, cases: Cases) {
-  note = "n".repeat(1_000)
-  recall = json.object().put("id", "R1").put("product", "milk").put("lot_code", "l1".pad_end(200))
-  opened = manager.post_json<Report>("/recalls", recall.put("note", note).finish())
+  opened = recall(manager, "R1", "l1".pad_end(200))
   if opened.cases != cases or opened.lots.size != pallet_count + 1 {
     panic("the recall's report is wrong")
   }
@@ -32,7 +21,7 @@ fn recall_everything(manager: web.Client, cases: Cases) {
     panic("a recalled pallet isn't held")
   }
 
-  lift = json.object().put("note", note).finish()
+  lift = json.object().put("note", longest_note).finish()
   if manager.post_json<Report>("/recalls/R1/lift", lift) != opened {
     panic("the report has changed")
   }
@@ -49,7 +38,7 @@ fn main() {
   var server = start()
   (admin, driver, manager) = open_site()
   now = Clock.now()
-  send_backlog(client(admin.post_json<Sensor>("/rooms/chiller/sensors", `{"label":"a"}`).key), now)
+  send_backlog(add_sensor(admin, "chiller"), now)
 
   receive(driver, "unmonitored", "dock", now - 2h)
   for number in 0..pallet_count { receive(driver, "P{number}", "chiller", now - 166h) }
@@ -65,7 +54,7 @@ fn main() {
   server = start()
   plan = manager.get_json<Plan>("/dispatch")
   if plan.ship.size != pallet_count - most_lots + 1
-      or plan.hold != [Entry { label: "unmonitored" }] {
+      or plan.hold != [Entry { label: "unmonitored", holds: ["unmonitored"] }] {
     panic("the dispatcher's lists are wrong")
   }
 

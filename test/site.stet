@@ -4,21 +4,13 @@ import exec
 import json { Json }
 import settings
 import web
+import ./replies { Pallet, Report, Sensor, Session }
 
 const most_bands = 100
+pub const longest_note: Text = "n".repeat(1_000)
 
-data Session is Json { token: Text }
-pub data Sensor { key: Text }
-pub Sensor is Json
-pub data Reading { celsius: F64, at: Moment }
-pub Reading is Json
+pub data Reading is Json { celsius: F64, at: Moment }
 data Band is Json { above_celsius: Int, rate: Int }
-pub data Entry { label: Text }
-pub Entry is Json
-pub data Plan { ship: List<Entry>, hold: List<Entry> }
-pub Plan is Json
-pub data Lot is Json { id: Text }
-pub data Pallet is Json { status: Text, holds: List<Text>, lots: List<Lot> }
 
 // Starts the server, and waits until it says that it's ready.
 pub fn start() -> exec.Child {
@@ -33,7 +25,7 @@ pub fn start() -> exec.Child {
   server
 }
 
-pub fn client(token: Text? = none) -> web.Client {
+fn client(token: Text? = none) -> web.Client {
   url = settings.url("URL") else panic("URL isn't set")
   var api = web.Client { site: web.site(url), timeout: 2m }
   if token is some(secret) { api.auth = web.bearer_from_secret(copy secret, url) }
@@ -62,6 +54,10 @@ fn set_tables(manager: web.Client) {
   _ = manager.request("/products/milk", web.Request { method: "PUT", body: :json(tables.finish()) })
 }
 
+pub fn add_sensor(admin: web.Client, room: Str) -> web.Client {
+  client(admin.post_json<Sensor>("/rooms/{room}/sensors", `{"label":"a"}`).key)
+}
+
 pub fn receive(
   driver: web.Client,
   label: Str,
@@ -84,6 +80,11 @@ pub fn receive(
 
 pub fn scan(by: web.Client, label: Str, event: Str, take body: json.Writer) -> Pallet {
   by.post_json<Pallet>("/pallets/{label}/{event}", body.finish())
+}
+
+pub fn recall(manager: web.Client, id: Str, code: Str) -> Report {
+  body = json.object().put("id", id).put("product", "milk").put("lot_code", code)
+  manager.post_json<Report>("/recalls", body.put("note", longest_note).finish())
 }
 
 // Sets up a warehouse for Ann's milk, and returns its admin, driver and quality manager.

@@ -1,7 +1,7 @@
 // Runs the scans that have the most to work out through the built server.
 import json
 import web
-import ./site { client, open_site, Reading, receive, scan, Sensor, start, stop }
+import ./site { add_sensor, open_site, Reading, receive, scan, start, stop }
 
 const most_sensors = 100
 const busy_rooms = 7
@@ -14,10 +14,7 @@ fn add_busy_rooms(admin: web.Client, now: Moment) -> List<Text> {
   for id in rooms {
     room = json.object().put("id", id).put("kind", "storage").put("assumed_celsius", 4)
     _ = admin.post("/rooms", :json(room.put("reading_minutes", 240).finish()))
-    for _ in 0..most_sensors {
-      sensor = admin.post_json<Sensor>("/rooms/{id}/sensors", `{"label":"a"}`)
-      _ = client(sensor.key).post("/readings", :json(backlog))
-    }
+    for _ in 0..most_sensors { _ = add_sensor(admin, id).post("/readings", :json(backlog)) }
   }
 
   rooms
