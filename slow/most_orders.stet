@@ -1,7 +1,7 @@
 // Runs the 999 orders that we promise room for through the built server, with short labels and
 // with the longest, and then orders with the most lots. README.md says how to run it.
-import /test/orders { monitor_chiller, Picking }
-import /test/site { open_site, start, stop }
+import /test/orders { Picking }
+import /test/site { monitor_chiller, open_site, start, stop }
 
 fn main() {
   server = start()

@@ -1,8 +1,8 @@
 // Runs a late move and a correction of a pallet that's been picked for many orders through the
 // built server. What they have to save grows with the orders, the pallets in each and the length of
 // their labels. slow/most_orders.stet has the largest.
-import ./orders { monitor_chiller, Picking }
-import ./site { open_site, start, stop }
+import ./orders { Picking }
+import ./site { monitor_chiller, open_site, start, stop }
 
 fn main() {
   server = start()

@@ -3,7 +3,7 @@
 import json
 import web
 import ./replies { Plan }
-import ./site { add_sensor, longest_note, Reading, recall, receive, scan }
+import ./site { longest_note, recall, receive, scan }
 
 // Each order takes one case from each of the pallets. Their labels begin with `prefix`.
 pub data Picking {
@@ -12,14 +12,6 @@ pub data Picking {
   prefix: Text,
   cases: Int = 1_000,  // On each pallet, as it arrived.
   stored_for: Duration = 600m,
-}
-
-// Gives the chiller a day of readings, so that nothing in it is held as unmonitored.
-pub fn monitor_chiller(admin: web.Client) {
-  now = Clock.now()
-  readings = List.filled_by(144, i => Reading { celsius: 3.0, at: now - 10m * i })
-  sensor = add_sensor(admin, "chiller")
-  _ = sensor.post("/readings", :json(json.object().put("readings", readings).finish()))
 }
 
 fn Picking.source(self, number: Int) -> Text { "{@prefix}P{number}" }

@@ -58,6 +58,14 @@ pub fn add_sensor(admin: web.Client, room: Str) -> web.Client {
   client(admin.post_json<Sensor>("/rooms/{room}/sensors", `{"label":"a"}`).key)
 }
 
+// Gives the chiller a day of readings, so that nothing in it is held as unmonitored.
+pub fn monitor_chiller(admin: web.Client) {
+  now = Clock.now()
+  readings = List.filled_by(144, i => Reading { celsius: 3.0, at: now - 10m * i })
+  sensor = add_sensor(admin, "chiller")
+  _ = sensor.post("/readings", :json(json.object().put("readings", readings).finish()))
+}
+
 pub fn receive(
   driver: web.Client,
   label: Str,

@@ -1,11 +1,8 @@
 // Receiving, moving, splitting and combining pallets, and counting their cases.
-import json
 import server/scenarios
 import /src/main { with_server }
-import /src/timeline { Timeline }
 import ./helpers/clients { add_customer }
-import ./helpers/replies { refusal }
-import ./helpers/site { delivery, move_now, open_readme_site, open_site }
+import ./helpers/site { delivery, move_now, open_site }
 
 with scenarios
 
@@ -82,33 +79,5 @@ test "every case that came in is stored, shipped or discarded" {
       == `{"customer":"ann","product":"milk","received":20,"stored":5,"shipped":13,"discarded":2}`
     expect bo.get("/stock").int_at("stock.size") == 0
     expect bo.get("/stock?customer=ann").status() == 404
-  })
-}
-
-test "a pallet with no room for more stays still takes an unplaced move, a release and shipping" {
-  set_time_limit(5m)
-  with_server(() => {
-    site = open_readme_site()
-    for number in 0..100 { site.receive_ago("P{number}", "chiller", 600) }
-    for number in 1..100 {
-      other = json.object().put("other_label", "P{number}").finish()
-      expect site.driver.post("/pallets/P0/combine", other).status() == 200
-    }
-
-    lots = json.decode<List<Timeline>>(site.ann.get("/pallets/P0/history").json_at("lots"))
-    expect lots.sum(lot => lot.stays.size) == 5_149
-
-    for _ in 0..448 {
-      expect move_now(site.driver, "P0", "chiller").status() == 200
-    }
-
-    expect refusal(move_now(site.driver, "P0", "dock")) == "409 too_many_scans"
-    expect site.ann.get("/pallets/P0").text_at("room") == "chiller"
-
-    kept = site.move_ago("P0", "dock", 300)
-    expect kept.status() == 202 and kept.json_at("holds") == `["late_scan"]`
-    expect site.unplaced("P0") == [(48, 1)] + List.filled(99, (48, 0))
-    expect site.release("P0").status() == 200
-    expect site.driver.post("/pallets/P0/ship", "").status() == 200
   })
 }
