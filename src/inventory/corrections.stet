@@ -1,0 +1,110 @@
+// Corrects the lot code of all the cases that arrived together.
+part of inventory
+
+// Returns the pallets that have the cases which were received on this label, even if they've left.
+fn Inventory.carriers_of(self, origin: Str) -> List<Text> {
+  claim result.all_distinct(label => label)
+  claim every label: Text {
+    result.has(label) == @lots_on(label).any(lot => lot.origin() == origin)
+  }
+
+  var labels = @pallets.all_with_key(it => it.past_labels, origin).keys()
+  labels.retain(
+    label => @pallets.get(label) is some(pallet) and pallet.lots.any(lot => lot.origin() == origin)
+  )
+  labels
+}
+
+pub spec fn Inventory.escapes(self, recalls: Recalls, origin: Str, code: Str) -> Bool {
+  any label: Text {
+    @pallets.row(label) is some(pallet) and escapes_from(pallet, recalls, origin, code)
+  }
+}
+
+// Whether an open recall covers some of those cases, and wouldn't with this code.
+pub fn Inventory.would_escape(self, recalls: Recalls, origin: Str, code: Str) -> Bool {
+  claim result == @escapes(recalls, origin, code)
+
+  @carriers_of(origin).any(label => {
+    pallet = @listed(label)
+    pallet.lots.any(lot => {
+      lot.origin() == origin
+        and code_key(lot.code()) != code_key(code)
+        and is_recalled(recalls, pallet.customer, pallet.product, lot.code())
+    })
+  })
+}
+
+// Whether each lot with this origin has had the correction, and nothing else has changed.
+pub spec fn Inventory.has_corrected(
+  self,
+  before: Inventory,
+  origin: Str,
+  correction: Correction,
+) -> Bool {
+  every label: Text {
+    if before.pallets.row(label) is some(was) {
+      @pallets.row(label) is some(pallet) and pallet.has_corrected(was, origin, correction)
+    } else {
+      @pallets.row(label) is none
+    }
+  }
+}
+
+// Whether each open recall still covers every lot that it did, even one that has left.
+pub spec fn Inventory.stays_covered(self, before: Inventory, recalls: Recalls) -> Bool {
+  every label: Text, id: Text {
+    if before.pallets.row(label) is some(was)
+        and recalls.row(id) is some(recall)
+        and recall.lifted is none {
+      every i, lot in was.lots {
+        if recall.covers(was.customer, was.product, lot.code()) {
+          @lots_on(label).get(i) is some(later)
+            and recall.covers(was.customer, was.product, later.code())
+        }
+      }
+    }
+  }
+}
+
+// Gives a new code to all the cases that were received on this label, wherever they are now.
+pub fn Inventory.correct_code(edit self, origin: Str, correction: Correction) {
+  claim @forgets_nothing(old self) and @keeps_codes(old self) and @stays_sound(old self)
+  claim @has_corrected(old self, origin, correction)
+  claim every site: Site, now: Minute {
+    (old self).escapes(site.recalls, origin, correction.code) or @keeps_holds(old self, site, now)
+  }
+
+  claim every recalls: Recalls {
+    (old self).escapes(recalls, origin, correction.code) or @keeps_reports(old self, recalls)
+  }
+
+  labels = @carriers_of(origin)
+  for done, label in labels {
+    invariant @forgets_nothing(old self) and @stays_sound(old self)
+    invariant every site: Site, now: Minute {
+      (old self).escapes(site.recalls, origin, correction.code) or @keeps_holds(old self, site, now)
+    }
+
+    invariant every recalls: Recalls {
+      (old self).escapes(recalls, origin, correction.code) or @keeps_reports(old self, recalls)
+    }
+
+    invariant every other: Text {
+      if labels[..done].has(other) {
+        old @pallets.row(other) is some(was)
+          and @pallets.row(other) is some(pallet)
+          and pallet.has_corrected(was, origin, correction)
+      } else {
+        identical(@pallets.row(other), old @pallets.row(other))
+      }
+    }
+
+    var pallet = @listed(label)
+    spec was = pallet
+    pallet.correct_code(origin, correction)
+    proof holds_outlast_correction(pallet, was, origin, correction)
+    proof reports_outlast_correction(pallet, was, origin, correction)
+    @pallets.put(label, pallet)
+  }
+}

@@ -1,0 +1,112 @@
+// What `State.rules` has proved of every change to the inventory. Only claims use this.
+part of inventory
+
+// ## Histories
+
+// Whatever some cases had been through, at least as many cases still have that in their history.
+pub spec fn Inventory.forgets_nothing(self, before: Inventory) -> Bool {
+  every past: Past { @cases_with(past) >= before.cases_with(past) }
+}
+
+spec fn Inventory.cases_with(self, past: Past) -> Int {
+  @pallets.sum(pallet => pallet.cases_with(past))
+}
+
+// ## Codes
+
+// Whether cases that arrived together have the same code, and have had the same ones before it. An
+// origin is always a label that's been used, so no later arrival can share it.
+pub spec fn Inventory.codes_agree(self) -> Bool {
+  opaque
+  every a: Text, b: Text {
+    every lot in @lots_on(a) {
+      @pallets.row(lot.origin()) is not none
+        and every other in @lots_on(b) { other.origin() != lot.origin() or other.has_codes_of(lot) }
+    }
+  }
+}
+
+spec fn Inventory.keeps_codes(self, before: Inventory) -> Bool {
+  not before.codes_agree() or @codes_agree()
+}
+
+// ## Soundness
+
+// Whether every lot's scans are in order, and every checkpoint is right unless it's stale.
+pub spec fn Inventory.is_sound(self, site: Site) -> Bool {
+  every label: Text {
+    @pallets.row(label) is not some(pallet) or is_sound_pallet(site, pallet, @final_before)
+  }
+}
+
+spec fn Inventory.stays_sound(self, before: Inventory) -> Bool {
+  every site: Site {
+    if before.is_sound(site) { @is_sound(site) }
+  }
+}
+
+// ## Holds
+
+pub spec fn Inventory.is_held(self, label: Str, site: Site, now: Minute) -> Bool {
+  @pallets.row(label) is some(pallet) and pallet.status == :stored and site.holds_back(pallet, now)
+}
+
+// Whatever some held cases had been through, at least as many with that past are still held here.
+pub spec fn Inventory.keeps_holds(self, before: Inventory, site: Site, now: Minute) -> Bool {
+  every past: Past {
+    @held_cases(site, past, now) >= before.held_cases(site, past, now)
+  }
+}
+
+spec fn Inventory.held_cases(self, site: Site, past: Past, now: Minute) -> Int {
+  @pallets.sum(pallet => held_on(site, pallet, past, now))
+}
+
+spec fn Inventory.keeps_every_hold(self, before: Inventory) -> Bool {
+  every site: Site, now: Minute {
+    if before.is_sound(site) { @keeps_holds(before, site, now) }
+  }
+}
+
+// The same rule, from the readings and scans themselves.
+pub spec fn Inventory.ships_nothing_held(self, before: Inventory, site: Site, now: Minute) -> Bool {
+  every label: Text {
+    if @pallets.row(label)?.status == :shipped and before.pallets.row(label)?.status != :shipped {
+      before.pallets.row(label)?.status == :stored and not before.is_held(label, site, now)
+    }
+  }
+}
+
+// ## Recalls' reports
+
+// Whether each open recall's report has at least as many of each arrival's cases as it had.
+pub spec fn Inventory.keeps_reports(self, before: Inventory, recalls: Recalls) -> Bool {
+  every id: Text, origin: Text {
+    if recalls.row(id) is some(recall) and recall.lifted is none {
+      @reported(recall, origin) >= before.reported(recall, origin)
+    }
+  }
+}
+
+spec fn Inventory.keeps_every_report(self, before: Inventory) -> Bool {
+  every recall: Recall, origin: Text {
+    @reported(recall, origin) >= before.reported(recall, origin)
+  }
+}
+
+spec fn Inventory.reported(self, recall: Recall, origin: Str) -> Int {
+  @pallets.sum(pallet => reported_on(pallet, recall, origin))
+}
+
+// ## Places and rows
+
+// The same rule, in a form that holds across several edits if it does for each.
+pub spec fn Inventory.keeps_places(self, before: Inventory) -> Bool {
+  every label: Text {
+    is_in_place(label, @pallets.row(label)) or not is_in_place(label, before.pallets.row(label))
+  }
+}
+
+pub spec fn Inventory.has_same_rows(self, before: Inventory) -> Bool {
+  identical(@pallets, before.pallets)
+}
