@@ -52,15 +52,15 @@ pub fn assess(edit tracer: Tracer, pallet: Pallet, now: Minute) -> Condition {
   }
 
   // Those totals are the ones that the lots' journeys give.
-  spec site = (old tracer).site()
-  claim site.products.row(pallet.product) is some(product) and every i, lot in pallet.lots {
-    if site.journey(lot.history, product).is_sound(lot.checkpoint) {
-      site.journey(lot.history, product).gives(result.lots[i].exposure, now)
+  spec facts = (old tracer).facts()
+  claim facts.products.row(pallet.product) is some(product) and every i, lot in pallet.lots {
+    if facts.journey(lot.history, product).is_sound(lot.checkpoint) {
+      facts.journey(lot.history, product).gives(result.lots[i].exposure, now)
     }
   }
 
   claim every i, lot in pallet.lots {
-    result.lots[i].is_recalled == site.is_recalled(pallet.customer, pallet.product, lot)
+    result.lots[i].is_recalled == facts.is_recalled(pallet.customer, pallet.product, lot)
   }
 
   claim if pallet.status == :stored {
@@ -88,20 +88,22 @@ pub fn condition_of(state: State, pallet: Pallet, now: Minute) -> Condition {
 }
 
 pub fn holds_on(state: State, pallet: Pallet, now: Minute) -> List<Hold> {
-  spec site = state.site()
+  spec facts = state.facts()
   claim state.products.row(pallet.product) is not none
   claim if pallet.status == :stored
       and state.products.row(pallet.product) is some(product)
-      and every lot in pallet.lots { site.journey(lot.history, product).is_sound(lot.checkpoint) } {
+      and every lot in pallet.lots {
+        facts.journey(lot.history, product).is_sound(lot.checkpoint)
+      } {
     result.has(:unmonitored)
-        == any lot in pallet.lots { site.journey(lot.history, product).needs_review(now) }
+        == any lot in pallet.lots { facts.journey(lot.history, product).needs_review(now) }
       and result.has(:expired)
-        == any lot in pallet.lots { site.journey(lot.history, product).has_expired(now) }
+        == any lot in pallet.lots { facts.journey(lot.history, product).has_expired(now) }
       and result.has(:late_scan) == any lot in pallet.lots { lot.has_late_scan }
       and result.has(:too_warm)
-        == any lot in pallet.lots { site.journey(lot.history, product).is_too_warm(now) }
+        == any lot in pallet.lots { facts.journey(lot.history, product).is_too_warm(now) }
       and result.has(:recalled)
-        == any lot in pallet.lots { site.is_recalled(pallet.customer, pallet.product, lot) }
+        == any lot in pallet.lots { facts.is_recalled(pallet.customer, pallet.product, lot) }
   }
 
   condition_of(state, pallet, now).holds
@@ -109,11 +111,11 @@ pub fn holds_on(state: State, pallet: Pallet, now: Minute) -> List<Hold> {
 
 // Whether each of the pallet's lots has a hold of its own.
 pub fn held_lots(state: State, pallet: Pallet, now: Minute) -> List<Bool> {
-  spec site = state.site()
+  spec facts = state.facts()
   claim result.size == pallet.lots.size
   claim state.products.row(pallet.product) is some(product) and every i, lot in pallet.lots {
-    if site.journey(lot.history, product).is_sound(lot.checkpoint) {
-      result[i] == site.holds_lot(pallet.customer, pallet.product, lot, now)
+    if facts.journey(lot.history, product).is_sound(lot.checkpoint) {
+      result[i] == facts.holds_lot(pallet.customer, pallet.product, lot, now)
     }
   }
 

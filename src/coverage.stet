@@ -1,7 +1,9 @@
-// Where the cases that a recall covers are now.
+// A recall's report: where the cases that it covers are now, and when a correction leaves them on
+// it.
 import json { Json }
-import ./pallet { Lot, Pallet, Status }
-import ./recall { Recall }
+import ./names { code_key }
+import ./pallet { Correction, Lot, Pallet, Status }
+import ./recall { has_open_recall, Recall, Recalls }
 
 pub data CoveredLot is Json {
   pallet: Text,
@@ -73,4 +75,32 @@ pub fn count_cases(lots: [CoveredLot]) -> CaseCounts {
 
 fn cases_in(lots: [CoveredLot], status: Status) -> Int {
   lots.sum(lot => if lot.status == status { lot.cases } else { 0 })
+}
+
+// ## Corrections, for claims
+
+// Whether an open recall covers a lot of this origin on the pallet, and wouldn't with this code.
+pub spec fn escapes_from(pallet: Pallet, recalls: Recalls, origin: Str, code: Str) -> Bool {
+  any lot in pallet.lots {
+    lot.origin() == origin
+      and code_key(lot.code()) != code_key(code)
+      and has_open_recall(recalls, pallet.customer, pallet.product, lot.code())
+  }
+}
+
+pub proof fn reports_outlast_correction(
+  later: Pallet,
+  earlier: Pallet,
+  origin: Text,
+  correction: Correction,
+) {
+  require later.has_corrected(earlier, origin, correction)
+
+  claim every recalls: Recalls, id: Text, arrival: Text {
+    if recalls.row(id) is some(recall)
+        and recall.lifted is none
+        and not escapes_from(earlier, recalls, origin, correction.code) {
+      reported_on(later, recall, arrival) >= reported_on(earlier, recall, arrival)
+    }
+  }
 }

@@ -1,31 +1,29 @@
 // Why a scan ends no hold, unless it's a release, and when a correction ends none. Only claims use
 // this. `State.rules` has it proved for every route and job.
-import ./coverage { reported_on }
-import ./journey { Site }
-import ./names { code_key }
-import ./recall { has_open_recall, Recalls }
+import ./coverage { escapes_from }
+import ./journey { Facts }
 import ./pallet { all_continue, continues, Correction, History, Lot, Pallet, Past, Step, without }
 import ./soundness { accepted_agrees, last_step, status_fits }
 import ./units { Minute, minute_of }
 
 // The lot's cases, if it has this past and a hold of its own.
-spec fn held_in(site: Site, lot: Lot, past: Past, now: Minute) -> Int {
-  if site.holds_lot(past.customer, past.product, lot, now) { lot.cases_with(past) } else { 0 }
+spec fn held_in(facts: Facts, lot: Lot, past: Past, now: Minute) -> Int {
+  if facts.holds_lot(past.customer, past.product, lot, now) { lot.cases_with(past) } else { 0 }
 }
 
-pub spec fn held_among(site: Site, lots: [Lot], past: Past, now: Minute) -> Int {
-  lots.sum(lot => held_in(site, lot, past, now))
+pub spec fn held_among(facts: Facts, lots: [Lot], past: Past, now: Minute) -> Int {
+  lots.sum(lot => held_in(facts, lot, past, now))
 }
 
 // The pallet's cases that have this past, and are being held in the warehouse.
-pub spec fn held_on(site: Site, pallet: Pallet, past: Past, now: Minute) -> Int {
+pub spec fn held_on(facts: Facts, pallet: Pallet, past: Past, now: Minute) -> Int {
   if pallet.status != :stored
       or pallet.customer != past.customer
       or pallet.product != past.product {
     return 0
   }
 
-  held_among(site, pallet.lots, past, now)
+  held_among(facts, pallet.lots, past, now)
 }
 
 // Whether the lot spends each minute before `now` in the same room, with this step or without it.
@@ -38,7 +36,7 @@ spec fn leaves_the_past(history: History, step: Step, now: Minute) -> Bool {
 }
 
 proof fn limits_stay_passed(
-  site: Site,
+  facts: Facts,
   product_id: Text,
   later: History,
   earlier: History,
@@ -47,11 +45,12 @@ proof fn limits_stay_passed(
 ) {
   require continues(later, earlier, step), leaves_the_past(earlier, step, now)
 
-  claim site.is_past_limits(product_id, later, now) == site.is_past_limits(product_id, earlier, now)
+  claim facts.is_past_limits(product_id, later, now)
+    == facts.is_past_limits(product_id, earlier, now)
 
-  if site.products.row(product_id) is some(product) {
-    a = site.journey(earlier, product)
-    b = site.journey(later, product)
+  if facts.products.row(product_id) is some(product) {
+    a = facts.journey(earlier, product)
+    b = facts.journey(later, product)
     end = a.end(now)
     prove every minute in a.arrival()..end { a.air(minute) == b.air(minute) }
     prove every minute in a.arrival()..end { a.life_used_in(minute) == b.life_used_in(minute) }
@@ -66,31 +65,31 @@ proof fn limits_stay_passed(
 }
 
 // Whether the step can't end any of these lots' holds.
-pub spec fn is_harmless(site: Site, past: Past, lots: [Lot], step: Step, now: Minute) -> Bool {
+pub spec fn is_harmless(facts: Facts, past: Past, lots: [Lot], step: Step, now: Minute) -> Bool {
   step.event != :released and every lot in lots {
     lot.has_late_scan
-      or not site.holds_lot(past.customer, past.product, lot, now)
+      or not facts.holds_lot(past.customer, past.product, lot, now)
       or leaves_the_past(lot.history, step, now)
   }
 }
 
 proof fn lots_stay_held(
-  site: Site,
+  facts: Facts,
   later: [Lot],
   earlier: [Lot],
   step: Step,
   past: Past,
   now: Minute,
 ) {
-  require all_continue(later, earlier, step), is_harmless(site, past, earlier, step, now)
+  require all_continue(later, earlier, step), is_harmless(facts, past, earlier, step, now)
 
-  claim held_among(site, later, past, now) >= held_among(site, earlier, past, now)
+  claim held_among(facts, later, past, now) >= held_among(facts, earlier, past, now)
 
   prove every i in 0..later.size {
-    held_in(site, later[i], past, now) >= held_in(site, earlier[i], past, now)
+    held_in(facts, later[i], past, now) >= held_in(facts, earlier[i], past, now)
   } by {
     if leaves_the_past(earlier[i].history, step, now) {
-      limits_stay_passed(site, past.product, later[i].history, earlier[i].history, step, now)
+      limits_stay_passed(facts, past.product, later[i].history, earlier[i].history, step, now)
     }
   }
 }
@@ -98,12 +97,12 @@ proof fn lots_stay_held(
 pub proof fn holds_outlast_scan(later: [Lot], earlier: [Lot], step: Step) {
   require all_continue(later, earlier, step)
 
-  claim every site: Site, past: Past, now: Minute {
-    if is_harmless(site, past, earlier, step, now) {
-      held_among(site, later, past, now) >= held_among(site, earlier, past, now)
+  claim every facts: Facts, past: Past, now: Minute {
+    if is_harmless(facts, past, earlier, step, now) {
+      held_among(facts, later, past, now) >= held_among(facts, earlier, past, now)
     }
   } by {
-    lots_stay_held(site, later, earlier, step, past, now)
+    lots_stay_held(facts, later, earlier, step, past, now)
   }
 }
 
@@ -121,17 +120,8 @@ pub proof fn holds_outlast_edit(later: Pallet, earlier: Pallet) {
     later.lots.size == earlier.lots.size
   require every i in 0..later.lots.size { only_gains(later.lots[i], earlier.lots[i]) }
 
-  claim every site: Site, past: Past, now: Minute {
-    held_on(site, later, past, now) >= held_on(site, earlier, past, now)
-  }
-}
-
-// Whether an open recall covers a lot of this origin on the pallet, and wouldn't with this code.
-pub spec fn escapes_from(pallet: Pallet, recalls: Recalls, origin: Str, code: Str) -> Bool {
-  any lot in pallet.lots {
-    lot.origin() == origin
-      and code_key(lot.code()) != code_key(code)
-      and has_open_recall(recalls, pallet.customer, pallet.product, lot.code())
+  claim every facts: Facts, past: Past, now: Minute {
+    held_on(facts, later, past, now) >= held_on(facts, earlier, past, now)
   }
 }
 
@@ -143,34 +133,17 @@ pub proof fn holds_outlast_correction(
 ) {
   require later.has_corrected(earlier, origin, correction)
 
-  claim every site: Site, past: Past, now: Minute {
-    if not escapes_from(earlier, site.recalls, origin, correction.code) {
-      held_on(site, later, past, now) >= held_on(site, earlier, past, now)
+  claim every facts: Facts, past: Past, now: Minute {
+    if not escapes_from(earlier, facts.recalls, origin, correction.code) {
+      held_on(facts, later, past, now) >= held_on(facts, earlier, past, now)
     }
   } by {
     if earlier.status == :stored
         and earlier.customer == past.customer
         and earlier.product == past.product {
       prove every i, was in earlier.lots {
-        held_in(site, later.lots[i], past, now) >= held_in(site, was, past, now)
+        held_in(facts, later.lots[i], past, now) >= held_in(facts, was, past, now)
       }
-    }
-  }
-}
-
-pub proof fn reports_outlast_correction(
-  later: Pallet,
-  earlier: Pallet,
-  origin: Text,
-  correction: Correction,
-) {
-  require later.has_corrected(earlier, origin, correction)
-
-  claim every recalls: Recalls, id: Text, arrival: Text {
-    if recalls.row(id) is some(recall)
-        and recall.lifted is none
-        and not escapes_from(earlier, recalls, origin, correction.code) {
-      reported_on(later, recall, arrival) >= reported_on(earlier, recall, arrival)
     }
   }
 }
@@ -195,17 +168,17 @@ pub proof fn holds_outlast_split(rest: Pallet, new: Pallet, was: Pallet, index: 
     all_continue(new.lots, [taken], new.last_scan)
 
   spec is_in_place = status_fits(was) and every lot in was.lots { last_step(lot) == was.last_scan }
-  claim every site: Site, past: Past, now: Minute {
+  claim every facts: Facts, past: Past, now: Minute {
     if is_in_place {
-      held_on(site, rest, past, now) + held_on(site, new, past, now)
-        >= held_on(site, was, past, now)
+      held_on(facts, rest, past, now) + held_on(facts, new, past, now)
+        >= held_on(facts, was, past, now)
     }
   } by {
     if is_in_place and was.status == :stored {
-      prove held_among(site, left, past, now) + held_among(site, [taken], past, now)
-        == held_among(site, was.lots, past, now)
-      lots_stay_held(site, rest.lots, left, rest.last_scan, past, now)
-      lots_stay_held(site, new.lots, [taken], new.last_scan, past, now)
+      prove held_among(facts, left, past, now) + held_among(facts, [taken], past, now)
+        == held_among(facts, was.lots, past, now)
+      lots_stay_held(facts, rest.lots, left, rest.last_scan, past, now)
+      lots_stay_held(facts, new.lots, [taken], new.last_scan, past, now)
     }
   }
 }

@@ -9,12 +9,14 @@ import server/store
 import ./access { Viewer }
 import ./assessing { assess, Hold }
 import ./checkpoints
-import ./coverage { covered_cases, covered_on, CoveredLot, listed_cases, reported_on }
-import ./holding {
-  escapes_from, held_on, holds_outlast_correction, holds_outlast_edit, holds_outlast_scan,
-  holds_outlast_split, reports_outlast_correction,
+import ./coverage {
+  covered_cases, covered_on, CoveredLot, escapes_from, listed_cases, reported_on,
+  reports_outlast_correction,
 }
-import ./journey { Site }
+import ./holding {
+  held_on, holds_outlast_correction, holds_outlast_edit, holds_outlast_scan, holds_outlast_split,
+}
+import ./journey { Facts }
 import ./names { code_key }
 import ./pallet {
   all_continue, Cases, continues, Correction, Event, History, Lot, Pallet, Past, Scan, Status, Step,

@@ -44,7 +44,7 @@ test "the rules refuse a history that's cut short or rewritten" {
 test "the rules refuse an unplaced move that's dropped, or that doesn't hold its cases" {
   before = with_one_pallet()
   var after = copy before
-  expect after.keep_for_review("A", "shed", scan_at(3)) and after.keeps_histories(before)
+  expect after.add_unplaced_move("A", "shed", scan_at(3)) and after.keeps_histories(before)
   expect not before.keeps_histories(after)
 
   expect after.pallets.update("A", it => it.lots[0].has_late_scan = false)

@@ -10,37 +10,37 @@ import ./recall { has_open_recall, Recalls }
 import ./units { Celsius, Degrees, Minute, minute_of }
 
 // The tables that totals and holds are worked out from.
-pub spec data Site {
+pub spec data Facts {
   rooms: Rooms,
   readings: Readings,
   products: store.Table<Text, Product>,
   recalls: Recalls,
 }
 
-pub spec fn Site.journey(self, history: History, product: Product) -> Journey {
+pub spec fn Facts.journey(self, history: History, product: Product) -> Journey {
   Journey { history, product, rooms: @rooms, readings: @readings }
 }
 
 // Whether cases with this history are over their allowance, out of shelf life or too warm.
-pub spec fn Site.is_past_limits(self, product_id: Str, history: History, now: Minute) -> Bool {
+pub spec fn Facts.is_past_limits(self, product_id: Str, history: History, now: Minute) -> Bool {
   opaque
   product = @products.row(product_id) else return true
   journey = @journey(history, product)
   journey.needs_review(now) or journey.has_expired(now) or journey.is_too_warm(now)
 }
 
-pub spec fn Site.is_recalled(self, customer: Str, product_id: Str, lot: Lot) -> Bool {
+pub spec fn Facts.is_recalled(self, customer: Str, product_id: Str, lot: Lot) -> Bool {
   has_open_recall(@recalls, customer, product_id, lot.code())
 }
 
 // Whether the lot has a hold of its own.
-pub spec fn Site.holds_lot(self, customer: Str, product_id: Str, lot: Lot, now: Minute) -> Bool {
+pub spec fn Facts.holds_lot(self, customer: Str, product_id: Str, lot: Lot, now: Minute) -> Bool {
   lot.has_late_scan
     or @is_past_limits(product_id, lot.history, now)
     or @is_recalled(customer, product_id, lot)
 }
 
-pub spec fn Site.holds_back(self, pallet: Pallet, now: Minute) -> Bool {
+pub spec fn Facts.holds_back(self, pallet: Pallet, now: Minute) -> Bool {
   opaque
   @products.row(pallet.product) is none
     or any lot in pallet.lots { @holds_lot(pallet.customer, pallet.product, lot, now) }

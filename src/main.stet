@@ -14,7 +14,7 @@ import ./checkpoints
 import ./privacy
 import ./products
 import ./recalls
-import ./reports
+import ./pallet_reads
 import ./rooms
 import ./scans
 import ./sensors
@@ -27,7 +27,7 @@ fn add_routes(edit router: http.Router<Text>) {
   products.add_routes(edit router)
   scans.add_routes(edit router)
   recalls.add_routes(edit router)
-  reports.add_routes(edit router)
+  pallet_reads.add_routes(edit router)
   checkpoints.add_jobs(edit router)
   router.health("/healthz", () => true)
 }

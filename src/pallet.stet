@@ -16,7 +16,7 @@ pub Event is Json
 pub data Step {
   event: Event,
   at: Moment,
-  recorded_at: Moment? = none,  // When the server got it. The first release didn't save this.
+  recorded_at: Moment? = none,  // When the server got it. The first version didn't save this.
   pallet: Text,
   room: Text,
   by: Text,
@@ -26,8 +26,8 @@ pub data Step {
 // `code` is the supplier's, as the driver entered it. `Lot.code` takes in any corrections.
 pub data Arrival { code: Text, celsius: Celsius, shelf_life_minutes: MinuteCount }
 
-// The total warmth that a lot showed as it was released. Late readings can change the total, so
-// this can't be worked out afterward.
+// What the quality manager saw as they reviewed a lot and released it, which is its total warmth.
+// Late readings can change the total, so this can't be worked out afterward.
 pub data Review { minute: Minute, warmth: Degrees }
 
 // A history is a lot's own copy, so it doesn't depend on what becomes of the pallets that it names.
@@ -511,7 +511,7 @@ pub fn Pallet.hold_for_late_scan(edit self, chosen: [Bool]) {
 }
 
 // Whether each lot that the move concerns lists it and is held, and nothing else has changed.
-pub spec fn Pallet.has_kept(self, before: Pallet, move: Step) -> Bool {
+pub spec fn Pallet.has_added_unplaced_move(self, before: Pallet, move: Step) -> Bool {
   identical(self, Pallet { ..before, lots: @lots })
     and @lots.size == before.lots.size
     and every i, was in before.lots {
@@ -526,9 +526,9 @@ pub spec fn Pallet.has_kept(self, before: Pallet, move: Step) -> Bool {
 }
 
 // Adds an unplaced move to the lots that it concerns, and holds them.
-pub fn Pallet.keep_for_review(edit self, move: Step) {
+pub fn Pallet.add_unplaced_move(edit self, move: Step) {
   claim @cases() == (old self).cases()
-  claim @has_kept(old self, move)
+  claim @has_added_unplaced_move(old self, move)
   claim every past: Past { @cases_with(past) >= (old self).cases_with(past) }
 
   for edit lot in @lots {

@@ -3,7 +3,7 @@
 // those in two worlds.
 import error
 import ./inventory { Inventory }
-import ./reports { HistoryView, Window }
+import ./pallet_reads { HistoryView, Window }
 import ./state { State }
 import ./views { PalletView }
 
@@ -14,8 +14,8 @@ type Outcome = pallet(PalletView) | history(HistoryView) | refused(error.Error)
 fn outcome_of(state: State, user_id: Str, get: Get, label: Str, now: Moment) -> Outcome {
   {
     match get {
-      :pallet => Outcome.pallet(reports.pallet_reply(state, user_id, label, now))
-      :history(window) => :history(reports.history_reply(state, user_id, label, window, now))
+      :pallet => Outcome.pallet(pallet_reads.pallet_reply(state, user_id, label, now))
+      :history(window) => :history(pallet_reads.history_reply(state, user_id, label, window, now))
     }
   } catch refusal {
     :refused(refusal)

@@ -139,10 +139,10 @@ fn move(caller: SignedIn<Text>, request: Request, label: Code, wanted: Move) -> 
 fn apply_move(edit state: State, tx: Tx, label: Str, room: Str, scan: Scan) -> u16 {
   claim state.inventory.keeps_places((old state).inventory)
   claim if succeeds and (old state).is_sound() and scan.recorded_at == tx.now {
-    state.inventory.keeps_holds((old state).inventory, (old state).site(), minute_of(tx.now))
+    state.inventory.keeps_holds((old state).inventory, (old state).facts(), minute_of(tx.now))
   }
 
-  if state.inventory.keep_for_review(label, room, scan) { return 202 }
+  if state.inventory.add_unplaced_move(label, room, scan) { return 202 }
   if scan.is_late() { secure_holds(edit state, tx, label) }
   state.inventory.move(label, room, scan)
   200
@@ -152,7 +152,7 @@ fn apply_move(edit state: State, tx: Tx, label: Str, room: Str, scan: Scan) -> u
 // held first gets a hold that no scan can end.
 fn secure_holds(edit state: State, tx: Tx, label: Str) {
   claim if succeeds and (old state).is_sound() {
-    state.inventory.has_secured(label, state.site(), minute_of(tx.now))
+    state.inventory.has_secured(label, state.facts(), minute_of(tx.now))
   }
 
   pallet = state.inventory.pallet(access.permit(state, tx.user_id, :scan), label)
@@ -180,7 +180,7 @@ fn combine(caller: SignedIn<Text>, request: Request, label: Code, wanted: Combin
 
 fn current_holds(state: State, tx: Tx, label: Str) -> List<Hold> {
   claim if succeeds and state.is_sound() {
-    result.is_empty() == not state.inventory.is_held(label, state.site(), minute_of(tx.now))
+    result.is_empty() == not state.inventory.is_held(label, state.facts(), minute_of(tx.now))
   }
 
   viewer = access.permit(state, tx.user_id, :ship)

@@ -3,23 +3,23 @@
 import ./air_spec { air_at, last_before, measured_at, Sample }
 import ./climate { Readings, Room }
 import ./exposure { Exposure }
-import ./journey { Journey, Site }
+import ./journey { Journey, Facts }
 import ./pallet { continues, Lot, Pallet, Step }
 import ./product { Product }
 import ./units { minute_of }
 
 // Whether the lot's scans are in order, and any checkpoint that only counts final minutes is right.
-pub spec fn is_sound_lot(site: Site, product_id: Str, lot: Lot, final_before: Int) -> Bool {
+pub spec fn is_sound_lot(facts: Facts, product_id: Str, lot: Lot, final_before: Int) -> Bool {
   opaque
   saved = lot.checkpoint else return lot.history.is_in_order()
   if saved.until > final_before { return lot.history.is_in_order() }
-  product = site.products.row(product_id) else return false
-  site.journey(lot.history, product).is_sound(saved)
+  product = facts.products.row(product_id) else return false
+  facts.journey(lot.history, product).is_sound(saved)
 }
 
-pub spec fn is_sound_pallet(site: Site, pallet: Pallet, final_before: Int) -> Bool {
+pub spec fn is_sound_pallet(facts: Facts, pallet: Pallet, final_before: Int) -> Bool {
   status_fits(pallet) and every lot in pallet.lots {
-    is_sound_lot(site, pallet.product, lot, final_before) and last_step(lot) == pallet.last_scan
+    is_sound_lot(facts, pallet.product, lot, final_before) and last_step(lot) == pallet.last_scan
   }
 }
 
@@ -45,7 +45,7 @@ pub spec fn same_tables_before(a: Product, b: Product, until: Int) -> Bool {
 }
 
 // Whether `later` says all that `earlier` did of the minutes before `until`.
-pub spec fn keeps_the_past(later: Site, earlier: Site, until: Int) -> Bool {
+pub spec fn keeps_the_past(later: Facts, earlier: Facts, until: Int) -> Bool {
   keeps_rooms = every id: Text {
     earlier.rooms.row(id) is not some(room) or later.rooms.row(id) == room
   }
@@ -133,8 +133,8 @@ proof fn totals_agree(a: Journey, b: Journey, saved: Exposure) {
 }
 
 proof fn lot_outlasts_change(
-  later: Site,
-  earlier: Site,
+  later: Facts,
+  earlier: Facts,
   product_id: Text,
   lot: Lot,
   final_before: Int,
@@ -162,7 +162,12 @@ proof fn lot_outlasts_change(
   }
 }
 
-pub proof fn pallet_outlasts_change(later: Site, earlier: Site, pallet: Pallet, final_before: Int) {
+pub proof fn pallet_outlasts_change(
+  later: Facts,
+  earlier: Facts,
+  pallet: Pallet,
+  final_before: Int,
+) {
   require is_sound_pallet(earlier, pallet, final_before),
     keeps_the_past(later, earlier, final_before)
 
@@ -174,26 +179,26 @@ pub proof fn pallet_outlasts_change(later: Site, earlier: Site, pallet: Pallet, 
 }
 
 proof fn lot_outlasts_scan(
-  site: Site,
+  facts: Facts,
   product_id: Text,
   later: Lot,
   earlier: Lot,
   step: Step,
   final_before: Int,
 ) {
-  require is_sound_lot(site, product_id, earlier, final_before)
+  require is_sound_lot(facts, product_id, earlier, final_before)
   require continues(later.history, earlier.history, step), later.checkpoint == earlier.checkpoint
   require last_step(earlier).at <= step.at, minute_of(step.at) >= final_before
 
-  claim is_sound_lot(site, product_id, later, final_before) and last_step(later) == step
+  claim is_sound_lot(facts, product_id, later, final_before) and last_step(later) == step
 
   prove later.history.is_in_order()
 
   if earlier.checkpoint is some(saved)
       and saved.until <= final_before
-      and site.products.row(product_id) is some(product) {
-    a = site.journey(earlier.history, product)
-    b = site.journey(later.history, product)
+      and facts.products.row(product_id) is some(product) {
+    a = facts.journey(earlier.history, product)
+    b = facts.journey(later.history, product)
     prove every minute in a.arrival()..saved.until { a.room_id(minute) == b.room_id(minute) }
     prove every minute in a.arrival()..saved.until { a.air(minute) == b.air(minute) }
     prove every minute in a.arrival()..saved.until { a.shown_in(minute) == b.shown_in(minute) }
@@ -211,9 +216,9 @@ pub spec fn comes_from(pallet: Pallet, earlier: [Lot]) -> Bool {
   }
 }
 
-spec fn can_take(site: Site, pallet: Pallet, earlier: [Lot], final_before: Int) -> Bool {
+spec fn can_take(facts: Facts, pallet: Pallet, earlier: [Lot], final_before: Int) -> Bool {
   minute_of(pallet.last_scan.at) >= final_before and every lot in earlier {
-    is_sound_lot(site, pallet.product, lot, final_before)
+    is_sound_lot(facts, pallet.product, lot, final_before)
       and last_step(lot).at <= pallet.last_scan.at
   }
 }
@@ -221,17 +226,19 @@ spec fn can_take(site: Site, pallet: Pallet, earlier: [Lot], final_before: Int) 
 pub proof fn pallet_outlasts_scan(pallet: Pallet, earlier: [Lot], final_before: Int) {
   require comes_from(pallet, earlier), status_fits(pallet)
 
-  claim every site: Site {
-    if can_take(site, pallet, earlier, final_before) { is_sound_pallet(site, pallet, final_before) }
+  claim every facts: Facts {
+    if can_take(facts, pallet, earlier, final_before) {
+      is_sound_pallet(facts, pallet, final_before)
+    }
   } by {
     prove every lot in pallet.lots {
-      is_sound_lot(site, pallet.product, lot, final_before) and last_step(lot) == pallet.last_scan
+      is_sound_lot(facts, pallet.product, lot, final_before) and last_step(lot) == pallet.last_scan
     } by {
       if earlier.first_where(
         it => continues(lot.history, it.history, pallet.last_scan)
           and lot.checkpoint == it.checkpoint
       ) is some(source) {
-        lot_outlasts_scan(site, pallet.product, lot, source, pallet.last_scan, final_before)
+        lot_outlasts_scan(facts, pallet.product, lot, source, pallet.last_scan, final_before)
       }
     }
   }

@@ -7,7 +7,7 @@ import ./access
 import ./assessing { holds_on }
 import ./climate { Readings, Room }
 import ./inventory { Inventory, outlasts_change }
-import ./journey { Site }
+import ./journey { Facts }
 import ./names { Code, Name }
 import ./product { Product }
 import ./recall { only_opens_or_lifts, Recalls }
@@ -51,14 +51,14 @@ pub const store_options = saved_state.Options {
 // take seconds. Without one, the server stops a change after a second.
 pub const long_change = 2m
 
-pub spec fn State.site(self) -> Site {
-  Site { rooms: @rooms, readings: @readings, products: @products, recalls: @recalls }
+pub spec fn State.facts(self) -> Facts {
+  Facts { rooms: @rooms, readings: @readings, products: @products, recalls: @recalls }
 }
 
 // Whether every lot's scans are in order, and every checkpoint is right unless it's stale. The
 // claims on a lot's totals need this. It's true of a new server, and `rules` has every change keep
 // it true.
-pub spec fn State.is_sound(self) -> Bool { @inventory.is_sound(@site()) }
+pub spec fn State.is_sound(self) -> Bool { @inventory.is_sound(@facts()) }
 
 pub proof fn new_state_is_sound() { claim State {}.is_sound() }
 pub proof fn new_codes_agree() { claim State {}.inventory.codes_agree() }
@@ -128,11 +128,11 @@ pub State is saved_state.Stored {
     tx.guard_rule("a held pallet doesn't ship", none_held)
 
     if not tx.skips_proof {
-      proved require keeps_the_past(after.site(), before.site(), inventory.final_before)
-      proof outlasts_change(inventory, after.site(), before.site())
+      proved require keeps_the_past(after.facts(), before.facts(), inventory.final_before)
+      proof outlasts_change(inventory, after.facts(), before.facts())
       proved require if before.is_sound() { after.is_sound() }
       proved require if before.is_sound() {
-        inventory.ships_nothing_held(before.inventory, before.site(), now)
+        inventory.ships_nothing_held(before.inventory, before.facts(), now)
       }
 
       // Saving readings or tables rewrites no pallet, so the warehouse's size can't get in its way.
@@ -147,7 +147,7 @@ pub State is saved_state.Stored {
 
       // With the readings, tables and recalls as they were, nobody else ends a hold in any way.
       proved require if before.is_sound() and not is_manager {
-        inventory.keeps_holds(before.inventory, before.site(), now)
+        inventory.keeps_holds(before.inventory, before.facts(), now)
       }
     }
   }

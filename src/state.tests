@@ -21,8 +21,8 @@ fn broken_rule(
   before.recalls.insert("open", recall_of(recalled))
   before.recalls.insert("lifted", Recall { ..recall_of("L1"), lifted: decision() })
   if checkpoint is some(until) {
-    site = copy before
-    var tracer = Tracer(site)
+    unedited = copy before
+    var tracer = Tracer(unedited)
     before.inventory.set_checkpoints("B", until, edit tracer)
   }
 

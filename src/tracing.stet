@@ -6,7 +6,7 @@ import server/store
 import ./air_spec { air_at }
 import ./climate { Air, Readings, Room, Rooms }
 import ./exposure { Exposure, lagged }
-import ./journey { Journey, Site, totals_only_grow }
+import ./journey { Journey, Facts, totals_only_grow }
 import ./pallet { History, Lot, Pallet }
 import ./product { Product }
 import ./recall { is_recalled, Recalls }
@@ -35,8 +35,8 @@ pub fn Tracer.new(state: State) -> Tracer {
   }
 }
 
-pub spec fn Tracer.site(self) -> Site {
-  Site { rooms: @rooms, readings: @readings, products: @products, recalls: @recalls }
+pub spec fn Tracer.facts(self) -> Facts {
+  Facts { rooms: @rooms, readings: @readings, products: @products, recalls: @recalls }
 }
 
 pub fn Tracer.product_of(self, pallet: Pallet) -> Product {
@@ -64,7 +64,7 @@ pub fn Tracer.advance(
   claim exposure.until == max(old exposure.until, history.end(until))
   claim exposure.life_used >= old exposure.life_used and exposure.warmth >= old exposure.warmth
 
-  spec journey = (old self).site().journey(history, product)
+  spec journey = (old self).facts().journey(history, product)
   claim if journey.resumes_from(old exposure) {
     journey.has_totals(exposure)
       and exposure.unreviewed_minutes == journey.unreviewed(exposure.until)
@@ -115,7 +115,7 @@ fn Tracer.stay(
   claim exposure.until == max(old exposure.until, until)
   claim exposure.life_used >= old exposure.life_used and exposure.warmth >= old exposure.warmth
 
-  spec journey = (old self).site().journey(history, product)
+  spec journey = (old self).facts().journey(history, product)
   spec from = old exposure.until
   spec is_on_track = journey.has_totals(old exposure)
     and old exposure.unreviewed_minutes == journey.unreviewed(from)
@@ -158,8 +158,8 @@ fn Tracer.stay(
 }
 
 pub fn Tracer.exposure(edit self, lot: Lot, product: Product, until: Minute) -> Exposure {
-  spec journey = (old self).site().journey(lot.history, product)
-  claim identical(@site(), (old self).site())
+  spec journey = (old self).facts().journey(lot.history, product)
+  claim identical(@facts(), (old self).facts())
   claim if journey.is_sound(lot.checkpoint) { journey.gives(result, until) }
 
   var exposure = if lot.checkpoint is some(saved) and saved.until <= until {
@@ -182,7 +182,7 @@ pub fn cooling_restores_nothing(
   now: Minute,
   later: Minute,
 ) -> Bool {
-  spec journey = (old tracer).site().journey(lot.history, product)
+  spec journey = (old tracer).facts().journey(lot.history, product)
   claim if journey.is_sound(lot.checkpoint) and now <= later { result }
 
   (first, second) = (tracer.exposure(lot, product, now), tracer.exposure(lot, product, later))
@@ -204,7 +204,7 @@ pub fn checkpoint_changes_nothing(
   product: Product,
   now: Minute,
 ) -> Bool {
-  claim if (old tracer).site().journey(lot.history, product).is_sound(lot.checkpoint) { result }
+  claim if (old tracer).facts().journey(lot.history, product).is_sound(lot.checkpoint) { result }
 
   tracer.exposure(lot, product, now)
     == tracer.exposure(Lot { ..lot, checkpoint: none }, product, now)

@@ -8,7 +8,7 @@ pub fn Inventory.checkpoint_times(self) -> store.Times<Text> {
 pub fn Inventory.set_checkpoints(edit self, label: Str, wanted: Minute, edit tracer: Tracer) {
   claim @forgets_nothing(old self) and @keeps_codes(old self) and @keeps_every_hold(old self)
   claim @keeps_every_report(old self)
-  claim if (old self).is_sound((old tracer).site()) { @is_sound((old tracer).site()) }
+  claim if (old self).is_sound((old tracer).facts()) { @is_sound((old tracer).facts()) }
 
   // Making more minutes final would bring a stale checkpoint back into use.
   until = if wanted > @final_before and @find_stale() is not none { @final_before } else { wanted }

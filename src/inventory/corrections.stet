@@ -71,8 +71,8 @@ pub spec fn Inventory.stays_covered(self, before: Inventory, recalls: Recalls) -
 pub fn Inventory.correct_code(edit self, origin: Str, correction: Correction) {
   claim @forgets_nothing(old self) and @keeps_codes(old self) and @stays_sound(old self)
   claim @has_corrected(old self, origin, correction)
-  claim every site: Site, now: Minute {
-    (old self).escapes(site.recalls, origin, correction.code) or @keeps_holds(old self, site, now)
+  claim every facts: Facts, now: Minute {
+    (old self).escapes(facts.recalls, origin, correction.code) or @keeps_holds(old self, facts, now)
   }
 
   claim every recalls: Recalls {
@@ -82,8 +82,9 @@ pub fn Inventory.correct_code(edit self, origin: Str, correction: Correction) {
   labels = @carriers_of(origin)
   for done, label in labels {
     invariant @forgets_nothing(old self) and @stays_sound(old self)
-    invariant every site: Site, now: Minute {
-      (old self).escapes(site.recalls, origin, correction.code) or @keeps_holds(old self, site, now)
+    invariant every facts: Facts, now: Minute {
+      (old self).escapes(facts.recalls, origin, correction.code)
+        or @keeps_holds(old self, facts, now)
     }
 
     invariant every recalls: Recalls {

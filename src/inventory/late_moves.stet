@@ -26,10 +26,10 @@ fn Inventory.has_move(self, move: Step) -> Bool {
 }
 
 // Whether each lot that the move concerns lists it and is held, and no other has changed.
-spec fn Inventory.has_kept(self, before: Inventory, move: Step) -> Bool {
+spec fn Inventory.has_added_unplaced_move(self, before: Inventory, move: Step) -> Bool {
   every label: Text {
     if before.pallets.row(label) is some(was) {
-      @pallets.row(label) is some(pallet) and pallet.has_kept(was, move)
+      @pallets.row(label) is some(pallet) and pallet.has_added_unplaced_move(was, move)
     } else {
       @pallets.row(label) is none
     }
@@ -39,22 +39,22 @@ spec fn Inventory.has_kept(self, before: Inventory, move: Step) -> Bool {
 // A move that's dated before its pallet's last scan may contradict the scans after it, so it isn't
 // fitted in. This keeps it with the cases that were on the pallet then, wherever they are now. It
 // returns false for any other move, a repeat, or one from before the pallet existed.
-pub fn Inventory.keep_for_review(edit self, label: Str, room: Str, scan: Scan) -> Bool {
+pub fn Inventory.add_unplaced_move(edit self, label: Str, room: Str, scan: Scan) -> Bool {
   claim @forgets_nothing(old self) and @stays_sound(old self) and @keeps_every_hold(old self)
   claim @keeps_every_report(old self)
   claim @keeps_codes(old self)
   claim @keeps_places(old self)
 
-  spec kept = scan.step(:moved, label, room)
+  spec unplaced = scan.step(:moved, label, room)
   spec is_early = old @pallets.row(label) is some(pallet) and scan.at < pallet.last_scan.at
   spec existed = any other: Text {
     (old self).lots_on(other).any(lot => lot.was_on(label, scan.at))
   }
 
-  spec is_repeat = any other: Text { (old self).lots_on(other).any(lot => lot.has_move(kept)) }
+  spec is_repeat = any other: Text { (old self).lots_on(other).any(lot => lot.has_move(unplaced)) }
   claim if is_early and existed and not is_repeat { succeeds and result }
   claim if succeeds and result {
-    is_early and existed and @has_kept(old self, kept)
+    is_early and existed and @has_added_unplaced_move(old self, unplaced)
   } else {
     identical(self, old self)
   }
@@ -69,7 +69,7 @@ pub fn Inventory.keep_for_review(edit self, label: Str, room: Str, scan: Scan) -
       if labels[..done].has(other) {
         old @pallets.row(other) is some(was)
           and @pallets.row(other) is some(pallet)
-          and pallet.has_kept(was, move)
+          and pallet.has_added_unplaced_move(was, move)
       } else {
         identical(@pallets.row(other), old @pallets.row(other))
       }
@@ -77,7 +77,7 @@ pub fn Inventory.keep_for_review(edit self, label: Str, room: Str, scan: Scan) -
 
     var pallet = @listed(carrier)
     spec was = pallet
-    pallet.keep_for_review(move)
+    pallet.add_unplaced_move(move)
     proof holds_outlast_edit(pallet, was)
     @pallets.put(carrier, pallet)
   }
@@ -100,10 +100,10 @@ spec fn Inventory.has_same_scans(self, before: Inventory) -> Bool {
 }
 
 // Whether each of the pallet's held lots has the hold that no scan can end.
-pub spec fn Inventory.has_secured(self, label: Str, site: Site, now: Minute) -> Bool {
+pub spec fn Inventory.has_secured(self, label: Str, facts: Facts, now: Minute) -> Bool {
   pallet = @pallets.row(label) else return true
   every lot in pallet.lots {
-    lot.has_late_scan or not site.holds_lot(pallet.customer, pallet.product, lot, now)
+    lot.has_late_scan or not facts.holds_lot(pallet.customer, pallet.product, lot, now)
   }
 }
 

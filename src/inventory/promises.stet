@@ -33,46 +33,51 @@ spec fn Inventory.keeps_codes(self, before: Inventory) -> Bool {
 // ## Soundness
 
 // Whether every lot's scans are in order, and every checkpoint is right unless it's stale.
-pub spec fn Inventory.is_sound(self, site: Site) -> Bool {
+pub spec fn Inventory.is_sound(self, facts: Facts) -> Bool {
   every label: Text {
-    @pallets.row(label) is not some(pallet) or is_sound_pallet(site, pallet, @final_before)
+    @pallets.row(label) is not some(pallet) or is_sound_pallet(facts, pallet, @final_before)
   }
 }
 
 spec fn Inventory.stays_sound(self, before: Inventory) -> Bool {
-  every site: Site {
-    if before.is_sound(site) { @is_sound(site) }
+  every facts: Facts {
+    if before.is_sound(facts) { @is_sound(facts) }
   }
 }
 
 // ## Holds
 
-pub spec fn Inventory.is_held(self, label: Str, site: Site, now: Minute) -> Bool {
-  @pallets.row(label) is some(pallet) and pallet.status == :stored and site.holds_back(pallet, now)
+pub spec fn Inventory.is_held(self, label: Str, facts: Facts, now: Minute) -> Bool {
+  @pallets.row(label) is some(pallet) and pallet.status == :stored and facts.holds_back(pallet, now)
 }
 
 // Whatever some held cases had been through, at least as many with that past are still held here.
-pub spec fn Inventory.keeps_holds(self, before: Inventory, site: Site, now: Minute) -> Bool {
+pub spec fn Inventory.keeps_holds(self, before: Inventory, facts: Facts, now: Minute) -> Bool {
   every past: Past {
-    @held_cases(site, past, now) >= before.held_cases(site, past, now)
+    @held_cases(facts, past, now) >= before.held_cases(facts, past, now)
   }
 }
 
-spec fn Inventory.held_cases(self, site: Site, past: Past, now: Minute) -> Int {
-  @pallets.sum(pallet => held_on(site, pallet, past, now))
+spec fn Inventory.held_cases(self, facts: Facts, past: Past, now: Minute) -> Int {
+  @pallets.sum(pallet => held_on(facts, pallet, past, now))
 }
 
 spec fn Inventory.keeps_every_hold(self, before: Inventory) -> Bool {
-  every site: Site, now: Minute {
-    if before.is_sound(site) { @keeps_holds(before, site, now) }
+  every facts: Facts, now: Minute {
+    if before.is_sound(facts) { @keeps_holds(before, facts, now) }
   }
 }
 
 // The same rule, from the readings and scans themselves.
-pub spec fn Inventory.ships_nothing_held(self, before: Inventory, site: Site, now: Minute) -> Bool {
+pub spec fn Inventory.ships_nothing_held(
+  self,
+  before: Inventory,
+  facts: Facts,
+  now: Minute,
+) -> Bool {
   every label: Text {
     if @pallets.row(label)?.status == :shipped and before.pallets.row(label)?.status != :shipped {
-      before.pallets.row(label)?.status == :stored and not before.is_held(label, site, now)
+      before.pallets.row(label)?.status == :stored and not before.is_held(label, facts, now)
     }
   }
 }

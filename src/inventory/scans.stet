@@ -66,10 +66,10 @@ pub fn Inventory.move(edit self, label: Str, room: Str, scan: Scan) {
   claim if minute_of(scan.at) >= @final_before { @stays_sound(old self) }
   claim if succeeds { @has_saved(old self, label, :moved, room, scan) }
   claim @keeps_places(old self)
-  claim every site: Site, now: Minute {
-    if (old self).is_sound(site)
-        and (minute_of(scan.at) >= now or (old self).has_secured(label, site, now)) {
-      @keeps_holds(old self, site, now)
+  claim every facts: Facts, now: Minute {
+    if (old self).is_sound(facts)
+        and (minute_of(scan.at) >= now or (old self).has_secured(label, facts, now)) {
+      @keeps_holds(old self, facts, now)
     }
   }
 
@@ -89,15 +89,15 @@ pub fn Inventory.ship(edit self, label: Str, holds: [Hold], scan: Scan) {
     @has_saved(old self, label, :shipped, none, scan) and holds.is_empty()
   }
 
-  claim every site: Site, now: Minute {
-    if not (old self).is_held(label, site, now) { @keeps_holds(old self, site, now) }
+  claim every facts: Facts, now: Minute {
+    if not (old self).is_held(label, facts, now) { @keeps_holds(old self, facts, now) }
   }
 
   var pallet = @to_scan(label)
 
   // This step keeps the proof on holds quick.
-  prove every site: Site, past: Past, now: Minute {
-    @is_held(label, site, now) or held_on(site, pallet, past, now) == 0
+  prove every facts: Facts, past: Past, now: Minute {
+    @is_held(label, facts, now) or held_on(facts, pallet, past, now) == 0
   }
 
   pallet.ship(holds, scan)
@@ -185,10 +185,10 @@ pub fn Inventory.combine(edit self, label: Str, other_label: Str, scan: Scan) {
   pallet.combine(edit other, scan)
   check_size(pallet)
   proof holds_outlast_scan(pallet.lots, @lots_on(label) + @lots_on(other_label), pallet.last_scan)
-  prove every site: Site, past: Past, now: Minute {
-    if @is_sound(site) {
-      held_on(site, pallet, past, now)
-        >= held_on(site, was, past, now) + held_on(site, other_was, past, now)
+  prove every facts: Facts, past: Past, now: Minute {
+    if @is_sound(facts) {
+      held_on(facts, pallet, past, now)
+        >= held_on(facts, was, past, now) + held_on(facts, other_was, past, now)
     }
   }
 

@@ -24,7 +24,7 @@ proof fn covers_one_more(inventory: Inventory, labels: [Text], done: Int, recall
   }
 }
 
-pub proof fn outlasts_change(inventory: Inventory, later: Site, earlier: Site) {
+pub proof fn outlasts_change(inventory: Inventory, later: Facts, earlier: Facts) {
   spec holds =
     inventory.is_sound(earlier) and keeps_the_past(later, earlier, inventory.final_before)
   claim if holds { inventory.is_sound(later) }
