@@ -1,6 +1,7 @@
 // How a pallet is doing, from what each of its lots has been through.
 import json { Json }
 import ./exposure { Exposure }
+import ./journey { Facts }
 import ./pallet { Lot, Pallet }
 import ./product { Life, Profile }
 import ./state { State }
@@ -21,7 +22,29 @@ pub Hold is Json
 // `lots` are in the pallet's order.
 pub data Condition { lots: List<LotCondition>, holds: List<Hold> }
 
-pub fn assess(edit tracer: Tracer, pallet: Pallet, now: Minute) -> Condition {
+// Every pallet is assessed by one of these, so it's all that has to pass over stale checkpoints.
+// Keep one for many pallets, since it remembers their rooms' air.
+pub type Assessor { tracer: Tracer, pub readonly final_before: Minute }
+
+pub fn Assessor.new(state: State) -> Assessor {
+  Assessor { tracer: Tracer(state), final_before: state.inventory.final_before }
+}
+
+pub spec fn Assessor.facts(self) -> Facts { @tracer.facts() }
+
+pub fn Assessor.assess(edit self, pallet: Pallet, now: Minute) -> Condition {
+  assess_from(edit @tracer, pallet, pallet.checkpoints_by(min(@final_before, now)), now)
+}
+
+fn assess_from(
+  edit tracer: Tracer,
+  pallet: Pallet,
+  checkpoints: [Exposure?],
+  now: Minute,
+) -> Condition {
+  require checkpoints.size == pallet.lots.size
+
+  claim identical(tracer.facts(), (old tracer).facts())
   claim result.lots.size == pallet.lots.size
   claim every i, lot in result.lots {
     lot.life_left
@@ -54,7 +77,7 @@ pub fn assess(edit tracer: Tracer, pallet: Pallet, now: Minute) -> Condition {
   // Those totals are the ones that the lots' journeys give.
   spec facts = (old tracer).facts()
   claim facts.products.row(pallet.product) is some(product) and every i, lot in pallet.lots {
-    if facts.journey(lot.history, product).is_sound(lot.checkpoint) {
+    if facts.journey(lot.history, product).can_start_from(checkpoints[i], now) {
       facts.journey(lot.history, product).gives(result.lots[i].exposure, now)
     }
   }
@@ -68,8 +91,9 @@ pub fn assess(edit tracer: Tracer, pallet: Pallet, now: Minute) -> Condition {
   }
 
   product = tracer.product_of(pallet)
-  lots = pallet.lots.map(lot => {
-    exposure = tracer.exposure(lot, product, now)
+  lots = List.filled_by(pallet.lots.size, i => {
+    lot = pallet.lots[i]
+    exposure = tracer.exposure(lot.history, checkpoints[i], product, now)
     LotCondition {
       exposure,
       life_left: life_left(lot, exposure),
@@ -83,8 +107,8 @@ pub fn assess(edit tracer: Tracer, pallet: Pallet, now: Minute) -> Condition {
 }
 
 pub fn condition_of(state: State, pallet: Pallet, now: Minute) -> Condition {
-  var tracer = Tracer(state)
-  assess(edit tracer, pallet, now)
+  var assessor = Assessor(state)
+  assessor.assess(pallet, now)
 }
 
 pub fn holds_on(state: State, pallet: Pallet, now: Minute) -> List<Hold> {
@@ -93,7 +117,8 @@ pub fn holds_on(state: State, pallet: Pallet, now: Minute) -> List<Hold> {
   claim if pallet.status == :stored
       and state.products.row(pallet.product) is some(product)
       and every lot in pallet.lots {
-        facts.journey(lot.history, product).is_sound(lot.checkpoint)
+        facts.journey(lot.history, product)
+          .is_sound(lot.checkpoint_by(state.inventory.final_before))
       } {
     result.has(:unmonitored)
         == any lot in pallet.lots { facts.journey(lot.history, product).needs_review(now) }
@@ -114,14 +139,14 @@ pub fn held_lots(state: State, pallet: Pallet, now: Minute) -> List<Bool> {
   spec facts = state.facts()
   claim result.size == pallet.lots.size
   claim state.products.row(pallet.product) is some(product) and every i, lot in pallet.lots {
-    if facts.journey(lot.history, product).is_sound(lot.checkpoint) {
+    if facts.journey(lot.history, product)
+        .is_sound(lot.checkpoint_by(state.inventory.final_before)) {
       result[i] == facts.holds_lot(pallet.customer, pallet.product, lot, now)
     }
   }
 
-  var tracer = Tracer(state)
-  product = tracer.product_of(pallet)
-  assess(edit tracer, pallet, now).lots
+  product = Tracer(state).product_of(pallet)
+  condition_of(state, pallet, now).lots
     .map(lot => not holds([lot], product.profile_at(now)).is_empty())
 }
 

@@ -5,10 +5,10 @@ import server/http
 import server/jobs
 import server/rules
 import server/saved_state { Tx }
+import ./assessing { Assessor }
 import ./pallet { Pallet }
 import ./state { database, State }
 import ./timing { max_lateness }
-import ./tracing { Tracer }
 import ./units { minute_of, start_of }
 
 // The extra hour keeps a small correction of the clock from reopening any.
@@ -46,6 +46,6 @@ pub fn next_due(pallet: Pallet) -> Moment? {
 fn advance(edit state: State, edit tx: Tx, label: Str) {
   until = minute_of(tx.now - age)
   before = copy state
-  var tracer = Tracer(before)
-  state.inventory.set_checkpoints(label, until, edit tracer)
+  var assessor = Assessor(before)
+  state.inventory.set_checkpoints(label, until, edit assessor)
 }

@@ -1,5 +1,5 @@
 import ./access
-import ./assessing { assess, Condition }
+import ./assessing { Condition, condition_of }
 import ./climate
 import ./samples { arrives, scan_at, warehouse }
 import ./state { Person }
@@ -22,10 +22,7 @@ fn State.pallet(self) -> Pallet {
   @inventory.pallet(access.permit(self, "dee", :see_pallets), "A")
 }
 
-fn State.condition(self, now: Minute) -> Condition {
-  var tracer = Tracer(self)
-  assess(edit tracer, @pallet(), now)
-}
+fn State.condition(self, now: Minute) -> Condition { condition_of(self, @pallet(), now) }
 
 fn State.save_checkpoint(edit self, until: Minute, label: Str = "A") {
   var tx = saved_state.fake_tx("", start_of(until) + age)
@@ -51,13 +48,13 @@ fn State.report_late(edit self) {
 // The pallet's condition, by each way that a route can get it.
 fn State.conditions(self, now: Minute) -> List<Condition> {
   viewer = access.permit(self, "dee", :see_pallets)
-  var pallets: List<Pallet> = [@pallet()], tracer = Tracer(self)
+  var pallets: List<Pallet> = [@pallet()], assessor = Assessor(self)
   for code in [some("L1"), none] {
     pallets.append(@inventory.page(viewer, :stored, none, code, "", 10).items)
   }
 
   @inventory.each_stored(viewer, none, pallet => pallets.push(pallet))
-  pallets.map(pallet => assess(edit tracer, pallet, now))
+  pallets.map(pallet => assessor.assess(pallet, now))
 }
 
 test "a stale checkpoint changes no answer while it waits to be dropped, however long that is" {

@@ -7,7 +7,7 @@ import error
 import json { Json }
 import server/store
 import ./access { Viewer }
-import ./assessing { assess, Hold }
+import ./assessing { Assessor, Hold }
 import ./checkpoints
 import ./coverage {
   covered_cases, covered_on, CoveredLot, escapes_from, listed_cases, reported_on,
@@ -25,7 +25,6 @@ import ./recall { is_recalled, Recall, Recalls }
 import ./soundness {
   is_sound_pallet, keeps_the_past, pallet_outlasts_change, pallet_outlasts_scan, status_fits,
 }
-import ./tracing { Tracer }
 import ./units { Degrees, Minute, minute_of }
 
 pub data PalletIndexes {

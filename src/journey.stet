@@ -219,6 +219,11 @@ pub spec fn Journey.is_sound(self, checkpoint: Exposure?) -> Bool {
   @resumes_from(saved) and @history.end(saved.until) == saved.until
 }
 
+// Whether tracing from the checkpoint, or from the arrival if there's none, can reach `now`.
+pub spec fn Journey.can_start_from(self, checkpoint: Exposure?, now: Minute) -> Bool {
+  @is_sound(checkpoint) and (checkpoint is not some(saved) or saved.until <= now)
+}
+
 // What's held against the allowance is each unmonitored minute since the last release, or since
 // the arrival if there was none.
 pub proof fn unreviewed_since(journey: Journey, since: Int, until: Int) {

@@ -11,10 +11,10 @@ import server/members
 import server/saved_state
 import ./accounts
 import ./checkpoints
+import ./pallet_reads
 import ./privacy
 import ./products
 import ./recalls
-import ./pallet_reads
 import ./rooms
 import ./scans
 import ./sensors

@@ -592,8 +592,8 @@ pub spec fn Pallet.has_checkpoint_after(self, minute: Minute) -> Bool {
   @lots.any(lot => lot.checkpoint is some(saved) and saved.until > minute)
 }
 
-pub fn Pallet.drop_checkpoints_after(edit self, minute: Minute) {
-  @set_checkpoints(@lots.map(lot => lot.checkpoint_by(minute)))
+pub fn Pallet.checkpoints_by(self, minute: Minute) -> List<Exposure?> {
+  @lots.map(lot => lot.checkpoint_by(minute))
 }
 
 pub fn Pallet.set_checkpoints(edit self, checkpoints: [Exposure?]) {

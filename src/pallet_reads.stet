@@ -3,7 +3,7 @@ import json { Json }
 import server/http { Request, SignedIn }
 import server/verbs { Verbs }
 import ./access
-import ./assessing { assess }
+import ./assessing { Assessor }
 import ./dispatch { Entry, Plan }
 import ./inventory { Count }
 import ./listing { Listing, PageSize }
@@ -38,10 +38,10 @@ fn list_pallets(caller: SignedIn<Text>, request: Request, search: Search) -> Lis
   now = minute_of(Clock.now())
   database.read(request, state => {
     viewer = access.permit(state, caller.id, :see_pallets)
-    var tracer = Tracer(state)
+    var assessor = Assessor(state)
     Search { status, customer, lot_code, cursor, limit } = search
     page = state.inventory.page(viewer, status, customer, lot_code, cursor, limit)
-    items = page.items.map(pallet => views.pallet_view(pallet, assess(edit tracer, pallet, now)))
+    items = page.items.map(pallet => views.pallet_view(pallet, assessor.assess(pallet, now)))
     Listing { items, next: page.next }
   })
 }
@@ -109,10 +109,10 @@ fn show_plan(caller: SignedIn<Text>, request: Request, goods: Goods) -> Plan {
   now = minute_of(Clock.now())
   database.read(request, state => {
     viewer = access.permit(state, caller.id, :see_dispatch)
-    var tracer = Tracer(state), entries = List<Entry>()
+    var assessor = Assessor(state), entries = List<Entry>()
     state.inventory.each_stored(viewer, goods.customer, pallet => {
       if goods.product is some(id) and id != pallet.product { return }
-      entries.push(Entry(pallet, assess(edit tracer, pallet, now)))
+      entries.push(Entry(pallet, assessor.assess(pallet, now)))
     })
 
     dispatch.plan(entries)

@@ -47,8 +47,8 @@ pub const store_options = saved_state.Options {
   max_change_bytes: system.no_limit,  // See `reaches_all_cases` in scans.stet.
 }
 
-// The time limit for a route that assesses a pallet or reopens history in its change, which can
-// take seconds. Without one, the server stops a change after a second.
+// The time limit for a write that can take seconds, as one that assesses a pallet may. Without one,
+// the server stops a change after a second.
 pub const long_change = 2m
 
 pub spec fn State.facts(self) -> Facts {

@@ -1,10 +1,10 @@
 // These tests break `State.rules` on purpose. The routes never do, so nothing else would notice if
 // a rule were weakened or removed.
+import ./assessing { Assessor }
 import ./pallet { Pallet, Step }
 import ./product { Profile, Revision }
 import ./recall { Recall }
 import ./samples { arrives, decision, milk, recall_of, scan_at, warehouse }
-import ./tracing { Tracer }
 
 // Returns the rule that this edit breaks. In minute 100, pallet A is held, and B isn't.
 fn broken_rule(
@@ -22,8 +22,8 @@ fn broken_rule(
   before.recalls.insert("lifted", Recall { ..recall_of("L1"), lifted: decision() })
   if checkpoint is some(until) {
     unedited = copy before
-    var tracer = Tracer(unedited)
-    before.inventory.set_checkpoints("B", until, edit tracer)
+    var assessor = Assessor(unedited)
+    before.inventory.set_checkpoints("B", until, edit assessor)
   }
 
   var after = copy before, tx = saved_state.fake_tx("dan", scan_at(now).at)

@@ -157,18 +157,20 @@ fn Tracer.stay(
   }
 }
 
-pub fn Tracer.exposure(edit self, lot: Lot, product: Product, until: Minute) -> Exposure {
-  spec journey = (old self).facts().journey(lot.history, product)
+// Goes on from a checkpoint, which mustn't be later than `until`, or else from the arrival.
+pub fn Tracer.exposure(
+  edit self,
+  history: History,
+  checkpoint: Exposure?,
+  product: Product,
+  until: Minute,
+) -> Exposure {
+  spec journey = (old self).facts().journey(history, product)
   claim identical(@facts(), (old self).facts())
-  claim if journey.is_sound(lot.checkpoint) { journey.gives(result, until) }
+  claim if journey.can_start_from(checkpoint, until) { journey.gives(result, until) }
 
-  var exposure = if lot.checkpoint is some(saved) and saved.until <= until {
-    saved
-  } else {
-    on_arrival(lot.history)
-  }
-
-  @advance(edit exposure, lot.history, product, until, (_, _, _) => {})
+  var exposure = checkpoint else on_arrival(history)
+  @advance(edit exposure, history, product, until, (_, _, _) => {})
   exposure
 }
 
@@ -185,7 +187,8 @@ pub fn cooling_restores_nothing(
   spec journey = (old tracer).facts().journey(lot.history, product)
   claim if journey.is_sound(lot.checkpoint) and now <= later { result }
 
-  (first, second) = (tracer.exposure(lot, product, now), tracer.exposure(lot, product, later))
+  first = tracer.exposure(lot.history, lot.checkpoint_by(now), product, now)
+  second = tracer.exposure(lot.history, lot.checkpoint_by(later), product, later)
   proof {
     if journey.is_sound(lot.checkpoint) and now <= later {
       totals_only_grow(journey, first, second)
@@ -206,6 +209,6 @@ pub fn checkpoint_changes_nothing(
 ) -> Bool {
   claim if (old tracer).facts().journey(lot.history, product).is_sound(lot.checkpoint) { result }
 
-  tracer.exposure(lot, product, now)
-    == tracer.exposure(Lot { ..lot, checkpoint: none }, product, now)
+  tracer.exposure(lot.history, lot.checkpoint_by(now), product, now)
+    == tracer.exposure(lot.history, none, product, now)
 }

@@ -10,7 +10,7 @@ fn exposures(
 ) -> List<Exposure> {
   state = warehouse()
   var tracer = Tracer(state)
-  pallet.lots.map(lot => tracer.exposure(lot, product, until))
+  pallet.lots.map(lot => tracer.exposure(lot.history, none, product, until))
 }
 
 test "each minute is spent in the room that the lot was last scanned into" {

@@ -1,10 +1,9 @@
 // A pallet, as the routes send it.
 import json { Json }
-import ./assessing { assess, Condition, Hold, LotCondition }
+import ./assessing { Condition, condition_of, Hold, LotCondition }
 import ./pallet { Lot, Pallet, Status }
 import ./product { Life }
 import ./state { State }
-import ./tracing { Tracer }
 import ./units { Celsius, Degrees, minute_of }
 
 pub data LotView is Json {
@@ -73,6 +72,5 @@ pub fn pallet_view(pallet: Pallet, condition: Condition) -> PalletView {
 }
 
 pub fn pallet_at(state: State, pallet: Pallet, now: Moment) -> PalletView {
-  var tracer = Tracer(state)
-  pallet_view(pallet, assess(edit tracer, pallet, minute_of(now)))
+  pallet_view(pallet, condition_of(state, pallet, minute_of(now)))
 }

@@ -5,15 +5,18 @@ pub fn Inventory.checkpoint_times(self) -> store.Times<Text> {
   @pallets.times(it => it.checkpoint_due)
 }
 
-pub fn Inventory.set_checkpoints(edit self, label: Str, wanted: Minute, edit tracer: Tracer) {
+pub fn Inventory.set_checkpoints(edit self, label: Str, wanted: Minute, edit assessor: Assessor) {
   claim @forgets_nothing(old self) and @keeps_codes(old self) and @keeps_every_hold(old self)
   claim @keeps_every_report(old self)
-  claim if (old self).is_sound((old tracer).facts()) { @is_sound((old tracer).facts()) }
+  claim if (old self).is_sound((old assessor).facts())
+      and (old assessor).final_before == old @final_before {
+    @is_sound((old assessor).facts())
+  }
 
   // Making more minutes final would bring a stale checkpoint back into use.
   until = if wanted > @final_before and @find_stale() is not none { @final_before } else { wanted }
   var pallet = @pallets.get(label) else panic("a pallet is never removed")
-  exposures = assess(edit tracer, @without_stale(pallet), until).lots.map(lot => lot.exposure)
+  exposures = assessor.assess(pallet, until).lots.map(lot => lot.exposure)
 
   // A lot that arrived after `until` has nothing final yet.
   spec was = pallet
@@ -49,7 +52,7 @@ pub fn Inventory.drop_stale(edit self, label: Str) {
 
   var pallet = @listed(label)
   spec was = pallet
-  pallet.drop_checkpoints_after(@final_before)
+  pallet.set_checkpoints(pallet.checkpoints_by(@final_before))
   proof holds_outlast_edit(pallet, was)
   @pallets.put(label, pallet)
 }

@@ -94,8 +94,6 @@ pub fn Inventory.ships_only(self, before: Inventory, may_ship: fn(Pallet) -> Boo
   @pallets.all_changes(before.pallets, (_, old_row, new_row) => {
     new_row?.status != :shipped
       or old_row?.status == :shipped
-      or (old_row is some(pallet)
-        and pallet.status == :stored
-        and may_ship(before.without_stale(pallet)))
+      or (old_row is some(pallet) and pallet.status == :stored and may_ship(pallet))
   })
 }

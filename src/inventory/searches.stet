@@ -1,32 +1,18 @@
 // Finds pallets for someone who may see them.
 part of inventory
 
-// A stale checkpoint may be wrong, so no pallet is handed out or assessed with one.
-fn Inventory.without_stale(self, take pallet: Pallet) -> Pallet {
-  pallet.drop_checkpoints_after(@final_before)
-  pallet
-}
-
 // Another customer's pallet gets 404, as if it didn't exist.
 pub fn Inventory.pallet(self, viewer: Viewer, label: Str) -> Pallet {
   claim succeeds == (@pallets.get(label) is some(found) and viewer.sees(found.customer))
   claim if succeeds { viewer.sees(result.customer) }
-  claim if succeeds { not result.has_checkpoint_after(@final_before) }
 
-  if @pallets.get(label) is some(found) and viewer.sees(found.customer) {
-    return @without_stale(found)
-  }
-
+  if @pallets.get(label) is some(found) and viewer.sees(found.customer) { return found }
   fail error.not_found()
 }
 
 // The pallet with this label, if it's this customer's.
 pub spec fn Inventory.own_pallet(self, customer: Str, label: Str) -> Pallet? {
-  if @pallets.row(label) is some(pallet) and pallet.customer == customer {
-    @without_stale(pallet)
-  } else {
-    none
-  }
+  if @pallets.row(label) is some(pallet) and pallet.customer == customer { pallet } else { none }
 }
 
 pub fn Inventory.page(
@@ -39,12 +25,9 @@ pub fn Inventory.page(
   limit: Int,
 ) -> store.Page<Pallet> {
   claim if succeeds { result.items.all(pallet => viewer.sees(pallet.customer)) }
-  claim if succeeds {
-    result.items.all(pallet => not pallet.has_checkpoint_after(@final_before))
-  }
 
   wanted = viewer.narrow(customer)
-  var page = if lot_code is some(code) {
+  if lot_code is some(code) {
     rows = @pallets.all_with_key(it => it.lot_codes, code_key(code))
     rows.page<Pallet>(cursor, limit, (_, pallet) => {
       is_wanted = pallet.status == status and (wanted is not some(id) or id == pallet.customer)
@@ -55,15 +38,12 @@ pub fn Inventory.page(
       if viewer.sees(pallet.customer) { pallet } else { none }
     })
   }
-
-  for edit pallet in page.items { pallet.drop_checkpoints_after(@final_before) }
-  page
 }
 
 // Visits the pallets that are in the warehouse, by customer and then by label.
 pub fn Inventory.each_stored(self, viewer: Viewer, customer: Text?, visit: fn(Pallet)) {
   for row in @with_status(:stored, viewer.narrow(customer)) {
-    if viewer.sees(row.value().customer) { visit(@without_stale(row.value())) }
+    if viewer.sees(row.value().customer) { visit(row.value()) }
   }
 }
 
