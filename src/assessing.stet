@@ -33,6 +33,21 @@ pub fn Assessor.new(state: State) -> Assessor {
 pub spec fn Assessor.facts(self) -> Facts { @tracer.facts() }
 
 pub fn Assessor.assess(edit self, pallet: Pallet, now: Minute) -> Condition {
+  spec facts = (old self).facts()
+  claim identical(@facts(), facts) and @final_before == old @final_before
+
+  // A stale checkpoint may have any totals at all.
+  claim facts.products.row(pallet.product) is some(product) and every i, lot in pallet.lots {
+    if facts.journey(lot.history, product).is_sound(lot.checkpoint_by(@final_before)) {
+      facts.journey(lot.history, product).gives(result.lots[i].exposure, now)
+        and result.lots[i].life_left.units == facts.journey(lot.history, product).life_left(now)
+    }
+  }
+
+  claim if pallet.status == :stored and facts.can_assess(pallet, @final_before) {
+    facts.gives_holds(pallet, result.holds, now)
+  }
+
   assess_from(edit @tracer, pallet, pallet.checkpoints_by(min(@final_before, now)), now)
 }
 
@@ -114,21 +129,8 @@ pub fn condition_of(state: State, pallet: Pallet, now: Minute) -> Condition {
 pub fn holds_on(state: State, pallet: Pallet, now: Minute) -> List<Hold> {
   spec facts = state.facts()
   claim state.products.row(pallet.product) is not none
-  claim if pallet.status == :stored
-      and state.products.row(pallet.product) is some(product)
-      and every lot in pallet.lots {
-        facts.journey(lot.history, product)
-          .is_sound(lot.checkpoint_by(state.inventory.final_before))
-      } {
-    result.has(:unmonitored)
-        == any lot in pallet.lots { facts.journey(lot.history, product).needs_review(now) }
-      and result.has(:expired)
-        == any lot in pallet.lots { facts.journey(lot.history, product).has_expired(now) }
-      and result.has(:late_scan) == any lot in pallet.lots { lot.has_late_scan }
-      and result.has(:too_warm)
-        == any lot in pallet.lots { facts.journey(lot.history, product).is_too_warm(now) }
-      and result.has(:recalled)
-        == any lot in pallet.lots { facts.is_recalled(pallet.customer, pallet.product, lot) }
+  claim if pallet.status == :stored and facts.can_assess(pallet, state.inventory.final_before) {
+    facts.gives_holds(pallet, result, now)
   }
 
   condition_of(state, pallet, now).holds

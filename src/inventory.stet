@@ -66,6 +66,7 @@ pub Inventory is store.Tables
 
 pub fn Inventory.new() -> Inventory { Inventory {} }
 
+pub spec fn Inventory.saved(self, label: Str) -> Pallet? { @pallets.row(label) }
 pub spec fn Inventory.lots_on(self, label: Str) -> [Lot] { @pallets.row(label)?.lots else [] }
 
 fn Inventory.listed(self, label: Str) -> Pallet {

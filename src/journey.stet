@@ -2,10 +2,11 @@
 // where it was. Only claims use this, and the tracer is proved to agree with it.
 import server/store
 import ./air_spec { air_at }
+import ./assessing { Hold }
 import ./climate { Air, Readings, Room, Rooms }
 import ./exposure { Exposure, FineCelsius, lagged }
 import ./pallet { History, Lot, Pallet }
-import ./product { Product }
+import ./product { Life, Product }
 import ./recall { has_open_recall, Recalls }
 import ./units { Celsius, Degrees, Minute, minute_of }
 
@@ -44,6 +45,32 @@ pub spec fn Facts.holds_back(self, pallet: Pallet, now: Minute) -> Bool {
   opaque
   @products.row(pallet.product) is none
     or any lot in pallet.lots { @holds_lot(pallet.customer, pallet.product, lot, now) }
+}
+
+// Whether each lot's scans are in order, and its checkpoint is right unless it's stale.
+pub spec fn Facts.can_assess(self, pallet: Pallet, final_before: Minute) -> Bool {
+  @products.row(pallet.product) is some(product) and every lot in pallet.lots {
+    @journey(lot.history, product).is_sound(lot.checkpoint_by(final_before))
+  }
+}
+
+// Whether these are just the holds that a stored pallet's lots have.
+pub spec fn Facts.gives_holds(self, pallet: Pallet, holds: [Hold], now: Minute) -> Bool {
+  product = @products.row(pallet.product) else return false
+  lots = pallet.lots
+  holds.has(:unmonitored) == any lot in lots { @journey(lot.history, product).needs_review(now) }
+    and holds.has(:expired) == any lot in lots { @journey(lot.history, product).has_expired(now) }
+    and holds.has(:late_scan) == any lot in lots { lot.has_late_scan }
+    and holds.has(:too_warm) == any lot in lots { @journey(lot.history, product).is_too_warm(now) }
+    and holds.has(:recalled)
+      == any lot in lots { @is_recalled(pallet.customer, pallet.product, lot) }
+}
+
+// Whether this is the shelf life of the pallet's worst lot.
+pub spec fn Facts.gives_life_left(self, pallet: Pallet, least: Life, now: Minute) -> Bool {
+  product = @products.row(pallet.product) else return false
+  (every lot in pallet.lots { least.units <= @journey(lot.history, product).life_left(now) })
+    and any lot in pallet.lots { least.units == @journey(lot.history, product).life_left(now) }
 }
 
 // All that a lot's totals depend on.
@@ -201,10 +228,13 @@ pub spec fn Journey.needs_review(self, now: Minute) -> Bool {
   @unreviewed(@end(now)) > @product.tables_in(now).max_unmonitored_minutes
 }
 
-pub spec fn Journey.has_expired(self, now: Minute) -> Bool {
+// In thousandths of a minute.
+pub spec fn Journey.life_left(self, now: Minute) -> Int {
   used = range_list(@arrival(), @end(now)).sum(minute => @life_used_in(minute))
-  used >= @history.arrival.shelf_life_minutes * 1_000
+  @history.arrival.shelf_life_minutes * 1_000 - used
 }
+
+pub spec fn Journey.has_expired(self, now: Minute) -> Bool { @life_left(now) <= 0 }
 
 pub spec fn Journey.unreviewed_warmth(self, until: Int) -> Int { @warmth(until) - @accepted(until) }
 

@@ -4,7 +4,7 @@ import server/http { Request, SignedIn }
 import server/verbs { Verbs }
 import ./access
 import ./assessing { Assessor }
-import ./dispatch { Entry, Plan }
+import ./dispatch { Plan }
 import ./inventory { Count }
 import ./listing { Listing, PageSize }
 import ./names { Code, Name }
@@ -109,13 +109,7 @@ fn show_plan(caller: SignedIn<Text>, request: Request, goods: Goods) -> Plan {
   now = minute_of(Clock.now())
   database.read(request, state => {
     viewer = access.permit(state, caller.id, :see_dispatch)
-    var assessor = Assessor(state), entries = List<Entry>()
-    state.inventory.each_stored(viewer, goods.customer, pallet => {
-      if goods.product is some(id) and id != pallet.product { return }
-      entries.push(Entry(pallet, assessor.assess(pallet, now)))
-    })
-
-    dispatch.plan(entries)
+    dispatch.plan_for(state, viewer, goods.customer, goods.product, now)
   })
 }
 
