@@ -72,3 +72,33 @@ pub spec fn Inventory.lots_on(self, label: Str) -> [Lot] { @pallets.row(label)?.
 fn Inventory.listed(self, label: Str) -> Pallet {
   @pallets.get(label) else panic("it was just listed")
 }
+
+// Some cases, by a pallet that they've been on. They may be anywhere by now.
+type CaseGroup = were_on(Text, Moment) | arrived_on(Text)
+
+fn CaseGroup.label(self) -> Str {
+  match self {
+    :were_on(label, _) | :arrived_on(label) => label
+  }
+}
+
+fn CaseGroup.includes(self, lot: Lot) -> Bool {
+  match self {
+    :were_on(label, at) => lot.was_on(label, at)
+    :arrived_on(label) => lot.origin() == label
+  }
+}
+
+// Returns the pallets that have any of these cases now, even if they've left the warehouse.
+fn Inventory.carriers(self, group: CaseGroup) -> List<Text> {
+  claim result.all_distinct(label => label)
+  claim every label: Text {
+    result.has(label) == @lots_on(label).any(lot => group.includes(lot))
+  }
+
+  var labels = @pallets.all_with_key(it => it.past_labels, group.label()).keys()
+  labels.retain(
+    label => @pallets.get(label) is some(pallet) and pallet.lots.any(lot => group.includes(lot))
+  )
+  labels
+}

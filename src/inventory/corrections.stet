@@ -1,20 +1,6 @@
 // Corrects the lot code of all the cases that arrived together.
 part of inventory
 
-// Returns the pallets that have the cases which were received on this label, even if they've left.
-fn Inventory.carriers_of(self, origin: Str) -> List<Text> {
-  claim result.all_distinct(label => label)
-  claim every label: Text {
-    result.has(label) == @lots_on(label).any(lot => lot.origin() == origin)
-  }
-
-  var labels = @pallets.all_with_key(it => it.past_labels, origin).keys()
-  labels.retain(
-    label => @pallets.get(label) is some(pallet) and pallet.lots.any(lot => lot.origin() == origin)
-  )
-  labels
-}
-
 pub spec fn Inventory.escapes(self, recalls: Recalls, origin: Str, code: Str) -> Bool {
   any label: Text {
     @pallets.row(label) is some(pallet) and escapes_from(pallet, recalls, origin, code)
@@ -25,7 +11,7 @@ pub spec fn Inventory.escapes(self, recalls: Recalls, origin: Str, code: Str) ->
 pub fn Inventory.would_escape(self, recalls: Recalls, origin: Str, code: Str) -> Bool {
   claim result == @escapes(recalls, origin, code)
 
-  @carriers_of(origin).any(label => {
+  @carriers(:arrived_on(origin)).any(label => {
     pallet = @listed(label)
     pallet.lots.any(lot => {
       lot.origin() == origin
@@ -79,7 +65,7 @@ pub fn Inventory.correct_code(edit self, origin: Str, correction: Correction) {
     (old self).escapes(recalls, origin, correction.code) or @keeps_reports(old self, recalls)
   }
 
-  labels = @carriers_of(origin)
+  labels = @carriers(:arrived_on(origin))
   for done, label in labels {
     invariant @forgets_nothing(old self) and @stays_sound(old self)
     invariant every facts: Facts, now: Minute {

@@ -1,20 +1,6 @@
 // Keeps the moves that can't be fitted in, and holds the lots that a late move could free.
 part of inventory
 
-// Returns the pallets that have the cases which were on this one at that time.
-fn Inventory.carriers(self, label: Str, at: Moment) -> List<Text> {
-  claim result.all_distinct(other => other)
-  claim every other: Text {
-    result.has(other) == @lots_on(other).any(lot => lot.was_on(label, at))
-  }
-
-  var labels = @pallets.all_with_key(it => it.past_labels, label).keys()
-  labels.retain(
-    other => @pallets.get(other) is some(pallet) and pallet.lots.any(lot => lot.was_on(label, at))
-  )
-  labels
-}
-
 // Whether the move's pallet has had a move like it. The lots that record it may be anywhere by now.
 fn Inventory.has_move(self, move: Step) -> Bool {
   claim if result {
@@ -61,7 +47,7 @@ pub fn Inventory.add_unplaced_move(edit self, label: Str, room: Str, scan: Scan)
 
   move = scan.step(:moved, label, room)
   if scan.at >= @to_scan(label).last_scan.at or @has_move(move) { return false }
-  labels = @carriers(label, scan.at)
+  labels = @carriers(:were_on(label, scan.at))
   for done, carrier in labels {
     invariant @forgets_nothing(old self) and @stays_sound(old self) and @keeps_every_hold(old self)
     invariant @keeps_codes(old self) and @keeps_every_report(old self)
