@@ -261,7 +261,7 @@ fn apply_correction(
   }
 
   claim viewer.may_end_recall()
-    or state.inventory.stays_covered((old state).inventory, (old state).recalls)
+    or state.inventory.keeps_reports((old state).inventory, (old state).recalls)
 
   origin = state.inventory.pallet(viewer, label).origin_to_correct(lot_id, correction.code)
   if not viewer.may_end_recall()

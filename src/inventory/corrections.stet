@@ -37,22 +37,6 @@ pub spec fn Inventory.has_corrected(
   }
 }
 
-// Whether each open recall still covers every lot that it did, even one that has left.
-pub spec fn Inventory.stays_covered(self, before: Inventory, recalls: Recalls) -> Bool {
-  every label: Text, id: Text {
-    if before.pallets.row(label) is some(was)
-        and recalls.row(id) is some(recall)
-        and recall.lifted is none {
-      every i, lot in was.lots {
-        if recall.covers(was.customer, was.product, lot.code()) {
-          @lots_on(label).get(i) is some(later)
-            and recall.covers(was.customer, was.product, later.code())
-        }
-      }
-    }
-  }
-}
-
 // Gives a new code to all the cases that were received on this label, wherever they are now.
 pub fn Inventory.correct_code(edit self, origin: Str, correction: Correction) {
   claim @forgets_nothing(old self) and @keeps_codes(old self) and @stays_sound(old self)
