@@ -530,6 +530,9 @@ pub fn Pallet.add_unplaced_move(edit self, move: Step) {
   claim @cases() == (old self).cases()
   claim @has_added_unplaced_move(old self, move)
   claim every past: Past { @cases_with(past) >= (old self).cases_with(past) }
+  claim every recall: Recall, origin: Text {
+    reported_on(self, recall, origin) == reported_on(old self, recall, origin)
+  }
 
   for edit lot in @lots {
     if lot.was_on(move.pallet, move.at) {

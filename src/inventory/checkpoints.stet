@@ -6,8 +6,9 @@ pub fn Inventory.checkpoint_times(self) -> store.Times<Text> {
 }
 
 pub fn Inventory.set_checkpoints(edit self, label: Str, wanted: Minute, edit assessor: Assessor) {
-  claim @forgets_nothing(old self) and @keeps_codes(old self) and @keeps_every_hold(old self)
-  claim @keeps_every_report(old self)
+  claim @keeps_all(old self, except: [:soundness])
+
+  // The new checkpoints are right only for the readings and tables that the assessor has.
   claim if (old self).is_sound((old assessor).facts())
       and (old assessor).final_before == old @final_before {
     @is_sound((old assessor).facts())
@@ -29,7 +30,7 @@ pub fn Inventory.set_checkpoints(edit self, label: Str, wanted: Minute, edit ass
 // Call this in any change that affects histories from `minute` on. If the server's clock has been
 // set back, any checkpoint that has counted that minute becomes stale, and a job drops it later.
 pub fn Inventory.reopen(edit self, minute: Minute) {
-  claim @has_same_rows(old self) and @stays_sound(old self)
+  claim @keeps_all(old self, except: []) and @has_same_rows(old self)
   claim @final_before == min(old @final_before, minute)
 
   @final_before = min(@final_before, minute)
@@ -47,8 +48,7 @@ pub fn Inventory.find_stale(self) -> Text? {
 }
 
 pub fn Inventory.drop_stale(edit self, label: Str) {
-  claim @forgets_nothing(old self) and @keeps_codes(old self) and @keeps_every_hold(old self)
-  claim @keeps_every_report(old self) and @stays_sound(old self)
+  claim @keeps_all(old self, except: [])
 
   var pallet = @listed(label)
   spec was = pallet

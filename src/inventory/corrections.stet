@@ -39,8 +39,10 @@ pub spec fn Inventory.has_corrected(
 
 // Gives a new code to all the cases that were received on this label, wherever they are now.
 pub fn Inventory.correct_code(edit self, origin: Str, correction: Correction) {
-  claim @forgets_nothing(old self) and @keeps_codes(old self) and @stays_sound(old self)
   claim @has_corrected(old self, origin, correction)
+  claim @keeps_all(old self, except: [:holds, :reports])
+
+  // Both are kept unless the new code takes cases out from under a recall.
   claim every facts: Facts, now: Minute {
     (old self).escapes(facts.recalls, origin, correction.code) or @keeps_holds(old self, facts, now)
   }
@@ -51,7 +53,8 @@ pub fn Inventory.correct_code(edit self, origin: Str, correction: Correction) {
 
   labels = @carriers(:arrived_on(origin))
   for done, label in labels {
-    invariant @forgets_nothing(old self) and @stays_sound(old self)
+    // The codes only agree again once every pallet has been corrected.
+    invariant @keeps_all(old self, except: [:codes, :holds, :reports])
     invariant every facts: Facts, now: Minute {
       (old self).escapes(facts.recalls, origin, correction.code)
         or @keeps_holds(old self, facts, now)

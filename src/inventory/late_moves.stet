@@ -26,10 +26,7 @@ spec fn Inventory.has_added_unplaced_move(self, before: Inventory, move: Step) -
 // fitted in. This keeps it with the cases that were on the pallet then, wherever they are now. It
 // returns false for any other move, a repeat, or one from before the pallet existed.
 pub fn Inventory.add_unplaced_move(edit self, label: Str, room: Str, scan: Scan) -> Bool {
-  claim @forgets_nothing(old self) and @stays_sound(old self) and @keeps_every_hold(old self)
-  claim @keeps_every_report(old self)
-  claim @keeps_codes(old self)
-  claim @keeps_places(old self)
+  claim @keeps_all(old self, except: []) and @keeps_places(old self)
 
   spec unplaced = scan.step(:moved, label, room)
   spec is_early = old @pallets.row(label) is some(pallet) and scan.at < pallet.last_scan.at
@@ -49,8 +46,7 @@ pub fn Inventory.add_unplaced_move(edit self, label: Str, room: Str, scan: Scan)
   if scan.at >= @to_scan(label).last_scan.at or @has_move(move) { return false }
   labels = @carriers(:were_on(label, scan.at))
   for done, carrier in labels {
-    invariant @forgets_nothing(old self) and @stays_sound(old self) and @keeps_every_hold(old self)
-    invariant @keeps_codes(old self) and @keeps_every_report(old self)
+    invariant @keeps_all(old self, except: [])
     invariant every other: Text {
       if labels[..done].has(other) {
         old @pallets.row(other) is some(was)
@@ -65,9 +61,17 @@ pub fn Inventory.add_unplaced_move(edit self, label: Str, room: Str, scan: Scan)
     spec was = pallet
     pallet.add_unplaced_move(move)
     proof holds_outlast_edit(pallet, was)
+    spec before = self
     @pallets.put(carrier, pallet)
+    proof codes_outlast_edit(self, before)
+    prove @forgets_nothing(before)
+    prove @stays_sound(before)
+    prove @keeps_every_hold(before)
+    prove @keeps_every_report(before)
   }
 
+  prove labels.is_empty() or existed
+  prove @has_added_unplaced_move(old self, move)
   not labels.is_empty()
 }
 
@@ -94,10 +98,7 @@ pub spec fn Inventory.has_secured(self, label: Str, facts: Facts, now: Minute) -
 }
 
 pub fn Inventory.hold_for_late_scan(edit self, label: Str, chosen: [Bool]) {
-  claim @forgets_nothing(old self) and @stays_sound(old self) and @keeps_every_hold(old self)
-  claim @keeps_every_report(old self)
-  claim @keeps_codes(old self)
-  claim @keeps_places(old self)
+  claim @keeps_all(old self, except: []) and @keeps_places(old self)
   claim @has_same_scans(old self) and @final_before == old @final_before
   claim if succeeds {
     every i, lot in @lots_on(label) {

@@ -1,6 +1,25 @@
 // What `State.rules` has proved of every change to the inventory. Only claims use this.
 part of inventory
 
+// Each edit claims `keeps_all` of these. If it can break one, it lists that under `except`, and
+// says why, and when it does keep it.
+spec type Promise = histories | codes | soundness | holds | reports
+
+spec fn Inventory.keeps_all(self, before: Inventory, except: [Promise]) -> Bool {
+  (except.has(:histories) or @forgets_nothing(before))
+    and (except.has(:codes) or @keeps_codes(before))
+    and (except.has(:soundness) or @stays_sound(before))
+    and (except.has(:holds) or @keeps_every_hold(before))
+    and (except.has(:reports) or @keeps_every_report(before))
+}
+
+// The same for a scan. One in a final minute could make a checkpoint wrong, so callers `reopen`
+// first.
+spec fn Inventory.scan_keeps_all(self, before: Inventory, scan: Scan, except: [Promise]) -> Bool {
+  @keeps_all(before, except + [:soundness])
+    and (minute_of(scan.at) < before.final_before or @stays_sound(before))
+}
+
 // ## Histories
 
 // Whatever some cases had been through, at least as many cases still have that in their history.
@@ -68,7 +87,7 @@ spec fn Inventory.keeps_every_hold(self, before: Inventory) -> Bool {
   }
 }
 
-// The same rule, from the readings and scans themselves.
+// What `ships_only` tests, from the readings and scans themselves.
 pub spec fn Inventory.ships_nothing_held(
   self,
   before: Inventory,
@@ -105,7 +124,8 @@ spec fn Inventory.reported(self, recall: Recall, origin: Str) -> Int {
 
 // ## Places and rows
 
-// The same rule, in a form that holds across several edits if it does for each.
+// `lots_follow_pallets`, in a form that holds across several edits if it does for each. Only a move
+// makes several in one change, so only its edits claim this.
 pub spec fn Inventory.keeps_places(self, before: Inventory) -> Bool {
   every label: Text {
     is_in_place(label, @pallets.row(label)) or not is_in_place(label, before.pallets.row(label))

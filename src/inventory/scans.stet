@@ -36,12 +36,13 @@ spec fn Inventory.has_saved(
 }
 
 pub fn Inventory.receive(edit self, take pallet: Pallet) {
-  claim @forgets_nothing(old self)
+  claim @keeps_all(old self, except: [:codes, :soundness])
+
+  // Those two depend on the pallet being a new arrival, with no past.
   claim if (old pallet).lots is [lot] and lot.origin() == (old pallet).label() {
     @keeps_codes(old self)
   }
 
-  claim @keeps_every_hold(old self) and @keeps_every_report(old self)
   claim if status_fits(old pallet) and every lot in (old pallet).lots {
     lot.history.steps == [(old pallet).last_scan] and lot.checkpoint is none
   } {
@@ -61,11 +62,11 @@ pub fn Inventory.receive(edit self, take pallet: Pallet) {
 }
 
 pub fn Inventory.move(edit self, label: Str, room: Str, scan: Scan) {
-  claim @forgets_nothing(old self) and @keeps_codes(old self)
-  claim @keeps_every_report(old self)
-  claim if minute_of(scan.at) >= @final_before { @stays_sound(old self) }
   claim if succeeds { @has_saved(old self, label, :moved, room, scan) }
   claim @keeps_places(old self)
+  claim @scan_keeps_all(old self, scan, except: [:holds])
+
+  // A late move can end a hold, unless that's been secured first.
   claim every facts: Facts, now: Minute {
     if (old self).is_sound(facts)
         and (minute_of(scan.at) >= now or (old self).has_secured(label, facts, now)) {
@@ -82,13 +83,13 @@ pub fn Inventory.move(edit self, label: Str, room: Str, scan: Scan) {
 }
 
 pub fn Inventory.ship(edit self, label: Str, holds: [Hold], scan: Scan) {
-  claim @forgets_nothing(old self) and @keeps_codes(old self)
-  claim @keeps_every_report(old self)
-  claim if minute_of(scan.at) >= @final_before { @stays_sound(old self) }
   claim if succeeds {
     @has_saved(old self, label, :shipped, none, scan) and holds.is_empty()
   }
 
+  claim @scan_keeps_all(old self, scan, except: [:holds])
+
+  // A held pallet would ship if the caller passed the wrong `holds`.
   claim every facts: Facts, now: Minute {
     if not (old self).is_held(label, facts, now) { @keeps_holds(old self, facts, now) }
   }
@@ -106,9 +107,10 @@ pub fn Inventory.ship(edit self, label: Str, holds: [Hold], scan: Scan) {
 }
 
 pub fn Inventory.discard(edit self, label: Str, scan: Scan) {
-  claim @forgets_nothing(old self) and @keeps_codes(old self)
-  claim if minute_of(scan.at) >= @final_before { @stays_sound(old self) }
   claim if succeeds { @has_saved(old self, label, :discarded, none, scan) }
+
+  // Discarded cases are no longer held.
+  claim @scan_keeps_all(old self, scan, except: [:holds])
 
   var pallet = @to_scan(label)
   pallet.discard(scan)
@@ -124,9 +126,10 @@ pub fn Inventory.release(
   reviewed: [Text],
   scan: Scan,
 ) {
-  claim @forgets_nothing(old self) and @keeps_codes(old self)
-  claim if minute_of(scan.at) >= @final_before { @stays_sound(old self) }
   claim if succeeds { @has_saved(old self, label, :released, none, scan) }
+
+  // Ending holds is what a release is for.
+  claim @scan_keeps_all(old self, scan, except: [:holds])
 
   var pallet = @to_scan(label)
   pallet.release(holds, warmth, reviewed, scan)
@@ -137,9 +140,7 @@ pub fn Inventory.release(
 pub data Split { lot: Text?, cases: Cases, new_label: Text, new_lot: Text }
 
 pub fn Inventory.split(edit self, label: Str, split: Split, scan: Scan) {
-  claim @forgets_nothing(old self) and @keeps_codes(old self) and @keeps_every_hold(old self)
-  claim @keeps_every_report(old self)
-  claim if minute_of(scan.at) >= @final_before { @stays_sound(old self) }
+  claim @scan_keeps_all(old self, scan, except: [])
 
   // The new pallet has the cases that were asked for, with the history of the lot that was named.
   claim if succeeds {
@@ -164,13 +165,18 @@ pub fn Inventory.split(edit self, label: Str, split: Split, scan: Scan) {
   proof pallet_outlasts_scan(pallet, @lots_on(label), @final_before)
   proof pallet_outlasts_scan(new, @lots_on(label), @final_before)
   @pallets.put(label, pallet)
+  spec halfway = self
   @pallets.insert(split.new_label, new)
+  proof holds_outlast_transfer(self, halfway, old self, label, split.new_label)
+  proof codes_outlast_edit(self, old self)
+  prove @forgets_nothing(old self)
+  prove @keeps_every_hold(old self)
+  prove @keeps_every_report(old self)
+  prove if minute_of(scan.at) >= @final_before { @stays_sound(old self) }
 }
 
 pub fn Inventory.combine(edit self, label: Str, other_label: Str, scan: Scan) {
-  claim @forgets_nothing(old self) and @keeps_codes(old self) and @keeps_every_hold(old self)
-  claim @keeps_every_report(old self)
-  claim if minute_of(scan.at) >= @final_before { @stays_sound(old self) }
+  claim @scan_keeps_all(old self, scan, except: [])
   claim if succeeds {
     old @pallets.row(label) is some(was)
       and old @pallets.row(other_label) is some(other)
@@ -194,5 +200,12 @@ pub fn Inventory.combine(edit self, label: Str, other_label: Str, scan: Scan) {
 
   proof pallet_outlasts_scan(pallet, @lots_on(label) + @lots_on(other_label), @final_before)
   @pallets.put(label, pallet)
+  spec halfway = self
   @pallets.put(other_label, other)
+  proof holds_outlast_transfer(self, halfway, old self, label, other_label)
+  proof codes_outlast_edit(self, old self)
+  prove @forgets_nothing(old self)
+  prove @keeps_every_hold(old self)
+  prove @keeps_every_report(old self)
+  prove if minute_of(scan.at) >= @final_before { @stays_sound(old self) }
 }

@@ -40,3 +40,47 @@ pub proof fn outlasts_change(inventory: Inventory, later: Facts, earlier: Facts)
     }
   }
 }
+
+// Codes go on agreeing if no label is lost, and each lot has the origin and codes of an earlier
+// one.
+proof fn codes_outlast_edit(later: Inventory, earlier: Inventory) {
+  require every label: Text {
+    earlier.pallets.row(label) is none or later.pallets.row(label) is not none
+  }
+
+  require every label: Text {
+    every lot in later.lots_on(label) {
+      any from: Text {
+        any was in earlier.lots_on(from) { was.origin() == lot.origin() and was.has_codes_of(lot) }
+      }
+    }
+  }
+
+  claim later.keeps_codes(earlier)
+}
+
+spec fn Inventory.held_at(self, label: Str, facts: Facts, past: Past, now: Minute) -> Int {
+  if @pallets.row(label) is some(pallet) { held_on(facts, pallet, past, now) } else { 0 }
+}
+
+// If the pallets `a` and `b` are saved in turn, it's enough that they keep their held cases between
+// them.
+proof fn holds_outlast_transfer(
+  later: Inventory,
+  halfway: Inventory,
+  earlier: Inventory,
+  a: Str,
+  b: Str,
+) {
+  require a != b,
+    halfway.pallets.differs_only_at(earlier.pallets, a),
+    later.pallets.differs_only_at(halfway.pallets, b)
+  require every facts: Facts, past: Past, now: Minute {
+    if earlier.is_sound(facts) {
+      later.held_at(a, facts, past, now) + later.held_at(b, facts, past, now)
+        >= earlier.held_at(a, facts, past, now) + earlier.held_at(b, facts, past, now)
+    }
+  }
+
+  claim later.keeps_every_hold(earlier)
+}
