@@ -11,6 +11,7 @@ import server/members
 import server/saved_state
 import ./accounts
 import ./checkpoints
+import ./corrections
 import ./pallet_reads
 import ./privacy
 import ./products
@@ -26,6 +27,7 @@ fn add_routes(edit router: http.Router<Text>) {
   sensors.add_routes(edit router)
   products.add_routes(edit router)
   scans.add_routes(edit router)
+  corrections.add_routes(edit router)
   recalls.add_routes(edit router)
   pallet_reads.add_routes(edit router)
   checkpoints.add_jobs(edit router)

@@ -44,7 +44,7 @@ const daily_keys_per_caller = 100_000
 pub const store_options = saved_state.Options {
   idempotency_key_ttl: 24h * retry_days,
   max_idempotency_keys_per_caller: daily_keys_per_caller * retry_days,
-  max_change_bytes: system.no_limit,  // See `reaches_all_cases` in scans.stet.
+  max_change_bytes: system.no_limit,  // See `reaches_all_cases` in pallet_writes.stet.
 }
 
 // The time limit for a write that can take seconds, as one that assesses a pallet may. Without one,
