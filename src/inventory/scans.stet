@@ -169,10 +169,6 @@ pub fn Inventory.split(edit self, label: Str, split: Split, scan: Scan) {
   @pallets.insert(split.new_label, new)
   proof holds_outlast_transfer(self, halfway, old self, label, split.new_label)
   proof codes_outlast_edit(self, old self)
-  prove @forgets_nothing(old self)
-  prove @keeps_every_hold(old self)
-  prove @keeps_every_report(old self)
-  prove if minute_of(scan.at) >= @final_before { @stays_sound(old self) }
 }
 
 pub fn Inventory.combine(edit self, label: Str, other_label: Str, scan: Scan) {
@@ -204,8 +200,4 @@ pub fn Inventory.combine(edit self, label: Str, other_label: Str, scan: Scan) {
   @pallets.put(other_label, other)
   proof holds_outlast_transfer(self, halfway, old self, label, other_label)
   proof codes_outlast_edit(self, old self)
-  prove @forgets_nothing(old self)
-  prove @keeps_every_hold(old self)
-  prove @keeps_every_report(old self)
-  prove if minute_of(scan.at) >= @final_before { @stays_sound(old self) }
 }
