@@ -79,13 +79,3 @@ README.md explains the terms, and gives the rules that aren't here.
 - There's no quota on unplaced moves or corrections, so they're kept even on a pallet that has no room for
   more stays. Each is saved on all of its cases' pallets or on none, and has to work for a pallet that's
   been picked for 999 orders.
-
-### Limits
-- A release names only lots, so it also covers a move or a reading that arrived between the quality
-  manager's look at the history and the release.
-- Only a lot code can be corrected, and not a false reading or a pallet that's received for the wrong
-  customer.
-- Bad news about a pallet that has shipped shows on the pallet, but no list points it out.
-- In a split of a pallet with several lots, the driver names the lot, and is trusted.
-- Holds for unmonitored minutes, expiry and warmth go by the clock, so a pallet can ship while that's
-  behind the minute when they began.
