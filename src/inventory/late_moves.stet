@@ -64,7 +64,7 @@ pub fn Inventory.add_unplaced_move(edit self, label: Str, room: Str, scan: Scan)
     spec before = self
     @pallets.put(carrier, pallet)
     proof codes_outlast_edit(self, before)
-    prove @keeps_every_hold(before)  // This step keeps the first invariant quick.
+    proof holds_outlast_save(self, before, carrier)
   }
 
   prove labels.is_empty() or existed

@@ -63,6 +63,16 @@ spec fn Inventory.held_at(self, label: Str, facts: Facts, past: Past, now: Minut
   if @pallets.row(label) is some(pallet) { held_on(facts, pallet, past, now) } else { 0 }
 }
 
+// If just one pallet is saved, it's enough that it keeps its held cases.
+proof fn holds_outlast_save(later: Inventory, earlier: Inventory, label: Str) {
+  require later.pallets.differs_only_at(earlier.pallets, label)
+  require every facts: Facts, past: Past, now: Minute {
+    later.held_at(label, facts, past, now) >= earlier.held_at(label, facts, past, now)
+  }
+
+  claim later.keeps_every_hold(earlier)
+}
+
 // If the pallets `a` and `b` are saved in turn, it's enough that they keep their held cases between
 // them.
 proof fn holds_outlast_transfer(
